@@ -1,14 +1,64 @@
-// Engineers' accounts and sessions.
-import server/http { Anyone, NoLimit, Request, Response }
+// Engineers' accounts and sessions. The admin is the engineer who adds and removes the others.
+import json { Json }
+import server/account { Password }
+import server/db { Page, Tx }
+import server/http { Anyone, Created, NoLimit, Request, Response, Staff }
 import server/members
+import server/members_sql
 import server/verbs { Verbs }
+import ./access { Engineer }
+import ./api { Paging }
 import ./database { accounts }
 
 pub fn add_routes(edit router: http.Router<Text>) {
-  router.with(members.slow, group => group.write("POST /login", log_in))
+  router.with(members.slow, group => {
+    group.write("POST /login", log_in)
+    group.write("POST /password", change_password)
+    group.write("POST /engineers", add_engineer)
+  })
+
+  router.write("POST /logout", log_out)
+  router.read("GET /engineers", list_engineers)
+  router.change("DELETE /engineers/:id", remove_engineer)
 }
 
 // The library slows down anyone who guesses at passwords.
 fn log_in(_: Anyone<NoLimit>, request: Request) -> Response {
   members.log_in_by_name(request, accounts)
+}
+
+fn log_out(engineer: Engineer, request: Request) -> Response {
+  members.log_out(request, engineer.session, accounts)
+}
+
+data PasswordChange is Json { password: Password, new_password: Password }
+
+// This ends the engineer's sessions, and replies with a new one.
+fn change_password(engineer: Engineer, request: Request, change: PasswordChange) -> Response {
+  members.new_password(
+    request,
+    engineer.session,
+    change.password,
+    change.new_password,
+    accounts,
+    (_, member) => member.to_response(),
+  )
+}
+
+data NewEngineer is Json { name: Text, password: Text }
+
+fn add_engineer(_: Staff<Text>, new: NewEngineer) -> Created<members.Member> {
+  hash = members.hash_password(new.password, accounts)
+  Created(db.transaction(tx => members.add_account(edit tx, new.name, hash, accounts).to_member()))
+}
+
+fn list_engineers(_: Staff<Text>, paging: Paging) -> Page<members.Member> {
+  wanted = paging.page()
+  found = members_sql.list(wanted.after else "", wanted.limit)
+  Page { items: found.items, next: found.next }
+}
+
+// The panels' keys that this engineer made go on working, since those belong to the panels.
+fn remove_engineer(admin: Staff<Text>, edit tx: Tx, id: Str) {
+  members.remove_account(edit tx, id, members.as_staff(admin), accounts)
 }

@@ -15,6 +15,8 @@ import ./database
 import ./engineers
 import ./routers
 
+const admin_role = 1
+
 fn add_routes(edit router: http.Router<Text>) {
   engineers.add_routes(edit router)
   routers.add_routes(edit router)
@@ -25,7 +27,7 @@ fn add_routes(edit router: http.Router<Text>) {
 fn main() {
   host = settings.host("HOST") else "127.0.0.1"
   port = settings.port("PORT") else 8080
-  http_config = http.Config { max_body: 65_536 }
+  http_config = http.Config { max_body: 65_536, staff_role: admin_role }
 
   // Check the settings first, since a migration can't be undone.
   http_config.validate(host)
@@ -37,7 +39,7 @@ fn main() {
   opened.migrate<database.Migrations>()
 
   with Db = opened, session.Sessions = session_sql.in_db() {
-    members.add_admin_from_env("ADMIN_NAME", "ADMIN_PASSWORD", database.accounts)
+    members.add_admin_from_env("ADMIN_NAME", "ADMIN_PASSWORD", database.accounts, admin_role)
     cores.each(config.core_count(port), _ => {
       http.serve(host, port, http_config, access.sign_in, http.json_errors, add_routes)
     })

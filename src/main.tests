@@ -44,3 +44,42 @@ test "an engineer adds routers, each with its own name" {
     expect anonymous().get("/routers").status() == 401
   })
 }
+
+// ## Engineers
+
+test "only the admin adds and removes engineers" {
+  with_server(() => {
+    chief = log_in("chief")
+    id = chief.post("/engineers", login_of("ann")).text_at("id")
+    ann = log_in("ann")
+    expect ann.post("/routers", named("Studio")).status() == 201
+    expect ann.post("/engineers", login_of("bo")).status() == 403
+    expect ann.get("/engineers").status() == 403
+    expect ann.delete("/engineers/{id}").status() == 403
+
+    first = chief.get("/engineers?limit=1")
+    expect first.text_at("items.0.name") == "chief"
+    expect chief.get("/engineers?after={first.text_at("next")}").text_at("items.0.id") == id
+    expect chief.delete("/engineers/{first.text_at("items.0.id")}").status() == 403
+
+    expect chief.delete("/engineers/{id}").status() == 204
+    expect ann.get("/routers").status() == 401
+    expect anonymous().post("/login", login_of("ann")).status() == 401
+  })
+}
+
+test "a session ends at a new password, or on logging out" {
+  with_server(() => {
+    chief = log_in("chief")
+    guess = `{"password": "just a guess", "new_password": "a much better one"}`
+    expect chief.post("/password", guess).status() == 403
+
+    change = `{"password": "the password of chief", "new_password": "a much better one"}`
+    renewed = as_user("chief").with_login(chief.post("/password", change))
+    expect chief.get("/routers").status() == 401 and renewed.get("/routers").status() == 200
+    expect anonymous().post("/login", login_of("chief")).status() == 401
+
+    expect renewed.post("/logout", "").status() == 204
+    expect renewed.get("/routers").status() == 401
+  })
+}
