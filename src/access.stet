@@ -41,3 +41,18 @@ pub Routers is row_ids.Table {
 
 pub fn routers() -> sql.Rows<Routers> { Routers.rows().read_only() }
 pub fn Engineer.routers(self) -> Everything<Routers> { Routers.rows() }
+
+pub type Ports {}
+
+Ports is tables.Shared {
+  name = "port"
+  fixed = ["router_id", "kind"]
+}
+
+pub Ports is row_ids.Table {
+  Key = Int
+  fn column() -> row_ids.Column { Ports.whole().ids_in("id") }
+}
+
+pub fn ports() -> sql.Rows<Ports> { Ports.rows().read_only() }
+pub fn Engineer.ports(self) -> Everything<Ports> { Ports.rows() }

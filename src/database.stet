@@ -20,5 +20,18 @@ pub Migrations is db.Schema {
       "create_router",
       "create table router (id bigserial primary key, name text not null unique)",
     ),
+    db.step(
+      "create_port",
+      """
+        create table port (
+          id bigserial primary key,
+          router_id bigint not null references router,
+          kind text not null check (kind in ('source', 'destination')),
+          name text not null,
+          attributes jsonb not null,
+          unique (router_id, kind, name),
+          unique (router_id, id))
+        """,
+    ),
   ]
 }

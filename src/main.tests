@@ -45,6 +45,55 @@ test "an engineer adds routers, each with its own name" {
   })
 }
 
+fn add_port(engineer: TestClient, router_id: Int, kind: Str, name: Str, attributes: Str) -> Reply {
+  body = "\{\"kind\": \"{kind}\", \"name\": {json.quote(name)}, \"attributes\": {attributes}}"
+  engineer.post("/routers/{router_id}/ports", body)
+}
+
+test "a port has a name of its own, and attributes that an engineer can replace" {
+  with_server(() => {
+    chief = log_in("chief")
+    studio = created_id(chief.post("/routers", named("Studio")))
+    id = created_id(
+      add_port(chief, studio, "source", "VTR", `{"hd": true, "tracks": 8, "category": "tape"}`)
+    )
+    expect chief.get("/routers/{studio}/ports").json_at("items.0.attributes")
+      == `{"hd":true,"tracks":8,"category":"tape"}`
+
+    expect add_port(chief, studio, "source", "VTR", `{}`).text_at("code") == "name_taken"
+    expect add_port(chief, studio, "destination", "VTR", `{}`).status() == 201
+    expect add_port(chief, studio, "source", "CAM", `{}`).status() == 201
+    expect add_port(chief, 99, "source", "CAM", `{}`).status() == 404
+    expect chief.get("/routers/99/ports").status() == 404
+
+    expect chief.put("/ports/{id}", `{"name": "VTR 1", "attributes": {"hd": false}}`).status()
+      == 200
+    expect chief.get("/routers/{studio}/ports").json_at("items.0.attributes") == `{"hd":false}`
+    expect chief.put("/ports/{id}", `{"name": "CAM", "attributes": {}}`).text_at("code")
+      == "name_taken"
+    expect chief.put("/ports/{id}", named("VTR 2")).status() == 400
+    expect chief.put("/ports/99", `{"name": "CAM", "attributes": {}}`).status() == 404
+  })
+}
+
+test "an attribute that no rule could name or compare is refused" {
+  with_server(() => {
+    chief = log_in("chief")
+    studio = created_id(chief.post("/routers", named("Studio")))
+    refused: List<Str> = [
+      `{"name": "x"}`,
+      `{"a.b": 1}`,
+      `{"a": null}`,
+      `{"a": 1.5}`,
+      `{"a": [1]}`,
+      `{"a": "\u0000"}`,
+    ]
+    for attributes in refused {
+      expect add_port(chief, studio, "source", "CAM", attributes).status() == 400
+    }
+  })
+}
+
 // ## Engineers
 
 test "only the admin adds and removes engineers" {

@@ -1,4 +1,4 @@
-// The routes that describe the plant's routers.
+// The routes that describe the plant's routers and their ports.
 import error
 import json { Json }
 import sql { Row }
@@ -6,12 +6,16 @@ import server/db { Page, Tx }
 import server/http { Created, SignedIn }
 import server/row_ids { Id }
 import server/verbs { Verbs }
-import ./access { Engineer, Routers }
+import ./access { Engineer, Ports, Routers }
 import ./api { Name, Paging }
+import ./ports { Attributes, Kind }
 
 pub fn add_routes(edit router: http.Router<Text>) {
   router.change("POST /routers", add_router)
   router.read("GET /routers", list_routers)
+  router.change("POST /routers/:id/ports", add_port)
+  router.query("GET /routers/:id/ports", list_ports)
+  router.change("PUT /ports/:id", relabel_port)
 }
 
 data NewRouter is Json { name: Name }
@@ -27,4 +31,51 @@ fn add_router(engineer: Engineer, edit tx: Tx, new: NewRouter) -> Created<Router
 
 fn list_routers(_: SignedIn<Text>, paging: Paging) -> Page<Router> {
   db.page<Router>(access.routers(), "id", paging.page())
+}
+
+fn check_router_exists(edit tx: Tx, id: Int) {
+  _ = error.found(tx.find<Router>(access.routers(), id))
+}
+
+data NewPort is Json { kind: Kind, name: Name, attributes: Attributes = Map() }
+
+data Port is Json, Row {
+  id: Id<Ports>,
+  router_id: Int,
+  kind: Kind,
+  name: Text,
+  attributes: json.AsText<Attributes>,
+}
+
+fn add_port(engineer: Engineer, edit tx: Tx, id: Int, new: NewPort) -> Created<Port> {
+  check_router_exists(edit tx, id)
+  added = tx.execute_one<Port>("""
+    insert into {engineer.ports()} (router_id, kind, name, attributes)
+    values ({id}, {new.kind}, {new.name}, {json.AsText(new.attributes)})
+    on conflict (router_id, kind, name) do nothing returning *
+    """)
+  Created(added else fail port_name_taken())
+}
+
+fn port_name_taken() -> error.Error {
+  error.conflict("the router has another port of that kind and name", code: "name_taken")
+}
+
+fn list_ports(_: SignedIn<Text>, edit tx: Tx, id: Int, paging: Paging) -> Page<Port> {
+  check_router_exists(edit tx, id)
+  tx.page<Port>(access.ports().where("router_id = {id}"), "id", paging.page())
+}
+
+// Both are required, so that leaving the attributes out can't erase them.
+data PortLabel is Json { name: Name, attributes: Attributes }
+
+fn relabel_port(engineer: Engineer, edit tx: Tx, id: Int, label: PortLabel) -> Port {
+  changed = tx.execute_one<Port>("""
+    update {engineer.ports()} set name = {label.name}, attributes = {json.AsText(label.attributes)}
+    where id = {id} returning *
+    """) catch error.Error { cause: :duplicate(_), .. } {
+    fail port_name_taken()
+  }
+
+  error.found(changed)
 }

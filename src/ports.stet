@@ -1,0 +1,32 @@
+// A router's sources and destinations, and the attributes that rules ask about.
+import json { Json }
+import sql { Row }
+
+pub type Kind = source | destination
+pub Kind is Json
+pub Kind is Row
+
+pub type AttributeText = Text where it.char_count() <= 100
+pub type Attribute = text(AttributeText) | number(Int) | flag(Bool)
+pub Attribute is Json { tag = :untagged }
+
+const name_letters = ascii_set_where(c => c is 'a'..='z' | '0'..='9' | '_')
+
+// Whether a rule can name this plainly, as in `source.category`.
+pub fn is_field_name(name: Str) -> Bool {
+  name.bytes.first() is some('a'..='z')
+    and name.size <= 40
+    and name.bytes.all(letter => name_letters.has(letter))
+}
+
+// Every port has these fields, so an attribute can't take their names.
+fn is_built_in(name: Str) -> Bool { name is "id" | "name" | "router" }
+
+pub type AttributeName = Text
+  where is_field_name(it), "must be up to 40 of a-z, 0-9 and _, and begin with a letter",
+    not is_built_in(it), "can't be id, name or router"
+
+pub type Attributes = Map<AttributeName, Attribute> where it.size <= 32, "can't have more than 32"
+
+expect is_field_name("level") and is_field_name("audio_2")
+expect not is_field_name(each("", "Level", "2nd", "a.b", "a b", "é", "a".repeat(41)))
