@@ -1,4 +1,5 @@
 // A router's sources and destinations, and the attributes that rules ask about.
+import filters
 import json { Json }
 import sql { Row }
 
@@ -27,6 +28,32 @@ pub type AttributeName = Text
     not is_built_in(it), "can't be id, name or router"
 
 pub type Attributes = Map<AttributeName, Attribute> where it.size <= 32, "can't have more than 32"
+
+// A port as a rule sees it. `router` is its router's name.
+pub data Port {
+  id: Int,
+  router_id: Int,
+  router: Text,
+  kind: Kind,
+  name: Text,
+  attributes: json.AsText<Attributes>,
+}
+
+pub Port is Row
+
+// Returns none if the port has no such attribute.
+pub fn Port.field(self, name: Str) -> filters.Value? {
+  match name {
+    "id" => :int(@id)
+    "name" => :text(@name)
+    "router" => :text(@router)
+    else => match try @attributes.value.get(name) {
+      :text(text) => :text(text)
+      :number(number) => :int(number)
+      :flag(flag) => :bool(flag)
+    }
+  }
+}
 
 expect is_field_name("level") and is_field_name("audio_2")
 expect not is_field_name(each("", "Level", "2nd", "a.b", "a b", "é", "a".repeat(41)))

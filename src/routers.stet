@@ -39,7 +39,7 @@ fn check_router_exists(edit tx: Tx, id: Int) {
 
 data NewPort is Json { kind: Kind, name: Name, attributes: Attributes = Map() }
 
-data Port is Json, Row {
+data PortView is Json, Row {
   id: Id<Ports>,
   router_id: Int,
   kind: Kind,
@@ -47,9 +47,9 @@ data Port is Json, Row {
   attributes: json.AsText<Attributes>,
 }
 
-fn add_port(engineer: Engineer, edit tx: Tx, id: Int, new: NewPort) -> Created<Port> {
+fn add_port(engineer: Engineer, edit tx: Tx, id: Int, new: NewPort) -> Created<PortView> {
   check_router_exists(edit tx, id)
-  added = tx.execute_one<Port>("""
+  added = tx.execute_one<PortView>("""
     insert into {engineer.ports()} (router_id, kind, name, attributes)
     values ({id}, {new.kind}, {new.name}, {json.AsText(new.attributes)})
     on conflict (router_id, kind, name) do nothing returning *
@@ -61,16 +61,16 @@ fn port_name_taken() -> error.Error {
   error.conflict("the router has another port of that kind and name", code: "name_taken")
 }
 
-fn list_ports(_: SignedIn<Text>, edit tx: Tx, id: Int, paging: Paging) -> Page<Port> {
+fn list_ports(_: SignedIn<Text>, edit tx: Tx, id: Int, paging: Paging) -> Page<PortView> {
   check_router_exists(edit tx, id)
-  tx.page<Port>(access.ports().where("router_id = {id}"), "id", paging.page())
+  tx.page<PortView>(access.ports().where("router_id = {id}"), "id", paging.page())
 }
 
 // Both are required, so that leaving the attributes out can't erase them.
 data PortLabel is Json { name: Name, attributes: Attributes }
 
-fn relabel_port(engineer: Engineer, edit tx: Tx, id: Int, label: PortLabel) -> Port {
-  changed = tx.execute_one<Port>("""
+fn relabel_port(engineer: Engineer, edit tx: Tx, id: Int, label: PortLabel) -> PortView {
+  changed = tx.execute_one<PortView>("""
     update {engineer.ports()} set name = {label.name}, attributes = {json.AsText(label.attributes)}
     where id = {id} returning *
     """) catch error.Error { cause: :duplicate(_), .. } {
