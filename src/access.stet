@@ -2,6 +2,7 @@
 // functions, so a handler can't reach a table without the caller that it asks for.
 
 import sql
+import server/api_keys_sql
 import server/auth
 import server/http { SignedIn }
 import server/members_sql
@@ -12,9 +13,15 @@ import ./database
 
 // ## Callers
 
+// The bearer token is an engineer's session or a panel's key.
 pub fn sign_in(request: http.SignInRequest) -> auth.SignIn<Text> {
-  members_sql.identify_caller(request, database.accounts)
+  by_session = members_sql.identify_caller(request, database.accounts)
+  if by_session is not :unknown { return by_session }
+  api_keys_sql.by_api_key(request.bearer(), members_sql.account_of)
 }
+
+// A panel's key only works on a route that's under options which name its kind.
+pub const engineers_and_panels = http.Options { caller_kinds: ["_", "device"] }
 
 // A person who has logged in. All engineers share the whole plant.
 pub check Engineer { pub readonly session: SignedIn<Text> }
@@ -56,3 +63,13 @@ pub Ports is row_ids.Table {
 
 pub fn ports() -> sql.Rows<Ports> { Ports.rows().read_only() }
 pub fn Engineer.ports(self) -> Everything<Ports> { Ports.rows() }
+
+pub type Panels {}
+Panels is tables.Shared { name = "panel" }
+
+pub Panels is row_ids.Table {
+  Key = Int
+  fn column() -> row_ids.Column { Panels.whole().ids_in("id") }
+}
+
+pub fn Engineer.panels(self) -> Everything<Panels> { Panels.rows() }

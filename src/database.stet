@@ -1,4 +1,5 @@
 // The tables, and the engineers' accounts that the library keeps beside them.
+import server/api_keys_sql
 import server/db
 import server/idempotency_sql
 import server/members_sql
@@ -33,5 +34,10 @@ pub Migrations is db.Schema {
           unique (router_id, id))
         """,
     ),
+    db.step(
+      "create_panel",
+      "create table panel (id bigserial primary key, name text not null unique)",
+    ),
+    api_keys_sql.create_table,
   ]
 }

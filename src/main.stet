@@ -13,6 +13,7 @@ import server/session_sql
 import ./access
 import ./database
 import ./engineers
+import ./panels
 import ./routers
 
 const admin_role = 1
@@ -20,6 +21,7 @@ const admin_role = 1
 fn add_routes(edit router: http.Router<Text>) {
   engineers.add_routes(edit router)
   routers.add_routes(edit router)
+  panels.add_routes(edit router)
   router.health("/healthz", () => true)
 }
 

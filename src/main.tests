@@ -132,3 +132,49 @@ test "a session ends at a new password, or on logging out" {
     expect renewed.get("/routers").status() == 401
   })
 }
+
+// ## Panels
+
+fn add_key(engineer: TestClient, panel_id: Int, password: Str = "the password of chief") -> Reply {
+  body = json.object().put("label", "desk").put("password", password).finish()
+  engineer.post("/panels/{panel_id}/keys", body)
+}
+
+fn with_key(name: Str, added: Reply) -> TestClient {
+  as_user(name).with_header("authorization", "Bearer {added.text_at("key")}")
+}
+
+test "a panel signs in with its key until that's revoked" {
+  with_server(() => {
+    chief = log_in("chief")
+    id = created_id(chief.post("/panels", named("Studio 1")))
+    other_id = created_id(chief.post("/panels", named("Studio 2")))
+    expect chief.post("/panels", named("Studio 1")).text_at("code") == "name_taken"
+    expect chief.get("/panels").int_at("items.size") == 2
+    expect add_key(chief, id, "just a guess").status() == 403
+    expect add_key(chief, 99).status() == 404
+
+    (first, second) = (add_key(chief, id), add_key(chief, id))
+    panel = with_key("panel", first)
+    expect panel.get("/routers").status() == 200
+
+    listed = chief.get("/panels/{id}/keys")
+    expect listed.int_at("items.size") == 2 and not listed.contains(first.text_at("key"))
+
+    expect chief.delete("/panels/{other_id}/keys/{first.text_at("id")}").status() == 404
+    expect chief.delete("/panels/{id}/keys/{first.text_at("id")}").status() == 204
+    expect panel.get("/routers").status() == 401
+    expect with_key("panel", second).get("/routers").status() == 200
+  })
+}
+
+test "a panel's key outlasts the engineer who made it" {
+  with_server(() => {
+    chief = log_in("chief")
+    ann_id = chief.post("/engineers", login_of("ann")).text_at("id")
+    id = created_id(chief.post("/panels", named("Studio 1")))
+    panel = with_key("panel", add_key(log_in("ann"), id, "the password of ann"))
+    expect chief.delete("/engineers/{ann_id}").status() == 204
+    expect panel.get("/routers").status() == 200
+  })
+}

@@ -12,10 +12,13 @@ import ./ports { Attributes, Kind }
 
 pub fn add_routes(edit router: http.Router<Text>) {
   router.change("POST /routers", add_router)
-  router.read("GET /routers", list_routers)
   router.change("POST /routers/:id/ports", add_port)
-  router.query("GET /routers/:id/ports", list_ports)
   router.change("PUT /ports/:id", relabel_port)
+
+  router.with(access.engineers_and_panels, group => {
+    group.read("GET /routers", list_routers)
+    group.query("GET /routers/:id/ports", list_ports)
+  })
 }
 
 data NewRouter is Json { name: Name }
