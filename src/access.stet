@@ -73,3 +73,17 @@ pub Panels is row_ids.Table {
 }
 
 pub fn Engineer.panels(self) -> Everything<Panels> { Panels.rows() }
+
+pub type Rules {}
+
+Rules is tables.Shared {
+  name = "rule"
+  fixed = ["panel_id"]
+}
+
+pub Rules is row_ids.Table {
+  Key = Int
+  fn column() -> row_ids.Column { Rules.whole().ids_in("id") }
+}
+
+pub fn Engineer.rules(self) -> Everything<Rules> { Rules.rows() }

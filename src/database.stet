@@ -39,5 +39,16 @@ pub Migrations is db.Schema {
       "create table panel (id bigserial primary key, name text not null unique)",
     ),
     api_keys_sql.create_table,
+    db.step(
+      "create_rule",
+      """
+        create table rule (
+          id bigserial primary key,
+          panel_id bigint not null references panel,
+          name text not null,
+          forbids text not null);
+        create index rule_by_panel on rule (panel_id, id)
+        """,
+    ),
   ]
 }

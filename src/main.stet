@@ -15,6 +15,7 @@ import ./database
 import ./engineers
 import ./panels
 import ./routers
+import ./rules
 
 const admin_role = 1
 
@@ -22,6 +23,7 @@ fn add_routes(edit router: http.Router<Text>) {
   engineers.add_routes(edit router)
   routers.add_routes(edit router)
   panels.add_routes(edit router)
+  rules.add_routes(edit router)
   router.health("/healthz", () => true)
 }
 

@@ -178,3 +178,47 @@ test "a panel's key outlasts the engineer who made it" {
     expect panel.get("/routers").status() == 200
   })
 }
+
+// ## Rules
+
+const no_program_on_air: Str = `source.category = "program" and destination.level = "transmitter"`
+
+fn rule(name: Str, forbids: Str) -> Text {
+  json.object().put("name", name).put("forbids", forbids).finish()
+}
+
+test "an engineer adds, replaces and removes one panel's rules" {
+  with_server(() => {
+    chief = log_in("chief")
+    rules = "/panels/{created_id(chief.post("/panels", named("Studio 1")))}/rules"
+    others = "/panels/{created_id(chief.post("/panels", named("Studio 2")))}/rules"
+    id = created_id(chief.post(rules, rule("Not on air", no_program_on_air)))
+    expect chief.get(rules).text_at("items.0.forbids") == no_program_on_air
+    expect chief.get(others).int_at("items.size") == 0
+    expect chief.post("/panels/99/rules", rule("Locked", "true")).status() == 404
+
+    expect chief.put("{others}/{id}", rule("Locked", "true")).status() == 404
+    expect chief.put("{rules}/{id}", rule("Locked", "true")).status() == 200
+    expect chief.get(rules).text_at("items.0.forbids") == "true"
+
+    expect chief.delete("{others}/{id}").status() == 404
+    expect chief.delete("{rules}/{id}").status() == 204
+    expect chief.get(rules).int_at("items.size") == 0
+  })
+}
+
+test "a rule that can't be read isn't saved" {
+  with_server(() => {
+    chief = log_in("chief")
+    rules = "/panels/{created_id(chief.post("/panels", named("Studio 1")))}/rules"
+    id = created_id(chief.post(rules, rule("Not on air", no_program_on_air)))
+
+    added = chief.post(rules, rule("Cut short", "source.category ="))
+    expect added.status() == 400 and added.text_at("field") == "forbids"
+    expect added.contains("at byte 17")
+    expect chief.put("{rules}/{id}", rule("No port", `category = "program"`)).status() == 400
+
+    saved = chief.get(rules)
+    expect saved.int_at("items.size") == 1 and saved.text_at("items.0.name") == "Not on air"
+  })
+}

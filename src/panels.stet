@@ -38,6 +38,10 @@ fn list_panels(engineer: Engineer, paging: Paging) -> Page<PanelView> {
   db.page<PanelView>(engineer.panels(), "id", paging.page())
 }
 
+pub fn check_exists(engineer: Engineer, edit tx: Tx, id: Int) {
+  _ = error.found(tx.find<PanelView>(engineer.panels(), id))
+}
+
 // A key outlasts the session that makes it, so this takes the engineer's password too.
 data NewKey is Json { label: Name, password: Password }
 
@@ -45,7 +49,7 @@ data NewKey is Json { label: Name, password: Password }
 fn add_key(engineer: Engineer, request: Request, id: Int, new: NewKey) -> Response {
   members.confirm_caller(request, engineer.session, new.password, accounts)
   idempotency_sql.write(request, engineer.session, tx => {
-    _ = error.found(tx.find<PanelView>(engineer.panels(), id))
+    check_exists(engineer, edit tx, id)
     token = auth.new_prefixed_token("panel_")
     options = api_keys_sql.Options { sessions: accounts.sessions() }
     rights = api_keys_sql.device_key_rights("{id}")

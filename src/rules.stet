@@ -1,0 +1,72 @@
+// The routes by which engineers edit what each panel may not route.
+import error
+import json { Json }
+import sql { Row }
+import server/db { Tx }
+import server/http { Created }
+import server/row
+import server/row_ids { Id }
+import server/verbs { Verbs }
+import ./access { Engineer, Rules }
+import ./api { Name }
+import ./conditions
+import ./panels
+
+pub fn add_routes(edit router: http.Router<Text>) {
+  router.change("POST /panels/:panel_id/rules", add_rule)
+  router.query("GET /panels/:panel_id/rules", list_rules)
+  router.change("PUT /panels/:panel_id/rules/:id", replace_rule)
+  router.change("DELETE /panels/:panel_id/rules/:id", remove_rule)
+}
+
+// Every rule is tested on every crosspoint of a salvo, so these bound that work.
+const max_rules_per_panel = 100
+type ConditionText = Text where it.char_count() <= 1_000
+
+data RuleForm is Json { name: Name, forbids: ConditionText }
+data RuleView is Json, Row { id: Id<Rules>, name: Text, forbids: Text }
+
+fn RuleForm.check_condition(self) {
+  _ = conditions.parse(@forbids) catch e { fail error.with_field(e, "forbids") }
+}
+
+fn add_rule(engineer: Engineer, edit tx: Tx, panel_id: Int, form: RuleForm) -> Created<RuleView> {
+  form.check_condition()
+  if list_rules(engineer, edit tx, panel_id).items.size >= max_rules_per_panel {
+    fail error.conflict("a panel can have {max_rules_per_panel} rules", code: "too_many_rules")
+  }
+
+  Created(row.required(tx.execute_one<RuleView>("""
+    insert into {engineer.rules()} (panel_id, name, forbids)
+    values ({panel_id}, {form.name}, {form.forbids}) returning *
+    """)))
+}
+
+data RuleList is Json { items: List<RuleView> }
+
+fn list_rules(engineer: Engineer, edit tx: Tx, panel_id: Int) -> RuleList {
+  panels.check_exists(engineer, edit tx, panel_id)
+  RuleList {
+    items: tx.all<RuleView>(
+      "select * from {engineer.rules()} where panel_id = {panel_id} order by id"
+    ),
+  }
+}
+
+fn replace_rule(
+  engineer: Engineer,
+  edit tx: Tx,
+  panel_id: Int,
+  id: Int,
+  form: RuleForm,
+) -> RuleView {
+  form.check_condition()
+  error.found(tx.execute_one<RuleView>("""
+    update {engineer.rules()} set name = {form.name}, forbids = {form.forbids}
+    where panel_id = {panel_id} and id = {id} returning *
+    """))
+}
+
+fn remove_rule(engineer: Engineer, edit tx: Tx, panel_id: Int, id: Int) {
+  tx.must_change("delete from {engineer.rules()} where panel_id = {panel_id} and id = {id}")
+}
