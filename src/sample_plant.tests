@@ -1,0 +1,57 @@
+// A small plant for tests. A port's id has three digits: its router, 1 for a source or 2 for a
+// destination, and its number. Numbers 1 to 3 are ordinary, and those from 7 are tie-lines' ends.
+import json
+import ./ports { Attributes, Port }
+import ./wiring { Take, TieLine, Wiring }
+
+// Two lead from router 1 to router 2, one leads back, and one leads from router 3 to router 2.
+pub const sample_lines: List<TieLine> = [
+  TieLine { id: 1, destination_id: 127, source_id: 217 },
+  TieLine { id: 2, destination_id: 128, source_id: 218 },
+  TieLine { id: 3, destination_id: 227, source_id: 117 },
+  TieLine { id: 4, destination_id: 327, source_id: 219 },
+]
+
+// Source 1 of each router is a program and destination 1 is a transmitter. Source 3 has no
+// category.
+fn attributes_of(id: Int) -> Str {
+  match id % 100 {
+    11 => `{"category": "program"}`
+    12 => `{"category": "camera"}`
+    13 => `{}`
+    17..=19 => `{"category": "tie"}`
+    21 => `{"level": "transmitter"}`
+    22 | 23 => `{"level": "monitor"}`
+    else => `{"level": "tie"}`
+  }
+}
+
+fn sample_port(id: Int) -> Port {
+  Port {
+    id,
+    router_id: id / 100,
+    router: "Router {id / 100}",
+    kind: if id % 100 < 20 { :source } else { :destination },
+    name: "Port {id}",
+    attributes: json.AsText(json.decode<Attributes>(attributes_of(id))),
+  }
+}
+
+pub fn sample_wiring() -> Wiring {
+  var ids = List<Int>()
+  for router in 1..=3 {
+    for number in [11, 12, 13, 21, 22, 23] { ids.push(router * 100 + number) }
+  }
+
+  for line in sample_lines { ids.extend([line.destination_id, line.source_id]) }
+
+  Wiring {
+    ports: Map.of(ids, id => (id, sample_port(id))),
+    tie_lines: Map.of(sample_lines, line => (line.source_id, line)),
+  }
+}
+
+// Each pair is a source and a destination.
+pub fn takes_of(pairs: [(Int, Int)]) -> List<Take> {
+  pairs.map(((source_id, destination_id)) => Take { source_id, destination_id })
+}
