@@ -1,0 +1,153 @@
+import ./sample_plant { sample_lines, sample_wiring, takes_of }
+import ./wiring { Unroutable }
+
+const no_program_on_air: Str = `source.category = "program" and destination.level = "transmitter"`
+
+fn rules_of(texts: [Str]) -> List<Rule> {
+  texts.map(text => Rule { id: 1, name: "A rule", forbids: conditions.parse(text) })
+}
+
+fn planned(rules: [Str], pairs: [(Int, Int)], before: [(Int, Int)] = []) -> List<Change> {
+  start = sample_wiring().expand(Map(), takes_of(before))
+  plan(sample_wiring(), start, rules_of(rules), takes_of(pairs)).changes
+}
+
+test "only the crosspoints that differ are changes" {
+  expect planned([], [(111, 121), (112, 122), (112, 221)], before: [(111, 121), (111, 221)])
+      .sorted_by(change => change.destination_id)
+    == [
+      Change { destination_id: 122, previous_source_id: none, source_id: 112 },
+      Change { destination_id: 127, previous_source_id: 111, source_id: 112 },
+    ]
+}
+
+test "a refusal names the take and the rule" {
+  expect planned(["false", no_program_on_air], [(111, 122), (212, 221), (111, 121)]) fails Breach {
+    position: 2,
+    rule_at: 1,
+    verdict: :forbidden,
+    source_id: 111,
+    destination_id: 121,
+  }
+}
+
+test "a rule that can't be decided refuses the salvo" {
+  expect planned([no_program_on_air], [(113, 122)]).size == 1
+  expect planned([no_program_on_air], [(113, 122), (113, 121)]) fails Breach {
+    position: 1,
+    rule_at: 0,
+    verdict: :undecided,
+    source_id: 113,
+    destination_id: 121,
+  }
+}
+
+test "a tie-line is no way around a rule" {
+  expect planned([no_program_on_air], [(111, 221)]) fails Breach {
+    verdict: :forbidden,
+    source_id: 111,
+    destination_id: 221,
+    ..,
+  }
+
+  // Here the transmitter's own crosspoint wouldn't even change.
+  expect planned([no_program_on_air], [(111, 221)], before: [(112, 221)]) fails Breach {
+    verdict: :forbidden,
+    source_id: 111,
+    destination_id: 221,
+    ..,
+  }
+}
+
+test "the crosspoints at both ends of a tie-line are checked" {
+  expect planned([`destination.level = "tie"`], [(112, 222)]) fails Breach {
+    verdict: :forbidden,
+    source_id: 112,
+    destination_id: 127,
+    ..,
+  }
+
+  expect planned([`source.category = "tie"`], [(112, 222)]) fails Breach {
+    verdict: :forbidden,
+    source_id: 217,
+    destination_id: 222,
+    ..,
+  }
+}
+
+test "a take is checked even if it would change nothing" {
+  expect planned([no_program_on_air], [(111, 121)], before: [(111, 121)]) fails Breach { .. }
+}
+
+// ## A model
+// It knows only which source each ordinary destination shows, and counts the tie-lines.
+
+type OneToThree = Int where 1 <= it <= 3
+data Pick { router: OneToThree, number: OneToThree }
+data Salvo { first: (Pick, Pick), second: (Pick, Pick)?, third: (Pick, Pick)?, is_restricted: Bool }
+
+fn Salvo.pairs(self) -> List<(Int, Int)> {
+  picks: List<(Pick, Pick)?> = [@first, @second, @third]
+  picks.filter_map(pick => pick).map(((source, destination)) => {
+    (source.router * 100 + 10 + source.number, destination.router * 100 + 20 + destination.number)
+  })
+}
+
+// Returns none if the salvo has to be refused.
+fn model_after(shown: Map<Int, Int>, salvo: Salvo) -> Map<Int, Int>? {
+  var next = copy shown
+  for (source, destination) in salvo.pairs() {
+    if salvo.pairs().count(pair => pair.1 == destination) > 1 { return none }
+    if salvo.is_restricted and destination % 10 == 1 and source % 10 != 2 { return none }
+    next[destination] = source
+  }
+
+  for destination, source in next {
+    link = (source / 100, destination / 100)
+    routes = next.count((to, from) => (from / 100, to / 100) == link)
+    lines = sample_lines.count(line => (line.destination_id / 100, line.source_id / 100) == link)
+    if link.0 != link.1 and routes > lines { return none }
+  }
+
+  next
+}
+
+// Follows each ordinary destination back to its source.
+fn shown_by(crosspoints: Crosspoints) -> Map<Int, Int> {
+  var shown = Map<Int, Int>()
+  for destination, source in crosspoints {
+    expect source / 100 == destination / 100
+    if destination % 10 >= 7 { continue }
+    line = sample_lines.first_where(each_line => each_line.source_id == source)
+    shown[destination] = if line is some(used) { crosspoints[used.destination_id] } else { source }
+  }
+
+  shown
+}
+
+test "salvos are applied and refused as a plain model says" (salvos: List<Salvo>) {
+  (plant, restrictions) = (sample_wiring(), rules_of([no_program_on_air]))
+  var crosspoints = Crosspoints(), shown = Map<Int, Int>()
+  for salvo in salvos {
+    expected = model_after(shown, salvo)
+    rules: [Rule] = if salvo.is_restricted { restrictions } else { [] }
+    made = plan(plant, crosspoints, rules, takes_of(salvo.pairs())) catch _ {
+      expect expected is none
+      continue
+    }
+
+    // Replaying the changes gives the new crosspoints, and each of them changes something.
+    for change in made.changes {
+      expect crosspoints.get(change.destination_id) == change.previous_source_id
+      expect change.previous_source_id != change.source_id
+      crosspoints[change.destination_id] = change.source_id
+    }
+
+    expect crosspoints == made.after
+    shown = shown_by(crosspoints)
+    expect expected == shown
+    for line in sample_lines {
+      expect crosspoints.count((_, source) => source == line.source_id) <= 1
+    }
+  }
+}
