@@ -7,4 +7,6 @@ limits src/main.stet
 
   // One file says which rows a statement can reach. Plain SQL can reach any (stet doc POSTGRES).
   only src/access may use server/tables
-  nobody may use db.unchecked
+
+  // A group's key can name any router's rows, so one file changes crosspoints.
+  only src/switching may use db.unchecked

@@ -4,6 +4,7 @@
 import sql
 import server/api_keys_sql
 import server/auth
+import server/db { Tx }
 import server/http { SignedIn }
 import server/members_sql
 import server/row_ids
@@ -22,6 +23,7 @@ pub fn sign_in(request: http.SignInRequest) -> auth.SignIn<Text> {
 
 // A panel's key only works on a route that's under options which name its kind.
 pub const engineers_and_panels = http.Options { caller_kinds: ["_", "device"] }
+pub const panels_only = http.Options { caller_kinds: ["device"] }
 
 // A person who has logged in. All engineers share the whole plant.
 pub check Engineer { pub readonly session: SignedIn<Text> }
@@ -32,6 +34,15 @@ pub Engineer is verbs.Caller<Text> {
   fn admit(take by: SignedIn<Text>, _given: (), edit _tx: verbs.NoDatabase) -> Engineer {
     Engineer { session: by }
   }
+}
+
+// A panel whose key is live.
+pub check Panel { pub readonly id: Int }
+
+// Fails with 401 for any other caller. Revoking the key then waits for this transaction to end.
+pub fn admit_panel(edit tx: Tx, caller: SignedIn<Text>) -> Panel {
+  device = api_keys_sql.lock_device(edit tx, caller)
+  Panel { id: device.to_int() else panic("a key's device is the id of its panel") }
 }
 
 // ## Tables
@@ -87,3 +98,11 @@ pub Rules is row_ids.Table {
 }
 
 pub fn Engineer.rules(self) -> Everything<Rules> { Rules.rows() }
+pub fn Panel.rules(self) -> sql.Rows<Rules> { Rules.rows().where("panel_id = {@id}").read_only() }
+
+pub type LogEntries {}
+LogEntries is tables.Shared { name = "log_entry" }
+
+pub fn Panel.log(self) -> Everything<LogEntries> {
+  LogEntries.rows().restrict_to("panel_id = {@id}")
+}

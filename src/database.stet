@@ -1,6 +1,8 @@
 // The tables, and the engineers' accounts that the library keeps beside them.
 import server/api_keys_sql
 import server/db
+import server/db_group
+import server/db_rules
 import server/idempotency_sql
 import server/members_sql
 import server/session_sql
@@ -50,5 +52,48 @@ pub Migrations is db.Schema {
         create index rule_by_panel on rule (panel_id, id)
         """,
     ),
+    db_group.create_table,
+
+    // A crosspoint can't be saved without its entry in the log, nor an entry without its change.
+    db.step(
+      "create_crosspoint_and_log_entry",
+      """
+        create sequence salvo_id;
+        create table log_entry (
+          id bigserial primary key,
+          salvo_id bigint not null,
+          panel_id bigint not null references panel,
+          made_at timestamptz not null,
+          router_id bigint not null,
+          destination_id bigint not null,
+          previous_source_id bigint,
+          source_id bigint not null,
+          foreign key (router_id, destination_id) references port (router_id, id),
+          foreign key (router_id, source_id) references port (router_id, id),
+          constraint entry_is_a_change check (previous_source_id is distinct from source_id),
+          constraint one_entry_for_each_change unique (salvo_id, destination_id));
+        create table crosspoint (
+          router_id bigint not null,
+          destination_id bigint primary key,
+          source_id bigint not null,
+          salvo_id bigint not null,
+          foreign key (router_id, destination_id) references port (router_id, id),
+          foreign key (router_id, source_id) references port (router_id, id),
+          constraint change_is_logged foreign key (salvo_id, destination_id)
+            references log_entry (salvo_id, destination_id) deferrable initially deferred);
+        create index crosspoint_by_router on crosspoint (router_id, destination_id)
+        """,
+    ),
+    db_rules.on_insert(
+      "entry_matches_its_crosspoint",
+      "log_entry",
+      """
+        exists (select 1 from crosspoint where destination_id = new.destination_id
+          and salvo_id = new.salvo_id and source_id = new.source_id)
+        """,
+    ),
+    db_rules.on_update("each_change_has_a_new_entry", "crosspoint", "new.salvo_id <> old.salvo_id"),
+    db_rules.on_update("entry_is_never_edited", "log_entry", "false"),
+    db_rules.on_delete("entry_is_never_removed", "log_entry", "false"),
   ]
 }

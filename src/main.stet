@@ -16,6 +16,7 @@ import ./engineers
 import ./panels
 import ./routers
 import ./rules
+import ./salvos
 
 const admin_role = 1
 
@@ -24,6 +25,7 @@ fn add_routes(edit router: http.Router<Text>) {
   routers.add_routes(edit router)
   panels.add_routes(edit router)
   rules.add_routes(edit router)
+  salvos.add_routes(edit router)
   router.health("/healthz", () => true)
 }
 

@@ -1,9 +1,11 @@
 // These tests run the real server beside an empty database, on a simulated network and clock.
 import json
 import keys { FakeKeys }
+import sql
 import server/db { Schema }
 import server/scenarios { Reply, TestClient, anonymous, as_user }
 import server/test_db
+import ./sample_plant { takes_of }
 
 with scenarios
 
@@ -220,5 +222,148 @@ test "a rule that can't be read isn't saved" {
 
     saved = chief.get(rules)
     expect saved.int_at("items.size") == 1 and saved.text_at("items.0.name") == "Not on air"
+  })
+}
+
+// ## Salvos
+
+// Two routers, and a panel that may not put a program on a transmitter. The Ints are ids.
+data Station {
+  chief: TestClient,
+  panel: TestClient,
+  panel_id: Int,
+  rule_id: Int,
+  studio: Int,
+  program: Int,
+  camera: Int,
+  unlabeled: Int,
+  monitor: Int,
+  spare_transmitter: Int,
+  master: Int,
+  black: Int,
+  wall: Int,
+  transmitter: Int,
+}
+
+fn add_source(chief: TestClient, router_id: Int, name: Str, category: Str) -> Int {
+  created_id(
+    add_port(chief, router_id, "source", name, json.object().put("category", category).finish())
+  )
+}
+
+fn add_destination(chief: TestClient, router_id: Int, name: Str, level: Str) -> Int {
+  created_id(
+    add_port(chief, router_id, "destination", name, json.object().put("level", level).finish())
+  )
+}
+
+fn build_station() -> Station {
+  chief = log_in("chief")
+  studio = created_id(chief.post("/routers", named("Studio")))
+  master = created_id(chief.post("/routers", named("Master")))
+  panel_id = created_id(chief.post("/panels", named("Studio 1")))
+  Station {
+    chief,
+    panel: with_key("panel", add_key(chief, panel_id)),
+    panel_id,
+    rule_id: created_id(
+      chief.post("/panels/{panel_id}/rules", rule("Not on air", no_program_on_air))
+    ),
+    studio,
+    program: add_source(chief, studio, "PGM", "program"),
+    camera: add_source(chief, studio, "CAM", "camera"),
+    unlabeled: created_id(add_port(chief, studio, "source", "AUX", `{}`)),
+    monitor: add_destination(chief, studio, "MON", "monitor"),
+    spare_transmitter: add_destination(chief, studio, "TX 2", "transmitter"),
+    master,
+    black: add_source(chief, master, "BLACK", "test"),
+    wall: add_destination(chief, master, "WALL", "monitor"),
+    transmitter: add_destination(chief, master, "TX 1", "transmitter"),
+  }
+}
+
+fn with_station(scene: fn(Station)) { with_server(() => scene(build_station())) }
+
+// It has no rules.
+fn Station.add_free_panel(self, name: Str) -> TestClient {
+  with_key(name, add_key(@chief, created_id(@chief.post("/panels", named(name)))))
+}
+
+// Each pair is a source and a destination.
+fn send(panel: TestClient, pairs: [(Int, Int)]) -> Reply {
+  panel.post("/salvos", json.object().put("takes", takes_of(pairs)).finish())
+}
+
+fn saved_pairs(query: Sql) -> List<(Int, Int)> {
+  test_db.rows(query).map(cells => {
+    numbers = cells.filter_map(cell => cell?.to_int())
+    (numbers[0], numbers[1])
+  })
+}
+
+fn crosspoints() -> List<(Int, Int)> {
+  saved_pairs("select source_id, destination_id from crosspoint order by destination_id")
+}
+
+fn logged() -> List<(Int, Int)> {
+  saved_pairs("select source_id, destination_id from log_entry order by id")
+}
+
+test "a salvo changes its crosspoints, and logs those that differ" {
+  with_station(station => {
+    Station { panel, program, camera, monitor, spare_transmitter, black, wall, .. } = station
+    taken = panel.post("/takes", json.encode(takes_of([(program, monitor)])[0]))
+    expect taken.status() == 200 and taken.json_at("changes.0.previous_source_id") == "null"
+
+    sent = send(panel, [(program, monitor), (camera, spare_transmitter), (black, wall)])
+    expect sent.int_at("changes.size") == 2
+    expect send(panel, [(camera, monitor)]).int_at("changes.0.previous_source_id") == program
+    expect send(panel, [(camera, monitor)]).int_at("changes.size") == 0
+
+    expect crosspoints() == [(camera, monitor), (camera, spare_transmitter), (black, wall)]
+    expect logged()
+      == [(program, monitor), (camera, spare_transmitter), (black, wall), (camera, monitor)]
+  })
+}
+
+test "a salvo is refused whole, and the refusal names the take and the rule" {
+  with_station(station => {
+    Station { panel, program, unlabeled, spare_transmitter, black, wall, .. } = station
+    for (source, code) in [(program, "forbidden"), (unlabeled, "undecided")] {
+      refused = send(panel, [(black, wall), (source, spare_transmitter)])
+      expect refused.status() == 403 and refused.text_at("code") == code
+      expect refused.int_at("take.position") == 1 and refused.int_at("take.source_id") == source
+      expect refused.int_at("take.destination_id") == spare_transmitter
+      expect refused.int_at("rule.id") == station.rule_id
+        and refused.text_at("rule.name") == "Not on air"
+    }
+
+    expect crosspoints() == [] and logged() == []
+  })
+}
+
+test "a panel is held to its own rules and the ports' attributes, as they are now" {
+  with_station(station => {
+    Station { chief, panel, program, unlabeled, spare_transmitter, .. } = station
+    expect send(station.add_free_panel("MCR"), [(program, spare_transmitter)]).status() == 200
+    expect send(panel, [(program, spare_transmitter)]).status() == 403
+
+    _ = chief.put("/ports/{unlabeled}", `{"name": "AUX", "attributes": {"category": "tape"}}`)
+    expect send(panel, [(unlabeled, spare_transmitter)]).status() == 200
+
+    _ = chief.delete("/panels/{station.panel_id}/rules/{station.rule_id}")
+    expect send(panel, [(program, spare_transmitter)]).status() == 200
+  })
+}
+
+test "a salvo that can't be routed changes nothing" {
+  with_station(station => {
+    Station { panel, camera, monitor, black, wall, .. } = station
+    expect send(panel, []).status() == 400
+    expect send(panel, [(998, 999)]).text_at("code") == "unknown_source"
+    expect send(panel, [(black, wall), (camera, camera)]).text_at("code") == "unknown_destination"
+    expect send(panel, [(black, wall), (black, wall)]).text_at("code") == "repeated_destination"
+    expect send(panel, [(camera, monitor), (camera, wall)]).text_at("code") == "no_free_tie_line"
+    expect crosspoints() == [] and logged() == []
   })
 }

@@ -1,5 +1,6 @@
 // Decides what a salvo does: which crosspoints it changes, or why it's refused. Nothing here
 // changes anything, so a refusal at any take leaves them all as they were.
+import json { Json }
 import ./conditions { Condition }
 import ./wiring { Crosspoints, Take, Wiring }
 
@@ -17,6 +18,8 @@ pub data Breach {
 pub type Verdict = forbidden | undecided
 
 pub data Change { destination_id: Int, previous_source_id: Int?, source_id: Int }
+pub Change is Json { writes_null = true }
+
 pub data Plan { after: Crosspoints, changes: List<Change> }
 
 // Fails with an `Unroutable` or a `Breach`.

@@ -1,0 +1,128 @@
+// The routes by which a panel sends takes.
+import error
+import json { Json }
+import sql { Row }
+import server/db { Tx }
+import server/http { Reply, Response, SignedIn }
+import server/row_ids
+import server/verbs { Verbs }
+import ./access { Panel }
+import ./conditions
+import ./planning { Breach, Change, Rule }
+import ./switching
+import ./wiring { Take, Unroutable }
+
+pub fn add_routes(edit router: http.Router<Text>) {
+  router.with(access.panels_only, group => {
+    group.change("POST /takes", send_take)
+    group.change("POST /salvos", send_salvo)
+  })
+}
+
+type Takes = List<Take> where 1 <= it.size <= 1_000, "must have 1 to 1000 takes"
+data Salvo is Json { takes: Takes }
+
+fn send_take(caller: SignedIn<Text>, edit tx: Tx, wanted: Take) -> Outcome {
+  send_salvo(caller, edit tx, Salvo { takes: [wanted] })
+}
+
+fn send_salvo(caller: SignedIn<Text>, edit tx: Tx, salvo: Salvo) -> Outcome {
+  panel = access.admit_panel(edit tx, caller)
+  rules = load_rules(panel, edit tx)
+  applied = switching.apply_salvo(edit tx, panel, rules, salvo.takes) catch e {
+    match e {
+      Unroutable(unroutable) => return :refused(explain_obstacle(unroutable, salvo.takes))
+      Breach(breach) => return :refused(explain_breach(breach, salvo.takes, rules))
+      error.Error(other) => fail other
+    }
+  }
+
+  :applied(Receipt { salvo_id: applied.salvo_id, changes: applied.plan.changes })
+}
+
+data SavedRule is Row { id: Int, name: Text, forbids: Text }
+
+fn load_rules(panel: Panel, edit tx: Tx) -> List<Rule> {
+  tx.all<SavedRule>("select * from {panel.rules()} order by id").map(saved => {
+    forbids = conditions.parse(saved.forbids) catch _ { panic("a rule is read before it's saved") }
+    Rule { id: saved.id, name: saved.name, forbids }
+  })
+}
+
+// ## Replies
+
+type Outcome = applied(Receipt) | refused(Refusal)
+
+Outcome is Reply {
+  fn respond(take self) -> Response {
+    match self {
+      :applied(receipt) => http.json(200, json.encode(receipt))
+      :refused(refusal) => http.json(refusal.code.status, json.encode(refusal))
+    }
+  }
+}
+
+data Receipt is Json { salvo_id: Int, changes: List<Change> }
+
+table Code             | status: u16 | meaning: Str {
+  forbidden            | 403         | "is forbidden by"
+  undecided            | 403         | "can't be decided by"
+  no_free_tie_line     | 409         | "spans routers that have no free tie-line between them"
+  unknown_source       | 422         | "names a source that doesn't exist"
+  unknown_destination  | 422         | "names a destination that doesn't exist"
+  tie_line_port        | 422         | "names one end of a tie-line"
+  repeated_destination | 422         | "names the same destination as an earlier take"
+}
+
+// `error` and `code` are as in the server's other failures. `checked` has the two ports that the
+// rule was tested on, one of which may be the end of a tie-line.
+data Refusal {
+  error: Text,
+  code: Code,
+  refused_take: RefusedTake,
+  rule: RuleName? = none,
+  checked: Take? = none,
+}
+
+Refusal is Json { refused_take as "take" }
+
+// A refusal isn't kept for a repeat of its request, so its text needs no row's id.
+Refusal is row_ids.Searchable { skip error, rule }
+
+data RefusedTake { position: Int, source_id: Int, destination_id: Int }
+data RuleName { id: Int, name: Text }
+
+fn refusal_of(code: Code, position: Int, takes: [Take]) -> Refusal {
+  Take { source_id, destination_id } = takes[position]
+  Refusal {
+    error: "take {position} {code.meaning}",
+    code,
+    refused_take: RefusedTake { position, source_id, destination_id },
+  }
+}
+
+fn explain_obstacle(unroutable: Unroutable, takes: [Take]) -> Refusal {
+  code: Code = match unroutable.obstacle {
+    :unknown_source => :unknown_source
+    :unknown_destination => :unknown_destination
+    :tie_line_port => :tie_line_port
+    :repeated_destination => :repeated_destination
+    :no_free_tie_line => :no_free_tie_line
+  }
+
+  refusal_of(code, unroutable.position, takes)
+}
+
+fn explain_breach(breach: Breach, takes: [Take], rules: [Rule]) -> Refusal {
+  code: Code = match breach.verdict {
+    :forbidden => :forbidden
+    :undecided => :undecided
+  }
+
+  rule = rules[breach.rule_at]
+  var refusal = refusal_of(code, breach.position, takes)
+  refusal.error.add(" the rule \"{rule.name}\"")
+  refusal.rule = RuleName { id: rule.id, name: rule.name }
+  refusal.checked = Take { source_id: breach.source_id, destination_id: breach.destination_id }
+  refusal
+}
