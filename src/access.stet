@@ -106,3 +106,12 @@ LogEntries is tables.Shared { name = "log_entry" }
 pub fn Panel.log(self) -> Everything<LogEntries> {
   LogEntries.rows().restrict_to("panel_id = {@id}")
 }
+
+// These two are only written through switching.stet, under their router's lock.
+pub type CrosspointRows {}
+CrosspointRows is tables.Shared { name = "crosspoint" }
+pub fn crosspoints() -> sql.Rows<CrosspointRows> { CrosspointRows.rows().read_only() }
+
+pub type TieLines {}
+TieLines is tables.Shared { name = "tie_line" }
+pub fn tie_lines() -> sql.Rows<TieLines> { TieLines.rows().read_only() }

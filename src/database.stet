@@ -95,5 +95,20 @@ pub Migrations is db.Schema {
     db_rules.on_update("each_change_has_a_new_entry", "crosspoint", "new.salvo_id <> old.salvo_id"),
     db_rules.on_update("entry_is_never_edited", "log_entry", "false"),
     db_rules.on_delete("entry_is_never_removed", "log_entry", "false"),
+    db.step(
+      "create_tie_line",
+      """
+        create table tie_line (
+          id bigserial primary key,
+          from_router_id bigint not null,
+          destination_id bigint not null unique,
+          to_router_id bigint not null check (to_router_id <> from_router_id),
+          source_id bigint not null unique,
+          foreign key (from_router_id, destination_id) references port (router_id, id),
+          foreign key (to_router_id, source_id) references port (router_id, id));
+        create index tie_line_by_from_router on tie_line (from_router_id);
+        create index tie_line_by_to_router on tie_line (to_router_id, id)
+        """,
+    ),
   ]
 }

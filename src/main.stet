@@ -17,6 +17,7 @@ import ./panels
 import ./routers
 import ./rules
 import ./salvos
+import ./tie_lines
 
 const admin_role = 1
 
@@ -26,6 +27,7 @@ fn add_routes(edit router: http.Router<Text>) {
   panels.add_routes(edit router)
   rules.add_routes(edit router)
   salvos.add_routes(edit router)
+  tie_lines.add_routes(edit router)
   router.health("/healthz", () => true)
 }
 

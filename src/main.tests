@@ -367,3 +367,88 @@ test "a salvo that can't be routed changes nothing" {
     expect crosspoints() == [] and logged() == []
   })
 }
+
+// ## Tie-lines
+
+data Tie { id: Int, leaves: Int, arrives: Int }
+
+fn link(chief: TestClient, destination_id: Int, source_id: Int) -> Reply {
+  chief.post(
+    "/tie-lines",
+    json.object().put("destination_id", destination_id).put("source_id", source_id).finish(),
+  )
+}
+
+// Adds a tie-line from the studio's router to master control's.
+fn Station.add_tie(self, name: Str) -> Tie {
+  (leaves, arrives) =
+    (add_destination(@chief, @studio, name, "tie"), add_source(@chief, @master, name, "tie"))
+  Tie { id: created_id(link(@chief, leaves, arrives)), leaves, arrives }
+}
+
+test "a take that spans routers holds a tie-line until its destination takes another source" {
+  with_station(station => {
+    Station { chief, panel, camera, black, wall, transmitter, .. } = station
+    tie = station.add_tie("TL 1")
+    expect send(panel, [(camera, wall)]).int_at("changes.size") == 2
+    expect crosspoints() == [(tie.arrives, wall), (camera, tie.leaves)]
+    expect chief.get("/tie-lines").int_at("items.0.used_by") == wall
+
+    refused = send(panel, [(camera, transmitter)])
+    expect refused.status() == 409 and refused.text_at("code") == "no_free_tie_line"
+    expect chief.delete("/tie-lines/{tie.id}").text_at("code") == "in_use"
+
+    // The studio's end already has the camera, so it doesn't change.
+    expect send(panel, [(camera, transmitter), (black, wall)]).int_at("changes.size") == 2
+    expect crosspoints() == [(black, wall), (tie.arrives, transmitter), (camera, tie.leaves)]
+
+    expect send(panel, [(black, transmitter)]).status() == 200
+    expect chief.get("/tie-lines").json_at("items.0.used_by") == "null"
+    expect chief.delete("/tie-lines/{tie.id}").status() == 204
+    expect chief.delete("/tie-lines/{tie.id}").status() == 404
+    expect send(panel, [(camera, wall)]).status() == 409
+  })
+}
+
+test "a panel can't get round its rules by a tie-line, or by either end of one" {
+  with_station(station => {
+    Station { panel, program, camera, transmitter, wall, .. } = station
+    tie = station.add_tie("TL 1")
+    expect send(panel, [(camera, transmitter)]).status() == 200
+    expect send(panel, [(program, transmitter)]).text_at("code") == "forbidden"
+    expect send(panel, [(program, tie.leaves)]).text_at("code") == "tie_line_port"
+    expect send(panel, [(tie.arrives, wall)]).text_at("code") == "tie_line_port"
+    expect crosspoints() == [(tie.arrives, transmitter), (camera, tie.leaves)]
+  })
+}
+
+test "a rule about a tie-line's own crosspoint refuses the salvo" {
+  with_station(station => {
+    Station { chief, panel, camera, monitor, wall, .. } = station
+    tie = station.add_tie("TL 1")
+    id = created_id(
+      chief.post("/panels/{station.panel_id}/rules", rule("Stay home", `destination.level = "tie"`))
+    )
+    refused = send(panel, [(camera, monitor), (camera, wall)])
+    expect refused.text_at("error") == `take 1 is forbidden by the rule "Stay home"`
+    expect refused.int_at("rule.id") == id and refused.int_at("take.destination_id") == wall
+    expect refused.int_at("checked.destination_id") == tie.leaves
+    expect crosspoints() == [] and logged() == []
+  })
+}
+
+test "a tie-line goes from a destination to an idle source on another router" {
+  with_station(station => {
+    Station { chief, panel, camera, monitor, black, wall, .. } = station
+    tie = station.add_tie("TL 1")
+    expect link(chief, camera, black).text_at("field") == "destination_id"
+    expect link(chief, monitor, wall).text_at("field") == "source_id"
+    expect link(chief, monitor, camera).status() == 400
+    expect link(chief, tie.leaves, black).text_at("code") == "port_taken"
+    expect link(chief, monitor, tie.arrives).text_at("code") == "port_taken"
+
+    expect send(panel, [(black, wall)]).status() == 200
+    expect link(chief, monitor, black).text_at("code") == "in_use"
+    expect chief.get("/tie-lines").int_at("items.size") == 1
+  })
+}

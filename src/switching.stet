@@ -1,23 +1,78 @@
-// Saves changes to the routers. Each router's crosspoints are one group of rows, with one lock.
+// Saves changes to the routers. A router's crosspoints and the tie-lines that lead into it are one
+// group of rows, with one lock.
+import error
+import maps
 import sql { Row }
 import server/db { Tx }
 import server/db_group
 import server/row
-import ./access { Panel }
+import ./access { Engineer, Panel }
 import ./planning { Plan, Rule }
 import ./ports { Port }
-import ./wiring { Crosspoints, Take, Wiring }
+import ./wiring { Crosspoints, Take, TieLine, Wiring }
 
 // `salvo_id` is the salvo that last changed it, which ties it to its entry in the log.
 data Crosspoint is Row { source_id: Int, salvo_id: Int }
 
-data Router { crosspoints: Map<Int, Crosspoint> = Map() }
+pub data IncomingLine { from_router_id: Int, destination_id: Int, source_id: Int }
+IncomingLine is Row
+
+data Router { crosspoints: Map<Int, Crosspoint> = Map(), tie_lines: Map<Int, IncomingLine> = Map() }
 
 fn Router.tables(edit self, edit tables: db_group.Tables) {
   tables.rows("crosspoint (router_id, destination_id)", edit @crosspoints)
+  tables.rows("tie_line (to_router_id, id)", edit @tie_lines)
 }
 
+fn Router.routes_on(self, line: IncomingLine) -> i128 {
+  maps.count(@crosspoints, crosspoint => crosspoint.source_id == line.source_id)
+}
+
+// The library refuses to save a router for which this is false.
+fn Router.shares_no_tie_line(self) -> Bool { @tie_lines.all((_, line) => @routes_on(line) <= 1) }
+
 fn router_key(id: Int) -> db_group.Key { db_group.key(["{id}"]) }
+
+// ## Tie-lines
+
+// Returns the new line's id.
+pub fn add_tie_line(edit tx: Tx, _by: Engineer, to_router_id: Int, line: IncomingLine) -> Int {
+  (_, saved) = db_group.update(
+    edit tx,
+    router_key(to_router_id),
+    Router {},
+    Router.tables,
+    Router.shares_no_tie_line,
+    router => {
+      // Those destinations would start to carry a route that no panel's rules had been tested on.
+      if router.routes_on(line) > 0 {
+        fail error.conflict("a destination is switched to that source", code: "in_use")
+      }
+
+      maps.add(edit router.tie_lines, line)
+    },
+  )
+
+  maps.last_key(saved.tie_lines)
+}
+
+pub fn remove_tie_line(edit tx: Tx, _by: Engineer, to_router_id: Int, id: Int) {
+  _ = db_group.update(
+    edit tx,
+    router_key(to_router_id),
+    Router {},
+    Router.tables,
+    Router.shares_no_tie_line,
+    router => {
+      line = error.found(router.tie_lines.swap_remove(id))
+      if router.routes_on(line) > 0 {
+        fail error.conflict("a route is using that tie-line", code: "in_use")
+      }
+    },
+  )
+}
+
+// ## Salvos
 
 pub data Applied { salvo_id: Int, plan: Plan }
 
@@ -29,7 +84,7 @@ pub fn apply_salvo(edit tx: Tx, panel: Panel, rules: [Rule], takes: [Take]) -> A
     takes.map(wanted => wanted.source_id) + takes.map(wanted => wanted.destination_id),
   )
   router_ids = Set.of(named.map(port => port.router_id)).keys().sorted()
-  plant = Wiring { ports: Map.of(named, port => (port.id, port)), tie_lines: Map() }
+  plant = load_wiring(edit tx, named, router_ids)
   salvo_id = row.required(tx.execute_one<Int>("select nextval('salvo_id')"))
 
   (plan, _) = db_group.update_several(
@@ -37,7 +92,7 @@ pub fn apply_salvo(edit tx: Tx, panel: Panel, rules: [Rule], takes: [Take]) -> A
     Map.of(router_ids, id => (id, Router {})),
     (routers, groups) => {
       for id in router_ids {
-        groups.add(router_key(id), edit routers[id], Router.tables, _ => true)
+        groups.add(router_key(id), edit routers[id], Router.tables, Router.shares_no_tie_line)
       }
     },
     routers => {
@@ -87,6 +142,21 @@ fn load_ports(edit tx: Tx, ids: [Int]) -> List<Port> {
     from {access.ports()} join {access.routers()} on router.id = port.router_id
     where port.id = any({ids})
     """)
+}
+
+// This has the lines that leave these routers too, since a take mustn't name either end of one.
+// They're read before the routers are locked, which is safe as every transaction is serializable.
+fn load_wiring(edit tx: Tx, named: [Port], router_ids: [Int]) -> Wiring {
+  lines = tx.all<TieLine>("""
+    select * from {access.tie_lines()}
+    where from_router_id = any({router_ids}) or to_router_id = any({router_ids}) order by id
+    """)
+  ends =
+    load_ports(edit tx, lines.map(line => line.source_id) + lines.map(line => line.destination_id))
+  Wiring {
+    ports: Map.of(named + ends, port => (port.id, port)),
+    tie_lines: Map.of(lines, line => (line.source_id, line)),
+  }
 }
 
 fn crosspoints_of(routers: Map<Int, Router>) -> Crosspoints {

@@ -1,5 +1,6 @@
 // How takes become crosspoints. Ports go by their ids, which are unique across routers.
 import json { Json }
+import sql { Row }
 import ./ports { Port }
 
 // What a panel asks for: to see this source at this destination.
@@ -11,6 +12,7 @@ pub type Crosspoints = Map<Int, Int>
 // A cable from a destination of one router to a source of another. It's in use while some
 // destination is switched to that source, so there's no separate record of who holds it.
 pub data TieLine { id: Int, destination_id: Int, source_id: Int }
+pub TieLine is Row
 
 // The ports that a salvo names, and its routers' tie-lines with the ports at their ends. A tie-line
 // is under the id of its source, and the first that's free is the one that's used.

@@ -1,0 +1,82 @@
+// The routes by which engineers link routers.
+import error
+import json { Json }
+import sql { Row }
+import server/db { Page, Tx }
+import server/http { Created }
+import server/row
+import server/verbs { Verbs }
+import ./access { Engineer }
+import ./api { Paging }
+import ./ports { Kind }
+import ./switching
+
+pub fn add_routes(edit router: http.Router<Text>) {
+  router.change("POST /tie-lines", add_tie_line)
+  router.read("GET /tie-lines", list_tie_lines)
+  router.change("DELETE /tie-lines/:id", remove_tie_line)
+}
+
+// The signal leaves one router at `destination_id`, and enters the other at `source_id`.
+data NewTieLine is Json { destination_id: Int, source_id: Int }
+
+// `used_by` is the destination that it's feeding, or none if it's free.
+data TieLineView is Row {
+  id: Int,
+  from_router_id: Int,
+  destination_id: Int,
+  to_router_id: Int,
+  source_id: Int,
+  used_by: Int?,
+}
+
+TieLineView is Json { writes_null = true }
+
+fn views() -> sql.Rows<TieLineView> {
+  """
+    select tie_line.*, crosspoint.destination_id as used_by
+    from {access.tie_lines()} left join {access.crosspoints()}
+      on crosspoint.router_id = tie_line.to_router_id and crosspoint.source_id = tie_line.source_id
+    """
+}
+
+fn add_tie_line(engineer: Engineer, edit tx: Tx, new: NewTieLine) -> Created<TieLineView> {
+  from_router_id = error.check_field(
+    "destination_id",
+    router_of(edit tx, :destination, new.destination_id),
+    "isn't a destination",
+  )
+  to_router_id =
+    error.check_field("source_id", router_of(edit tx, :source, new.source_id), "isn't a source")
+  error.check(from_router_id != to_router_id, "a tie-line links two different routers")
+
+  clash = tx.one<Int>("""
+    select id from {access.tie_lines()}
+    where destination_id = {new.destination_id} or source_id = {new.source_id} limit 1
+    """)
+  if clash is some(other) {
+    fail error.conflict("tie-line {other} has one of those ports", code: "port_taken")
+  }
+
+  line = switching.IncomingLine {
+    from_router_id,
+    destination_id: new.destination_id,
+    source_id: new.source_id,
+  }
+
+  id = switching.add_tie_line(edit tx, engineer, to_router_id, line)
+  Created(row.required(tx.find<TieLineView>(views(), id)))
+}
+
+fn router_of(edit tx: Tx, kind: Kind, port_id: Int) -> Int? {
+  tx.one<Int>("select router_id from {access.ports()} where id = {port_id} and kind = {kind}")
+}
+
+fn list_tie_lines(_: Engineer, paging: Paging) -> Page<TieLineView> {
+  db.page<TieLineView>(views(), "id", paging.page())
+}
+
+fn remove_tie_line(engineer: Engineer, edit tx: Tx, id: Int) {
+  line = error.found(tx.find<TieLineView>(views(), id))
+  switching.remove_tie_line(edit tx, engineer, line.to_router_id, id)
+}
