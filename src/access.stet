@@ -103,6 +103,8 @@ pub fn Panel.rules(self) -> sql.Rows<Rules> { Rules.rows().where("panel_id = {@i
 pub type LogEntries {}
 LogEntries is tables.Shared { name = "log_entry" }
 
+pub fn Engineer.log(self) -> sql.Rows<LogEntries> { LogEntries.rows().read_only() }
+
 pub fn Panel.log(self) -> Everything<LogEntries> {
   LogEntries.rows().restrict_to("panel_id = {@id}")
 }

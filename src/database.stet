@@ -110,5 +110,23 @@ pub Migrations is db.Schema {
         create index tie_line_by_to_router on tie_line (to_router_id, id)
         """,
     ),
+    db.step(
+      "add_take_to_log_entry",
+      """
+        alter table log_entry
+          add column take_source_id bigint not null references port,
+          add column take_destination_id bigint not null references port
+        """,
+    ),
+    db.step(
+      "index_log_entry",
+      """
+        create index log_by_panel on log_entry (panel_id, id);
+        create index log_by_router on log_entry (router_id, id);
+        create index log_by_destination on log_entry (destination_id, id);
+        create index log_by_take_destination on log_entry (take_destination_id, id);
+        create index log_by_time on log_entry (made_at)
+        """,
+    ),
   ]
 }

@@ -14,6 +14,7 @@ import ./access
 import ./database
 import ./engineers
 import ./panels
+import ./review
 import ./routers
 import ./rules
 import ./salvos
@@ -28,6 +29,7 @@ fn add_routes(edit router: http.Router<Text>) {
   rules.add_routes(edit router)
   salvos.add_routes(edit router)
   tie_lines.add_routes(edit router)
+  review.add_routes(edit router)
   router.health("/healthz", () => true)
 }
 

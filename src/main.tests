@@ -3,7 +3,7 @@ import json
 import keys { FakeKeys }
 import sql
 import server/db { Schema }
-import server/scenarios { Reply, TestClient, anonymous, as_user }
+import server/scenarios { Reply, TestClient, anonymous, as_user, wait }
 import server/test_db
 import ./sample_plant { takes_of }
 
@@ -450,5 +450,69 @@ test "a tie-line goes from a destination to an idle source on another router" {
     expect send(panel, [(black, wall)]).status() == 200
     expect link(chief, monitor, black).text_at("code") == "in_use"
     expect chief.get("/tie-lines").int_at("items.size") == 1
+  })
+}
+
+// ## Reviewing
+
+test "the log says who changed each crosspoint, when, and for which take" {
+  with_station(station => {
+    Station { chief, panel, program, camera, wall, .. } = station
+    tie = station.add_tie("TL 1")
+    _ = send(panel, [(camera, wall)])
+    wait(1h)
+    salvo_id = send(panel, [(program, wall)]).int_at("salvo_id")
+
+    log = chief.get("/log")
+    expect log.int_at("items.size") == 3 and log.int_at("items.0.salvo_id") == salvo_id
+    expect log.text_at("items.0.made_at").starts_with("2027-03-01T10:00")
+    names =
+      ["panel", "router", "source", "destination"].map(field => log.text_at("items.0.{field}"))
+    expect names.join(", ") == "Studio 1, Studio, PGM, TL 1"
+    expect log.int_at("items.0.previous_source_id") == camera
+    expect log.int_at("items.0.destination_id") == tie.leaves
+    expect log.int_at("items.0.take_source_id") == program
+    expect log.int_at("items.0.take_destination_id") == wall
+  })
+}
+
+test "the log can be searched, and read a page at a time" {
+  with_station(station => {
+    Station { chief, panel, program, camera, monitor, black, wall, transmitter, .. } = station
+    tie = station.add_tie("TL 1")
+    first = send(panel, [(camera, wall), (black, transmitter)]).int_at("salvo_id")
+    wait(1h)
+    _ = send(station.add_free_panel("MCR"), [(program, wall), (program, monitor)])
+
+    searches = [
+      ("salvo_id={first}", 3),
+      ("panel_id={station.panel_id}", 3),
+      ("router_id={station.master}", 2),
+      ("destination_id={wall}", 3),
+      ("destination_id={tie.leaves}", 2),
+      ("since=2027-03-01T09:30:00Z", 2),
+      ("before=2027-03-01T09:30:00Z&router_id={station.studio}", 1),
+    ]
+    for (search, count) in searches {
+      expect chief.get("/log?{search}").int_at("items.size") == count
+    }
+
+    newest = chief.get("/log?limit=3")
+    expect chief.get("/log?after={newest.text_at("next")}").int_at("items.size") == 2
+  })
+}
+
+test "a panel sees what each destination shows, even through a tie-line" {
+  with_station(station => {
+    Station { panel, camera, black, wall, transmitter, .. } = station
+    tie = station.add_tie("TL 1")
+    _ = send(panel, [(camera, wall), (black, transmitter)])
+
+    shown = panel.get("/routers/{station.master}/crosspoints")
+    expect shown.int_at("items.size") == 2 and shown.int_at("items.0.destination_id") == wall
+    expect shown.int_at("items.0.source_id") == tie.arrives
+      and shown.int_at("items.0.origin_id") == camera
+    expect shown.int_at("items.1.source_id") == black and shown.int_at("items.1.origin_id") == black
+    expect panel.get("/routers/99/crosspoints").status() == 404
   })
 }

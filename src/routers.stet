@@ -36,9 +36,7 @@ fn list_routers(_: SignedIn<Text>, paging: Paging) -> Page<Router> {
   db.page<Router>(access.routers(), "id", paging.page())
 }
 
-fn check_router_exists(edit tx: Tx, id: Int) {
-  _ = error.found(tx.find<Router>(access.routers(), id))
-}
+pub fn check_exists(edit tx: Tx, id: Int) { _ = error.found(tx.find<Router>(access.routers(), id)) }
 
 data NewPort is Json { kind: Kind, name: Name, attributes: Attributes = Map() }
 
@@ -51,7 +49,7 @@ data PortView is Json, Row {
 }
 
 fn add_port(engineer: Engineer, edit tx: Tx, id: Int, new: NewPort) -> Created<PortView> {
-  check_router_exists(edit tx, id)
+  check_exists(edit tx, id)
   added = tx.execute_one<PortView>("""
     insert into {engineer.ports()} (router_id, kind, name, attributes)
     values ({id}, {new.kind}, {new.name}, {json.AsText(new.attributes)})
@@ -65,7 +63,7 @@ fn port_name_taken() -> error.Error {
 }
 
 fn list_ports(_: SignedIn<Text>, edit tx: Tx, id: Int, paging: Paging) -> Page<PortView> {
-  check_router_exists(edit tx, id)
+  check_exists(edit tx, id)
   tx.page<PortView>(access.ports().where("router_id = {id}"), "id", paging.page())
 }
 

@@ -110,6 +110,7 @@ pub fn apply_salvo(edit tx: Tx, panel: Panel, rules: [Rule], takes: [Take]) -> A
   )
 
   made_at = Clock.now()
+  take_for = takes_by_destination(plant, plan.after, takes)
   _ = tx.insert_all(
     panel.log(),
     plan.changes.map(change => LogEntry {
@@ -120,6 +121,8 @@ pub fn apply_salvo(edit tx: Tx, panel: Panel, rules: [Rule], takes: [Take]) -> A
       destination_id: change.destination_id,
       previous_source_id: change.previous_source_id,
       source_id: change.source_id,
+      take_source_id: take_for[change.destination_id].source_id,
+      take_destination_id: take_for[change.destination_id].destination_id,
     }),
   )
 
@@ -134,6 +137,21 @@ data LogEntry is Row {
   destination_id: Int,
   previous_source_id: Int?,
   source_id: Int,
+  take_source_id: Int,
+  take_destination_id: Int,
+}
+
+// Finds the take that each of a salvo's crosspoints is for.
+fn takes_by_destination(plant: Wiring, after: Crosspoints, takes: [Take]) -> Map<Int, Take> {
+  var found = Map<Int, Take>()
+  for wanted in takes {
+    found[wanted.destination_id] = wanted
+    if plant.line_feeding(after, wanted.destination_id) is some(line) {
+      found[line.destination_id] = wanted
+    }
+  }
+
+  found
 }
 
 fn load_ports(edit tx: Tx, ids: [Int]) -> List<Port> {

@@ -1,0 +1,90 @@
+// The routes that show the crosspoints as they are, and the log of how they came to be so.
+import json { Json }
+import sql { Row }
+import server/db { Page, Tx }
+import server/http { SignedIn }
+import server/verbs { Verbs }
+import ./access { Engineer }
+import ./api { Paging }
+import ./routers
+
+pub fn add_routes(edit router: http.Router<Text>) {
+  router.read("GET /log", list_log)
+  router.with(access.engineers_and_panels, group => {
+    group.query("GET /routers/:id/crosspoints", list_crosspoints)
+  })
+}
+
+// `origin_id` is the source that the destination shows, which is on another router if `source_id`
+// is the end of a tie-line.
+data CrosspointView is Json, Row { destination_id: Int, source_id: Int, origin_id: Int }
+
+fn list_crosspoints(
+  _: SignedIn<Text>,
+  edit tx: Tx,
+  id: Int,
+  paging: Paging,
+) -> Page<CrosspointView> {
+  routers.check_exists(edit tx, id)
+  rows: sql.Rows<CrosspointView> = """
+    select here.destination_id, here.source_id, coalesce(far.source_id, here.source_id) as origin_id
+    from {access.crosspoints()} here
+      left join {access.tie_lines()} on tie_line.source_id = here.source_id
+      left join {access.crosspoints()} far on far.destination_id = tie_line.destination_id
+    where here.router_id = {id}
+    """
+  tx.page<CrosspointView>(rows, "destination_id", paging.page())
+}
+
+// The names are those that the panel, the router and the ports have now.
+data Entry is Row {
+  id: Int,
+  made_at: Moment,
+  salvo_id: Int,
+  panel_id: Int,
+  panel: Text,
+  router_id: Int,
+  router: Text,
+  destination_id: Int,
+  destination: Text,
+  source_id: Int,
+  source: Text,
+  previous_source_id: Int?,
+  take_source_id: Int,
+  take_destination_id: Int,
+}
+
+Entry is Json { writes_null = true }
+
+data Search is http.Query {
+  salvo_id: Int? = none,
+  panel_id: Int? = none,
+  router_id: Int? = none,
+  destination_id: Int? = none,
+  since: Moment? = none,
+  before: Moment? = none,
+}
+
+fn list_log(engineer: Engineer, search: Search, paging: Paging) -> Page<Entry> {
+  var rows: sql.Rows<Entry> = """
+    select log_entry.*, panel.name as panel, router.name as router,
+      destination.name as destination, source.name as source
+    from {engineer.log()}
+      join {engineer.panels()} on panel.id = log_entry.panel_id
+      join {access.routers()} on router.id = log_entry.router_id
+      join {access.ports()} destination on destination.id = log_entry.destination_id
+      join {access.ports()} source on source.id = log_entry.source_id
+    """
+  if search.salvo_id is some(id) { rows = rows.where("salvo_id = {id}") }
+  if search.panel_id is some(id) { rows = rows.where("panel_id = {id}") }
+  if search.router_id is some(id) { rows = rows.where("router_id = {id}") }
+  if search.since is some(time) { rows = rows.where("made_at >= {time}") }
+  if search.before is some(time) { rows = rows.where("made_at < {time}") }
+
+  // What a destination shows can change at the far end of its tie-line, so those entries count too.
+  if search.destination_id is some(id) {
+    rows = rows.where_any(["destination_id = {id}", "take_destination_id = {id}"])
+  }
+
+  db.page<Entry>(rows, "id desc", paging.page())
+}
