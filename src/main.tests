@@ -1,9 +1,11 @@
 // These tests run the real server beside an empty database, on a simulated network and clock.
+import error
 import json
 import keys { FakeKeys }
 import sql
+import tasks
 import server/db { Schema }
-import server/scenarios { Reply, TestClient, anonymous, as_user, wait }
+import server/scenarios { Reply, TestClient, anonymous, as_user, becomes_true, wait }
 import server/test_db
 import ./sample_plant { takes_of }
 
@@ -514,5 +516,180 @@ test "a panel sees what each destination shows, even through a tie-line" {
       and shown.int_at("items.0.origin_id") == camera
     expect shown.int_at("items.1.source_id") == black and shown.int_at("items.1.origin_id") == black
     expect panel.get("/routers/99/crosspoints").status() == 404
+  })
+}
+
+// ## Races and failures
+
+test "when several panels want the last tie-line at once, one gets it" {
+  with_station(station => {
+    Station { chief, program, camera, master, wall, transmitter, .. } = station
+    tie = station.add_tie("TL 1")
+    panels = ["A", "B", "C"].map(name => station.add_free_panel(name))
+    pairs = [
+      (program, wall),
+      (camera, transmitter),
+      (camera, add_destination(chief, master, "REC", "tape")),
+    ]
+    statuses = tasks.map_index(3, i => send(panels[i], [pairs[i]]).status())
+    expect statuses.sorted() == [200, 409, 409]
+
+    (source, destination) = pairs[statuses.find(200) else panic("one won")]
+    expect Set.of(crosspoints()) == Set.of([(source, tie.leaves), (tie.arrives, destination)])
+    expect logged().size == 2
+  })
+}
+
+test "salvos that are sent at once are applied one after the other" {
+  with_station(station => {
+    Station { program, camera, unlabeled, monitor, wall, .. } = station
+    tie = station.add_tie("TL 1")
+    panels = ["A", "B", "C"].map(name => station.add_free_panel(name))
+    sources = [program, camera, unlabeled]
+    statuses =
+      tasks.map_index(3, i => send(panels[i], [(sources[i], monitor), (sources[i], wall)]).status())
+    expect statuses == [200, 200, 200]
+
+    last = crosspoints()[0].0
+    expect crosspoints() == [(last, monitor), (tie.arrives, wall), (last, tie.leaves)]
+
+    // Each of the monitor's entries goes on from the one before it.
+    log = station.chief.get("/log?destination_id={monitor}")
+    expect log.int_at("items.size") == 3 and log.int_at("items.0.source_id") == last
+    for i in 0..2 {
+      expect log.int_at("items.{i}.previous_source_id") == log.int_at("items.{i + 1}.source_id")
+    }
+  })
+}
+
+test "a tie-line isn't removed from under a take that's sent at the same time" {
+  with_station(station => {
+    tie = station.add_tie("TL 1")
+    remover = each(0, 1)
+    statuses = tasks.map_index(2, i => {
+      if i == remover { return station.chief.delete("/tie-lines/{tie.id}").status() }
+      send(station.panel, [(station.camera, station.wall)]).status()
+    })
+
+    expect (statuses[remover], statuses[1 - remover], crosspoints().size) is (204, 409, 0)
+      | (409, 200, 2)
+  })
+}
+
+test "a salvo that's sent again under its key isn't applied again" {
+  with_station(station => {
+    Station { panel, program, camera, monitor, .. } = station
+    retrying = panel.with_header("idempotency-key", "first")
+    first = send(retrying, [(program, monitor)])
+    _ = send(panel, [(camera, monitor)])
+    expect send(retrying, [(program, monitor)]).body == first.body
+    expect logged() == [(program, monitor), (camera, monitor)]
+  })
+}
+
+test "whatever fails during a salvo, it's applied and logged whole or not at all" {
+  set_time_limit(5m)
+  with_station(station => {
+    Station { camera, monitor, wall, .. } = station
+    tie = station.add_tie("TL 1")
+    panel = station.panel.with_header("idempotency-key", "k")
+    pairs = [(camera, monitor), (camera, wall)]
+    whole = [(camera, monitor), (tie.arrives, wall), (camera, tie.leaves)]
+
+    sent = simulate(() => send(panel, pairs))
+    expect crosspoints() == whole or (crosspoints() == [] and sent.end is not :status(200))
+
+    expect becomes_true(1m, () => send(panel, pairs).end is :status(200))
+    expect crosspoints() == whole and logged().sorted_by(pair => pair.1) == whole
+  })
+}
+
+// The message names the rule or the constraint that refused the write.
+fn failure_of(write: fn() -> Int fails error.Error) -> Text {
+  _ = write() catch e { return e.operator_message() }
+  "nothing"
+}
+
+test "the database refuses a write that would make the log wrong" {
+  with_station(station => {
+    Station { program, camera, monitor, .. } = station
+    _ = send(station.panel, [(camera, monitor)])
+    _ = send(station.panel, [(program, monitor)])
+    with db.Pool = db.new_pool(), db.Db = test_db.of_scene() {
+      expect failure_of(() => db.execute("update crosspoint set source_id = {camera}"))
+        .contains("each_change_has_a_new_entry")
+      expect failure_of(
+        () => db.execute("update crosspoint set source_id = {camera}, salvo_id = 99")
+      ).contains("change_is_logged")
+      expect failure_of(() => db.execute("update log_entry set made_at = now()"))
+        .contains("entry_is_never_edited")
+      expect failure_of(() => db.execute("delete from log_entry where salvo_id = 1"))
+        .contains("entry_is_never_removed")
+      for (salvo_id, refuser) in [
+        (2, "one_entry_for_each_change"),
+        (99, "entry_matches_its_crosspoint"),
+      ] {
+        expect failure_of(() => db.execute("""
+          insert into log_entry (salvo_id, panel_id, made_at, router_id, destination_id, source_id,
+            take_source_id, take_destination_id)
+          select {salvo_id}, panel_id, made_at, router_id, destination_id, source_id,
+            take_source_id, take_destination_id from log_entry where salvo_id = 2
+          """))
+          .contains(refuser)
+      }
+    }
+
+    expect logged() == [(camera, monitor), (program, monitor)]
+  })
+}
+
+// ## Who may call what
+
+test "only an engineer reviews and edits, and only a panel routes" {
+  with_station(station => {
+    Station { chief, panel, camera, monitor, .. } = station
+    (own, tie) = ("/panels/{station.panel_id}", station.add_tie("TL 1"))
+    for caller in [
+      panel,
+      anonymous(),
+      as_user("forger").with_header("authorization", "Bearer [REDACTED]"),
+    ] {
+      for path in ["/log", "/tie-lines", "/panels", "/engineers", "{own}/rules", "{own}/keys"] {
+        expect caller.get(path).status() == 401
+      }
+
+      for path in [
+        "/routers",
+        "/routers/{station.studio}/ports",
+        "/tie-lines",
+        "/panels",
+        "/engineers",
+        "{own}/rules",
+        "{own}/keys",
+      ] {
+        expect caller.post(path, named("X")).status() == 401
+      }
+
+      expect caller.put("{own}/rules/{station.rule_id}", rule("Open", "false")).status() == 401
+      expect caller.put("/ports/{station.program}", `{"name": "X", "attributes": {}}`).status()
+        == 401
+      for path in [
+        "{own}/rules/{station.rule_id}",
+        "/tie-lines/{tie.id}",
+        "{own}/keys/1",
+        "/engineers/1",
+      ] {
+        expect caller.delete(path).status() == 401
+      }
+    }
+
+    key_id = chief.get("{own}/keys").text_at("items.0.id")
+    expect chief.delete("{own}/keys/{key_id}").status() == 204
+    for caller in [chief, panel, anonymous()] {
+      expect send(caller, [(camera, monitor)]).status() == 401
+      expect caller.post("/takes", json.encode(takes_of([(camera, monitor)])[0])).status() == 401
+    }
+
+    expect crosspoints() == []
   })
 }
