@@ -13,7 +13,9 @@ import ./switching
 import ./wiring { Take, Unroutable }
 
 pub fn add_routes(edit router: http.Router<Text>) {
-  router.with(access.panels_only, group => {
+  // The largest salvo, under the most rules, needs more than a request usually gets.
+  options = http.Options { ..access.panels_only, max_body: 262_144, cpu: 5s }
+  router.with(options, group => {
     group.change("POST /takes", send_take)
     group.change("POST /salvos", send_salvo)
   })

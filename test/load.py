@@ -1,0 +1,187 @@
+#!/usr/bin/env python3
+# Runs two copies of the built server on one database: the largest salvo on large routers, and then
+# many panels at once while one copy is killed. PROGRAM, PORT and DATABASE_URL come from the runner.
+import collections
+import http.client
+import json
+import os
+import random
+import socket
+import subprocess
+import time
+from concurrent.futures import ThreadPoolExecutor
+
+PORTS = [int(os.environ["PORT"]), int(os.environ["PORT"]) + 1]
+PASSWORD = "the password of chief"
+servers = []
+
+
+def start(port):
+    settings = {"PORT": str(port), "ADMIN_NAME": "chief", "ADMIN_PASSWORD": PASSWORD}
+    with open(f"server-{port}.log", "a") as log:
+        server = subprocess.Popen([os.environ["PROGRAM"]], env={**os.environ, **settings}, stderr=log)
+    servers.append(server)
+    while server.poll() is None:
+        try:
+            socket.create_connection(("127.0.0.1", port)).close()
+            return server
+        except ConnectionRefusedError:
+            time.sleep(0.05)
+    raise AssertionError("the server didn't start")
+
+
+def call(token, method, path, body=None, port=PORTS[0], key=None):
+    headers = {"Content-Type": "application/json"}
+    if token:
+        headers["Authorization"] = f"Bearer {token}"
+    if key:
+        headers["Idempotency-Key"] = key
+    connection = http.client.HTTPConnection("127.0.0.1", port, timeout=60)
+    try:
+        connection.request(method, path, None if body is None else json.dumps(body), headers)
+        response = connection.getresponse()
+        return response.status, json.loads(response.read())
+    finally:
+        connection.close()
+
+
+def add(path, body):
+    status, reply = call(chief, "POST", path, body)
+    assert status == 201, (path, status, reply)
+    return reply
+
+
+def list_all(path):
+    items, after = [], ""
+    while after is not None:
+        status, page = call(chief, "GET", f"{path}?after={after}")
+        assert status == 200, (path, status, page)
+        items += page["items"]
+        after = page.get("next")
+    return items
+
+
+def add_router(name, size, attributes):
+    """Returns its id, its sources and its destinations."""
+    router = add("/routers", {"name": name})["id"]
+    def add_ports(kind):
+        bodies = [{"kind": kind, "name": f"{n}", "attributes": attributes} for n in range(size)]
+        return [add(f"/routers/{router}/ports", body)["id"] for body in bodies]
+    return router, add_ports("source"), add_ports("destination")
+
+
+def link(destinations, sources, count):
+    """Takes the ports that it uses off both lists."""
+    for _ in range(count):
+        add("/tie-lines", {"destination_id": destinations.pop(), "source_id": sources.pop()})
+
+
+def add_panel(name):
+    panel = add("/panels", {"name": name})["id"]
+    return panel, add(f"/panels/{panel}/keys", {"label": "desk", "password": PASSWORD})["key"]
+
+
+def salvo(pairs):
+    return {"takes": [{"source_id": source, "destination_id": destination} for source, destination in pairs]}
+
+
+def crosspoints_of(routers):
+    return [each for router in routers for each in list_all(f"/routers/{router}/crosspoints")]
+
+
+def largest_salvo():
+    attributes = {f"attribute_{n}".ljust(40, "x"): "é" * 100 for n in range(31)} | {"n": 1}
+    west, west_sources, west_destinations = add_router("West", 1152, attributes)
+    east, east_sources, east_destinations = add_router("East", 1152, attributes)
+    link(west_destinations, east_sources, 128)
+
+    # Every part of each rule has to be tried, since none of them is true.
+    panel, key = add_panel("Large")
+    rule = {"name": "Long", "forbids": " or ".join(["source.n>destination.n"] * 38).ljust(1000)}
+    for _ in range(100):
+        add(f"/panels/{panel}/rules", rule)
+    assert call(chief, "POST", f"/panels/{panel}/rules", rule)[1]["code"] == "too_many_rules"
+
+    for shift, changes in [(0, 1128), (1, 1000)]:
+        sources = (west_sources[shift:128 + shift] + east_sources[shift:])[:1000]
+        pairs = list(zip(sources, east_destinations))
+        began = time.time()
+        status, reply = call(key, "POST", "/salvos", salvo(pairs))
+        print(f"a salvo of {len(pairs)} takes under 100 rules: {time.time() - began:.2f} s")
+        assert status == 200 and len(reply["changes"]) == changes, (status, reply.get("error"))
+        assert [(each["origin_id"], each["destination_id"]) for each in crosspoints_of([east])] == pairs
+
+    assert call(key, "POST", "/salvos", salvo(pairs + pairs[:1]))[0] == 400
+    assert len(list_all(f"/routers/{west}/ports")) == 2304
+    began = time.time()
+    assert call(key, "POST", "/takes", salvo([(west_sources[500], east_destinations[0])])["takes"][0])[0] == 200
+    print(f"one take on those routers: {time.time() - began:.3f} s")
+
+
+def many_panels(doomed):
+    left, left_sources, left_destinations = add_router("Left", 8, {})
+    right, right_sources, right_destinations = add_router("Right", 8, {})
+    link(left_destinations, right_sources, 3)
+    link(right_destinations, left_sources, 3)
+    keys = [add_panel(f"Panel {n}")[1] for n in range(16)]
+
+    def operate(number):
+        rng, replies, port = random.Random(number), [], PORTS[number % 2]
+        for turn in range(40):
+            if (number, turn) == (0, 20):
+                doomed.kill()
+            destinations = rng.sample(left_destinations + right_destinations, rng.randint(1, 3))
+            pairs = [(rng.choice(left_sources + right_sources), each) for each in destinations]
+            request = (keys[number], "POST", "/salvos", salvo(pairs))
+            try:
+                status, reply = call(*request, port=port, key=f"turn-{turn}")
+            except (ConnectionError, http.client.HTTPException):
+                assert port == PORTS[1], "only the copy that was killed may drop a call"
+                port = PORTS[0]
+                status, reply = call(*request, port=port, key=f"turn-{turn}")
+            assert status == 200 or reply.get("code") == "no_free_tie_line", (status, reply)
+            if status == 200:
+                replies.append((reply, pairs))
+        return replies
+
+    began = time.time()
+    with ThreadPoolExecutor(len(keys)) as pool:
+        applied = [each for replies in pool.map(operate, range(len(keys))) for each in replies]
+    print(f"640 salvos from 16 panels, of which {len(applied)} were applied: {time.time() - began:.2f} s")
+    assert len(applied) > 100
+
+    # The log has just the changes that the panels were told of.
+    entries = [entry for entry in reversed(list_all("/log")) if entry["router_id"] in (left, right)]
+    def change_of(item):
+        return item["destination_id"], item["previous_source_id"], item["source_id"]
+    told = collections.Counter((reply["salvo_id"], *change_of(each)) for reply, _ in applied for each in reply["changes"])
+    assert told == collections.Counter((entry["salvo_id"], *change_of(entry)) for entry in entries)
+
+    # Replay it. After each salvo, its takes show, and no tie-line feeds two destinations.
+    far_end = {line["source_id"]: line["destination_id"] for line in list_all("/tie-lines")}
+    takes_of = {reply["salvo_id"]: pairs for reply, pairs in applied}
+    left_to_replay = collections.Counter(entry["salvo_id"] for entry in entries)
+    state = {}
+    for entry in entries:
+        assert state.get(entry["destination_id"]) == entry["previous_source_id"], entry
+        state[entry["destination_id"]] = entry["source_id"]
+        left_to_replay[entry["salvo_id"]] -= 1
+        if left_to_replay[entry["salvo_id"]] == 0:
+            in_use = [source for source in state.values() if source in far_end]
+            assert len(in_use) == len(set(in_use)), entry
+            for source, destination in takes_of[entry["salvo_id"]]:
+                near = state[destination]
+                assert source == (state[far_end[near]] if near in far_end else near), entry
+    assert state == {each["destination_id"]: each["source_id"] for each in crosspoints_of([left, right])}
+
+
+try:
+    start(PORTS[0])
+    second = start(PORTS[1])
+    chief = call(None, "POST", "/login", {"name": "chief", "password": PASSWORD})[1]["token"]
+    largest_salvo()
+    many_panels(second)
+finally:
+    for each in servers:
+        each.kill()
+        each.wait()
