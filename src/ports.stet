@@ -23,11 +23,12 @@ pub fn is_field_name(name: Str) -> Bool {
 // Every port has these fields, so an attribute can't take their names.
 fn is_built_in(name: Str) -> Bool { name is "id" | "name" | "router" }
 
-pub type AttributeName = Text
-  where is_field_name(it), "must be up to 40 of a-z, 0-9 and _, and begin with a letter",
-    not is_built_in(it), "can't be id, name or router"
-
-pub type Attributes = Map<AttributeName, Attribute> where it.size <= 32, "can't have more than 32"
+// The keys are plain Text, since a narrower type would be tested again at every lookup.
+pub type Attributes = Map<Text, Attribute>
+  where it.size <= 32, "can't have more than 32",
+    it.all((name, _) => is_field_name(name)),
+    "names must be up to 40 of a-z, 0-9 and _, and begin with a letter",
+    not it.any((name, _) => is_built_in(name)), "can't be named id, name or router"
 
 // A port as a rule sees it. `router` is its router's name.
 pub data Port {
