@@ -22,18 +22,113 @@ pub Change is Json { writes_null = true }
 
 pub data Plan { after: Crosspoints, changes: List<Change> }
 
+// What a rule says of joining two ports, which is none if it can't be decided.
+spec fn is_forbidden(plant: Wiring, rule: Rule, source_id: Int, destination_id: Int) -> Bool? {
+  rule.forbids.matches(try plant.ports.get(source_id), try plant.ports.get(destination_id))
+}
+
+spec fn allows(plant: Wiring, rules: [Rule], source_id: Int, destination_id: Int) -> Bool {
+  every rule in rules {
+    is_forbidden(plant, rule, source_id, destination_id) == some(false)
+  }
+}
+
+spec fn is_real(breach: Breach, plant: Wiring, rules: [Rule]) -> Bool {
+  rules.get(breach.rule_at) is some(rule)
+    and is_forbidden(plant, rule, breach.source_id, breach.destination_id) == match breach.verdict {
+      :forbidden => some(true)
+      :undecided => none
+    }
+}
+
+// There's one change for each crosspoint that differs, with its old and new sources, and no other.
+spec fn lists_the_differences(changes: [Change], before: Crosspoints, after: Crosspoints) -> Bool {
+  (every id: Int {
+    changes.count(change => change.destination_id == id)
+      == if before.get(id) == after.get(id) { 0 } else { 1 }
+  })
+    and (every change in changes {
+      before.get(change.destination_id) == change.previous_source_id
+        and after.get(change.destination_id) == change.source_id
+    })
+}
+
 // Fails with an `Unroutable` or a `Breach`.
 pub fn plan(plant: Wiring, before: Crosspoints, rules: [Rule], takes: [Take]) -> Plan {
+  require not plant.has_shared_line(before)
+
+  // No tie-line is used by two routes.
+  claim if succeeds { plant.shares_no_line(result.after) }
+
+  // Every take is made, and nobody else's picture changes.
+  claim if succeeds {
+    every wanted in takes {
+      plant.origin(result.after, wanted.destination_id) == wanted.source_id
+    }
+  }
+
+  claim if succeeds {
+    every id: Int {
+      wiring.names(takes, id)
+        or plant.feeds_a_line(id)
+        or plant.origin(result.after, id) == plant.origin(before, id)
+    }
+  }
+
+  // The rules allow each take from end to end, and each crosspoint that changes.
+  claim if succeeds {
+    every wanted in takes {
+      allows(plant, rules, wanted.source_id, wanted.destination_id)
+    }
+  }
+
+  claim if succeeds {
+    every id, source_id in result.after {
+      before.get(id) == source_id or allows(plant, rules, source_id, id)
+    }
+  }
+
+  // They allow both of a tie-line's crosspoints too, even one that stays as it was.
+  claim if succeeds {
+    every wanted in takes {
+      if result.after.get(wanted.destination_id) is some(near)
+          and plant.tie_lines.get(near) is some(line) {
+        allows(plant, rules, wanted.source_id, line.destination_id)
+          and allows(plant, rules, near, wanted.destination_id)
+      }
+    }
+  }
+
+  // A refusal names a rule that does stop two ports, at least one of which is the named take's.
+  claim if fails Breach(breach) {
+    is_real(breach, plant, rules)
+      and takes.get(breach.position) is some(wanted)
+      and (breach.source_id == wanted.source_id or breach.destination_id == wanted.destination_id)
+  }
+
+  claim if succeeds { lists_the_differences(result.changes, before, result.after) }
+
   plant.check_takes(takes)
 
   // On one router this is the take's crosspoint. Across two it's the route from end to end, which
   // no single crosspoint shows, so without this a tie-line would be a way around a rule.
   for position, wanted in takes {
+    invariant every done in takes[..position] {
+      allows(plant, rules, done.source_id, done.destination_id)
+    }
+
     check_pair(plant, rules, position, wanted.source_id, wanted.destination_id)
   }
 
   after = plant.expand(before, takes)
   for position, wanted in takes {
+    invariant every done in takes[..position] {
+      if plant.line_feeding(after, done.destination_id) is some(used) {
+        allows(plant, rules, done.source_id, used.destination_id)
+          and allows(plant, rules, used.source_id, done.destination_id)
+      }
+    }
+
     line = plant.line_feeding(after, wanted.destination_id) else continue
     check_pair(plant, rules, position, wanted.source_id, line.destination_id)
     check_pair(plant, rules, position, line.source_id, wanted.destination_id)
@@ -43,7 +138,17 @@ pub fn plan(plant: Wiring, before: Crosspoints, rules: [Rule], takes: [Take]) ->
 }
 
 fn check_pair(plant: Wiring, rules: [Rule], position: Int, source_id: Int, destination_id: Int) {
+  claim if succeeds { allows(plant, rules, source_id, destination_id) }
+  claim if fails Breach(breach) {
+    is_real(breach, plant, rules)
+      and breach.position == position
+      and breach.source_id == source_id
+      and breach.destination_id == destination_id
+  }
+
   for rule_at, rule in rules {
+    invariant allows(plant, rules[..rule_at], source_id, destination_id)
+
     verdict: Verdict = match rule.forbids.matches(
       plant.port(source_id),
       plant.port(destination_id),
@@ -58,8 +163,24 @@ fn check_pair(plant: Wiring, rules: [Rule], position: Int, source_id: Int, desti
 }
 
 fn changes_between(before: Crosspoints, after: Crosspoints) -> List<Change> {
+  proved require every id: Int {
+    if before.has(id) { after.has(id) }
+  }
+
+  claim lists_the_differences(result, before, after)
+
   var changes = List<Change>()
   for destination_id, source_id in after {
+    invariant every id: Int {
+      changes.count(change => change.destination_id == id)
+        == if _rest.has(id) or before.get(id) == after.get(id) { 0 } else { 1 }
+    }
+
+    invariant every change in changes {
+      before.get(change.destination_id) == change.previous_source_id
+        and after.get(change.destination_id) == change.source_id
+    }
+
     previous_source_id = before.get(destination_id)
     if previous_source_id != source_id {
       changes.push(Change { destination_id, previous_source_id, source_id })

@@ -16,7 +16,13 @@ pub TieLine is Row
 
 // The ports that a salvo names, and its routers' tie-lines with the ports at their ends. A tie-line
 // is under the id of its source, and the first that's free is the one that's used.
-pub data Wiring { ports: Map<Int, Port>, tie_lines: Map<Int, TieLine> }
+pub data Wiring { ports: Map<Int, Port>, tie_lines: TieLines }
+
+pub type TieLines = Map<Int, TieLine>
+  where every source_id, line in it { line.source_id == source_id },
+    every a, one in it {
+      every b, other in it { a == b or one.destination_id != other.destination_id }
+    }
 
 // Why the take at `position` of a salvo can't be made, whatever the panel's rules are.
 pub data Unroutable { position: Int, obstacle: Obstacle }
@@ -37,11 +43,83 @@ pub fn Wiring.line_feeding(self, crosspoints: Crosspoints, destination_id: Int) 
   @tie_lines.get(try crosspoints.get(destination_id))
 }
 
+// ## Terms for the claims
+
+// The source that's seen at this destination, at the far end of its tie-line if it has one.
+pub spec fn Wiring.origin(self, crosspoints: Crosspoints, destination_id: Int) -> Int? {
+  source_id = try crosspoints.get(destination_id)
+  line = @tie_lines.get(source_id) else return source_id
+  crosspoints.get(line.destination_id)
+}
+
+pub spec fn Wiring.shares_no_line(self, crosspoints: Crosspoints) -> Bool {
+  every a, one in crosspoints {
+    every b, other in crosspoints {
+      if one == other and @tie_lines.has(one) { a == b }
+    }
+  }
+}
+
+pub spec fn Wiring.feeds_a_line(self, destination_id: Int) -> Bool {
+  any _, line in @tie_lines { line.destination_id == destination_id }
+}
+
+pub spec fn names(takes: [Take], destination_id: Int) -> Bool {
+  any wanted in takes { wanted.destination_id == destination_id }
+}
+
+// Whether the route to `end_id` goes through this destination on its way.
+pub spec fn Wiring.passes(
+  self,
+  crosspoints: Crosspoints,
+  end_id: Int,
+  destination_id: Int,
+) -> Bool {
+  crosspoints.get(end_id) is some(source_id)
+    and @tie_lines.get(source_id) is some(line)
+    and line.destination_id == destination_id
+}
+
+spec fn Wiring.is_plain(self, wanted: Take) -> Bool {
+  not @tie_lines.has(wanted.source_id) and not @feeds_a_line(wanted.destination_id)
+}
+
+pub spec fn Wiring.are_plain(self, takes: [Take]) -> Bool {
+  (every wanted in takes { @is_plain(wanted) })
+    and (every i in 0..takes.size {
+      every j in 0..i { takes[i].destination_id != takes[j].destination_id }
+    })
+}
+
+// ## Expanding takes
+
+pub fn Wiring.has_shared_line(self, crosspoints: Crosspoints) -> Bool {
+  claim result or @shares_no_line(crosspoints)
+
+  var users = Map<Int, Int>()
+  for destination_id, source_id in crosspoints {
+    invariant every id, source in crosspoints {
+      _rest.has(id) or not @tie_lines.has(source) or users.get(source) == id
+    }
+
+    if not @tie_lines.has(source_id) { continue }
+    if users.has(source_id) { return true }
+    users[source_id] = destination_id
+  }
+
+  false
+}
+
 // Fails unless each take goes from a source to a destination of its own, and neither is the end of
 // a tie-line. A take that named one of those could join or replace another route's signal.
 pub fn Wiring.check_takes(self, takes: [Take]) {
+  claim if succeeds { @are_plain(takes) }
+
   var named = Set<Int>()
   for position, wanted in takes {
+    invariant @are_plain(takes[..position])
+    invariant every i in 0..position { named.has(takes[i].destination_id) }
+
     if @obstacle_to(wanted) is some(obstacle) { fail Unroutable { position, obstacle } }
     if named.has(wanted.destination_id) {
       fail Unroutable { position, obstacle: :repeated_destination }
@@ -52,6 +130,8 @@ pub fn Wiring.check_takes(self, takes: [Take]) {
 }
 
 fn Wiring.obstacle_to(self, wanted: Take) -> Obstacle? {
+  claim if result is none { @is_plain(wanted) }
+
   if @ports.get(wanted.source_id)?.kind is not some(:source) { return :unknown_source }
   if @ports.get(wanted.destination_id)?.kind is not some(:destination) {
     return :unknown_destination
@@ -67,14 +147,53 @@ fn Wiring.obstacle_to(self, wanted: Take) -> Obstacle? {
 
 // Returns the crosspoints as they'd be after these takes, which have passed `check_takes`.
 pub fn Wiring.expand(self, before: Crosspoints, takes: [Take]) -> Crosspoints {
-  var after = copy before
-
-  // The takes happen together, so a tie-line that one of them gives up is free for any other.
-  for wanted in takes {
-    if @line_kept_by(after, wanted) is none { _ = after.swap_remove(wanted.destination_id) }
+  proved require @are_plain(takes) and @shares_no_line(before)
+  claim if succeeds { @shares_no_line(result) }
+  claim if succeeds {
+    every wanted in takes { @origin(result, wanted.destination_id) == wanted.source_id }
   }
 
+  claim if succeeds {
+    every id: Int {
+      if before.has(id) { result.has(id) }
+    }
+  }
+
+  claim if succeeds {
+    every id: Int {
+      names(takes, id) or @feeds_a_line(id) or @origin(result, id) == @origin(before, id)
+    }
+  }
+
+  claim if succeeds {
+    every id: Int {
+      result.get(id) == before.get(id)
+        or names(takes, id)
+        or any wanted in takes { @passes(result, wanted.destination_id, id) }
+    }
+  }
+
+  var after = @release(before, takes)
   for position, wanted in takes {
+    invariant @shares_no_line(after)
+    invariant every i in 0..position {
+      @origin(after, takes[i].destination_id) == takes[i].source_id
+    }
+
+    invariant every id: Int {
+      if before.has(id) { after.has(id) or names(takes, id) }
+    }
+
+    invariant every id: Int {
+      names(takes, id) or @feeds_a_line(id) or @origin(after, id) == @origin(before, id)
+    }
+
+    invariant every id: Int {
+      after.get(id) == before.get(id)
+        or names(takes, id)
+        or any i in 0..position { @passes(after, takes[i].destination_id, id) }
+    }
+
     if not @connect(edit after, wanted) {
       fail Unroutable { position, obstacle: :no_free_tie_line }
     }
@@ -83,8 +202,48 @@ pub fn Wiring.expand(self, before: Crosspoints, takes: [Take]) -> Crosspoints {
   after
 }
 
+// A salvo's takes happen together, so a tie-line that one of them gives up is free for any other.
+fn Wiring.release(self, before: Crosspoints, takes: [Take]) -> Crosspoints {
+  claim every id: Int {
+    result.get(id) == before.get(id) or (names(takes, id) and not result.has(id))
+  }
+
+  var after = copy before
+  for wanted in takes {
+    invariant every id: Int {
+      after.get(id) == before.get(id) or (names(takes, id) and not after.has(id))
+    }
+
+    if @line_kept_by(after, wanted) is none { _ = after.swap_remove(wanted.destination_id) }
+  }
+
+  after
+}
+
 // Returns false if the take spans routers, and has no tie-line to use.
 fn Wiring.connect(self, edit crosspoints: Crosspoints, wanted: Take) -> Bool {
+  proved require @is_plain(wanted) and @shares_no_line(crosspoints)
+  claim @shares_no_line(crosspoints)
+  claim if result {
+    @origin(crosspoints, wanted.destination_id) == wanted.source_id
+  }
+
+  claim every id: Int {
+    if (old crosspoints).has(id) { crosspoints.has(id) }
+  }
+
+  claim every id: Int {
+    id == wanted.destination_id
+      or @feeds_a_line(id)
+      or @origin(crosspoints, id) == @origin(old crosspoints, id)
+  }
+
+  claim every id: Int {
+    crosspoints.get(id) == (old crosspoints).get(id)
+      or id == wanted.destination_id
+      or @passes(crosspoints, wanted.destination_id, id)
+  }
+
   if @are_on_one_router(wanted.source_id, wanted.destination_id) {
     crosspoints[wanted.destination_id] = wanted.source_id
     return true
@@ -104,6 +263,11 @@ fn Wiring.line_kept_by(self, crosspoints: Crosspoints, wanted: Take) -> TieLine?
 }
 
 fn Wiring.free_line_for(self, crosspoints: Crosspoints, wanted: Take) -> TieLine? {
+  claim if result is some(line) {
+    @tie_lines.get(line.source_id) == line
+      and every _, source_id in crosspoints { source_id != line.source_id }
+  }
+
   for _, line in @tie_lines {
     if @can_carry(line, wanted)
         and not crosspoints.any((_, source_id) => source_id == line.source_id) {
