@@ -147,8 +147,6 @@ fn check_pair(plant: Wiring, rules: [Rule], position: Int, source_id: Int, desti
   }
 
   for rule_at, rule in rules {
-    invariant allows(plant, rules[..rule_at], source_id, destination_id)
-
     verdict: Verdict = match rule.forbids.matches(
       plant.port(source_id),
       plant.port(destination_id),

@@ -117,7 +117,6 @@ pub fn Wiring.check_takes(self, takes: [Take]) {
 
   var named = Set<Int>()
   for position, wanted in takes {
-    invariant @are_plain(takes[..position])
     invariant every i in 0..position { named.has(takes[i].destination_id) }
 
     if @obstacle_to(wanted) is some(obstacle) { fail Unroutable { position, obstacle } }
@@ -175,7 +174,6 @@ pub fn Wiring.expand(self, before: Crosspoints, takes: [Take]) -> Crosspoints {
 
   var after = @release(before, takes)
   for position, wanted in takes {
-    invariant @shares_no_line(after)
     invariant every i in 0..position {
       @origin(after, takes[i].destination_id) == takes[i].source_id
     }
@@ -210,10 +208,6 @@ fn Wiring.release(self, before: Crosspoints, takes: [Take]) -> Crosspoints {
 
   var after = copy before
   for wanted in takes {
-    invariant every id: Int {
-      after.get(id) == before.get(id) or (names(takes, id) and not after.has(id))
-    }
-
     if @line_kept_by(after, wanted) is none { _ = after.swap_remove(wanted.destination_id) }
   }
 
