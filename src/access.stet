@@ -1,6 +1,7 @@
 // Who is calling, and which rows they may reach. A statement takes each table from one of these
 // functions, so a handler can't reach a table without the caller that it asks for.
 
+import error
 import sql
 import server/api_keys_sql
 import server/auth
@@ -32,6 +33,8 @@ pub Engineer is verbs.Caller<Text> {
   checks = ["engineer"]
 
   fn admit(take by: SignedIn<Text>, _given: (), edit _tx: verbs.NoDatabase) -> Engineer {
+    // A key gets this far only if the route is put under options that name its kind by mistake.
+    if api_keys_sql.caller_key_id(by) is not none { fail error.forbidden() }
     Engineer { session: by }
   }
 }
