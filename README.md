@@ -1,3 +1,87 @@
 # Panel route rules service
 
-An HTTP service on Postgres that logs crosspoint changes and applies each control panel's saved rules. SPEC.md describes it.
+An HTTP service on Postgres for broadcast routers. A control panel sends a take or a salvo of takes. The service expands any that span routers through a free tie-line, checks each crosspoint against the panel's saved rules, and then applies and logs all of the changes or none. Several copies can share one database.
+
+## Running it
+
+`stet build` writes tmp/main, and `stet release` a release in out/. It needs Postgres 14 or later, and creates its tables at startup. Set `DATABASE_URL`, or run it on a development database:
+
+    export ADMIN_NAME=chief ADMIN_PASSWORD='choose a long password'
+    kit/bin/with-database tmp/main
+
+That adds the first engineer, who is the admin, and listens on 127.0.0.1:8080 unless `HOST` and `PORT` say otherwise. Once it's deployed, `HOSTS` lists the names that it answers to.
+
+On an empty database, this links two routers and gives a panel a rule:
+
+    post() { curl -s "127.0.0.1:8080$2" -H "Authorization: Bearer $1" --json "$3"; echo; }
+    field() { python3 -c "import json, sys; print(json.load(sys.stdin)['$1'])"; }
+    ME=$(curl -s 127.0.0.1:8080/login --json '{"name": "chief", "password": "choose a long password"}' | field token)
+
+    post $ME /routers '{"name": "Studio"}'
+    post $ME /routers '{"name": "Master"}'
+    post $ME /routers/1/ports '{"kind": "source", "name": "PGM", "attributes": {"category": "program"}}'
+    post $ME /routers/1/ports '{"kind": "source", "name": "CAM", "attributes": {"category": "camera"}}'
+    post $ME /routers/1/ports '{"kind": "destination", "name": "TL 1", "attributes": {"level": "tie"}}'
+    post $ME /routers/2/ports '{"kind": "source", "name": "TL 1", "attributes": {"category": "tie"}}'
+    post $ME /routers/2/ports '{"kind": "destination", "name": "TX", "attributes": {"level": "transmitter"}}'
+    post $ME /tie-lines '{"destination_id": 3, "source_id": 4}'
+    post $ME /panels '{"name": "Studio 1"}'
+    post $ME /panels/1/rules '{"name": "Not on air", "forbids": "source.category = \"program\" and destination.level = \"transmitter\""}'
+    PANEL=$(post $ME /panels/1/keys '{"label": "desk", "password": "choose a long password"}' | field key)
+
+    post $PANEL /takes '{"source_id": 2, "destination_id": 5}'
+    post $PANEL /salvos '{"takes": [{"source_id": 1, "destination_id": 5}]}'
+    curl -s 127.0.0.1:8080/log -H "Authorization: Bearer $ME"
+
+The camera's take changes two crosspoints. The program's is refused:
+
+    {"error":"take 0 is forbidden by the rule \"Not on air\"","code":"forbidden",
+     "take":{"position":0,"source_id":1,"destination_id":5},
+     "rule":{"id":1,"name":"Not on air"},"checked":{"source_id":1,"destination_id":5}}
+
+## Routes
+
+Send an engineer's session or a panel's key as a bearer token. A long list takes `limit` (up to 500) and `after`, which is the last page's `next`.
+
+| Who | Route | Body or query |
+|-|-|-|
+| Panel | `POST /takes` | `source_id`, `destination_id` |
+| Panel | `POST /salvos` | `takes`: 1 to 1,000 of those |
+| Panel or engineer | `GET /routers`, `/routers/:id/ports`, `/routers/:id/crosspoints` | |
+| Engineer | `GET /log`, newest first | Any of `salvo_id`, `panel_id`, `router_id`, `destination_id`, `since`, `before` |
+| Engineer | `GET`, `POST /panels/:id/rules`; `PUT`, `DELETE /panels/:id/rules/:id` | `name`, `forbids` |
+| Engineer | `GET`, `POST /panels` | `name` |
+| Engineer | `GET`, `POST /panels/:id/keys`; `DELETE /panels/:id/keys/:id` | `label`, and the engineer's `password` |
+| Engineer | `POST /routers` | `name` |
+| Engineer | `POST /routers/:id/ports`; `PUT /ports/:id` | `kind` (only when adding), `name`, `attributes` |
+| Engineer | `GET`, `POST /tie-lines`; `DELETE /tie-lines/:id` | The `destination_id` that it leaves by, and the `source_id` that it arrives at |
+| Engineer | `POST /password`, `POST /logout` | `password`, `new_password` |
+| Admin | `GET`, `POST /engineers`; `DELETE /engineers/:id` | `name`, `password` |
+| Anyone | `POST /login`, `GET /healthz` | `name`, `password` |
+
+An applied salvo gets 200, with its `salvo_id` and `changes`. A panel that may retry should send an `Idempotency-Key` header, so that a repeat gets the first reply and isn't applied again. A refusal names the `take`, counting from 0, and has a `code`:
+
+| Status | Code |
+|-|-|
+| 403 | `forbidden` or `undecided`, with the `rule` and the two ports that were `checked` |
+| 409 | `no_free_tie_line` |
+| 422 | `unknown_source`, `unknown_destination`, `tie_line_port` or `repeated_destination` |
+
+## Rules
+
+A rule's `forbids` is a condition on `source.FIELD` and `destination.FIELD`. A field is `id`, `name`, `router` (its name), or one of the port's attributes, which are texts, whole numbers and booleans. Use `=`, `!=`, `<`, `<=`, `>`, `>=`, `in (…)`, `contains`, `starts_with` and `like`, joined by `and`, `or` and `not`. Only `contains`, `starts_with` and `like` ignore case.
+
+A rule is undecided if its answer hangs on an attribute that the port lacks, or on values of different types. That goes for a tie-line's ports too, so give them the attributes that the rules ask about.
+
+## What's proved and what's tested
+
+**Proved** of the function that plans a salvo (`plan`, in src/planning.stet), for any plant, rules and takes:
+- A salvo that's accepted leaves no tie-line with two routes.
+- Each destination that it names then shows the source that was asked for. Every other shows what it did before, apart from those that feed tie-lines.
+- Each of the panel's rules is decidedly false of every take from end to end, of both crosspoints of each tie-line that it uses, and of every crosspoint that changes.
+- A refusal for a rule names one that is true, or undecided, of the two ports that it gives. At least one of those is the named take's.
+- The list of changes has exactly one item for each crosspoint that differs, with its old and new sources, and no other.
+
+**Checked at run time:** a router isn't saved with a shared tie-line. The database refuses a crosspoint's change that has no log entry, an entry that doesn't match its crosspoint, a second entry for one change, and any edit or removal of an entry.
+
+**Only tested:** what a condition means; that a fair salvo is accepted (against a plain model); loading the plant and the rules, saving the plan as one transaction and writing the replies; races, crashes and retries; and who may call each route. test/load.py runs the largest salvo, and 16 panels on two copies of the server while one is killed.
