@@ -173,6 +173,7 @@ fn load_wiring(edit tx: Tx, named: [Port], router_ids: [Int]) -> Wiring {
     load_ports(edit tx, lines.map(line => line.source_id) + lines.map(line => line.destination_id))
   Wiring {
     ports: Map.of(named + ends, port => (port.id, port)),
+    // allow(slow-guard): there are few tie-lines, and the proofs rely on this check of them.
     tie_lines: Map.of(lines, line => (line.source_id, line)),
   }
 }
