@@ -48,6 +48,53 @@ test "a condition that's false of the ports doesn't match" {
   ) == some(false)
 }
 
+test "<= and >= include the limit, and < and > don't" {
+  for (limit, expected) in [
+    (7, [false, false, true, true]),
+    (8, [false, true, true, false]),
+    (9, [true, true, false, false]),
+  ] {
+    for i, sign in ["<", "<=", ">=", ">"] {
+      expect verdict("source.tracks {sign} {limit}") == some(expected[i])
+    }
+  }
+}
+
+test "contains and like ignore case, and like has to match the whole text" {
+  for test_text in [
+    `contains "GRA"`,
+    `contains ""`,
+    `like "PRO%"`,
+    `like "%g_am"`,
+    `not like "gram"`,
+  ] {
+    expect verdict("source.category {test_text}") == some(true)
+  }
+
+  for test_text in [
+    `contains "programs"`,
+    `contains "%"`,
+    `like "pro"`,
+    `like "program_"`,
+    `starts_with "gram"`,
+  ] {
+    expect verdict("source.category {test_text}") == some(false)
+  }
+}
+
+// Otherwise an engineer could save a rule that leaves every take undecided.
+test "a condition that can be read is never nested too deeply to decide" {
+  (opening, closing) = each(("not ", ""), ("not (", ")"), ("false or (true and ", ")"))
+  var deepest = 0
+  for depth in 1..=240 {
+    text = opening.repeat(depth) + "source.hd" + closing.repeat(depth)
+    expect (verdict(text) catch error.Error { status: 400, .. } { break }) is not none
+    deepest = depth
+  }
+
+  expect deepest >= 10
+}
+
 test "a missing attribute, or one of another type, leaves a condition undecided" {
   expect verdict(
     each(
@@ -69,6 +116,11 @@ test "the rest of a condition can decide it, in either order" {
     == some(true)
 }
 
+test "a list is read as far as its first value of another type" {
+  expect verdict(`source.tracks in (8, "a")`) == some(true)
+  expect verdict(each(`source.tracks in ("a", 8)`, `source.tracks not in (7, "a")`)) is none
+}
+
 test "a condition that names anything but the two ports' fields is refused" {
   expect parse(
     each(
@@ -86,4 +138,166 @@ test "a condition that names anything but the two ports' fields is refused" {
       "(".repeat(200) + "true" + ")".repeat(200),
     )
   ) fails error.Error { status: 400, .. }
+}
+
+// ## A model
+// It follows README.md, and uses neither the filters library nor `Port.field`.
+
+table Sign    | text: Str {
+  equal       | "="
+  unequal     | "!="
+  less        | "<"
+  at_most     | "<="
+  greater     | ">"
+  at_least    | ">="
+  contains    | "contains"
+  starts_with | "starts_with"
+  like        | "like"
+}
+
+const sample_values = json.decode<List<ports.Attribute>>(
+  `["", "a", "A", "ab", "bA", "a%", "%A", "_b", "é", "É", "_", "1", -1, 1, 2, 10, true, false]`
+)
+
+fn is_like(text: [Char], pattern: [Char]) -> Bool {
+  first = pattern.first() else return text.is_empty()
+  if first == '%' {
+    return is_like(text, pattern[1..]) or (not text.is_empty() and is_like(text[1..], pattern))
+  }
+
+  text.first() is some(letter)
+    and (first == '_' or first == letter)
+    and is_like(text[1..], pattern[1..])
+}
+
+fn model_compare(left: ports.Attribute?, sign: Sign, right: ports.Attribute?) -> Bool? {
+  (is_less, is_equal) = match (try left, try right) {
+    (:text(a), :text(b)) => {
+      (text, part) = (a.lower_ascii(), b.lower_ascii())
+      if sign is :contains { return text.contains(part) }
+      if sign is :starts_with { return text.starts_with(part) }
+      if sign is :like { return is_like(text.char_list(), part.char_list()) }
+      (a < b, a == b)
+    }
+    (:number(a), :number(b)) => (a < b, a == b)
+    (:flag(a), :flag(b)) => (b and not a, a == b)
+    else => return none
+  }
+
+  match sign {
+    :equal => is_equal
+    :unequal => not is_equal
+    :less => is_less
+    :at_most => is_less or is_equal
+    :greater => not is_less and not is_equal
+    :at_least => not is_less
+    :contains | :starts_with | :like => none
+  }
+}
+
+// Its attributes are named x and y.
+fn port_with(kind: Kind, x: ports.Attribute?, y: ports.Attribute? = none) -> Port {
+  var attributes = Map<Text, ports.Attribute>()
+  if x is some(value) { attributes["x"] = value }
+  if y is some(value) { attributes["y"] = value }
+  match kind {
+    :source => port(kind, 1, "a", "ab", json.encode(attributes))
+    :destination => port(kind, 2, "bA", "A", json.encode(attributes))
+  }
+}
+
+test "each comparison of any two values means what the model says, whichever port has them" {
+  sign = each(Sign.all)
+  for left in sample_values {
+    for right in sample_values {
+      (source, destination) =
+        (port_with(:source, left, right), port_with(:destination, right, left))
+      for text in [
+        "source.x {sign.text} {json.encode(right)}",
+        "{json.encode(left)} {sign.text} destination.x",
+        "source.x {sign.text} destination.x",
+        "destination.y {sign.text} source.y",
+        "source.x {sign.text} source.y",
+      ] {
+        expect (text, parse(text).matches(source, destination))
+          == (text, model_compare(left, sign, right))
+      }
+    }
+  }
+}
+
+type ValueAt = Int where 0 <= it < sample_values.size
+type Field = id | name | router | x | y
+data Labels { x: ValueAt?, y: ValueAt? }
+
+type Formula =
+  | with_value(Kind, Field, Sign, ValueAt)
+  | with_field(Kind, Field, Sign, Kind, Field)
+  | one_of(Kind, Field, ValueAt, ValueAt)
+  | negated(Formula)
+  | both(Formula, Formula)
+  | either(Formula, Formula)
+
+fn Formula.written(self) -> Text {
+  match self {
+    :with_value(kind, field, sign, at) =>
+      "{kind.name}.{field.name} {sign.text} {json.encode(sample_values[at])}"
+    :with_field(kind, field, sign, other_kind, other) =>
+      "{kind.name}.{field.name} {sign.text} {other_kind.name}.{other.name}"
+    :one_of(kind, field, a, b) => "{kind.name}.{field.name} in ({json.encode(sample_values[a])}, {json.encode(sample_values[b])})"
+    :negated(inner) => "not ({inner.written()})"
+    :both(a, b) => "({a.written()} and {b.written()})"
+    :either(a, b) => "({a.written()} or {b.written()})"
+  }
+}
+
+fn model_field(of: Port, field: Field) -> ports.Attribute? {
+  match field {
+    :id => :number(of.id)
+    :name => :text(of.name)
+    :router => :text(of.router)
+    :x | :y => of.attributes.value.get(field.name)
+  }
+}
+
+// One side decides an `or` by being true, and an `and` by being false.
+fn model_join(decider: Bool, a: Bool?, b: Bool?) -> Bool? {
+  if a == some(decider) or b == some(decider) { return decider }
+  if a is none or b is none { none } else { not decider }
+}
+
+// `pair` has the source and then the destination.
+fn Formula.truth(self, pair: [Port]) -> Bool? {
+  match self {
+    :with_value(kind, field, sign, at) =>
+      model_compare(model_field(pair[Int(kind)], field), sign, sample_values[at])
+    :with_field(kind, field, sign, other_kind, other) => model_compare(
+      model_field(pair[Int(kind)], field),
+      sign,
+      model_field(pair[Int(other_kind)], other),
+    )
+    :one_of(kind, field, a, b) => {
+      value = model_field(pair[Int(kind)], field)
+      if try model_compare(value, :equal, sample_values[a]) { return true }
+      model_compare(value, :equal, sample_values[b])
+    }
+    :negated(inner) => inner.truth(pair).map(is_true => not is_true)
+    :both(a, b) => model_join(false, a.truth(pair), b.truth(pair))
+    :either(a, b) => model_join(true, a.truth(pair), b.truth(pair))
+  }
+}
+
+fn Labels.on_a(self, kind: Kind) -> Port {
+  port_with(kind, @x.map(at => sample_values[at]), @y.map(at => sample_values[at]))
+}
+
+test "any condition means what the model says, of any two ports" (
+  formula: Formula,
+  pairs: List<(Labels, Labels)>,
+) {
+  condition = parse(formula.written())
+  for (from, to) in pairs {
+    (source, destination) = (from.on_a(:source), to.on_a(:destination))
+    expect condition.matches(source, destination) == formula.truth([source, destination])
+  }
 }
