@@ -117,7 +117,7 @@ pub fn plan(plant: Wiring, before: Crosspoints, rules: [Rule], takes: [Take]) ->
       allows(plant, rules, done.source_id, done.destination_id)
     }
 
-    check_pair(plant, rules, position, wanted.source_id, wanted.destination_id)
+    check_pairs(plant, rules, position, [wanted])
   }
 
   after = plant.expand(before, takes)
@@ -130,33 +130,40 @@ pub fn plan(plant: Wiring, before: Crosspoints, rules: [Rule], takes: [Take]) ->
     }
 
     line = plant.line_feeding(after, wanted.destination_id) else continue
-    check_pair(plant, rules, position, wanted.source_id, line.destination_id)
-    check_pair(plant, rules, position, line.source_id, wanted.destination_id)
+    far = Take { source_id: wanted.source_id, destination_id: line.destination_id }
+    near = Take { source_id: line.source_id, destination_id: wanted.destination_id }
+    check_pairs(plant, rules, position, [far, near])
   }
 
   Plan { changes: changes_between(before, after), after }
 }
 
-fn check_pair(plant: Wiring, rules: [Rule], position: Int, source_id: Int, destination_id: Int) {
-  claim if succeeds { allows(plant, rules, source_id, destination_id) }
+// Fails with the oldest rule that stops any of these pairs of ports.
+fn check_pairs(plant: Wiring, rules: [Rule], position: Int, pairs: [Take]) {
+  claim if succeeds {
+    every pair in pairs { allows(plant, rules, pair.source_id, pair.destination_id) }
+  }
+
   claim if fails Breach(breach) {
     is_real(breach, plant, rules)
       and breach.position == position
-      and breach.source_id == source_id
-      and breach.destination_id == destination_id
+      and pairs.has(Take { source_id: breach.source_id, destination_id: breach.destination_id })
   }
 
   for rule_at, rule in rules {
-    verdict: Verdict = match rule.forbids.matches(
-      plant.port(source_id),
-      plant.port(destination_id),
-    ) {
-      some(false) => continue
-      some(true) => :forbidden
-      none => :undecided
-    }
+    for pair in pairs {
+      Take { source_id, destination_id } = pair
+      verdict: Verdict = match rule.forbids.matches(
+        plant.port(source_id),
+        plant.port(destination_id),
+      ) {
+        some(false) => continue
+        some(true) => :forbidden
+        none => :undecided
+      }
 
-    fail Breach { position, rule_at, verdict, source_id, destination_id }
+      fail Breach { position, rule_at, verdict, source_id, destination_id }
+    }
   }
 }
 

@@ -1,3 +1,4 @@
+import ./model { Ban, DrawnSalvo, Fault, Model }
 import ./sample_plant { sample_lines, sample_wiring, takes_of }
 import ./wiring { Unroutable }
 
@@ -75,6 +76,14 @@ test "the crosspoints at both ends of a tie-line are checked" {
   }
 }
 
+test "the oldest rule is named, whichever end of a tie-line it stops" {
+  (arriving, leaving) = (`source.category = "tie"`, `destination.level = "tie"`)
+  expect planned(each([arriving, leaving], [leaving, arriving]), [(112, 222)]) fails Breach {
+    rule_at: 0,
+    ..,
+  }
+}
+
 test "a take is checked even if it would change nothing" {
   expect planned([no_program_on_air], [(111, 121)], before: [(111, 121)]) fails Breach { .. }
 }
@@ -148,6 +157,51 @@ test "salvos are applied and refused as a plain model says" (salvos: List<Salvo>
     expect expected == shown
     for line in sample_lines {
       expect crosspoints.count((_, source) => source == line.source_id) <= 1
+    }
+  }
+}
+
+// ## Which fault, and which tie-line
+
+type Outcome = applied(Crosspoints) | refused(Fault)
+
+fn outcome_of(plant: Wiring, before: Crosspoints, bans: [Ban], takes: [Take]) -> Outcome {
+  texts = bans.map(ban => ban.condition())
+  rules = rules_of(texts.map(text => text[..]))
+  made = plan(plant, before, rules, takes) catch e {
+    return :refused(match e {
+      Unroutable(it) => Fault { code: it.obstacle.name, position: it.position }
+      Breach(it) => Fault {
+        code: it.verdict.name,
+        position: it.position,
+        rule_at: it.rule_at,
+        checked: Take { source_id: it.source_id, destination_id: it.destination_id },
+      }
+    })
+  }
+
+  :applied(made.after)
+}
+
+type FewBans = List<Ban> where it.size <= 3
+
+test "a salvo gets the tie-lines, or the one fault, that NOTES.md says" (
+  salvos: List<(FewBans, DrawnSalvo)>,
+) {
+  plant = sample_wiring()
+  var expected = Model()
+  for (bans, drawn) in salvos {
+    takes = model.takes_in(drawn)
+
+    // One that the rules refuse is then sent without them, to keep the tie-lines busy.
+    for rules in [bans[..], []] {
+      outcome = outcome_of(plant, expected.crosspoints, rules, takes)
+      expected = expected.after(rules, takes) catch fault {
+        expect outcome == :refused(fault)
+        continue
+      }
+
+      expect outcome == :applied(expected.crosspoints)
     }
   }
 }

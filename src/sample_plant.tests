@@ -14,16 +14,21 @@ pub const sample_lines: List<TieLine> = [
 
 // Source 1 of each router is a program and destination 1 is a transmitter. Source 3 has no
 // category.
-fn attributes_of(id: Int) -> Str {
+pub fn label_of(id: Int) -> Text? {
   match id % 100 {
-    11 => `{"category": "program"}`
-    12 => `{"category": "camera"}`
-    13 => `{}`
-    17..=19 => `{"category": "tie"}`
-    21 => `{"level": "transmitter"}`
-    22 | 23 => `{"level": "monitor"}`
-    else => `{"level": "tie"}`
+    11 => "program"
+    12 => "camera"
+    13 => none
+    21 => "transmitter"
+    22 | 23 => "monitor"
+    else => "tie"
   }
+}
+
+// A source's label is its category, and a destination's is its level.
+pub fn attributes_of(id: Int, label: Str?) -> Text {
+  text = label else return `{}`
+  json.object().put(if id % 100 < 20 { "category" } else { "level" }, text).finish()
 }
 
 fn sample_port(id: Int) -> Port {
@@ -33,20 +38,23 @@ fn sample_port(id: Int) -> Port {
     router: "Router {id / 100}",
     kind: if id % 100 < 20 { :source } else { :destination },
     name: "Port {id}",
-    attributes: json.AsText(json.decode<Attributes>(attributes_of(id))),
+    attributes: json.AsText(json.decode<Attributes>(attributes_of(id, label_of(id)))),
   }
 }
 
-pub fn sample_wiring() -> Wiring {
+pub fn sample_port_ids() -> List<Int> {
   var ids = List<Int>()
   for router in 1..=3 {
     for number in [11, 12, 13, 21, 22, 23] { ids.push(router * 100 + number) }
   }
 
   for line in sample_lines { ids.extend([line.destination_id, line.source_id]) }
+  ids
+}
 
+pub fn sample_wiring() -> Wiring {
   Wiring {
-    ports: Map.of(ids, id => (id, sample_port(id))),
+    ports: Map.of(sample_port_ids(), id => (id, sample_port(id))),
     tie_lines: Map.of(sample_lines, line => (line.source_id, line)),
   }
 }

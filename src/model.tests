@@ -1,0 +1,132 @@
+// A slow, plain version of NOTES.md's rules for salvos, on the ports of sample_plant.tests. It
+// calls none of the program's code, and unlike that code, it records who holds each tie-line.
+import ./sample_plant { sample_lines, sample_port_ids }
+import ./wiring { Take, TieLine }
+
+pub type Category = program | camera | tie
+pub type Level = transmitter | monitor | tie
+
+// A rule, which applies to any source or any destination if it doesn't say which.
+pub data Ban { category: Category?, level: Level? }
+
+pub fn Ban.condition(self) -> Text {
+  source: Text = if @category is some(it) { "source.category = \"{it.name}\"" } else { "true" }
+  destination: Text = if @level is some(it) { "destination.level = \"{it.name}\"" } else { "true" }
+  "{source} and {destination}"
+}
+
+// `code` is as in README.md. A refusal for a rule also has that rule's place, and the two ports.
+pub data Fault { code: Text, position: Int, rule_at: Int? = none, checked: Take? = none }
+
+// `labels` has each source's category and each destination's level, and `holders` has the
+// destination that each tie-line is feeding, by the line's id.
+pub data Model {
+  labels: Map<Int, Text>,
+  lines: List<TieLine> = sample_lines,
+  holders: Map<Int, Int> = Map(),
+  crosspoints: Map<Int, Int> = Map(),
+}
+
+pub fn Model.new() -> Model {
+  labeled = sample_port_ids().filter_map(id => (id, try sample_plant.label_of(id)))
+  Model { labels: Map.of_pairs(labeled) }
+}
+
+// Fails with a `Fault`, or returns the model as it is after the salvo.
+pub fn Model.after(self, bans: [Ban], takes: [Take]) -> Model {
+  for position, _ in takes {
+    if @bad_port(takes, position) is some(code) { fail Fault { code, position } }
+  }
+
+  for position, wanted in takes { @check(bans, position, [wanted]) }
+
+  var next = copy self
+  next.holders.retain((id, holder) => {
+    wanted = takes.first_where(other => other.destination_id == holder) else return true
+    @lines.any(line => line.id == id and suits(line, wanted))
+  })
+
+  routes = List.filled_by(takes.size, position => {
+    next.route(takes[position]) else fail Fault { code: "no_free_tie_line", position }
+  })
+
+  for position, route in routes {
+    @check(bans, position, route)
+    for step in route { next.crosspoints[step.destination_id] = step.source_id }
+  }
+
+  next
+}
+
+fn Model.bad_port(self, takes: [Take], position: Int) -> Str? {
+  Take { source_id, destination_id } = takes[position]
+  ids = sample_port_ids()
+  if not ids.has(source_id) or source_id % 100 > 20 { return "unknown_source" }
+  if not ids.has(destination_id) or destination_id % 100 < 20 { return "unknown_destination" }
+  if @lines.any(line => line.source_id == source_id or line.destination_id == destination_id) {
+    return "tie_line_port"
+  }
+
+  is_repeat = takes[..position].any(earlier => earlier.destination_id == destination_id)
+  if is_repeat { "repeated_destination" } else { none }
+}
+
+fn Model.check(self, bans: [Ban], position: Int, pairs: [Take]) {
+  for rule_at, ban in bans {
+    for checked in pairs {
+      answers = [
+        @has_label(checked.source_id, ban.category?.name),
+        @has_label(checked.destination_id, ban.level?.name),
+      ]
+      if answers.has(some(false)) { continue }
+      code: Str = if answers.has(none) { "undecided" } else { "forbidden" }
+      fail Fault { code, position, rule_at, checked }
+    }
+  }
+}
+
+fn Model.has_label(self, id: Int, wanted: Str?) -> Bool? {
+  label = wanted else return true
+  (try @labels.get(id)) == label
+}
+
+fn suits(line: TieLine, wanted: Take) -> Bool {
+  line.destination_id / 100 == wanted.source_id / 100
+    and line.source_id / 100 == wanted.destination_id / 100
+}
+
+// Returns the take's crosspoints in the signal's order, or none if it can't have a tie-line.
+fn Model.route(edit self, wanted: Take) -> List<Take>? {
+  if wanted.source_id / 100 == wanted.destination_id / 100 { return [wanted] }
+  kept = @lines.first_where(line => @holders.get(line.id) == wanted.destination_id)
+  free = @lines.filter(line => suits(line, wanted) and not @holders.has(line.id))
+  line = try (kept else free.min_by(line => line.id))
+  @holders[line.id] = wanted.destination_id
+  [
+    Take { source_id: wanted.source_id, destination_id: line.destination_id },
+    Take { source_id: line.source_id, destination_id: wanted.destination_id },
+  ]
+}
+
+// ## Generated salvos
+// Most takes are fair, and compete for the two lines from router 1 to router 2. The bad ports are
+// in the middle of each list, since generated numbers lean toward the ends.
+
+const sources: List<Int> = [
+  112, 111, 212, 112, 211, 113, 312, 217, 121, 999, 111, 212, 311, 211, 112, 112,
+]
+
+const destinations: List<Int> = [
+  222, 221, 223, 122, 121, 222, 321, 127, 211, 999, 123, 122, 121, 221, 223, 221,
+]
+
+type PortAt = Int where 0 <= it < 16
+pub data DrawnTake { source_at: PortAt, destination_at: PortAt }
+pub type DrawnSalvo = List<DrawnTake> where 1 <= it.size <= 4
+
+pub fn takes_in(salvo: DrawnSalvo) -> List<Take> {
+  salvo.map(drawn => Take {
+    source_id: sources[drawn.source_at],
+    destination_id: destinations[drawn.destination_at],
+  })
+}
