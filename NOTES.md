@@ -21,7 +21,7 @@
 - A take that changes nothing is still checked against the rules, and adds nothing to the log. Nor does a refusal.
 - If a salvo has several faults, one is reported: a bad port first, then a rule on a take's own two ports, then a lack of tie-lines, then a rule on a tie-line's crosspoints. Within those it's the earliest take and the oldest rule.
 - A panel with no rules may route anything. A change to a rule or a port applies to salvos that arrive after it's saved, and doesn't undo routes that are already made.
-- A tie-line can't be removed while it's in use, or added while a destination is switched to its source.
+- A tie-line can't be removed while it's in use, or added while a destination is switched to its source, or while its own destination is using another tie-line.
 - Routers, ports and panels can't be removed, since the log refers to them. To retire a panel, revoke its keys. Those outlast the engineer who made them.
 - The log shows ports by the names that they have now. Searching it by a destination also finds the changes at the far end of that destination's tie-line.
 - All engineers may edit everything, and every panel may read the routers, ports and crosspoints. The admin can't be removed.

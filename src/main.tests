@@ -455,6 +455,20 @@ test "a tie-line goes from a destination to an idle source on another router" {
   })
 }
 
+// No take could name that destination again, to give the first line up.
+test "a tie-line can't leave by a destination that's using another" {
+  with_station(station => {
+    Station { chief, panel, camera, unlabeled, black, wall, .. } = station
+    _ = station.add_tie("TL 1")
+    expect send(panel, [(camera, wall)]).status() == 200
+    refused = link(chief, wall, unlabeled)
+    expect refused.status() == 409 and refused.text_at("code") == "in_use"
+
+    expect send(panel, [(black, wall)]).status() == 200
+    expect link(chief, wall, unlabeled).status() == 201
+  })
+}
+
 // ## Reviewing
 
 test "the log says who changed each crosspoint, when, and for which take" {

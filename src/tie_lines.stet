@@ -58,6 +58,12 @@ fn add_tie_line(engineer: Engineer, edit tx: Tx, new: NewTieLine) -> Created<Tie
     fail error.conflict("tie-line {other} has one of those ports", code: "port_taken")
   }
 
+  // No take may name a tie-line's port, so that destination couldn't give the other line up.
+  if tx.one<Int>("select id from {views()} line where used_by = {new.destination_id}")
+      is some(other) {
+    fail error.conflict("that destination is using tie-line {other}", code: "in_use")
+  }
+
   line = switching.IncomingLine {
     from_router_id,
     destination_id: new.destination_id,
