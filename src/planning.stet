@@ -2,7 +2,7 @@
 // changes anything, so a refusal at any take leaves them all as they were.
 import json { Json }
 import ./conditions { Condition }
-import ./wiring { Crosspoints, Take, Wiring }
+import ./wiring { Crosspoints, Take, Unroutable, Wiring }
 
 pub data Rule { id: Int, name: Text, forbids: Condition }
 
@@ -33,12 +33,57 @@ spec fn allows(plant: Wiring, rules: [Rule], source_id: Int, destination_id: Int
   }
 }
 
+spec fn allows_each(plant: Wiring, rules: [Rule], pairs: [Take]) -> Bool {
+  every pair in pairs { allows(plant, rules, pair.source_id, pair.destination_id) }
+}
+
+// Whether the rules allow both crosspoints of the tie-line that this take uses, if it uses one.
+spec fn allows_line(plant: Wiring, rules: [Rule], after: Crosspoints, wanted: Take) -> Bool {
+  if plant.line_feeding(after, wanted.destination_id) is some(line) {
+    allows(plant, rules, wanted.source_id, line.destination_id)
+      and allows(plant, rules, line.source_id, wanted.destination_id)
+  } else {
+    true
+  }
+}
+
 spec fn is_real(breach: Breach, plant: Wiring, rules: [Rule]) -> Bool {
   rules.get(breach.rule_at) is some(rule)
     and is_forbidden(plant, rule, breach.source_id, breach.destination_id) == match breach.verdict {
       :forbidden => some(true)
       :undecided => none
     }
+}
+
+spec fn Breach.is_about(self, source_id: Int, destination_id: Int) -> Bool {
+  @source_id == source_id and @destination_id == destination_id
+}
+
+// The breach is about the named take's own two ports. No rule stops an earlier take's, and no older
+// rule stops these.
+spec fn is_first_on_a_take(breach: Breach, plant: Wiring, rules: [Rule], takes: [Take]) -> Bool {
+  is_real(breach, plant, rules)
+    and takes.get(breach.position) is some(wanted)
+    and breach.is_about(wanted.source_id, wanted.destination_id)
+    and allows_each(plant, rules, takes[..breach.position])
+    and allows(plant, rules[..breach.rule_at], wanted.source_id, wanted.destination_id)
+}
+
+// The same, for the two crosspoints of the tie-line that the named take has in `after`.
+spec fn is_first_on_a_line(
+  breach: Breach,
+  plant: Wiring,
+  rules: [Rule],
+  takes: [Take],
+  after: Crosspoints,
+) -> Bool {
+  is_real(breach, plant, rules)
+    and takes.get(breach.position) is some(wanted)
+    and plant.line_feeding(after, wanted.destination_id) is some(line)
+    and (breach.is_about(wanted.source_id, line.destination_id)
+      or breach.is_about(line.source_id, wanted.destination_id))
+    and (every earlier in takes[..breach.position] { allows_line(plant, rules, after, earlier) })
+    and allows_line(plant, rules[..breach.rule_at], after, wanted)
 }
 
 // There's one change for each crosspoint that differs, with its old and new sources, and no other.
@@ -99,35 +144,42 @@ pub fn plan(plant: Wiring, before: Crosspoints, rules: [Rule], takes: [Take]) ->
     }
   }
 
-  // A refusal names a rule that does stop two ports, at least one of which is the named take's.
-  claim if fails Breach(breach) {
-    is_real(breach, plant, rules)
-      and takes.get(breach.position) is some(wanted)
-      and (breach.source_id == wanted.source_id or breach.destination_id == wanted.destination_id)
+  claim if succeeds { lists_the_differences(result.changes, before, result.after) }
+
+  // Each refusal is true of the take that it names, and is the first in NOTES.md's order. A bad
+  // port comes before any other fault.
+  claim if succeeds { plant.are_plain(takes) }
+  claim if fails Unroutable(refusal) {
+    if refusal.obstacle is :no_free_tie_line {
+      plant.are_plain(takes) and allows_each(plant, rules, takes)
+    } else {
+      plant.is_first_bad_port(takes, refusal)
+    }
   }
 
-  claim if succeeds { lists_the_differences(result.changes, before, result.after) }
+  claim if fails Breach(breach) {
+    plant.are_plain(takes)
+      and if allows_each(plant, rules, takes) {
+        plant.expand(before, takes) returns after
+          and is_first_on_a_line(breach, plant, rules, takes, after)
+      } else {
+        is_first_on_a_take(breach, plant, rules, takes)
+      }
+  }
 
   plant.check_takes(takes)
 
   // On one router this is the take's crosspoint. Across two it's the route from end to end, which
   // no single crosspoint shows, so without this a tie-line would be a way around a rule.
   for position, wanted in takes {
-    invariant every done in takes[..position] {
-      allows(plant, rules, done.source_id, done.destination_id)
-    }
+    invariant allows_each(plant, rules, takes[..position])
 
     check_pairs(plant, rules, position, [wanted])
   }
 
   after = plant.expand(before, takes)
   for position, wanted in takes {
-    invariant every done in takes[..position] {
-      if plant.line_feeding(after, done.destination_id) is some(used) {
-        allows(plant, rules, done.source_id, used.destination_id)
-          and allows(plant, rules, used.source_id, done.destination_id)
-      }
-    }
+    invariant every done in takes[..position] { allows_line(plant, rules, after, done) }
 
     line = plant.line_feeding(after, wanted.destination_id) else continue
     far = Take { source_id: wanted.source_id, destination_id: line.destination_id }
@@ -140,17 +192,17 @@ pub fn plan(plant: Wiring, before: Crosspoints, rules: [Rule], takes: [Take]) ->
 
 // Fails with the oldest rule that stops any of these pairs of ports.
 fn check_pairs(plant: Wiring, rules: [Rule], position: Int, pairs: [Take]) {
-  claim if succeeds {
-    every pair in pairs { allows(plant, rules, pair.source_id, pair.destination_id) }
-  }
-
+  claim if succeeds { allows_each(plant, rules, pairs) }
   claim if fails Breach(breach) {
     is_real(breach, plant, rules)
       and breach.position == position
-      and pairs.has(Take { source_id: breach.source_id, destination_id: breach.destination_id })
+      and (any pair in pairs { breach.is_about(pair.source_id, pair.destination_id) })
+      and allows_each(plant, rules[..breach.rule_at], pairs)
   }
 
   for rule_at, rule in rules {
+    invariant allows_each(plant, rules[..rule_at], pairs)
+
     for pair in pairs {
       Take { source_id, destination_id } = pair
       verdict: Verdict = match rule.forbids.matches(

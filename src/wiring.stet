@@ -1,7 +1,7 @@
 // How takes become crosspoints. Ports go by their ids, which are unique across routers.
 import json { Json }
 import sql { Row }
-import ./ports { Port }
+import ./ports { Kind, Port }
 
 // What a panel asks for: to see this source at this destination.
 pub data Take is Json { source_id: Int, destination_id: Int }
@@ -80,8 +80,18 @@ pub spec fn Wiring.passes(
     and line.destination_id == destination_id
 }
 
+spec fn Wiring.has_port(self, id: Int, kind: Kind) -> Bool {
+  @ports.get(id) is some(found) and found.kind == kind
+}
+
+spec fn Wiring.names_a_line(self, wanted: Take) -> Bool {
+  @tie_lines.has(wanted.source_id) or @feeds_a_line(wanted.destination_id)
+}
+
 spec fn Wiring.is_plain(self, wanted: Take) -> Bool {
-  not @tie_lines.has(wanted.source_id) and not @feeds_a_line(wanted.destination_id)
+  @has_port(wanted.source_id, :source)
+    and @has_port(wanted.destination_id, :destination)
+    and not @names_a_line(wanted)
 }
 
 pub spec fn Wiring.are_plain(self, takes: [Take]) -> Bool {
@@ -91,16 +101,31 @@ pub spec fn Wiring.are_plain(self, takes: [Take]) -> Bool {
     })
 }
 
+// Whether the take's ports have the fault that the refusal says, and no earlier take's have any.
+pub spec fn Wiring.is_first_bad_port(self, takes: [Take], refusal: Unroutable) -> Bool {
+  wanted = takes.get(refusal.position) else return false
+  earlier = takes[..refusal.position]
+  @are_plain(earlier) and match refusal.obstacle {
+    :unknown_source => not @has_port(wanted.source_id, :source)
+    :unknown_destination => not @has_port(wanted.destination_id, :destination)
+    :tie_line_port => @names_a_line(wanted)
+    :repeated_destination => names(earlier, wanted.destination_id)
+    :no_free_tie_line => false
+  }
+}
+
 // ## Expanding takes
 
 pub fn Wiring.has_shared_line(self, crosspoints: Crosspoints) -> Bool {
-  claim result or @shares_no_line(crosspoints)
+  claim result == not @shares_no_line(crosspoints)
 
   var users = Map<Int, Int>()
   for destination_id, source_id in crosspoints {
     invariant every id, source in crosspoints {
       _rest.has(id) or not @tie_lines.has(source) or users.get(source) == id
     }
+
+    invariant every source, id in users { crosspoints.get(id) == source and not _rest.has(id) }
 
     if not @tie_lines.has(source_id) { continue }
     if users.has(source_id) { return true }
@@ -114,10 +139,12 @@ pub fn Wiring.has_shared_line(self, crosspoints: Crosspoints) -> Bool {
 // a tie-line. A take that named one of those could join or replace another route's signal.
 pub fn Wiring.check_takes(self, takes: [Take]) {
   claim if succeeds { @are_plain(takes) }
+  claim if fails Unroutable(refusal) { @is_first_bad_port(takes, refusal) }
 
   var named = Set<Int>()
   for position, wanted in takes {
-    invariant every i in 0..position { named.has(takes[i].destination_id) }
+    invariant @are_plain(takes[..position])
+    invariant every id: Int { named.has(id) == names(takes[..position], id) }
 
     if @obstacle_to(wanted) is some(obstacle) { fail Unroutable { position, obstacle } }
     if named.has(wanted.destination_id) {
@@ -129,8 +156,6 @@ pub fn Wiring.check_takes(self, takes: [Take]) {
 }
 
 fn Wiring.obstacle_to(self, wanted: Take) -> Obstacle? {
-  claim if result is none { @is_plain(wanted) }
-
   if @ports.get(wanted.source_id)?.kind is not some(:source) { return :unknown_source }
   if @ports.get(wanted.destination_id)?.kind is not some(:destination) {
     return :unknown_destination
@@ -147,6 +172,7 @@ fn Wiring.obstacle_to(self, wanted: Take) -> Obstacle? {
 // Returns the crosspoints as they'd be after these takes, which have passed `check_takes`.
 pub fn Wiring.expand(self, before: Crosspoints, takes: [Take]) -> Crosspoints {
   proved require @are_plain(takes) and @shares_no_line(before)
+  claim if fails Unroutable(refusal) { refusal.obstacle is :no_free_tie_line }
   claim if succeeds { @shares_no_line(result) }
   claim if succeeds {
     every wanted in takes { @origin(result, wanted.destination_id) == wanted.source_id }
