@@ -148,10 +148,15 @@ pub fn plan(plant: Wiring, before: Crosspoints, rules: [Rule], takes: [Take]) ->
 
   // Each refusal is true of the take that it names, and is the first in NOTES.md's order. A bad
   // port comes before any other fault.
-  claim if succeeds { plant.are_plain(takes) }
+  claim if succeeds {
+    plant.are_plain(takes) and plant.has_enough_lines(before, takes)
+  }
+
   claim if fails Unroutable(refusal) {
     if refusal.obstacle is :no_free_tie_line {
-      plant.are_plain(takes) and allows_each(plant, rules, takes)
+      plant.are_plain(takes)
+        and allows_each(plant, rules, takes)
+        and plant.is_first_to_run_short(before, takes, refusal.position)
     } else {
       plant.is_first_bad_port(takes, refusal)
     }
@@ -160,7 +165,8 @@ pub fn plan(plant: Wiring, before: Crosspoints, rules: [Rule], takes: [Take]) ->
   claim if fails Breach(breach) {
     plant.are_plain(takes)
       and if allows_each(plant, rules, takes) {
-        plant.expand(before, takes) returns after
+        plant.has_enough_lines(before, takes)
+          and plant.expand(before, takes) returns after
           and is_first_on_a_line(breach, plant, rules, takes, after)
       } else {
         is_first_on_a_take(breach, plant, rules, takes)

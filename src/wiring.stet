@@ -114,6 +114,88 @@ pub spec fn Wiring.is_first_bad_port(self, takes: [Take], refusal: Unroutable) -
   }
 }
 
+// ## Terms for counting tie-lines
+
+// The routers that a signal goes from and to.
+type Link = (Int?, Int?)
+
+spec fn Wiring.link(self, from_id: Int, to_id: Int) -> Link {
+  (@ports.get(from_id)?.router_id, @ports.get(to_id)?.router_id)
+}
+
+spec fn Wiring.link_of_take(self, wanted: Take) -> Link {
+  @link(wanted.source_id, wanted.destination_id)
+}
+
+spec fn Wiring.link_of_line(self, line: TieLine) -> Link {
+  @link(line.destination_id, line.source_id)
+}
+
+// Whether the take's destination is on a tie-line from the new source's router.
+spec fn Wiring.keeps_its_line(self, before: Crosspoints, wanted: Take) -> Bool {
+  @line_feeding(before, wanted.destination_id) is some(line)
+    and @link_of_line(line) == @link_of_take(wanted)
+}
+
+spec fn Wiring.needs_a_line(self, before: Crosspoints, wanted: Take) -> Bool {
+  link = @link_of_take(wanted)
+  link.0 != link.1 and not @keeps_its_line(before, wanted)
+}
+
+spec fn Wiring.gives_up(self, before: Crosspoints, takes: [Take], destination_id: Int) -> Bool {
+  any wanted in takes {
+    wanted.destination_id == destination_id and not @keeps_its_line(before, wanted)
+  }
+}
+
+// Whether the line is idle, or one of the takes gives it up.
+spec fn Wiring.is_spare(self, before: Crosspoints, takes: [Take], line: TieLine) -> Bool {
+  every id, source_id in before { source_id != line.source_id or @gives_up(before, takes, id) }
+}
+
+spec fn Wiring.demand(self, before: Crosspoints, takes: [Take], link: Link) -> Int {
+  takes.count(wanted => @needs_a_line(before, wanted) and @link_of_take(wanted) == link)
+}
+
+spec fn Wiring.count_on(self, lines: [TieLine], link: Link) -> Int {
+  lines.count(line => @link_of_line(line) == link)
+}
+
+spec fn Wiring.supply(self, before: Crosspoints, takes: [Take], link: Link) -> Int {
+  @count_on(@tie_lines.values().filter(line => @is_spare(before, takes, line)), link)
+}
+
+// Whether the take at `position` needs a tie-line, and earlier takes need all that are spare
+// between its two routers.
+spec fn Wiring.runs_short(self, before: Crosspoints, takes: [Take], position: Int) -> Bool {
+  wanted = takes.get(position) else return false
+  link = @link_of_take(wanted)
+  @needs_a_line(before, wanted)
+    and @demand(before, takes[..position], link) >= @supply(before, takes, link)
+}
+
+pub spec fn Wiring.has_enough_lines(self, before: Crosspoints, takes: [Take]) -> Bool {
+  every position in 0..takes.size { not @runs_short(before, takes, position) }
+}
+
+pub spec fn Wiring.is_first_to_run_short(
+  self,
+  before: Crosspoints,
+  takes: [Take],
+  position: Int,
+) -> Bool {
+  @runs_short(before, takes, position)
+    and every earlier in 0..position { not @runs_short(before, takes, earlier) }
+}
+
+spec fn Wiring.are_idle(self, lines: [TieLine], crosspoints: Crosspoints) -> Bool {
+  lines.all_distinct(line => line.source_id)
+    and (every line in lines { @tie_lines.get(line.source_id) == line })
+    and (every line in lines {
+      every _, source_id in crosspoints { source_id != line.source_id }
+    })
+}
+
 // ## Expanding takes
 
 pub fn Wiring.has_shared_line(self, crosspoints: Crosspoints) -> Bool {
@@ -172,7 +254,12 @@ fn Wiring.obstacle_to(self, wanted: Take) -> Obstacle? {
 // Returns the crosspoints as they'd be after these takes, which have passed `check_takes`.
 pub fn Wiring.expand(self, before: Crosspoints, takes: [Take]) -> Crosspoints {
   proved require @are_plain(takes) and @shares_no_line(before)
-  claim if fails Unroutable(refusal) { refusal.obstacle is :no_free_tie_line }
+  claim if fails Unroutable(refusal) {
+    refusal.obstacle is :no_free_tie_line
+      and @is_first_to_run_short(before, takes, refusal.position)
+  }
+
+  claim if succeeds { @has_enough_lines(before, takes) }
   claim if succeeds { @shares_no_line(result) }
   claim if succeeds {
     every wanted in takes { @origin(result, wanted.destination_id) == wanted.source_id }
@@ -199,7 +286,24 @@ pub fn Wiring.expand(self, before: Crosspoints, takes: [Take]) -> Crosspoints {
   }
 
   var after = @release(before, takes)
+  var spare = @idle_lines(after)
+  prove every line in @tie_lines.values() {
+    @is_spare(before, takes, line) == not after.values().has(line.source_id)
+  }
+
+  prove spare == @tie_lines.values().filter(line => @is_spare(before, takes, line))
   for position, wanted in takes {
+    invariant @are_idle(spare, after)
+    invariant every i in position..takes.size {
+      @keeps_its_line(after, takes[i]) == @keeps_its_line(before, takes[i])
+    }
+
+    invariant every link: Link {
+      @count_on(spare, link) + @demand(before, takes[..position], link)
+        == @supply(before, takes, link)
+    }
+
+    invariant every i in 0..position { not @runs_short(before, takes, i) }
     invariant every i in 0..position {
       @origin(after, takes[i].destination_id) == takes[i].source_id
     }
@@ -218,7 +322,7 @@ pub fn Wiring.expand(self, before: Crosspoints, takes: [Take]) -> Crosspoints {
         or any i in 0..position { @passes(after, takes[i].destination_id, id) }
     }
 
-    if not @connect(edit after, wanted) {
+    if not @connect(edit after, edit spare, wanted) {
       fail Unroutable { position, obstacle: :no_free_tie_line }
     }
   }
@@ -228,22 +332,52 @@ pub fn Wiring.expand(self, before: Crosspoints, takes: [Take]) -> Crosspoints {
 
 // A salvo's takes happen together, so a tie-line that one of them gives up is free for any other.
 fn Wiring.release(self, before: Crosspoints, takes: [Take]) -> Crosspoints {
+  proved require @are_plain(takes)
   claim every id: Int {
-    result.get(id) == before.get(id) or (names(takes, id) and not result.has(id))
+    result.get(id) == if @gives_up(before, takes, id) { none } else { before.get(id) }
   }
 
   var after = copy before
-  for wanted in takes {
-    if @line_kept_by(after, wanted) is none { _ = after.swap_remove(wanted.destination_id) }
+  for position, wanted in takes {
+    invariant every id: Int {
+      after.get(id) == if @gives_up(before, takes[..position], id) { none } else { before.get(id) }
+    }
+
+    if @line_kept_by(before, wanted) is none { _ = after.swap_remove(wanted.destination_id) }
   }
 
   after
 }
 
-// Returns false if the take spans routers, and has no tie-line to use.
-fn Wiring.connect(self, edit crosspoints: Crosspoints, wanted: Take) -> Bool {
-  proved require @is_plain(wanted) and @shares_no_line(crosspoints)
-  claim @shares_no_line(crosspoints)
+// Returns the tie-lines that no destination is switched to, oldest first.
+fn Wiring.idle_lines(self, crosspoints: Crosspoints) -> List<TieLine> {
+  claim @are_idle(result, crosspoints)
+  claim result == @tie_lines.values().filter(line => not crosspoints.values().has(line.source_id))
+
+  busy = Set.of(crosspoints.values())
+  @tie_lines.values().filter(line => not busy.has(line.source_id))
+}
+
+// Returns false if the take spans routers, and has no tie-line to keep and none in `spare`.
+fn Wiring.connect(
+  self,
+  edit crosspoints: Crosspoints,
+  edit spare: List<TieLine>,
+  wanted: Take,
+) -> Bool {
+  proved require @is_plain(wanted)
+    and @shares_no_line(crosspoints)
+    and @are_idle(spare, crosspoints)
+  claim @shares_no_line(crosspoints) and @are_idle(spare, crosspoints)
+  claim result
+    == (not @needs_a_line(old crosspoints, wanted)
+      or @count_on(old spare, @link_of_take(wanted)) > 0)
+  claim every link: Link {
+    @count_on(spare, link)
+      == @count_on(old spare, link)
+        - Int(result and @needs_a_line(old crosspoints, wanted) and link == @link_of_take(wanted))
+  }
+
   claim if result {
     @origin(crosspoints, wanted.destination_id) == wanted.source_id
   }
@@ -270,7 +404,7 @@ fn Wiring.connect(self, edit crosspoints: Crosspoints, wanted: Take) -> Bool {
   }
 
   line =
-    (@line_kept_by(crosspoints, wanted) else @free_line_for(crosspoints, wanted)) else return false
+    (@line_kept_by(crosspoints, wanted) else @take_spare_line(edit spare, wanted)) else return false
   crosspoints[line.destination_id] = wanted.source_id
   crosspoints[wanted.destination_id] = line.source_id
   true
@@ -282,20 +416,8 @@ fn Wiring.line_kept_by(self, crosspoints: Crosspoints, wanted: Take) -> TieLine?
   if @can_carry(line, wanted) { line } else { none }
 }
 
-fn Wiring.free_line_for(self, crosspoints: Crosspoints, wanted: Take) -> TieLine? {
-  claim if result is some(line) {
-    @tie_lines.get(line.source_id) == line
-      and every _, source_id in crosspoints { source_id != line.source_id }
-  }
-
-  for _, line in @tie_lines {
-    if @can_carry(line, wanted)
-        and not crosspoints.any((_, source_id) => source_id == line.source_id) {
-      return line
-    }
-  }
-
-  none
+fn Wiring.take_spare_line(self, edit spare: List<TieLine>, wanted: Take) -> TieLine? {
+  spare.remove(try spare.find_where(line => @can_carry(line, wanted)))
 }
 
 fn Wiring.can_carry(self, line: TieLine, wanted: Take) -> Bool {

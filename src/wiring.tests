@@ -48,6 +48,16 @@ test "a tie-line that a take gives up is free even for an earlier take of the sa
     == crosspoints_of([(212, 227), (117, 122), (111, 121)])
 }
 
+// No such tie-line can be added now, but a database may have one from before.
+test "the order of the takes doesn't matter even if one tie-line is feeding another" {
+  inward = (212, 121)
+  outward = (111, 221)
+  expect expanded(
+    [(211, 227), (117, 127)],
+    each([inward, outward], [outward, inward]),
+  ) fails Unroutable { obstacle: :no_free_tie_line, .. }
+}
+
 test "a take has to name an ordinary source and an ordinary destination" {
   expect expanded([], [each((999, 121), (122, 121))]) fails Unroutable {
     position: 0,
