@@ -128,5 +128,29 @@ pub Migrations is db.Schema {
         create index log_by_time on log_entry (made_at)
         """,
     ),
+
+    // With these, a destination's entries are its whole history, each going on from the last.
+    // Older builds keep them too, so they're ignorable.
+    db_rules.on_delete("crosspoint_is_never_removed", "crosspoint", "false").ignorable(),
+    db_rules.on_insert(
+      "first_entry_has_no_previous_source",
+      "crosspoint",
+      """
+        exists (select 1 from log_entry where salvo_id = new.salvo_id
+          and destination_id = new.destination_id and previous_source_id is null)
+        """,
+    ).ignorable(),
+    db_rules.on_update(
+      "entry_describes_the_change",
+      "crosspoint",
+      """
+        new.destination_id = old.destination_id and
+        (select id from log_entry where salvo_id = new.salvo_id
+          and destination_id = new.destination_id
+          and previous_source_id = old.source_id and source_id = new.source_id)
+        > (select id from log_entry where salvo_id = old.salvo_id
+          and destination_id = old.destination_id)
+        """,
+    ).ignorable(),
   ]
 }

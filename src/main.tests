@@ -619,7 +619,7 @@ test "whatever fails during a salvo, it's applied and logged whole or not at all
 }
 
 // The message names the rule or the constraint that refused the write.
-fn failure_of(write: fn() -> Int fails error.Error) -> Text {
+fn failure_of<T: Owned>(write: fn() -> T fails error.Error) -> Text {
   _ = write() catch e { return e.operator_message() }
   "nothing"
 }
@@ -654,6 +654,74 @@ test "the database refuses a write that would make the log wrong" {
     }
 
     expect logged() == [(camera, monitor), (program, monitor)]
+  })
+}
+
+// Makes a change to the crosspoints by hand, with its entry in the log under the salvo 99.
+fn Station.log_by_hand(
+  self,
+  change: sql.Statement,
+  destination_id: Int,
+  previous_id: Int?,
+  source_id: Int,
+) {
+  db.transaction(tx => {
+    tx.execute(change)
+    tx.execute("""
+      insert into log_entry (salvo_id, panel_id, made_at, router_id, destination_id,
+        previous_source_id, source_id, take_source_id, take_destination_id)
+      values (99, {@panel_id}, now(), {@studio}, {destination_id},
+        {previous_id}, {source_id}, {source_id}, {destination_id})
+      """)
+  })
+}
+
+test "the database holds an entry's previous source to what its crosspoint had" {
+  with_station(station => {
+    Station { studio, program, camera, unlabeled, monitor, spare_transmitter, .. } = station
+    _ = send(station.panel, [(camera, monitor)])
+    with db.Pool = db.new_pool(), db.Db = test_db.of_scene() {
+      update: sql.Statement = "update crosspoint set source_id = {program}, salvo_id = 99"
+      for wrong in [some(unlabeled), none] {
+        expect failure_of(() => station.log_by_hand(update, monitor, wrong, program))
+          .contains("entry_describes_the_change")
+      }
+
+      insert: sql.Statement =
+        "insert into crosspoint values ({studio}, {spare_transmitter}, {program}, 99)"
+      expect failure_of(() => station.log_by_hand(insert, spare_transmitter, camera, program))
+        .contains("first_entry_has_no_previous_source")
+
+      station.log_by_hand(update, monitor, camera, program)
+      station.log_by_hand(insert, spare_transmitter, none, program)
+    }
+
+    expect logged() == [(camera, monitor), (program, monitor), (program, spare_transmitter)]
+  })
+}
+
+test "the database doesn't let a crosspoint be removed, moved or put back under an old entry" {
+  with_station(station => {
+    Station { program, camera, monitor, spare_transmitter, .. } = station
+    salvo_ids = [camera, program, camera].map(
+      source => send(station.panel, [(source, monitor)]).int_at("salvo_id")
+    )
+    with db.Pool = db.new_pool(), db.Db = test_db.of_scene() {
+      expect failure_of(() => db.execute("delete from crosspoint"))
+        .contains("crosspoint_is_never_removed")
+      expect db.execute("truncate crosspoint, log_entry") fails error.Error { status: 500, .. }
+
+      move: sql.Statement = "update crosspoint set destination_id = {spare_transmitter}, source_id = {program}, salvo_id = 99"
+      expect failure_of(() => station.log_by_hand(move, spare_transmitter, camera, program))
+        .contains("entry_describes_the_change")
+
+      // That salvo's entry is for just this change, from the camera to the program.
+      expect failure_of(
+        () => db.execute("update crosspoint set source_id = {program}, salvo_id = {salvo_ids[1]}")
+      ).contains("entry_describes_the_change")
+    }
+
+    expect crosspoints() == [(camera, monitor)] and logged().size == 3
   })
 }
 
