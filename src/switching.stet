@@ -7,7 +7,7 @@ import server/db { Tx }
 import server/db_group
 import server/row
 import ./access { Engineer, Panel }
-import ./planning { Plan, Rule }
+import ./planning { Change, Plan, Rule }
 import ./ports { Port }
 import ./wiring { Crosspoints, Take, TieLine, Wiring }
 
@@ -79,6 +79,27 @@ pub data Applied { salvo_id: Int, plan: Plan }
 // Locks the routers that the takes name, and changes and logs their crosspoints in the caller's
 // transaction. It fails as `planning.plan` does.
 pub fn apply_salvo(edit tx: Tx, panel: Panel, rules: [Rule], takes: [Take]) -> Applied {
+  // The routers are only switched by these rules and takes, on the plant that was just loaded.
+  claim before switch(_, given_plant, given_rules, given_takes, _) {
+    identical(given_rules, rules)
+      and given_takes == takes
+      and last load_wiring returned loaded
+      and identical(given_plant, loaded)
+  }
+
+  // What's logged, once, is the plan that they were switched by.
+  claim if succeeds {
+    last switch(salvo_id: id) returned made
+      and id == result.salvo_id
+      and made.changes == result.plan.changes
+  }
+
+  claim if succeeds {
+    add_to_log.calls.size == 1
+      and last add_to_log(entries: entries) returned _
+      and records(entries, result.plan.changes, result.salvo_id, panel.id)
+  }
+
   named = load_ports(
     edit tx,
     takes.map(wanted => wanted.source_id) + takes.map(wanted => wanted.destination_id),
@@ -95,39 +116,84 @@ pub fn apply_salvo(edit tx: Tx, panel: Panel, rules: [Rule], takes: [Take]) -> A
         groups.add(router_key(id), edit routers[id], Router.tables, Router.shares_no_tie_line)
       }
     },
-    routers => {
-      planned = planning.plan(plant, crosspoints_of(routers), rules, takes)
-      for change in planned.changes {
-        edit router = routers[plant.port(change.destination_id).router_id]
-        router.crosspoints[change.destination_id] = Crosspoint {
-          source_id: change.source_id,
-          salvo_id,
-        }
-      }
-
-      planned
-    },
+    routers => switch(edit routers, plant, rules, takes, salvo_id),
   )
 
-  made_at = Clock.now()
-  take_for = takes_by_destination(plant, plan.after, takes)
-  _ = tx.insert_all(
-    panel.log(),
-    plan.changes.map(change => LogEntry {
-      salvo_id,
-      panel_id: panel.id,
-      made_at,
-      router_id: plant.port(change.destination_id).router_id,
-      destination_id: change.destination_id,
-      previous_source_id: change.previous_source_id,
-      source_id: change.source_id,
-      take_source_id: take_for[change.destination_id].source_id,
-      take_destination_id: take_for[change.destination_id].destination_id,
-    }),
-  )
-
-  Applied { salvo_id, plan }
+  applied = Applied { salvo_id, plan }
+  add_to_log(edit tx, panel, entries_for(applied, plant, takes, panel.id, Clock.now()))
+  applied
 }
+
+spec fn saved_at(routers: Map<Int, Router>, router_id: Int, destination_id: Int) -> Crosspoint? {
+  (try routers.get(router_id)).crosspoints.get(destination_id)
+}
+
+// Plans the salvo on these routers' crosspoints, and makes its changes to them.
+fn switch(
+  edit routers: Map<Int, Router>,
+  plant: Wiring,
+  rules: [Rule],
+  takes: [Take],
+  salvo_id: Int,
+) -> Plan {
+  // The plant was read apart from the routers, and a line that it lacked would pass for a source.
+  require routers.all(
+    (_, router) => router.tie_lines.all((_, line) => plant.tie_lines.has(line.source_id))
+  )
+
+  claim if succeeds {
+    planning.plan(plant, crosspoints_of(old routers), rules, takes) returns planned
+      and identical(result, planned)
+  }
+
+  // Each change is made on its destination's router, and nothing else is touched.
+  claim if succeeds {
+    every change in result.changes {
+      plant.ports.get(change.destination_id) is some(port)
+        and saved_at(routers, port.router_id, change.destination_id)
+          == Crosspoint { source_id: change.source_id, salvo_id }
+    }
+  }
+
+  claim if succeeds {
+    every router_id: Int {
+      every id: Int {
+        saved_at(routers, router_id, id) == saved_at(old routers, router_id, id)
+          or (plant.ports.get(id)?.router_id == router_id
+            and any change in result.changes { change.destination_id == id })
+      }
+    }
+  }
+
+  claim every id: Int {
+    routers.get(id)?.tie_lines == (old routers).get(id)?.tie_lines
+  }
+
+  planned = planning.plan(plant, crosspoints_of(routers), rules, takes)
+  prove planned.changes.all_distinct(change => change.destination_id)
+  for at, change in planned.changes {
+    invariant every done in planned.changes[..at] {
+      plant.ports.get(done.destination_id) is some(port)
+        and saved_at(routers, port.router_id, done.destination_id)
+          == Crosspoint { source_id: done.source_id, salvo_id }
+    }
+
+    invariant every router_id: Int {
+      every id: Int {
+        saved_at(routers, router_id, id) == saved_at(old routers, router_id, id)
+          or (plant.ports.get(id)?.router_id == router_id
+            and any done in planned.changes { done.destination_id == id })
+      }
+    }
+
+    edit router = routers[plant.port(change.destination_id).router_id]
+    router.crosspoints[change.destination_id] = Crosspoint { source_id: change.source_id, salvo_id }
+  }
+
+  planned
+}
+
+// ## Logging
 
 data LogEntry is Row {
   salvo_id: Int,
@@ -141,8 +207,60 @@ data LogEntry is Row {
   take_destination_id: Int,
 }
 
+// There's an entry for each change, which says what it was and who made it, and no other.
+spec fn records(entries: [LogEntry], changes: [Change], salvo_id: Int, panel_id: Int) -> Bool {
+  entries.size == changes.size and every i, entry in entries {
+    entry.salvo_id == salvo_id
+      and entry.panel_id == panel_id
+      and entry.destination_id == changes[i].destination_id
+      and entry.previous_source_id == changes[i].previous_source_id
+      and entry.source_id == changes[i].source_id
+  }
+}
+
+spec fn is_for(wanted: Take, destination_id: Int, plant: Wiring, after: Crosspoints) -> Bool {
+  wanted.destination_id == destination_id
+    or plant.passes(after, wanted.destination_id, destination_id)
+}
+
+fn entries_for(
+  applied: Applied,
+  plant: Wiring,
+  takes: [Take],
+  panel_id: Int,
+  made_at: Moment,
+) -> List<LogEntry> {
+  claim records(result, applied.plan.changes, applied.salvo_id, panel_id)
+  claim every entry in result {
+    any wanted in takes {
+      entry.take_source_id == wanted.source_id
+        and entry.take_destination_id == wanted.destination_id
+        and is_for(wanted, entry.destination_id, plant, applied.plan.after)
+    }
+  }
+
+  take_for = takes_by_destination(plant, applied.plan.after, takes)
+  applied.plan.changes.map(change => LogEntry {
+    salvo_id: applied.salvo_id,
+    panel_id,
+    made_at,
+    router_id: plant.port(change.destination_id).router_id,
+    destination_id: change.destination_id,
+    previous_source_id: change.previous_source_id,
+    source_id: change.source_id,
+    take_source_id: take_for[change.destination_id].source_id,
+    take_destination_id: take_for[change.destination_id].destination_id,
+  })
+}
+
+fn add_to_log(edit tx: Tx, panel: Panel, entries: [LogEntry]) {
+  _ = tx.insert_all(panel.log(), entries)
+}
+
 // Finds the take that each of a salvo's crosspoints is for.
 fn takes_by_destination(plant: Wiring, after: Crosspoints, takes: [Take]) -> Map<Int, Take> {
+  claim every id, wanted in result { takes.has(wanted) and is_for(wanted, id, plant, after) }
+
   var found = Map<Int, Take>()
   for wanted in takes {
     found[wanted.destination_id] = wanted
@@ -153,6 +271,8 @@ fn takes_by_destination(plant: Wiring, after: Crosspoints, takes: [Take]) -> Map
 
   found
 }
+
+// ## Loading
 
 fn load_ports(edit tx: Tx, ids: [Int]) -> List<Port> {
   tx.all<Port>("""
@@ -179,6 +299,15 @@ fn load_wiring(edit tx: Tx, named: [Port], router_ids: [Int]) -> Wiring {
 }
 
 fn crosspoints_of(routers: Map<Int, Router>) -> Crosspoints {
+  // None is left out, and none is made up.
+  claim every _, router in routers {
+    every id, _ in router.crosspoints { result.has(id) }
+  }
+
+  claim every id, source_id in result {
+    any _, router in routers { router.crosspoints.get(id)?.source_id == source_id }
+  }
+
   var crosspoints = Crosspoints()
   for _, router in routers {
     for destination_id, crosspoint in router.crosspoints {
