@@ -18,7 +18,22 @@ import ./review
 import ./routers
 import ./rules
 import ./salvos
+import ./switching
 import ./tie_lines
+
+// Whichever route applies a salvo, it admits the panel and loads that panel's rules in the same
+// transaction, and passes all of those on.
+claim before switching.apply_salvo(_, panel, rules, _) inside db.change {
+  last access.admit_panel(_, _) returned admitted
+    and admitted.id == panel.id
+    and last salvos.load_rules(owner, _) returned loaded
+    and owner.id == panel.id
+    and identical(loaded, rules)
+}
+
+// Nothing else can add to the log, and without an entry the database lets no crosspoint change.
+claim never uses access.Panel.log except [switching.add_to_log]
+claim never uses switching.add_to_log except [switching.apply_salvo]
 
 const admin_role = 1
 

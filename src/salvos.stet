@@ -29,6 +29,19 @@ fn send_take(caller: SignedIn<Text>, edit tx: Tx, wanted: Take) -> Outcome {
 }
 
 fn send_salvo(caller: SignedIn<Text>, edit tx: Tx, salvo: Salvo) -> Outcome {
+  claim before access.admit_panel(_, admitted) { admitted.id == caller.id }
+  claim before switching.apply_salvo(_, _, _, takes) { takes == salvo.takes }
+
+  // A panel is told of just the changes that were made, and is never refused once they have been.
+  claim if succeeds {
+    match result {
+      :applied(receipt) => last switching.apply_salvo returned applied
+        and receipt.salvo_id == applied.salvo_id
+        and receipt.changes == applied.plan.changes
+      :refused(_) => switching.apply_salvo never returned _
+    }
+  }
+
   panel = access.admit_panel(edit tx, caller)
   rules = load_rules(panel, edit tx)
   applied = switching.apply_salvo(edit tx, panel, rules, salvo.takes) catch e {
@@ -44,8 +57,25 @@ fn send_salvo(caller: SignedIn<Text>, edit tx: Tx, salvo: Salvo) -> Outcome {
 
 data SavedRule is Row { id: Int, name: Text, forbids: Text }
 
+fn saved_rules(panel: Panel, edit tx: Tx) -> List<SavedRule> {
+  tx.all<SavedRule>("select * from {panel.rules()} order by id")
+}
+
 fn load_rules(panel: Panel, edit tx: Tx) -> List<Rule> {
-  tx.all<SavedRule>("select * from {panel.rules()} order by id").map(saved => {
+  // No rule is skipped, even one that can't be read.
+  claim if succeeds {
+    last saved_rules(owner, _) returned rows
+      and owner.id == panel.id
+      and result.size == rows.size
+      and every i, rule in result {
+        rule.id == rows[i].id
+          and rule.name == rows[i].name
+          and conditions.parse(rows[i].forbids) returns condition
+          and identical(rule.forbids, condition)
+      }
+  }
+
+  saved_rules(panel, edit tx).map(saved => {
     forbids = conditions.parse(saved.forbids) catch _ { panic("a rule is read before it's saved") }
     Rule { id: saved.id, name: saved.name, forbids }
   })
@@ -94,6 +124,15 @@ Refusal is row_ids.Searchable { skip error, rule }
 data RefusedTake { position: Int, source_id: Int, destination_id: Int }
 data RuleName { id: Int, name: Text }
 
+spec fn Refusal.names_take(self, takes: [Take], position: Int) -> Bool {
+  takes.get(position) is some(wanted)
+    and @refused_take == RefusedTake {
+      position,
+      source_id: wanted.source_id,
+      destination_id: wanted.destination_id,
+    }
+}
+
 fn refusal_of(code: Code, position: Int, takes: [Take]) -> Refusal {
   Take { source_id, destination_id } = takes[position]
   Refusal {
@@ -104,6 +143,9 @@ fn refusal_of(code: Code, position: Int, takes: [Take]) -> Refusal {
 }
 
 fn explain_obstacle(unroutable: Unroutable, takes: [Take]) -> Refusal {
+  claim result.names_take(takes, unroutable.position)
+    and result.code.name == unroutable.obstacle.name
+
   code: Code = match unroutable.obstacle {
     :unknown_source => :unknown_source
     :unknown_destination => :unknown_destination
@@ -116,6 +158,12 @@ fn explain_obstacle(unroutable: Unroutable, takes: [Take]) -> Refusal {
 }
 
 fn explain_breach(breach: Breach, takes: [Take], rules: [Rule]) -> Refusal {
+  claim result.names_take(takes, breach.position) and result.code.name == breach.verdict.name
+  claim rules.get(breach.rule_at) is some(broken)
+    and result.rule == RuleName { id: broken.id, name: broken.name }
+  claim result.checked
+    == Take { source_id: breach.source_id, destination_id: breach.destination_id }
+
   code: Code = match breach.verdict {
     :forbidden => :forbidden
     :undecided => :undecided

@@ -87,6 +87,11 @@ pub fn apply_salvo(edit tx: Tx, panel: Panel, rules: [Rule], takes: [Take]) -> A
       and identical(given_plant, loaded)
   }
 
+  // That plant is loaded for the router of each port that was found.
+  claim before load_wiring(_, ports, ids) {
+    every port in ports { ids.has(port.router_id) }
+  }
+
   // What's logged, once, is the plan that they were switched by.
   claim if succeeds {
     last switch(salvo_id: id) returned made
@@ -285,10 +290,14 @@ fn load_ports(edit tx: Tx, ids: [Int]) -> List<Port> {
 // This has the lines that leave these routers too, since a take mustn't name either end of one.
 // They're read before the routers are locked, which is safe as every transaction is serializable.
 fn load_wiring(edit tx: Tx, named: [Port], router_ids: [Int]) -> Wiring {
-  lines = tx.all<TieLine>("""
-    select * from {access.tie_lines()}
-    where from_router_id = any({router_ids}) or to_router_id = any({router_ids}) order by id
-    """)
+  claim if succeeds {
+    last load_lines(_, asked_for) returned lines
+      and asked_for == router_ids
+      and (every line in lines { result.tie_lines.has(line.source_id) })
+      and (every _, line in result.tie_lines { lines.has(line) })
+  }
+
+  lines = load_lines(edit tx, router_ids)
   ends =
     load_ports(edit tx, lines.map(line => line.source_id) + lines.map(line => line.destination_id))
   Wiring {
@@ -296,6 +305,13 @@ fn load_wiring(edit tx: Tx, named: [Port], router_ids: [Int]) -> Wiring {
     // allow(slow-guard): there are few tie-lines, and the proofs rely on this check of them.
     tie_lines: Map.of(lines, line => (line.source_id, line)),
   }
+}
+
+fn load_lines(edit tx: Tx, router_ids: [Int]) -> List<TieLine> {
+  tx.all<TieLine>("""
+    select * from {access.tie_lines()}
+    where from_router_id = any({router_ids}) or to_router_id = any({router_ids}) order by id
+    """)
 }
 
 fn crosspoints_of(routers: Map<Int, Router>) -> Crosspoints {
