@@ -2,12 +2,17 @@
 import error
 import json
 import keys { FakeKeys }
+import random
 import sql
 import tasks
 import server/db { Schema }
 import server/scenarios { Reply, TestClient, anonymous, as_user, becomes_true, wait }
 import server/test_db
-import ./sample_plant { takes_of }
+import ./model { Ban, Category, Fault, Level, Model }
+import ./planning
+import ./ports { Port }
+import ./sample_plant { attributes_of, sample_lines, sample_port_ids, takes_of }
+import ./wiring { Take, TieLine }
 
 with scenarios
 
@@ -530,6 +535,158 @@ test "a panel sees what each destination shows, even through a tie-line" {
       and shown.int_at("items.0.origin_id") == camera
     expect shown.int_at("items.1.source_id") == black and shown.int_at("items.1.origin_id") == black
     expect panel.get("/routers/99/crosspoints").status() == 404
+  })
+}
+
+// ## The whole server against the model
+// This is what tests that the statements load the right rules, ports and tie-lines.
+
+data Desk { id: Int, client: TestClient, rules: List<(Int, Ban)> = [] }
+
+// `entries` has a text for each entry that the log should have.
+data Trial { chief: TestClient, desks: List<Desk>, expected: Model, entries: List<Text> = [] }
+
+fn Trial.new() -> Trial {
+  chief = log_in("chief")
+  for id in 1..=3 {
+    expect created_id(chief.post("/routers", named("Router {id}"))) == id
+  }
+
+  // The model goes by the ports' ids, which the API doesn't let us choose.
+  with db.Pool = db.new_pool(), db.Db = test_db.of_scene() {
+    for id in sample_port_ids() {
+      Port { router_id, kind, name, attributes, .. } = sample_plant.sample_port(id)
+      _ = db.execute("insert into port values ({id}, {router_id}, {kind}, {name}, {attributes})")
+    }
+  }
+
+  for line in sample_lines {
+    expect created_id(link(chief, line.destination_id, line.source_id)) == line.id
+  }
+
+  desks = ["A", "B"].map(name => {
+    id = created_id(chief.post("/panels", named(name)))
+    Desk { id, client: with_key(name, add_key(chief, id)) }
+  })
+
+  Trial { chief, desks, expected: Model() }
+}
+
+fn expect_refusal(reply: Reply, fault: Fault, takes: [Take], desk: Desk) {
+  expect reply.text_at("code") == fault.code and reply.int_at("take.position") == fault.position
+  expect reply.int_at("take.source_id") == takes[fault.position].source_id
+  expect reply.int_at("take.destination_id") == takes[fault.position].destination_id
+  expect reply.status() == match fault.code {
+    "forbidden" | "undecided" => 403
+    "no_free_tie_line" => 409
+    else => 422
+  }
+
+  if fault.rule_at is some(at) { expect reply.int_at("rule.id") == desk.rules[at].0 }
+  if fault.checked is some(pair) { expect reply.json_at("checked") == json.encode(pair) }
+}
+
+fn Trial.send(edit self, desk_at: Int, takes: [Take]) {
+  desk = @desks[desk_at]
+  reply = send(desk.client, takes.map(wanted => (wanted.source_id, wanted.destination_id)))
+  next = @expected.after(desk.rules.map(saved => saved.1), takes) catch fault {
+    return expect_refusal(reply, fault, takes, desk)
+  }
+
+  expect reply.status() == 200
+  var changes = List<planning.Change>()
+  for destination_id, source_id in next.crosspoints {
+    previous_source_id = @expected.crosspoints.get(destination_id)
+    if previous_source_id == source_id { continue }
+    changes.push(planning.Change { destination_id, previous_source_id, source_id })
+
+    line = next.lines.first_where(line => line.destination_id == destination_id)
+    end_id = if line is some(used) { next.holders[used.id] } else { destination_id }
+    wanted = takes.first_where(wanted => wanted.destination_id == end_id) else panic("it was named")
+    @entries.push(
+      "{reply.int_at("salvo_id")} {desk.id} {destination_id} {previous_source_id else 0} {source_id} {wanted.source_id} {end_id}"
+    )
+  }
+
+  told = json.decode<List<planning.Change>>(reply.json_at("changes"))
+  expect Set.of(told) == Set.of(changes) and told.size == changes.size
+  @expected = next
+}
+
+// Replaces or removes the rule at this place, or adds one if there's none there.
+fn Trial.edit_rules(edit self, edit rng: random.Rng) {
+  edit desk = @desks[rng.below(2)]
+  (path, at, ban) = ("/panels/{desk.id}/rules", rng.below(3), model.random_ban(edit rng))
+  form = rule("A rule", ban.condition())
+  if at >= desk.rules.size {
+    desk.rules.push((created_id(@chief.post(path, form)), ban))
+  } else if rng.below(2) == 0 {
+    expect @chief.put("{path}/{desk.rules[at].0}", form).status() == 200
+    desk.rules[at].1 = ban
+  } else {
+    expect @chief.delete("{path}/{desk.rules.remove(at).0}").status() == 204
+  }
+}
+
+fn Trial.relabel(edit self, edit rng: random.Rng) {
+  ids = sample_port_ids()
+  id = ids[rng.below(ids.size)]
+  at = rng.below(4)
+  label = if id % 100 < 20 { Category.all.get(at)?.name } else { Level.all.get(at)?.name }
+  body = "\{\"name\": \"Port {id}\", \"attributes\": {attributes_of(id, label)}}"
+  expect @chief.put("/ports/{id}", body).status() == 200
+  if label is some(text) {
+    @expected.labels[id] = text
+  } else {
+    _ = @expected.labels.swap_remove(id)
+  }
+}
+
+// Removes one of a few tie-lines if it's there, and otherwise adds it.
+fn Trial.rewire(edit self, edit rng: random.Rng) {
+  cables = [(127, 217), (128, 218), (227, 117), (223, 113), (122, 311), (127, 212)]
+  (destination_id, source_id) = cables[rng.below(cables.size)]
+  found = @expected.lines.find_where(
+    line => line.destination_id == destination_id and line.source_id == source_id
+  )
+  if found is some(at) {
+    id = @expected.lines[at].id
+    is_held = @expected.holders.has(id)
+    expect @chief.delete("/tie-lines/{id}").status() == if is_held { 409 } else { 204 }
+    if not is_held { _ = @expected.lines.remove(at) }
+    return
+  }
+
+  reply = link(@chief, destination_id, source_id)
+  if @expected.objection_to(destination_id, source_id) is some(code) {
+    expect reply.text_at("code") == code
+  } else {
+    @expected.lines.push(TieLine { id: created_id(reply), destination_id, source_id })
+  }
+}
+
+test "through salvos and engineers' edits, the replies, the crosspoints and the log are the model's" (
+  seed: u32,
+) {
+  set_time_limit(5m)
+  with_server(() => {
+    var trial = Trial(), rng = random.new(seed)
+    for _ in 0..150 {
+      match rng.below(10) {
+        0 | 1 => trial.edit_rules(edit rng)
+        2 => trial.relabel(edit rng)
+        3 => trial.rewire(edit rng)
+        else => trial.send(rng.below(2), model.random_takes(edit rng))
+      }
+    }
+
+    expect Map.of(crosspoints(), ((source, destination)) => (destination, source))
+      == trial.expected.crosspoints
+    entries = test_db.rows("""
+      select concat_ws(' ', salvo_id, panel_id, destination_id, coalesce(previous_source_id, 0),
+        source_id, take_source_id, take_destination_id) from log_entry
+      """)
+    expect entries.filter_map(cells => cells[0]).sorted() == trial.entries.sorted()
   })
 }
 

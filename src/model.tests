@@ -1,5 +1,6 @@
 // A slow, plain version of NOTES.md's rules for salvos, on the ports of sample_plant.tests. It
 // calls none of the program's code, and unlike that code, it records who holds each tie-line.
+import random
 import ./sample_plant { sample_lines, sample_port_ids }
 import ./wiring { Take, TieLine }
 
@@ -108,6 +109,16 @@ fn Model.route(edit self, wanted: Take) -> List<Take>? {
   ]
 }
 
+// Returns the code that a new tie-line is refused with.
+pub fn Model.objection_to(self, destination_id: Int, source_id: Int) -> Str? {
+  if @lines.any(line => line.source_id == source_id or line.destination_id == destination_id) {
+    return "port_taken"
+  }
+
+  is_in_use = @holders.values().has(destination_id) or @crosspoints.values().has(source_id)
+  if is_in_use { "in_use" } else { none }
+}
+
 // ## Generated salvos
 // Most takes are fair, and compete for the two lines from router 1 to router 2. The bad ports are
 // in the middle of each list, since generated numbers lean toward the ends.
@@ -129,4 +140,21 @@ pub fn takes_in(salvo: DrawnSalvo) -> List<Take> {
     source_id: sources[drawn.source_at],
     destination_id: destinations[drawn.destination_at],
   })
+}
+
+pub fn random_takes(edit rng: random.Rng) -> List<Take> {
+  List.filled_by(1 + rng.below(3), _ => Take {
+    source_id: sources[rng.below(sources.size)],
+    destination_id: destinations[rng.below(destinations.size)],
+  })
+}
+
+// It's about one category, one level, or both.
+pub fn random_ban(edit rng: random.Rng) -> Ban {
+  (category, level) = (rng.choice(Category.all), rng.choice(Level.all))
+  match rng.below(6) {
+    0 => Ban { category, level: none }
+    1 => Ban { category: none, level }
+    else => Ban { category, level }
+  }
 }

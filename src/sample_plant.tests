@@ -31,7 +31,7 @@ pub fn attributes_of(id: Int, label: Str?) -> Text {
   json.object().put(if id % 100 < 20 { "category" } else { "level" }, text).finish()
 }
 
-fn sample_port(id: Int) -> Port {
+pub fn sample_port(id: Int) -> Port {
   Port {
     id,
     router_id: id / 100,
