@@ -747,6 +747,112 @@ test "a tie-line isn't removed from under a take that's sent at the same time" {
   })
 }
 
+// Sends a salvo, and calls `meanwhile` at the same time. Each of their calls to the database is
+// held up in some run, so that the other can overtake it there.
+fn race<T: Owned>(
+  panel: TestClient,
+  pairs: [(Int, Int)],
+  meanwhile: concurrent fn() -> T,
+) -> (Reply, T) {
+  simulate(only: [:slow], () => tasks.all(() => send(panel, pairs), meanwhile))
+}
+
+fn Station.forbid_on_air(self, category: Str) {
+  forbids = no_program_on_air.replace("program", category)
+  expect @chief.post("/panels/{@panel_id}/rules", rule("No {category}", forbids)).status() == 201
+}
+
+fn Station.set_category(self, source_id: Int, category: Str) {
+  body =
+    json.object().put("name", "New").object("attributes", json.object().put("category", category))
+  expect @chief.put("/ports/{source_id}", body.finish()).status() == 200
+}
+
+test "a new rule or attribute stops the next salvo, and leaves one that's under way whole" {
+  with_station(station => {
+    Station { panel, camera, monitor, spare_transmitter, .. } = station
+    is_rule = each(true, false)
+    pairs = [(camera, monitor), (camera, spare_transmitter)]
+    (sent, next) = race(panel, pairs, () => {
+      if is_rule {
+        station.forbid_on_air("camera")
+      } else {
+        station.set_category(camera, "program")
+      }
+
+      send(panel, pairs)
+    })
+
+    expect next.text_at("code") == "forbidden"
+    expect sent.status() == 200 or sent.text_at("code") == "forbidden"
+    expect crosspoints() == if sent.status() == 200 { pairs[..] } else { [] }
+    expect logged() == crosspoints()
+  })
+}
+
+// The take is forbidden at every moment, but not by the old rule of the new port, or the reverse.
+test "a salvo never mixes the rules of one moment with the attributes of another" {
+  with_station(station => {
+    Station { chief, panel, program, spare_transmitter, .. } = station
+    (sent, _) = race(panel, [(program, spare_transmitter)], () => {
+      station.forbid_on_air("live")
+      station.set_category(program, "live")
+      expect chief.delete("/panels/{station.panel_id}/rules/{station.rule_id}").status() == 204
+    })
+
+    expect sent.status() == 403 and sent.text_at("code") == "forbidden"
+    expect crosspoints() == [] and logged() == []
+  })
+}
+
+test "once an engineer is told that a key is revoked, no salvo of that key's is saved" {
+  with_station(station => {
+    Station { chief, panel, camera, monitor, .. } = station
+    keys = "/panels/{station.panel_id}/keys"
+    key_id = chief.get(keys).text_at("items.0.id")
+    (sent, entries_then) = race(panel, [(camera, monitor)], () => {
+      expect chief.delete("{keys}/{key_id}").status() == 204
+      logged().size
+    })
+
+    expect (sent.status(), entries_then, logged().size, crosspoints().size) is (200, 1, 1, 1)
+      | (401, 0, 0, 0)
+  })
+}
+
+test "a take and a new tie-line that can't both have a port don't both get it" {
+  with_station(station => {
+    Station { chief, panel, camera, unlabeled, monitor, black, wall, .. } = station
+    _ = station.add_tie("TL 1")
+
+    // The new line arrives at the take's source, or leaves by a destination that the take would put
+    // on the other line.
+    (source, leaves, arrives) = each((black, monitor, black), (camera, wall, unlabeled))
+    (sent, linked) = race(panel, [(source, wall)], () => link(chief, leaves, arrives))
+    if sent.status() == 200 {
+      expect linked.text_at("code") == "in_use"
+        and chief.get("/tie-lines").int_at("items.size") == 1
+    } else {
+      expect sent.text_at("code") == "tie_line_port" and linked.status() == 201
+      expect crosspoints() == [] and logged() == []
+    }
+  })
+}
+
+// Adding a line doesn't lock the router that it leaves, so this rests on the isolation level.
+test "a take that's under way can't put a program on air through a new tie-line" {
+  with_station(station => {
+    Station { chief, panel, program, camera, monitor, black, transmitter, .. } = station
+    (sent, _) = race(panel, [(program, monitor)], () => {
+      expect link(chief, monitor, black).status() == 201
+      expect send(panel, [(camera, transmitter)]).status() == 200
+    })
+
+    expect sent.status() == 200 or sent.text_at("code") == "tie_line_port"
+    expect crosspoints() == [(camera, monitor), (black, transmitter)]
+  })
+}
+
 test "a salvo that's sent again under its key isn't applied again" {
   with_station(station => {
     Station { panel, program, camera, monitor, .. } = station
