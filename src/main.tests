@@ -1038,3 +1038,31 @@ test "only an engineer reviews and edits, and only a panel routes" {
     expect crosspoints() == []
   })
 }
+
+// A route that's added later counts as an engineer's, until it's listed here.
+test "every route turns away each kind of caller that it isn't for" {
+  with_station(station => {
+    for_anyone = ["POST /login", "GET /healthz"]
+    for_panels = ["POST /takes", "POST /salvos"]
+    for_both = ["GET /routers", "GET /routers/:id/ports", "GET /routers/:id/crosspoints"]
+
+    routes = scenarios.served_routes()
+    expect routes.has(("GET", "/log"))
+    for (method, pattern) in routes {
+      route = "{method} {pattern}"
+      if for_anyone.has(route) { continue }
+      var refused: List<TestClient> = [anonymous()]
+      if for_panels.has(route) {
+        refused.push(station.chief)
+      } else if not for_both.has(route) {
+        refused.push(station.panel)
+      }
+
+      for caller in refused {
+        for path in scenarios.fill_in_path(pattern, ["1"]) {
+          expect (route, caller.call(method, path, "").status()) == (route, 401)
+        }
+      }
+    }
+  })
+}
