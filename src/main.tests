@@ -232,6 +232,23 @@ test "a rule that can't be read isn't saved" {
   })
 }
 
+test "a name, an attribute or a rule is accepted up to its limit, and no further" {
+  with_server(() => {
+    chief = log_in("chief")
+    studio = created_id(chief.post("/routers", named("Studio")))
+    rules = "/panels/{created_id(chief.post("/panels", named("Studio 1")))}/rules"
+    for (extra, status) in [(1, 400), (0, 201)] {
+      text = "é".repeat(100 + extra)
+      many = Map.of_pairs(List.filled_by(32 + extra, i => ("a{i}", i)))
+      expect add_port(chief, studio, "source", text, `{}`).status() == status
+      expect add_port(chief, studio, "source", "A", json.object().put("a", text).finish()).status()
+        == status
+      expect add_port(chief, studio, "source", "B", json.encode(many)).status() == status
+      expect chief.post(rules, rule("Long", "true".pad_end(1_000 + extra))).status() == status
+    }
+  })
+}
+
 // ## Salvos
 
 // Two routers, and a panel that may not put a program on a transmitter. The Ints are ids.
