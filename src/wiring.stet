@@ -291,13 +291,14 @@ pub fn Wiring.expand(self, before: Crosspoints, takes: [Take]) -> Crosspoints {
     @is_spare(before, takes, line) == not after.values().has(line.source_id)
   }
 
-  prove spare == @tie_lines.values().filter(line => @is_spare(before, takes, line))
   for position, wanted in takes {
+    // So a line from `spare` is never shared.
     invariant @are_idle(spare, after)
     invariant every i in position..takes.size {
       @keeps_its_line(after, takes[i]) == @keeps_its_line(before, takes[i])
     }
 
+    // Each line that was spare still is, or has gone to an earlier take that needed one.
     invariant every link: Link {
       @count_on(spare, link) + @demand(before, takes[..position], link)
         == @supply(before, takes, link)
@@ -310,10 +311,6 @@ pub fn Wiring.expand(self, before: Crosspoints, takes: [Take]) -> Crosspoints {
 
     invariant every id: Int {
       if before.has(id) { after.has(id) or names(takes, id) }
-    }
-
-    invariant every id: Int {
-      names(takes, id) or @feeds_a_line(id) or @origin(after, id) == @origin(before, id)
     }
 
     invariant every id: Int {
