@@ -98,8 +98,9 @@ spec fn lists_the_differences(changes: [Change], before: Crosspoints, after: Cro
     })
 }
 
-// Fails with an `Unroutable` or a `Breach`.
-pub fn plan(plant: Wiring, before: Crosspoints, rules: [Rule], takes: [Take]) -> Plan {
+// The failures are listed so that no refusal can be added that the claims don't cover.
+pub fn plan(plant: Wiring, before: Crosspoints, rules: [Rule], takes: [Take]) -> Plan
+    fails Unroutable | Breach {
   require not plant.has_shared_line(before)
 
   // No tie-line is used by two routes.

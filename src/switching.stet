@@ -96,13 +96,15 @@ pub fn apply_salvo(edit tx: Tx, panel: Panel, rules: [Rule], takes: [Take]) -> A
   claim if succeeds {
     last switch(salvo_id: id) returned made
       and id == result.salvo_id
-      and made.changes == result.plan.changes
+      and identical(made, result.plan)
   }
 
   claim if succeeds {
     add_to_log.calls.size == 1
       and last add_to_log(entries: entries) returned _
       and records(entries, result.plan.changes, result.salvo_id, panel.id)
+      and last load_wiring returned loaded
+      and name_their_takes(entries, takes, loaded, result.plan.after)
   }
 
   named = load_ports(
@@ -228,6 +230,21 @@ spec fn is_for(wanted: Take, destination_id: Int, plant: Wiring, after: Crosspoi
     or plant.passes(after, wanted.destination_id, destination_id)
 }
 
+spec fn name_their_takes(
+  entries: [LogEntry],
+  takes: [Take],
+  plant: Wiring,
+  after: Crosspoints,
+) -> Bool {
+  every entry in entries {
+    any wanted in takes {
+      entry.take_source_id == wanted.source_id
+        and entry.take_destination_id == wanted.destination_id
+        and is_for(wanted, entry.destination_id, plant, after)
+    }
+  }
+}
+
 fn entries_for(
   applied: Applied,
   plant: Wiring,
@@ -236,13 +253,7 @@ fn entries_for(
   made_at: Moment,
 ) -> List<LogEntry> {
   claim records(result, applied.plan.changes, applied.salvo_id, panel_id)
-  claim every entry in result {
-    any wanted in takes {
-      entry.take_source_id == wanted.source_id
-        and entry.take_destination_id == wanted.destination_id
-        and is_for(wanted, entry.destination_id, plant, applied.plan.after)
-    }
-  }
+  claim name_their_takes(result, takes, plant, applied.plan.after)
 
   take_for = takes_by_destination(plant, applied.plan.after, takes)
   applied.plan.changes.map(change => LogEntry {
