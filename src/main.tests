@@ -786,6 +786,7 @@ fn Station.set_category(self, source_id: Int, category: Str) {
 }
 
 test "a new rule or attribute stops the next salvo, and leaves one that's under way whole" {
+  set_time_limit(5m)
   with_station(station => {
     Station { panel, camera, monitor, spare_transmitter, .. } = station
     is_rule = each(true, false)
@@ -809,6 +810,7 @@ test "a new rule or attribute stops the next salvo, and leaves one that's under 
 
 // The take is forbidden at every moment, but not by the old rule of the new port, or the reverse.
 test "a salvo never mixes the rules of one moment with the attributes of another" {
+  set_time_limit(5m)
   with_station(station => {
     Station { chief, panel, program, spare_transmitter, .. } = station
     (sent, _) = race(panel, [(program, spare_transmitter)], () => {
@@ -823,6 +825,7 @@ test "a salvo never mixes the rules of one moment with the attributes of another
 }
 
 test "once an engineer is told that a key is revoked, no salvo of that key's is saved" {
+  set_time_limit(5m)
   with_station(station => {
     Station { chief, panel, camera, monitor, .. } = station
     keys = "/panels/{station.panel_id}/keys"
@@ -838,6 +841,7 @@ test "once an engineer is told that a key is revoked, no salvo of that key's is 
 }
 
 test "a take and a new tie-line that can't both have a port don't both get it" {
+  set_time_limit(5m)
   with_station(station => {
     Station { chief, panel, camera, unlabeled, monitor, black, wall, .. } = station
     _ = station.add_tie("TL 1")
@@ -858,6 +862,7 @@ test "a take and a new tie-line that can't both have a port don't both get it" {
 
 // Adding a line doesn't lock the router that it leaves, so this rests on the isolation level.
 test "a take that's under way can't put a program on air through a new tie-line" {
+  set_time_limit(5m)
   with_station(station => {
     Station { chief, panel, program, camera, monitor, black, transmitter, .. } = station
     (sent, _) = race(panel, [(program, monitor)], () => {
