@@ -79,9 +79,29 @@ A rule is undecided if its answer hangs on an attribute that the port lacks, or 
 - A salvo that's accepted leaves no tie-line with two routes.
 - Each destination that it names then shows the source that was asked for. Every other shows what it did before, apart from those that feed tie-lines.
 - Each of the panel's rules is decidedly false of every take from end to end, of both crosspoints of each tie-line that it uses, and of every crosspoint that changes.
-- A refusal for a rule names one that is true, or undecided, of the two ports that it gives. At least one of those is the named take's.
 - The list of changes has exactly one item for each crosspoint that differs, with its old and new sources, and no other.
+- A salvo is refused if and only if it has a bad port, a take or a tie-line's crosspoint that a rule forbids or can't decide, or too few spare tie-lines between two routers. A line is spare if it's idle or the salvo gives it up.
+- The refusal is true of the take that it names. For a rule, the two ports that it gives are that take's own, or a crosspoint of its tie-line. Of several faults, it's the first in NOTES.md's order: by kind, then the earliest take, then the oldest rule.
 
-**Checked at run time:** a router isn't saved with a shared tie-line. The database refuses a crosspoint's change that has no log entry, an entry that doesn't match its crosspoint, a second entry for one change, and any edit or removal of an entry.
+**Proved** of the code around it:
+- On any route, a salvo is applied only after its panel was admitted and that panel's rules were asked for, in the same transaction. The planner gets every rule that came back, in order, and every tie-line and crosspoint that was loaded.
+- The function that switches the loaded routers makes the plan's changes, and no others.
+- An applied salvo hands the log one entry for each change, with its old and new sources, its panel, and the take that it was for. No other code uses `Panel.log`, which is the only write access to it that src/access.stet gives out.
+- The receipt has the plan's changes, and a salvo that was applied never gets one of the refusals above. The functions that word a refusal keep its take, rule and code.
 
-**Only tested:** what a condition means; that a fair salvo is accepted (against a plain model); loading the plant and the rules, saving the plan as one transaction and writing the replies; races, crashes and retries; and who may call each route. test/load.py runs the largest salvo, and 16 panels on two copies of the server while one is killed.
+The proofs are about calls that finish, so they don't rule out a panic, which gives a 500 and saves nothing. They take a condition's answer as given, and they can't see which rows a statement reads or writes.
+
+**Checked at run time:** a router isn't saved with a shared tie-line, and a salvo isn't planned without every line into its routers. The database refuses:
+- a crosspoint that's added or changed without a new entry that has just its old and new sources;
+- a crosspoint's removal, or its move to another destination;
+- an entry that doesn't match its crosspoint, a second entry for one change, and any edit or removal of an entry.
+
+**Only tested:**
+- What a condition means. It's compared with a plain model, for every comparison and for generated conditions and ports.
+- That a destination keeps its tie-line, and that any other take gets the oldest spare one.
+- That the statements load the right rules, ports, tie-lines and crosspoints, oldest first where that matters, and that the switched routers and the entries reach the database and the replies reach the panel. The whole server is compared with a model (src/model.tests) while engineers edit rules, attributes and tie-lines.
+- That a salvo is saved whole or not at all, through crashes and retries.
+- Races of a salvo with other salvos, a new rule, a change of attributes, a revoked key, and a tie-line that's added or removed.
+- When a tie-line may be added or removed, and who may call each route.
+
+test/load.py runs the largest salvo, and 16 panels on two copies of the server while one is killed.
