@@ -1,6 +1,7 @@
 #!/usr/bin/env python3
-# Runs two copies of the built server on one database: the largest salvo on large routers, and then
-# many panels at once while one copy is killed. PROGRAM, PORT and DATABASE_URL come from the runner.
+# Runs two copies of the built server on one database: the largest salvo on large routers, a slow
+# one while another router is busy, and then many panels at once while one copy is killed. PROGRAM,
+# PORT and DATABASE_URL come from the runner.
 import collections
 import http.client
 import json
@@ -8,6 +9,7 @@ import os
 import random
 import socket
 import subprocess
+import threading
 import time
 from concurrent.futures import ThreadPoolExecutor
 
@@ -118,6 +120,43 @@ def largest_salvo():
     print(f"one take on those routers: {time.time() - began:.3f} s")
 
 
+def slow_salvo_beside_takes():
+    _, sources, destinations = add_router("Hall", 1000, {"note": "a" * 100})
+    panel, key = add_panel("Slow")
+
+    def switch_all():
+        sources.append(sources.pop(0))
+        began = time.time()
+        status, reply = call(key, "POST", "/salvos", salvo(zip(sources, destinations)))
+        assert status == 200 and len(reply["changes"]) == 1000, (status, reply.get("error"))
+        return time.time() - began
+
+    # It gets as many rules as make it take over two seconds on this machine, or the most it may have.
+    rule = {"name": "Slow", "forbids": " or ".join(['source.note like "%aab%"'] * 35)}
+    for _ in range(10):
+        for _ in range(10):
+            add(f"/panels/{panel}/rules", rule)
+        if (alone := switch_all()) > 2.2:
+            break
+
+    _, booth_sources, booth_destinations = add_router("Booth", 2, {})
+    done = threading.Event()
+
+    def operate(key, destination):
+        while not done.wait(0.1):
+            for source in booth_sources:
+                assert call(key, "POST", "/salvos", salvo([(source, destination)]))[0] == 200
+
+    with ThreadPoolExecutor(2) as pool:
+        others = [pool.submit(operate, add_panel(f"Booth {each}")[1], each) for each in booth_destinations]
+        try:
+            print(f"a slow salvo: {alone:.2f} s alone, and {switch_all():.2f} s beside another router's takes")
+        finally:
+            done.set()
+        for other in others:
+            other.result()
+
+
 def many_panels(doomed):
     left, left_sources, left_destinations = add_router("Left", 8, {})
     right, right_sources, right_destinations = add_router("Right", 8, {})
@@ -180,6 +219,7 @@ try:
     second = start(PORTS[1])
     chief = call(None, "POST", "/login", {"name": "chief", "password": PASSWORD})[1]["token"]
     largest_salvo()
+    slow_salvo_beside_takes()
     many_panels(second)
 finally:
     for each in servers:
