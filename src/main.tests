@@ -313,10 +313,12 @@ fn Station.add_free_panel(self, name: Str) -> TestClient {
   with_key(name, add_key(@chief, created_id(@chief.post("/panels", named(name)))))
 }
 
-// Each pair is a source and a destination.
-fn send(panel: TestClient, pairs: [(Int, Int)]) -> Reply {
-  panel.post("/salvos", json.object().put("takes", takes_of(pairs)).finish())
+fn send_takes(panel: TestClient, takes: [Take]) -> Reply {
+  panel.post("/salvos", json.object().put("takes", takes).finish())
 }
+
+// Each pair is a source and a destination.
+fn send(panel: TestClient, pairs: [(Int, Int)]) -> Reply { send_takes(panel, takes_of(pairs)) }
 
 fn saved_pairs(query: Sql) -> List<(Int, Int)> {
   test_db.rows(query).map(cells => {
@@ -605,7 +607,7 @@ fn expect_refusal(reply: Reply, fault: Fault, takes: [Take], desk: Desk) {
 
 fn Trial.send(edit self, desk_at: Int, takes: [Take]) {
   desk = @desks[desk_at]
-  reply = send(desk.client, takes.map(wanted => (wanted.source_id, wanted.destination_id)))
+  reply = send_takes(desk.client, takes)
   next = @expected.after(desk.rules.map(saved => saved.1), takes) catch fault {
     return expect_refusal(reply, fault, takes, desk)
   }
@@ -746,6 +748,26 @@ test "salvos that are sent at once are applied one after the other" {
     expect log.int_at("items.size") == 3 and log.int_at("items.0.source_id") == last
     for i in 0..2 {
       expect log.int_at("items.{i}.previous_source_id") == log.int_at("items.{i + 1}.source_id")
+    }
+  })
+}
+
+// A salvo that's thrown back may be thrown back every time, and the slower it is the likelier that
+// gets. Each try draws an id, so the sequence counts them.
+test "a salvo waits its turn and is tried once, whatever else is going on" (seed: u32) {
+  set_time_limit(5m)
+  with_server(() => {
+    var trial = Trial(), rng = random.new(seed)
+    for round in 1..=10 {
+      salvos = List.filled_by(4, _ => model.random_takes(edit rng))
+      clients = trial.desks.map(desk => desk.client)
+      (_, statuses) = tasks.all(
+        () => if round % 2 == 0 { trial.edit_rules(edit rng) } else { trial.relabel(edit rng) },
+        () => tasks.map_index(salvos.size, i => send_takes(clients[i % 2], salvos[i]).status()),
+      )
+
+      expect statuses.all(status => status is 200 | 403 | 409 | 422)
+      expect test_db.rows("select last_value from salvo_id") == [["{round * salvos.size}"]]
     }
   })
 }
