@@ -807,23 +807,23 @@ fn Station.set_category(self, source_id: Int, category: Str) {
   expect @chief.put("/ports/{source_id}", body.finish()).status() == 200
 }
 
-test "a new rule or attribute stops the next salvo, and leaves one that's under way whole" {
+test "a new rule or attribute waits for a salvo that's under way, and stops the next" {
   set_time_limit(5m)
   with_station(station => {
     Station { panel, camera, monitor, spare_transmitter, .. } = station
     is_rule = each(true, false)
     pairs = [(camera, monitor), (camera, spare_transmitter)]
-    (sent, next) = race(panel, pairs, () => {
+    (sent, (shown_then, next)) = race(panel, pairs, () => {
       if is_rule {
         station.forbid_on_air("camera")
       } else {
         station.set_category(camera, "program")
       }
 
-      send(panel, pairs)
+      (crosspoints(), send(panel, pairs))
     })
 
-    expect next.text_at("code") == "forbidden"
+    expect next.text_at("code") == "forbidden" and crosspoints() == shown_then
     expect sent.status() == 200 or sent.text_at("code") == "forbidden"
     expect crosspoints() == if sent.status() == 200 { pairs[..] } else { [] }
     expect logged() == crosspoints()
