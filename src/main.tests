@@ -830,6 +830,67 @@ test "a new rule or attribute waits for a salvo that's under way, and stops the 
   })
 }
 
+// Every kind of edit that can turn a fair take into one that has to be refused.
+type Edit =
+  | add_rule
+  | replace_rule
+  | relabel_source
+  | relabel_destination
+  | relabel_line_start
+  | relabel_line_end
+  | link_destination
+  | remove_line
+
+fn Station.make(self, change: Edit, tie: Tie) -> Reply {
+  (rules, unlabeled) = ("/panels/{@panel_id}/rules", `{"name": "New", "attributes": {}}`)
+  match change {
+    :add_rule => @chief.post(rules, rule("Locked", "true"))
+    :replace_rule => @chief.put("{rules}/{@rule_id}", rule("Locked", "true"))
+    :relabel_source => @chief.put("/ports/{@camera}", unlabeled)
+    :relabel_destination => @chief.put("/ports/{@transmitter}", unlabeled)
+    :relabel_line_start => @chief.put("/ports/{tie.leaves}", unlabeled)
+    :relabel_line_end => @chief.put("/ports/{tie.arrives}", unlabeled)
+    :link_destination => link(@chief, @monitor, @black)
+    :remove_line => @chief.delete("/tie-lines/{tie.id}")
+  }
+}
+
+test "no edit overtakes a salvo that was judged by what it changes" {
+  with_station(station => {
+    Station { chief, panel, camera, monitor, transmitter, .. } = station
+    tie = station.add_tie("TL 1")
+    needs_labels = rule("Labeled", `source.category = "" or destination.level = ""`)
+    _ = created_id(chief.post("/panels/{station.panel_id}/rules", needs_labels))
+    change = each(Edit.all)
+    pairs = if change is :link_destination { [(camera, monitor)] } else { [(camera, transmitter)] }
+
+    // The salvo is held up as it logs its changes, by which time it has passed the rules.
+    with db.Pool = db.new_pool(), db.Db = test_db.of_scene() {
+      (_, sent, (edited, shown_then)) = tasks.all(
+        () => db.transaction_no_retry(tx => {
+          _ = tx.execute_and_count("lock table log_entry in exclusive mode")
+          wait(2s)
+        }),
+        () => {
+          wait(500ms)
+          send(panel, pairs)
+        },
+        () => {
+          wait(1s)
+          (station.make(change, tie), crosspoints())
+        },
+      )
+
+      expect sent.status() == 200 and crosspoints() == shown_then
+      if change is :remove_line {
+        expect edited.text_at("code") == "in_use"
+      } else {
+        expect send(panel, pairs).status() is 403 | 422
+      }
+    }
+  })
+}
+
 // The take is forbidden at every moment, but not by the old rule of the new port, or the reverse.
 test "a salvo never mixes the rules of one moment with the attributes of another" {
   set_time_limit(5m)
