@@ -20,7 +20,8 @@
 - A salvo's takes happen together, so a line that one gives up is free for any other. It can't name a destination twice, and no take may name a tie-line's own ports.
 - A take that changes nothing is still checked against the rules, and adds nothing to the log. Nor does a refusal.
 - If a salvo has several faults, one is reported: a bad port first, then a rule on a take's own two ports, then a lack of tie-lines, then a rule on a tie-line's crosspoints. Within those it's the earliest take and the oldest rule.
-- A panel with no rules may route anything. A change to a rule or a port applies to salvos that arrive after it's saved, and doesn't undo routes that are already made. A salvo that's under way may still be applied just after it, by the rules and ports as they all were before.
+- A panel with no rules may route anything. A change to a rule or a port doesn't undo routes that are already made.
+- Salvos take turns if they're from one panel or name ports of one router. An edit to that panel's rules, or to that router's ports or tie-lines, takes its turn with them. So once the engineer has an answer, no salvo is applied by the old ones.
 - Revoking a key waits for that key's salvos, so none is saved after the engineer is told that it's revoked.
 - A tie-line can't be removed while it's in use, or added while a destination is switched to its source, or while its own destination is using another tie-line.
 - Routers, ports and panels can't be removed, since the log refers to them. To retire a panel, revoke its keys. Those outlast the engineer who made them.

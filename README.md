@@ -85,6 +85,7 @@ A rule is undecided if its answer hangs on an attribute that the port lacks, or 
 
 **Proved** of the code around it:
 - On any route, a salvo is applied only after its panel was admitted and that panel's rules were asked for, in the same transaction. The planner gets every rule that came back, in order, and every tie-line and crosspoint that was loaded.
+- A salvo asks for its panel's lock before the rules, and for its routers' locks before their ports and tie-lines. Adding a tie-line asks for the locks of both of its routers, and removing one for that of the router that it enters.
 - The function that switches the loaded routers makes the plan's changes, and no others.
 - An applied salvo hands the log one entry for each change, with its old and new sources, its panel, and the take that it was for. No other code uses `Panel.log`, which is the only write access to it that src/access.stet gives out.
 - The receipt has the plan's changes, and a salvo that was applied never gets one of the refusals above. The functions that word a refusal keep its take, rule and code.
@@ -101,7 +102,7 @@ The proofs are about calls that finish, so they don't rule out a panic, which gi
 - That a destination keeps its tie-line, and that any other take gets the oldest spare one.
 - That the statements load the right rules, ports, tie-lines and crosspoints, oldest first where that matters, and that the switched routers and the entries reach the database and the replies reach the panel. The whole server is compared with a model (src/model.tests) while engineers edit rules, attributes and tie-lines.
 - That a salvo is saved whole or not at all, through crashes and retries.
-- Races of a salvo with other salvos, a new rule, a change of attributes, a revoked key, and a tie-line that's added or removed.
+- That the locks work: a salvo is tried once, and no edit overtakes it. Salvos are raced with each other, with edits to rules, ports and tie-lines, and with a revoked key.
 - When a tie-line may be added or removed, and who may call each route.
 
-test/load.py runs the largest salvo, and 16 panels on two copies of the server while one is killed.
+test/load.py runs the largest salvo, a slow one beside another router's takes, and 16 panels on two copies of the server while one is killed.

@@ -39,13 +39,35 @@ pub Engineer is verbs.Caller<Text> {
   }
 }
 
-// A panel whose key is live.
+// A panel whose key is live, and whose lock this transaction holds.
 pub check Panel { pub readonly id: Int }
 
-// Fails with 401 for any other caller. Revoking the key then waits for this transaction to end.
+// Fails with 401 for any other caller. Revoking the key, or editing the panel's rules, then waits
+// for this transaction to end.
 pub fn admit_panel(edit tx: Tx, caller: SignedIn<Text>) -> Panel {
+  claim if succeeds { lock_panel(_, result.id) returned _ }
+
   device = api_keys_sql.lock_device(edit tx, caller)
-  Panel { id: device.to_int() else panic("a key's device is the id of its panel") }
+  id = device.to_int() else panic("a key's device is the id of its panel")
+  lock_panel(edit tx, id)
+  Panel { id }
+}
+
+// ## Locks
+// A panel's lock covers its rules. A router's covers its ports, its crosspoints, and the tie-lines
+// that enter or leave it. Take the lock before you read what you'll act on, and a panel's before
+// any router's. Each lasts until the transaction ends.
+
+// Fails with 404 if there's no such panel.
+fn lock_panel(edit tx: Tx, id: Int) {
+  _ = error.found(tx.one<Int>("select id from {Panels.rows()} where id = {id} for no key update"))
+}
+
+// Call this once in a transaction. Everyone then locks in the same order, so nobody deadlocks.
+pub fn lock_routers(edit tx: Tx, ids: [Int]) {
+  _ = tx.all<Int>(
+    "select id from {Routers.rows()} where id = any({ids}) order by id for no key update"
+  )
 }
 
 // ## Tables
@@ -76,7 +98,16 @@ pub Ports is row_ids.Table {
 }
 
 pub fn ports() -> sql.Rows<Ports> { Ports.rows().read_only() }
-pub fn Engineer.ports(self) -> Everything<Ports> { Ports.rows() }
+
+// A port never moves to another router, so this needs no lock.
+pub fn routers_of(edit tx: Tx, port_ids: [Int]) -> List<Int> {
+  tx.all<Int>("select distinct router_id from {ports()} where id = any({port_ids})")
+}
+
+pub fn Engineer.lock_ports(self, edit tx: Tx, router_id: Int) -> Everything<Ports> {
+  lock_routers(edit tx, [router_id])
+  Ports.rows().restrict_to("router_id = {router_id}")
+}
 
 pub type Panels {}
 Panels is tables.Shared { name = "panel" }
@@ -100,7 +131,14 @@ pub Rules is row_ids.Table {
   fn column() -> row_ids.Column { Rules.whole().ids_in("id") }
 }
 
-pub fn Engineer.rules(self) -> Everything<Rules> { Rules.rows() }
+pub fn Engineer.rules(self) -> sql.Rows<Rules> { Rules.rows().read_only() }
+
+// Fails with 404 if there's no such panel.
+pub fn Engineer.lock_rules(self, edit tx: Tx, panel_id: Int) -> Everything<Rules> {
+  lock_panel(edit tx, panel_id)
+  Rules.rows().restrict_to("panel_id = {panel_id}")
+}
+
 pub fn Panel.rules(self) -> sql.Rows<Rules> { Rules.rows().where("panel_id = {@id}").read_only() }
 
 pub type LogEntries {}

@@ -31,6 +31,17 @@ claim before switching.apply_salvo(_, panel, rules, _) inside db.change {
     and identical(loaded, rules)
 }
 
+// Whichever route adds or removes a tie-line, it holds the lock that a salvo would need.
+claim before switching.add_tie_line(_, _, to_router_id, line) inside db.change {
+  last access.lock_routers(_, ids) returned _
+    and ids.has(to_router_id)
+    and ids.has(line.from_router_id)
+}
+
+claim before switching.remove_tie_line(_, _, to_router_id, _) inside db.change {
+  last access.lock_routers(_, ids) returned _ and ids.has(to_router_id)
+}
+
 // Nothing else can add to the log, and without an entry the database lets no crosspoint change.
 claim never uses access.Panel.log except [switching.add_to_log]
 claim never uses switching.add_to_log except [switching.apply_salvo]
@@ -58,9 +69,9 @@ fn main() {
   http_config.validate(host)
   session.bearer_only()
 
-  // Transactions behave as if they ran one at a time, across all copies of the server. So what a
-  // handler has checked is still true when it commits.
-  var opened = db.open_from_settings(db.all_serializable())
+  // The locks in access.stet keep what a handler has checked true until it commits. Under
+  // serializable transactions, a slow salvo could lose every try to takes on other routers.
+  var opened = db.open_from_settings(db.all_read_committed())
   opened.idle_transaction_timeout = 10s  // It has to outlast the CPU time that a salvo may take.
   opened.migrate<database.Migrations>()
 

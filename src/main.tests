@@ -796,6 +796,36 @@ fn race<T: Owned>(
   simulate(only: [:slow], () => tasks.all(() => send(panel, pairs), meanwhile))
 }
 
+fn hold(lock: sql.Statement, time: Duration) {
+  with db.Pool = db.new_pool(), db.Db = test_db.of_scene() {
+    db.transaction_no_retry(tx => {
+      _ = tx.execute_and_count(lock)
+      wait(time)
+    })
+  }
+}
+
+// Holds `first` up at this lock of the database's, and starts `second` while it's waiting there.
+fn overlap<A: Owned, B: Owned>(
+  lock: sql.Statement,
+  first: concurrent fn() -> A,
+  second: concurrent fn() -> B,
+) -> (A, B) {
+  (_, a, b) = tasks.all(
+    () => hold(lock, 2s),
+    () => {
+      wait(500ms)
+      first()
+    },
+    () => {
+      wait(1s)
+      second()
+    },
+  )
+
+  (a, b)
+}
+
 fn Station.forbid_on_air(self, category: Str) {
   forbids = no_program_on_air.replace("program", category)
   expect @chief.post("/panels/{@panel_id}/rules", rule("No {category}", forbids)).status() == 201
@@ -841,15 +871,20 @@ type Edit =
   | link_destination
   | remove_line
 
+// It keeps its name, since the database would hold up a new one whether or not we took a lock.
+fn Station.clear_attributes(self, port_id: Int, name: Str) -> Reply {
+  @chief.put("/ports/{port_id}", "\{\"name\": \"{name}\", \"attributes\": \{}}")
+}
+
 fn Station.make(self, change: Edit, tie: Tie) -> Reply {
-  (rules, unlabeled) = ("/panels/{@panel_id}/rules", `{"name": "New", "attributes": {}}`)
+  rules = "/panels/{@panel_id}/rules"
   match change {
     :add_rule => @chief.post(rules, rule("Locked", "true"))
     :replace_rule => @chief.put("{rules}/{@rule_id}", rule("Locked", "true"))
-    :relabel_source => @chief.put("/ports/{@camera}", unlabeled)
-    :relabel_destination => @chief.put("/ports/{@transmitter}", unlabeled)
-    :relabel_line_start => @chief.put("/ports/{tie.leaves}", unlabeled)
-    :relabel_line_end => @chief.put("/ports/{tie.arrives}", unlabeled)
+    :relabel_source => @clear_attributes(@camera, "CAM")
+    :relabel_destination => @clear_attributes(@transmitter, "TX 1")
+    :relabel_line_start => @clear_attributes(tie.leaves, "TL 1")
+    :relabel_line_end => @clear_attributes(tie.arrives, "TL 1")
     :link_destination => link(@chief, @monitor, @black)
     :remove_line => @chief.delete("/tie-lines/{tie.id}")
   }
@@ -864,29 +899,16 @@ test "no edit overtakes a salvo that was judged by what it changes" {
     change = each(Edit.all)
     pairs = if change is :link_destination { [(camera, monitor)] } else { [(camera, transmitter)] }
 
-    // The salvo is held up as it logs its changes, by which time it has passed the rules.
-    with db.Pool = db.new_pool(), db.Db = test_db.of_scene() {
-      (_, sent, (edited, shown_then)) = tasks.all(
-        () => db.transaction_no_retry(tx => {
-          _ = tx.execute_and_count("lock table log_entry in exclusive mode")
-          wait(2s)
-        }),
-        () => {
-          wait(500ms)
-          send(panel, pairs)
-        },
-        () => {
-          wait(1s)
-          (station.make(change, tie), crosspoints())
-        },
-      )
-
-      expect sent.status() == 200 and crosspoints() == shown_then
-      if change is :remove_line {
-        expect edited.text_at("code") == "in_use"
-      } else {
-        expect send(panel, pairs).status() is 403 | 422
-      }
+    // The salvo is held up once it has read the plant, or as it logs its changes.
+    lock =
+      each<sql.Statement>("lock st_group in exclusive mode", "lock log_entry in exclusive mode")
+    (sent, (edited, shown_then)) =
+      overlap(lock, () => send(panel, pairs), () => (station.make(change, tie), crosspoints()))
+    expect sent.status() == 200 and crosspoints() == shown_then
+    if change is :remove_line {
+      expect edited.text_at("code") == "in_use"
+    } else {
+      expect send(panel, pairs).status() is 403 | 422
     }
   })
 }
@@ -943,7 +965,6 @@ test "a take and a new tie-line that can't both have a port don't both get it" {
   })
 }
 
-// Adding a line doesn't lock the router that it leaves, so this rests on the isolation level.
 test "a take that's under way can't put a program on air through a new tie-line" {
   set_time_limit(5m)
   with_station(station => {
@@ -955,6 +976,42 @@ test "a take that's under way can't put a program on air through a new tie-line"
 
     expect sent.status() == 200 or sent.text_at("code") == "tie_line_port"
     expect crosspoints() == [(camera, monitor), (black, transmitter)]
+  })
+}
+
+test "engineers who edit at once can't pass the limit on rules, or give a port two tie-lines" {
+  with_station(station => {
+    Station { chief, monitor, black, .. } = station
+    (rules, form) = ("/panels/{station.panel_id}/rules", rule("Idle", "false"))
+    for _ in 1..99 { _ = created_id(chief.post(rules, form)) }
+    (last, extra) = overlap(
+      "lock rule in exclusive mode",
+      () => chief.post(rules, form),
+      () => chief.post(rules, form),
+    )
+    expect last.status() == 201 and extra.text_at("code") == "too_many_rules"
+
+    elsewhere = add_source(chief, created_id(chief.post("/routers", named("Other"))), "TL", "tie")
+    (linked, clash) = overlap(
+      "lock tie_line in exclusive mode",
+      () => link(chief, monitor, black),
+      () => link(chief, monitor, elsewhere),
+    )
+    expect linked.status() == 201 and clash.text_at("code") == "port_taken"
+  })
+}
+
+test "a salvo that's waiting for one router doesn't use a port that's added to another" {
+  with_station(station => {
+    Station { chief, panel, studio, master, wall, .. } = station
+    next_id = station.add_tie("TL 1").arrives + 1
+    (sent, added) = overlap(
+      "select from router where id = {master} for no key update",
+      () => send(panel, [(next_id, wall)]),
+      () => add_source(chief, studio, "NEW", "camera"),
+    )
+    expect added == next_id and sent.text_at("code") == "unknown_source"
+    expect send(panel, [(added, wall)]).status() == 200
   })
 }
 

@@ -50,8 +50,9 @@ data PortView is Json, Row {
 
 fn add_port(engineer: Engineer, edit tx: Tx, id: Int, new: NewPort) -> Created<PortView> {
   check_exists(edit tx, id)
+  ports = engineer.lock_ports(edit tx, id)
   added = tx.execute_one<PortView>("""
-    insert into {engineer.ports()} (router_id, kind, name, attributes)
+    insert into {ports} (router_id, kind, name, attributes)
     values ({id}, {new.kind}, {new.name}, {json.AsText(new.attributes)})
     on conflict (router_id, kind, name) do nothing returning *
     """)
@@ -71,8 +72,10 @@ fn list_ports(_: SignedIn<Text>, edit tx: Tx, id: Int, paging: Paging) -> Page<P
 data PortLabel is Json { name: Name, attributes: Attributes }
 
 fn relabel_port(engineer: Engineer, edit tx: Tx, id: Int, label: PortLabel) -> PortView {
+  router_id = error.found(access.routers_of(edit tx, [id]).first())
+  ports = engineer.lock_ports(edit tx, router_id)
   changed = tx.execute_one<PortView>("""
-    update {engineer.ports()} set name = {label.name}, attributes = {json.AsText(label.attributes)}
+    update {ports} set name = {label.name}, attributes = {json.AsText(label.attributes)}
     where id = {id} returning *
     """) catch error.Error { cause: :duplicate(_), .. } {
     fail port_name_taken()

@@ -32,12 +32,13 @@ fn RuleForm.check_condition(self) {
 
 fn add_rule(engineer: Engineer, edit tx: Tx, panel_id: Int, form: RuleForm) -> Created<RuleView> {
   form.check_condition()
+  rules = engineer.lock_rules(edit tx, panel_id)
   if list_rules(engineer, edit tx, panel_id).items.size >= max_rules_per_panel {
     fail error.conflict("a panel can have {max_rules_per_panel} rules", code: "too_many_rules")
   }
 
   Created(row.required(tx.execute_one<RuleView>("""
-    insert into {engineer.rules()} (panel_id, name, forbids)
+    insert into {rules} (panel_id, name, forbids)
     values ({panel_id}, {form.name}, {form.forbids}) returning *
     """)))
 }
@@ -61,12 +62,13 @@ fn replace_rule(
   form: RuleForm,
 ) -> RuleView {
   form.check_condition()
+  rules = engineer.lock_rules(edit tx, panel_id)
   error.found(tx.execute_one<RuleView>("""
-    update {engineer.rules()} set name = {form.name}, forbids = {form.forbids}
-    where panel_id = {panel_id} and id = {id} returning *
+    update {rules} set name = {form.name}, forbids = {form.forbids} where id = {id} returning *
     """))
 }
 
 fn remove_rule(engineer: Engineer, edit tx: Tx, panel_id: Int, id: Int) {
-  tx.must_change("delete from {engineer.rules()} where panel_id = {panel_id} and id = {id}")
+  rules = engineer.lock_rules(edit tx, panel_id)
+  tx.must_change("delete from {rules} where id = {id}")
 }

@@ -1,5 +1,6 @@
 // Saves changes to the routers. A router's crosspoints and the tie-lines that lead into it are one
-// group of rows, with one lock.
+// group of rows. The group's own lock comes too late for what's read beforehand, so each change
+// follows `access.lock_routers`.
 import error
 import maps
 import sql { Row }
@@ -87,9 +88,12 @@ pub fn apply_salvo(edit tx: Tx, panel: Panel, rules: [Rule], takes: [Take]) -> A
       and identical(given_plant, loaded)
   }
 
-  // That plant is loaded for the router of each port that was found.
+  // That plant is loaded for the router of each port that was found, once those are locked.
+  claim before load_ports { access.lock_routers returned _ }
   claim before load_wiring(_, ports, ids) {
-    every port in ports { ids.has(port.router_id) }
+    last access.lock_routers(_, locked) returned _
+      and locked == ids
+      and every port in ports { ids.has(port.router_id) }
   }
 
   // What's logged, once, is the plan that they were switched by.
@@ -107,11 +111,12 @@ pub fn apply_salvo(edit tx: Tx, panel: Panel, rules: [Rule], takes: [Take]) -> A
       and name_their_takes(entries, takes, loaded, result.plan.after)
   }
 
-  named = load_ports(
-    edit tx,
-    takes.map(wanted => wanted.source_id) + takes.map(wanted => wanted.destination_id),
-  )
-  router_ids = Set.of(named.map(port => port.router_id)).keys().sorted()
+  port_ids = takes.map(wanted => wanted.source_id) + takes.map(wanted => wanted.destination_id)
+  router_ids = access.routers_of(edit tx, port_ids).sorted()
+  access.lock_routers(edit tx, router_ids)
+
+  // A port that has only just been added to some other router is too late for this salvo.
+  named = load_ports(edit tx, port_ids).filter(port => router_ids.has(port.router_id))
   plant = load_wiring(edit tx, named, router_ids)
   salvo_id = row.required(tx.execute_one<Int>("select nextval('salvo_id')"))
 
@@ -299,7 +304,6 @@ fn load_ports(edit tx: Tx, ids: [Int]) -> List<Port> {
 }
 
 // This has the lines that leave these routers too, since a take mustn't name either end of one.
-// They're read before the routers are locked, which is safe as every transaction is serializable.
 fn load_wiring(edit tx: Tx, named: [Port], router_ids: [Int]) -> Wiring {
   claim if succeeds {
     last load_lines(_, asked_for) returned lines

@@ -50,6 +50,7 @@ fn add_tie_line(engineer: Engineer, edit tx: Tx, new: NewTieLine) -> Created<Tie
     error.check_field("source_id", router_of(edit tx, :source, new.source_id), "isn't a source")
   error.check(from_router_id != to_router_id, "a tie-line links two different routers")
 
+  access.lock_routers(edit tx, [from_router_id, to_router_id])
   clash = tx.one<Int>("""
     select id from {access.tie_lines()}
     where destination_id = {new.destination_id} or source_id = {new.source_id} limit 1
@@ -84,5 +85,6 @@ fn list_tie_lines(_: Engineer, paging: Paging) -> Page<TieLineView> {
 
 fn remove_tie_line(engineer: Engineer, edit tx: Tx, id: Int) {
   line = error.found(tx.find<TieLineView>(views(), id))
+  access.lock_routers(edit tx, [line.from_router_id, line.to_router_id])
   switching.remove_tie_line(edit tx, engineer, line.to_router_id, id)
 }

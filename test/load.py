@@ -121,13 +121,15 @@ def largest_salvo():
 
 
 def slow_salvo_beside_takes():
-    _, sources, destinations = add_router("Hall", 1000, {"note": "a" * 100})
+    hall, sources, destinations = add_router("Hall", 2, {"note": "a" * 100})
+    for n in range(2, 1000):
+        destinations.append(add(f"/routers/{hall}/ports", {"kind": "destination", "name": f"{n}"})["id"])
     panel, key = add_panel("Slow")
 
     def switch_all():
-        sources.append(sources.pop(0))
+        sources.reverse()
         began = time.time()
-        status, reply = call(key, "POST", "/salvos", salvo(zip(sources, destinations)))
+        status, reply = call(key, "POST", "/salvos", salvo((sources[0], each) for each in destinations))
         assert status == 200 and len(reply["changes"]) == 1000, (status, reply.get("error"))
         return time.time() - began
 
