@@ -116,9 +116,10 @@ test "the rest of a condition can decide it, in either order" {
     == some(true)
 }
 
-test "a list is read as far as its first value of another type" {
-  expect verdict(`source.tracks in (8, "a")`) == some(true)
-  expect verdict(each(`source.tracks in ("a", 8)`, `source.tracks not in (7, "a")`)) is none
+test "a list matches by any of its values, even after one of another type" {
+  expect verdict(each(`source.tracks in (8, "a")`, `source.tracks in ("a", 8)`)) == some(true)
+  expect verdict(`source.tracks not in ("a", 8)`) == some(false)
+  expect verdict(`source.tracks not in (7, "a")`) is none
 }
 
 test "a condition that names anything but the two ports' fields is refused" {
