@@ -228,6 +228,20 @@ test "each comparison of any two values means what the model says, whichever por
 }
 
 type ValueAt = Int where 0 <= it < sample_values.size
+
+test "a list means what = does of each of its values, joined by or" (
+  at: ValueAt?,
+  first: ValueAt,
+  others: List<ValueAt>,
+) {
+  values = ([first] + others).map(other => json.encode(sample_values[other]))
+  (source, destination) =
+    (port_with(:source, at.map(own => sample_values[own])), port_with(:destination, none))
+  spelled_out = values.map(value => "source.x = {value}").join(" or ")
+  expect parse("source.x in ({values.join(", ")})").matches(source, destination)
+    == parse(spelled_out).matches(source, destination)
+}
+
 type Field = id | name | router | x | y
 data Labels { x: ValueAt?, y: ValueAt? }
 
@@ -279,8 +293,8 @@ fn Formula.truth(self, pair: [Port]) -> Bool? {
     )
     :one_of(kind, field, a, b) => {
       value = model_field(pair[Int(kind)], field)
-      if try model_compare(value, :equal, sample_values[a]) { return true }
-      model_compare(value, :equal, sample_values[b])
+      answers = [a, b].map(at => model_compare(value, :equal, sample_values[at]))
+      model_join(true, answers[0], answers[1])
     }
     :negated(inner) => inner.truth(pair).map(is_true => not is_true)
     :both(a, b) => model_join(false, a.truth(pair), b.truth(pair))
