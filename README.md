@@ -71,7 +71,7 @@ An applied salvo gets 200, with its `salvo_id` and `changes`. A panel that may r
 
 A rule's `forbids` is a condition on `source.FIELD` and `destination.FIELD`. A field is `id`, `name`, `router` (its name), or one of the port's attributes, which are texts, whole numbers and booleans. Use `=`, `!=`, `<`, `<=`, `>`, `>=`, `in (…)`, `contains`, `starts_with` and `like`, joined by `and`, `or` and `not`. Only `contains`, `starts_with` and `like` ignore case, and only that of ASCII letters. A `like` has to match the whole text, with `%` for any run of characters and `_` for one.
 
-A rule is undecided if its answer hangs on an attribute that the port lacks, or on values of different types. So is an `in` whose list has a value of another type before any that matches. Rules are tested on a tie-line's ports too, so give them the attributes that the rules ask about.
+A rule is undecided if its answer hangs on an attribute that the port lacks, or on values of different types. An `in` means the same as `=` on each of its values, joined by `or`. Rules are tested on a tie-line's ports too, so give them the attributes that the rules ask about.
 
 ## What's proved and what's tested
 

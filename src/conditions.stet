@@ -3,7 +3,7 @@
 //     source.category = "program" and destination.level = "transmitter"
 
 import error
-import filters { Filter, Name, Operand }
+import filters { Filter, Name, Operand, Value }
 import ./ports { Kind, Port }
 
 // Each field in the filter has a whole name, such as "source.category", and it has no relations.
@@ -34,7 +34,7 @@ fn flatten(filter: Filter, inside: [Kind]) -> Filter {
     :none_of(parts) => :none_of(parts.map(part => flatten(part, inside)))
     :compare(left, comparison, right) =>
       :compare(qualify(left, inside), comparison, qualify(right, inside))
-    :one_of(operand, values) => :one_of(qualify(operand, inside), values)
+    :one_of(operand, values) => one_of_any_type(qualify(operand, inside), values)
     :is_null(operand) => :is_null(qualify(operand, inside))
     :exists(relation, inner) => {
       kind = Kind.from_name(relation.text) else fail unknown_name()
@@ -49,6 +49,24 @@ fn qualify(operand: Operand, inside: [Kind]) -> Operand {
   kind = inside.get(inside.size - 1 - name.levels_up) else fail unknown_name()
   if not ports.is_field_name(name.text) { fail unknown_name() }
   :field(Name { text: "{kind.name}.{name.text}" })
+}
+
+// The library gives up on a list at its first value of another type, so each type gets its own.
+fn one_of_any_type(operand: Operand, values: [Value]) -> Filter {
+  lists = values.group_by(type_of).values()
+  if lists.size <= 1 { return :one_of(operand, values) }
+  :any_of(lists.map(list => :one_of(operand, list)))
+}
+
+type ValueType = flag | number | text | other
+
+fn type_of(value: Value) -> ValueType {
+  match value {
+    :bool(_) => :flag
+    :int(_) | :float(_) | :decimal(_) => :number
+    :text(_) => :text
+    :null | :date(_) | :time(_) => :other
+  }
 }
 
 fn unknown_name() -> error.Error {

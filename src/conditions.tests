@@ -85,9 +85,10 @@ test "contains and like ignore case, and like has to match the whole text" {
 // Otherwise an engineer could save a rule that leaves every take undecided.
 test "a condition that can be read is never nested too deeply to decide" {
   (opening, closing) = each(("not ", ""), ("not (", ")"), ("false or (true and ", ")"))
+  innermost = each("source.hd", `source.tracks not in ("a", 8)`, `8 not in ("a", 8)`)
   var deepest = 0
   for depth in 1..=240 {
-    text = opening.repeat(depth) + "source.hd" + closing.repeat(depth)
+    text = opening.repeat(depth) + innermost + closing.repeat(depth)
     expect (verdict(text) catch error.Error { status: 400, .. } { break }) is not none
     deepest = depth
   }
@@ -119,6 +120,7 @@ test "the rest of a condition can decide it, in either order" {
 test "a list matches by any of its values, even after one of another type" {
   expect verdict(each(`source.tracks in (8, "a")`, `source.tracks in ("a", 8)`)) == some(true)
   expect verdict(`source.tracks not in ("a", 8)`) == some(false)
+  expect verdict(`source.tracks in (2026-12-17, 7.5, true, 8.0)`) == some(true)
   expect verdict(`source.tracks not in (7, "a")`) is none
 }
 
