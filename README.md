@@ -77,6 +77,7 @@ A rule is undecided if its answer hangs on an attribute that the port lacks, or 
 
 **Proved** of the function that plans a salvo (`plan`, in src/planning.stet), for any plant, rules and takes:
 - A salvo that's accepted leaves no tie-line with two routes.
+- Each crosspoint that it changes joins two ports of one router, so a take only spans routers by a tie-line.
 - Each destination that it names then shows the source that was asked for. Every other shows what it did before, apart from those that feed tie-lines.
 - Each of the panel's rules is decidedly false of every take from end to end, of both crosspoints of each tie-line that it uses, and of every crosspoint that changes.
 - The list of changes has exactly one item for each crosspoint that differs, with its old and new sources, and no other.

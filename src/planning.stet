@@ -106,6 +106,9 @@ pub fn plan(plant: Wiring, before: Crosspoints, rules: [Rule], takes: [Take]) ->
   // No tie-line is used by two routes.
   claim if succeeds { plant.shares_no_line(result.after) }
 
+  // No crosspoint spans routers, so a take that does goes by a tie-line.
+  claim if succeeds { plant.switches_within_routers(before, result.after) }
+
   // Every take is made, and nobody else's picture changes.
   claim if succeeds {
     every wanted in takes {

@@ -60,6 +60,14 @@ pub spec fn Wiring.shares_no_line(self, crosspoints: Crosspoints) -> Bool {
   }
 }
 
+// Whether each crosspoint that's new or changed joins two ports of one router.
+pub spec fn Wiring.switches_within_routers(self, before: Crosspoints, after: Crosspoints) -> Bool {
+  every id, source_id in after {
+    before.get(id) == source_id
+      or (@ports.get(id) is some(port) and @ports.get(source_id)?.router_id == port.router_id)
+  }
+}
+
 pub spec fn Wiring.feeds_a_line(self, destination_id: Int) -> Bool {
   any _, line in @tie_lines { line.destination_id == destination_id }
 }
@@ -260,7 +268,10 @@ pub fn Wiring.expand(self, before: Crosspoints, takes: [Take]) -> Crosspoints {
   }
 
   claim if succeeds { @has_enough_lines(before, takes) }
-  claim if succeeds { @shares_no_line(result) }
+  claim if succeeds {
+    @shares_no_line(result) and @switches_within_routers(before, result)
+  }
+
   claim if succeeds {
     every wanted in takes { @origin(result, wanted.destination_id) == wanted.source_id }
   }
@@ -304,6 +315,7 @@ pub fn Wiring.expand(self, before: Crosspoints, takes: [Take]) -> Crosspoints {
         == @supply(before, takes, link)
     }
 
+    invariant @switches_within_routers(before, after)
     invariant every i in 0..position { not @runs_short(before, takes, i) }
     invariant every i in 0..position {
       @origin(after, takes[i].destination_id) == takes[i].source_id
@@ -366,6 +378,7 @@ fn Wiring.connect(
     and @shares_no_line(crosspoints)
     and @are_idle(spare, crosspoints)
   claim @shares_no_line(crosspoints) and @are_idle(spare, crosspoints)
+  claim @switches_within_routers(old crosspoints, crosspoints)
   claim result
     == (not @needs_a_line(old crosspoints, wanted)
       or @count_on(old spare, @link_of_take(wanted)) > 0)
