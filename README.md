@@ -59,7 +59,7 @@ Send an engineer's session or a panel's key as a bearer token. A long list takes
 | Admin | `GET`, `POST /engineers`; `DELETE /engineers/:id` | `name`, `password` |
 | Anyone | `POST /login`, `GET /healthz` | `name`, `password` |
 
-An applied salvo gets 200, with its `salvo_id` and `changes`. A panel that may retry should send an `Idempotency-Key` header, so that a repeat gets the first reply and isn't applied again. A refusal names the `take`, counting from 0, and has a `code`:
+An applied salvo gets 200, with its `salvo_id` and `changes`. A panel that may retry should send an `Idempotency-Key` header, so that a repeat within a day gets the first reply and isn't applied again. Give each new salvo a new one, even after the panel restarts. A refusal names the `take`, counting from 0, and has a `code`:
 
 | Status | Code |
 |-|-|
