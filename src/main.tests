@@ -382,6 +382,37 @@ test "a panel is held to its own rules and the ports' attributes, as they are no
   })
 }
 
+test "a rule finds a name whatever its case, and however its accents were typed" {
+  with_station(station => {
+    Station { chief, panel, studio, monitor, .. } = station
+    rules = "/panels/{station.panel_id}/rules"
+    cases: List<(Str, Str, Bool)> = [
+      (`contains "régie"`, "RÉGIE 1", true),
+      (`contains "régie"`, "re\u{301}gie 2", true),
+      (`contains "régie"`, "REGIE 3", false),
+      ("starts_with \"re\u{301}gie\"", "RÉGIE 4", true),
+      (`like "эфир _"`, "ЭФИР 1", true),
+      (`like "r_gie 5"`, "RE\u{301}GIE 5", true),
+      (`= "régie 6"`, "re\u{301}gie 6", true),
+      (`= "régie 6"`, "RÉGIE 6", false),
+      (`contains "straße"`, "STRASSE", false),
+    ]
+    for (comparison, name, is_forbidden) in cases {
+      forbids = "source.name {comparison}"
+      expect chief.put("{rules}/{station.rule_id}", rule("By name", forbids)).status() == 200
+      source = add_source(chief, studio, name, "camera")
+      sent = send(panel, [(source, monitor)])
+      expect (name, sent.status()) == (name, if is_forbidden { 403 } else { 200 })
+      if is_forbidden { expect sent.text_at("code") == "forbidden" }
+
+      // Both are still shown as they were typed.
+      listed = chief.get("/routers/{studio}/ports")
+      expect listed.text_at("items.{listed.int_at("items.size") - 1}.name") == name
+      expect chief.get(rules).text_at("items.0.forbids") == forbids
+    }
+  })
+}
+
 test "a salvo that can't be routed changes nothing" {
   with_station(station => {
     Station { panel, camera, monitor, black, wall, .. } = station
