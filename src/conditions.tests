@@ -1,4 +1,5 @@
 import json
+import unicode
 
 fn port(kind: Kind, id: Int, name: Str, router: Str, attributes: Str) -> Port {
   Port {
@@ -82,6 +83,40 @@ test "contains and like ignore case, and like has to match the whole text" {
   }
 }
 
+// The text is in each place that a rule can read one from.
+fn port_labeled(kind: Kind, text: Str) -> Port {
+  port(kind, 1, text, text, json.object().put("x", text).finish())
+}
+
+fn expect_match(left: Str, signs: [Str], right: Str) {
+  (source, destination) = (port_labeled(:source, left), port_labeled(:destination, right))
+  for sign in signs {
+    for field in ["name", "router", "x"] {
+      for other in ["\"{right}\"", "destination.{field}"] {
+        text = "source.{field} {sign} {other}"
+        expect (left, text, parse(text).matches(source, destination)) == (left, text, some(true))
+      }
+    }
+  }
+}
+
+test "no letter of any alphabet gets past a rule by its case, or by how it was typed" {
+  for code in 0x80..0x20000 {
+    letter = Char.of(u32(code)) else continue
+    (typed, small) = ("{letter}", "{unicode.fold_char(letter)}")
+    apart = unicode.nfd(typed)
+    if apart != typed {
+      expect_match(apart, ["=", "<=", ">=", "like"], typed)
+      expect_match(typed, ["=", "<=", ">=", "like"], apart)
+    }
+
+    if small != typed and unicode.is_letter(letter) {
+      expect_match(apart, ["contains", "starts_with", "like"], small)
+      expect_match(small, ["contains", "starts_with", "like"], apart)
+    }
+  }
+}
+
 // Otherwise an engineer could save a rule that leaves every take undecided.
 test "a condition that can be read is never nested too deeply to decide" {
   (opening, closing) = each(("not ", ""), ("not (", ")"), ("false or (true and ", ")"))
@@ -144,7 +179,7 @@ test "a condition that names anything but the two ports' fields is refused" {
 }
 
 // ## A model
-// It follows README.md, and uses neither the filters library nor `Port.field`.
+// It follows README.md, and uses neither the filters and unicode libraries nor `Port.field`.
 
 table Sign    | text: Str {
   equal       | "="
@@ -158,9 +193,22 @@ table Sign    | text: Str {
   like        | "like"
 }
 
-const sample_values = json.decode<List<ports.Attribute>>(
-  `["", "a", "A", "ab", "bA", "a%", "%A", "_b", "é", "É", "_", "1", -1, 1, 2, 10, true, false]`
-)
+const sample_values = json.decode<List<ports.Attribute>>("""
+  ["", "a", "A", "ab", "bA", "a%", "%A", "_b", "é", "É", "_", "1", -1, 1, 2, 10, true, false,
+    "e", "e\u{301}", "E\u{301}", "Σ", "ς", "ß", "ẞ", "ss", "ǰ", "J\u{30c}"]
+  """)
+
+// These two know just the letters above. A capital J with a caron has no composed form.
+fn model_composed(text: Str) -> Text { text.replace("e\u{301}", "é").replace("E\u{301}", "É") }
+
+fn model_caseless(text: Str) -> Text {
+  var small = model_composed(text)
+  for (from, to) in [("É", "é"), ("Σ", "σ"), ("ς", "σ"), ("ẞ", "ß"), ("J\u{30c}", "ǰ")] {
+    small = small.replace(from, to)
+  }
+
+  small.lower_ascii()
+}
 
 fn is_like(text: [Char], pattern: [Char]) -> Bool {
   first = pattern.first() else return text.is_empty()
@@ -176,11 +224,11 @@ fn is_like(text: [Char], pattern: [Char]) -> Bool {
 fn model_compare(left: ports.Attribute?, sign: Sign, right: ports.Attribute?) -> Bool? {
   (is_less, is_equal) = match (try left, try right) {
     (:text(a), :text(b)) => {
-      (text, part) = (a.lower_ascii(), b.lower_ascii())
+      (text, part) = (model_caseless(a), model_caseless(b))
       if sign is :contains { return text.contains(part) }
       if sign is :starts_with { return text.starts_with(part) }
       if sign is :like { return is_like(text.char_list(), part.char_list()) }
-      (a < b, a == b)
+      (model_composed(a) < model_composed(b), model_composed(a) == model_composed(b))
     }
     (:number(a), :number(b)) => (a < b, a == b)
     (:flag(a), :flag(b)) => (b and not a, a == b)
