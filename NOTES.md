@@ -3,7 +3,6 @@
 ## Open questions
 - **Should a rule see through a tie-line?** The spec checks each expanded crosspoint. But a program source on one router and a transmitter on another never meet in one crosspoint, so that alone would let a tie-line defeat the spec's own example. We chose the safer reading: a take that spans routers is checked as its two crosspoints, and also as its source against its destination.
 - **Should the service drive the routers?** The spec names no control protocol, so applying a crosspoint means saving it here, where `GET /routers/:id/crosspoints` shows it.
-- **Should rules ignore the case of accented and non-Latin letters?** A rule that forbids `source.name contains "régie"` lets "RÉGIE 1" through, though "regie" stops "REGIE 1". Nor does an "é" that's typed as two code points match the usual one. Matching them would change what saved rules mean, and one with `not` would allow more.
 - **Should a take try another tie-line if a rule refuses the oldest free one?** It doesn't, so a panel that's barred from one line is refused while that line is idle, even if another is free. Skipping such lines would let engineers reserve them.
 - **Should removing an engineer revoke the keys that they made?** It doesn't, so that panels keep working. But an engineer who kept a copy of a key can still route with it. `GET /panels/:id/keys` shows each key's `creator`.
 - **Should a panel be limited to a few calls at once?** It isn't, and a salvo that's waiting its turn holds a database connection. One panel that kept 64 salvos of 500 takes open delayed other routers' takes by about 2 s, and its own revocation by 3 s. A limit would give its extra calls 429.

@@ -69,7 +69,9 @@ An applied salvo gets 200, with its `salvo_id` and `changes`. A panel that may r
 
 ## Rules
 
-A rule's `forbids` is a condition on `source.FIELD` and `destination.FIELD`. A field is `id`, `name`, `router` (its name), or one of the port's attributes, which are texts, whole numbers and booleans. Use `=`, `!=`, `<`, `<=`, `>`, `>=`, `in (…)`, `contains`, `starts_with` and `like`, joined by `and`, `or` and `not`. Only `contains`, `starts_with` and `like` ignore case, and only that of ASCII letters. A `like` has to match the whole text, with `%` for any run of characters and `_` for one.
+A rule's `forbids` is a condition on `source.FIELD` and `destination.FIELD`. A field is `id`, `name`, `router` (its name), or one of the port's attributes, which are texts, whole numbers and booleans. Use `=`, `!=`, `<`, `<=`, `>`, `>=`, `in (…)`, `contains`, `starts_with` and `like`, joined by `and`, `or` and `not`. A `like` has to match the whole text, with `%` for any run of characters and `_` for one.
+
+Only `contains`, `starts_with` and `like` ignore case. They do so in every alphabet, one letter for one (Unicode's simple case folding), so "régie" finds "RÉGIE" but "straße" doesn't find "STRASSE". Accents always count. In every comparison, an accented letter is the same whether it's typed as one code point or as a letter and a mark (NFC). Texts are kept and shown as they were typed.
 
 A rule is undecided if its answer hangs on an attribute that the port lacks, or on values of different types. An `in` means the same as `=` on each of its values, joined by `or`. Rules are tested on a tie-line's ports too, so give them the attributes that the rules ask about.
 
@@ -99,7 +101,7 @@ The proofs are about calls that finish, so they don't rule out a panic, which gi
 - an entry that doesn't match its crosspoint, a second entry for one change, and any edit or removal of an entry.
 
 **Only tested:**
-- What a condition means. It's compared with a plain model, for every comparison and for generated conditions and ports.
+- What a condition means. It's compared with a plain model, for every comparison and for generated conditions and ports. Every letter that has another case or a decomposed form is tried too.
 - That a destination keeps its tie-line, and that any other take gets the oldest spare one.
 - That the statements load the right rules, ports, tie-lines and crosspoints, oldest first where that matters, and that the switched routers and the entries reach the database and the replies reach the panel. The whole server is compared with a model (src/model.tests) while engineers edit rules, attributes and tie-lines.
 - That a salvo is saved whole or not at all, through crashes and retries.

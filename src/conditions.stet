@@ -3,10 +3,11 @@
 //     source.category = "program" and destination.level = "transmitter"
 
 import error
-import filters { Filter, Name, Operand, Value }
-import ./ports { Kind, Port }
+import filters { Comparison, Filter, Name, Operand, Value }
+import ./ports { Kind, Port, Spelling }
 
 // Each field in the filter has a whole name, such as "source.category", and it has no relations.
+// Both sides of each comparison are in the spelling that it needs.
 pub type Condition { filter: Filter }
 
 // Fails with 400 if the text isn't a filter, or names anything but a field of the two ports.
@@ -17,8 +18,8 @@ pub fn parse(text: Str) -> Condition { Condition { filter: flatten(filters.parse
 pub fn Condition.matches(self, source: Port, destination: Port) -> Bool? {
   @filter.evaluate(
     name => {
-      if name.text.strip_prefix("source.") is some(field) { return source.field(field) }
-      destination.field(try name.text.strip_prefix("destination."))
+      if name.text.strip_prefix("source.") is some(key) { return source.fields.get(key) }
+      destination.fields.get(try name.text.strip_prefix("destination."))
     },
     (_, _) => none,
   )
@@ -32,10 +33,15 @@ fn flatten(filter: Filter, inside: [Kind]) -> Filter {
     :all_of(parts) => :all_of(parts.map(part => flatten(part, inside)))
     :any_of(parts) => :any_of(parts.map(part => flatten(part, inside)))
     :none_of(parts) => :none_of(parts.map(part => flatten(part, inside)))
-    :compare(left, comparison, right) =>
-      :compare(qualify(left, inside), comparison, qualify(right, inside))
-    :one_of(operand, values) => one_of_any_type(qualify(operand, inside), values)
-    :is_null(operand) => :is_null(qualify(operand, inside))
+    :compare(left, comparison, right) => {
+      spelling = spelling_for(comparison)
+      :compare(qualify(left, inside, spelling), comparison, qualify(right, inside, spelling))
+    }
+    :one_of(operand, values) => {
+      spelling = spelling_for(:equal)
+      one_of_any_type(qualify(operand, inside, spelling), values.map(value => spelling.of(value)))
+    }
+    :is_null(operand) => :is_null(qualify(operand, inside, :composed))
     :exists(relation, inner) => {
       kind = Kind.from_name(relation.text) else fail unknown_name()
       if relation.levels_up != inside.size { fail unknown_name() }
@@ -44,11 +50,21 @@ fn flatten(filter: Filter, inside: [Kind]) -> Filter {
   }
 }
 
-fn qualify(operand: Operand, inside: [Kind]) -> Operand {
-  :field(name) = operand else return operand
-  kind = inside.get(inside.size - 1 - name.levels_up) else fail unknown_name()
-  if not ports.is_field_name(name.text) { fail unknown_name() }
-  :field(Name { text: "{kind.name}.{name.text}" })
+// The library compares bytes, and only knows the case of ASCII letters.
+table spelling_for(comparison: Comparison) -> Spelling {
+  :contains or :starts_with or :like                   => :caseless
+  :equal or :less or :at_most or :greater or :at_least => :composed
+}
+
+fn qualify(operand: Operand, inside: [Kind], spelling: Spelling) -> Operand {
+  match operand {
+    :value(value) => :value(spelling.of(value))
+    :field(name) => {
+      kind = inside.get(inside.size - 1 - name.levels_up) else fail unknown_name()
+      if not ports.is_field_name(name.text) { fail unknown_name() }
+      :field(Name { text: "{kind.name}.{spelling.key(name.text)}" })
+    }
+  }
 }
 
 // The library gives up on a list at its first value of another type, so each type gets its own.

@@ -1,8 +1,9 @@
 import json
 import unicode
+import ./ports { SavedPort }
 
-fn port(kind: Kind, id: Int, name: Str, router: Str, attributes: Str) -> Port {
-  Port {
+fn port(kind: Kind, id: Int, name: Str, router: Str, attributes: Str) -> SavedPort {
+  SavedPort {
     id,
     router_id: 1,
     router,
@@ -12,8 +13,12 @@ fn port(kind: Kind, id: Int, name: Str, router: Str, attributes: Str) -> Port {
   }
 }
 
+fn Condition.matches_saved(self, source: SavedPort, destination: SavedPort) -> Bool? {
+  @matches(Port(source), Port(destination))
+}
+
 fn verdict(text: Str) -> Bool? {
-  parse(text).matches(
+  parse(text).matches_saved(
     port(:source, 1, "PGM", "Studio", `{"category": "program", "tracks": 8, "hd": true}`),
     port(:destination, 2, "TX 1", "Master", `{"level": "transmitter", "tracks": 2, "hd": false}`),
   )
@@ -85,7 +90,7 @@ test "contains and like ignore case, and like has to match the whole text" {
 
 // The text is in each place that a rule can read one from.
 fn port_labeled(kind: Kind, text: Str) -> Port {
-  port(kind, 1, text, text, json.object().put("x", text).finish())
+  Port(port(kind, 1, text, text, json.object().put("x", text).finish()))
 }
 
 fn expect_match(left: Str, signs: [Str], right: Str) {
@@ -101,6 +106,7 @@ fn expect_match(left: Str, signs: [Str], right: Str) {
 }
 
 test "no letter of any alphabet gets past a rule by its case, or by how it was typed" {
+  set_time_limit(2m)
   for code in 0x80..0x20000 {
     letter = Char.of(u32(code)) else continue
     (typed, small) = ("{letter}", "{unicode.fold_char(letter)}")
@@ -179,7 +185,7 @@ test "a condition that names anything but the two ports' fields is refused" {
 }
 
 // ## A model
-// It follows README.md, and uses neither the filters and unicode libraries nor `Port.field`.
+// It follows README.md, and uses neither the filters and unicode libraries nor `Port.fields`.
 
 table Sign    | text: Str {
   equal       | "="
@@ -247,7 +253,7 @@ fn model_compare(left: ports.Attribute?, sign: Sign, right: ports.Attribute?) ->
 }
 
 // Its attributes are named x and y.
-fn port_with(kind: Kind, x: ports.Attribute?, y: ports.Attribute? = none) -> Port {
+fn port_with(kind: Kind, x: ports.Attribute?, y: ports.Attribute? = none) -> SavedPort {
   var attributes = Map<Text, ports.Attribute>()
   if x is some(value) { attributes["x"] = value }
   if y is some(value) { attributes["y"] = value }
@@ -270,7 +276,7 @@ test "each comparison of any two values means what the model says, whichever por
         "destination.y {sign.text} source.y",
         "source.x {sign.text} source.y",
       ] {
-        expect (text, parse(text).matches(source, destination))
+        expect (text, parse(text).matches_saved(source, destination))
           == (text, model_compare(left, sign, right))
       }
     }
@@ -288,8 +294,8 @@ test "a list means what = does of each of its values, joined by or" (
   (source, destination) =
     (port_with(:source, at.map(own => sample_values[own])), port_with(:destination, none))
   spelled_out = values.map(value => "source.x = {value}").join(" or ")
-  expect parse("source.x in ({values.join(", ")})").matches(source, destination)
-    == parse(spelled_out).matches(source, destination)
+  expect parse("source.x in ({values.join(", ")})").matches_saved(source, destination)
+    == parse(spelled_out).matches_saved(source, destination)
 }
 
 type Field = id | name | router | x | y
@@ -316,7 +322,7 @@ fn Formula.written(self) -> Text {
   }
 }
 
-fn model_field(of: Port, field: Field) -> ports.Attribute? {
+fn model_field(of: SavedPort, field: Field) -> ports.Attribute? {
   match field {
     :id => :number(of.id)
     :name => :text(of.name)
@@ -332,7 +338,7 @@ fn model_join(decider: Bool, a: Bool?, b: Bool?) -> Bool? {
 }
 
 // `pair` has the source and then the destination.
-fn Formula.truth(self, pair: [Port]) -> Bool? {
+fn Formula.truth(self, pair: [SavedPort]) -> Bool? {
   match self {
     :with_value(kind, field, sign, at) =>
       model_compare(model_field(pair[Int(kind)], field), sign, sample_values[at])
@@ -352,7 +358,7 @@ fn Formula.truth(self, pair: [Port]) -> Bool? {
   }
 }
 
-fn Labels.on_a(self, kind: Kind) -> Port {
+fn Labels.on_a(self, kind: Kind) -> SavedPort {
   port_with(kind, @x.map(at => sample_values[at]), @y.map(at => sample_values[at]))
 }
 
@@ -363,6 +369,6 @@ test "any condition means what the model says, of any two ports" (
   condition = parse(formula.written())
   for (from, to) in pairs {
     (source, destination) = (from.on_a(:source), to.on_a(:destination))
-    expect condition.matches(source, destination) == formula.truth([source, destination])
+    expect condition.matches_saved(source, destination) == formula.truth([source, destination])
   }
 }

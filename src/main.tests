@@ -10,7 +10,7 @@ import server/scenarios { Reply, TestClient, anonymous, as_user, becomes_true, w
 import server/test_db
 import ./model { Ban, Category, Fault, Level, Model }
 import ./planning
-import ./ports { Port }
+import ./ports { SavedPort }
 import ./sample_plant { attributes_of, sample_lines, sample_port_ids, takes_of }
 import ./wiring { Take, TieLine }
 
@@ -605,7 +605,7 @@ fn Trial.new() -> Trial {
   // The model goes by the ports' ids, which the API doesn't let us choose.
   with db.Pool = db.new_pool(), db.Db = test_db.of_scene() {
     for id in sample_port_ids() {
-      Port { router_id, kind, name, attributes, .. } = sample_plant.sample_port(id)
+      SavedPort { router_id, kind, name, attributes, .. } = sample_plant.sample_port(id)
       _ = db.execute("insert into port values ({id}, {router_id}, {kind}, {name}, {attributes})")
     }
   }

@@ -1,7 +1,8 @@
 // A router's sources and destinations, and the attributes that rules ask about.
-import filters
+import filters { Value }
 import json { Json }
 import sql { Row }
+import unicode
 
 pub type Kind = source | destination
 pub Kind is Json
@@ -30,8 +31,8 @@ pub type Attributes = Map<Text, Attribute>
     "names must be up to 40 of a-z, 0-9 and _, and begin with a letter",
     not it.any((name, _) => is_built_in(name)), "can't be named id, name or router"
 
-// A port as a rule sees it. `router` is its router's name.
-pub data Port {
+// Its texts are as they were typed. `router` is its router's name.
+pub data SavedPort {
   id: Int,
   router_id: Int,
   router: Text,
@@ -40,19 +41,51 @@ pub data Port {
   attributes: json.AsText<Attributes>,
 }
 
-pub Port is Row
+pub SavedPort is Row
 
-// Returns none if the port has no such attribute.
-pub fn Port.field(self, name: Str) -> filters.Value? {
-  match name {
-    "id" => :int(@id)
-    "name" => :text(@name)
-    "router" => :text(@router)
-    else => match try @attributes.value.get(name) {
+// A port as a rule sees it. `fields` has each field in both spellings, since a salvo may compare
+// one many thousands of times.
+pub data Port { id: Int, router_id: Int, kind: Kind, fields: Map<Text, Value> }
+
+pub fn Port.new(saved: SavedPort) -> Port {
+  var fields = Map<Text, Value>()
+  add_field(edit fields, "id", :int(saved.id))
+  add_field(edit fields, "name", :text(saved.name))
+  add_field(edit fields, "router", :text(saved.router))
+  for name, attribute in saved.attributes.value {
+    add_field(edit fields, name, match attribute {
       :text(text) => :text(text)
       :number(number) => :int(number)
       :flag(flag) => :bool(flag)
-    }
+    })
+  }
+
+  Port { id: saved.id, router_id: saved.router_id, kind: saved.kind, fields }
+}
+
+fn add_field(edit fields: Map<Text, Value>, name: Str, value: Value) {
+  for spelling in Spelling.all { fields[spelling.key(name)] = spelling.of(value) }
+}
+
+// The form that both sides of a comparison are put in. In either, an accented letter is the same
+// however it was typed.
+pub type Spelling = composed | caseless
+
+pub fn Spelling.of(self, value: Value) -> Value {
+  :text(typed) = value else return value
+  composed = unicode.nfc(typed)
+  match self {
+    :composed => :text(composed)
+    // Some letters, such as ǰ, only have a composed form in lower case.
+    :caseless => :text(unicode.nfc(unicode.fold_simple(composed)))
+  }
+}
+
+// Where `Port.fields` has this field in this spelling.
+pub fn Spelling.key(self, field: Str) -> Text {
+  match self {
+    :composed => field
+    :caseless => "{field} in any case"
   }
 }
 

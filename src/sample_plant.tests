@@ -1,7 +1,7 @@
 // A small plant for tests. A port's id has three digits: its router, 1 for a source or 2 for a
 // destination, and its number. Numbers 1 to 3 are ordinary, and those from 7 are tie-lines' ends.
 import json
-import ./ports { Attributes, Port }
+import ./ports { Attributes, Port, SavedPort }
 import ./wiring { Take, TieLine, Wiring }
 
 // Two lead from router 1 to router 2, one leads back, and one leads from router 3 to router 2.
@@ -31,8 +31,8 @@ pub fn attributes_of(id: Int, label: Str?) -> Text {
   json.object().put(if id % 100 < 20 { "category" } else { "level" }, text).finish()
 }
 
-pub fn sample_port(id: Int) -> Port {
-  Port {
+pub fn sample_port(id: Int) -> SavedPort {
+  SavedPort {
     id,
     router_id: id / 100,
     router: "Router {id / 100}",
@@ -54,7 +54,7 @@ pub fn sample_port_ids() -> List<Int> {
 
 pub fn sample_wiring() -> Wiring {
   Wiring {
-    ports: Map.of(sample_port_ids(), id => (id, sample_port(id))),
+    ports: Map.of(sample_port_ids(), id => (id, Port(sample_port(id)))),
     tie_lines: Map.of(sample_lines, line => (line.source_id, line)),
   }
 }

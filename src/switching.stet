@@ -9,7 +9,7 @@ import server/db_group
 import server/row
 import ./access { Engineer, Panel }
 import ./planning { Change, Plan, Rule }
-import ./ports { Port }
+import ./ports { Port, SavedPort }
 import ./wiring { Crosspoints, Take, TieLine, Wiring }
 
 // `salvo_id` is the salvo that last changed it, which ties it to its entry in the log.
@@ -296,11 +296,12 @@ fn takes_by_destination(plant: Wiring, after: Crosspoints, takes: [Take]) -> Map
 // ## Loading
 
 fn load_ports(edit tx: Tx, ids: [Int]) -> List<Port> {
-  tx.all<Port>("""
+  rows = tx.all<SavedPort>("""
     select port.*, router.name as router
     from {access.ports()} join {access.routers()} on router.id = port.router_id
     where port.id = any({ids})
     """)
+  rows.map(saved => Port(saved))
 }
 
 // This has the lines that leave these routers too, since a take mustn't name either end of one.
