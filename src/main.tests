@@ -1074,6 +1074,54 @@ test "whatever fails during a salvo, it's applied and logged whole or not at all
   })
 }
 
+// ## Backlogs
+
+// Runs `calls` while the studio's salvos can't be saved, as if the first of them were a slow one.
+// `meanwhile` starts once they're all waiting, and this also returns how long it took.
+fn Station.during_backlog<A: Owned, B: Owned>(
+  self,
+  calls: concurrent fn() -> A,
+  meanwhile: concurrent fn() -> B,
+) -> (A, B, Duration) {
+  lock: sql.Statement = "select from port where id = {@monitor} for update"
+  (a, (b, took)) = overlap(lock, calls, () => {
+    began = Clock.monotonic()
+    (meanwhile(), Clock.monotonic() - began)
+  })
+
+  (a, b, took)
+}
+
+test "64 calls at once from one panel are all served, and don't hold up another router's take" {
+  with_station(station => {
+    Station { panel, camera, monitor, black, wall, .. } = station
+    other = station.add_free_panel("MCR")
+    (statuses, status, took) = station.during_backlog(
+      () => tasks.map_index(64, _ => send(panel, [(camera, monitor)]).status()),
+      () => send(other, [(black, wall)]).status(),
+    )
+    expect status == 200 and took < 100ms
+    expect statuses == List.filled(64, 200)
+  })
+}
+
+test "revoking a key waits only for the salvo that's under way, and stops those that are waiting" {
+  with_station(station => {
+    Station { chief, panel, program, camera, monitor, .. } = station
+    keys = "/panels/{station.panel_id}/keys"
+    key_id = chief.get(keys).text_at("items.0.id")
+    (statuses, logged_then, _) = station.during_backlog(
+      () => tasks.map_index(64, i => send(panel, [([program, camera][i % 2], monitor)]).status()),
+      () => {
+        expect chief.delete("{keys}/{key_id}").status() == 204
+        logged()
+      },
+    )
+    expect statuses.sorted() == [200] + List.filled(63, 401)
+    expect logged_then.size == 1 and logged() == logged_then
+  })
+}
+
 // The message names the rule or the constraint that refused the write.
 fn failure_of<T: Owned>(write: fn() -> T fails error.Error) -> Text {
   _ = write() catch e { return e.operator_message() }
