@@ -1122,6 +1122,83 @@ test "revoking a key waits only for the salvo that's under way, and stops those 
   })
 }
 
+// What the calls of a backlog share with the one that's under way, and so have to wait for. Those
+// that share only the panel each name a router of their own.
+type Sharing = key | panel | router | idempotency_key
+
+// Each is a client and its take. There are more than the server has connections to the database.
+fn Station.backlog(self, sharing: Sharing) -> List<(TestClient, Take)> {
+  on_studio = Take { source_id: @camera, destination_id: @monitor }
+  List.filled_by(20, i => match sharing {
+    :key => (@panel, on_studio)
+    :panel => {
+      booth = created_id(@chief.post("/routers", named("Booth {i}")))
+      source_id = add_source(@chief, booth, "CAM", "camera")
+      destination_id = add_destination(@chief, booth, "MON", "monitor")
+      (with_key("key {i}", add_key(@chief, @panel_id)), Take { source_id, destination_id })
+    }
+    :router => (@add_free_panel("Panel {i}"), on_studio)
+    :idempotency_key => (@panel.with_header("idempotency-key", "same"), on_studio)
+  })
+}
+
+test "whatever calls are waiting for, they hold up nobody who isn't waiting for the same" {
+  set_time_limit(5m)
+  with_station(station => {
+    Station { chief, panel, camera, monitor, master, black, wall, .. } = station
+    (sharing, is_salvo) = (each(Sharing.all), each(true, false))
+    waiting = station.backlog(sharing)
+    other = station.add_free_panel("MCR")
+
+    // This key's only call is waiting too.
+    doomed_id = if sharing is :router {
+      created_id(chief.post("/panels", named("Doomed")))
+    } else {
+      station.panel_id
+    }
+
+    doomed = add_key(chief, doomed_id)
+    ((first, statuses, revoked), _, took) = station.during_backlog(
+      () => tasks.all(
+        () => send(panel, [(camera, monitor)]).status(),
+        () => tasks.map(waiting, ((client, wanted)) => {
+          wait(100ms)
+          if is_salvo { return send_takes(client, [wanted]).status() }
+          client.post("/takes", json.encode(wanted)).status()
+        }),
+        () => {
+          wait(100ms)
+          send(with_key("doomed", doomed), [(camera, monitor)]).status()
+        },
+      ),
+      () => {
+        expect send(other, [(black, wall)]).status() == 200
+        expect other.get("/routers/{master}/crosspoints").status() == 200
+        expect chief.delete("/panels/{doomed_id}/keys/{doomed.text_at("id")}").status() == 204
+      },
+    )
+    expect took < 200ms
+    expect first == 200 and statuses.all(status => status == 200) and revoked == 401
+  })
+}
+
+test "a salvo that's waiting its turn is held to a rule that's saved meanwhile" {
+  with_station(station => {
+    Station { panel, program, camera, monitor, .. } = station
+    (statuses, logged_then, _) = station.during_backlog(
+      () => tasks.map_index(64, i => send(panel, [([program, camera][i % 2], monitor)]).status()),
+      () => {
+        _ = created_id(
+          station.chief.post("/panels/{station.panel_id}/rules", rule("Locked", "true"))
+        )
+        logged()
+      },
+    )
+    expect statuses.sorted() == [200] + List.filled(63, 403)
+    expect logged_then.size == 1 and logged() == logged_then
+  })
+}
+
 // The message names the rule or the constraint that refused the write.
 fn failure_of<T: Owned>(write: fn() -> T fails error.Error) -> Text {
   _ = write() catch e { return e.operator_message() }
