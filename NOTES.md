@@ -5,7 +5,6 @@
 - **Should the service drive the routers?** The spec names no control protocol, so applying a crosspoint means saving it here, where `GET /routers/:id/crosspoints` shows it.
 - **Should a take try another tie-line if a rule refuses the oldest free one?** It doesn't, so a panel that's barred from one line is refused while that line is idle, even if another is free. Skipping such lines would let engineers reserve them.
 - **Should removing an engineer revoke the keys that they made?** It doesn't, so that panels keep working. But an engineer who kept a copy of a key can still route with it. `GET /panels/:id/keys` shows each key's `creator`.
-- **Should a panel be limited to a few calls at once?** It isn't, and a salvo that's waiting its turn holds a database connection. One panel that kept 64 salvos of 500 takes open delayed other routers' takes by about 2 s, and its own revocation by 3 s. A limit would give its extra calls 429.
 
 ## Rules that must always hold
 1. A salvo changes all of its crosspoints or none.
@@ -14,6 +13,8 @@
 4. A panel never makes a route that one of its rules forbids, or that one of them can't be decided for. The refusal names the take and the rule.
 5. After a salvo, each destination that it names carries the source that was asked for, and every other carries what it did before, unless it feeds a tie-line.
 6. Only a panel with a live key routes, and only an engineer reads the log or edits the rules.
+7. Once an engineer is told that a rule is saved or a key is revoked, no salvo goes to air under the old ones, even one that was already waiting.
+8. A call that's only waiting its turn holds up neither takes on routers that it doesn't name, nor an engineer who's revoking its key.
 
 ## Other rules
 - A tie-line carries one way, and a route uses only one. Routers with no line between them can't be reached through a third.
@@ -24,8 +25,9 @@
 - A take that changes nothing is still checked against the rules, and adds nothing to the log. Nor does a refusal.
 - If a salvo has several faults, one is reported: a bad port first, then a rule on a take's own two ports, then a lack of tie-lines, then a rule on a tie-line's crosspoints. Within those it's the earliest take and the oldest rule.
 - A panel with no rules may route anything. A change to a rule or a port doesn't undo routes that are already made.
-- Salvos take turns if they're from one panel or name ports of one router. An edit to that panel's rules, or to that router's ports or tie-lines, takes its turn with them. So once the engineer has an answer, no salvo is applied by the old ones.
-- Revoking a key waits for that key's salvos, so none is saved after the engineer is told that it's revoked.
+- Salvos take turns if they're from one panel or name ports of one router. One that names several routers may keep its turn at some while it waits for the rest.
+- An edit to a panel's rules, or to a router's ports or tie-lines, waits for the salvo that's under way (one on each copy of the server), and goes ahead of those that are waiting. So once the engineer has an answer, no salvo is applied by the old ones.
+- Revoking a key waits in the same way, and that key's waiting calls then get 401.
 - A tie-line can't be removed while it's in use, or added while a destination is switched to its source, or while its own destination is using another tie-line.
 - Routers, ports and panels can't be removed, since the log refers to them. To retire a panel, revoke its keys. Those outlast the engineer who made them.
 - The log shows ports by the names that they have now. Searching it by a destination also finds the changes at the far end of that destination's tie-line.

@@ -10,6 +10,7 @@ import server/http
 import server/members
 import server/session
 import server/session_sql
+import server/slots
 import ./access
 import ./database
 import ./engineers
@@ -75,7 +76,7 @@ fn main() {
   opened.idle_transaction_timeout = 10s  // It has to outlast the CPU time that a salvo may take.
   opened.migrate<database.Migrations>()
 
-  with Db = opened, session.Sessions = session_sql.in_db() {
+  with Db = opened, session.Sessions = session_sql.in_db(), slots.Slots = slots.SlotTable.new() {
     members.add_admin_from_env("ADMIN_NAME", "ADMIN_PASSWORD", database.accounts, admin_role)
     cores.each(config.core_count(port), _ => {
       http.serve(host, port, http_config, access.sign_in, http.json_errors, add_routes)

@@ -828,13 +828,17 @@ fn race<T: Owned>(
 }
 
 fn hold(lock: sql.Statement, time: Duration) {
-  with db.Pool = db.new_pool(), db.Db = test_db.of_scene() {
+  var database_of_scene = test_db.of_scene()
+  database_of_scene.idle_transaction_timeout = none
+  with db.Pool = db.new_pool(), db.Db = database_of_scene {
     db.transaction_no_retry(tx => {
       _ = tx.execute_and_count(lock)
       wait(time)
     })
   }
 }
+
+const hold_time = 2s
 
 // Holds `first` up at this lock of the database's, and starts `second` while it's waiting there.
 fn overlap<A: Owned, B: Owned>(
@@ -843,7 +847,7 @@ fn overlap<A: Owned, B: Owned>(
   second: concurrent fn() -> B,
 ) -> (A, B) {
   (_, a, b) = tasks.all(
-    () => hold(lock, 2s),
+    () => hold(lock, hold_time),
     () => {
       wait(500ms)
       first()
@@ -1076,31 +1080,29 @@ test "whatever fails during a salvo, it's applied and logged whole or not at all
 
 // ## Backlogs
 
-// Runs `calls` while the studio's salvos can't be saved, as if the first of them were a slow one.
-// `meanwhile` starts once they're all waiting, and this also returns how long it took.
+// Runs `calls` while the studio's monitor can't be switched, as if the first of them were a slow
+// salvo. `meanwhile` starts once they're all waiting, and this also returns whether it ended before
+// the monitor was let go.
 fn Station.during_backlog<A: Owned, B: Owned>(
   self,
   calls: concurrent fn() -> A,
   meanwhile: concurrent fn() -> B,
-) -> (A, B, Duration) {
+) -> (A, B, Bool) {
   lock: sql.Statement = "select from port where id = {@monitor} for update"
-  (a, (b, took)) = overlap(lock, calls, () => {
-    began = Clock.monotonic()
-    (meanwhile(), Clock.monotonic() - began)
-  })
-
-  (a, b, took)
+  began = Clock.monotonic()
+  (a, (b, ended)) = overlap(lock, calls, () => (meanwhile(), Clock.monotonic()))
+  (a, b, ended - began < hold_time)
 }
 
 test "64 calls at once from one panel are all served, and don't hold up another router's take" {
   with_station(station => {
     Station { panel, camera, monitor, black, wall, .. } = station
     other = station.add_free_panel("MCR")
-    (statuses, status, took) = station.during_backlog(
+    (statuses, status, was_prompt) = station.during_backlog(
       () => tasks.map_index(64, _ => send(panel, [(camera, monitor)]).status()),
       () => send(other, [(black, wall)]).status(),
     )
-    expect status == 200 and took < 100ms
+    expect status == 200 and was_prompt
     expect statuses == List.filled(64, 200)
   })
 }
@@ -1158,7 +1160,7 @@ test "whatever calls are waiting for, they hold up nobody who isn't waiting for 
     }
 
     doomed = add_key(chief, doomed_id)
-    ((first, statuses, revoked), _, took) = station.during_backlog(
+    ((first, statuses, revoked), _, was_prompt) = station.during_backlog(
       () => tasks.all(
         () => send(panel, [(camera, monitor)]).status(),
         () => tasks.map(waiting, ((client, wanted)) => {
@@ -1177,7 +1179,7 @@ test "whatever calls are waiting for, they hold up nobody who isn't waiting for 
         expect chief.delete("/panels/{doomed_id}/keys/{doomed.text_at("id")}").status() == 204
       },
     )
-    expect took < 200ms
+    expect was_prompt
     expect first == 200 and statuses.all(status => status == 200) and revoked == 401
   })
 }
@@ -1196,6 +1198,41 @@ test "a salvo that's waiting its turn is held to a rule that's saved meanwhile" 
     )
     expect statuses.sorted() == [200] + List.filled(63, 403)
     expect logged_then.size == 1 and logged() == logged_then
+  })
+}
+
+test "a panel's calls beyond 64 get 429, by any of its keys, and can be sent again" {
+  with_station(station => {
+    Station { chief, panel, camera, monitor, black, wall, .. } = station
+    extra = with_key("extra", add_key(chief, station.panel_id)).with_header("idempotency-key", "k")
+    (statuses, refused, was_prompt) = station.during_backlog(
+      () => tasks.map_index(64, _ => send(panel, [(camera, monitor)]).status()),
+      () => send(extra, [(black, wall)]),
+    )
+    expect refused.status() == 429 and refused.text_at("code") == "too_many_calls" and was_prompt
+    expect statuses == List.filled(64, 200) and logged() == [(camera, monitor)]
+
+    expect send(extra, [(black, wall)]).status() == 200
+    expect logged() == [(camera, monitor), (black, wall)]
+  })
+}
+
+test "a salvo has 30 s once it's its turn, however long it waited for that" {
+  with_station(station => {
+    Station { panel, camera, monitor, black, wall, .. } = station
+    (_, _, stuck, next) = tasks.all(
+      () => hold("select from port where id = {monitor} for update", 40s),
+      () => hold("select from port where id = {wall} for update", 50s),
+      () => {
+        wait(1s)
+        send(panel, [(camera, monitor)]).status()
+      },
+      () => {
+        wait(2s)
+        send(panel, [(black, wall)]).status()
+      },
+    )
+    expect (stuck, next) == (503, 200) and logged() == [(black, wall)]
   })
 }
 

@@ -3,32 +3,51 @@ import error
 import json { Json }
 import sql { Row }
 import server/db { Tx }
-import server/http { Reply, Response, SignedIn }
-import server/row_ids
+import server/http { Reply, Request, Response, SignedIn }
+import server/idempotency_sql
 import server/verbs { Verbs }
 import ./access { Panel }
 import ./conditions
 import ./planning { Breach, Change, Rule }
 import ./switching
+import ./turns
 import ./wiring { Take, Unroutable }
 
 pub fn add_routes(edit router: http.Router<Text>) {
   // The largest salvo, under the most rules, needs more than a request usually gets.
-  options = http.Options { ..access.panels_only, max_body: 262_144, cpu: 5s }
+  options = http.Options {
+    ..access.panels_only,
+    max_body: 262_144,
+    cpu: 5s,
+    time_limit: turns.time_limit,
+  }
+
   router.with(options, group => {
-    group.change("POST /takes", send_take)
-    group.change("POST /salvos", send_salvo)
+    group.write("POST /takes", send_take)
+    group.write("POST /salvos", send_salvo)
   })
 }
 
 type Takes = List<Take> where 1 <= it.size <= 1_000, "must have 1 to 1000 takes"
 data Salvo is Json { takes: Takes }
 
-fn send_take(caller: SignedIn<Text>, edit tx: Tx, wanted: Take) -> Outcome {
-  send_salvo(caller, edit tx, Salvo { takes: [wanted] })
+fn send_take(caller: SignedIn<Text>, request: Request, wanted: Take) -> Response {
+  send_salvo(caller, request, Salvo { takes: [wanted] })
 }
 
-fn send_salvo(caller: SignedIn<Text>, edit tx: Tx, salvo: Salvo) -> Outcome {
+// This isn't a `change` route, since that would have begun its transaction before the wait.
+fn send_salvo(caller: SignedIn<Text>, request: Request, salvo: Salvo) -> Response {
+  turns.wait_then(caller, wiring.port_ids(salvo.takes), () => {
+    // Only a receipt is kept for repeats, and it has no text from any row.
+    idempotency_sql.write(
+      request,
+      caller,
+      tx => judge_and_apply(caller, edit tx, salvo).respond().any_repeat(),
+    )
+  })
+}
+
+fn judge_and_apply(caller: SignedIn<Text>, edit tx: Tx, salvo: Salvo) -> Outcome {
   claim before access.admit_panel(_, admitted) { admitted.id == caller.id }
   claim before switching.apply_salvo(_, _, _, takes) { takes == salvo.takes }
 
@@ -117,9 +136,6 @@ data Refusal {
 }
 
 Refusal is Json { refused_take as "take" }
-
-// A refusal isn't kept for a repeat of its request, so its text needs no row's id.
-Refusal is row_ids.Searchable { skip error, rule }
 
 data RefusedTake { position: Int, source_id: Int, destination_id: Int }
 data RuleName { id: Int, name: Text }

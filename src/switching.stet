@@ -111,7 +111,7 @@ pub fn apply_salvo(edit tx: Tx, panel: Panel, rules: [Rule], takes: [Take]) -> A
       and name_their_takes(entries, takes, loaded, result.plan.after)
   }
 
-  port_ids = takes.map(wanted => wanted.source_id) + takes.map(wanted => wanted.destination_id)
+  port_ids = wiring.port_ids(takes)
   router_ids = access.routers_of(edit tx, port_ids).sorted()
   access.lock_routers(edit tx, router_ids)
 

@@ -6,6 +6,10 @@ import ./ports { Kind, Port }
 // What a panel asks for: to see this source at this destination.
 pub data Take is Json { source_id: Int, destination_id: Int }
 
+pub fn port_ids(takes: [Take]) -> List<Int> {
+  takes.map(wanted => wanted.source_id) + takes.map(wanted => wanted.destination_id)
+}
+
 // The source that each destination is switched to, on its own router.
 pub type Crosspoints = Map<Int, Int>
 

@@ -3,6 +3,7 @@
 # one while another router is busy, and then many panels at once while one copy is killed. PROGRAM,
 # PORT and DATABASE_URL come from the runner.
 import collections
+import contextlib
 import http.client
 import json
 import os
@@ -42,7 +43,7 @@ def call(token, method, path, body=None, port=PORTS[0], key=None):
     try:
         connection.request(method, path, None if body is None else json.dumps(body), headers)
         response = connection.getresponse()
-        return response.status, json.loads(response.read())
+        return response.status, json.loads(response.read() or "null")
     finally:
         connection.close()
 
@@ -216,14 +217,23 @@ def many_panels(doomed):
     assert state == {each["destination_id"]: each["source_id"] for each in crosspoints_of([left, right])}
 
 
-try:
-    start(PORTS[0])
-    second = start(PORTS[1])
-    chief = call(None, "POST", "/login", {"name": "chief", "password": PASSWORD})[1]["token"]
-    largest_salvo()
-    slow_salvo_beside_takes()
-    many_panels(second)
-finally:
-    for each in servers:
-        each.kill()
-        each.wait()
+@contextlib.contextmanager
+def two_copies():
+    """Starts them, logs in as the admin, and gives the second one's process."""
+    global chief
+    try:
+        start(PORTS[0])
+        second = start(PORTS[1])
+        chief = call(None, "POST", "/login", {"name": "chief", "password": PASSWORD})[1]["token"]
+        yield second
+    finally:
+        for each in servers:
+            each.kill()
+            each.wait()
+
+
+if __name__ == "__main__":
+    with two_copies() as second:
+        largest_salvo()
+        slow_salvo_beside_takes()
+        many_panels(second)
