@@ -524,6 +524,126 @@ test "a tie-line can't leave by a destination that's using another" {
   })
 }
 
+// ## Choosing a tie-line
+
+// Two lines lead from the studio to master control, and the panel may not put UHD on an HD port.
+data MixedPlant {
+  chief: TestClient,
+  panel: TestClient,
+  hd: Int,
+  uhd_1: Int,
+  uhd_2: Int,
+  a: Int,
+  b: Int,
+  c: Int,
+  older: Tie,
+  newer: Tie,
+}
+
+fn with_lines(older: Str?, newer: Str?, scene: fn(MixedPlant)) {
+  with_server(() => {
+    chief = log_in("chief")
+    studio = created_id(chief.post("/routers", named("Studio")))
+    master = created_id(chief.post("/routers", named("Master")))
+    panel_id = created_id(chief.post("/panels", named("Studio 1")))
+    forbids = `source.format = "uhd" and destination.format = "hd"`
+    _ = created_id(chief.post("/panels/{panel_id}/rules", rule("No UHD on HD", forbids)))
+    ties = [("TL 1", older), ("TL 2", newer)].map(((name, format)) => {
+      leaves = add_in_format(chief, studio, "destination", name, format)
+      arrives = add_in_format(chief, master, "source", name, format)
+      Tie { id: created_id(link(chief, leaves, arrives)), leaves, arrives }
+    })
+
+    scene(MixedPlant {
+      chief,
+      panel: with_key("panel", add_key(chief, panel_id)),
+      hd: add_in_format(chief, studio, "source", "HD", "hd"),
+      uhd_1: add_in_format(chief, studio, "source", "UHD1", "uhd"),
+      uhd_2: add_in_format(chief, studio, "source", "UHD2", "uhd"),
+      a: add_in_format(chief, master, "destination", "A", "uhd"),
+      b: add_in_format(chief, master, "destination", "B", "uhd"),
+      c: add_in_format(chief, master, "destination", "C", "uhd"),
+      older: ties[0],
+      newer: ties[1],
+    })
+  })
+}
+
+fn add_in_format(chief: TestClient, router_id: Int, kind: Str, name: Str, format: Str?) -> Int {
+  attributes: Text = if format is some(text) {
+    json.object().put("format", text).finish()
+  } else {
+    `{}`
+  }
+
+  created_id(add_port(chief, router_id, kind, name, attributes))
+}
+
+fn refusal_in(reply: Reply) -> Text {
+  "{reply.status()} {reply.text_at("code")} for take {reply.int_at("take.position")}"
+}
+
+test "a take passes over a tie-line that a rule forbids or can't decide" {
+  (format, code) = each((some("hd"), "forbidden"), (none, "undecided"))
+  with_lines(format, "uhd", plant => {
+    MixedPlant { panel, uhd_1, uhd_2, a, b, older, newer, .. } = plant
+    expect send(panel, [(uhd_1, a)]).status() == 200
+    expect crosspoints() == [(uhd_1, newer.leaves), (newer.arrives, a)]
+
+    refused = send(panel, [(uhd_2, b)])
+    expect refusal_in(refused) == "403 {code} for take 0"
+    expect refused.int_at("checked.source_id") == uhd_2
+    expect refused.int_at("checked.destination_id") == older.leaves
+  })
+}
+
+test "a destination gives up a tie-line that doesn't suit its new take" {
+  with_lines("hd", "uhd", plant => {
+    MixedPlant { chief, panel, hd, uhd_1, a, older, newer, .. } = plant
+    expect send(panel, [(hd, a)]).status() == 200
+    expect crosspoints() == [(hd, older.leaves), (older.arrives, a)]
+
+    moved = send(panel, [(uhd_1, a)])
+    expect moved.status() == 200 and moved.int_at("changes.size") == 2
+    expect crosspoints() == [(hd, older.leaves), (uhd_1, newer.leaves), (newer.arrives, a)]
+    expect chief.get("/tie-lines").json_at("items.0.used_by") == "null"
+  })
+}
+
+test "a destination keeps a tie-line that suits it, and too few lines are reported before a rule" {
+  with_lines("hd", "uhd", plant => {
+    MixedPlant { panel, hd, uhd_1, uhd_2, a, b, c, older, newer, .. } = plant
+    expect send(panel, [(uhd_1, a), (hd, b)]).status() == 200
+    expect refusal_in(send(panel, [(hd, a), (uhd_1, b)])) == "403 forbidden for take 1"
+    expect refusal_in(send(panel, [(uhd_1, a), (uhd_2, b), (hd, c)]))
+      == "409 no_free_tie_line for take 2"
+
+    // B would give its line up, but it's still C that there's none for.
+    expect refusal_in(send(panel, [(hd, c), (uhd_2, b)])) == "409 no_free_tie_line for take 0"
+    expect crosspoints()
+      == [(hd, older.leaves), (uhd_1, newer.leaves), (newer.arrives, a), (older.arrives, b)]
+  })
+}
+
+test "takes choose their tie-lines in the salvo's order, and no other arrangement is tried" {
+  with_lines("uhd", "hd", plant => {
+    MixedPlant { panel, hd, uhd_1, a, b, .. } = plant
+    expect refusal_in(send(panel, [(hd, a), (uhd_1, b)])) == "403 forbidden for take 1"
+    expect crosspoints() == [] and logged() == []
+    expect send(panel, [(uhd_1, b), (hd, a)]).status() == 200
+  })
+}
+
+test "a tie-line that doesn't suit its destination's new take is spare even for an earlier take" {
+  with_lines("hd", "uhd", plant => {
+    MixedPlant { panel, hd, uhd_1, a, b, older, newer, .. } = plant
+    expect send(panel, [(hd, a)]).status() == 200
+    expect send(panel, [(hd, b), (uhd_1, a)]).status() == 200
+    expect crosspoints()
+      == [(hd, older.leaves), (uhd_1, newer.leaves), (newer.arrives, a), (older.arrives, b)]
+  })
+}
+
 // ## Reviewing
 
 test "the log says who changed each crosspoint, when, and for which take" {
