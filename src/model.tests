@@ -41,17 +41,20 @@ pub fn Model.after(self, bans: [Ban], takes: [Take]) -> Model {
 
   for position, wanted in takes { @check(bans, position, [wanted]) }
 
+  // Too few lines is a fault whatever the rules say, and comes before what they say of a line.
+  _ = @routed([], takes)
+  @routed(bans, takes)
+}
+
+fn Model.routed(self, bans: [Ban], takes: [Take]) -> Model {
   var next = copy self
   next.holders.retain((id, holder) => {
     wanted = takes.first_where(other => other.destination_id == holder) else return true
-    @lines.any(line => line.id == id and suits(line, wanted))
+    @lines.any(line => line.id == id and links(line, wanted) and @suits(bans, line, wanted))
   })
 
-  routes = List.filled_by(takes.size, position => {
-    next.route(takes[position]) else fail Fault { code: "no_free_tie_line", position }
-  })
-
-  for position, route in routes {
+  for position, wanted in takes {
+    route = next.route(bans, wanted) else fail Fault { code: "no_free_tie_line", position }
     @check(bans, position, route)
     for step in route { next.crosspoints[step.destination_id] = step.source_id }
   }
@@ -91,22 +94,32 @@ fn Model.has_label(self, id: Int, wanted: Str?) -> Bool? {
   (try @labels.get(id)) == label
 }
 
-fn suits(line: TieLine, wanted: Take) -> Bool {
+fn links(line: TieLine, wanted: Take) -> Bool {
   line.destination_id / 100 == wanted.source_id / 100
     and line.source_id / 100 == wanted.destination_id / 100
 }
 
-// Returns the take's crosspoints in the signal's order, or none if it can't have a tie-line.
-fn Model.route(edit self, wanted: Take) -> List<Take>? {
-  if wanted.source_id / 100 == wanted.destination_id / 100 { return [wanted] }
-  kept = @lines.first_where(line => @holders.get(line.id) == wanted.destination_id)
-  free = @lines.filter(line => suits(line, wanted) and not @holders.has(line.id))
-  line = try (kept else free.min_by(line => line.id))
-  @holders[line.id] = wanted.destination_id
+fn by_way_of(line: TieLine, wanted: Take) -> List<Take> {
   [
     Take { source_id: wanted.source_id, destination_id: line.destination_id },
     Take { source_id: line.source_id, destination_id: wanted.destination_id },
   ]
+}
+
+fn Model.suits(self, bans: [Ban], line: TieLine, wanted: Take) -> Bool {
+  @check(bans, 0, by_way_of(line, wanted)) catch _ { return false }
+  true
+}
+
+// Returns the take's crosspoints in the signal's order, or none if no tie-line is spare. If none of
+// those suits it, they're the ones that it's refused for.
+fn Model.route(edit self, bans: [Ban], wanted: Take) -> List<Take>? {
+  if wanted.source_id / 100 == wanted.destination_id / 100 { return [wanted] }
+  kept = @lines.first_where(line => @holders.get(line.id) == wanted.destination_id)
+  spare = @lines.filter(line => links(line, wanted) and not @holders.has(line.id))
+  line = try (kept else spare.min_by(line => (not @suits(bans, line, wanted), line.id)))
+  @holders[line.id] = wanted.destination_id
+  by_way_of(line, wanted)
 }
 
 // Returns the code that a new tie-line is refused with.

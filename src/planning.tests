@@ -1,4 +1,6 @@
-import ./model { Ban, DrawnSalvo, Fault, Model }
+import random
+import ./model { Ban, Category, DrawnSalvo, Fault, Level, Model }
+import ./ports { Port }
 import ./sample_plant { sample_lines, sample_wiring, takes_of }
 import ./wiring { Unroutable }
 
@@ -188,20 +190,54 @@ type FewBans = List<Ban> where it.size <= 3
 test "a salvo gets the tie-lines, or the one fault, that NOTES.md says" (
   salvos: List<(FewBans, DrawnSalvo)>,
 ) {
-  plant = sample_wiring()
   var expected = Model()
-  for (bans, drawn) in salvos {
-    takes = model.takes_in(drawn)
+  for (bans, drawn) in salvos { compare_with(edit expected, bans, model.takes_in(drawn)) }
+}
 
-    // One that the rules refuse is then sent without them, to keep the tie-lines busy.
-    for rules in [bans[..], []] {
-      outcome = outcome_of(plant, expected.crosspoints, rules, takes)
-      expected = expected.after(rules, takes) catch fault {
-        expect outcome == :refused(fault)
-        continue
-      }
+// The plant has the model's labels. A salvo that the rules refuse is then sent without them, to
+// keep the tie-lines busy.
+fn compare_with(edit expected: Model, bans: [Ban], takes: [Take]) {
+  var plant = sample_wiring()
+  for id in sample_plant.sample_port_ids() {
+    plant.ports[id] = Port(sample_plant.labeled_port(id, expected.labels.get(id)))
+  }
 
-      expect outcome == :applied(expected.crosspoints)
+  for rules in [bans, []] {
+    outcome = outcome_of(plant, expected.crosspoints, rules, takes)
+    expected = expected.after(rules, takes) catch fault {
+      expect outcome == :refused(fault)
+      continue
     }
+
+    expect outcome == :applied(expected.crosspoints)
+  }
+}
+
+// Above, rules can't tell one line from another. Here each end of the two that lead from router 1
+// to router 2 has any label or none, and every take wants one of them or gives one up.
+test "however the rules tell tie-lines apart, a salvo gets the ones that NOTES.md says" (
+  seed: u32,
+) {
+  var expected = Model(), rng = random.new(seed)
+  for _ in 0..20 {
+    for id in [127, 128, 217, 218] {
+      at = rng.below(4)
+      label = if id > 200 { Category.all.get(at)?.name } else { Level.all.get(at)?.name }
+      if label is some(text) {
+        expected.labels[id] = text
+      } else {
+        _ = expected.labels.swap_remove(id)
+      }
+    }
+
+    var destinations: List<Int> = [221, 222, 223]
+    rng.shuffle(edit destinations)
+    takes = destinations[..1 + rng.below(3)].map(destination_id => Take {
+      source_id: [111, 112, 212][rng.below(3)],
+      destination_id,
+    })
+
+    bans = List.filled_by(1 + rng.below(2), _ => model.random_ban(edit rng))
+    compare_with(edit expected, bans, takes)
   }
 }

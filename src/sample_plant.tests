@@ -31,14 +31,16 @@ pub fn attributes_of(id: Int, label: Str?) -> Text {
   json.object().put(if id % 100 < 20 { "category" } else { "level" }, text).finish()
 }
 
-pub fn sample_port(id: Int) -> SavedPort {
+pub fn sample_port(id: Int) -> SavedPort { labeled_port(id, label_of(id)) }
+
+pub fn labeled_port(id: Int, label: Str?) -> SavedPort {
   SavedPort {
     id,
     router_id: id / 100,
     router: "Router {id / 100}",
     kind: if id % 100 < 20 { :source } else { :destination },
     name: "Port {id}",
-    attributes: json.AsText(json.decode<Attributes>(attributes_of(id, label_of(id)))),
+    attributes: json.AsText(json.decode<Attributes>(attributes_of(id, label))),
   }
 }
 
