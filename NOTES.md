@@ -3,24 +3,23 @@
 ## Open questions
 - **Should a rule see through a tie-line?** The spec checks each expanded crosspoint. But a program source on one router and a transmitter on another never meet in one crosspoint, so that alone would let a tie-line defeat the spec's own example. We chose the safer reading: a take that spans routers is checked as its two crosspoints, and also as its source against its destination.
 - **Should the service drive the routers?** The spec names no control protocol, so applying a crosspoint means saving it here, where `GET /routers/:id/crosspoints` shows it.
-- **Should a take try another tie-line if a rule refuses the oldest free one?** It doesn't, so a panel that's barred from one line is refused while that line is idle, even if another is free. Skipping such lines would let engineers reserve them.
 - **Should removing an engineer revoke the keys that they made?** It doesn't, so that panels keep working. But an engineer who kept a copy of a key can still route with it. `GET /panels/:id/keys` shows each key's `creator`.
 
 ## Rules that must always hold
 1. A salvo changes all of its crosspoints or none.
 2. The log holds exactly one entry for each crosspoint that a salvo changed, and no entry is ever edited or removed.
 3. A tie-line is never used by two routes at once.
-4. A panel never makes a route that one of its rules forbids, or that one of them can't be decided for. The refusal names the take and the rule.
+4. A panel never makes a route that one of its rules forbids, or that one of them can't be decided for, whichever tie-line it's given. The refusal names the take and the rule.
 5. After a salvo, each destination that it names carries the source that was asked for, and every other carries what it did before, unless it feeds a tie-line.
 6. Only a panel with a live key routes, and only an engineer reads the log or edits the rules.
 7. Once an engineer is told that a rule is saved or a key is revoked, no salvo goes to air under the old ones, even one that was already waiting.
 8. A call that's only waiting its turn holds up neither takes on routers that it doesn't name, nor an engineer who's revoking its key.
+9. A take is never refused over one tie-line while another that suits it is still spare.
 
 ## Other rules
 - A tie-line carries one way, and a route uses only one. Routers with no line between them can't be reached through a third.
 - Two destinations never share a tie-line, even for the same source.
-- A destination keeps its tie-line for a new source on the same far router. Otherwise a take gets the oldest free line, whatever the rules say of it, and no other is tried if they refuse it.
-- A tie-line is free once its destination is switched to something else. There's no take that clears a destination, so give each router a black source. The line's far crosspoint stays as it was.
+- A tie-line is free once its destination is switched to something else, or to another line. There's no take that clears a destination, so give each router a black source. The line's far crosspoint stays as it was.
 - A salvo's takes happen together, so a line that one gives up is free for any other. It can't name a destination twice, and no take may name a tie-line's own ports.
 - A take that changes nothing is still checked against the rules, and adds nothing to the log. Nor does a refusal.
 - If a salvo has several faults, one is reported: a bad port first, then a rule on a take's own two ports, then a lack of tie-lines, then a rule on a tie-line's crosspoints. Within those it's the earliest take and the oldest rule.

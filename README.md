@@ -77,6 +77,14 @@ Only `contains`, `starts_with` and `like` ignore case. They do so in every alpha
 
 A rule is undecided if its answer hangs on an attribute that the port lacks, or on values of different types. An `in` means the same as `=` on each of its values, joined by `or`. Rules are tested on a tie-line's ports too, so give them the attributes that the rules ask about.
 
+## Which tie-line a take gets
+
+A line suits a take if the panel's rules allow both of its crosspoints. Undecided doesn't count as allowed.
+
+A destination keeps its line if that suits its new take. If not, it gives the line up, and any take in the salvo may have it. Then each other take that spans routers, in the salvo's order, gets the oldest spare line that suits it. **No other arrangement is tried, so a salvo that's refused may pass in another order.** Put the takes that fewer lines suit first. A line that's kept stays kept in any order, even if it's the only one that suits another take.
+
+If there are too few lines whatever the rules say of them, the salvo gets 409. Otherwise the first take that no spare line suits gets 403, with the rule and the ports that refuse the oldest line that's still spare.
+
 ## What's proved and what's tested
 
 **Proved** of the function that plans a salvo (`plan`, in src/planning.stet), for any plant, rules and takes:
@@ -84,9 +92,11 @@ A rule is undecided if its answer hangs on an attribute that the port lacks, or 
 - Each crosspoint that it changes joins two ports of one router, so a take only spans routers by a tie-line.
 - Each destination that it names then shows the source that was asked for. Every other shows what it did before, apart from those that feed tie-lines.
 - Each of the panel's rules is decidedly false of every take from end to end, of both crosspoints of each tie-line that it uses, and of every crosspoint that changes.
+- A destination that's on a tie-line which suits its new take stays on it.
 - The list of changes has exactly one item for each crosspoint that differs, with its old and new sources, and no other.
-- A salvo is refused if and only if it has a bad port, a take or a tie-line's crosspoint that a rule forbids or can't decide, or too few spare tie-lines between two routers. A line is spare if it's idle or the salvo gives it up.
-- The refusal is true of the take that it names. For a rule, the two ports that it gives are that take's own, or a crosspoint of its tie-line. Of several faults, it's the first in NOTES.md's order: by kind, then the earliest take, then the oldest rule.
+- A salvo is refused if it has a bad port, a take that a rule forbids or can't decide from end to end, or too few spare tie-lines between two routers. A line is spare if it's idle or the salvo gives it up.
+- It's otherwise refused only for a take that spans routers and has no line to keep. Every line that suits that take then feeds a destination outside the salvo, is kept by another take, or can be counted as an earlier take's, at one line each.
+- The refusal is true of the take that it names. For a rule, the two ports that it gives are that take's own, or a crosspoint that it would have by a spare tie-line. Of several faults, it's the first in NOTES.md's order: by kind, then the earliest take, then the oldest rule.
 
 **Proved** of the code around it:
 - On any route, a salvo is applied only after its panel was admitted and that panel's rules were asked for, in the same transaction. The planner gets every rule that came back, in order, and every tie-line and crosspoint that was loaded.
@@ -104,13 +114,13 @@ The proofs are about calls that finish, so they don't rule out a panic, which gi
 
 **Only tested:**
 - What a condition means. It's compared with a plain model, for every comparison and for generated conditions and ports. Every letter that has another case or a decomposed form is tried too.
-- That a destination keeps its tie-line, and that any other take gets the oldest spare one.
+- That the line a take gets is the oldest spare one that suits it, and that a refusal is about the oldest that's still spare.
 - That the statements load the right rules, ports, tie-lines and crosspoints, oldest first where that matters, and that the switched routers and the entries reach the database and the replies reach the panel. The whole server is compared with a model (src/model.tests) while engineers edit rules, attributes and tie-lines.
 - That a salvo is saved whole or not at all, through crashes and retries.
 - That the locks work: a salvo is tried once, and no edit overtakes it. Salvos are raced with each other, with edits to rules, ports and tie-lines, and with a revoked key.
 - That calls which are waiting their turn hold up neither other routers nor engineers, and are held to a rule that's saved or a key that's revoked meanwhile. The limit of 64 is tested with them.
 - When a tie-line may be added or removed, and who may call each route.
 
-test/load.py runs the largest salvo, a slow one beside another router's takes, and 16 panels on two copies of the server while one is killed. slow/backlog.py times takes and a revocation beside backlogs of large salvos. The gate doesn't run that, so run it after `stet build`, on an empty database:
+test/load.py runs the largest salvo, a slow one beside another router's takes, and 16 panels on two copies of the server while one is killed. test/many_lines.py runs the largest salvo over 1,000 tie-lines. slow/backlog.py times takes and a revocation beside backlogs of large salvos. The gate doesn't run that, so run it after `stet build`, on an empty database:
 
     DATA=$(mktemp -d) PROGRAM=$PWD/tmp/main PORT=8090 kit/bin/with-database slow/backlog.py

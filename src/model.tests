@@ -1,4 +1,4 @@
-// A slow, plain version of NOTES.md's rules for salvos, on the ports of sample_plant.tests. It
+// A slow, plain version of the documented rules for salvos, on sample_plant.tests' ports. It
 // calls none of the program's code, and unlike that code, it records who holds each tie-line.
 import random
 import ./sample_plant { sample_lines, sample_port_ids }

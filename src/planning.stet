@@ -1,8 +1,10 @@
 // Decides what a salvo does: which crosspoints it changes, or why it's refused. Nothing here
 // changes anything, so a refusal at any take leaves them all as they were.
+part expansion
+
 import json { Json }
 import ./conditions { Condition }
-import ./wiring { Crosspoints, Take, Unroutable, Wiring }
+import ./wiring { Crosspoints, Take, TieLine, Unroutable, Wiring }
 
 pub data Rule { id: Int, name: Text, forbids: Condition }
 
@@ -37,16 +39,6 @@ spec fn allows_each(plant: Wiring, rules: [Rule], pairs: [Take]) -> Bool {
   every pair in pairs { allows(plant, rules, pair.source_id, pair.destination_id) }
 }
 
-// Whether the rules allow both crosspoints of the tie-line that this take uses, if it uses one.
-spec fn allows_line(plant: Wiring, rules: [Rule], after: Crosspoints, wanted: Take) -> Bool {
-  if plant.line_feeding(after, wanted.destination_id) is some(line) {
-    allows(plant, rules, wanted.source_id, line.destination_id)
-      and allows(plant, rules, line.source_id, wanted.destination_id)
-  } else {
-    true
-  }
-}
-
 spec fn is_real(breach: Breach, plant: Wiring, rules: [Rule]) -> Bool {
   rules.get(breach.rule_at) is some(rule)
     and is_forbidden(plant, rule, breach.source_id, breach.destination_id) == match breach.verdict {
@@ -67,23 +59,6 @@ spec fn is_first_on_a_take(breach: Breach, plant: Wiring, rules: [Rule], takes: 
     and breach.is_about(wanted.source_id, wanted.destination_id)
     and allows_each(plant, rules, takes[..breach.position])
     and allows(plant, rules[..breach.rule_at], wanted.source_id, wanted.destination_id)
-}
-
-// The same, for the two crosspoints of the tie-line that the named take has in `after`.
-spec fn is_first_on_a_line(
-  breach: Breach,
-  plant: Wiring,
-  rules: [Rule],
-  takes: [Take],
-  after: Crosspoints,
-) -> Bool {
-  is_real(breach, plant, rules)
-    and takes.get(breach.position) is some(wanted)
-    and plant.line_feeding(after, wanted.destination_id) is some(line)
-    and (breach.is_about(wanted.source_id, line.destination_id)
-      or breach.is_about(line.source_id, wanted.destination_id))
-    and (every earlier in takes[..breach.position] { allows_line(plant, rules, after, earlier) })
-    and allows_line(plant, rules[..breach.rule_at], after, wanted)
 }
 
 // There's one change for each crosspoint that differs, with its old and new sources, and no other.
@@ -148,6 +123,11 @@ pub fn plan(plant: Wiring, before: Crosspoints, rules: [Rule], takes: [Take]) ->
     }
   }
 
+  // A destination keeps a tie-line that suits its new take.
+  claim if succeeds {
+    every wanted in takes { has_a_fit_line(plant, rules, before, result.after, wanted) }
+  }
+
   claim if succeeds { lists_the_differences(result.changes, before, result.after) }
 
   // Each refusal is true of the take that it names, and is the first in NOTES.md's order. A bad
@@ -169,9 +149,9 @@ pub fn plan(plant: Wiring, before: Crosspoints, rules: [Rule], takes: [Take]) ->
   claim if fails Breach(breach) {
     plant.are_plain(takes)
       and if allows_each(plant, rules, takes) {
-        plant.has_enough_lines(before, takes)
-          and plant.expand(before, takes) returns after
-          and is_first_on_a_line(breach, plant, rules, takes, after)
+        plant.has_enough_lines(before, takes) and any now: Crosspoints {
+          is_left_without_a_line(breach, plant, rules, before, takes, now)
+        }
       } else {
         is_first_on_a_take(breach, plant, rules, takes)
       }
@@ -184,26 +164,18 @@ pub fn plan(plant: Wiring, before: Crosspoints, rules: [Rule], takes: [Take]) ->
   for position, wanted in takes {
     invariant allows_each(plant, rules, takes[..position])
 
-    check_pairs(plant, rules, position, [wanted])
+    if first_breach(plant, rules, position, [wanted]) is some(breach) { fail breach }
   }
 
-  after = plant.expand(before, takes)
-  for position, wanted in takes {
-    invariant every done in takes[..position] { allows_line(plant, rules, after, done) }
-
-    line = plant.line_feeding(after, wanted.destination_id) else continue
-    far = Take { source_id: wanted.source_id, destination_id: line.destination_id }
-    near = Take { source_id: line.source_id, destination_id: wanted.destination_id }
-    check_pairs(plant, rules, position, [far, near])
-  }
-
+  plant.check_enough_lines(before, takes)
+  after = expand(plant, before, rules, takes)
   Plan { changes: changes_between(before, after), after }
 }
 
-// Fails with the oldest rule that stops any of these pairs of ports.
-fn check_pairs(plant: Wiring, rules: [Rule], position: Int, pairs: [Take]) {
-  claim if succeeds { allows_each(plant, rules, pairs) }
-  claim if fails Breach(breach) {
+// Returns the oldest rule's objection to any of these pairs of ports.
+fn first_breach(plant: Wiring, rules: [Rule], position: Int, pairs: [Take]) -> Breach? {
+  claim (result is none) == allows_each(plant, rules, pairs)
+  claim if result is some(breach) {
     is_real(breach, plant, rules)
       and breach.position == position
       and (any pair in pairs { breach.is_about(pair.source_id, pair.destination_id) })
@@ -224,9 +196,11 @@ fn check_pairs(plant: Wiring, rules: [Rule], position: Int, pairs: [Take]) {
         none => :undecided
       }
 
-      fail Breach { position, rule_at, verdict, source_id, destination_id }
+      return Breach { position, rule_at, verdict, source_id, destination_id }
     }
   }
+
+  none
 }
 
 fn changes_between(before: Crosspoints, after: Crosspoints) -> List<Change> {

@@ -11,7 +11,7 @@ fn rules_of(texts: [Str]) -> List<Rule> {
 }
 
 fn planned(rules: [Str], pairs: [(Int, Int)], before: [(Int, Int)] = []) -> List<Change> {
-  start = sample_wiring().expand(Map(), takes_of(before))
+  start = plan(sample_wiring(), Map(), [], takes_of(before)).after
   plan(sample_wiring(), start, rules_of(rules), takes_of(pairs)).changes
 }
 
@@ -187,7 +187,7 @@ fn outcome_of(plant: Wiring, before: Crosspoints, bans: [Ban], takes: [Take]) ->
 
 type FewBans = List<Ban> where it.size <= 3
 
-test "a salvo gets the tie-lines, or the one fault, that NOTES.md says" (
+test "a salvo gets the tie-lines, or the one fault, that the model says" (
   salvos: List<(FewBans, DrawnSalvo)>,
 ) {
   var expected = Model()
@@ -215,7 +215,7 @@ fn compare_with(edit expected: Model, bans: [Ban], takes: [Take]) {
 
 // Above, rules can't tell one line from another. Here each end of the two that lead from router 1
 // to router 2 has any label or none, and every take wants one of them or gives one up.
-test "however the rules tell tie-lines apart, a salvo gets the ones that NOTES.md says" (
+test "however the rules tell tie-lines apart, a salvo gets the ones that the model says" (
   seed: u32,
 ) {
   var expected = Model(), rng = random.new(seed)

@@ -19,7 +19,7 @@ pub data TieLine { id: Int, destination_id: Int, source_id: Int }
 pub TieLine is Row
 
 // The ports that a salvo names, and its routers' tie-lines with the ports at their ends. A tie-line
-// is under the id of its source, and the first that's free is the one that's used.
+// is under the id of its source, and the oldest is first.
 pub data Wiring { ports: Map<Int, Port>, tie_lines: TieLines }
 
 pub type TieLines = Map<Int, TieLine>
@@ -129,17 +129,17 @@ pub spec fn Wiring.is_first_bad_port(self, takes: [Take], refusal: Unroutable) -
 // ## Terms for counting tie-lines
 
 // The routers that a signal goes from and to.
-type Link = (Int?, Int?)
+pub type Link = (Int?, Int?)
 
 spec fn Wiring.link(self, from_id: Int, to_id: Int) -> Link {
   (@ports.get(from_id)?.router_id, @ports.get(to_id)?.router_id)
 }
 
-spec fn Wiring.link_of_take(self, wanted: Take) -> Link {
+pub spec fn Wiring.link_of_take(self, wanted: Take) -> Link {
   @link(wanted.source_id, wanted.destination_id)
 }
 
-spec fn Wiring.link_of_line(self, line: TieLine) -> Link {
+pub spec fn Wiring.link_of_line(self, line: TieLine) -> Link {
   @link(line.destination_id, line.source_id)
 }
 
@@ -200,7 +200,7 @@ pub spec fn Wiring.is_first_to_run_short(
     and every earlier in 0..position { not @runs_short(before, takes, earlier) }
 }
 
-spec fn Wiring.are_idle(self, lines: [TieLine], crosspoints: Crosspoints) -> Bool {
+pub spec fn Wiring.are_idle(self, lines: [TieLine], crosspoints: Crosspoints) -> Bool {
   lines.all_distinct(line => line.source_id)
     and (every line in lines { @tie_lines.get(line.source_id) == line })
     and (every line in lines {
@@ -263,88 +263,51 @@ fn Wiring.obstacle_to(self, wanted: Take) -> Obstacle? {
   none
 }
 
-// Returns the crosspoints as they'd be after these takes, which have passed `check_takes`.
-pub fn Wiring.expand(self, before: Crosspoints, takes: [Take]) -> Crosspoints {
-  proved require @are_plain(takes) and @shares_no_line(before)
+// Fails if some take would be left without a tie-line, even if any line would do for any take.
+pub fn Wiring.check_enough_lines(self, before: Crosspoints, takes: [Take]) {
+  proved require @are_plain(takes)
+  claim if succeeds { @has_enough_lines(before, takes) }
   claim if fails Unroutable(refusal) {
     refusal.obstacle is :no_free_tie_line
       and @is_first_to_run_short(before, takes, refusal.position)
   }
 
-  claim if succeeds { @has_enough_lines(before, takes) }
-  claim if succeeds {
-    @shares_no_line(result) and @switches_within_routers(before, result)
-  }
-
-  claim if succeeds {
-    every wanted in takes { @origin(result, wanted.destination_id) == wanted.source_id }
-  }
-
-  claim if succeeds {
-    every id: Int {
-      if before.has(id) { result.has(id) }
-    }
-  }
-
-  claim if succeeds {
-    every id: Int {
-      names(takes, id) or @feeds_a_line(id) or @origin(result, id) == @origin(before, id)
-    }
-  }
-
-  claim if succeeds {
-    every id: Int {
-      result.get(id) == before.get(id)
-        or names(takes, id)
-        or any wanted in takes { @passes(result, wanted.destination_id, id) }
-    }
-  }
-
-  var after = @release(before, takes)
-  var spare = @idle_lines(after)
+  released = @release(before, takes)
+  var spare = @idle_lines(released)
   prove every line in @tie_lines.values() {
-    @is_spare(before, takes, line) == not after.values().has(line.source_id)
+    @is_spare(before, takes, line) == not released.values().has(line.source_id)
   }
 
   for position, wanted in takes {
-    // So a line from `spare` is never shared.
-    invariant @are_idle(spare, after)
-    invariant every i in position..takes.size {
-      @keeps_its_line(after, takes[i]) == @keeps_its_line(before, takes[i])
-    }
-
     // Each line that was spare still is, or has gone to an earlier take that needed one.
     invariant every link: Link {
       @count_on(spare, link) + @demand(before, takes[..position], link)
         == @supply(before, takes, link)
     }
 
-    invariant @switches_within_routers(before, after)
     invariant every i in 0..position { not @runs_short(before, takes, i) }
-    invariant every i in 0..position {
-      @origin(after, takes[i].destination_id) == takes[i].source_id
-    }
 
-    invariant every id: Int {
-      if before.has(id) { after.has(id) or names(takes, id) }
-    }
-
-    invariant every id: Int {
-      after.get(id) == before.get(id)
-        or names(takes, id)
-        or any i in 0..position { @passes(after, takes[i].destination_id, id) }
-    }
-
-    if not @connect(edit after, edit spare, wanted) {
+    if not @spans_routers(wanted) or @line_kept_by(before, wanted) is not none { continue }
+    if not @take_spare_line(edit spare, wanted) {
       fail Unroutable { position, obstacle: :no_free_tie_line }
     }
   }
+}
 
-  after
+// Returns false if none of them links the take's routers.
+fn Wiring.take_spare_line(self, edit spare: List<TieLine>, wanted: Take) -> Bool {
+  claim result == (@count_on(old spare, @link_of_take(wanted)) > 0)
+  claim every link: Link {
+    @count_on(spare, link)
+      == @count_on(old spare, link) - Int(result and link == @link_of_take(wanted))
+  }
+
+  _ = spare.remove(spare.find_where(line => @can_carry(line, wanted)) else return false)
+  true
 }
 
 // A salvo's takes happen together, so a tie-line that one of them gives up is free for any other.
-fn Wiring.release(self, before: Crosspoints, takes: [Take]) -> Crosspoints {
+pub fn Wiring.release(self, before: Crosspoints, takes: [Take]) -> Crosspoints {
   proved require @are_plain(takes)
   claim every id: Int {
     result.get(id) == if @gives_up(before, takes, id) { none } else { before.get(id) }
@@ -363,7 +326,7 @@ fn Wiring.release(self, before: Crosspoints, takes: [Take]) -> Crosspoints {
 }
 
 // Returns the tie-lines that no destination is switched to, oldest first.
-fn Wiring.idle_lines(self, crosspoints: Crosspoints) -> List<TieLine> {
+pub fn Wiring.idle_lines(self, crosspoints: Crosspoints) -> List<TieLine> {
   claim @are_idle(result, crosspoints)
   claim result == @tie_lines.values().filter(line => not crosspoints.values().has(line.source_id))
 
@@ -371,29 +334,29 @@ fn Wiring.idle_lines(self, crosspoints: Crosspoints) -> List<TieLine> {
   @tie_lines.values().filter(line => not busy.has(line.source_id))
 }
 
-// Returns false if the take spans routers, and has no tie-line to keep and none in `spare`.
-fn Wiring.connect(
-  self,
-  edit crosspoints: Crosspoints,
-  edit spare: List<TieLine>,
-  wanted: Take,
-) -> Bool {
-  proved require @is_plain(wanted)
-    and @shares_no_line(crosspoints)
-    and @are_idle(spare, crosspoints)
-  claim @shares_no_line(crosspoints) and @are_idle(spare, crosspoints)
-  claim @switches_within_routers(old crosspoints, crosspoints)
-  claim result
-    == (not @needs_a_line(old crosspoints, wanted)
-      or @count_on(old spare, @link_of_take(wanted)) > 0)
-  claim every link: Link {
-    @count_on(spare, link)
-      == @count_on(old spare, link)
-        - Int(result and @needs_a_line(old crosspoints, wanted) and link == @link_of_take(wanted))
+// Makes the take's crosspoints. If it spans routers, `line` is the tie-line that it goes by.
+pub fn Wiring.connect(self, edit crosspoints: Crosspoints, wanted: Take, line: TieLine?) {
+  proved require @is_plain(wanted) and @shares_no_line(crosspoints)
+  proved require if line is some(chosen) {
+    @tie_lines.get(chosen.source_id) == chosen
+      and @link_of_line(chosen) == @link_of_take(wanted)
+      and every id, source_id in crosspoints {
+        source_id != chosen.source_id or id == wanted.destination_id
+      }
+  } else {
+    @link_of_take(wanted).0 == @link_of_take(wanted).1
   }
 
-  claim if result {
-    @origin(crosspoints, wanted.destination_id) == wanted.source_id
+  claim @shares_no_line(crosspoints) and @switches_within_routers(old crosspoints, crosspoints)
+  claim @line_feeding(crosspoints, wanted.destination_id) == line
+  claim @origin(crosspoints, wanted.destination_id) == wanted.source_id
+  claim every id: Int {
+    id == wanted.destination_id
+      or if id == line?.destination_id {
+        crosspoints.get(id) == wanted.source_id
+      } else {
+        crosspoints.get(id) == (old crosspoints).get(id)
+      }
   }
 
   claim every id: Int {
@@ -412,29 +375,25 @@ fn Wiring.connect(
       or @passes(crosspoints, wanted.destination_id, id)
   }
 
-  if @are_on_one_router(wanted.source_id, wanted.destination_id) {
+  if line is some(chosen) {
+    crosspoints[chosen.destination_id] = wanted.source_id
+    crosspoints[wanted.destination_id] = chosen.source_id
+  } else {
     crosspoints[wanted.destination_id] = wanted.source_id
-    return true
   }
-
-  line =
-    (@line_kept_by(crosspoints, wanted) else @take_spare_line(edit spare, wanted)) else return false
-  crosspoints[line.destination_id] = wanted.source_id
-  crosspoints[wanted.destination_id] = line.source_id
-  true
 }
 
-// A destination stays on its tie-line if that can carry its new source.
+// A destination stays on its tie-line if that can carry its new source, unless a rule objects.
 fn Wiring.line_kept_by(self, crosspoints: Crosspoints, wanted: Take) -> TieLine? {
   line = try @line_feeding(crosspoints, wanted.destination_id)
   if @can_carry(line, wanted) { line } else { none }
 }
 
-fn Wiring.take_spare_line(self, edit spare: List<TieLine>, wanted: Take) -> TieLine? {
-  spare.remove(try spare.find_where(line => @can_carry(line, wanted)))
+pub fn Wiring.spans_routers(self, wanted: Take) -> Bool {
+  not @are_on_one_router(wanted.source_id, wanted.destination_id)
 }
 
-fn Wiring.can_carry(self, line: TieLine, wanted: Take) -> Bool {
+pub fn Wiring.can_carry(self, line: TieLine, wanted: Take) -> Bool {
   @are_on_one_router(wanted.source_id, line.destination_id)
     and @are_on_one_router(line.source_id, wanted.destination_id)
 }

@@ -1,3 +1,4 @@
+import ./planning
 import ./sample_plant { sample_wiring, takes_of }
 
 // Here a crosspoint is written as a take is, with its source first.
@@ -6,9 +7,7 @@ fn crosspoints_of(pairs: [(Int, Int)]) -> Crosspoints {
 }
 
 fn expanded(before: [(Int, Int)], pairs: [(Int, Int)]) -> Crosspoints {
-  (plant, takes) = (sample_wiring(), takes_of(pairs))
-  plant.check_takes(takes)
-  plant.expand(crosspoints_of(before), takes)
+  planning.plan(sample_wiring(), crosspoints_of(before), [], takes_of(pairs)).after
 }
 
 test "a take on one router is one crosspoint" {
