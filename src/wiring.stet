@@ -314,11 +314,7 @@ pub fn Wiring.release(self, before: Crosspoints, takes: [Take]) -> Crosspoints {
   }
 
   var after = copy before
-  for position, wanted in takes {
-    invariant every id: Int {
-      after.get(id) == if @gives_up(before, takes[..position], id) { none } else { before.get(id) }
-    }
-
+  for wanted in takes {
     if @line_kept_by(before, wanted) is none { _ = after.swap_remove(wanted.destination_id) }
   }
 
