@@ -1,9 +1,7 @@
 # Notes
 
 ## Open questions
-- **Should a rule see through a tie-line?** The spec checks each expanded crosspoint. But a program source on one router and a transmitter on another never meet in one crosspoint, so that alone would let a tie-line defeat the spec's own example. We chose the safer reading: a take that spans routers is checked as its two crosspoints, and also as its source against its destination.
-- **Should the service drive the routers?** The spec names no control protocol, so applying a crosspoint means saving it here, where `GET /routers/:id/crosspoints` shows it.
-- **Should removing an engineer revoke the keys that they made?** It doesn't, so that panels keep working. But an engineer who kept a copy of a key can still route with it. `GET /panels/:id/keys` shows each key's `creator`.
+None.
 
 ## Rules that must always hold
 1. A salvo changes all of its crosspoints or none.
@@ -17,6 +15,8 @@
 9. A take is never refused over one tie-line while another that suits it is still spare.
 
 ## Other rules
+- A rule sees through a tie-line. A take that spans routers is checked as its two crosspoints, and also as its source against its destination.
+- The service doesn't drive the routers. Applying a crosspoint means saving it here, where `GET /routers/:id/crosspoints` shows it.
 - A tie-line carries one way, and a route uses only one. Routers with no line between them can't be reached through a third.
 - Two destinations never share a tie-line, even for the same source.
 - A tie-line is free once its destination is switched to something else, or to another line. There's no take that clears a destination, so give each router a black source. The line's far crosspoint stays as it was.
@@ -28,7 +28,7 @@
 - An edit to a panel's rules, or to a router's ports or tie-lines, waits for the salvo that's under way (one on each copy of the server), and goes ahead of those that are waiting. So once the engineer has an answer, no salvo is applied by the old ones.
 - Revoking a key waits in the same way, and that key's waiting calls then get 401.
 - A tie-line can't be removed while it's in use, or added while a destination is switched to its source, or while its own destination is using another tie-line.
-- Routers, ports and panels can't be removed, since the log refers to them. To retire a panel, revoke its keys. Those outlast the engineer who made them.
+- Routers, ports and panels can't be removed, since the log refers to them. To retire a panel, revoke its keys.
 - The log shows ports by the names that they have now. Searching it by a destination also finds the changes at the far end of that destination's tie-line.
 - All engineers may edit everything, and every panel may read the routers, ports and crosspoints. The admin can't be removed.
 - A panel has at most 100 rules, of 1,000 characters each. A port has at most 32 attributes. Names and attributes' texts have at most 100 characters.

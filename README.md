@@ -69,6 +69,8 @@ An applied salvo gets 200, with its `salvo_id` and `changes`. A panel that may r
 
 A panel may have 64 calls to `/takes` and `/salvos` open at once on each copy of the server, by all of its keys together, and they're served in turn. An extra one gets 429 `too_many_calls`. That changes nothing, and can be sent again with the same `Idempotency-Key`. A call may wait up to 10 minutes for its turn, and then has up to 30 s, or else it gets 503.
 
+**After removing an engineer, the admin should replace the panel keys that they made.** Those stay live, so that no panel goes dead on air, but whoever kept a copy can still route with one. `GET /panels/:id/keys` shows each key's `creator`, which is that engineer's id. Add a new key, put it in the panel, and then revoke the old one.
+
 ## Rules
 
 A rule's `forbids` is a condition on `source.FIELD` and `destination.FIELD`. A field is `id`, `name`, `router` (its name), or one of the port's attributes, which are texts, whole numbers and booleans. Use `=`, `!=`, `<`, `<=`, `>`, `>=`, `in (…)`, `contains`, `starts_with` and `like`, joined by `and`, `or` and `not`. A `like` has to match the whole text, with `%` for any run of characters and `_` for one.
@@ -117,7 +119,7 @@ The proofs are about calls that finish, so they don't rule out a panic, which gi
 - That the line a take gets is the oldest spare one that suits it, and that a refusal is about the oldest that's still spare.
 - That the statements load the right rules, ports, tie-lines and crosspoints, oldest first where that matters, and that the switched routers and the entries reach the database and the replies reach the panel. The whole server is compared with a model (src/model.tests) while engineers edit rules, attributes and tie-lines.
 - That a salvo is saved whole or not at all, through crashes and retries.
-- That the locks work: a salvo is tried once, and no edit overtakes it. Salvos are raced with each other, with edits to rules, ports and tie-lines, and with a revoked key.
+- That the locks work: a salvo is tried once, and no edit overtakes it. Salvos are raced with edits to rules, ports and tie-lines, with a revoked key, and with each other, which takes two copies of the server to reach the locks.
 - That calls which are waiting their turn hold up neither other routers nor engineers, and are held to a rule that's saved or a key that's revoked meanwhile. The limit of 64 is tested with them.
 - When a tie-line may be added or removed, and who may call each route.
 

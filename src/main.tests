@@ -185,6 +185,9 @@ test "a panel's key outlasts the engineer who made it" {
     panel = with_key("panel", add_key(log_in("ann"), id, "the password of ann"))
     expect chief.delete("/engineers/{ann_id}").status() == 204
     expect panel.get("/routers").status() == 200
+
+    // So the admin can find it, to replace it.
+    expect chief.get("/panels/{id}/keys").text_at("items.0.creator") == ann_id
   })
 }
 
