@@ -188,6 +188,8 @@ fn expand(plant: Wiring, before: Crosspoints, rules: [Rule], takes: [Take]) -> C
     }
 
     plant.connect(edit after, wanted, line)
+
+    // Only this take has moved, and only its line has stopped being spare.
     prove every i, other in takes {
       i == position or after.get(other.destination_id) == earlier.get(other.destination_id)
     }
