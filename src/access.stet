@@ -54,9 +54,9 @@ pub fn admit_panel(edit tx: Tx, caller: SignedIn<Text>) -> Panel {
 }
 
 // ## Locks
-// A panel's lock covers its rules. A router's covers its ports, its crosspoints, and the tie-lines
-// that enter or leave it. Take the lock before you read what you'll act on, and a panel's before
-// any router's. Each lasts until the transaction ends.
+// A panel's lock covers its rules. A router's covers its ports, its crosspoints, the holds on its
+// destinations, and the tie-lines that enter or leave it. Take the lock before you read what you'll
+// act on, and a panel's before any router's. Each lasts until the transaction ends.
 
 // Fails with 404 if there's no such panel.
 fn lock_panel(edit tx: Tx, id: Int) {
@@ -119,6 +119,10 @@ pub Panels is row_ids.Table {
 
 pub fn Engineer.panels(self) -> Everything<Panels> { Panels.rows() }
 
+// A hold shows its panel's name to every caller.
+pub data PanelName is sql.Row { id: Int, name: Text }
+pub fn panel_names() -> sql.Rows<PanelName> { "select id, name from {Panels.rows()}" }
+
 pub type Rules {}
 
 Rules is tables.Shared {
@@ -158,3 +162,13 @@ pub fn crosspoints() -> sql.Rows<CrosspointRows> { CrosspointRows.rows().read_on
 pub type TieLines {}
 TieLines is tables.Shared { name = "tie_line" }
 pub fn tie_lines() -> sql.Rows<TieLines> { TieLines.rows().read_only() }
+
+pub type HoldRows {}
+
+HoldRows is tables.Shared {
+  name = "hold"
+  fixed = ["destination_id", "panel_id", "since"]
+}
+
+pub fn holds() -> sql.Rows<HoldRows> { HoldRows.rows().read_only() }
+pub fn Panel.holds(self) -> Everything<HoldRows> { HoldRows.rows().restrict_to("panel_id = {@id}") }

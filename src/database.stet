@@ -152,5 +152,19 @@ pub Migrations is db.Schema {
           and destination_id = old.destination_id)
         """,
     ).ignorable(),
+
+    // An older build would switch a held destination, so it mustn't start.
+    db.step(
+      "create_hold",
+      """
+        create table hold (
+          destination_id bigint primary key references port,
+          panel_id bigint not null references panel,
+          mode text not null check (mode in ('protect', 'lock')),
+          reason text,
+          since timestamptz not null);
+        create index hold_by_panel on hold (panel_id, destination_id)
+        """,
+    ).block_rollback(),
   ]
 }

@@ -8,6 +8,7 @@ import tasks
 import server/db { Schema }
 import server/scenarios { Reply, TestClient, anonymous, as_user, becomes_true, wait }
 import server/test_db
+import ./holds { Mode, Terms }
 import ./model { Ban, Category, Fault, Level, Model }
 import ./planning
 import ./ports { SavedPort }
@@ -708,6 +709,166 @@ test "a panel sees what each destination shows, even through a tie-line" {
       and shown.int_at("items.0.origin_id") == camera
     expect shown.int_at("items.1.source_id") == black and shown.int_at("items.1.origin_id") == black
     expect panel.get("/routers/99/crosspoints").status() == 404
+  })
+}
+
+// ## Holds
+
+// Two lines lead from the studio to master control, and neither panel has any rules.
+data OnAir {
+  chief: TestClient,
+  mcr: TestClient,
+  mcr_id: Int,
+  desk: TestClient,
+  desk_id: Int,
+  studio: Int,
+  cam: Int,
+  pgm: Int,
+  master: Int,
+  blk: Int,
+  tx: Int,
+  mon: Int,
+  older: Tie,
+  newer: Tie,
+}
+
+fn with_on_air(scene: fn(OnAir)) {
+  with_server(() => {
+    chief = log_in("chief")
+    studio = created_id(chief.post("/routers", named("Studio")))
+    master = created_id(chief.post("/routers", named("Master")))
+    mcr_id = created_id(chief.post("/panels", named("MCR")))
+    desk_id = created_id(chief.post("/panels", named("Desk")))
+    ties = ["TL 1", "TL 2"].map(name => {
+      leaves = add_destination(chief, studio, name, "tie")
+      arrives = add_source(chief, master, name, "tie")
+      Tie { id: created_id(link(chief, leaves, arrives)), leaves, arrives }
+    })
+
+    scene(OnAir {
+      chief,
+      mcr: with_key("mcr", add_key(chief, mcr_id)),
+      mcr_id,
+      desk: with_key("desk", add_key(chief, desk_id)),
+      desk_id,
+      studio,
+      cam: add_source(chief, studio, "CAM", "camera"),
+      pgm: add_source(chief, studio, "PGM", "program"),
+      master,
+      blk: add_source(chief, master, "BLK", "test"),
+      tx: add_destination(chief, master, "TX", "transmitter"),
+      mon: add_destination(chief, master, "MON", "monitor"),
+      older: ties[0],
+      newer: ties[1],
+    })
+  })
+}
+
+fn holding(source_id: Int, destination_id: Int, mode: Mode, reason: holds.Reason? = none) -> Take {
+  Take { source_id, destination_id, hold: Terms { mode, reason } }
+}
+
+fn send_one(panel: TestClient, wanted: Take) -> Reply { panel.post("/takes", json.encode(wanted)) }
+
+fn holds_saved() -> List<Text> {
+  test_db.rows("""
+    select concat_ws(' ', destination_id, panel_id, mode, reason) from hold order by destination_id
+    """)
+    .filter_map(cells => cells[0])
+}
+
+test "only its holder disturbs a protected destination, and the hold stays" {
+  with_on_air(plant => {
+    OnAir { mcr, mcr_id, desk, cam, pgm, blk, tx, mon, older, .. } = plant
+    expect send_one(mcr, holding(pgm, tx, :protect, "News")).int_at("changes.size") == 2
+
+    refused = send(desk, [(blk, mon), (cam, tx)])
+    expect refusal_in(refused) == "409 held for take 1"
+    expect refused.text_at("hold.panel") == "MCR" and refused.text_at("hold.reason") == "News"
+    expect crosspoints() == [(pgm, older.leaves), (older.arrives, tx)]
+
+    expect send(desk, [(pgm, tx)]).int_at("changes.size") == 0
+    expect refusal_in(send_one(desk, holding(pgm, tx, each(Mode.all)))) == "409 held for take 0"
+    expect send(mcr, [(cam, tx)]).int_at("changes.size") == 1
+    expect holds_saved() == ["{tx} {mcr_id} protect News"]
+  })
+}
+
+test "a lock stops even its holder, until it's changed by a take that disturbs nothing" {
+  with_on_air(plant => {
+    OnAir { mcr, desk, cam, pgm, blk, tx, .. } = plant
+    for _ in 0..2 {
+      expect send_one(mcr, holding(pgm, tx, :lock)).status() == 200
+    }
+
+    refused = send(mcr, [(cam, tx)])
+    expect refusal_in(refused) == "409 held for take 0"
+    expect refusal_in(send_one(mcr, holding(cam, tx, :protect))) == "409 held for take 0"
+
+    wait(1h)
+    expect send_one(mcr, holding(pgm, tx, :protect)).int_at("changes.size") == 0
+    expect send(desk, [(blk, tx)]).text_at("hold.since") == refused.text_at("hold.since")
+    expect send(mcr, [(cam, tx)]).status() == 200
+    expect logged().size == 3
+  })
+}
+
+test "a hold is the panel's by any key, and a take that replaces it is judged by the old one" {
+  with_on_air(plant => {
+    OnAir { chief, mcr, mcr_id, pgm, blk, tx, .. } = plant
+    expect send_one(mcr, holding(pgm, tx, :protect, "News")).status() == 200
+    spare = with_key("spare", add_key(chief, mcr_id))
+    expect send_one(spare, holding(blk, tx, :lock)).int_at("changes.size") == 1
+    expect holds_saved() == ["{tx} {mcr_id} lock"]
+  })
+}
+
+test "a held destination isn't moved to another tie-line, and a rule on its take comes first" {
+  with_on_air(plant => {
+    OnAir { chief, mcr, desk, desk_id, pgm, blk, tx, .. } = plant
+    expect send_one(mcr, holding(pgm, tx, :protect)).status() == 200
+    rules = "/panels/{desk_id}/rules"
+    id = created_id(chief.post(rules, rule("Not by TL 1", `source.name = "TL 1"`)))
+    expect refusal_in(send(desk, [(pgm, tx)])) == "409 held for take 0"
+
+    not_on_air = rule("Not on air", `destination.name = "TX"`)
+    expect chief.put("{rules}/{id}", not_on_air).status() == 200
+    expect refusal_in(send(desk, [(blk, tx)])) == "403 forbidden for take 0"
+  })
+}
+
+test "a refused salvo places no hold, and a hold is reported before a lack of tie-lines" {
+  with_on_air(plant => {
+    OnAir { chief, mcr, desk, cam, pgm, blk, tx, mon, newer, .. } = plant
+    expect chief.delete("/tie-lines/{newer.id}").status() == 204
+    takes = [holding(pgm, tx, :lock), Take { source_id: cam, destination_id: mon }]
+    expect refusal_in(send_takes(mcr, takes)) == "409 no_free_tie_line for take 1"
+    expect holds_saved() == []
+
+    expect send_one(mcr, holding(pgm, tx, :lock)).status() == 200
+    expect refusal_in(send(desk, [(cam, mon), (each(cam, blk), tx)])) == "409 held for take 1"
+  })
+}
+
+test "a hold needs a known mode, and any reason has 1 to 100 characters" {
+  with_on_air(plant => {
+    OnAir { mcr, mcr_id, blk, tx, .. } = plant
+    longest = "📺".repeat(100)
+    cases: List<(Text, Int)> = [
+      (`{}`, 400),
+      (`{"mode": "park"}`, 400),
+      (`{"mode": "lock", "reason": ""}`, 400),
+      (`{"mode": "lock", "reason": "\u0000"}`, 400),
+      (json.object().put("mode", "lock").put("reason", "{longest}!").finish(), 400),
+      (json.object().put("mode", "lock").put("reason", longest).finish(), 200),
+    ]
+    for (terms, status) in cases {
+      expect crosspoints() == []
+      body = "\{\"source_id\": {blk}, \"destination_id\": {tx}, \"hold\": {terms}}"
+      expect (terms, Int(mcr.post("/takes", body).status())) == (terms, status)
+    }
+
+    expect holds_saved() == ["{tx} {mcr_id} lock {longest}"]
   })
 }
 

@@ -63,7 +63,7 @@ fn Model.routed(self, bans: [Ban], takes: [Take]) -> Model {
 }
 
 fn Model.bad_port(self, takes: [Take], position: Int) -> Str? {
-  Take { source_id, destination_id } = takes[position]
+  Take { source_id, destination_id, .. } = takes[position]
   ids = sample_port_ids()
   if not ids.has(source_id) or source_id % 100 > 20 { return "unknown_source" }
   if not ids.has(destination_id) or destination_id % 100 < 20 { return "unknown_destination" }

@@ -4,6 +4,7 @@ part expansion
 
 import json { Json }
 import ./conditions { Condition }
+import ./holds { Hold, Holds }
 import ./wiring { Crosspoints, Take, TieLine, Unroutable, Wiring }
 
 pub data Rule { id: Int, name: Text, forbids: Condition }
@@ -18,6 +19,9 @@ pub data Breach {
 }
 
 pub type Verdict = forbidden | undecided
+
+// This hold stops the take at `position`.
+pub data Held { position: Int, hold: Hold }
 
 pub data Change { destination_id: Int, previous_source_id: Int?, source_id: Int }
 pub Change is Json { writes_null = true }
@@ -74,8 +78,14 @@ spec fn lists_the_differences(changes: [Change], before: Crosspoints, after: Cro
 }
 
 // The failures are listed so that no refusal can be added that the claims don't cover.
-pub fn plan(plant: Wiring, before: Crosspoints, rules: [Rule], takes: [Take]) -> Plan
-    fails Unroutable | Breach {
+pub fn plan(
+  plant: Wiring,
+  before: Crosspoints,
+  held: Holds,
+  panel_id: Int,
+  rules: [Rule],
+  takes: [Take],
+) -> Plan fails Unroutable | Breach | Held {
   require not plant.has_shared_line(before)
 
   // No tie-line is used by two routes.
@@ -167,9 +177,46 @@ pub fn plan(plant: Wiring, before: Crosspoints, rules: [Rule], takes: [Take]) ->
     if first_breach(plant, rules, position, [wanted]) is some(breach) { fail breach }
   }
 
+  check_holds(plant, before, held, panel_id, rules, takes)
   plant.check_enough_lines(before, takes)
   after = expand(plant, before, rules, takes)
   Plan { changes: changes_between(before, after), after }
+}
+
+fn check_holds(
+  plant: Wiring,
+  before: Crosspoints,
+  held: Holds,
+  panel_id: Int,
+  rules: [Rule],
+  takes: [Take],
+) {
+  for position, wanted in takes {
+    hold = held.get(wanted.destination_id) else continue
+    is_holder = hold.panel_id == panel_id
+    if is_holder and hold.mode is :protect { continue }
+    if (not is_holder and wanted.hold is not none)
+        or disturbs(plant, before, rules, position, wanted) {
+      fail Held { position, hold }
+    }
+  }
+}
+
+// Whether the take would change the source that its destination shows, or make that give up its
+// tie-line, as it would one that this panel's rules don't allow.
+fn disturbs(
+  plant: Wiring,
+  before: Crosspoints,
+  rules: [Rule],
+  position: Int,
+  wanted: Take,
+) -> Bool {
+  line = plant.line_feeding(before, wanted.destination_id)
+    else return plant.spans_routers(wanted) or before.get(wanted.destination_id) != wanted.source_id
+
+  not plant.can_carry(line, wanted)
+    or before.get(line.destination_id) != wanted.source_id
+    or first_breach(plant, rules, position, by_way_of(line, wanted)) is not none
 }
 
 // Returns the oldest rule's objection to any of these pairs of ports.
@@ -186,7 +233,7 @@ fn first_breach(plant: Wiring, rules: [Rule], position: Int, pairs: [Take]) -> B
     invariant allows_each(plant, rules[..rule_at], pairs)
 
     for pair in pairs {
-      Take { source_id, destination_id } = pair
+      Take { source_id, destination_id, .. } = pair
       verdict: Verdict = match rule.forbids.matches(
         plant.port(source_id),
         plant.port(destination_id),

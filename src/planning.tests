@@ -11,8 +11,8 @@ fn rules_of(texts: [Str]) -> List<Rule> {
 }
 
 fn planned(rules: [Str], pairs: [(Int, Int)], before: [(Int, Int)] = []) -> List<Change> {
-  start = plan(sample_wiring(), Map(), [], takes_of(before)).after
-  plan(sample_wiring(), start, rules_of(rules), takes_of(pairs)).changes
+  start = plan(sample_wiring(), Map(), Map(), 1, [], takes_of(before)).after
+  plan(sample_wiring(), start, Map(), 1, rules_of(rules), takes_of(pairs)).changes
 }
 
 test "only the crosspoints that differ are changes" {
@@ -142,7 +142,7 @@ test "salvos are applied and refused as a plain model says" (salvos: List<Salvo>
   for salvo in salvos {
     expected = model_after(shown, salvo)
     rules: [Rule] = if salvo.is_restricted { restrictions } else { [] }
-    made = plan(plant, crosspoints, rules, takes_of(salvo.pairs())) catch _ {
+    made = plan(plant, crosspoints, Map(), 1, rules, takes_of(salvo.pairs())) catch _ {
       expect expected is none
       continue
     }
@@ -170,9 +170,10 @@ type Outcome = applied(Crosspoints) | refused(Fault)
 fn outcome_of(plant: Wiring, before: Crosspoints, bans: [Ban], takes: [Take]) -> Outcome {
   texts = bans.map(ban => ban.condition())
   rules = rules_of(texts.map(text => text[..]))
-  made = plan(plant, before, rules, takes) catch e {
+  made = plan(plant, before, Map(), 1, rules, takes) catch e {
     return :refused(match e {
       Unroutable(it) => Fault { code: it.obstacle.name, position: it.position }
+      Held(it) => Fault { code: "held", position: it.position }
       Breach(it) => Fault {
         code: it.verdict.name,
         position: it.position,

@@ -8,16 +8,18 @@ import server/idempotency_sql
 import server/verbs { Verbs }
 import ./access { Panel }
 import ./conditions
-import ./planning { Breach, Change, Rule }
+import ./holds { Hold }
+import ./planning { Breach, Change, Held, Rule }
 import ./switching
 import ./turns
 import ./wiring { Take, Unroutable }
 
 pub fn add_routes(edit router: http.Router<Text>) {
-  // The largest salvo, under the most rules, needs more than a request usually gets.
+  // The largest salvo, under the most rules, needs more than a request usually gets. Its reasons
+  // alone can come to 1.2 MB, since JSON may spell one character in 12 bytes.
   options = http.Options {
     ..access.panels_only,
-    max_body: 262_144,
+    max_body: 1_572_864,
     cpu: 5s,
     time_limit: turns.time_limit,
   }
@@ -69,6 +71,7 @@ fn judge_and_apply(caller: SignedIn<Text>, edit tx: Tx, salvo: Salvo) -> Outcome
     match e {
       Unroutable(unroutable) => return :refused(explain_obstacle(unroutable, salvo.takes))
       Breach(breach) => return :refused(explain_breach(breach, salvo.takes, rules))
+      Held(held) => return :refused(explain_hold(held, salvo.takes))
       error.Error(other) => fail other
     }
   }
@@ -120,6 +123,7 @@ data Receipt is Json { salvo_id: Int, changes: List<Change> }
 table Code             | status: u16 | meaning: Str {
   forbidden            | 403         | "is forbidden by"
   undecided            | 403         | "can't be decided by"
+  held                 | 409         | "names a destination that's held"
   no_free_tie_line     | 409         | "spans routers that have no free tie-line between them"
   unknown_source       | 422         | "names a source that doesn't exist"
   unknown_destination  | 422         | "names a destination that doesn't exist"
@@ -135,6 +139,7 @@ data Refusal {
   refused_take: RefusedTake,
   rule: RuleName? = none,
   checked: Take? = none,
+  hold: Hold? = none,
 }
 
 Refusal is Json { refused_take as "take" }
@@ -152,7 +157,7 @@ spec fn Refusal.names_take(self, takes: [Take], position: Int) -> Bool {
 }
 
 fn refusal_of(code: Code, position: Int, takes: [Take]) -> Refusal {
-  Take { source_id, destination_id } = takes[position]
+  Take { source_id, destination_id, .. } = takes[position]
   Refusal {
     error: "take {position} {code.meaning}",
     code,
@@ -173,6 +178,10 @@ fn explain_obstacle(unroutable: Unroutable, takes: [Take]) -> Refusal {
   }
 
   refusal_of(code, unroutable.position, takes)
+}
+
+fn explain_hold(held: Held, takes: [Take]) -> Refusal {
+  Refusal { ..refusal_of(:held, held.position, takes), hold: held.hold }
 }
 
 fn explain_breach(breach: Breach, takes: [Take], rules: [Rule]) -> Refusal {

@@ -8,6 +8,7 @@ import server/db { Tx }
 import server/db_group
 import server/row
 import ./access { Engineer, Panel }
+import ./holds { Holds }
 import ./planning { Change, Plan, Rule }
 import ./ports { Port, SavedPort }
 import ./wiring { Crosspoints, Take, TieLine, Wiring }
@@ -77,11 +78,11 @@ pub fn remove_tie_line(edit tx: Tx, _by: Engineer, to_router_id: Int, id: Int) {
 
 pub data Applied { salvo_id: Int, plan: Plan }
 
-// Locks the routers that the takes name, and changes and logs their crosspoints in the caller's
-// transaction. It fails as `planning.plan` does.
+// Locks the routers that the takes name, changes and logs their crosspoints and places their holds,
+// in the caller's transaction. It fails as `planning.plan` does.
 pub fn apply_salvo(edit tx: Tx, panel: Panel, rules: [Rule], takes: [Take]) -> Applied {
   // The routers are only switched by these rules and takes, on the plant that was just loaded.
-  claim before switch(_, given_plant, given_rules, given_takes, _) {
+  claim before switch(_, given_plant, _, _, given_rules, given_takes, _) {
     identical(given_rules, rules)
       and given_takes == takes
       and last load_wiring returned loaded
@@ -118,6 +119,7 @@ pub fn apply_salvo(edit tx: Tx, panel: Panel, rules: [Rule], takes: [Take]) -> A
   // A port that has only just been added to some other router is too late for this salvo.
   named = load_ports(edit tx, port_ids).filter(port => router_ids.has(port.router_id))
   plant = load_wiring(edit tx, named, router_ids)
+  held = holds.load(edit tx, takes.map(wanted => wanted.destination_id))
   salvo_id = row.required(tx.execute_one<Int>("select nextval('salvo_id')"))
 
   (plan, _) = db_group.update_several(
@@ -128,11 +130,13 @@ pub fn apply_salvo(edit tx: Tx, panel: Panel, rules: [Rule], takes: [Take]) -> A
         groups.add(router_key(id), edit routers[id], Router.tables, Router.shares_no_tie_line)
       }
     },
-    routers => switch(edit routers, plant, rules, takes, salvo_id),
+    routers => switch(edit routers, plant, held, panel.id, rules, takes, salvo_id),
   )
 
   applied = Applied { salvo_id, plan }
-  add_to_log(edit tx, panel, entries_for(applied, plant, takes, panel.id, Clock.now()))
+  now = Clock.now()
+  add_to_log(edit tx, panel, entries_for(applied, plant, takes, panel.id, now))
+  holds.place(edit tx, panel, takes, now)
   applied
 }
 
@@ -144,6 +148,8 @@ spec fn saved_at(routers: Map<Int, Router>, router_id: Int, destination_id: Int)
 fn switch(
   edit routers: Map<Int, Router>,
   plant: Wiring,
+  held: Holds,
+  panel_id: Int,
   rules: [Rule],
   takes: [Take],
   salvo_id: Int,
@@ -154,7 +160,7 @@ fn switch(
   )
 
   claim if succeeds {
-    planning.plan(plant, crosspoints_of(old routers), rules, takes) returns planned
+    planning.plan(plant, crosspoints_of(old routers), held, panel_id, rules, takes) returns planned
       and identical(result, planned)
   }
 
@@ -181,7 +187,7 @@ fn switch(
     routers.get(id)?.tie_lines == (old routers).get(id)?.tie_lines
   }
 
-  planned = planning.plan(plant, crosspoints_of(routers), rules, takes)
+  planned = planning.plan(plant, crosspoints_of(routers), held, panel_id, rules, takes)
   prove planned.changes.all_distinct(change => change.destination_id)
   for at, change in planned.changes {
     invariant every done in planned.changes[..at] {

@@ -1,10 +1,11 @@
 // How takes become crosspoints. Ports go by their ids, which are unique across routers.
 import json { Json }
 import sql { Row }
+import ./holds { Terms }
 import ./ports { Kind, Port }
 
-// What a panel asks for: to see this source at this destination.
-pub data Take is Json { source_id: Int, destination_id: Int }
+// What a panel asks for: to see this source at this destination, and perhaps to hold it there.
+pub data Take is Json { source_id: Int, destination_id: Int, hold: Terms? = none }
 
 pub fn port_ids(takes: [Take]) -> List<Int> {
   takes.map(wanted => wanted.source_id) + takes.map(wanted => wanted.destination_id)

@@ -7,7 +7,7 @@ fn crosspoints_of(pairs: [(Int, Int)]) -> Crosspoints {
 }
 
 fn expanded(before: [(Int, Int)], pairs: [(Int, Int)]) -> Crosspoints {
-  planning.plan(sample_wiring(), crosspoints_of(before), [], takes_of(pairs)).after
+  planning.plan(sample_wiring(), crosspoints_of(before), Map(), 1, [], takes_of(pairs)).after
 }
 
 test "a take on one router is one crosspoint" {
