@@ -8,7 +8,7 @@ import tasks
 import server/db { Schema }
 import server/scenarios { Reply, TestClient, anonymous, as_user, becomes_true, wait }
 import server/test_db
-import ./holds { Mode, Terms }
+import ./holds { Hold, Mode, Terms }
 import ./model { Ban, Category, Fault, Level, Model }
 import ./planning
 import ./ports { SavedPort }
@@ -791,6 +791,8 @@ test "only its holder disturbs a protected destination, and the hold stays" {
     expect refusal_in(send_one(desk, holding(pgm, tx, each(Mode.all)))) == "409 held for take 0"
     expect send(mcr, [(cam, tx)]).int_at("changes.size") == 1
     expect holds_saved() == ["{tx} {mcr_id} protect News"]
+    expect desk.get("/routers/{plant.master}/crosspoints").json_at("items.0.hold")
+      == refused.json_at("hold")
   })
 }
 
@@ -869,6 +871,36 @@ test "a hold needs a known mode, and any reason has 1 to 100 characters" {
     }
 
     expect holds_saved() == ["{tx} {mcr_id} lock {longest}"]
+  })
+}
+
+fn held_ids(page: Reply) -> List<Int> {
+  json.decode<List<Hold>>(page.json_at("items")).map(item => item.destination_id)
+}
+
+test "panels and engineers see the holds, in a list and on the crosspoints" {
+  with_on_air(plant => {
+    OnAir { chief, mcr, mcr_id, desk, studio, cam, master, blk, tx, mon, .. } = plant
+    booth = add_destination(chief, studio, "BOOTH", "monitor")
+    expect send_takes(mcr, [holding(cam, booth, :protect), holding(cam, tx, :lock)]).status() == 200
+    expect send(desk, [(blk, mon)]).status() == 200
+    shown = desk.get("/routers/{master}/crosspoints")
+    since = shown.text_at("items.0.hold.since")
+    expect since.starts_with("2027-03-01T09:00") and shown.json_at("items.1.hold") == "null"
+
+    expect send_one(desk, holding(blk, mon, :protect)).status() == 200
+    for caller in [chief, desk] {
+      first = caller.get("/holds?limit=2")
+      expect first.json_at("items.0") == shown.json_at("items.0.hold")
+      expect first.json_at("items.0") == """
+        \{"destination_id":{tx},"panel_id":{mcr_id},"panel":"MCR","mode":"lock","reason":null,"since":"{since}"}
+        """
+      expect held_ids(first) == [tx, mon]
+      expect held_ids(caller.get("/holds?after={first.text_at("next")}")) == [booth]
+      expect held_ids(caller.get("/holds?panel_id={mcr_id}")) == [tx, booth]
+      expect held_ids(caller.get("/holds?router_id={master}")) == [tx, mon]
+      expect held_ids(caller.get("/holds?router_id={studio}&panel_id={plant.desk_id}")) == []
+    }
   })
 }
 
@@ -1683,7 +1715,12 @@ test "every route turns away each kind of caller that it isn't for" {
   with_station(station => {
     for_anyone = ["POST /login", "GET /healthz"]
     for_panels = ["POST /takes", "POST /salvos"]
-    for_both = ["GET /routers", "GET /routers/:id/ports", "GET /routers/:id/crosspoints"]
+    for_both = [
+      "GET /routers",
+      "GET /routers/:id/ports",
+      "GET /routers/:id/crosspoints",
+      "GET /holds",
+    ]
 
     routes = scenarios.served_routes()
     expect routes.has(("GET", "/log"))

@@ -1,4 +1,4 @@
-// The routes that show the crosspoints as they are, and the log of how they came to be so.
+// The routes that show the crosspoints and the holds as they are, and how they came to be so.
 import json { Json }
 import sql { Row }
 import server/db { Page, Tx }
@@ -6,18 +6,22 @@ import server/http { SignedIn }
 import server/verbs { Verbs }
 import ./access { Engineer }
 import ./api { Paging }
+import ./holds { Hold }
 import ./routers
 
 pub fn add_routes(edit router: http.Router<Text>) {
   router.read("GET /log", list_log)
   router.with(access.engineers_and_panels, group => {
     group.query("GET /routers/:id/crosspoints", list_crosspoints)
+    group.read("GET /holds", list_holds)
   })
 }
 
 // `origin_id` is the source that the destination shows, which is on another router if `source_id`
 // is the end of a tie-line.
-data CrosspointView is Json, Row { destination_id: Int, source_id: Int, origin_id: Int }
+data CrosspointView { destination_id: Int, source_id: Int, origin_id: Int, hold: Hold? = none }
+CrosspointView is Row { skip hold }
+CrosspointView is Json { writes_null = true }
 
 fn list_crosspoints(
   _: SignedIn<Text>,
@@ -33,7 +37,24 @@ fn list_crosspoints(
       left join {access.crosspoints()} far on far.destination_id = tie_line.destination_id
     where here.router_id = {id}
     """
-  tx.page<CrosspointView>(rows, "destination_id", paging.page())
+  var page = tx.page<CrosspointView>(rows, "destination_id", paging.page())
+  held = holds.load(edit tx, page.items.map(item => item.destination_id))
+  for edit item in page.items { item.hold = held.get(item.destination_id) }
+  page
+}
+
+data HoldSearch is http.Query { panel_id: Int? = none, router_id: Int? = none }
+
+fn list_holds(_: SignedIn<Text>, search: HoldSearch, paging: Paging) -> Page<Hold> {
+  var rows = holds.views()
+  if search.panel_id is some(id) { rows = rows.where("panel_id = {id}") }
+  if search.router_id is some(id) {
+    rows = rows.where(
+      "destination_id in (select port.id from {access.ports()} where port.router_id = {id})"
+    )
+  }
+
+  db.page<Hold>(rows, "destination_id", paging.page())
 }
 
 // The names are those that the panel, the router and the ports have now.
