@@ -172,3 +172,12 @@ HoldRows is tables.Shared {
 
 pub fn holds() -> sql.Rows<HoldRows> { HoldRows.rows().read_only() }
 pub fn Panel.holds(self) -> Everything<HoldRows> { HoldRows.rows().restrict_to("panel_id = {@id}") }
+
+pub type HoldEntries {}
+HoldEntries is tables.Shared { name = "hold_entry" }
+
+pub fn Engineer.history(self) -> sql.Rows<HoldEntries> { HoldEntries.rows().read_only() }
+
+pub fn Panel.history_to_write(self) -> Everything<HoldEntries> {
+  HoldEntries.rows().restrict_to("panel_id = {@id}")
+}

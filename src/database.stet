@@ -166,5 +166,82 @@ pub Migrations is db.Schema {
         create index hold_by_panel on hold (panel_id, destination_id)
         """,
     ).block_rollback(),
+
+    // `engineer` is a name and not a reference, since it has to outlast the account.
+    db.step(
+      "create_hold_entry",
+      """
+        create table hold_entry (
+          id bigserial primary key,
+          action text not null check (action in ('placed', 'changed', 'released')),
+          made_at timestamptz not null,
+          destination_id bigint not null references port,
+          panel_id bigint not null references panel,
+          mode text not null check (mode in ('protect', 'lock')),
+          reason text,
+          salvo_id bigint check ((salvo_id is null) = (action = 'released')),
+          engineer text check (engineer is null or action = 'released'));
+        create index hold_entry_by_destination on hold_entry (destination_id, id);
+        create index hold_entry_by_panel on hold_entry (panel_id, id)
+        """,
+    ),
+    db_rules.on_update("hold_entry_is_never_edited", "hold_entry", "false"),
+    db_rules.on_delete("hold_entry_is_never_removed", "hold_entry", "false"),
+
+    // A hold can't be placed, changed or released unless its destination's newest entry says so.
+    db_rules.on_insert(
+      "placing_has_an_entry",
+      "hold",
+      """
+        (select action = 'placed' and made_at = new.since from hold_entry
+          where destination_id = new.destination_id order by id desc limit 1)
+        """,
+    ),
+    db_rules.on_update(
+      "change_of_hold_has_an_entry",
+      "hold",
+      """
+        (new.destination_id, new.panel_id, new.since) = (old.destination_id, old.panel_id, old.since)
+        and (select action = 'changed' and mode = new.mode and reason is not distinct from new.reason
+          from hold_entry where destination_id = new.destination_id order by id desc limit 1)
+        """,
+    ),
+    db_rules.on_delete(
+      "release_has_an_entry",
+      "hold",
+      """
+        (select action = 'released' and panel_id = old.panel_id and mode = old.mode
+            and reason is not distinct from old.reason
+          from hold_entry where destination_id = old.destination_id order by id desc limit 1)
+        """,
+    ),
+
+    // Nor can an entry be added for something that didn't happen, or that already has one.
+    db_rules.on_insert(
+      "hold_entry_matches_its_hold",
+      "hold_entry",
+      """
+        coalesce(
+          (select new.action <> 'released' and panel_id = new.panel_id and mode = new.mode
+              and reason is not distinct from new.reason
+            from hold where destination_id = new.destination_id),
+          new.action = 'released')
+        """,
+    ),
+    db_rules.on_insert(
+      "hold_entry_follows_the_last",
+      "hold_entry",
+      """
+        coalesce(
+          (select case new.action
+              when 'placed' then action = 'released'
+              when 'changed' then action <> 'released'
+                and (mode <> new.mode or reason is distinct from new.reason)
+              else action <> 'released' end
+            from hold_entry where destination_id = new.destination_id and id < new.id
+            order by id desc limit 1),
+          new.action = 'placed')
+        """,
+    ),
   ]
 }

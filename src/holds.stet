@@ -1,5 +1,5 @@
-// The holds that panels have on destinations. A hold is read and written under the lock of its
-// destination's router.
+// The holds that panels have on destinations, and their history. Whatever acts on a hold reads and
+// writes it under the lock of its destination's router.
 import json { Json }
 import sql { Row }
 import server/db { Tx }
@@ -44,21 +44,62 @@ pub fn load(edit tx: Tx, destination_ids: [Int]) -> Holds {
   Map.of(rows, hold => (hold.destination_id, hold))
 }
 
+// ## History
+
+pub type Action = placed | changed | released
+pub Action is Json
+pub Action is Row
+
+// The mode and the reason are the hold's from then on, or its last ones if it was released.
+data Entry is Row {
+  action: Action,
+  made_at: Moment,
+  destination_id: Int,
+  panel_id: Int,
+  mode: Mode,
+  reason: Text?,
+  salvo_id: Int?,
+  engineer: Text?,
+}
+
 // ## Placing
 
 data NewHold is Row { destination_id: Int, panel_id: Int, mode: Mode, reason: Text?, since: Moment }
 
-// Saves the holds that these takes ask for, once their salvo has been accepted.
-pub fn place(edit tx: Tx, panel: Panel, takes: [Take], now: Moment) {
-  rows = takes.filter_map(wanted => {
-    Terms { mode, reason } = try wanted.hold
-    NewHold { destination_id: wanted.destination_id, panel_id: panel.id, mode, reason, since: now }
+// Saves the holds that an accepted salvo asks for. `held` has those that it was judged by.
+pub fn place(edit tx: Tx, panel: Panel, held: Holds, takes: [Take], salvo_id: Int, now: Moment) {
+  entries = entries_for_salvo(held, panel.id, takes, salvo_id, now)
+  if entries.is_empty() { return }
+
+  rows = entries.map(entry => {
+    Entry { destination_id, panel_id, mode, reason, .. } = entry
+    NewHold { destination_id, panel_id, mode, reason, since: now }
   })
 
-  if rows.is_empty() { return }
   _ = tx.insert_all(
     panel.holds(),
     rows,
     on_conflict: "(destination_id) do update set mode = excluded.mode, reason = excluded.reason",
   )
+  _ = tx.insert_all(panel.history_to_write(), entries)
+}
+
+fn entries_for_salvo(
+  held: Holds,
+  panel_id: Int,
+  takes: [Take],
+  salvo_id: Int,
+  made_at: Moment,
+) -> List<Entry> {
+  takes.filter_map(wanted => {
+    Terms { mode, reason } = try wanted.hold
+    destination_id = wanted.destination_id
+    action: Action = match held.get(destination_id) {
+      none => :placed
+      some(hold) if hold.mode == mode and hold.reason == reason => return none
+      some(_) => :changed
+    }
+
+    Entry { action, made_at, destination_id, panel_id, mode, reason, salvo_id, engineer: none }
+  })
 }

@@ -777,6 +777,12 @@ fn holds_saved() -> List<Text> {
     .filter_map(cells => cells[0])
 }
 
+// Returns one field of each entry that this search finds, as JSON, newest first.
+fn OnAir.history(self, field: Str, search: Str = "") -> Text {
+  page = @chief.get("/hold-log?{search}")
+  List.filled_by(page.int_at("items.size"), i => page.json_at("items.{i}.{field}")).join(" ")
+}
+
 test "only its holder disturbs a protected destination, and the hold stays" {
   with_on_air(plant => {
     OnAir { mcr, mcr_id, desk, cam, pgm, blk, tx, mon, older, .. } = plant
@@ -811,7 +817,7 @@ test "a lock stops even its holder, until it's changed by a take that disturbs n
     expect send_one(mcr, holding(pgm, tx, :protect)).int_at("changes.size") == 0
     expect send(desk, [(blk, tx)]).text_at("hold.since") == refused.text_at("hold.since")
     expect send(mcr, [(cam, tx)]).status() == 200
-    expect logged().size == 3
+    expect logged().size == 3 and plant.history("action") == `"changed" "placed"`
   })
 }
 
@@ -845,7 +851,7 @@ test "a refused salvo places no hold, and a hold is reported before a lack of ti
     expect chief.delete("/tie-lines/{newer.id}").status() == 204
     takes = [holding(pgm, tx, :lock), Take { source_id: cam, destination_id: mon }]
     expect refusal_in(send_takes(mcr, takes)) == "409 no_free_tie_line for take 1"
-    expect holds_saved() == []
+    expect holds_saved() == [] and plant.history("action") == ""
 
     expect send_one(mcr, holding(pgm, tx, :lock)).status() == 200
     expect refusal_in(send(desk, [(cam, mon), (each(cam, blk), tx)])) == "409 held for take 1"
@@ -901,6 +907,32 @@ test "panels and engineers see the holds, in a list and on the crosspoints" {
       expect held_ids(caller.get("/holds?router_id={master}")) == [tx, mon]
       expect held_ids(caller.get("/holds?router_id={studio}&panel_id={plant.desk_id}")) == []
     }
+  })
+}
+
+test "the history has each new mode or reason, and can be searched a page at a time" {
+  with_on_air(plant => {
+    OnAir { chief, mcr, mcr_id, desk, desk_id, blk, tx, mon, .. } = plant
+    first = send_one(mcr, holding(blk, tx, :lock, "News")).int_at("salvo_id")
+    wait(1h)
+    expect send_one(desk, holding(blk, mon, :protect)).status() == 200
+    expect send_one(mcr, holding(blk, tx, :lock, "News")).status() == 200
+    last = send_one(mcr, holding(blk, tx, :lock, "Sport")).int_at("salvo_id")
+
+    expect plant.history("action") == `"changed" "placed" "placed"`
+    expect plant.history("destination_id") == "{tx} {mon} {tx}"
+    expect plant.history("panel_id") == "{mcr_id} {desk_id} {mcr_id}"
+    expect plant.history("mode") == `"lock" "protect" "lock"`
+    expect plant.history("reason") == `"Sport" null "News"`
+    expect plant.history("engineer") == "null null null"
+    expect plant.history("salvo_id", "destination_id={tx}") == "{last} {first}"
+    expect plant.history("destination_id", "panel_id={desk_id}") == "{mon}"
+
+    newest = chief.get("/hold-log?limit=2")
+    expect newest.text_at("items.0.made_at").starts_with("2027-03-01T10:00")
+    expect plant.history("made_at", "after={newest.text_at("next")}")
+      == chief.get("/holds").json_at("items.0.since")
+    expect logged() == [(blk, tx), (blk, mon)]
   })
 }
 
@@ -1659,6 +1691,42 @@ test "the database doesn't let a crosspoint be removed, moved or put back under 
   })
 }
 
+test "the database refuses a write that would make the holds' history wrong" {
+  with_on_air(plant => {
+    OnAir { mcr, mcr_id, blk, tx, mon, .. } = plant
+    expect send_one(mcr, holding(blk, tx, :lock)).status() == 200
+    writes: List<(sql.Statement, Str)> = [
+      ("update hold_entry set reason = 'News'", "hold_entry_is_never_edited"),
+      ("delete from hold_entry", "hold_entry_is_never_removed"),
+      ("insert into hold values ({mon}, {mcr_id}, 'lock', null, now())", "placing_has_an_entry"),
+      ("update hold set mode = 'protect'", "change_of_hold_has_an_entry"),
+      ("delete from hold", "release_has_an_entry"),
+    ]
+    entries: List<(Str, Int, Int?, Str)> = [
+      ("placed", mon, 99, "hold_entry_matches_its_hold"),
+      ("released", tx, none, "hold_entry_matches_its_hold"),
+      ("placed", tx, 99, "hold_entry_follows_the_last"),
+      ("changed", tx, 99, "hold_entry_follows_the_last"),
+      ("released", mon, none, "hold_entry_follows_the_last"),
+    ]
+    with db.Pool = db.new_pool(), db.Db = test_db.of_scene() {
+      for (write, refuser) in writes {
+        expect failure_of(() => db.execute(write)).contains(refuser)
+      }
+
+      for (action, destination_id, salvo_id, refuser) in entries {
+        expect failure_of(() => db.execute("""
+          insert into hold_entry (action, made_at, destination_id, panel_id, mode, salvo_id)
+          values ({action}, now(), {destination_id}, {mcr_id}, 'lock', {salvo_id})
+          """))
+          .contains(refuser)
+      }
+    }
+
+    expect holds_saved() == ["{tx} {mcr_id} lock"] and plant.history("action") == `"placed"`
+  })
+}
+
 // ## Who may call what
 
 test "only an engineer reviews and edits, and only a panel routes" {
@@ -1670,7 +1738,15 @@ test "only an engineer reviews and edits, and only a panel routes" {
       anonymous(),
       as_user("forger").with_header("authorization", "Bearer [REDACTED]"),
     ] {
-      for path in ["/log", "/tie-lines", "/panels", "/engineers", "{own}/rules", "{own}/keys"] {
+      for path in [
+        "/log",
+        "/hold-log",
+        "/tie-lines",
+        "/panels",
+        "/engineers",
+        "{own}/rules",
+        "{own}/keys",
+      ] {
         expect caller.get(path).status() == 401
       }
 

@@ -6,11 +6,12 @@ import server/http { SignedIn }
 import server/verbs { Verbs }
 import ./access { Engineer }
 import ./api { Paging }
-import ./holds { Hold }
+import ./holds { Action, Hold, Mode }
 import ./routers
 
 pub fn add_routes(edit router: http.Router<Text>) {
   router.read("GET /log", list_log)
+  router.read("GET /hold-log", list_history)
   router.with(access.engineers_and_panels, group => {
     group.query("GET /routers/:id/crosspoints", list_crosspoints)
     group.read("GET /holds", list_holds)
@@ -108,4 +109,28 @@ fn list_log(engineer: Engineer, search: Search, paging: Paging) -> Page<Entry> {
   }
 
   db.page<Entry>(rows, "id desc", paging.page())
+}
+
+// `engineer` is the name of the one who released the hold, if one did.
+data HoldEntry is Row {
+  id: Int,
+  action: Action,
+  made_at: Moment,
+  destination_id: Int,
+  panel_id: Int,
+  mode: Mode,
+  reason: Text?,
+  salvo_id: Int?,
+  engineer: Text?,
+}
+
+HoldEntry is Json { writes_null = true }
+
+data HistorySearch is http.Query { destination_id: Int? = none, panel_id: Int? = none }
+
+fn list_history(engineer: Engineer, search: HistorySearch, paging: Paging) -> Page<HoldEntry> {
+  var rows = engineer.history()
+  if search.destination_id is some(id) { rows = rows.where("destination_id = {id}") }
+  if search.panel_id is some(id) { rows = rows.where("panel_id = {id}") }
+  db.page<HoldEntry>(rows, "id desc", paging.page())
 }

@@ -136,7 +136,7 @@ pub fn apply_salvo(edit tx: Tx, panel: Panel, rules: [Rule], takes: [Take]) -> A
   applied = Applied { salvo_id, plan }
   now = Clock.now()
   add_to_log(edit tx, panel, entries_for(applied, plant, takes, panel.id, now))
-  holds.place(edit tx, panel, takes, now)
+  holds.place(edit tx, panel, held, takes, salvo_id, now)
   applied
 }
 
