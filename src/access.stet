@@ -26,6 +26,8 @@ pub fn sign_in(request: http.SignInRequest) -> auth.SignIn<Text> {
 pub const engineers_and_panels = http.Options { caller_kinds: ["_", "device"] }
 pub const panels_only = http.Options { caller_kinds: ["device"] }
 
+pub fn has_a_key(caller: SignedIn<Text>) -> Bool { api_keys_sql.caller_key_id(caller) is not none }
+
 // A person who has logged in. All engineers share the whole plant.
 pub check Engineer { pub readonly session: SignedIn<Text> }
 
@@ -34,7 +36,7 @@ pub Engineer is verbs.Caller<Text> {
 
   fn admit(take by: SignedIn<Text>, _given: (), edit _tx: verbs.NoDatabase) -> Engineer {
     // A key gets this far only if the route is put under options that name its kind by mistake.
-    if api_keys_sql.caller_key_id(by) is not none { fail error.forbidden() }
+    if has_a_key(by) { fail error.forbidden() }
     Engineer { session: by }
   }
 }
@@ -51,6 +53,21 @@ pub fn admit_panel(edit tx: Tx, caller: SignedIn<Text>) -> Panel {
   id = device.to_int() else panic("a key's device is the id of its panel")
   lock_panel(edit tx, id)
   Panel { id }
+}
+
+// A panel by its id, or an engineer by their name.
+pub type Who = panel(Int) | engineer(Text)
+
+// An engineer, or a panel that `admit_panel` has let in.
+pub check Releaser { pub readonly who: Who }
+
+pub fn admit_releaser(edit tx: Tx, caller: SignedIn<Text>) -> Releaser {
+  if has_a_key(caller) {
+    return Releaser { who: :panel(admit_panel(edit tx, caller).id) }
+  }
+
+  name = tx.one<Text>("select name from {members_sql.member_names()} member where id = {caller.id}")
+  Releaser { who: :engineer(name else fail error.new(401)) }
 }
 
 // ## Locks
@@ -173,6 +190,11 @@ HoldRows is tables.Shared {
 pub fn holds() -> sql.Rows<HoldRows> { HoldRows.rows().read_only() }
 pub fn Panel.holds(self) -> Everything<HoldRows> { HoldRows.rows().restrict_to("panel_id = {@id}") }
 
+pub fn Releaser.holds(self) -> Everything<HoldRows> {
+  :panel(id) = @who else return HoldRows.rows()
+  HoldRows.rows().restrict_to("panel_id = {id}")
+}
+
 pub type HoldEntries {}
 HoldEntries is tables.Shared { name = "hold_entry" }
 
@@ -180,4 +202,9 @@ pub fn Engineer.history(self) -> sql.Rows<HoldEntries> { HoldEntries.rows().read
 
 pub fn Panel.history_to_write(self) -> Everything<HoldEntries> {
   HoldEntries.rows().restrict_to("panel_id = {@id}")
+}
+
+pub fn Releaser.history_to_write(self) -> Everything<HoldEntries> {
+  :panel(id) = @who else return HoldEntries.rows()
+  HoldEntries.rows().restrict_to("panel_id = {id}")
 }

@@ -3,7 +3,7 @@
 import json { Json }
 import sql { Row }
 import server/db { Tx }
-import ./access { Panel }
+import ./access { Panel, Releaser, Who }
 import ./wiring { Take }
 
 // Under `protect` only the holder may disturb the destination, and under `lock` no panel may.
@@ -101,5 +101,44 @@ fn entries_for_salvo(
     }
 
     Entry { action, made_at, destination_id, panel_id, mode, reason, salvo_id, engineer: none }
+  })
+}
+
+// ## Releasing
+
+// Another panel holds this destination.
+pub data NotHolder { destination_id: Int }
+
+// Frees those of these destinations that are held, and returns their ids in ascending order. The
+// caller has locked their routers.
+pub fn release(edit tx: Tx, releaser: Releaser, ids: [Int]) -> List<Int> {
+  entries = entries_for_release(load(edit tx, ids), releaser.who, ids, Clock.now())
+  freed = entries.map(entry => entry.destination_id)
+  tx.execute("delete from {releaser.holds()} where destination_id = any({freed})")
+  _ = tx.insert_all(releaser.history_to_write(), entries)
+  freed
+}
+
+fn entries_for_release(held: Holds, who: Who, ids: [Int], made_at: Moment) -> List<Entry> {
+  if who is :panel(panel_id) {
+    for id in ids {
+      hold = held.get(id) else continue
+      if hold.panel_id != panel_id { fail NotHolder { destination_id: id } }
+    }
+  }
+
+  engineer: Text? = if who is :engineer(name) { name } else { none }
+  held.keys().sorted().map(destination_id => {
+    Hold { panel_id, mode, reason, .. } = held[destination_id]
+    Entry {
+      action: :released,
+      made_at,
+      destination_id,
+      panel_id,
+      mode,
+      reason,
+      salvo_id: none,
+      engineer,
+    }
   })
 }

@@ -15,6 +15,7 @@ import ./access
 import ./database
 import ./engineers
 import ./panels
+import ./releases
 import ./review
 import ./routers
 import ./rules
@@ -55,6 +56,7 @@ fn add_routes(edit router: http.Router<Text>) {
   panels.add_routes(edit router)
   rules.add_routes(edit router)
   salvos.add_routes(edit router)
+  releases.add_routes(edit router)
   tie_lines.add_routes(edit router)
   review.add_routes(edit router)
   router.health("/healthz", () => true)

@@ -770,6 +770,16 @@ fn holding(source_id: Int, destination_id: Int, mode: Mode, reason: holds.Reason
 
 fn send_one(panel: TestClient, wanted: Take) -> Reply { panel.post("/takes", json.encode(wanted)) }
 
+fn release(caller: TestClient, ids: [Int]) -> Reply {
+  caller.post("/releases", json.object().put("destination_ids", ids).finish())
+}
+
+fn released(caller: TestClient, ids: [Int]) -> List<Int> {
+  reply = release(caller, ids)
+  expect reply.status() == 200
+  json.decode<List<Int>>(reply.json_at("released"))
+}
+
 fn holds_saved() -> List<Text> {
   test_db.rows("""
     select concat_ws(' ', destination_id, panel_id, mode, reason) from hold order by destination_id
@@ -842,6 +852,12 @@ test "a held destination isn't moved to another tie-line, and a rule on its take
     not_on_air = rule("Not on air", `destination.name = "TX"`)
     expect chief.put("{rules}/{id}", not_on_air).status() == 200
     expect refusal_in(send(desk, [(blk, tx)])) == "403 forbidden for take 0"
+
+    // A rule stops a panel from placing a hold, but not from releasing one.
+    _ = created_id(chief.post("/panels/{plant.mcr_id}/rules", not_on_air))
+    expect released(mcr, [tx]) == [tx]
+    expect refusal_in(send_one(desk, holding(pgm, tx, :lock))) == "403 forbidden for take 0"
+    expect holds_saved() == []
   })
 }
 
@@ -933,6 +949,69 @@ test "the history has each new mode or reason, and can be searched a page at a t
     expect plant.history("made_at", "after={newest.text_at("next")}")
       == chief.get("/holds").json_at("items.0.since")
     expect logged() == [(blk, tx), (blk, mon)]
+  })
+}
+
+fn refusal_of_release(reply: Reply) -> Text {
+  "{reply.status()} {reply.text_at("code")} for {reply.int_at("destination_id")}"
+}
+
+test "a panel releases only its own holds, and an engineer's release keeps their name" {
+  with_on_air(plant => {
+    OnAir { chief, mcr, mcr_id, desk, desk_id, pgm, blk, tx, mon, .. } = plant
+    ann_id = chief.post("/engineers", login_of("ann")).text_at("id")
+    ann = log_in("ann")
+    expect send_one(mcr, holding(pgm, tx, :lock, "News")).status() == 200
+    expect send_one(desk, holding(blk, mon, :protect)).status() == 200
+    routed = crosspoints()
+
+    expect refusal_of_release(release(desk, [mon, tx])) == "403 not_holder for {tx}"
+    for caller in [desk, ann] {
+      expect refusal_of_release(release(caller, [mon, tx, blk]))
+        == "422 unknown_destination for {blk}"
+    }
+
+    expect held_ids(desk.get("/holds")) == [tx, mon]
+    expect released(ann, [mon, tx, tx]) == [tx, mon] and released(ann, [mon, tx, tx]) == []
+    expect holds_saved() == [] and crosspoints() == routed and logged().size == 3
+
+    expect chief.delete("/engineers/{ann_id}").status() == 204
+    expect plant.history("action") == `"released" "released" "placed" "placed"`
+    expect plant.history("engineer") == `"ann" "ann" null null`
+    expect plant.history("salvo_id", "limit=2") == "null null"
+    expect plant.history("panel_id", "limit=2") == "{desk_id} {mcr_id}"
+    expect plant.history("mode", "limit=2") == `"protect" "lock"`
+    expect plant.history("reason", "limit=2") == `null "News"`
+    expect desk.get("/hold-log").status() == 401
+  })
+}
+
+test "a release has 1 to 1,000 ids, and its refusal names the first that was sent" {
+  with_on_air(plant => {
+    OnAir { mcr, desk, blk, tx, mon, older, .. } = plant
+    expect send_takes(mcr, [holding(blk, tx, :lock), holding(blk, mon, :lock)]).status() == 200
+    expect release(mcr, []).status() == 400 and release(mcr, List.filled(1_001, tx)).status() == 400
+    expect refusal_of_release(release(desk, [mon, tx])) == "403 not_holder for {mon}"
+    expect refusal_of_release(release(mcr, [tx, 999, blk])) == "422 unknown_destination for 999"
+
+    expect released(mcr, List.filled(999, tx) + [older.leaves]) == [tx]
+    expect held_ids(mcr.get("/holds")) == [mon] and plant.history("engineer", "limit=1") == "null"
+    expect send_one(desk, holding(blk, tx, :protect)).status() == 200
+  })
+}
+
+test "a salvo or a release that's sent again under its key doesn't undo what came after it" {
+  with_on_air(plant => {
+    OnAir { chief, mcr, blk, tx, .. } = plant
+    (locking, lock) = (mcr.with_header("idempotency-key", "lock"), holding(blk, tx, :lock))
+    freeing = each(mcr, chief).with_header("idempotency-key", "free")
+    first = send_one(locking, lock)
+    expect released(freeing, [tx]) == [tx]
+    expect send_one(locking, lock).body == first.body and holds_saved() == []
+
+    expect send_one(mcr, lock).status() == 200
+    expect released(freeing, [tx]) == [tx] and holds_saved().size == 1
+    expect plant.history("action") == `"placed" "released" "placed"`
   })
 }
 
@@ -1796,6 +1875,7 @@ test "every route turns away each kind of caller that it isn't for" {
       "GET /routers/:id/ports",
       "GET /routers/:id/crosspoints",
       "GET /holds",
+      "POST /releases",
     ]
 
     routes = scenarios.served_routes()

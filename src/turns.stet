@@ -1,6 +1,6 @@
-// Where a salvo waits for its turn. It would wait for the locks in access.stet anyway, but it would
-// then hold one of the few database connections that everyone shares, and the lock on its key. The
-// lines here are one copy's, so it's still those locks that keep a salvo safe.
+// Where a salvo or a release waits for its turn. It would wait for the locks in access.stet anyway,
+// but it would then hold one of the few database connections that everyone shares, and the lock on
+// its key. The lines here are one copy's, so it's still those locks that keep it safe.
 import error
 import tasks
 import server/api_keys_sql
@@ -26,22 +26,39 @@ pub fn wait_then<R: Owned>(
 ) -> R {
   panel = "panel {api_keys_sql.device_of(caller)}"
   slots.try_run(open_calls, panel, () => in_line(panel, () => {
-    router_ids = db.snapshot(tx => access.routers_of(edit tx, port_ids)).sorted()
-    in_routers_lines(router_ids, work)
+    router_ids = routers_in_order(port_ids)
+    in_lines("router", router_ids, () => {
+      // Any engineers who are waiting go first.
+      for id in router_ids {
+        in_line("engineers {id}", () => {})
+      }
+
+      tasks.limit_waits(turn_limit, work)
+    })
   })) else fail too_many_calls()
 }
 
+// Runs an engineer's `work` ahead of the panels' calls that are waiting for these ports' routers.
+// Engineers have a line of their own at each, so that only one of them waits at its lock.
+pub fn go_ahead<R: Owned>(port_ids: [Int], work: fn() -> R fails error.Error) -> R {
+  in_lines("engineers", routers_in_order(port_ids), () => tasks.limit_waits(turn_limit, work))
+}
+
 // As with the locks, everyone goes in the same order, so nobody deadlocks.
-fn in_routers_lines<R>(ids: [Int], work: fn() -> R fails error.Error) -> R fails error.Error {
-  first = ids.first() else return tasks.limit_waits(turn_limit, work)
+fn routers_in_order(port_ids: [Int]) -> List<Int> {
+  db.snapshot(tx => access.routers_of(edit tx, port_ids)).sorted()
+}
+
+fn in_lines<R>(kind: Str, ids: [Int], work: fn() -> R fails error.Error) -> R fails error.Error {
+  first = ids.first() else return work()
 
   // allow(may-not-terminate): each call has one id fewer, and a salvo names at most 2,000.
-  in_line("router {first}", () => in_routers_lines(ids[1..], work))
+  in_line("{kind} {first}", () => in_lines(kind, ids[1..], work))
 }
 
 fn in_line<R>(name: Str, work: fn() -> R fails error.Error) -> R {
   slots.run_when_free(name, () => 1, time_limit, work)
-    else fail error.unavailable("a salvo's turn didn't come in time")
+    else fail error.unavailable("a call's turn didn't come in time")
 }
 
 fn too_many_calls() -> error.Error {
