@@ -1015,6 +1015,39 @@ test "a salvo or a release that's sent again under its key doesn't undo what cam
   })
 }
 
+test "a hold outlasts its key and a restart, and no tie-line can leave by its destination" {
+  with_on_air(plant => {
+    OnAir { chief, mcr, mcr_id, cam, blk, mon, .. } = plant
+    expect send_one(mcr, holding(blk, mon, :lock)).status() == 200
+    keys = "/panels/{mcr_id}/keys"
+    expect chief.delete("{keys}/{chief.get(keys).text_at("items.0.id")}").status() == 204
+    scenarios.kill()
+    scenarios.start([])
+
+    expect chief.get("/holds").text_at("items.0.mode") == "lock"
+    refused = link(chief, mon, cam)
+    expect refused.status() == 409 and refused.text_at("code") == "held"
+
+    expect release(mcr, [mon]).status() == 401
+    expect released(with_key("new", add_key(chief, mcr_id)), [mon]) == [mon]
+    expect link(chief, mon, cam).status() == 201
+  })
+}
+
+test "a hold is the last of a new tie-line's faults to be reported" {
+  with_on_air(plant => {
+    OnAir { chief, mcr, studio, cam, pgm, blk, tx, mon, .. } = plant
+    arrives = add_source(chief, studio, "TL 3", "tie")
+    _ = created_id(link(chief, add_destination(chief, plant.master, "TL 3", "tie"), arrives))
+    expect send_takes(mcr, [holding(pgm, tx, :lock), holding(blk, mon, :lock)]).status() == 200
+
+    expect link(chief, mon, blk).status() == 400
+    expect link(chief, mon, arrives).text_at("code") == "port_taken"
+    expect link(chief, tx, cam).text_at("code") == "in_use"
+    expect link(chief, mon, pgm).text_at("code") == "in_use"
+  })
+}
+
 // ## The whole server against the model
 // This is what tests that the statements load the right rules, ports and tie-lines.
 

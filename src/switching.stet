@@ -39,6 +39,7 @@ fn router_key(id: Int) -> db_group.Key { db_group.key(["{id}"]) }
 
 // Returns the new line's id.
 pub fn add_tie_line(edit tx: Tx, _by: Engineer, to_router_id: Int, line: IncomingLine) -> Int {
+  is_held = holds.load(edit tx, [line.destination_id]).has(line.destination_id)
   (_, saved) = db_group.update(
     edit tx,
     router_key(to_router_id),
@@ -49,6 +50,11 @@ pub fn add_tie_line(edit tx: Tx, _by: Engineer, to_router_id: Int, line: Incomin
       // Those destinations would start to carry a route that no panel's rules had been tested on.
       if router.routes_on(line) > 0 {
         fail error.conflict("a destination is switched to that source", code: "in_use")
+      }
+
+      // Any panel's take could then switch it, as the line's far end.
+      if is_held {
+        fail error.conflict("that destination is held", code: "held")
       }
 
       maps.add(edit router.tie_lines, line)
