@@ -1088,7 +1088,7 @@ fn expect_refusal(reply: Reply, fault: Fault, takes: [Take], desk: Desk) {
   expect reply.int_at("take.destination_id") == takes[fault.position].destination_id
   expect reply.status() == match fault.code {
     "forbidden" | "undecided" => 403
-    "no_free_tie_line" => 409
+    "held" | "no_free_tie_line" => 409
     else => 422
   }
 
@@ -1099,7 +1099,13 @@ fn expect_refusal(reply: Reply, fault: Fault, takes: [Take], desk: Desk) {
 fn Trial.send(edit self, desk_at: Int, takes: [Take]) {
   desk = @desks[desk_at]
   reply = send_takes(desk.client, takes)
-  next = @expected.after(desk.rules.map(saved => saved.1), takes) catch fault {
+  next = @expected.after(desk.id, desk.rules.map(saved => saved.1), takes) catch fault {
+    if fault.code == "held" {
+      id = takes[fault.position].destination_id
+      expect reply.int_at("hold.destination_id") == id
+      expect reply.int_at("hold.panel_id") == @expected.held[id].panel_id
+    }
+
     return expect_refusal(reply, fault, takes, desk)
   }
 
@@ -1121,6 +1127,39 @@ fn Trial.send(edit self, desk_at: Int, takes: [Take]) {
   told = json.decode<List<planning.Change>>(reply.json_at("changes"))
   expect Set.of(told) == Set.of(changes) and told.size == changes.size
   @expected = next
+}
+
+// If there's no desk at that place, the engineer sends it.
+fn Trial.release(edit self, desk_at: Int, ids: [Int]) {
+  desk = @desks.get(desk_at)
+  reply = release(desk?.client else @chief, ids)
+  freed = @expected.release(desk?.id, ids) catch fault {
+    expect refusal_of_release(reply).ends_with("{fault.code} for {ids[fault.position]}")
+    return
+  }
+
+  expect reply.json_at("released") == json.encode(freed)
+}
+
+fn Trial.expect_rows_of_model(self) {
+  expect Map.of(crosspoints(), ((source, destination)) => (destination, source))
+    == @expected.crosspoints
+  entries = test_db.rows("""
+    select concat_ws(' ', salvo_id, panel_id, destination_id, coalesce(previous_source_id, 0),
+      source_id, take_source_id, take_destination_id) from log_entry
+    """)
+  expect entries.filter_map(cells => cells[0]).sorted() == @entries.sorted()
+
+  shown = json.decode<List<Hold>>(@chief.get("/holds").json_at("items"))
+  expect Map.of(shown, it => (it.destination_id, (it.panel_id, it.mode, it.reason else "-")))
+    == Map.of_pairs(
+      @expected.held.map((id, it) => (id, (it.panel_id, it.terms.mode, it.terms.reason else "-")))
+    )
+  history = test_db.rows("""
+    select concat_ws(' ', action, destination_id, panel_id, mode, coalesce(reason, '-'),
+      coalesce(engineer, '-')) from hold_entry order by id
+    """)
+  expect history.filter_map(cells => cells[0]) == @expected.history
 }
 
 // Replaces or removes the rule at this place, or adds one if there's none there.
@@ -1190,13 +1229,27 @@ test "through salvos and engineers' edits, the replies, the crosspoints and the 
       }
     }
 
-    expect Map.of(crosspoints(), ((source, destination)) => (destination, source))
-      == trial.expected.crosspoints
-    entries = test_db.rows("""
-      select concat_ws(' ', salvo_id, panel_id, destination_id, coalesce(previous_source_id, 0),
-        source_id, take_source_id, take_destination_id) from log_entry
-      """)
-    expect entries.filter_map(cells => cells[0]).sorted() == trial.entries.sorted()
+    trial.expect_rows_of_model()
+  })
+}
+
+test "with holds and releases too, the replies, the holds and their history are the model's" (
+  seed: u32,
+) {
+  set_time_limit(5m)
+  with_server(() => {
+    var trial = Trial(), rng = random.new(seed)
+    for _ in 0..150 {
+      match rng.below(15) {
+        0 => trial.edit_rules(edit rng)
+        1 => trial.relabel(edit rng)
+        2 => trial.rewire(edit rng)
+        3..=5 => trial.release(rng.below(3), model.random_destinations(edit rng))
+        else => trial.send(rng.below(2), trial.expected.random_holds(edit rng))
+      }
+    }
+
+    trial.expect_rows_of_model()
   })
 }
 

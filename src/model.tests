@@ -1,6 +1,7 @@
-// A slow, plain version of the documented rules for salvos, on sample_plant.tests' ports. It
-// calls none of the program's code, and unlike that code, it records who holds each tie-line.
+// A slow, plain version of the documented rules for salvos and holds, on sample_plant.tests' ports.
+// It calls none of the program's code, and unlike that code, it records who holds each tie-line.
 import random
+import ./holds { Mode, Terms }
 import ./sample_plant { sample_lines, sample_port_ids }
 import ./wiring { Take, TieLine }
 
@@ -19,13 +20,18 @@ pub fn Ban.condition(self) -> Text {
 // `code` is as in README.md. A refusal for a rule also has that rule's place, and the two ports.
 pub data Fault { code: Text, position: Int, rule_at: Int? = none, checked: Take? = none }
 
+pub data Holding { panel_id: Int, terms: Terms }
+
 // `labels` has each source's category and each destination's level, and `holders` has the
-// destination that each tie-line is feeding, by the line's id.
+// destination that each tie-line is feeding, by the line's id. `held` has each destination's hold,
+// and `history` has a text for each entry, oldest first.
 pub data Model {
   labels: Map<Int, Text>,
   lines: List<TieLine> = sample_lines,
   holders: Map<Int, Int> = Map(),
   crosspoints: Map<Int, Int> = Map(),
+  held: Map<Int, Holding> = Map(),
+  history: List<Text> = [],
 }
 
 pub fn Model.new() -> Model {
@@ -34,16 +40,72 @@ pub fn Model.new() -> Model {
 }
 
 // Fails with a `Fault`, or returns the model as it is after the salvo.
-pub fn Model.after(self, bans: [Ban], takes: [Take]) -> Model {
+pub fn Model.after(self, panel_id: Int, bans: [Ban], takes: [Take]) -> Model {
   for position, _ in takes {
     if @bad_port(takes, position) is some(code) { fail Fault { code, position } }
   }
 
-  for position, wanted in takes { @check(bans, position, [wanted]) }
+  for position, wanted in takes { @check(bans, position, [Take { ..copy wanted, hold: none }]) }
+  for position, wanted in takes {
+    if @is_stopped(panel_id, bans, wanted) { fail Fault { code: "held", position } }
+  }
 
   // Too few lines is a fault whatever the rules say, and comes before what they say of a line.
   _ = @routed([], takes)
-  @routed(bans, takes)
+  var next = @routed(bans, takes)
+  for wanted in takes {
+    holding = Holding { panel_id, terms: wanted.hold else continue }
+    earlier = @held.get(wanted.destination_id)
+    if earlier == holding { continue }
+    next.held[wanted.destination_id] = holding
+    next.note(if earlier is none { "placed" } else { "changed" }, wanted.destination_id, "-")
+  }
+
+  next
+}
+
+fn Model.note(edit self, action: Str, id: Int, engineer: Str) {
+  Holding { panel_id, terms } = @held[id]
+  @history.push("{action} {id} {panel_id} {terms.mode.name} {terms.reason else "-"} {engineer}")
+}
+
+fn Model.is_stopped(self, panel_id: Int, bans: [Ban], wanted: Take) -> Bool {
+  holding = @held.get(wanted.destination_id) else return false
+  line = @lines.first_where(line => @holders.get(line.id) == wanted.destination_id)
+  shown = @crosspoints[line?.destination_id else wanted.destination_id]
+  disturbs = shown != wanted.source_id or (line is some(used) and not @suits(bans, used, wanted))
+  if not disturbs {
+    return holding.panel_id != panel_id and wanted.hold is not none
+  }
+
+  match holding.terms.mode {
+    :protect => holding.panel_id != panel_id
+    :lock => true
+  }
+}
+
+// Returns the ids that are freed, or fails with a `Fault` whose position is in `ids`. Without a
+// panel, it's the engineer chief's release.
+pub fn Model.release(edit self, panel_id: Int?, ids: [Int]) -> List<Int> {
+  for position, id in ids {
+    if not sample_port_ids().has(id) or id % 100 < 20 {
+      fail Fault { code: "unknown_destination", position }
+    }
+  }
+
+  for position, id in ids {
+    if panel_id is not none and @held.has(id) and @held[id].panel_id != panel_id {
+      fail Fault { code: "not_holder", position }
+    }
+  }
+
+  freed = sample_port_ids().sorted().filter(id => ids.has(id) and @held.has(id))
+  for id in freed {
+    @note("released", id, if panel_id is none { "chief" } else { "-" })
+    _ = @held.swap_remove(id)
+  }
+
+  freed
 }
 
 fn Model.routed(self, bans: [Ban], takes: [Take]) -> Model {
@@ -114,7 +176,10 @@ fn Model.suits(self, bans: [Ban], line: TieLine, wanted: Take) -> Bool {
 // Returns the take's crosspoints in the signal's order, or none if no tie-line is spare. If none of
 // those suits it, they're the ones that it's refused for.
 fn Model.route(edit self, bans: [Ban], wanted: Take) -> List<Take>? {
-  if wanted.source_id / 100 == wanted.destination_id / 100 { return [wanted] }
+  if wanted.source_id / 100 == wanted.destination_id / 100 {
+    return [Take { ..copy wanted, hold: none }]
+  }
+
   kept = @lines.first_where(line => @holders.get(line.id) == wanted.destination_id)
   spare = @lines.filter(line => links(line, wanted) and not @holders.has(line.id))
   line = try (kept else spare.min_by(line => (not @suits(bans, line, wanted), line.id)))
@@ -129,7 +194,7 @@ pub fn Model.objection_to(self, destination_id: Int, source_id: Int) -> Str? {
   }
 
   is_in_use = @holders.values().has(destination_id) or @crosspoints.values().has(source_id)
-  if is_in_use { "in_use" } else { none }
+  if is_in_use { "in_use" } else if @held.has(destination_id) { "held" } else { none }
 }
 
 // ## Generated salvos
@@ -160,6 +225,28 @@ pub fn random_takes(edit rng: random.Rng) -> List<Take> {
     source_id: sources[rng.below(sources.size)],
     destination_id: destinations[rng.below(destinations.size)],
   })
+}
+
+// Half of them ask for a hold, and half take what their destination already shows.
+pub fn Model.random_holds(self, edit rng: random.Rng) -> List<Take> {
+  var takes = random_takes(edit rng)
+  for edit wanted in takes {
+    if rng.below(2) == 0 and @crosspoints.get(wanted.destination_id) is some(near) {
+      line = @lines.first_where(line => line.source_id == near)
+      wanted.source_id = if line is some(used) { @crosspoints[used.destination_id] } else { near }
+    }
+
+    if rng.below(2) == 0 {
+      reasons: List<holds.Reason?> = [none, "News", "Sport"]
+      wanted.hold = Terms { mode: Mode.all[rng.below(2)], reason: reasons[rng.below(3)] }
+    }
+  }
+
+  takes
+}
+
+pub fn random_destinations(edit rng: random.Rng) -> List<Int> {
+  random_takes(edit rng).map(wanted => wanted.destination_id)
 }
 
 // It's about one category, one level, or both.

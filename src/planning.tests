@@ -1,4 +1,5 @@
 import random
+import ./holds { Hold }
 import ./model { Ban, Category, DrawnSalvo, Fault, Level, Model }
 import ./ports { Port }
 import ./sample_plant { sample_lines, sample_wiring, takes_of }
@@ -167,10 +168,25 @@ test "salvos are applied and refused as a plain model says" (salvos: List<Salvo>
 
 type Outcome = applied(Crosspoints) | refused(Fault)
 
-fn outcome_of(plant: Wiring, before: Crosspoints, bans: [Ban], takes: [Take]) -> Outcome {
+fn outcome_of(plant: Wiring, before: Model, panel_id: Int, bans: [Ban], takes: [Take]) -> Outcome {
+  held = Map.of_pairs(
+    before.held.map(
+      (destination_id, holding) => (
+        destination_id,
+        Hold {
+          destination_id,
+          panel_id: holding.panel_id,
+          panel: "A panel",
+          mode: holding.terms.mode,
+          reason: holding.terms.reason,
+          since: Moment.epoch(),
+        },
+      )
+    )
+  )
   texts = bans.map(ban => ban.condition())
   rules = rules_of(texts.map(text => text[..]))
-  made = plan(plant, before, Map(), 1, rules, takes) catch e {
+  made = plan(plant, before.crosspoints, held, panel_id, rules, takes) catch e {
     return :refused(match e {
       Unroutable(it) => Fault { code: it.obstacle.name, position: it.position }
       Held(it) => Fault { code: "held", position: it.position }
@@ -197,15 +213,15 @@ test "a salvo gets the tie-lines, or the one fault, that the model says" (
 
 // The plant has the model's labels. A salvo that the rules refuse is then sent without them, to
 // keep the tie-lines busy.
-fn compare_with(edit expected: Model, bans: [Ban], takes: [Take]) {
+fn compare_with(edit expected: Model, bans: [Ban], takes: [Take], panel_id: Int = 1) {
   var plant = sample_wiring()
   for id in sample_plant.sample_port_ids() {
     plant.ports[id] = Port(sample_plant.labeled_port(id, expected.labels.get(id)))
   }
 
   for rules in [bans, []] {
-    outcome = outcome_of(plant, expected.crosspoints, rules, takes)
-    expected = expected.after(rules, takes) catch fault {
+    outcome = outcome_of(plant, expected, panel_id, rules, takes)
+    expected = expected.after(panel_id, rules, takes) catch fault {
       expect outcome == :refused(fault)
       continue
     }
@@ -240,5 +256,28 @@ test "however the rules tell tie-lines apart, a salvo gets the ones that the mod
 
     bans = List.filled_by(1 + rng.below(2), _ => model.random_ban(edit rng))
     compare_with(edit expected, bans, takes)
+  }
+}
+
+// The older line from router 1 to router 2 has no labels, so many rules would move a route off it.
+test "holds stop the takes that the model says, and no held route is ever switched" (seed: u32) {
+  var expected = Model(), rng = random.new(seed)
+  expected.labels.retain((id, _) => id is not 127 | 217)
+  for _ in 0..40 {
+    if rng.below(5) == 0 {
+      _ = expected.release(none, model.random_destinations(edit rng)) catch _ { continue }
+    }
+
+    (before, panel_id) = (copy expected, 1 + rng.below(2))
+    bans = List.filled_by(rng.below(2), _ => model.random_ban(edit rng))
+    compare_with(edit expected, bans, before.random_holds(edit rng), panel_id)
+
+    for id, holding in before.held {
+      if holding.panel_id == panel_id and holding.terms.mode is :protect { continue }
+      line = sample_lines.first_where(line => line.source_id == before.crosspoints[id])
+      for step in [id, line?.destination_id else id] {
+        expect expected.crosspoints[step] == before.crosspoints[step]
+      }
+    }
   }
 }
