@@ -1749,6 +1749,169 @@ test "a salvo has 30 s once it's its turn, however long it waited for that" {
   })
 }
 
+// ## Holds under races and failures
+
+test "when ten panels protect one destination at once, one gets it" {
+  with_on_air(plant => {
+    OnAir { chief, master, tx, .. } = plant
+    rivals = List.filled_by(10, i => {
+      id = created_id(chief.post("/panels", named("Panel {i}")))
+      (with_key("panel {i}", add_key(chief, id)), add_source(chief, master, "VTR {i}", "tape"))
+    })
+
+    replies = tasks.map(rivals, ((panel, source)) => send_one(panel, holding(source, tx, :protect)))
+    winner = replies.find_where(reply => reply.status() == 200) else panic("one won")
+    expect replies.count(reply => reply.status() == 409 and reply.text_at("code") == "held") == 9
+    expect logged() == [(rivals[winner].1, tx)] and plant.history("action") == `"placed"`
+  })
+}
+
+test "salvos that were already waiting are stopped by a hold that's placed ahead of them" {
+  with_station(station => {
+    Station { panel, program, camera, monitor, .. } = station
+    other = station.add_free_panel("Desk")
+    (placed, refusals, _) = station.during_backlog(
+      () => send_one(panel, holding(program, monitor, :lock)),
+      () => tasks.map([panel, other, other], client => refusal_in(send(client, [
+        (camera, monitor),
+      ]))),
+    )
+    expect placed.status() == 200 and refusals.all(refusal => refusal == "409 held for take 0")
+    expect logged() == [(program, monitor)]
+  })
+}
+
+// An engineer's calls don't wait in a salvo's lines, so only the router's lock keeps these apart.
+test "neither a tie-line nor a release overtakes a hold that's being placed or changed" {
+  with_on_air(plant => {
+    OnAir { chief, mcr, cam, blk, mon, .. } = plant
+    lock =
+      each<sql.Statement>("lock st_group in exclusive mode", "lock hold_entry in exclusive mode")
+    (placed, linked) =
+      overlap(lock, () => send_one(mcr, holding(blk, mon, :lock)), () => link(chief, mon, cam))
+    expect placed.status() == 200 and linked.text_at("code") == "held"
+
+    (changed, freed) =
+      overlap(lock, () => send_one(mcr, holding(blk, mon, :protect)), () => released(chief, [mon]))
+    expect changed.status() == 200 and freed == [mon] and holds_saved() == []
+    expect plant.history("action") == `"released" "changed" "placed"`
+    expect plant.history("mode") == `"protect" "protect" "lock"`
+  })
+}
+
+test "when a panel and an engineer release one hold at once, only one of them frees it" {
+  with_on_air(plant => {
+    OnAir { chief, mcr, blk, mon, .. } = plant
+    expect send_one(mcr, holding(blk, mon, :lock)).status() == 200
+    (first, second) = each((mcr, chief), (chief, mcr))
+    expect overlap(
+      "lock hold in exclusive mode",
+      () => released(first, [mon]),
+      () => released(second, [mon]),
+    ) == ([mon], [])
+    expect plant.history("action") == `"released" "placed"`
+  })
+}
+
+test "a panel's release waits behind its salvos, and counts as one of its 64 calls" {
+  with_station(station => {
+    Station { panel, camera, monitor, black, wall, .. } = station
+
+    // The hold is on another router, and isn't there until the last of the salvos has its turn.
+    (statuses, (freed, extra), _) = station.during_backlog(
+      () => tasks.map_index(63, i => {
+        if i < 62 { return send(panel, [(camera, monitor)]).status() }
+        wait(300ms)
+        send_one(panel, holding(black, wall, :lock)).status()
+      }),
+      () => tasks.all(
+        () => released(panel, [wall]),
+        () => {
+          wait(200ms)
+          [release(panel, [wall]).status(), send(panel, [(black, wall)]).status()]
+        },
+      ),
+    )
+    expect statuses == List.filled(63, 200) and freed == [wall] and extra == [429, 429]
+  })
+}
+
+test "a release that's waiting frees nothing once its key is revoked" {
+  with_station(station => {
+    Station { chief, panel, camera, monitor, black, wall, .. } = station
+    doomed = add_key(chief, station.panel_id)
+    expect send_one(panel, holding(black, wall, :lock)).status() == 200
+    (_, (status, _), _) = station.during_backlog(
+      () => send(panel, [(camera, monitor)]),
+      () => tasks.all(
+        () => release(with_key("doomed", doomed), [wall]).status(),
+        () => {
+          wait(200ms)
+          expect chief.delete("/panels/{station.panel_id}/keys/{doomed.text_at("id")}").status()
+            == 204
+        },
+      ),
+    )
+    expect status == 401 and holds_saved().size == 1
+  })
+}
+
+// There are more of them than the server has connections to the database.
+test "engineers' releases go ahead of a backlog, and hold up no other router while they wait" {
+  with_station(station => {
+    Station { chief, panel, program, camera, monitor, black, wall, .. } = station
+    other = station.add_free_panel("MCR")
+    ((statuses, freed), status, was_prompt) = station.during_backlog(
+      () => tasks.all(
+        () => tasks.map_index(20, i => {
+          send_one(panel, holding([program, camera][i % 2], monitor, :protect)).status()
+        }),
+        () => tasks.map_index(20, _ => {
+          wait(300ms)
+          released(chief, [monitor])
+        }),
+      ),
+      () => send(other, [(black, wall)]).status(),
+    )
+    expect status == 200 and was_prompt and statuses == List.filled(20, 200)
+
+    // They all came between the first salvo and the second, which placed the hold again.
+    expect freed.flat_map(ids => ids) == [monitor] and holds_saved().size == 1
+    salvo_ids = test_db.rows("select salvo_id from hold_entry order by id")
+    expect salvo_ids == [["1"], [none], ["3"]]
+  })
+}
+
+test "whatever fails, holds are placed or released with their entries, all or none" {
+  set_time_limit(5m)
+  with_station(station => {
+    Station { camera, monitor, black, wall, .. } = station
+    takes = [holding(camera, monitor, :lock), holding(black, wall, :protect)]
+    is_release = each(false, true)
+    if is_release { expect send_takes(station.panel, takes).status() == 200 }
+
+    panel = station.panel.with_header("idempotency-key", "k")
+    (before, after) = if is_release { ((2, 2, 2), (2, 0, 4)) } else { ((0, 0, 0), (2, 2, 2)) }
+    sent = simulate(() => place_or_release(panel, takes, is_release))
+    expect row_counts() == after or (row_counts() == before and sent.end is not :status(200))
+
+    expect becomes_true(1m, () => place_or_release(panel, takes, is_release).end is :status(200))
+    expect row_counts() == after
+  })
+}
+
+fn place_or_release(panel: TestClient, takes: [Take], is_release: Bool) -> Reply {
+  if not is_release { return send_takes(panel, takes) }
+  release(panel, takes.map(wanted => wanted.destination_id))
+}
+
+// Counts the crosspoints, the holds, and the entries in their history.
+fn row_counts() -> (Int, Int, Int) {
+  (crosspoints().size, holds_saved().size, test_db.rows("select id from hold_entry").size)
+}
+
+// ## The database's own rules
+
 // The message names the rule or the constraint that refused the write.
 fn failure_of<T: Owned>(write: fn() -> T fails error.Error) -> Text {
   _ = write() catch e { return e.operator_message() }

@@ -26,22 +26,13 @@ pub fn wait_then<R: Owned>(
 ) -> R {
   panel = "panel {api_keys_sql.device_of(caller)}"
   slots.try_run(open_calls, panel, () => in_line(panel, () => {
-    router_ids = routers_in_order(port_ids)
-    in_lines("router", router_ids, () => {
-      // Any engineers who are waiting go first.
-      for id in router_ids {
-        in_line("engineers {id}", () => {})
-      }
-
-      tasks.limit_waits(turn_limit, work)
-    })
+    in_routers_lines(routers_in_order(port_ids), work)
   })) else fail too_many_calls()
 }
 
 // Runs an engineer's `work` ahead of the panels' calls that are waiting for these ports' routers.
-// Engineers have a line of their own at each, so that only one of them waits at its lock.
 pub fn go_ahead<R: Owned>(port_ids: [Int], work: fn() -> R fails error.Error) -> R {
-  in_lines("engineers", routers_in_order(port_ids), () => tasks.limit_waits(turn_limit, work))
+  in_engineers_lines(routers_in_order(port_ids), work)
 }
 
 // As with the locks, everyone goes in the same order, so nobody deadlocks.
@@ -49,17 +40,38 @@ fn routers_in_order(port_ids: [Int]) -> List<Int> {
   db.snapshot(tx => access.routers_of(edit tx, port_ids)).sorted()
 }
 
-fn in_lines<R>(kind: Str, ids: [Int], work: fn() -> R fails error.Error) -> R fails error.Error {
-  first = ids.first() else return work()
+fn in_routers_lines<R>(ids: [Int], work: fn() -> R fails error.Error) -> R fails error.Error {
+  first = ids.first() else return tasks.limit_waits(turn_limit, work)
+  in_line("router {first}", () => {
+    in_gate(first, whole_gate, () => {})
 
-  // allow(may-not-terminate): each call has one id fewer, and a salvo names at most 2,000.
-  in_line("{kind} {first}", () => in_lines(kind, ids[1..], work))
+    // allow(may-not-terminate): each call has one id fewer, and a salvo names at most 2,000.
+    in_routers_lines(ids[1..], work)
+  })
+}
+
+// Engineers have a line of their own, so that only one of them waits at a router's lock.
+fn in_engineers_lines<R>(ids: [Int], work: fn() -> R fails error.Error) -> R fails error.Error {
+  first = ids.first() else return tasks.limit_waits(turn_limit, work)
+
+  // allow(may-not-terminate): each call has one id fewer, and a release names at most 1,000.
+  in_gate(first, 1, () => in_line("engineers {first}", () => in_engineers_lines(ids[1..], work)))
 }
 
 fn in_line<R>(name: Str, work: fn() -> R fails error.Error) -> R {
-  slots.run_when_free(name, () => 1, time_limit, work)
-    else fail error.unavailable("a call's turn didn't come in time")
+  slots.run_when_free(name, () => 1, time_limit, work) else fail too_late()
 }
+
+// An engineer's call stands in a router's gate until it's done, and a panel's needs the whole gate
+// to pass. One line for both wouldn't do, since a line has its callers take turns.
+const whole_gate = 1 << 30
+
+fn in_gate<R>(router_id: Int, width: Size, work: fn() -> R fails error.Error) -> R {
+  slots.run_when_free_by_size("gate {router_id}", width, whole_gate, time_limit, work)
+    else fail too_late()
+}
+
+fn too_late() -> error.Error { error.unavailable("a call's turn didn't come in time") }
 
 fn too_many_calls() -> error.Error {
   refusal =
