@@ -1,6 +1,6 @@
 #!/usr/bin/env python3
-# Times takes and a revocation beside backlogs of large salvos, on two copies of the built server.
-# It needs a quiet machine, so the gate doesn't run it. README.md says how to.
+# Times takes, a revocation and a release beside backlogs of large salvos, on two copies of the built
+# server. It needs a quiet machine, so the gate doesn't run it. README.md says how to.
 import collections
 import pathlib
 import statistics
@@ -56,13 +56,14 @@ def takes_beside_backlogs():
         assert set(statuses) == {200} and took < 3 * usual, statuses
 
 
+def last_salvo_id():
+    return call(load.chief, "GET", "/log?limit=1")[1]["items"][0]["salvo_id"]
+
+
 def revocation_in_a_backlog(ports):
     panel, key = add_panel(f"Revoked on {len(ports)}")
     keys = f"/panels/{panel}/keys"
     key_id = call(load.chief, "GET", keys)[1]["items"][0]["id"]
-
-    def last_salvo_id():
-        return call(load.chief, "GET", "/log?limit=1")[1]["items"][0]["salvo_id"]
 
     def revoke():
         before, began = last_salvo_id(), time.time()
@@ -78,10 +79,28 @@ def revocation_in_a_backlog(ports):
     assert set(statuses) == {200, 401} and statuses[401] == 64, statuses
 
 
+def release_in_a_backlog(ports):
+    key = add_panel(f"Released on {len(ports)}")[1]
+    lock = {"source_id": sources[0], "destination_id": on_air, "hold": {"mode": "lock"}}
+    assert call(key, "POST", "/takes", lock)[0] == 200
+
+    def release():
+        before, began = last_salvo_id(), time.time()
+        assert call(load.chief, "POST", "/releases", {"destination_ids": [on_air]}) == (200, {"released": [on_air]})
+        print(f"an engineer's release with 64 salvos open on {len(ports)} of the copies: {time.time() - began:.2f} s")
+        assert last_salvo_id() - before <= len(ports) + 1
+
+    _, statuses = beside([(key, ports[n % len(ports)]) for n in range(64)], release)
+    assert set(statuses) == {200}, statuses
+
+
 with load.two_copies():
     studio, sources, destinations = add_router("Studio", 500, {})
     _, master_sources, (wall, _) = add_router("Master", 2, {})
+    on_air = load.add(f"/routers/{studio}/ports", {"kind": "destination", "name": "TX"})["id"]
     other_key = add_panel("MCR")[1]
     takes_beside_backlogs()
     revocation_in_a_backlog(PORTS[:1])
     revocation_in_a_backlog(PORTS)
+    release_in_a_backlog(PORTS[:1])
+    release_in_a_backlog(PORTS)

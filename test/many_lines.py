@@ -1,6 +1,6 @@
 #!/usr/bin/env python3
 # Sends the largest salvo over 1,000 tie-lines, under the most rules. Half of its takes have to pass
-# over the 500 oldest lines, which only the newest rule forbids.
+# over the 500 oldest lines, which only the newest rule forbids. Then it locks those routes.
 import time
 
 from load import add, add_panel, call, crosspoints_of, link, salvo, two_copies
@@ -35,3 +35,11 @@ with two_copies():
     shown = crosspoints_of([master])
     assert [(each["origin_id"], each["destination_id"]) for each in shown] == pairs
     assert [each["source_id"] for each in shown] == arrivals["uhd"] + arrivals["hd"]
+
+    # The second time, each take's line is also tested to see whether it would disturb its hold.
+    locks = {"takes": [take | {"hold": {"mode": "lock"}} for take in salvo(pairs)["takes"]]}
+    for name in ["locking them", "locking them again"]:
+        began = time.time()
+        status, reply = call(key, "POST", "/salvos", locks)
+        print(f"{name}: {time.time() - began:.2f} s")
+        assert status == 200 and reply["changes"] == [], reply

@@ -1,0 +1,102 @@
+#!/usr/bin/env python3
+# Holds on two copies of the built server: the largest salvo and release, and panels that compete for
+# destinations. Only two copies make panels meet at the database's locks.
+import random
+import time
+from concurrent.futures import ThreadPoolExecutor
+
+import load
+from load import PORTS, add_panel, add_router, call, crosspoints_of, link, list_all, salvo, two_copies
+
+
+def holding(pairs, mode, reason=None):
+    return {"takes": [take | {"hold": {"mode": mode, "reason": reason}} for take in salvo(pairs)["takes"]]}
+
+
+def timed(name, *request, **options):
+    began = time.time()
+    status, reply = call(*request, **options)
+    print(f"{name}: {time.time() - began:.3f} s")
+    assert status == 200, (name, status, reply)
+    return reply
+
+
+def history_of(destinations):
+    wanted = set(destinations)
+    return [entry for entry in reversed(list_all("/hold-log")) if entry["destination_id"] in wanted]
+
+
+def largest_salvo_and_release():
+    hall, sources, destinations = add_router("Hall", 1000, {})
+    key = add_panel("Large")[1]
+
+    # JSON spells each of these characters in 12 bytes.
+    reason = "📺" * 100
+    request = (key, "POST", "/salvos", holding(zip(sources, destinations), "lock", reason))
+    first = timed("locking 1000 destinations", *request, key="lock")
+    shown = list_all("/holds")
+    assert [(each["destination_id"], each["reason"]) for each in shown] == [(each, reason) for each in destinations]
+    assert [each["hold"] for each in crosspoints_of([hall])] == shown
+
+    freed = timed("releasing them", key, "POST", "/releases", {"destination_ids": destinations[::-1]})
+    assert freed == {"released": destinations}
+    assert call(*request, port=PORTS[1], key="lock") == (200, first) and list_all("/holds") == []
+    assert [entry["action"] for entry in history_of(destinations)] == ["placed"] * 1000 + ["released"] * 1000
+
+    timed("protecting them", key, "POST", "/salvos", holding(zip(sources, destinations), "protect"))
+    timed("switching and locking them", key, "POST", "/salvos", holding(zip(sources[::-1], destinations), "lock"))
+    assert timed("an engineer's release", load.chief, "POST", "/releases", {"destination_ids": destinations}) == freed
+
+
+def ten_at_once(keys):
+    router, sources, destinations = add_router("Master", 10, {})
+    for destination in destinations:
+        def protect(n):
+            return call(keys[n], "POST", "/salvos", holding([(sources[n], destination)], "protect"), port=PORTS[n % 2])
+
+        with ThreadPoolExecutor(10) as pool:
+            outcomes = [(status, reply.get("code")) for status, reply in pool.map(protect, range(10))]
+        assert sorted(outcomes) == [(200, None)] + [(409, "held")] * 9, outcomes
+        assert crosspoints_of([router])[-1]["origin_id"] == sources[outcomes.index((200, None))]
+    assert [entry["destination_id"] for entry in history_of(destinations)] == destinations
+
+
+def held_routes_stay(keys):
+    """Each panel that gets a hold watches its route for a while, as the others try to take it."""
+    studio, sources, leaving = add_router("Studio", 4, {})
+    booth, local, destinations = add_router("Booth", 4, {})
+    link(leaving, local, 2)
+
+    def route_to(destination):
+        return next(each for each in crosspoints_of([booth]) if each["destination_id"] == destination)
+
+    def operate(number):
+        rng, key, port, placed = random.Random(number), keys[number], PORTS[number % 2], 0
+        for _ in range(40):
+            source, destination = rng.choice(sources + local), rng.choice(destinations)
+            mode = rng.choice(["protect", "lock", None])
+            body = holding([(source, destination)], mode) if mode else salvo([(source, destination)])
+            status, reply = call(key, "POST", "/salvos", body, port=port)
+            assert status == 200 or reply["code"] in ("held", "no_free_tie_line"), (status, reply)
+            if status != 200 or not mode:
+                continue
+            placed += 1
+            route = route_to(destination)
+            time.sleep(0.02)
+            assert route["origin_id"] == source and route_to(destination) == route
+            releaser = rng.choice([key, load.chief])
+            freed = call(releaser, "POST", "/releases", {"destination_ids": [destination]}, port=rng.choice(PORTS))
+            assert freed == (200, {"released": [destination]}), freed
+        return placed
+
+    with ThreadPoolExecutor(len(keys)) as pool:
+        placed = sum(pool.map(operate, range(len(keys))))
+    print(f"400 takes from 10 panels placed {placed} holds")
+    assert placed > 10 and len(history_of(destinations)) == 2 * placed
+
+
+with two_copies():
+    largest_salvo_and_release()
+    keys = [add_panel(f"Panel {n}")[1] for n in range(10)]
+    ten_at_once(keys)
+    held_routes_stay(keys)
