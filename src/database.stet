@@ -182,6 +182,7 @@ pub Migrations is db.Schema {
           salvo_id bigint check ((salvo_id is null) = (action = 'released')),
           engineer text check (engineer is null or action = 'released'));
         create index hold_entry_by_destination on hold_entry (destination_id, id);
+        create index newest_hold_entry on hold_entry (destination_id, (-id));
         create index hold_entry_by_panel on hold_entry (panel_id, id)
         """,
     ),
@@ -189,12 +190,14 @@ pub Migrations is db.Schema {
     db_rules.on_delete("hold_entry_is_never_removed", "hold_entry", "false"),
 
     // A hold can't be placed, changed or released unless its destination's newest entry says so.
+    // By `id desc`, Postgres may look for that by reading the whole history backward, but only
+    // newest_hold_entry has the order `-id`.
     db_rules.on_insert(
       "placing_has_an_entry",
       "hold",
       """
         (select action = 'placed' and made_at = new.since from hold_entry
-          where destination_id = new.destination_id order by id desc limit 1)
+          where destination_id = new.destination_id order by -id limit 1)
         """,
     ),
     db_rules.on_update(
@@ -203,7 +206,7 @@ pub Migrations is db.Schema {
       """
         (new.destination_id, new.panel_id, new.since) = (old.destination_id, old.panel_id, old.since)
         and (select action = 'changed' and mode = new.mode and reason is not distinct from new.reason
-          from hold_entry where destination_id = new.destination_id order by id desc limit 1)
+          from hold_entry where destination_id = new.destination_id order by -id limit 1)
         """,
     ),
     db_rules.on_delete(
@@ -212,7 +215,7 @@ pub Migrations is db.Schema {
       """
         (select action = 'released' and panel_id = old.panel_id and mode = old.mode
             and reason is not distinct from old.reason
-          from hold_entry where destination_id = old.destination_id order by id desc limit 1)
+          from hold_entry where destination_id = old.destination_id order by -id limit 1)
         """,
     ),
 
@@ -238,8 +241,8 @@ pub Migrations is db.Schema {
               when 'changed' then action <> 'released'
                 and (mode <> new.mode or reason is distinct from new.reason)
               else action <> 'released' end
-            from hold_entry where destination_id = new.destination_id and id < new.id
-            order by id desc limit 1),
+            from hold_entry where destination_id = new.destination_id and -id > -new.id
+            order by -id limit 1),
           new.action = 'placed')
         """,
     ),

@@ -20,8 +20,9 @@ with scenarios
 // The test database accepts any client, so its password is empty.
 with Keys, KeyChecks = FakeKeys.with_keys([("DATABASE_URL", "".bytes)])
 
+const admin: List<Text> = ["ADMIN_NAME=chief", "ADMIN_PASSWORD=the password of chief"]
+
 fn with_server(scene: fn()) {
-  admin = ["ADMIN_NAME=chief", "ADMIN_PASSWORD=the password of chief"]
   test_db.run(main, database.Migrations.steps, settings: admin, scene)
 }
 
@@ -2052,6 +2053,27 @@ test "the database refuses a write that would make the holds' history wrong" {
     }
 
     expect holds_saved() == ["{tx} {mcr_id} lock"] and plant.history("action") == `"placed"`
+  })
+}
+
+test "a database from before holds opens with its routes, and nothing held" {
+  older = database.Migrations.steps[..21]
+  inserts: Sql = """
+    insert into router (name) values ('Master');
+    insert into panel (name) values ('MCR');
+    insert into port (router_id, kind, name, attributes)
+      values (1, 'source', 'BLK', '\{}'), (1, 'destination', 'TX', '\{}');
+    with switched as (insert into crosspoint values (1, 2, 1, nextval('salvo_id')))
+    insert into log_entry (salvo_id, panel_id, made_at, router_id, destination_id, source_id,
+      take_source_id, take_destination_id) values (1, 1, now(), 1, 2, 1, 1, 2)
+    """
+  test_db.run(main, older, settings: admin, inserts: [inserts], () => {
+    chief = log_in("chief")
+    expect chief.get("/routers/1/crosspoints").json_at("items")
+      == `[{"destination_id":2,"source_id":1,"origin_id":1,"hold":null}]`
+    mcr = with_key("mcr", add_key(chief, 1))
+    expect send_one(mcr, holding(1, 2, :lock)).int_at("changes.size") == 0
+    expect holds_saved() == ["2 1 lock"]
   })
 }
 
