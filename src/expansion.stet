@@ -32,6 +32,13 @@ spec fn has_a_fit_line(
       or line == plant.line_feeding(before, wanted.destination_id))
 }
 
+// Whether the take spans routers, if its destination has gone onto a tie-line.
+spec fn needs_its_line(plant: Wiring, before: Crosspoints, now: Crosspoints, wanted: Take) -> Bool {
+  plant.line_feeding(now, wanted.destination_id) is none
+    or now.get(wanted.destination_id) == before.get(wanted.destination_id)
+    or plant.link_of_take(wanted).0 != plant.link_of_take(wanted).1
+}
+
 // Whether `now` has the takes' tie-lines as they may be once the first `done` have theirs. Each
 // later take has only a line that it keeps.
 spec fn is_partway(
@@ -144,6 +151,11 @@ fn expand(plant: Wiring, before: Crosspoints, rules: [Rule], takes: [Take]) -> C
     }
   }
 
+  // Only a take that spans routers is given a line.
+  claim if succeeds {
+    every wanted in takes { needs_its_line(plant, before, result, wanted) }
+  }
+
   var after = release(plant, before, rules, takes)
   var spare = plant.idle_lines(after)
   for position, wanted in takes {
@@ -154,6 +166,7 @@ fn expand(plant: Wiring, before: Crosspoints, rules: [Rule], takes: [Take]) -> C
     }
 
     invariant is_partway(plant, rules, before, takes, position, after)
+    invariant every other in takes { needs_its_line(plant, before, after, other) }
     invariant plant.shares_no_line(after) and plant.switches_within_routers(before, after)
     invariant every i in 0..position {
       plant.origin(after, takes[i].destination_id) == takes[i].source_id

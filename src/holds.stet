@@ -84,6 +84,21 @@ pub fn place(edit tx: Tx, panel: Panel, held: Holds, takes: [Take], salvo_id: In
   _ = tx.insert_all(panel.history_to_write(), entries)
 }
 
+spec fn is_news(held: Holds, wanted: Take) -> Bool {
+  wanted.hold is some(terms)
+    and not (held.get(wanted.destination_id) is some(hold)
+      and hold.mode == terms.mode
+      and hold.reason == terms.reason)
+}
+
+spec fn Entry.describes(self, held: Holds, wanted: Take) -> Bool {
+  wanted.hold is some(terms)
+    and @destination_id == wanted.destination_id
+    and @mode == terms.mode
+    and @reason == terms.reason
+    and @action == if held.has(@destination_id) { Action.changed } else { Action.placed }
+}
+
 fn entries_for_salvo(
   held: Holds,
   panel_id: Int,
@@ -91,6 +106,18 @@ fn entries_for_salvo(
   salvo_id: Int,
   made_at: Moment,
 ) -> List<Entry> {
+  // Each take whose hold is new or differs has an entry, and there are no more than that.
+  claim result.size == takes.count(wanted => is_news(held, wanted))
+  claim every wanted in takes {
+    if is_news(held, wanted) {
+      any entry in result { entry.describes(held, wanted) }
+    }
+  }
+
+  claim every entry in result {
+    entry.panel_id == panel_id and entry.salvo_id == salvo_id and entry.engineer is none
+  }
+
   takes.filter_map(wanted => {
     Terms { mode, reason } = try wanted.hold
     destination_id = wanted.destination_id
@@ -119,7 +146,45 @@ pub fn release(edit tx: Tx, releaser: Releaser, ids: [Int]) -> List<Int> {
   freed
 }
 
+spec fn may_release(who: Who, held: Holds, id: Int) -> Bool {
+  if who is :panel(panel_id) and held.get(id) is some(hold) { hold.panel_id == panel_id }
+}
+
 fn entries_for_release(held: Holds, who: Who, ids: [Int], made_at: Moment) -> List<Entry> {
+  // Only a panel is refused, and just when it names another's hold. The first of those is given.
+  claim succeeds == every id in ids { may_release(who, held, id) }
+  claim if fails NotHolder(refusal) {
+    any at in 0..ids.size {
+      ids[at] == refusal.destination_id
+        and not may_release(who, held, ids[at])
+        and every id in ids[..at] { may_release(who, held, id) }
+    }
+  }
+
+  // Each hold that's named has one entry, which says what it was and who released it.
+  claim if succeeds {
+    result.all_distinct(entry => entry.destination_id) and every id in ids {
+      if held.has(id) {
+        any entry in result { entry.destination_id == id }
+      }
+    }
+  }
+
+  claim if succeeds {
+    every entry in result {
+      ids.has(entry.destination_id)
+        and held.get(entry.destination_id) is some(hold)
+        and entry.action is :released
+        and entry.panel_id == hold.panel_id
+        and entry.mode == hold.mode
+        and entry.reason == hold.reason
+        and match who {
+          :panel(id) => entry.panel_id == id and entry.engineer is none
+          :engineer(name) => entry.engineer == name
+        }
+    }
+  }
+
   if who is :panel(panel_id) {
     for id in ids {
       hold = held.get(id) else continue
@@ -128,7 +193,7 @@ fn entries_for_release(held: Holds, who: Who, ids: [Int], made_at: Moment) -> Li
   }
 
   engineer: Text? = if who is :engineer(name) { name } else { none }
-  held.keys().sorted().map(destination_id => {
+  held.keys().filter(id => ids.has(id)).sorted().map(destination_id => {
     Hold { panel_id, mode, reason, .. } = held[destination_id]
     Entry {
       action: :released,

@@ -14,6 +14,7 @@ import server/slots
 import ./access
 import ./database
 import ./engineers
+import ./holds
 import ./panels
 import ./releases
 import ./review
@@ -47,6 +48,20 @@ claim before switching.remove_tie_line(_, _, to_router_id, _) inside db.change {
 // Nothing else can add to the log, and without an entry the database lets no crosspoint change.
 claim never uses access.Panel.log except [switching.add_to_log]
 claim never uses switching.add_to_log except [switching.apply_salvo]
+
+// Whichever route releases holds, it admits the caller and locks routers in the same transaction.
+claim before holds.release(_, releaser, _) inside db.change {
+  last access.admit_releaser(_, _) returned admitted
+    and admitted.who == releaser.who
+    and access.lock_routers returned _
+}
+
+// Only a salvo and a release write holds and their history.
+claim never uses access.Panel.holds except [holds.place]
+claim never uses access.Panel.history_to_write except [holds.place]
+claim never uses holds.place except [switching.apply_salvo]
+claim never uses access.Releaser.holds except [holds.release]
+claim never uses access.Releaser.history_to_write except [holds.release]
 
 const admin_role = 1
 

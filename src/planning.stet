@@ -65,6 +65,59 @@ spec fn is_first_on_a_take(breach: Breach, plant: Wiring, rules: [Rule], takes: 
     and allows(plant, rules[..breach.rule_at], wanted.source_id, wanted.destination_id)
 }
 
+// Whether the take's destination already shows its source, with no tie-line to get or give up.
+spec fn changes_nothing(plant: Wiring, before: Crosspoints, rules: [Rule], wanted: Take) -> Bool {
+  plant.origin(before, wanted.destination_id) == wanted.source_id
+    and if plant.line_feeding(before, wanted.destination_id) is none {
+      plant.link_of_take(wanted).0 == plant.link_of_take(wanted).1
+    } else {
+      is_suited(plant, rules, before, wanted)
+    }
+}
+
+spec fn holds_allow(
+  plant: Wiring,
+  before: Crosspoints,
+  held: Holds,
+  panel_id: Int,
+  rules: [Rule],
+  takes: [Take],
+) -> Bool {
+  every wanted in takes {
+    if held.get(wanted.destination_id) is some(hold) {
+      if changes_nothing(plant, before, rules, wanted) {
+        hold.panel_id == panel_id or wanted.hold is none
+      } else {
+        hold.panel_id == panel_id and hold.mode is :protect
+      }
+    }
+  }
+}
+
+// The refusal has the hold that stops the named take, and none stops an earlier take.
+spec fn is_first_held(
+  refusal: Held,
+  plant: Wiring,
+  before: Crosspoints,
+  held: Holds,
+  panel_id: Int,
+  rules: [Rule],
+  takes: [Take],
+) -> Bool {
+  takes.get(refusal.position) is some(wanted)
+    and held.get(wanted.destination_id) == refusal.hold
+    and not holds_allow(plant, before, held, panel_id, rules, [wanted])
+    and holds_allow(plant, before, held, panel_id, rules, takes[..refusal.position])
+}
+
+// Whether this destination's crosspoint is as it was, and so is the one at its tie-line's far end.
+spec fn keeps_route(plant: Wiring, before: Crosspoints, after: Crosspoints, id: Int) -> Bool {
+  after.get(id) == before.get(id)
+    and if plant.line_feeding(before, id) is some(line) {
+      after.get(line.destination_id) == before.get(line.destination_id)
+    }
+}
+
 // There's one change for each crosspoint that differs, with its old and new sources, and no other.
 spec fn lists_the_differences(changes: [Change], before: Crosspoints, after: Crosspoints) -> Bool {
   (every id: Int {
@@ -138,18 +191,47 @@ pub fn plan(
     every wanted in takes { has_a_fit_line(plant, rules, before, result.after, wanted) }
   }
 
+  // No crosspoint of a held route changes, except by the holder's own take under `protect`. `held`
+  // needn't have the holds that the takes don't name, since those routes are all left alone.
+  claim if succeeds {
+    every id: Int {
+      plant.feeds_a_line(id)
+        or keeps_route(plant, before, result.after, id)
+        or (wiring.names(takes, id)
+          and if held.get(id) is some(hold) { hold.panel_id == panel_id and hold.mode is :protect })
+    }
+  }
+
+  // No hold is taken over.
+  claim if succeeds {
+    every wanted in takes {
+      if wanted.hold is not none and held.get(wanted.destination_id) is some(hold) {
+        hold.panel_id == panel_id
+      }
+    }
+  }
+
   claim if succeeds { lists_the_differences(result.changes, before, result.after) }
 
   // Each refusal is true of the take that it names, and is the first in NOTES.md's order. A bad
   // port comes before any other fault.
   claim if succeeds {
-    plant.are_plain(takes) and plant.has_enough_lines(before, takes)
+    plant.are_plain(takes)
+      and holds_allow(plant, before, held, panel_id, rules, takes)
+      and plant.has_enough_lines(before, takes)
+  }
+
+  claim if fails Held(refusal) {
+    plant.are_plain(takes)
+      and allows_each(plant, rules, takes)
+      and is_first_held(refusal, plant, before, held, panel_id, rules, takes)
   }
 
   claim if fails Unroutable(refusal) {
     if refusal.obstacle is :no_free_tie_line {
       plant.are_plain(takes)
         and allows_each(plant, rules, takes)
+        and holds_allow(plant, before, held, panel_id, rules, takes)
         and plant.is_first_to_run_short(before, takes, refusal.position)
     } else {
       plant.is_first_bad_port(takes, refusal)
@@ -159,9 +241,11 @@ pub fn plan(
   claim if fails Breach(breach) {
     plant.are_plain(takes)
       and if allows_each(plant, rules, takes) {
-        plant.has_enough_lines(before, takes) and any now: Crosspoints {
-          is_left_without_a_line(breach, plant, rules, before, takes, now)
-        }
+        holds_allow(plant, before, held, panel_id, rules, takes)
+          and plant.has_enough_lines(before, takes)
+          and any now: Crosspoints {
+            is_left_without_a_line(breach, plant, rules, before, takes, now)
+          }
       } else {
         is_first_on_a_take(breach, plant, rules, takes)
       }
@@ -191,7 +275,14 @@ fn check_holds(
   rules: [Rule],
   takes: [Take],
 ) {
+  claim if succeeds { holds_allow(plant, before, held, panel_id, rules, takes) }
+  claim if fails Held(refusal) {
+    is_first_held(refusal, plant, before, held, panel_id, rules, takes)
+  }
+
   for position, wanted in takes {
+    invariant holds_allow(plant, before, held, panel_id, rules, takes[..position])
+
     hold = held.get(wanted.destination_id) else continue
     is_holder = hold.panel_id == panel_id
     if is_holder and hold.mode is :protect { continue }
@@ -211,6 +302,8 @@ fn disturbs(
   position: Int,
   wanted: Take,
 ) -> Bool {
+  claim result == not changes_nothing(plant, before, rules, wanted)
+
   line = plant.line_feeding(before, wanted.destination_id)
     else return plant.spans_routers(wanted) or before.get(wanted.destination_id) != wanted.source_id
 

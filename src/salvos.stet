@@ -181,6 +181,9 @@ fn explain_obstacle(unroutable: Unroutable, takes: [Take]) -> Refusal {
 }
 
 fn explain_hold(held: Held, takes: [Take]) -> Refusal {
+  claim result.names_take(takes, held.position) and result.code is :held
+  claim result.hold == held.hold
+
   Refusal { ..refusal_of(:held, held.position, takes), hold: held.hold }
 }
 

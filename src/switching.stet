@@ -103,6 +103,25 @@ pub fn apply_salvo(edit tx: Tx, panel: Panel, rules: [Rule], takes: [Take]) -> A
       and every port in ports { ids.has(port.router_id) }
   }
 
+  // They're judged by the holds on their destinations, which are loaded under those locks too.
+  claim before holds.load(_, ids) {
+    access.lock_routers returned _ and every wanted in takes { ids.has(wanted.destination_id) }
+  }
+
+  claim before switch(_, _, given_holds, panel_id, _, _, _) {
+    panel_id == panel.id and last holds.load returned loaded and identical(given_holds, loaded)
+  }
+
+  // The takes' own holds are placed if, and only if, the salvo is accepted.
+  claim if succeeds { holds.place returned _ }
+  claim before holds.place(_, placer, given_holds, given_takes, given_id, _) {
+    placer.id == panel.id
+      and given_takes == takes
+      and last switch(held: judged_by, salvo_id: id) returned _
+      and identical(given_holds, judged_by)
+      and given_id == id
+  }
+
   // What's logged, once, is the plan that they were switched by.
   claim if succeeds {
     last switch(salvo_id: id) returned made
