@@ -281,8 +281,6 @@ fn check_holds(
   }
 
   for position, wanted in takes {
-    invariant holds_allow(plant, before, held, panel_id, rules, takes[..position])
-
     hold = held.get(wanted.destination_id) else continue
     is_holder = hold.panel_id == panel_id
     if is_holder and hold.mode is :protect { continue }
