@@ -1,6 +1,6 @@
 # Panel route rules service
 
-An HTTP service on Postgres for broadcast routers. A control panel sends a take or a salvo of takes. The service expands any that span routers through a free tie-line, checks each crosspoint against the panel's saved rules, and then applies and logs all of the changes or none. Several copies can share one database.
+An HTTP service on Postgres for broadcast routers. A control panel sends a take or a salvo of takes. The service expands any that span routers through a free tie-line, checks each crosspoint against the panel's saved rules, and then applies and logs all of the changes or none. A panel can also protect or lock a destination that's on air. Several copies can share one database.
 
 ## Running it
 
@@ -10,6 +10,8 @@ An HTTP service on Postgres for broadcast routers. A control panel sends a take 
     kit/bin/with-database tmp/main
 
 That adds the first engineer, who is the admin, and listens on 127.0.0.1:8080 unless `HOST` and `PORT` say otherwise. Once it's deployed, `HOSTS` lists the names that it answers to.
+
+**When upgrading from a build that has no holds, stop all of its copies before any panel places one.** One that's still running would ignore holds. It can't start again once the new build has run.
 
 On an empty database, this links two routers and gives a panel a rule:
 
@@ -45,10 +47,13 @@ Send an engineer's session or a panel's key as a bearer token. A long list takes
 
 | Who | Route | Body or query |
 |-|-|-|
-| Panel | `POST /takes` | `source_id`, `destination_id` |
+| Panel | `POST /takes` | `source_id`, `destination_id`, and optionally a `hold` |
 | Panel | `POST /salvos` | `takes`: 1 to 1,000 of those |
+| Panel or engineer | `POST /releases` | `destination_ids`: 1 to 1,000 |
+| Panel or engineer | `GET /holds`, in order of destination | Any of `panel_id`, `router_id` |
 | Panel or engineer | `GET /routers`, `/routers/:id/ports`, `/routers/:id/crosspoints` | |
 | Engineer | `GET /log`, newest first | Any of `salvo_id`, `panel_id`, `router_id`, `destination_id`, `since`, `before` |
+| Engineer | `GET /hold-log`, newest first | Any of `destination_id`, `panel_id` |
 | Engineer | `GET`, `POST /panels/:id/rules`; `PUT`, `DELETE /panels/:id/rules/:id` | `name`, `forbids` |
 | Engineer | `GET`, `POST /panels` | `name` |
 | Engineer | `GET`, `POST /panels/:id/keys`; `DELETE /panels/:id/keys/:id` | `label`, and the engineer's `password` |
@@ -64,10 +69,10 @@ An applied salvo gets 200, with its `salvo_id` and `changes`. A panel that may r
 | Status | Code |
 |-|-|
 | 403 | `forbidden` or `undecided`, with the `rule` and the two ports that were `checked` |
-| 409 | `no_free_tie_line` |
+| 409 | `held`, with the `hold`, or `no_free_tie_line` |
 | 422 | `unknown_source`, `unknown_destination`, `tie_line_port` or `repeated_destination` |
 
-A panel may have 64 calls to `/takes` and `/salvos` open at once on each copy of the server, by all of its keys together, and they're served in turn. An extra one gets 429 `too_many_calls`. That changes nothing, and can be sent again with the same `Idempotency-Key`. A call may wait up to 10 minutes for its turn, and then has up to 30 s, or else it gets 503.
+A panel may have 64 calls to `/takes`, `/salvos` and `/releases` open at once on each copy of the server, by all of its keys together, and they're served in turn. An extra one gets 429 `too_many_calls`. That changes nothing, and can be sent again with the same `Idempotency-Key`. A call may wait up to 10 minutes for its turn, and then has up to 30 s, or else it gets 503.
 
 **After removing an engineer, the admin should replace the panel keys that they made.** Those stay live, so that no panel goes dead on air, but whoever kept a copy can still route with one. `GET /panels/:id/keys` shows each key's `creator`, which is that engineer's id. Add a new key, put it in the panel, and then revoke the old one.
 
@@ -87,42 +92,71 @@ A destination keeps its line if that suits its new take. If not, it gives the li
 
 If there are too few lines whatever the rules say of them, the salvo gets 409. Otherwise the first take that no spare line suits gets 403, with the rule and the ports that refuse the oldest line that's still spare.
 
+## Holds
+
+A take may have `"hold": {"mode": "protect", "reason": "News"}`. The mode is `protect` or `lock`, and the reason is optional, with 1 to 100 characters. The take is checked as ever, so to hold what's already there, take that source again. The hold belongs to the panel, and lasts until it's released, through restarts, revoked keys and edited rules.
+
+A take *disturbs* a destination if it would change the source that it shows, or make it give up its tie-line. Even a take of the same source does that, if the panel's rules don't allow the line that it's on.
+
+| A take that | From the holder | From another panel |
+|-|-|-|
+| Disturbs it | Is allowed under `protect`, and the hold stays. It's refused under `lock` | Is refused |
+| Doesn't disturb it | Is allowed | Is allowed, unless it has a `hold` |
+
+The holder's take with a new `hold` replaces the mode and the reason, and is judged by the hold as it was. So to switch a locked destination, first take its present source with `protect`. Adding a tie-line that leaves by a held destination also gets 409 `held`.
+
+A hold is shown as `destination_id`, `panel_id`, `panel` (its name), `mode`, `reason` and `since`, which a new mode or reason doesn't move. Each crosspoint in a router's list has its `hold`, or null.
+
+`POST /releases` frees all of its destinations or none, and changes no crosspoint. A panel may release its own holds, whatever its rules say. An engineer may release any, and doesn't wait for a backlog. The reply is 200 with `released`, the ids that were freed, in ascending order. Ids that are repeated or aren't held do no harm. A refusal is 422 `unknown_destination`, or else 403 `not_holder`, with the first such `destination_id`.
+
+`Idempotency-Key` works for a release as for a salvo. A repeat of either gets the first reply, which says what happened then, so ask `GET /holds` what's held now.
+
+Each entry in `GET /hold-log` has an `id`, an `action` (`placed`, `changed` or `released`), `made_at`, and the hold's `destination_id`, `panel_id`, `mode` and `reason`. Its `salvo_id` is null for a release. Its `engineer` is the name of the one who released the hold, even after they're removed, and is otherwise null. A hold that's repeated unchanged adds no entry.
+
 ## What's proved and what's tested
 
-**Proved** of the function that plans a salvo (`plan`, in src/planning.stet), for any plant, rules and takes:
+**Proved** of the function that plans a salvo (`plan`, in src/planning.stet), for any plant, holds, rules and takes:
 - A salvo that's accepted leaves no tie-line with two routes.
 - Each crosspoint that it changes joins two ports of one router, so a take only spans routers by a tie-line.
 - Each destination that it names then shows the source that was asked for. Every other shows what it did before, apart from those that feed tie-lines.
 - Each of the panel's rules is decidedly false of every take from end to end, of both crosspoints of each tie-line that it uses, and of every crosspoint that changes.
 - A destination that's on a tie-line which suits its new take stays on it.
+- No crosspoint of a held route changes, at either end of its tie-line, except by the holder's own take under `protect`. That's for a destination that doesn't itself feed a tie-line. That a held one never does is only tested.
+- No panel's take puts its own hold in place of another panel's.
 - The list of changes has exactly one item for each crosspoint that differs, with its old and new sources, and no other.
-- A salvo is refused if it has a bad port, a take that a rule forbids or can't decide from end to end, or too few spare tie-lines between two routers. A line is spare if it's idle or the salvo gives it up.
+- A salvo is refused if it has a bad port, a take that a rule forbids or can't decide from end to end, a take that a hold stops, or too few spare tie-lines between two routers. A line is spare if it's idle or the salvo gives it up.
 - It's otherwise refused only for a take that spans routers and has no line to keep. Every line that suits that take then feeds a destination outside the salvo, is kept by another take, or can be counted as an earlier take's, at one line each.
-- The refusal is true of the take that it names. For a rule, the two ports that it gives are that take's own, or a crosspoint that it would have by a spare tie-line. Of several faults, it's the first in NOTES.md's order: by kind, then the earliest take, then the oldest rule.
+- The refusal is true of the take that it names. For a rule, the two ports that it gives are that take's own, or a crosspoint that it would have by a spare tie-line. For a hold, it has the one on that take's destination. Of several faults, it's the first in NOTES.md's order: by kind, then the earliest take, then the oldest rule.
 
 **Proved** of the code around it:
-- On any route, a salvo is applied only after its panel was admitted and that panel's rules were asked for, in the same transaction. The planner gets every rule that came back, in order, and every tie-line and crosspoint that was loaded.
-- A salvo asks for its panel's lock before the rules, and for its routers' locks before their ports and tie-lines. Adding a tie-line asks for the locks of both of its routers, and removing one for that of the router that it enters.
+- On any route, a salvo is applied only after its panel was admitted and that panel's rules were asked for, in the same transaction. The planner gets every rule that came back, in order, and every tie-line, crosspoint and hold that was loaded.
+- A salvo asks for its panel's lock before the rules, and for its routers' locks before their ports and tie-lines, and before the holds on all of its destinations. Adding a tie-line asks for the locks of both of its routers, and removing one for that of the router that it enters.
 - The function that switches the loaded routers makes the plan's changes, and no others.
 - An applied salvo hands the log one entry for each change, with its old and new sources, its panel, and the take that it was for. No other code uses `Panel.log`, which is the only write access to it that src/access.stet gives out.
-- The receipt has the plan's changes, and a salvo that was applied never gets one of the refusals above. The functions that word a refusal keep its take, rule and code.
+- Holds are only placed for a salvo that was accepted. The entries that are worked out for it are one for each take whose hold is new or differs, with its mode, reason, panel and salvo.
+- A release is refused over its holds only if a panel names another's, and then always, with the first such id. Otherwise the entries that are worked out for it are one for each named hold that was loaded, with who released it. A release follows its caller's admission, in the same transaction.
+- Only those two use the write access to holds and their history that src/access.stet gives out.
+- The receipt has the plan's changes, and a salvo that was applied never gets one of the refusals above. The functions that word a refusal keep its take, rule, hold and code.
 
 The proofs are about calls that finish, so they don't rule out a panic, which gives a 500 and saves nothing. They take a condition's answer as given, and they can't see which rows a statement reads or writes.
 
 **Checked at run time:** a router isn't saved with a shared tie-line, and a salvo isn't planned without every line into its routers. The database refuses:
 - a crosspoint that's added or changed without a new entry that has just its old and new sources;
 - a crosspoint's removal, or its move to another destination;
-- an entry that doesn't match its crosspoint, a second entry for one change, and any edit or removal of an entry.
+- an entry that doesn't match its crosspoint, a second entry for one change, and any edit or removal of an entry;
+- a hold that's placed, changed or released without a new entry in the history that says so;
+- an entry in the history that doesn't match its hold or repeats the last, and any edit or removal of one.
 
 **Only tested:**
 - What a condition means. It's compared with a plain model, for every comparison and for generated conditions and ports. Every letter that has another case or a decomposed form is tried too.
 - That the line a take gets is the oldest spare one that suits it, and that a refusal is about the oldest that's still spare.
-- That the statements load the right rules, ports, tie-lines and crosspoints, oldest first where that matters, and that the switched routers and the entries reach the database and the replies reach the panel. The whole server is compared with a model (src/model.tests) while engineers edit rules, attributes and tie-lines.
-- That a salvo is saved whole or not at all, through crashes and retries.
-- That the locks work: a salvo is tried once, and no edit overtakes it. Salvos are raced with edits to rules, ports and tie-lines, with a revoked key, and with each other, which takes two copies of the server to reach the locks.
-- That calls which are waiting their turn hold up neither other routers nor engineers, and are held to a rule that's saved or a key that's revoked meanwhile. The limit of 64 is tested with them.
+- That the statements load the right rules, ports, tie-lines, crosspoints and holds, oldest first where that matters, and that the switched routers, the holds and the entries reach the database and the replies reach the panel. The whole server is compared with a model (src/model.tests) while engineers edit rules, attributes and tie-lines, and holds come and go.
+- That a salvo or a release is saved whole or not at all, through crashes and retries.
+- That the locks work: a salvo is tried once, and no edit overtakes it. Salvos are raced with edits to rules, ports and tie-lines, with a revoked key, and with each other, which takes two copies of the server to reach the locks. Holds are raced with takes, new tie-lines and releases.
+- That calls which are waiting their turn hold up neither other routers nor engineers, and are held to a rule that's saved or a key that's revoked meanwhile. The limit of 64 is tested with them, and so is that an engineer's release goes ahead.
+- That a release locks the right routers, refuses an id that isn't a destination, and lists its ids in order.
 - When a tie-line may be added or removed, and who may call each route.
 
-test/load.py runs the largest salvo, a slow one beside another router's takes, and 16 panels on two copies of the server while one is killed. test/many_lines.py runs the largest salvo over 1,000 tie-lines. slow/backlog.py times takes and a revocation beside backlogs of large salvos. The gate doesn't run that, so run it after `stet build`, on an empty database:
+test/load.py runs the largest salvo, a slow one beside another router's takes, and 16 panels on two copies of the server while one is killed. test/many_lines.py runs the largest salvo over 1,000 tie-lines. test/holds.py runs the largest salvo of holds and the largest release, and ten panels that compete for holds on two copies. slow/backlog.py times takes, a revocation and a release beside backlogs of large salvos. The gate doesn't run that, so run it after `stet build`, on an empty database:
 
     DATA=$(mktemp -d) PROGRAM=$PWD/tmp/main PORT=8090 kit/bin/with-database slow/backlog.py
