@@ -135,7 +135,7 @@ Each entry in `GET /hold-log` has an `id`, an `action` (`placed`, `changed` or `
 - An applied salvo hands the log one entry for each change, with its old and new sources, its panel, and the take that it was for. No other code uses `Panel.log`, which is the only write access to it that src/access.stet gives out.
 - Holds are only placed for a salvo that was accepted. The entries that are worked out for it are one for each take whose hold is new or differs, with its mode, reason, panel and salvo.
 - A release is refused over its holds only if a panel names another's, and then always, with the first such id. Otherwise the entries that are worked out for it are one for each named hold that was loaded, with who released it. A release follows its caller's admission, in the same transaction.
-- Only those two use the write access to holds and their history that src/access.stet gives out.
+- Only placing and releasing use the write access to holds and their history that src/access.stet gives out.
 - The receipt has the plan's changes, and a salvo that was applied never gets one of the refusals above. The functions that word a refusal keep its take, rule, hold and code.
 
 The proofs are about calls that finish, so they don't rule out a panic, which gives a 500 and saves nothing. They take a condition's answer as given, and they can't see which rows a statement reads or writes.
