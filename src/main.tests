@@ -12,8 +12,8 @@ import ./holds { Hold, Mode, Terms }
 import ./model { Ban, Category, Fault, Level, Model }
 import ./planning
 import ./ports { SavedPort }
-import ./sample_plant { attributes_of, sample_lines, sample_port_ids, takes_of }
-import ./wiring { Take, TieLine }
+import ./sample_plant { as_sent, attributes_of, same_as, sample_lines, sample_port_ids, takes_of }
+import ./wiring { SentTake, Take, TieLine }
 
 with scenarios
 
@@ -318,9 +318,11 @@ fn Station.add_free_panel(self, name: Str) -> TestClient {
   with_key(name, add_key(@chief, created_id(@chief.post("/panels", named(name)))))
 }
 
-fn send_takes(panel: TestClient, takes: [Take]) -> Reply {
+fn send_salvo(panel: TestClient, takes: [SentTake]) -> Reply {
   panel.post("/salvos", json.object().put("takes", takes).finish())
 }
+
+fn send_takes(panel: TestClient, takes: [Take]) -> Reply { send_salvo(panel, as_sent(takes)) }
 
 // Each pair is a source and a destination.
 fn send(panel: TestClient, pairs: [(Int, Int)]) -> Reply { send_takes(panel, takes_of(pairs)) }
@@ -1046,6 +1048,178 @@ test "a hold is the last of a new tie-line's faults to be reported" {
     expect link(chief, mon, arrives).text_at("code") == "port_taken"
     expect link(chief, tx, cam).text_at("code") == "in_use"
     expect link(chief, mon, pgm).text_at("code") == "in_use"
+  })
+}
+
+// ## The same picture as another destination
+
+// The ports are all master control's, and neither panel has any rules.
+data Master {
+  chief: TestClient,
+  mcr: TestClient,
+  desk: TestClient,
+  desk_id: Int,
+  blk: Int,
+  cam: Int,
+  pgm: Int,
+  tx: Int,
+  mon: Int,
+  rec: Int,
+}
+
+fn with_master(scene: fn(Master)) {
+  with_server(() => {
+    chief = log_in("chief")
+    master = created_id(chief.post("/routers", named("Master")))
+    desk_id = created_id(chief.post("/panels", named("Desk")))
+    scene(Master {
+      chief,
+      mcr: with_key("mcr", add_key(chief, created_id(chief.post("/panels", named("MCR"))))),
+      desk: with_key("desk", add_key(chief, desk_id)),
+      desk_id,
+      blk: add_source(chief, master, "BLK", "test"),
+      cam: add_source(chief, master, "CAM", "camera"),
+      pgm: add_source(chief, master, "PGM", "program"),
+      tx: add_destination(chief, master, "TX", "transmitter"),
+      mon: add_destination(chief, master, "MON", "monitor"),
+      rec: add_destination(chief, master, "REC", "tape"),
+    })
+  })
+}
+
+fn ask(panel: TestClient, asked: SentTake) -> Reply { panel.post("/takes", json.encode(asked)) }
+
+fn by_source(source_id: Int, destination_id: Int) -> SentTake {
+  SentTake { source_id, destination_id }
+}
+
+test "a take gets the source that another destination has, and doesn't follow it afterwards" {
+  with_master(plant => {
+    Master { chief, mcr, desk, cam, pgm, tx, mon, .. } = plant
+    expect send(mcr, [(pgm, tx)]).status() == 200
+    taken = desk.post("/takes", "\{\"same_as\": {tx}, \"destination_id\": {mon}}")
+    expect taken.json_at("changes")
+      == "[\{\"destination_id\":{mon},\"previous_source_id\":null,\"source_id\":{pgm}}]"
+    log = chief.get("/log")
+    expect log.int_at("items.0.source_id") == pgm and log.int_at("items.0.take_source_id") == pgm
+
+    expect ask(desk, same_as(tx, mon)).int_at("changes.size") == 0
+    expect send(mcr, [(cam, tx)]).status() == 200
+    expect crosspoints() == [(cam, tx), (pgm, mon)] and logged().size == 3
+  })
+}
+
+test "each same_as is looked up before any of its salvo's takes are made" {
+  with_master(plant => {
+    Master { desk, blk, cam, pgm, tx, mon, rec, .. } = plant
+    expect send(desk, [(pgm, tx), (cam, mon)]).status() == 200
+    expect send_salvo(desk, [same_as(mon, tx), same_as(tx, mon)]).int_at("changes.size") == 2
+    expect crosspoints() == [(cam, tx), (pgm, mon)]
+
+    expect send_salvo(desk, [by_source(blk, tx), same_as(tx, rec)]).status() == 200
+    expect crosspoints() == [(blk, tx), (pgm, mon), (cam, rec)]
+    expect ask(desk, same_as(tx, tx)).int_at("changes.size") == 0
+  })
+}
+
+test "a same_as has to be a destination with something routed to it, in place of a source" {
+  with_master(plant => {
+    Master { desk, blk, tx, mon, rec, .. } = plant
+    refused = send_salvo(desk, [by_source(blk, tx), same_as(tx, mon)])
+    expect refusal_in(refused) == "409 nothing_routed for take 1"
+    expect refused.json_at("take")
+      == "\{\"position\":1,\"source_id\":null,\"same_as\":{tx},\"destination_id\":{mon}}"
+    expect refusal_in(send_salvo(desk, [same_as(tx, mon), same_as(mon, rec)]))
+      == "409 nothing_routed for take 0"
+
+    for other in [blk, 999] {
+      unknown = send_salvo(desk, [same_as(tx, mon), same_as(other, rec)])
+      expect refusal_in(unknown) == "422 unknown_destination for take 1"
+      expect unknown.int_at("take.same_as") == other and unknown.json_at("take.source_id") == "null"
+    }
+
+    for fields in ["\"source_id\": {blk}, \"same_as\": {tx},", "", `"same_as": null,`] {
+      body = "\{{fields} \"destination_id\": {mon}}"
+      expect desk.post("/takes", body).status() == 400
+      expect desk.post("/salvos", "\{\"takes\": [{body}]}").status() == 400
+    }
+
+    expect crosspoints() == [] and logged() == []
+  })
+}
+
+test "any refusal has the source that was found, and a same_as only if one was sent" {
+  with_master(plant => {
+    Master { desk, pgm, tx, mon, .. } = plant
+    expect send(desk, [(pgm, tx)]).status() == 200
+    expect ask(desk, same_as(tx, 999)).json_at("take")
+      == "\{\"position\":0,\"source_id\":{pgm},\"same_as\":{tx},\"destination_id\":999}"
+    expect send_salvo(desk, [same_as(tx, mon), by_source(pgm, mon)]).json_at("take")
+      == "\{\"position\":1,\"source_id\":{pgm},\"destination_id\":{mon}}"
+  })
+}
+
+test "a held destination may be looked at, and its hold isn't passed on" {
+  with_master(plant => {
+    Master { mcr, desk, desk_id, cam, pgm, tx, mon, rec, .. } = plant
+    expect send_one(mcr, holding(pgm, tx, :lock)).status() == 200
+    expect ask(desk, same_as(tx, mon)).status() == 200 and held_ids(desk.get("/holds")) == [tx]
+    expect ask(desk, same_as(tx, rec, Terms { mode: :protect })).status() == 200
+    expect holds_saved()[1..] == ["{rec} {desk_id} protect"]
+
+    // The take's own destination is held to its hold as ever.
+    expect send(mcr, [(cam, mon)]).status() == 200
+    refused = ask(mcr, same_as(mon, rec))
+    expect refusal_in(refused) == "409 held for take 0" and refused.int_at("take.source_id") == cam
+    expect crosspoints() == [(pgm, tx), (cam, mon), (pgm, rec)]
+  })
+}
+
+test "the rules judge the source that was found, once every same_as has one" {
+  with_master(plant => {
+    Master { chief, mcr, desk, desk_id, pgm, tx, mon, rec, .. } = plant
+    expect send(mcr, [(pgm, tx)]).status() == 200
+    forbids = `source.name = "PGM" and destination.name = "REC"`
+    _ = created_id(chief.post("/panels/{desk_id}/rules", rule("Not on tape", forbids)))
+
+    refused = ask(desk, same_as(tx, rec))
+    expect refusal_in(refused) == "403 forbidden for take 0"
+    expect refused.int_at("take.source_id") == pgm and refused.int_at("take.same_as") == tx
+    expect refusal_in(send_salvo(desk, [same_as(tx, rec), same_as(mon, tx)]))
+      == "409 nothing_routed for take 1"
+  })
+}
+
+test "a same_as that's sent again under its key isn't looked up again" {
+  with_master(plant => {
+    Master { mcr, desk, cam, pgm, tx, mon, .. } = plant
+    retrying = desk.with_header("idempotency-key", "k")
+    expect send(mcr, [(pgm, tx)]).status() == 200
+    first = ask(retrying, same_as(tx, mon))
+    expect first.status() == 200 and send(mcr, [(cam, tx)]).status() == 200
+    expect ask(retrying, same_as(tx, mon)).body == first.body
+    expect crosspoints() == [(cam, tx), (pgm, mon)]
+  })
+}
+
+test "a same_as is looked up at its turn, after the salvos that were waiting ahead of it" {
+  with_master(plant => {
+    Master { mcr, desk, blk, cam, pgm, tx, mon, rec, .. } = plant
+    expect send(mcr, [(pgm, tx)]).status() == 200
+    (_, statuses) = overlap(
+      "select from port where id = {rec} for update",
+      () => send(mcr, [(blk, rec)]),
+      () => in_order([(desk, by_source(cam, tx)), (desk, same_as(tx, mon))]),
+    )
+    expect statuses == [200, 200] and crosspoints() == [(cam, tx), (cam, mon), (blk, rec)]
+  })
+}
+
+// Sends each a little after the last, without waiting for its reply. Returns their statuses.
+fn in_order(calls: [(TestClient, SentTake)]) -> List<Int> {
+  tasks.map_index(calls.size, i => {
+    wait(100ms * i)
+    ask(calls[i].0, calls[i].1).status()
   })
 }
 

@@ -130,7 +130,8 @@ spec fn lists_the_differences(changes: [Change], before: Crosspoints, after: Cro
     })
 }
 
-// The failures are listed so that no refusal can be added that the claims don't cover.
+// The takes come from `Wiring.resolve`, which has refused any bad port. The failures are listed so
+// that no refusal can be added that the claims don't cover.
 pub fn plan(
   plant: Wiring,
   before: Crosspoints,
@@ -140,6 +141,7 @@ pub fn plan(
   takes: [Take],
 ) -> Plan fails Unroutable | Breach | Held {
   require not plant.has_shared_line(before)
+  proved require plant.are_plain(takes)
 
   // No tie-line is used by two routes.
   claim if succeeds { plant.shares_no_line(result.after) }
@@ -213,45 +215,35 @@ pub fn plan(
 
   claim if succeeds { lists_the_differences(result.changes, before, result.after) }
 
-  // Each refusal is true of the take that it names, and is the first in NOTES.md's order. A bad
-  // port comes before any other fault.
+  // Each refusal is true of the take that it names, and is the first in NOTES.md's order.
   claim if succeeds {
-    plant.are_plain(takes)
-      and holds_allow(plant, before, held, panel_id, rules, takes)
+    holds_allow(plant, before, held, panel_id, rules, takes)
       and plant.has_enough_lines(before, takes)
   }
 
   claim if fails Held(refusal) {
-    plant.are_plain(takes)
-      and allows_each(plant, rules, takes)
+    allows_each(plant, rules, takes)
       and is_first_held(refusal, plant, before, held, panel_id, rules, takes)
   }
 
   claim if fails Unroutable(refusal) {
-    if refusal.obstacle is :no_free_tie_line {
-      plant.are_plain(takes)
-        and allows_each(plant, rules, takes)
-        and holds_allow(plant, before, held, panel_id, rules, takes)
-        and plant.is_first_to_run_short(before, takes, refusal.position)
-    } else {
-      plant.is_first_bad_port(takes, refusal)
-    }
+    refusal.obstacle is :no_free_tie_line
+      and allows_each(plant, rules, takes)
+      and holds_allow(plant, before, held, panel_id, rules, takes)
+      and plant.is_first_to_run_short(before, takes, refusal.position)
   }
 
   claim if fails Breach(breach) {
-    plant.are_plain(takes)
-      and if allows_each(plant, rules, takes) {
-        holds_allow(plant, before, held, panel_id, rules, takes)
-          and plant.has_enough_lines(before, takes)
-          and any now: Crosspoints {
-            is_left_without_a_line(breach, plant, rules, before, takes, now)
-          }
-      } else {
-        is_first_on_a_take(breach, plant, rules, takes)
-      }
+    if allows_each(plant, rules, takes) {
+      holds_allow(plant, before, held, panel_id, rules, takes)
+        and plant.has_enough_lines(before, takes)
+        and any now: Crosspoints {
+          is_left_without_a_line(breach, plant, rules, before, takes, now)
+        }
+    } else {
+      is_first_on_a_take(breach, plant, rules, takes)
+    }
   }
-
-  plant.check_takes(takes)
 
   // On one router this is the take's crosspoint. Across two it's the route from end to end, which
   // no single crosspoint shows, so without this a tie-line would be a way around a rule.

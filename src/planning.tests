@@ -2,7 +2,7 @@ import random
 import ./holds { Hold }
 import ./model { Ban, Category, DrawnSalvo, Fault, Level, Model }
 import ./ports { Port }
-import ./sample_plant { sample_lines, sample_wiring, takes_of }
+import ./sample_plant { as_sent, sample_lines, sample_wiring, takes_of }
 import ./wiring { Unroutable }
 
 const no_program_on_air: Str = `source.category = "program" and destination.level = "transmitter"`
@@ -143,7 +143,8 @@ test "salvos are applied and refused as a plain model says" (salvos: List<Salvo>
   for salvo in salvos {
     expected = model_after(shown, salvo)
     rules: [Rule] = if salvo.is_restricted { restrictions } else { [] }
-    made = plan(plant, crosspoints, Map(), 1, rules, takes_of(salvo.pairs())) catch _ {
+    sent = as_sent(takes_of(salvo.pairs()))
+    made = plan(plant, crosspoints, Map(), 1, rules, plant.resolve(sent, Map())) catch _ {
       expect expected is none
       continue
     }
@@ -186,7 +187,14 @@ fn outcome_of(plant: Wiring, before: Model, panel_id: Int, bans: [Ban], takes: [
   )
   texts = bans.map(ban => ban.condition())
   rules = rules_of(texts.map(text => text[..]))
-  made = plan(plant, before.crosspoints, held, panel_id, rules, takes) catch e {
+  made = plan(
+    plant,
+    before.crosspoints,
+    held,
+    panel_id,
+    rules,
+    plant.resolve(as_sent(takes), Map()),
+  ) catch e {
     return :refused(match e {
       Unroutable(it) => Fault { code: it.obstacle.name, position: it.position }
       Held(it) => Fault { code: "held", position: it.position }

@@ -7,6 +7,7 @@ import server/verbs { Verbs }
 import ./access { Engineer }
 import ./api { Paging }
 import ./holds { Action, Hold, Mode }
+import ./origins
 import ./routers
 
 pub fn add_routes(edit router: http.Router<Text>) {
@@ -18,8 +19,6 @@ pub fn add_routes(edit router: http.Router<Text>) {
   })
 }
 
-// `origin_id` is the source that the destination shows, which is on another router if `source_id`
-// is the end of a tie-line.
 data CrosspointView { destination_id: Int, source_id: Int, origin_id: Int, hold: Hold? = none }
 CrosspointView is Row { skip hold }
 CrosspointView is Json { writes_null = true }
@@ -31,13 +30,7 @@ fn list_crosspoints(
   paging: Paging,
 ) -> Page<CrosspointView> {
   routers.check_exists(edit tx, id)
-  rows: sql.Rows<CrosspointView> = """
-    select here.destination_id, here.source_id, coalesce(far.source_id, here.source_id) as origin_id
-    from {access.crosspoints()} here
-      left join {access.tie_lines()} on tie_line.source_id = here.source_id
-      left join {access.crosspoints()} far on far.destination_id = tie_line.destination_id
-    where here.router_id = {id}
-    """
+  rows: sql.Rows<CrosspointView> = "select * from {origins.views()} route where router_id = {id}"
   var page = tx.page<CrosspointView>(rows, "destination_id", paging.page())
   held = holds.load(edit tx, page.items.map(item => item.destination_id))
   for edit item in page.items { item.hold = held.get(item.destination_id) }

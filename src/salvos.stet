@@ -9,10 +9,11 @@ import server/verbs { Verbs }
 import ./access { Panel }
 import ./conditions
 import ./holds { Hold }
+import ./origins { Origins }
 import ./planning { Breach, Change, Held, Rule }
 import ./switching
 import ./turns
-import ./wiring { Take, Unroutable }
+import ./wiring { SentTake, Take, Unroutable }
 
 pub fn add_routes(edit router: http.Router<Text>) {
   // The largest salvo, under the most rules, needs more than a request usually gets. Its reasons
@@ -30,11 +31,11 @@ pub fn add_routes(edit router: http.Router<Text>) {
   })
 }
 
-type Takes = List<Take> where 1 <= it.size <= 1_000, "must have 1 to 1000 takes"
+type Takes = List<SentTake> where 1 <= it.size <= 1_000, "must have 1 to 1000 takes"
 data Salvo is Json { takes: Takes }
 
-fn send_take(caller: SignedIn<Text>, request: Request, wanted: Take) -> Response {
-  send_salvo(caller, request, Salvo { takes: [wanted] })
+fn send_take(caller: SignedIn<Text>, request: Request, asked: SentTake) -> Response {
+  send_salvo(caller, request, Salvo { takes: [asked] })
 }
 
 // This isn't a `change` route, since that would have begun its transaction before the wait.
@@ -53,7 +54,7 @@ fn send_salvo(caller: SignedIn<Text>, request: Request, salvo: Salvo) -> Respons
 
 fn judge_and_apply(caller: SignedIn<Text>, edit tx: Tx, salvo: Salvo) -> Outcome {
   claim before access.admit_panel(_, admitted) { admitted.id == caller.id }
-  claim before switching.apply_salvo(_, _, _, takes) { takes == salvo.takes }
+  claim before switching.apply_salvo(_, _, _, takes, _) { takes == salvo.takes }
 
   // A panel is told of just the changes that were made, and is never refused once they have been.
   claim if succeeds {
@@ -67,11 +68,13 @@ fn judge_and_apply(caller: SignedIn<Text>, edit tx: Tx, salvo: Salvo) -> Outcome
 
   panel = access.admit_panel(edit tx, caller)
   rules = load_rules(panel, edit tx)
-  applied = switching.apply_salvo(edit tx, panel, rules, salvo.takes) catch e {
+  locked = switching.lock_for_salvo(edit tx, salvo.takes)
+  applied = switching.apply_salvo(edit tx, panel, rules, salvo.takes, locked) catch e {
     match e {
-      Unroutable(unroutable) => return :refused(explain_obstacle(unroutable, salvo.takes))
-      Breach(breach) => return :refused(explain_breach(breach, salvo.takes, rules))
-      Held(held) => return :refused(explain_hold(held, salvo.takes))
+      Unroutable(unroutable) =>
+        return :refused(explain_obstacle(unroutable, salvo.takes, locked.shown))
+      Breach(breach) => return :refused(explain_breach(breach, salvo.takes, locked.shown, rules))
+      Held(held) => return :refused(explain_hold(held, salvo.takes, locked.shown))
       error.Error(other) => fail other
     }
   }
@@ -124,6 +127,7 @@ table Code             | status: u16 | meaning: Str {
   forbidden            | 403         | "is forbidden by"
   undecided            | 403         | "can't be decided by"
   held                 | 409         | "names a destination that's held"
+  nothing_routed       | 409         | "asks for the same as a destination that has nothing routed to it"
   no_free_tie_line     | 409         | "spans routers that have no free tie-line between them"
   unknown_source       | 422         | "names a source that doesn't exist"
   unknown_destination  | 422         | "names a destination that doesn't exist"
@@ -144,29 +148,32 @@ data Refusal {
 
 Refusal is Json { refused_take as "take" }
 
-data RefusedTake { position: Int, source_id: Int, destination_id: Int }
+// `source_id` is null if a `same_as` found none. `same_as` is left out unless it was sent.
+data RefusedTake { position: Int, source_id: Int??, same_as: Int?, destination_id: Int }
 data RuleName { id: Int, name: Text }
 
-spec fn Refusal.names_take(self, takes: [Take], position: Int) -> Bool {
-  takes.get(position) is some(wanted)
+spec fn Refusal.names_take(self, takes: [SentTake], shown: Origins, position: Int) -> Bool {
+  takes.get(position) is some(asked)
     and @refused_take == RefusedTake {
       position,
-      source_id: wanted.source_id,
-      destination_id: wanted.destination_id,
+      source_id: some(asked.stands_for(shown)),
+      same_as: asked.same_as,
+      destination_id: asked.destination_id,
     }
 }
 
-fn refusal_of(code: Code, position: Int, takes: [Take]) -> Refusal {
-  Take { source_id, destination_id, .. } = takes[position]
+fn refusal_of(code: Code, position: Int, takes: [SentTake], shown: Origins) -> Refusal {
+  SentTake { same_as, destination_id, .. } = takes[position]
+  source_id = some(takes[position].source_in(shown))
   Refusal {
     error: "take {position} {code.meaning}",
     code,
-    refused_take: RefusedTake { position, source_id, destination_id },
+    refused_take: RefusedTake { position, source_id, same_as, destination_id },
   }
 }
 
-fn explain_obstacle(unroutable: Unroutable, takes: [Take]) -> Refusal {
-  claim result.names_take(takes, unroutable.position)
+fn explain_obstacle(unroutable: Unroutable, takes: [SentTake], shown: Origins) -> Refusal {
+  claim result.names_take(takes, shown, unroutable.position)
     and result.code.name == unroutable.obstacle.name
 
   code: Code = match unroutable.obstacle {
@@ -174,21 +181,22 @@ fn explain_obstacle(unroutable: Unroutable, takes: [Take]) -> Refusal {
     :unknown_destination => :unknown_destination
     :tie_line_port => :tie_line_port
     :repeated_destination => :repeated_destination
+    :nothing_routed => :nothing_routed
     :no_free_tie_line => :no_free_tie_line
   }
 
-  refusal_of(code, unroutable.position, takes)
+  refusal_of(code, unroutable.position, takes, shown)
 }
 
-fn explain_hold(held: Held, takes: [Take]) -> Refusal {
-  claim result.names_take(takes, held.position) and result.code is :held
+fn explain_hold(held: Held, takes: [SentTake], shown: Origins) -> Refusal {
+  claim result.names_take(takes, shown, held.position) and result.code is :held
   claim result.hold == held.hold
 
-  Refusal { ..refusal_of(:held, held.position, takes), hold: held.hold }
+  Refusal { ..refusal_of(:held, held.position, takes, shown), hold: held.hold }
 }
 
-fn explain_breach(breach: Breach, takes: [Take], rules: [Rule]) -> Refusal {
-  claim result.names_take(takes, breach.position) and result.code.name == breach.verdict.name
+fn explain_breach(breach: Breach, takes: [SentTake], shown: Origins, rules: [Rule]) -> Refusal {
+  claim result.names_take(takes, shown, breach.position) and result.code.name == breach.verdict.name
   claim rules.get(breach.rule_at) is some(broken)
     and result.rule == RuleName { id: broken.id, name: broken.name }
   claim result.checked
@@ -200,7 +208,7 @@ fn explain_breach(breach: Breach, takes: [Take], rules: [Rule]) -> Refusal {
   }
 
   rule = rules[breach.rule_at]
-  var refusal = refusal_of(code, breach.position, takes)
+  var refusal = refusal_of(code, breach.position, takes, shown)
   refusal.error.add(" the rule \"{rule.name}\"")
   refusal.rule = RuleName { id: rule.id, name: rule.name }
   refusal.checked = Take { source_id: breach.source_id, destination_id: breach.destination_id }

@@ -1,8 +1,9 @@
 // A small plant for tests. A port's id has three digits: its router, 1 for a source or 2 for a
 // destination, and its number. Numbers 1 to 3 are ordinary, and those from 7 are tie-lines' ends.
 import json
+import ./holds { Terms }
 import ./ports { Attributes, Port, SavedPort }
-import ./wiring { Take, TieLine, Wiring }
+import ./wiring { SentTake, Take, TieLine, Wiring }
 
 // Two lead from router 1 to router 2, one leads back, and one leads from router 3 to router 2.
 pub const sample_lines: List<TieLine> = [
@@ -64,4 +65,18 @@ pub fn sample_wiring() -> Wiring {
 // Each pair is a source and a destination.
 pub fn takes_of(pairs: [(Int, Int)]) -> List<Take> {
   pairs.map(((source_id, destination_id)) => Take { source_id, destination_id })
+}
+
+pub fn as_sent(takes: [Take]) -> List<SentTake> {
+  takes.map(wanted => {
+    SentTake {
+      source_id: wanted.source_id,
+      destination_id: wanted.destination_id,
+      hold: wanted.hold,
+    }
+  })
+}
+
+pub fn same_as(other_id: Int, destination_id: Int, hold: Terms? = none) -> SentTake {
+  SentTake { same_as: other_id, destination_id, hold }
 }

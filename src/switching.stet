@@ -9,9 +9,10 @@ import server/db_group
 import server/row
 import ./access { Engineer, Panel }
 import ./holds { Holds }
+import ./origins { Origins }
 import ./planning { Change, Plan, Rule }
 import ./ports { Port, SavedPort }
-import ./wiring { Crosspoints, Take, TieLine, Wiring }
+import ./wiring { Crosspoints, SentTake, Take, TieLine, Wiring }
 
 // `salvo_id` is the salvo that last changed it, which ties it to its entry in the log.
 data Crosspoint is Row { source_id: Int, salvo_id: Int }
@@ -82,30 +83,48 @@ pub fn remove_tie_line(edit tx: Tx, _by: Engineer, to_router_id: Int, id: Int) {
 
 // ## Salvos
 
+// The routers that this transaction has locked for a salvo, and what each `same_as` in it shows.
+pub data Locked { router_ids: List<Int>, shown: Origins }
+
+pub fn lock_for_salvo(edit tx: Tx, sent: [SentTake]) -> Locked {
+  claim if succeeds {
+    last access.lock_routers(_, ids) returned _ and ids == result.router_ids
+  }
+
+  router_ids = access.routers_of(edit tx, wiring.port_ids(sent)).sorted()
+  access.lock_routers(edit tx, router_ids)
+  same_as_ids = wiring.same_as_ids(sent)
+  if same_as_ids.is_empty() { return Locked { router_ids, shown: Map() } }
+  Locked { router_ids, shown: origins.load(edit tx, same_as_ids) }
+}
+
 pub data Applied { salvo_id: Int, plan: Plan }
 
-// Locks the routers that the takes name, changes and logs their crosspoints and places their holds,
-// in the caller's transaction. It fails as `planning.plan` does.
-pub fn apply_salvo(edit tx: Tx, panel: Panel, rules: [Rule], takes: [Take]) -> Applied {
+// Changes and logs the takes' crosspoints and places their holds, in the caller's transaction. It
+// fails as `Wiring.resolve` and `planning.plan` do.
+pub fn apply_salvo(
+  edit tx: Tx,
+  panel: Panel,
+  rules: [Rule],
+  sent: [SentTake],
+  locked: Locked,
+) -> Applied {
   // The routers are only switched by these rules and takes, on the plant that was just loaded.
   claim before switch(_, given_plant, _, _, given_rules, given_takes, _) {
     identical(given_rules, rules)
-      and given_takes == takes
+      and wiring.are_as_sent(given_takes, sent, locked.shown)
       and last load_wiring returned loaded
       and identical(given_plant, loaded)
   }
 
-  // That plant is loaded for the router of each port that was found, once those are locked.
-  claim before load_ports { access.lock_routers returned _ }
+  // That plant is loaded for the routers that are locked, and has no named port from any other.
   claim before load_wiring(_, ports, ids) {
-    last access.lock_routers(_, locked) returned _
-      and locked == ids
-      and every port in ports { ids.has(port.router_id) }
+    ids == locked.router_ids and every port in ports { ids.has(port.router_id) }
   }
 
   // They're judged by the holds on their destinations, which are loaded under those locks too.
   claim before holds.load(_, ids) {
-    access.lock_routers returned _ and every wanted in takes { ids.has(wanted.destination_id) }
+    every asked in sent { ids.has(asked.destination_id) }
   }
 
   claim before switch(_, _, given_holds, panel_id, _, _, _) {
@@ -116,7 +135,7 @@ pub fn apply_salvo(edit tx: Tx, panel: Panel, rules: [Rule], takes: [Take]) -> A
   claim if succeeds { holds.place returned _ }
   claim before holds.place(_, placer, given_holds, given_takes, given_id, _) {
     placer.id == panel.id
-      and given_takes == takes
+      and wiring.are_as_sent(given_takes, sent, locked.shown)
       and last switch(held: judged_by, salvo_id: id) returned _
       and identical(given_holds, judged_by)
       and given_id == id
@@ -134,18 +153,19 @@ pub fn apply_salvo(edit tx: Tx, panel: Panel, rules: [Rule], takes: [Take]) -> A
       and last add_to_log(entries: entries) returned _
       and records(entries, result.plan.changes, result.salvo_id, panel.id)
       and last load_wiring returned loaded
-      and name_their_takes(entries, takes, loaded, result.plan.after)
+      and last switch(takes: made) returned _
+      and name_their_takes(entries, made, loaded, result.plan.after)
   }
 
-  port_ids = wiring.port_ids(takes)
-  router_ids = access.routers_of(edit tx, port_ids).sorted()
-  access.lock_routers(edit tx, router_ids)
+  Locked { router_ids, shown } = locked
+  port_ids = wiring.port_ids(sent) + shown.values()
 
   // A port that has only just been added to some other router is too late for this salvo.
   named = load_ports(edit tx, port_ids).filter(port => router_ids.has(port.router_id))
   plant = load_wiring(edit tx, named, router_ids)
-  held = holds.load(edit tx, takes.map(wanted => wanted.destination_id))
+  held = holds.load(edit tx, sent.map(asked => asked.destination_id))
   salvo_id = row.required(tx.execute_one<Int>("select nextval('salvo_id')"))
+  takes = plant.resolve(sent, shown)
 
   (plan, _) = db_group.update_several(
     edit tx,
@@ -183,6 +203,7 @@ fn switch(
   require routers.all(
     (_, router) => router.tie_lines.all((_, line) => plant.tie_lines.has(line.source_id))
   )
+  proved require plant.are_plain(takes)
 
   claim if succeeds {
     planning.plan(plant, crosspoints_of(old routers), held, panel_id, rules, takes) returns planned

@@ -2,13 +2,30 @@
 import json { Json }
 import sql { Row }
 import ./holds { Terms }
+import ./origins { Origins }
 import ./ports { Kind, Port }
 
 // What a panel asks for: to see this source at this destination, and perhaps to hold it there.
 pub data Take is Json { source_id: Int, destination_id: Int, hold: Terms? = none }
 
-pub fn port_ids(takes: [Take]) -> List<Int> {
-  takes.map(wanted => wanted.source_id) + takes.map(wanted => wanted.destination_id)
+// A take as it's sent. In place of a source, it may name a destination whose picture it wants.
+pub data SentTake {
+  source_id: Int? = none,
+  same_as: Int? = none,
+  destination_id: Int,
+  hold: Terms? = none,
+} where (source_id is none) != (same_as is none), "must have source_id or same_as, and not both"
+
+pub SentTake is Json
+
+pub fn SentTake.source_in(self, shown: Origins) -> Int? { @source_id else shown.get(try @same_as) }
+
+pub fn same_as_ids(sent: [SentTake]) -> List<Int> { sent.filter_map(asked => asked.same_as) }
+
+pub fn port_ids(sent: [SentTake]) -> List<Int> {
+  sent.filter_map(asked => asked.source_id)
+    + same_as_ids(sent)
+    + sent.map(asked => asked.destination_id)
 }
 
 // The source that each destination is switched to, on its own router.
@@ -37,6 +54,7 @@ pub type Obstacle =
   | unknown_destination
   | tie_line_port
   | repeated_destination
+  | nothing_routed
   | no_free_tie_line
 
 pub fn Wiring.port(self, id: Int) -> read Port {
@@ -114,17 +132,67 @@ pub spec fn Wiring.are_plain(self, takes: [Take]) -> Bool {
     })
 }
 
-// Whether the take's ports have the fault that the refusal says, and no earlier take's have any.
-pub spec fn Wiring.is_first_bad_port(self, takes: [Take], refusal: Unroutable) -> Bool {
-  wanted = takes.get(refusal.position) else return false
-  earlier = takes[..refusal.position]
-  @are_plain(earlier) and match refusal.obstacle {
-    :unknown_source => not @has_port(wanted.source_id, :source)
-    :unknown_destination => not @has_port(wanted.destination_id, :destination)
-    :tie_line_port => @names_a_line(wanted)
-    :repeated_destination => names(earlier, wanted.destination_id)
-    :no_free_tie_line => false
+// The source that was sent, or else the one that its `same_as` shows.
+pub spec fn SentTake.stands_for(self, shown: Origins) -> Int? {
+  if @same_as is some(id) { shown.get(id) } else { @source_id }
+}
+
+// Whether these are the takes that were sent, in order, each with the source that it stands for.
+pub spec fn are_as_sent(takes: [Take], sent: [SentTake], shown: Origins) -> Bool {
+  takes.size == sent.size and every i, wanted in takes {
+    sent[i].stands_for(shown) == wanted.source_id
+      and sent[i].destination_id == wanted.destination_id
+      and sent[i].hold == wanted.hold
   }
+}
+
+spec fn Wiring.has_fault(self, asked: SentTake, shown: Origins, obstacle: Obstacle) -> Bool {
+  match obstacle {
+    :unknown_source => asked.stands_for(shown) is some(id) and not @has_port(id, :source)
+    :unknown_destination => not @has_port(asked.destination_id, :destination)
+      or (asked.same_as is some(id) and not @has_port(id, :destination))
+    :tie_line_port => @feeds_a_line(asked.destination_id)
+      or (asked.stands_for(shown) is some(source_id) and @tie_lines.has(source_id))
+      or (asked.same_as is some(id) and @feeds_a_line(id))
+    :repeated_destination | :nothing_routed | :no_free_tie_line => false
+  }
+}
+
+spec fn Wiring.has_good_ports(self, asked: SentTake, shown: Origins) -> Bool {
+  not @has_fault(asked, shown, :unknown_source)
+    and not @has_fault(asked, shown, :unknown_destination)
+    and not @has_fault(asked, shown, :tie_line_port)
+}
+
+spec fn Wiring.have_good_ports(self, sent: [SentTake], shown: Origins) -> Bool {
+  (every asked in sent { @has_good_ports(asked, shown) })
+    and (every i in 0..sent.size {
+      every j in 0..i { sent[i].destination_id != sent[j].destination_id }
+    })
+}
+
+// Whether the take's ports have the fault that the refusal says, and no earlier take's have any.
+spec fn Wiring.is_first_bad_port(
+  self,
+  sent: [SentTake],
+  shown: Origins,
+  refusal: Unroutable,
+) -> Bool {
+  asked = sent.get(refusal.position) else return false
+  earlier = sent[..refusal.position]
+  @have_good_ports(earlier, shown)
+    and if refusal.obstacle is :repeated_destination {
+      any other in earlier { other.destination_id == asked.destination_id }
+    } else {
+      @has_fault(asked, shown, refusal.obstacle)
+    }
+}
+
+spec fn is_first_unrouted(sent: [SentTake], shown: Origins, position: Int) -> Bool {
+  sent.get(position) is some(asked)
+    and asked.same_as is some(id)
+    and not shown.has(id)
+    and every earlier in sent[..position] { earlier.stands_for(shown) is not none }
 }
 
 // ## Terms for counting tie-lines
@@ -230,38 +298,72 @@ pub fn Wiring.has_shared_line(self, crosspoints: Crosspoints) -> Bool {
   false
 }
 
+// Returns the takes with their sources. `shown` has what each `same_as` shows before the salvo.
+pub fn Wiring.resolve(self, sent: [SentTake], shown: Origins) -> List<Take> fails Unroutable {
+  claim if succeeds {
+    are_as_sent(result, sent, shown) and @have_good_ports(sent, shown) and @are_plain(result)
+  }
+
+  // Each refusal is true of the take that it names, and a bad port comes before any other fault.
+  claim if fails Unroutable(refusal) {
+    if refusal.obstacle is :nothing_routed {
+      @have_good_ports(sent, shown) and is_first_unrouted(sent, shown, refusal.position)
+    } else {
+      @is_first_bad_port(sent, shown, refusal)
+    }
+  }
+
+  @check_ports(sent, shown)
+  var takes = List<Take>()
+  for position, asked in sent {
+    invariant are_as_sent(takes, sent[..position], shown)
+
+    source_id = asked.source_in(shown) else fail Unroutable { position, obstacle: :nothing_routed }
+    takes.push(Take { source_id, destination_id: asked.destination_id, hold: asked.hold })
+  }
+
+  takes
+}
+
 // Fails unless each take goes from a source to a destination of its own, and neither is the end of
 // a tie-line. A take that named one of those could join or replace another route's signal.
-pub fn Wiring.check_takes(self, takes: [Take]) {
-  claim if succeeds { @are_plain(takes) }
-  claim if fails Unroutable(refusal) { @is_first_bad_port(takes, refusal) }
+fn Wiring.check_ports(self, sent: [SentTake], shown: Origins) {
+  claim if succeeds { @have_good_ports(sent, shown) }
+  claim if fails Unroutable(refusal) { @is_first_bad_port(sent, shown, refusal) }
 
   var named = Set<Int>()
-  for position, wanted in takes {
-    invariant @are_plain(takes[..position])
-    invariant every id: Int { named.has(id) == names(takes[..position], id) }
+  for position, asked in sent {
+    invariant @have_good_ports(sent[..position], shown)
+    invariant every id: Int {
+      named.has(id) == any other in sent[..position] { other.destination_id == id }
+    }
 
-    if @obstacle_to(wanted) is some(obstacle) { fail Unroutable { position, obstacle } }
-    if named.has(wanted.destination_id) {
+    if @obstacle_to(asked, shown) is some(obstacle) { fail Unroutable { position, obstacle } }
+    if named.has(asked.destination_id) {
       fail Unroutable { position, obstacle: :repeated_destination }
     }
 
-    named.add(wanted.destination_id)
+    named.add(asked.destination_id)
   }
 }
 
-fn Wiring.obstacle_to(self, wanted: Take) -> Obstacle? {
-  if @ports.get(wanted.source_id)?.kind is not some(:source) { return :unknown_source }
-  if @ports.get(wanted.destination_id)?.kind is not some(:destination) {
-    return :unknown_destination
-  }
+fn Wiring.obstacle_to(self, asked: SentTake, shown: Origins) -> Obstacle? {
+  SentTake { same_as, destination_id, .. } = asked
+  source_id = asked.source_in(shown)
+  if same_as is some(id) and not @is_a(:destination, id) { return :unknown_destination }
+  if source_id is some(id) and not @is_a(:source, id) { return :unknown_source }
+  if not @is_a(:destination, destination_id) { return :unknown_destination }
 
-  if @tie_lines.has(wanted.source_id) { return :tie_line_port }
-  if @tie_lines.any((_, line) => line.destination_id == wanted.destination_id) {
-    return :tie_line_port
-  }
-
+  if source_id is some(id) and @tie_lines.has(id) { return :tie_line_port }
+  if @starts_a_line(destination_id) { return :tie_line_port }
+  if same_as is some(id) and @starts_a_line(id) { return :tie_line_port }
   none
+}
+
+fn Wiring.is_a(self, kind: Kind, id: Int) -> Bool { @ports.get(id)?.kind == kind }
+
+fn Wiring.starts_a_line(self, destination_id: Int) -> Bool {
+  @tie_lines.any((_, line) => line.destination_id == destination_id)
 }
 
 // Fails if some take would be left without a tie-line, even if any line would do for any take.

@@ -1,5 +1,5 @@
 import ./planning
-import ./sample_plant { sample_wiring, takes_of }
+import ./sample_plant { as_sent, sample_wiring, takes_of }
 
 // Here a crosspoint is written as a take is, with its source first.
 fn crosspoints_of(pairs: [(Int, Int)]) -> Crosspoints {
@@ -7,7 +7,8 @@ fn crosspoints_of(pairs: [(Int, Int)]) -> Crosspoints {
 }
 
 fn expanded(before: [(Int, Int)], pairs: [(Int, Int)]) -> Crosspoints {
-  planning.plan(sample_wiring(), crosspoints_of(before), Map(), 1, [], takes_of(pairs)).after
+  takes = sample_wiring().resolve(as_sent(takes_of(pairs)), Map())
+  planning.plan(sample_wiring(), crosspoints_of(before), Map(), 1, [], takes).after
 }
 
 test "a take on one router is one crosspoint" {
