@@ -80,7 +80,8 @@ fn lock_panel(edit tx: Tx, id: Int) {
   _ = error.found(tx.one<Int>("select id from {Panels.rows()} where id = {id} for no key update"))
 }
 
-// Call this once in a transaction. Everyone then locks in the same order, so nobody deadlocks.
+// Call this only while the transaction holds no router's lock. Everyone then locks in the same
+// order, so nobody deadlocks.
 pub fn lock_routers(edit tx: Tx, ids: [Int]) {
   _ = tx.all<Int>(
     "select id from {Routers.rows()} where id = any({ids}) order by id for no key update"

@@ -1223,6 +1223,48 @@ fn in_order(calls: [(TestClient, SentTake)]) -> List<Int> {
   })
 }
 
+test "a picture that comes by a tie-line is taken from its source, by a line of its own" {
+  with_on_air(plant => {
+    OnAir { chief, mcr, desk, studio, cam, pgm, master, tx, mon, older, newer, .. } = plant
+    expect send_one(mcr, holding(pgm, tx, :protect)).status() == 200
+    expect ask(desk, same_as(tx, mon)).int_at("changes.size") == 2
+    expect chief.get("/log?limit=1").int_at("items.0.take_source_id") == pgm
+    expect ask(desk, same_as(tx, tx)).int_at("changes.size") == 0
+
+    refused = ask(desk, same_as(tx, add_destination(chief, master, "REC", "tape")))
+    expect refusal_in(refused) == "409 no_free_tie_line for take 0"
+    expect refused.int_at("take.source_id") == pgm
+
+    // On the source's own router it needs no line, though none leads back there.
+    booth = add_destination(chief, studio, "BOOTH", "monitor")
+    expect ask(desk, same_as(tx, booth)).int_at("changes.size") == 1
+    expect send(mcr, [(cam, tx)]).status() == 200
+    expect crosspoints() == [
+      (cam, older.leaves),
+      (pgm, newer.leaves),
+      (older.arrives, tx),
+      (newer.arrives, mon),
+      (pgm, booth),
+    ]
+  })
+}
+
+test "a same_as is no way round a rule, and can't be a tie-line's own destination" {
+  with_station(station => {
+    Station { panel, program, monitor, wall, transmitter, .. } = station
+    (tie, spare) = (station.add_tie("TL 1"), station.add_tie("TL 2"))
+    expect send(panel, [(program, wall)]).status() == 200
+    refused = ask(panel, same_as(wall, transmitter))
+    expect refusal_in(refused) == "403 forbidden for take 0"
+    expect refused.int_at("take.source_id") == program
+    for leaves in [tie.leaves, spare.leaves] {
+      expect refusal_in(ask(panel, same_as(leaves, monitor))) == "422 tie_line_port for take 0"
+    }
+
+    expect logged().size == 2
+  })
+}
+
 // ## The whole server against the model
 // This is what tests that the statements load the right rules, ports and tie-lines.
 
@@ -1515,13 +1557,15 @@ fn race<T: Owned>(
   simulate(only: [:slow], () => tasks.all(() => send(panel, pairs), meanwhile))
 }
 
-fn hold(lock: sql.Statement, time: Duration) {
+// Takes the lock for this long, and then makes the writes in the same transaction.
+fn hold(lock: sql.Statement, time: Duration, writes: [sql.Statement] = []) {
   var database_of_scene = test_db.of_scene()
   database_of_scene.idle_transaction_timeout = none
   with db.Pool = db.new_pool(), db.Db = database_of_scene {
     db.transaction_no_retry(tx => {
       _ = tx.execute_and_count(lock)
       wait(time)
+      for write in writes { tx.execute(write) }
     })
   }
 }
@@ -1735,6 +1779,94 @@ test "a salvo that's waiting for one router doesn't use a port that's added to a
     )
     expect added == next_id and sent.text_at("code") == "unknown_source"
     expect send(panel, [(added, wall)]).status() == 200
+  })
+}
+
+// Does what another copy of the server would to put the camera on the wall, over `hold_time`.
+fn Station.switch_elsewhere(self, tie: Tie) {
+  switch: sql.Statement = """
+    insert into crosspoint values
+      ({@studio}, {tie.leaves}, {@camera}, 99), ({@master}, {@wall}, {tie.arrives}, 99)
+    """
+  log: sql.Statement = """
+    insert into log_entry (salvo_id, panel_id, made_at, router_id, destination_id, source_id,
+      take_source_id, take_destination_id)
+    select 99, {@panel_id}, now(), router_id, destination_id, source_id, {@camera}, {@wall}
+    from crosspoint where salvo_id = 99
+    """
+  hold("select from router order by id for no key update", hold_time, [switch, log])
+}
+
+test "a same_as finds a picture that another copy switches while it waits, and locks its router" {
+  with_station(station => {
+    Station { panel, camera, wall, transmitter, .. } = station
+    (tie, spare) = (station.add_tie("TL 1"), station.add_tie("TL 2"))
+    (_, _, sent, shown_then) = tasks.all(
+      () => station.switch_elsewhere(tie),
+      () => hold("select from port where id = {transmitter} for update", 2 * hold_time),
+      () => {
+        wait(500ms)
+        ask(panel, same_as(wall, transmitter))
+      },
+      () => {
+        // The take is now under way, so an edit on the camera's router has to wait for it.
+        wait(hold_time + 1s)
+        expect station.clear_attributes(station.unlabeled, "AUX").status() == 200
+        crosspoints()
+      },
+    )
+    expect sent.status() == 200 and crosspoints() == shown_then
+    expect shown_then == [
+      (tie.arrives, wall),
+      (spare.arrives, transmitter),
+      (camera, tie.leaves),
+      (camera, spare.leaves),
+    ]
+  })
+}
+
+// If it kept the later router's lock, it could deadlock with a salvo that has the earlier one's.
+test "a same_as that finds it needs an earlier router's lock gives back the one that it has" {
+  with_station(station => {
+    Station { panel, studio, black, wall, transmitter, .. } = station
+    (tie, _) = (station.add_tie("TL 1"), station.add_tie("TL 2"))
+    began = Clock.monotonic()
+    (_, _, sent, edited_at) = tasks.all(
+      () => station.switch_elsewhere(tie),
+      () => {
+        wait(250ms)
+        hold("select from router where id = {studio} for no key update", hold_time)
+      },
+      () => {
+        wait(500ms)
+        ask(panel, same_as(wall, transmitter))
+      },
+      () => {
+        wait(hold_time + 1s)
+        expect station.clear_attributes(black, "BLACK").status() == 200
+        expect crosspoints().size == 2
+        Clock.monotonic()
+      },
+    )
+    expect sent.int_at("changes.size") == 2 and edited_at - began < 2 * hold_time
+  })
+}
+
+test "no edit to the source that a same_as found overtakes its salvo" {
+  with_station(station => {
+    Station { panel, camera, wall, transmitter, .. } = station
+    _ = (station.add_tie("TL 1"), station.add_tie("TL 2"))
+    expect send(panel, [(camera, wall)]).status() == 200
+    (sent, shown_then) = overlap(
+      "lock st_group in exclusive mode",
+      () => ask(panel, same_as(wall, transmitter)),
+      () => {
+        expect station.clear_attributes(camera, "CAM").status() == 200
+        crosspoints()
+      },
+    )
+    expect sent.int_at("changes.size") == 2 and crosspoints() == shown_then
+    expect ask(panel, same_as(wall, transmitter)).text_at("code") == "undecided"
   })
 }
 

@@ -26,3 +26,9 @@ pub fn load(edit tx: Tx, destination_ids: [Int]) -> Origins {
     tx.all<Route>("select * from {views()} route where destination_id = any({destination_ids})")
   Map.of(rows, route => (route.destination_id, route.origin_id))
 }
+
+// Returns the routers of the sources that these destinations show.
+pub fn routers(edit tx: Tx, destination_ids: [Int]) -> List<Int> {
+  shown = load(edit tx, destination_ids)
+  access.routers_of(edit tx, shown.values())
+}

@@ -86,16 +86,45 @@ pub fn remove_tie_line(edit tx: Tx, _by: Engineer, to_router_id: Int, id: Int) {
 // The routers that this transaction has locked for a salvo, and what each `same_as` in it shows.
 pub data Locked { router_ids: List<Int>, shown: Origins }
 
+// Locks the routers that the takes name, and those of the sources that they find.
 pub fn lock_for_salvo(edit tx: Tx, sent: [SentTake]) -> Locked {
   claim if succeeds {
     last access.lock_routers(_, ids) returned _ and ids == result.router_ids
   }
 
-  router_ids = access.routers_of(edit tx, wiring.port_ids(sent)).sorted()
-  access.lock_routers(edit tx, router_ids)
+  var router_ids = access.routers_of(edit tx, wiring.port_ids(sent)).sorted()
   same_as_ids = wiring.same_as_ids(sent)
-  if same_as_ids.is_empty() { return Locked { router_ids, shown: Map() } }
-  Locked { router_ids, shown: origins.load(edit tx, same_as_ids) }
+  if same_as_ids.is_empty() {
+    access.lock_routers(edit tx, router_ids)
+    return Locked { router_ids, shown: Map() }
+  }
+
+  // Where the pictures come from is only a guess until the locks are held, since another copy of
+  // the server may switch one. Locking a further router then could deadlock, so a wrong guess gives
+  // all of the locks back. Each try has more routers than the last, so this ends.
+  var needed = origins.routers(edit tx, same_as_ids)
+  loop {
+    router_ids = Set.of(router_ids + needed).keys().sorted()
+    shown = tx.savepoint(
+      nested => lock_and_look(edit nested, router_ids, same_as_ids)
+    ) catch WrongGuess(it) {
+      needed = it.needed
+      continue
+    }
+
+    return Locked { router_ids, shown }
+  }
+}
+
+// The pictures come from these routers, and not all of them were locked.
+data WrongGuess { needed: List<Int> }
+
+fn lock_and_look(edit tx: Tx, router_ids: [Int], same_as_ids: [Int]) -> Origins {
+  access.lock_routers(edit tx, router_ids)
+  shown = origins.load(edit tx, same_as_ids)
+  needed = access.routers_of(edit tx, shown.values())
+  if not needed.all(id => router_ids.has(id)) { fail WrongGuess { needed } }
+  shown
 }
 
 pub data Applied { salvo_id: Int, plan: Plan }
