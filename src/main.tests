@@ -2056,6 +2056,88 @@ test "a salvo has 30 s once it's its turn, however long it waited for that" {
   })
 }
 
+// Each booth has a router, a panel, and a monitor that shows the studio's camera. There are more of
+// them than the server has connections to the database.
+test "calls that wait for the router of a source that they found hold up nobody else" {
+  with_station(station => {
+    Station { chief, panel, studio, program, camera, monitor, black, wall, .. } = station
+    other = station.add_free_panel("MCR")
+    booths = List.filled_by(20, i => {
+      booth = created_id(chief.post("/routers", named("Booth {i}")))
+      leaves = add_destination(chief, studio, "TL {i}", "tie")
+      _ = created_id(link(chief, leaves, add_source(chief, booth, "TL", "tie")))
+      shown = add_destination(chief, booth, "MON", "monitor")
+      expect send(panel, [(camera, shown)]).status() == 200
+      panel_id = created_id(chief.post("/panels", named("Booth {i}")))
+      (panel_id, add_key(chief, panel_id), same_as(shown, shown))
+    })
+
+    ((_, statuses), _, was_prompt) = station.during_backlog(
+      () => tasks.all(
+        () => send(panel, [(program, monitor)]),
+        () => tasks.map(booths, ((panel_id, key, asked)) => {
+          wait(100ms)
+          ask(with_key("booth {panel_id}", key), asked).status()
+        }),
+      ),
+      () => {
+        expect send(other, [(black, wall)]).status() == 200
+        (doomed_id, doomed, _) = booths[0]
+        expect chief.delete("/panels/{doomed_id}/keys/{doomed.text_at("id")}").status() == 204
+      },
+    )
+    expect was_prompt and statuses == [401] + List.filled(19, 200)
+  })
+}
+
+test "a same_as that's waiting doesn't hold up the router that the picture comes from" {
+  with_on_air(plant => {
+    OnAir { chief, mcr, desk, studio, cam, pgm, master, blk, tx, mon, newer, .. } = plant
+    booth = add_destination(chief, studio, "BOOTH", "monitor")
+    rec = add_destination(chief, master, "REC", "tape")
+    other = with_key("other", add_key(chief, created_id(chief.post("/panels", named("Other")))))
+    expect send(mcr, [(pgm, tx)]).status() == 200
+    (statuses, shown_then) = overlap(
+      "select from port where id = {rec} for update",
+      () => in_order([(mcr, by_source(blk, rec)), (desk, same_as(tx, mon))]),
+      () => {
+        expect send(other, [(cam, booth)]).status() == 200
+        crosspoints()
+      },
+    )
+    expect statuses == [200, 200] and not shown_then.has((blk, rec))
+    expect crosspoints().has((pgm, newer.leaves)) and crosspoints().has((newer.arrives, mon))
+  })
+}
+
+test "a same_as keeps its place, even if the picture moves to another router while it waits" {
+  with_station(station => {
+    Station { chief, panel, camera, master, black, wall, transmitter, .. } = station
+    (tie, spare) = (station.add_tie("TL 1"), station.add_tie("TL 2"))
+    [mcr, desk, late] = ["MCR", "Desk", "Late"].map(name => station.add_free_panel(name))
+      else panic("there are three")
+    rec = add_destination(chief, master, "REC", "tape")
+    expect send(mcr, [(black, transmitter)]).status() == 200
+    (_, statuses) = overlap(
+      "select from port where id = {rec} for update",
+      () => send(panel, [(black, rec)]),
+      () => in_order([
+        (mcr, by_source(camera, transmitter)),
+        (desk, same_as(transmitter, wall)),
+        (late, by_source(black, transmitter)),
+      ]),
+    )
+    expect statuses == [200, 200, 200]
+    expect crosspoints() == [
+      (spare.arrives, wall),
+      (black, transmitter),
+      (camera, tie.leaves),
+      (camera, spare.leaves),
+      (black, rec),
+    ]
+  })
+}
+
 // ## Holds under races and failures
 
 test "when ten panels protect one destination at once, one gets it" {

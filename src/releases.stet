@@ -21,7 +21,7 @@ data Release is Json { destination_ids: Ids }
 fn send_release(caller: SignedIn<Text>, request: Request, release: Release) -> Response {
   ids = release.destination_ids
   if access.has_a_key(caller) {
-    turns.wait_then(caller, ids, () => release_once(caller, request, ids))
+    turns.wait_then(caller, ids, [], () => release_once(caller, request, ids))
   } else {
     turns.go_ahead(ids, () => release_once(caller, request, ids))
   }

@@ -42,7 +42,7 @@ fn send_take(caller: SignedIn<Text>, request: Request, asked: SentTake) -> Respo
 fn send_salvo(caller: SignedIn<Text>, request: Request, salvo: Salvo) -> Response {
   claim before judge_and_apply(by, _, given) { by.id == caller.id and given.takes == salvo.takes }
 
-  turns.wait_then(caller, wiring.port_ids(salvo.takes), () => {
+  turns.wait_then(caller, wiring.port_ids(salvo.takes), wiring.same_as_ids(salvo.takes), () => {
     // Only a receipt is kept for repeats, and it has no text from any row.
     idempotency_sql.write(
       request,

@@ -8,6 +8,7 @@ import server/db
 import server/http { SignedIn }
 import server/slots
 import ./access
+import ./origins
 
 const open_calls = slots.Limit { name: "calls of a panel", max_per_key: 64 }
 
@@ -18,16 +19,31 @@ pub const time_limit = 10m
 const turn_limit = 30s
 
 // Runs `work` once it's the turn of the caller's panel, and of each router that has one of these
-// ports. Fails with 429 if that panel has too many calls open.
+// ports. It also waits for the call that's under way on any router whose source one of
+// `same_as_ids` shows. Fails with 429 if that panel has too many calls open.
 pub fn wait_then<R: Owned>(
   caller: SignedIn<Text>,
   port_ids: [Int],
+  same_as_ids: [Int],
   work: fn() -> R fails error.Error,
 ) -> R {
   panel = "panel {api_keys_sql.device_of(caller)}"
   slots.try_run(open_calls, panel, () => in_line(panel, () => {
-    in_routers_lines(routers_in_order(port_ids), work)
+    named = routers_in_order(port_ids)
+    in_routers_lines("turn", named, () => use_routers(named, same_as_ids, work))
   })) else fail too_many_calls()
+}
+
+// Where a `same_as` leads isn't settled until the call has its turn, and by then it's too late to
+// join another router's line without a deadlock. So each router has a second line, which a call
+// only joins once it has all of its turns.
+fn use_routers<R: Owned>(named: [Int], same_as_ids: [Int], work: fn() -> R fails error.Error) -> R {
+  var ids = Set.of(named)
+  if not same_as_ids.is_empty() {
+    ids.extend(db.snapshot(tx => origins.routers(edit tx, same_as_ids)))
+  }
+
+  in_routers_lines("use", ids.keys().sorted(), () => tasks.limit_waits(turn_limit, work))
 }
 
 // Runs an engineer's `work` ahead of the panels' calls that are waiting for these ports' routers.
@@ -40,13 +56,14 @@ fn routers_in_order(port_ids: [Int]) -> List<Int> {
   db.snapshot(tx => access.routers_of(edit tx, port_ids)).sorted()
 }
 
-fn in_routers_lines<R>(ids: [Int], work: fn() -> R fails error.Error) -> R fails error.Error {
-  first = ids.first() else return tasks.limit_waits(turn_limit, work)
-  in_line("router {first}", () => {
+fn in_routers_lines<R>(kind: Str, ids: [Int], work: fn() -> R fails error.Error) -> R
+    fails error.Error {
+  first = ids.first() else return work()
+  in_line("{kind} of router {first}", () => {
     in_gate(first, whole_gate, () => {})
 
-    // allow(may-not-terminate): each call has one id fewer, and a salvo names at most 2,000.
-    in_routers_lines(ids[1..], work)
+    // allow(may-not-terminate): each call has one id fewer, and a salvo needs at most 3,000.
+    in_routers_lines(kind, ids[1..], work)
   })
 }
 
