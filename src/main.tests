@@ -1299,13 +1299,14 @@ fn Trial.new() -> Trial {
   Trial { chief, desks, expected: Model() }
 }
 
-fn expect_refusal(reply: Reply, fault: Fault, takes: [Take], desk: Desk) {
+fn Trial.expect_refusal(self, reply: Reply, fault: Fault, asked: SentTake, desk: Desk) {
   expect reply.text_at("code") == fault.code and reply.int_at("take.position") == fault.position
-  expect reply.int_at("take.source_id") == takes[fault.position].source_id
-  expect reply.int_at("take.destination_id") == takes[fault.position].destination_id
+  expect reply.json_at("take.source_id") == json.encode(@expected.source_for(asked))
+  expect reply.int_at("take.destination_id") == asked.destination_id
+  expect json.parse(reply.body).at("take").at("same_as").opt_int() == asked.same_as
   expect reply.status() == match fault.code {
     "forbidden" | "undecided" => 403
-    "held" | "no_free_tie_line" => 409
+    "held" | "nothing_routed" | "no_free_tie_line" => 409
     else => 422
   }
 
@@ -1313,9 +1314,9 @@ fn expect_refusal(reply: Reply, fault: Fault, takes: [Take], desk: Desk) {
   if fault.checked is some(pair) { expect reply.json_at("checked") == json.encode(pair) }
 }
 
-fn Trial.send(edit self, desk_at: Int, takes: [Take]) {
+fn Trial.send(edit self, desk_at: Int, takes: [SentTake]) {
   desk = @desks[desk_at]
-  reply = send_takes(desk.client, takes)
+  reply = send_salvo(desk.client, takes)
   next = @expected.after(desk.id, desk.rules.map(saved => saved.1), takes) catch fault {
     if fault.code == "held" {
       id = takes[fault.position].destination_id
@@ -1323,7 +1324,7 @@ fn Trial.send(edit self, desk_at: Int, takes: [Take]) {
       expect reply.int_at("hold.panel_id") == @expected.held[id].panel_id
     }
 
-    return expect_refusal(reply, fault, takes, desk)
+    return @expect_refusal(reply, fault, takes[fault.position], desk)
   }
 
   expect reply.status() == 200
@@ -1336,8 +1337,9 @@ fn Trial.send(edit self, desk_at: Int, takes: [Take]) {
     line = next.lines.first_where(line => line.destination_id == destination_id)
     end_id = if line is some(used) { next.holders[used.id] } else { destination_id }
     wanted = takes.first_where(wanted => wanted.destination_id == end_id) else panic("it was named")
+    found = @expected.source_for(wanted) else panic("it was accepted")
     @entries.push(
-      "{reply.int_at("salvo_id")} {desk.id} {destination_id} {previous_source_id else 0} {source_id} {wanted.source_id} {end_id}"
+      "{reply.int_at("salvo_id")} {desk.id} {destination_id} {previous_source_id else 0} {source_id} {found} {end_id}"
     )
   }
 
@@ -1442,7 +1444,7 @@ test "through salvos and engineers' edits, the replies, the crosspoints and the 
         0 | 1 => trial.edit_rules(edit rng)
         2 => trial.relabel(edit rng)
         3 => trial.rewire(edit rng)
-        else => trial.send(rng.below(2), model.random_takes(edit rng))
+        else => trial.send(rng.below(2), as_sent(model.random_takes(edit rng)))
       }
     }
 
@@ -1462,7 +1464,25 @@ test "with holds and releases too, the replies, the holds and their history are 
         1 => trial.relabel(edit rng)
         2 => trial.rewire(edit rng)
         3..=5 => trial.release(rng.below(3), model.random_destinations(edit rng))
-        else => trial.send(rng.below(2), trial.expected.random_holds(edit rng))
+        else => trial.send(rng.below(2), as_sent(trial.expected.random_holds(edit rng)))
+      }
+    }
+
+    trial.expect_rows_of_model()
+  })
+}
+
+test "with same_as too, the replies, the crosspoints and the log are the model's" (seed: u32) {
+  set_time_limit(5m)
+  with_server(() => {
+    var trial = Trial(), rng = random.new(seed)
+    for _ in 0..150 {
+      match rng.below(20) {
+        0 => trial.edit_rules(edit rng)
+        1 => trial.relabel(edit rng)
+        2 => trial.rewire(edit rng)
+        3..=7 => trial.release(2, model.random_destinations(edit rng))
+        else => trial.send(rng.below(2), trial.expected.random_same_as(edit rng))
       }
     }
 

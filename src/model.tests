@@ -3,7 +3,7 @@
 import random
 import ./holds { Mode, Terms }
 import ./sample_plant { sample_lines, sample_port_ids }
-import ./wiring { Take, TieLine }
+import ./wiring { SentTake, Take, TieLine }
 
 pub type Category = program | camera | tie
 pub type Level = transmitter | monitor | tie
@@ -40,9 +40,15 @@ pub fn Model.new() -> Model {
 }
 
 // Fails with a `Fault`, or returns the model as it is after the salvo.
-pub fn Model.after(self, panel_id: Int, bans: [Ban], takes: [Take]) -> Model {
-  for position, _ in takes {
-    if @bad_port(takes, position) is some(code) { fail Fault { code, position } }
+pub fn Model.after(self, panel_id: Int, bans: [Ban], sent: [SentTake]) -> Model {
+  for position, _ in sent {
+    if @bad_port(sent, position) is some(code) { fail Fault { code, position } }
+  }
+
+  var takes = List<Take>()
+  for position, asked in sent {
+    source_id = @source_for(asked) else fail Fault { code: "nothing_routed", position }
+    takes.push(Take { source_id, destination_id: asked.destination_id, hold: asked.hold })
   }
 
   for position, wanted in takes { @check(bans, position, [Take { ..copy wanted, hold: none }]) }
@@ -62,6 +68,16 @@ pub fn Model.after(self, panel_id: Int, bans: [Ban], takes: [Take]) -> Model {
   }
 
   next
+}
+
+// The source that's seen at this destination.
+pub fn Model.picture(self, id: Int) -> Int? {
+  line = @lines.first_where(line => @holders.get(line.id) == id)
+  @crosspoints.get(line?.destination_id else id)
+}
+
+pub fn Model.source_for(self, asked: SentTake) -> Int? {
+  if asked.same_as is some(id) { @picture(id) } else { asked.source_id }
 }
 
 fn Model.note(edit self, action: Str, id: Int, engineer: Str) {
@@ -124,12 +140,14 @@ fn Model.routed(self, bans: [Ban], takes: [Take]) -> Model {
   next
 }
 
-fn Model.bad_port(self, takes: [Take], position: Int) -> Str? {
-  Take { source_id, destination_id, .. } = takes[position]
+fn Model.bad_port(self, takes: [SentTake], position: Int) -> Str? {
+  SentTake { source_id, same_as, destination_id, .. } = takes[position]
   ids = sample_port_ids()
-  if not ids.has(source_id) or source_id % 100 > 20 { return "unknown_source" }
+  if source_id is some(id) and (not ids.has(id) or id % 100 > 20) { return "unknown_source" }
+  if same_as is some(id) and (not ids.has(id) or id % 100 < 20) { return "unknown_destination" }
   if not ids.has(destination_id) or destination_id % 100 < 20 { return "unknown_destination" }
-  if @lines.any(line => line.source_id == source_id or line.destination_id == destination_id) {
+  named: List<Int?> = [source_id, same_as, destination_id]
+  if @lines.any(line => named.has(line.source_id) or named.has(line.destination_id)) {
     return "tie_line_port"
   }
 
@@ -243,6 +261,19 @@ pub fn Model.random_holds(self, edit rng: random.Rng) -> List<Take> {
   }
 
   takes
+}
+
+// As `random_holds`, but half of them have a `same_as`, which is usually routed.
+pub fn Model.random_same_as(self, edit rng: random.Rng) -> List<SentTake> {
+  var sent = sample_plant.as_sent(@random_holds(edit rng))
+  for edit asked in sent {
+    if rng.below(2) == 0 { continue }
+    routed = destinations.filter(id => @crosspoints.has(id))
+    others = if routed.is_empty() or rng.below(4) == 0 { destinations } else { routed }
+    asked = sample_plant.same_as(others[rng.below(others.size)], asked.destination_id, asked.hold)
+  }
+
+  sent
 }
 
 pub fn random_destinations(edit rng: random.Rng) -> List<Int> {

@@ -3,7 +3,7 @@ import ./holds { Hold }
 import ./model { Ban, Category, DrawnSalvo, Fault, Level, Model }
 import ./ports { Port }
 import ./sample_plant { as_sent, sample_lines, sample_wiring, takes_of }
-import ./wiring { Unroutable }
+import ./wiring { SentTake, Unroutable }
 
 const no_program_on_air: Str = `source.category = "program" and destination.level = "transmitter"`
 
@@ -169,7 +169,13 @@ test "salvos are applied and refused as a plain model says" (salvos: List<Salvo>
 
 type Outcome = applied(Crosspoints) | refused(Fault)
 
-fn outcome_of(plant: Wiring, before: Model, panel_id: Int, bans: [Ban], takes: [Take]) -> Outcome {
+fn outcome_of(
+  plant: Wiring,
+  before: Model,
+  panel_id: Int,
+  bans: [Ban],
+  sent: [SentTake],
+) -> Outcome {
   held = Map.of_pairs(
     before.held.map(
       (destination_id, holding) => (
@@ -187,13 +193,14 @@ fn outcome_of(plant: Wiring, before: Model, panel_id: Int, bans: [Ban], takes: [
   )
   texts = bans.map(ban => ban.condition())
   rules = rules_of(texts.map(text => text[..]))
+  shown = Map.of_pairs(wiring.same_as_ids(sent).filter_map(id => (id, try before.picture(id))))
   made = plan(
     plant,
     before.crosspoints,
     held,
     panel_id,
     rules,
-    plant.resolve(as_sent(takes), Map()),
+    plant.resolve(sent, shown),
   ) catch e {
     return :refused(match e {
       Unroutable(it) => Fault { code: it.obstacle.name, position: it.position }
@@ -216,12 +223,14 @@ test "a salvo gets the tie-lines, or the one fault, that the model says" (
   salvos: List<(FewBans, DrawnSalvo)>,
 ) {
   var expected = Model()
-  for (bans, drawn) in salvos { compare_with(edit expected, bans, model.takes_in(drawn)) }
+  for (bans, drawn) in salvos {
+    compare_with(edit expected, bans, as_sent(model.takes_in(drawn)))
+  }
 }
 
 // The plant has the model's labels. A salvo that the rules refuse is then sent without them, to
 // keep the tie-lines busy.
-fn compare_with(edit expected: Model, bans: [Ban], takes: [Take], panel_id: Int = 1) {
+fn compare_with(edit expected: Model, bans: [Ban], takes: [SentTake], panel_id: Int = 1) {
   var plant = sample_wiring()
   for id in sample_plant.sample_port_ids() {
     plant.ports[id] = Port(sample_plant.labeled_port(id, expected.labels.get(id)))
@@ -263,7 +272,7 @@ test "however the rules tell tie-lines apart, a salvo gets the ones that the mod
     })
 
     bans = List.filled_by(1 + rng.below(2), _ => model.random_ban(edit rng))
-    compare_with(edit expected, bans, takes)
+    compare_with(edit expected, bans, as_sent(takes))
   }
 }
 
@@ -278,7 +287,7 @@ test "holds stop the takes that the model says, and no held route is ever switch
 
     (before, panel_id) = (copy expected, 1 + rng.below(2))
     bans = List.filled_by(rng.below(2), _ => model.random_ban(edit rng))
-    compare_with(edit expected, bans, before.random_holds(edit rng), panel_id)
+    compare_with(edit expected, bans, as_sent(before.random_holds(edit rng)), panel_id)
 
     for id, holding in before.held {
       if holding.panel_id == panel_id and holding.terms.mode is :protect { continue }
@@ -287,5 +296,15 @@ test "holds stop the takes that the model says, and no held route is ever switch
         expect expected.crosspoints[step] == before.crosspoints[step]
       }
     }
+  }
+}
+
+test "takes with a same_as get the tie-lines, or the one fault, that the model says" (seed: u32) {
+  var expected = Model(), rng = random.new(seed)
+  for _ in 0..40 {
+    _ = expected.release(none, model.random_destinations(edit rng)) catch _ { continue }
+    bans = List.filled_by(rng.below(2), _ => model.random_ban(edit rng))
+    sent = expected.random_same_as(edit rng)
+    compare_with(edit expected, bans, sent, 1 + rng.below(2))
   }
 }
