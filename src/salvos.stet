@@ -56,6 +56,13 @@ fn judge_and_apply(caller: SignedIn<Text>, edit tx: Tx, salvo: Salvo) -> Outcome
   claim before access.admit_panel(_, admitted) { admitted.id == caller.id }
   claim before switching.apply_salvo(_, _, _, takes, _) { takes == salvo.takes }
 
+  // A refusal is worded from the takes that were sent, and the sources that were found for them.
+  claim before refusal_of(_, _, takes, shown) {
+    takes == salvo.takes
+      and last switching.lock_for_salvo returned found
+      and identical(shown, found.shown)
+  }
+
   // A panel is told of just the changes that were made, and is never refused once they have been.
   claim if succeeds {
     match result {

@@ -92,6 +92,16 @@ pub fn lock_for_salvo(edit tx: Tx, sent: [SentTake]) -> Locked {
     last access.lock_routers(_, ids) returned _ and ids == result.router_ids
   }
 
+  // Every `same_as` is looked up under those locks, and the answer is passed on as it came.
+  claim if succeeds and (any asked in sent { asked.same_as is not none }) {
+    last lock_and_look(_, locked, ids) returned found
+      and locked == result.router_ids
+      and identical(found, result.shown)
+      and every asked in sent {
+        if asked.same_as is some(id) { ids.has(id) }
+      }
+  }
+
   var router_ids = access.routers_of(edit tx, wiring.port_ids(sent)).sorted()
   same_as_ids = wiring.same_as_ids(sent)
   if same_as_ids.is_empty() {
@@ -120,6 +130,21 @@ pub fn lock_for_salvo(edit tx: Tx, sent: [SentTake]) -> Locked {
 data WrongGuess { needed: List<Int> }
 
 fn lock_and_look(edit tx: Tx, router_ids: [Int], same_as_ids: [Int]) -> Origins {
+  claim before origins.load {
+    last access.lock_routers(_, ids) returned _ and ids == router_ids
+  }
+
+  claim if succeeds {
+    last origins.load(_, ids) returned loaded and ids == same_as_ids and identical(loaded, result)
+  }
+
+  // The router of each source that was found is one of those.
+  claim if succeeds {
+    last access.routers_of(_, port_ids) returned found
+      and (every _, source_id in result { port_ids.has(source_id) })
+      and every id in found { router_ids.has(id) }
+  }
+
   access.lock_routers(edit tx, router_ids)
   shown = origins.load(edit tx, same_as_ids)
   needed = access.routers_of(edit tx, shown.values())
@@ -149,6 +174,16 @@ pub fn apply_salvo(
   // That plant is loaded for the routers that are locked, and has no named port from any other.
   claim before load_wiring(_, ports, ids) {
     ids == locked.router_ids and every port in ports { ids.has(port.router_id) }
+  }
+
+  // Nobody is shown the wrong picture, even by a salvo that also switches the one they asked for.
+  claim if succeeds {
+    last load_wiring returned loaded and every asked in sent {
+      shows = loaded.origin(result.plan.after, asked.destination_id)
+      shows is not none
+        and (asked.source_id is none or shows == asked.source_id)
+        and if asked.same_as is some(id) { shows == locked.shown.get(id) }
+    }
   }
 
   // They're judged by the holds on their destinations, which are loaded under those locks too.
@@ -237,6 +272,12 @@ fn switch(
   claim if succeeds {
     planning.plan(plant, crosspoints_of(old routers), held, panel_id, rules, takes) returns planned
       and identical(result, planned)
+  }
+
+  claim if succeeds {
+    every wanted in takes {
+      plant.origin(result.after, wanted.destination_id) == wanted.source_id
+    }
   }
 
   // Each change is made on its destination's router, and nothing else is touched.
