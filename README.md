@@ -1,6 +1,6 @@
 # Panel route rules service
 
-An HTTP service on Postgres for broadcast routers. A control panel sends a take or a salvo of takes. The service expands any that span routers through a free tie-line, checks each crosspoint against the panel's saved rules, and then applies and logs all of the changes or none. A panel can also protect or lock a destination that's on air. Several copies can share one database.
+An HTTP service on Postgres for broadcast routers. A control panel sends a take or a salvo of takes. The service expands any that span routers through a free tie-line, checks each crosspoint against the panel's saved rules, and then applies and logs all of the changes or none. A panel can also protect or lock a destination that's on air, or ask for the same picture as another. Several copies can share one database.
 
 ## Running it
 
@@ -47,7 +47,7 @@ Send an engineer's session or a panel's key as a bearer token. A long list takes
 
 | Who | Route | Body or query |
 |-|-|-|
-| Panel | `POST /takes` | `source_id`, `destination_id`, and optionally a `hold` |
+| Panel | `POST /takes` | `source_id` or `same_as`, `destination_id`, and optionally a `hold` |
 | Panel | `POST /salvos` | `takes`: 1 to 1,000 of those |
 | Panel or engineer | `POST /releases` | `destination_ids`: 1 to 1,000 |
 | Panel or engineer | `GET /holds`, in order of destination | Any of `panel_id`, `router_id` |
@@ -69,7 +69,7 @@ An applied salvo gets 200, with its `salvo_id` and `changes`. A panel that may r
 | Status | Code |
 |-|-|
 | 403 | `forbidden` or `undecided`, with the `rule` and the two ports that were `checked` |
-| 409 | `held`, with the `hold`, or `no_free_tie_line` |
+| 409 | `held`, with the `hold`, `nothing_routed` or `no_free_tie_line` |
 | 422 | `unknown_source`, `unknown_destination`, `tie_line_port` or `repeated_destination` |
 
 A panel may have 64 calls to `/takes`, `/salvos` and `/releases` open at once on each copy of the server, by all of its keys together, and they're served in turn. An extra one gets 429 `too_many_calls`. That changes nothing, and can be sent again with the same `Idempotency-Key`. A call may wait up to 10 minutes for its turn, and then has up to 30 s, or else it gets 503.
@@ -91,6 +91,16 @@ A line suits a take if the panel's rules allow both of its crosspoints. Undecide
 A destination keeps its line if that suits its new take. If not, it gives the line up, and any take in the salvo may have it. Then each other take that spans routers, in the salvo's order, gets the oldest spare line that suits it. **No other arrangement is tried, so a salvo that's refused may pass in another order.** Put the takes that fewer lines suit first. A line that's kept stays kept in any order, even if it's the only one that suits another take.
 
 If there are too few lines whatever the rules say of them, the salvo gets 409. Otherwise the first take that no spare line suits gets 403, with the rule and the ports that refuse the oldest line that's still spare.
+
+## The same picture as another destination
+
+Any take may have `same_as`, a destination's id, in place of `source_id`. One with both, or neither, gets 400. This gives destination 6 the source that 5 shows, which is its `origin_id` in the list of crosspoints:
+
+    {"same_as": 5, "destination_id": 6}
+
+The source is looked up once, when the salvo gets its turn and before any of its takes are made. So a salvo can swap two destinations, and 6 doesn't follow later changes to 5. From there on it's a take of that source, under the same rules, holds and tie-lines, and the log has that source as its `take_source_id`. Destination 5 is only looked at, so it may be held, and its hold isn't passed on.
+
+A `same_as` that isn't a destination gets 422 `unknown_destination`, and one that a tie-line leaves by gets 422 `tie_line_port`. One that has nothing routed to it gets 409 `nothing_routed`, after any bad port and before any rule. A refusal's `take` has the `same_as` if one was sent, and then its `source_id` is the source that was found, or null.
 
 ## Holds
 
@@ -115,22 +125,24 @@ Each entry in `GET /hold-log` has an `id`, an `action` (`placed`, `changed` or `
 
 ## What's proved and what's tested
 
-**Proved** of the function that plans a salvo (`plan`, in src/planning.stet), for any plant, holds, rules and takes:
+**Proved** of the functions that check a salvo's ports and plan it (`Wiring.resolve`, in src/wiring.stet, and then `plan`, in src/planning.stet), for any plant, holds, rules and takes:
+- The takes that are planned are those that were sent, each `same_as` with the source that was found for it.
 - A salvo that's accepted leaves no tie-line with two routes.
 - Each crosspoint that it changes joins two ports of one router, so a take only spans routers by a tie-line.
-- Each destination that it names then shows the source that was asked for. Every other shows what it did before, apart from those that feed tie-lines.
+- Each take's destination then shows the source that was asked for, or found. Every other shows what it did before, apart from those that feed tie-lines.
 - Each of the panel's rules is decidedly false of every take from end to end, of both crosspoints of each tie-line that it uses, and of every crosspoint that changes.
 - A destination that's on a tie-line which suits its new take stays on it.
 - No crosspoint of a held route changes, at either end of its tie-line, except by the holder's own take under `protect`. That's for a destination that doesn't itself feed a tie-line. That a held one never does is only tested.
 - No panel's take puts its own hold in place of another panel's.
 - The list of changes has exactly one item for each crosspoint that differs, with its old and new sources, and no other.
-- A salvo is refused if it has a bad port, a take that a rule forbids or can't decide from end to end, a take that a hold stops, or too few spare tie-lines between two routers. A line is spare if it's idle or the salvo gives it up.
+- A salvo is refused if it has a bad port, a `same_as` that found no source, a take that a rule forbids or can't decide from end to end, a take that a hold stops, or too few spare tie-lines between two routers. A line is spare if it's idle or the salvo gives it up.
 - It's otherwise refused only for a take that spans routers and has no line to keep. Every line that suits that take then feeds a destination outside the salvo, is kept by another take, or can be counted as an earlier take's, at one line each.
 - The refusal is true of the take that it names. For a rule, the two ports that it gives are that take's own, or a crosspoint that it would have by a spare tie-line. For a hold, it has the one on that take's destination. Of several faults, it's the first in NOTES.md's order: by kind, then the earliest take, then the oldest rule.
 
 **Proved** of the code around it:
 - On any route, a salvo is applied only after its panel was admitted and that panel's rules were asked for, in the same transaction. The planner gets every rule that came back, in order, and every tie-line, crosspoint and hold that was loaded.
 - A salvo asks for its panel's lock before the rules, and for its routers' locks before their ports and tie-lines, and before the holds on all of its destinations. Adding a tie-line asks for the locks of both of its routers, and removing one for that of the router that it enters.
+- Each `same_as` is looked up after the routers' locks are asked for, and those include the routers that came back for the sources that it found. The takes are planned, and a refusal is worded, with that answer.
 - The function that switches the loaded routers makes the plan's changes, and no others.
 - An applied salvo hands the log one entry for each change, with its old and new sources, its panel, and the take that it was for. No other code uses `Panel.log`, which is the only write access to it that src/access.stet gives out.
 - Holds are only placed for a salvo that was accepted. The entries that are worked out for it are one for each take whose hold is new or differs, with its mode, reason, panel and salvo.
@@ -151,12 +163,13 @@ The proofs are about calls that finish, so they don't rule out a panic, which gi
 - What a condition means. It's compared with a plain model, for every comparison and for generated conditions and ports. Every letter that has another case or a decomposed form is tried too.
 - That the line a take gets is the oldest spare one that suits it, and that a refusal is about the oldest that's still spare.
 - That the statements load the right rules, ports, tie-lines, crosspoints and holds, oldest first where that matters, and that the switched routers, the holds and the entries reach the database and the replies reach the panel. The whole server is compared with a model (src/model.tests) while engineers edit rules, attributes and tie-lines, and holds come and go.
+- That a `same_as` finds the source that its destination shows, through a tie-line too, and that no other copy of the server can switch it before the salvo is saved.
 - That a salvo or a release is saved whole or not at all, through crashes and retries.
 - That the locks work: a salvo is tried once, and no edit overtakes it. Salvos are raced with edits to rules, ports and tie-lines, with a revoked key, and with each other, which takes two copies of the server to reach the locks. Holds are raced with takes, new tie-lines and releases.
-- That calls which are waiting their turn hold up neither other routers nor engineers, and are held to a rule that's saved or a key that's revoked meanwhile. The limit of 64 is tested with them, and so is that an engineer's release goes ahead.
+- That calls which are waiting their turn hold up neither other routers nor engineers, and are held to a rule that's saved or a key that's revoked meanwhile. The limit of 64 is tested with them, and so is that an engineer's release goes ahead, and that a `same_as` keeps its place.
 - That a release locks the right routers, refuses an id that isn't a destination, and lists its ids in order.
 - When a tie-line may be added or removed, and who may call each route.
 
-test/load.py runs the largest salvo, a slow one beside another router's takes, and 16 panels on two copies of the server while one is killed. test/many_lines.py runs the largest salvo over 1,000 tie-lines. test/holds.py runs the largest salvo of holds and the largest release, and ten panels that compete for holds on two copies. slow/backlog.py times takes, a revocation and a release beside backlogs of large salvos. The gate doesn't run that, so run it after `stet build`, on an empty database:
+test/load.py runs the largest salvo, a slow one beside another router's takes, and 16 panels on two copies of the server while one is killed. test/many_lines.py runs the largest salvo over 1,000 tie-lines. test/holds.py runs the largest salvo of holds and the largest release, and ten panels that compete for holds on two copies. test/same_as.py runs the largest salvo of `same_as` takes, and 12 panels that copy and switch pictures among four routers on two copies. slow/backlog.py times takes, a revocation and a release beside backlogs of large salvos. The gate doesn't run that, so run it after `stet build`, on an empty database:
 
     DATA=$(mktemp -d) PROGRAM=$PWD/tmp/main PORT=8090 kit/bin/with-database slow/backlog.py
