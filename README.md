@@ -132,21 +132,24 @@ Each entry in `GET /hold-log` has an `id`, an `action` (`placed`, `changed` or `
 - Each take's destination then shows the source that was asked for, or found. Every other shows what it did before, apart from those that feed tie-lines.
 - Each of the panel's rules is decidedly false of every take from end to end, of both crosspoints of each tie-line that it uses, and of every crosspoint that changes.
 - A destination that's on a tie-line which suits its new take stays on it.
-- No crosspoint of a held route changes, at either end of its tie-line, except by the holder's own take under `protect`. That's for a destination that doesn't itself feed a tie-line. That a held one never does is only tested.
+- No crosspoint of a held route changes, at either end of its tie-line, except by the holder's own take under `protect`. This assumes that no tie-line leaves by the held destination, which is only tested.
 - No panel's take puts its own hold in place of another panel's.
 - The list of changes has exactly one item for each crosspoint that differs, with its old and new sources, and no other.
 - A salvo is refused if it has a bad port, a `same_as` that found no source, a take that a rule forbids or can't decide from end to end, a take that a hold stops, or too few spare tie-lines between two routers. A line is spare if it's idle or the salvo gives it up.
-- It's otherwise refused only for a take that spans routers and has no line to keep. Every line that suits that take then feeds a destination outside the salvo, is kept by another take, or can be counted as an earlier take's, at one line each.
-- The refusal is true of the take that it names. For a rule, the two ports that it gives are that take's own, or a crosspoint that it would have by a spare tie-line. For a hold, it has the one on that take's destination. Of several faults, it's the first in NOTES.md's order: by kind, then the earliest take, then the oldest rule.
+- The only other refusal is for a take that needs a new tie-line, when the lines that suit it could all be taken: by destinations outside the salvo, by takes that keep theirs, or by earlier takes, at one line each.
+- The refusal is true of the take that it names. For a rule, the two ports that it gives are that take's own, or a crosspoint that it would have by a spare tie-line. For a hold, it has the one on that take's destination.
+- Of several faults, the refusal is for the first in NOTES.md's order: by kind, then the earliest take, then the oldest rule. If the fault is a rule on a tie-line's crosspoints, it's only tested that the take is the earliest.
 
 **Proved** of the code around it:
 - On any route, a salvo is applied only after its panel was admitted and that panel's rules were asked for, in the same transaction. The planner gets every rule that came back, in order, and every tie-line, crosspoint and hold that was loaded.
 - A salvo asks for its panel's lock before the rules, and for its routers' locks before their ports and tie-lines, and before the holds on all of its destinations. Adding a tie-line asks for the locks of both of its routers, and removing one for that of the router that it enters.
-- Each `same_as` is looked up after the routers' locks are asked for, and those include the routers that came back for the sources that it found. The takes are planned, and a refusal is worded, with that answer.
+- Each `same_as` is looked up after the salvo asks for its routers' locks, which include that of the source that's found. The planner and any refusal get that same source.
 - The function that switches the loaded routers makes the plan's changes, and no others.
 - An applied salvo hands the log one entry for each change, with its old and new sources, its panel, and the take that it was for. No other code uses `Panel.log`, which is the only write access to it that src/access.stet gives out.
-- Holds are only placed for a salvo that was accepted. The entries that are worked out for it are one for each take whose hold is new or differs, with its mode, reason, panel and salvo.
-- A release is refused over its holds only if a panel names another's, and then always, with the first such id. Otherwise the entries that are worked out for it are one for each named hold that was loaded, with who released it. A release follows its caller's admission, in the same transaction.
+- Holds are only placed for a salvo that was accepted, and only released after the caller was admitted, in the same transaction.
+- Two functions decide what happens to holds. That they're given the right caller and holds, and that their answers are acted on, is only tested.
+  - For a salvo, there's one entry in the history for each take whose hold is new or differs, with its mode, reason, panel and salvo.
+  - A release is refused just when a panel names another's hold, with the first such id. Otherwise there's one entry for each held destination that it names, with who released it.
 - Only placing and releasing use the write access to holds and their history that src/access.stet gives out.
 - The receipt has the plan's changes, and a salvo that was applied never gets one of the refusals above. The functions that word a refusal keep its take, rule, hold and code.
 
