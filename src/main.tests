@@ -1265,6 +1265,60 @@ test "a same_as is no way round a rule, and can't be a tie-line's own destinatio
   })
 }
 
+// ## Repeats
+
+fn under(client: TestClient, text: Str) -> TestClient {
+  client.with_header("idempotency-key", text)
+}
+
+fn revoke(chief: TestClient, panel_id: Int, added: Reply) {
+  expect chief.delete("/panels/{panel_id}/keys/{added.text_at("id")}").status() == 204
+}
+
+test "a repeat by another of its panel's keys gets the first reply, and changes nothing" {
+  with_on_air(plant => {
+    OnAir { chief, mcr, mcr_id, desk, master, tx, .. } = plant
+    (cam_1, cam_2) =
+      (add_source(chief, master, "CAM 1", "camera"), add_source(chief, master, "CAM 2", "camera"))
+    old_key = add_key(chief, mcr_id)
+    (by_old, by_other) = (under(with_key("old", old_key), "cue-7"), under(mcr, "cue-7"))
+    first = ask(by_old, by_source(cam_1, tx))
+    expect first.status() == 200
+    expect ask(under(desk, "cue-7"), by_source(cam_2, tx)).int_at("changes.size") == 1
+    expect ask(by_other, by_source(cam_1, tx)).body == first.body
+
+    revoke(chief, mcr_id, old_key)
+    expect ask(by_old, by_source(cam_1, tx)).status() == 401
+    expect ask(by_other, by_source(cam_1, tx)).body == first.body
+    reused = ask(by_other, by_source(cam_2, tx))
+    expect reused.status() == 409 and reused.text_at("code") == "key_reused"
+    expect crosspoints() == [(cam_2, tx)] and logged() == [(cam_1, tx), (cam_2, tx)]
+  })
+}
+
+test "a release that's repeated by a new key doesn't free a lock that was placed since" {
+  with_on_air(plant => {
+    OnAir { chief, mcr, mcr_id, blk, tx, .. } = plant
+    expect send_one(mcr, holding(blk, tx, :lock)).status() == 200
+    expect released(under(mcr, "free-1"), [tx]) == [tx]
+    expect send_one(mcr, holding(blk, tx, :lock)).status() == 200
+
+    expect released(under(with_key("new", add_key(chief, mcr_id)), "free-1"), [tx]) == [tx]
+    expect holds_saved() == ["{tx} {mcr_id} lock"]
+    expect plant.history("action") == `"placed" "released" "placed"`
+  })
+}
+
+test "a refused call is judged afresh when it's repeated, and an empty idempotency key is refused" {
+  with_on_air(plant => {
+    OnAir { mcr, blk, tx, mon, .. } = plant
+    expect ask(under(mcr, "k"), same_as(tx, mon)).text_at("code") == "nothing_routed"
+    expect ask(mcr, by_source(blk, tx)).status() == 200
+    expect ask(under(mcr, " "), same_as(tx, mon)).text_at("code") == "odd_key"
+    expect ask(under(mcr, "k"), same_as(tx, mon)).int_at("changes.size") == 1
+  })
+}
+
 // ## The whole server against the model
 // This is what tests that the statements load the right rules, ports and tie-lines.
 
