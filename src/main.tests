@@ -1319,6 +1319,69 @@ test "a refused call is judged afresh when it's repeated, and an empty idempoten
   })
 }
 
+// Each route by which a panel can change something.
+type PanelCall = single | salvo | release
+
+fn OnAir.send(self, client: TestClient, call: PanelCall, destination_id: Int) -> Reply {
+  match call {
+    :single => send_one(client, holding(@blk, destination_id, :lock))
+    :salvo => send_takes(client, [holding(@blk, destination_id, :protect)])
+    :release => release(client, [destination_id])
+  }
+}
+
+// Any salvo that's judged changes this, and so does any release that frees something.
+fn marks_left() -> List<(Int, Int)> {
+  saved_pairs("select last_value, (select count(*) from hold_entry) from salvo_id")
+}
+
+test "whichever keys send it, a panel's call under one idempotency key is applied once a day" (
+  seed: u32,
+) {
+  set_time_limit(5m)
+  with_on_air(plant => {
+    OnAir { chief, mcr_id, desk_id, tx, mon, .. } = plant
+    var rng = random.new(seed)
+    var spare_keys = [add_key(chief, mcr_id), add_key(chief, desk_id)]
+    var accepted = Map<(Int, Text), (PanelCall, Text)>()
+    for _ in 0..30 {
+      at = rng.below(2)
+      (panel_id, usual, destination_id) = [(mcr_id, plant.mcr, tx), (desk_id, plant.desk, mon)][at]
+      if rng.below(8) == 0 {
+        revoke(chief, panel_id, spare_keys[at])
+        spare_keys[at] = add_key(chief, panel_id)
+      }
+
+      // It's sent by either of the panel's keys, or by both at once.
+      spare = with_key("spare {at}", spare_keys[at])
+      choices: List<List<TestClient>> = [[usual], [spare], [usual, spare]]
+      (text, call) = ("cue-{rng.below(4)}", PanelCall.all[rng.below(3)])
+      marks = marks_left()
+      replies = tasks.map(
+        choices[rng.below(3)],
+        client => plant.send(under(client, text), call, destination_id),
+      )
+
+      if accepted.has((at, text)) { expect marks_left() == marks }
+      (first_call, first_body) = accepted.get_or_insert((at, text), (call, replies[0].body))
+      for reply in replies {
+        if call == first_call {
+          expect reply.status() == 200 and reply.body == first_body
+        } else {
+          expect reply.status() == 409 and reply.text_at("code") == "key_reused"
+        }
+      }
+    }
+
+    first = plant.send(under(plant.mcr, "last"), :single, tx)
+    late = under(with_key("spare 0", spare_keys[0]), "last")
+    wait(24h - 1m)
+    expect plant.send(late, :single, tx).body == first.body
+    wait(2m)
+    expect plant.send(late, :single, tx).int_at("salvo_id") == first.int_at("salvo_id") + 1
+  })
+}
+
 // ## The whole server against the model
 // This is what tests that the statements load the right rules, ports and tie-lines.
 
