@@ -1,7 +1,7 @@
 # Notes
 
 ## Open questions
-- May a `same_as` be a tie-line's own destination? The ticket says that any panel may name a destination there, but no take has been able to name a tie-line's ports, and the ticket doesn't mention them. For now it gets 422 `tie_line_port`.
+None.
 
 ## Rules that must always hold
 1. A salvo changes all of its crosspoints and holds or none, and a release frees all of its holds or none.
@@ -17,6 +17,7 @@
 11. Each placing, change and release of a hold has exactly one entry in the history, and no entry is ever edited or removed. A refused call leaves none.
 12. A destination has at most one hold. Only its panel changes it, and only its panel or an engineer releases it.
 13. Once a take with `same_as` is accepted, its destination shows the picture that the other had just before that salvo, on any copy of the server.
+14. Within a day, a panel's call under one `Idempotency-Key` is applied at most once, whichever of its keys sends it.
 
 ## Other rules
 - A rule sees through a tie-line. A take that spans routers is checked as its two crosspoints, and also as its source against its destination.
@@ -30,6 +31,7 @@
 - A take that changes nothing is still checked against the rules, and adds nothing to the log. Nor does a refusal.
 - If a salvo has several faults, one is reported: a bad port first, then a `same_as` with nothing routed to it, then a rule on a take's own two ports, then a hold, then a lack of tie-lines, then a rule on a tie-line's crosspoints. Within those it's the earliest take and the oldest rule.
 - A panel with no rules may route anything. A change to a rule or a port doesn't undo routes that are already made.
+- A repeat has to have the same path, query and body, byte for byte, and waits its turn like any other call. An engineer's `Idempotency-Key` belongs to that engineer.
 - Salvos and panels' releases take turns if they're from one panel or name ports of one router. One that names several routers may keep its turn at some while it waits for the rest.
 - A `same_as` names its destination's router. The router of the source that it finds only counts as named once the salvo has its turn at the others, and the salvo then goes ahead of the calls that are waiting there.
 - An edit to a panel's rules, or to a router's ports or tie-lines, waits for the salvo that's under way (one on each copy of the server), and goes ahead of those that are waiting. So once the engineer has an answer, no salvo is applied by the old ones.

@@ -13,6 +13,8 @@ That adds the first engineer, who is the admin, and listens on 127.0.0.1:8080 un
 
 **When upgrading from a build that has no holds, stop all of its copies before any panel places one.** One that's still running would ignore holds. It can't start again once the new build has run.
 
+**When upgrading from a build in which an `Idempotency-Key` belonged to one of a panel's keys, a panel's call from before the upgrade isn't recognised, so its repeat is applied again,** even by the same key. Nor does an old copy recognise a new one's calls. So let the panels finish their retries, and stop all of the old copies before you start a new one.
+
 On an empty database, this links two routers and gives a panel a rule:
 
     post() { curl -s "127.0.0.1:8080$2" -H "Authorization: Bearer $1" --json "$3"; echo; }
@@ -64,13 +66,15 @@ Send an engineer's session or a panel's key as a bearer token. A long list takes
 | Admin | `GET`, `POST /engineers`; `DELETE /engineers/:id` | `name`, `password` |
 | Anyone | `POST /login`, `GET /healthz` | `name`, `password` |
 
-An applied salvo gets 200, with its `salvo_id` and `changes`. A panel that may retry should send an `Idempotency-Key` header, so that a repeat within a day gets the first reply and isn't applied again. Give each new salvo a new one, even after the panel restarts. A refusal names the `take`, counting from 0, and has a `code`:
+An applied salvo gets 200, with its `salvo_id` and `changes`. A refusal names the `take`, counting from 0, and has a `code`:
 
 | Status | Code |
 |-|-|
 | 403 | `forbidden` or `undecided`, with the `rule` and the two ports that were `checked` |
 | 409 | `held`, with the `hold`, `nothing_routed` or `no_free_tie_line` |
 | 422 | `unknown_source`, `unknown_destination`, `tie_line_port` or `repeated_destination` |
+
+A panel that may retry should send an `Idempotency-Key` header, with a new one for each new call, even after it restarts. Within a day, a repeat of an accepted call gets the first reply and changes nothing, on any copy and by any of that panel's live keys, even if the first key has been revoked. A different request under it gets 409 `key_reused`, and other panels may use the same text. **A refused call isn't remembered, so its repeat is judged afresh, and may be applied.**
 
 A panel may have 64 calls to `/takes`, `/salvos` and `/releases` open at once on each copy of the server, by all of its keys together, and they're served in turn. An extra one gets 429 `too_many_calls`. That changes nothing, and can be sent again with the same `Idempotency-Key`. A call may wait up to 10 minutes for its turn, and then has up to 30 s, or else it gets 503.
 

@@ -2,11 +2,12 @@
 import json { Json }
 import sql { Row }
 import server/db { Tx }
-import server/http { Request, Response, SignedIn }
+import server/http { Body, Request, Response, SignedIn }
 import server/idempotency_sql
 import server/verbs { Verbs }
-import ./access
+import ./access { Releaser }
 import ./holds { NotHolder }
+import ./once
 import ./turns
 
 pub fn add_routes(edit router: http.Router<Text>) {
@@ -18,26 +19,36 @@ type Ids = List<Int> where 1 <= it.size <= 1_000, "must have 1 to 1000 ids"
 data Release is Json { destination_ids: Ids }
 
 // As with a salvo, the transaction only begins after the wait.
-fn send_release(caller: SignedIn<Text>, request: Request, release: Release) -> Response {
+fn send_release(
+  caller: SignedIn<Text>,
+  request: Request,
+  body: Body,
+  release: Release,
+) -> Response {
   ids = release.destination_ids
-  if access.has_a_key(caller) {
-    turns.wait_then(caller, ids, [], () => release_once(caller, request, ids))
-  } else {
-    turns.go_ahead(ids, () => release_once(caller, request, ids))
-  }
+  if not access.has_a_key(caller) { return release_for_engineer(caller, request, ids) }
+
+  key = once.key_of(caller, request, body)
+  turns.wait_then(caller, ids, [], () => db.change(tx => {
+    releaser = access.admit_releaser(edit tx, caller)
+    tx.record<db.NoNote>(())
+    once.answer(edit tx, key, same => judge_and_release(releaser, edit same, ids))
+  }))
 }
 
-fn release_once(caller: SignedIn<Text>, request: Request, ids: [Int]) -> Response {
-  // What's kept for repeats has only numbers.
-  idempotency_sql.write(request, caller, tx => judge_and_release(caller, edit tx, ids).any_repeat())
+fn release_for_engineer(caller: SignedIn<Text>, request: Request, ids: [Int]) -> Response {
+  turns.go_ahead(ids, () => idempotency_sql.write(request, caller, tx => {
+    releaser = access.admit_releaser(edit tx, caller)
+
+    // What's kept for repeats has only numbers.
+    judge_and_release(releaser, edit tx, ids).any_repeat()
+  }))
 }
 
 data Destination is Row { id: Int, router_id: Int }
 data Receipt is Json { released: List<Int> }
 
-fn judge_and_release(caller: SignedIn<Text>, edit tx: Tx, ids: [Int]) -> Response {
-  releaser = access.admit_releaser(edit tx, caller)
-
+fn judge_and_release(releaser: Releaser, edit tx: Tx, ids: [Int]) -> Response {
   // A port never goes, or changes its kind or its router, so this can be read before the lock.
   found = tx.all<Destination>(
     "select * from {access.ports()} where id = any({ids}) and kind = 'destination'"

@@ -3,12 +3,12 @@ import error
 import json { Json }
 import sql { Row }
 import server/db { Tx }
-import server/http { Reply, Request, Response, SignedIn }
-import server/idempotency_sql
+import server/http { Body, Reply, Request, Response, SignedIn }
 import server/verbs { Verbs }
 import ./access { Panel }
 import ./conditions
 import ./holds { Hold }
+import ./once
 import ./origins { Origins }
 import ./planning { Breach, Change, Held, Rule }
 import ./switching
@@ -34,26 +34,25 @@ pub fn add_routes(edit router: http.Router<Text>) {
 type Takes = List<SentTake> where 1 <= it.size <= 1_000, "must have 1 to 1000 takes"
 data Salvo is Json { takes: Takes }
 
-fn send_take(caller: SignedIn<Text>, request: Request, asked: SentTake) -> Response {
-  send_salvo(caller, request, Salvo { takes: [asked] })
+fn send_take(caller: SignedIn<Text>, request: Request, body: Body, asked: SentTake) -> Response {
+  send_salvo(caller, request, body, Salvo { takes: [asked] })
 }
 
 // This isn't a `change` route, since that would have begun its transaction before the wait.
-fn send_salvo(caller: SignedIn<Text>, request: Request, salvo: Salvo) -> Response {
-  claim before judge_and_apply(by, _, given) { by.id == caller.id and given.takes == salvo.takes }
+fn send_salvo(caller: SignedIn<Text>, request: Request, body: Body, salvo: Salvo) -> Response {
+  claim before access.admit_panel(_, admitted) { admitted.id == caller.id }
+  claim before judge_and_apply(_, _, given) { given.takes == salvo.takes }
 
+  key = once.key_of(caller, request, body)
   turns.wait_then(caller, wiring.port_ids(salvo.takes), wiring.same_as_ids(salvo.takes), () => {
-    // Only a receipt is kept for repeats, and it has no text from any row.
-    idempotency_sql.write(
-      request,
-      caller,
-      tx => judge_and_apply(caller, edit tx, salvo).respond().any_repeat(),
-    )
+    db.transaction(tx => {
+      panel = access.admit_panel(edit tx, caller)
+      once.answer(edit tx, key, same => judge_and_apply(panel, edit same, salvo).respond())
+    })
   })
 }
 
-fn judge_and_apply(caller: SignedIn<Text>, edit tx: Tx, salvo: Salvo) -> Outcome {
-  claim before access.admit_panel(_, admitted) { admitted.id == caller.id }
+fn judge_and_apply(panel: Panel, edit tx: Tx, salvo: Salvo) -> Outcome {
   claim before switching.apply_salvo(_, _, _, takes, _) { takes == salvo.takes }
 
   // A refusal is worded from the takes that were sent, and the sources that were found for them.
@@ -73,7 +72,6 @@ fn judge_and_apply(caller: SignedIn<Text>, edit tx: Tx, salvo: Salvo) -> Outcome
     }
   }
 
-  panel = access.admit_panel(edit tx, caller)
   rules = load_rules(panel, edit tx)
   locked = switching.lock_for_salvo(edit tx, salvo.takes)
   applied = switching.apply_salvo(edit tx, panel, rules, salvo.takes, locked) catch e {
