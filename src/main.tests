@@ -2275,6 +2275,73 @@ test "a same_as keeps its place, even if the picture moves to another router whi
   })
 }
 
+// ## Waiting for the database's locks
+
+// A router with a panel of its own. `key` is the reply that gave the panel its key.
+data Booth { router_id: Int, camera: Int, monitor: Int, panel_id: Int, key: Reply }
+
+fn add_booth(chief: TestClient, name: Str) -> Booth {
+  router_id = created_id(chief.post("/routers", named(name)))
+  panel_id = created_id(chief.post("/panels", named(name)))
+  Booth {
+    router_id,
+    camera: add_source(chief, router_id, "CAM", "camera"),
+    monitor: add_destination(chief, router_id, "MON", "monitor"),
+    panel_id,
+    key: add_key(chief, panel_id),
+  }
+}
+
+fn Booth.panel(self) -> TestClient { with_key("booth {@panel_id}", @key) }
+fn Booth.send_take(self) -> Reply { send(@panel(), [(@camera, @monitor)]) }
+
+// Runs `calls` while these locks are held, and expects that they hold up neither a take on another
+// router nor the revoking of an idle panel's key.
+fn Station.expect_no_hold_up<T: Owned>(
+  self,
+  locks: sql.Statement,
+  calls: concurrent fn() -> T,
+) -> T {
+  other = add_booth(@chief, "Unrelated")
+  began = Clock.monotonic()
+  (answers, _) = overlap(locks, calls, () => {
+    expect other.send_take().status() == 200
+    revoke(@chief, other.panel_id, other.key)
+    expect Clock.monotonic() - began < hold_time
+  })
+
+  answers
+}
+
+test "takes that wait for another copy's salvo hold up neither other routers nor a revocation" {
+  with_station(station => {
+    booths = List.filled_by(16, i => add_booth(station.chief, "Booth {i}"))
+    statuses = station.expect_no_hold_up(
+      "select from router where name like 'Booth%' for no key update",
+      () => tasks.map(booths, booth => booth.send_take().status()),
+    )
+    expect statuses == List.filled(16, 200)
+  })
+}
+
+test "60 edits that wait for a salvo hold up neither other routers nor a revocation" {
+  with_station(station => {
+    Station { chief, panel, studio, camera, monitor, .. } = station
+    ids = List.filled_by(60, i => add_destination(chief, studio, "Old {i}", "monitor"))
+    (sent, edits) = station.expect_no_hold_up(
+      "select from port where id = {monitor} for update",
+      () => tasks.all(
+        () => send(panel, [(camera, monitor)]).status(),
+        () => tasks.map(ids, id => {
+          wait(100ms)
+          (station.clear_attributes(id, "New {id}").status(), logged().size)
+        }),
+      ),
+    )
+    expect sent == 200 and edits == List.filled(60, (200, 1))
+  })
+}
+
 // ## Holds under races and failures
 
 test "when ten panels protect one destination at once, one gets it" {
