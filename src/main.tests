@@ -2342,6 +2342,91 @@ test "60 edits that wait for a salvo hold up neither other routers nor a revocat
   })
 }
 
+// Every kind of call that may have to wait for a salvo, and what it gets in the end.
+table Waiter       | status: Int {
+  take_source      | 200
+  take_same_as     | 200
+  take_elsewhere   | 200
+  panel_release    | 200
+  engineer_release | 200
+  add_port         | 201
+  relabel_port     | 200
+  add_rule         | 201
+  replace_rule     | 200
+  remove_rule      | 204
+  add_line         | 201
+  remove_line      | 204
+  revoke_key       | 204
+}
+
+data Prepared { client: TestClient, method: Text, path: Text, body: Text = "" }
+
+// Adds what the call needs to the booth. `name` is different for each call.
+fn Booth.prepare(self, chief: TestClient, waiter: Waiter, name: Str) -> Prepared {
+  (rules, form) = ("/panels/{@panel_id}/rules", rule(name, "false"))
+  release_body = json.object().put("destination_ids", [@monitor][..]).finish()
+  other = add_booth(chief, "Beside {name}")
+  (client, method, path, body): (TestClient, Text, Text, Text) = match waiter {
+    :take_source => (other.panel(), "POST", "/takes", json.encode(by_source(@camera, @monitor)))
+    :take_same_as => {
+      expect @send_take().status() == 200
+      (other.panel(), "POST", "/takes", json.encode(same_as(@monitor, @monitor)))
+    }
+    :take_elsewhere =>
+      (@panel(), "POST", "/takes", json.encode(by_source(other.camera, other.monitor)))
+    :panel_release => (other.panel(), "POST", "/releases", release_body)
+    :engineer_release => (chief, "POST", "/releases", release_body)
+    :add_port => {
+      new = json.object().put("kind", "source").put("name", name).finish()
+      (chief, "POST", "/routers/{@router_id}/ports", new)
+    }
+    :relabel_port => (chief, "PUT", "/ports/{@camera}", `{"name": "CAM", "attributes": {}}`)
+    :add_rule => (chief, "POST", rules, form)
+    :replace_rule => (chief, "PUT", "{rules}/{created_id(chief.post(rules, form))}", form)
+    :remove_rule => (chief, "DELETE", "{rules}/{created_id(chief.post(rules, form))}", "")
+    :add_line => {
+      leaves = add_destination(chief, @router_id, name, "tie")
+      new = json.object().put("destination_id", leaves).put("source_id", other.camera).finish()
+      (chief, "POST", "/tie-lines", new)
+    }
+    :remove_line => {
+      leaves = add_destination(chief, @router_id, name, "tie")
+      (chief, "DELETE", "/tie-lines/{created_id(link(chief, leaves, other.camera))}", "")
+    }
+    :revoke_key => (chief, "DELETE", "/panels/{@panel_id}/keys/{@key.text_at("id")}", "")
+  }
+
+  Prepared { client, method, path, body }
+}
+
+// The locks that another copy of the server holds while each of these booths has a salvo under way.
+fn salvos_elsewhere(booths: [Booth]) -> sql.Statement {
+  """
+    select from router, panel, st_key
+    where router.id = any({booths.map(booth => booth.router_id)})
+      and panel.id = any({booths.map(booth => booth.panel_id)})
+      and st_key.id = any({booths.map(booth => booth.key.text_at("id"))})
+    for no key update of router, panel for key share of st_key
+    """
+}
+
+// There are more of them than the server has connections to the database.
+test "no kind of call holds up others while it waits, whether for one salvo or for many" {
+  set_time_limit(5m)
+  with_station(station => {
+    (waiter, salvos) = (each(Waiter.all), each(1, 18))
+    booths = List.filled_by(salvos, i => add_booth(station.chief, "Booth {i}"))
+    calls = List.filled_by(18, i => booths[i % salvos].prepare(station.chief, waiter, "Call {i}"))
+    answers = station.expect_no_hold_up(salvos_elsewhere(booths), () => tasks.map(calls, call => {
+      began = Clock.monotonic()
+      status = call.client.call(call.method, call.path, call.body).status()
+      (status, Clock.monotonic() - began)
+    }))
+
+    expect answers.all(((status, waited)) => status == waiter.status and waited > 1s)
+  })
+}
+
 // ## Holds under races and failures
 
 test "when ten panels protect one destination at once, one gets it" {
