@@ -35,6 +35,8 @@ None.
 - Salvos and panels' releases take turns if they're from one panel or name ports of one router. One that names several routers may keep its turn at some while it waits for the rest.
 - A `same_as` names its destination's router. The router of the source that it finds only counts as named once the salvo has its turn at the others, and the salvo then goes ahead of the calls that are waiting there.
 - An edit to a panel's rules, or to a router's ports or tie-lines, waits for the salvo that's under way (one on each copy of the server), and goes ahead of those that are waiting. So once the engineer has an answer, no salvo is applied by the old ones.
+- Only eight calls on each copy (half of `SQL_POOL`) keep their place at the database at once. Any more still go ahead as soon as their own routers are free, but another copy's waiting salvos may pass them until they have a place.
+- An edit to a tie-line names both of its routers, so takes on either may wait behind it.
 - An engineer's release also waits only for the salvo that's under way, so it doesn't free a hold that a waiting salvo goes on to place.
 - Revoking a key waits in the same way, and that key's waiting calls then get 401.
 - A tie-line can't be removed while it's in use, or added while a destination is switched to its source, or while its own destination is using another tie-line. If none of those stops it, a hold on its destination does.

@@ -28,6 +28,14 @@ pub const panels_only = http.Options { caller_kinds: ["device"] }
 
 pub fn has_a_key(caller: SignedIn<Text>) -> Bool { api_keys_sql.caller_key_id(caller) is not none }
 
+pub fn key_id_of(caller: SignedIn<Text>) -> Text {
+  api_keys_sql.caller_key_id(caller) else panic("a panel signs in with a key")
+}
+
+pub fn panel_id_of(device: Str) -> Int {
+  device.to_int() else panic("a key's device is the id of its panel")
+}
+
 // A person who has logged in. All engineers share the whole plant.
 pub check Engineer { pub readonly session: SignedIn<Text> }
 
@@ -49,9 +57,9 @@ pub check Panel { pub readonly id: Int }
 pub fn admit_panel(edit tx: Tx, caller: SignedIn<Text>) -> Panel {
   claim if succeeds { lock_panel(_, result.id) returned _ }
 
-  device = api_keys_sql.lock_device(edit tx, caller)
-  id = device.to_int() else panic("a key's device is the id of its panel")
+  id = panel_id_of(api_keys_sql.lock_device(edit tx, caller))
   lock_panel(edit tx, id)
+  lock_key(edit tx, key_id_of(caller))
   Panel { id }
 }
 
@@ -72,20 +80,79 @@ pub fn admit_releaser(edit tx: Tx, caller: SignedIn<Text>) -> Releaser {
 
 // ## Locks
 // A panel's lock covers its rules. A router's covers its ports, its crosspoints, the holds on its
-// destinations, and the tie-lines that enter or leave it. Take the lock before you read what you'll
-// act on, and a panel's before any router's. Each lasts until the transaction ends.
+// destinations, and the tie-lines that enter or leave it. A key's keeps it from being revoked. Take
+// the lock before you read what you'll act on. Each lasts until the transaction ends.
+pub type Lock = panel(Int) | key(Text) | router(Int)
+
+// A wait for a lock would hold a database connection. So if another transaction has any of those
+// that it's asked for, a function fails with this, and leaves the waiting to turns.stet.
+pub data Busy { locks: List<Lock> }
 
 // Fails with 404 if there's no such panel.
 fn lock_panel(edit tx: Tx, id: Int) {
-  _ = error.found(tx.one<Int>("select id from {Panels.rows()} where id = {id} for no key update"))
+  rows = Panels.rows().where("id = {id}")
+  if tx.one<Int>("select id from {rows} for no key update skip locked") is not none { return }
+  _ = error.found(tx.one<Int>("select id from {rows}"))
+  fail Busy { locks: [:panel(id)] }
 }
 
-// Call this only while the transaction holds no router's lock. Everyone then locks in the same
-// order, so nobody deadlocks.
+// They all have to exist.
 pub fn lock_routers(edit tx: Tx, ids: [Int]) {
+  locks = routers_locks(ids)
+  locked = tx.all<Int>(
+    "select id from {Routers.rows()} where id = any({ids}) for no key update skip locked"
+  )
+  if locked.size < locks.size { fail Busy { locks } }
+}
+
+// They're in order, with no repeats.
+pub fn routers_locks(ids: [Int]) -> List<Lock> {
+  Set.of(ids).keys().sorted().map(id => Lock.router(id))
+}
+
+// `lock_device` holds a key's row too, but the library can only wait for that.
+pub fn lock_key(edit tx: Tx, id: Str) {
+  if tx.one<Bool>("select pg_try_advisory_xact_lock({number_of_key(id)})") != true {
+    fail Busy { locks: [:key(id)] }
+  }
+}
+
+fn number_of_key(id: Str) -> sql.Fragment<Lock> { "hashtextextended(current_schema() || {id}, 0)" }
+
+// Takes these locks, and waits for any that are held. Call it before the transaction holds any.
+// Everyone then waits for them in the same order, so nobody deadlocks.
+pub fn wait_for(edit tx: Tx, locks: [Lock]) {
+  for lock in locks.sorted_by(each_lock => "{each_lock}") {
+    match lock {
+      :panel(id) =>
+        _ = tx.one<Int>("select id from {Panels.rows()} where id = {id} for no key update")
+      :key(id) => _ = tx.one<Text>("select pg_advisory_xact_lock({number_of_key(id)})")
+      :router(_) => {}
+    }
+  }
+
+  ids = routers_in(locks)
+  if ids.is_empty() { return }
   _ = tx.all<Int>(
     "select id from {Routers.rows()} where id = any({ids}) order by id for no key update"
   )
+}
+
+// Fails with `Busy` if any of these locks is held.
+pub fn check_free(edit tx: Tx, locks: [Lock]) {
+  for lock in locks {
+    match lock {
+      :panel(id) => lock_panel(edit tx, id)
+      :key(id) => lock_key(edit tx, id)
+      :router(_) => {}
+    }
+  }
+
+  lock_routers(edit tx, routers_in(locks))
+}
+
+fn routers_in(locks: [Lock]) -> List<Int> {
+  locks.filter_map(lock => if lock is :router(id) { some(id) } else { none })
 }
 
 // ## Tables

@@ -23,6 +23,7 @@ import ./rules
 import ./salvos
 import ./switching
 import ./tie_lines
+import ./turns
 
 // Whichever route applies a salvo, it admits the panel and loads that panel's rules in the same
 // transaction, and passes all of those on.
@@ -90,6 +91,9 @@ fn main() {
   port = settings.port("PORT") else 8080
   http_config = http.Config { max_body: 65_536, staff_role: admin_role }
 
+  // Calls that are waiting may hold half of the database's connections.
+  seats = turns.Seats { count: (settings.int("SQL_POOL", 1) else 16).ceil_div(2) }
+
   // Check the settings first, since a migration can't be undone.
   http_config.validate(host)
   session.bearer_only()
@@ -100,7 +104,10 @@ fn main() {
   opened.idle_transaction_timeout = 10s  // It has to outlast the CPU time that a salvo may take.
   opened.migrate<database.Migrations>()
 
-  with Db = opened, session.Sessions = session_sql.in_db(), slots.Slots = slots.SlotTable.new() {
+  with Db = opened,
+      session.Sessions = session_sql.in_db(),
+      slots.Slots = slots.SlotTable.new(),
+      settings.Given = settings.give(seats) {
     members.add_admin_from_env("ADMIN_NAME", "ADMIN_PASSWORD", database.accounts, admin_role)
     cores.each(config.core_count(port), _ => {
       http.serve(host, port, http_config, access.sign_in, http.json_errors, add_routes)

@@ -1319,6 +1319,18 @@ test "a refused call is judged afresh when it's repeated, and an empty idempoten
   })
 }
 
+test "an engineer's repeat gets the first reply, until the rule that it shows is removed" {
+  with_on_air(plant => {
+    (rules, form) = ("/panels/{plant.mcr_id}/rules", rule("Idle", "false"))
+    retrying = under(plant.chief, "k")
+    first = retrying.post(rules, form)
+    expect retrying.post(rules, form).body == first.body
+    expect plant.chief.delete("{rules}/{created_id(first)}").status() == 204
+    expect retrying.post(rules, form).text_at("code") == "already_done"
+    expect plant.chief.get(rules).int_at("items.size") == 0
+  })
+}
+
 // Each route by which a panel can change something.
 type PanelCall = single | salvo | release
 
@@ -1714,9 +1726,10 @@ fn overlap<A: Owned, B: Owned>(
   lock: sql.Statement,
   first: concurrent fn() -> A,
   second: concurrent fn() -> B,
+  time: Duration = hold_time,
 ) -> (A, B) {
   (_, a, b) = tasks.all(
-    () => hold(lock, hold_time),
+    () => hold(lock, time),
     () => {
       wait(500ms)
       first()
@@ -1907,15 +1920,21 @@ test "engineers who edit at once can't pass the limit on rules, or give a port t
 
 test "a salvo that's waiting for one router doesn't use a port that's added to another" {
   with_station(station => {
-    Station { chief, panel, studio, master, wall, .. } = station
+    Station { panel, studio, wall, .. } = station
     next_id = station.add_tie("TL 1").arrives + 1
-    (sent, added) = overlap(
-      "select from router where id = {master} for no key update",
-      () => send(panel, [(next_id, wall)]),
-      () => add_source(chief, studio, "NEW", "camera"),
+    add: sql.Statement = """
+      insert into port (router_id, kind, name, attributes)
+      values ({studio}, 'source', 'NEW', '\{"category": "camera"}')
+      """
+    (_, sent) = tasks.all(
+      () => hold("lock router in exclusive mode", hold_time, [add]),
+      () => {
+        wait(500ms)
+        send(panel, [(next_id, wall)])
+      },
     )
-    expect added == next_id and sent.text_at("code") == "unknown_source"
-    expect send(panel, [(added, wall)]).status() == 200
+    expect sent.text_at("code") == "unknown_source"
+    expect send(panel, [(next_id, wall)]).status() == 200
   })
 }
 
@@ -2334,11 +2353,11 @@ test "60 edits that wait for a salvo hold up neither other routers nor a revocat
         () => send(panel, [(camera, monitor)]).status(),
         () => tasks.map(ids, id => {
           wait(100ms)
-          (station.clear_attributes(id, "New {id}").status(), logged().size)
+          (station.clear_attributes(id, "New {id}").status(), logged().has((camera, monitor)))
         }),
       ),
     )
-    expect sent == 200 and edits == List.filled(60, (200, 1))
+    expect sent == 200 and edits == List.filled(60, (200, true))
   })
 }
 
@@ -2402,7 +2421,8 @@ fn Booth.prepare(self, chief: TestClient, waiter: Waiter, name: Str) -> Prepared
 // The locks that another copy of the server holds while each of these booths has a salvo under way.
 fn salvos_elsewhere(booths: [Booth]) -> sql.Statement {
   """
-    select from router, panel, st_key
+    select pg_advisory_xact_lock(hashtextextended(current_schema() || st_key.id, 0))
+    from router, panel, st_key
     where router.id = any({booths.map(booth => booth.router_id)})
       and panel.id = any({booths.map(booth => booth.panel_id)})
       and st_key.id = any({booths.map(booth => booth.key.text_at("id"))})
@@ -2424,6 +2444,79 @@ test "no kind of call holds up others while it waits, whether for one salvo or f
     }))
 
     expect answers.all(((status, waited)) => status == waiter.status and waited > 1s)
+  })
+}
+
+// Runs `scene` while takes that are waiting for another copy have all of the seats.
+fn Station.with_no_seat(self, scene: concurrent fn()) {
+  booths = List.filled_by(9, i => add_booth(@chief, "Booth {i}"))
+  (statuses, _) = overlap(
+    salvos_elsewhere(booths),
+    () => tasks.map(booths, booth => booth.send_take().status()),
+    scene,
+    time: 3 * hold_time,
+  )
+  expect statuses == List.filled(9, 200)
+}
+
+test "a call that finds no seat waits only for its own router" {
+  with_station(station => station.with_no_seat(() => {
+    began = Clock.monotonic()
+    (sent, edited) = overlap(
+      "select from router where id = {station.master} for no key update",
+      () => send(station.panel, [(station.black, station.wall)]).status(),
+      () => station.clear_attributes(station.transmitter, "TX 1").status(),
+    )
+    expect (sent, edited) == (200, 200) and Clock.monotonic() - began < hold_time + 500ms
+  }))
+}
+
+test "an edit or a revocation that finds no seat still goes ahead of a backlog" {
+  with_station(station => station.with_no_seat(() => {
+    Station { chief, panel, program, camera, monitor, .. } = station
+    (own, kind) = ("/panels/{station.panel_id}", each(0..3))
+    (statuses, edited, _) = station.during_backlog(
+      () => tasks.map_index(8, i => {
+        wait(10ms * i)
+        send(panel, [(if i == 0 { camera } else { program }, monitor)]).status()
+      }),
+      () => match kind {
+        0 => chief.delete("{own}/keys/{chief.get("{own}/keys").text_at("items.0.id")}")
+        1 => chief.post("{own}/rules", rule("Locked", "true"))
+        else => station.clear_attributes(monitor, "MON")
+      },
+    )
+    expect edited.status() == [204, 201, 200][kind]
+    expect statuses == [200] + List.filled(7, [401, 403, 403][kind])
+  }))
+}
+
+test "a key is revoked at once, though its take is waiting for another copy's salvo" {
+  with_station(station => {
+    booth = add_booth(station.chief, "Booth")
+    began = Clock.monotonic()
+    (sent, _) = overlap(
+      "select from router for no key update",
+      () => booth.send_take(),
+      () => {
+        revoke(station.chief, booth.panel_id, booth.key)
+        expect Clock.monotonic() - began < hold_time
+      },
+    )
+    expect sent.status() == 401 and logged() == []
+  })
+}
+
+test "calls get 503 if a lock is held for over 30 s, with a seat or without" {
+  with_station(station => {
+    booths = List.filled_by(9, i => add_booth(station.chief, "Booth {i}"))
+    (statuses, edited) = overlap(
+      "select from router for no key update",
+      () => tasks.map(booths, booth => booth.send_take().status()),
+      () => station.clear_attributes(station.camera, "CAM").status(),
+      time: 35s,
+    )
+    expect statuses == List.filled(9, 503) and edited == 503 and logged() == []
   })
 }
 

@@ -14,13 +14,14 @@ import server/verbs { Verbs }
 import ./access { Engineer, Panels }
 import ./api { Name, Paging }
 import ./database { accounts }
+import ./turns
 
 pub fn add_routes(edit router: http.Router<Text>) {
   router.change("POST /panels", add_panel)
   router.read("GET /panels", list_panels)
   router.with(members.slow, group => group.write("POST /panels/:id/keys", add_key))
   router.read("GET /panels/:id/keys", list_keys)
-  router.write("DELETE /panels/:id/keys/:key_id", revoke_key)
+  router.with(turns.may_wait, group => group.write("DELETE /panels/:id/keys/:key_id", revoke_key))
 }
 
 data NewPanel is Json { name: Name }
@@ -69,5 +70,9 @@ fn list_keys(engineer: Engineer, id: Int) -> Keys {
 // told, or they'd believe that it was revoked.
 fn revoke_key(engineer: Engineer, id: Int, key_id: Str) {
   if not list_keys(engineer, id).items.any(key => key.id == key_id) { fail error.not_found() }
-  db.transaction(tx => api_keys_sql.revoke_device_keys(edit tx, "{id}", key_id))
+  turns.go_ahead(locks => db.transaction(tx => {
+    access.wait_for(edit tx, locks)
+    access.lock_key(edit tx, key_id)
+    api_keys_sql.revoke_device_keys(edit tx, "{id}", key_id)
+  }))
 }

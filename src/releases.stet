@@ -29,7 +29,8 @@ fn send_release(
   if not access.has_a_key(caller) { return release_for_engineer(caller, request, ids) }
 
   key = once.key_of(caller, request, body)
-  turns.wait_then(caller, ids, [], () => db.change(tx => {
+  turns.wait_then(caller, ids, [], locks => db.change(tx => {
+    access.wait_for(edit tx, locks)
     releaser = access.admit_releaser(edit tx, caller)
     tx.record<db.NoNote>(())
     once.answer(edit tx, key, same => judge_and_release(releaser, edit same, ids))
@@ -37,7 +38,8 @@ fn send_release(
 }
 
 fn release_for_engineer(caller: SignedIn<Text>, request: Request, ids: [Int]) -> Response {
-  turns.go_ahead(ids, () => idempotency_sql.write(request, caller, tx => {
+  turns.go_ahead(locks => idempotency_sql.write(request, caller, tx => {
+    access.wait_for(edit tx, locks)
     releaser = access.admit_releaser(edit tx, caller)
 
     // What's kept for repeats has only numbers.

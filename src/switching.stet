@@ -110,14 +110,11 @@ pub fn lock_for_salvo(edit tx: Tx, sent: [SentTake]) -> Locked {
   }
 
   // Where the pictures come from is only a guess until the locks are held, since another copy of
-  // the server may switch one. Locking a further router then could deadlock, so a wrong guess gives
-  // all of the locks back. Each try has more routers than the last, so this ends.
+  // the server may switch one. Each try has more routers than the last, so this ends.
   var needed = origins.routers(edit tx, same_as_ids)
   loop {
     router_ids = Set.of(router_ids + needed).keys().sorted()
-    shown = tx.savepoint(
-      nested => lock_and_look(edit nested, router_ids, same_as_ids)
-    ) catch WrongGuess(it) {
+    shown = lock_and_look(edit tx, router_ids, same_as_ids) catch WrongGuess(it) {
       needed = it.needed
       continue
     }

@@ -1,0 +1,44 @@
+// The kind of route for an engineer's edit that takes a lock, and so may have to wait for a salvo.
+import error
+import type_parts
+import server/db { Tx }
+import server/http { Input, SignedIn }
+import server/marks
+import server/repeats
+import server/row_ids { Searchable }
+import server/verbs { Caller, Outcome }
+import ./access { Busy, Engineer }
+import ./turns
+
+// It's like `router.change`, but the edit waits in turns.stet if its handler fails with `Busy`.
+pub inline fn add_route<A: record of Input, R: Searchable + Outcome of db.Recorded>(
+  edit router: http.Router<Text>,
+  route: Route<A>,
+  handler: pure fn(Engineer, edit Tx, ..A) -> R fails error.Error | Busy allowing marks.InTx,
+) {
+  from handler
+
+  router.with(turns.may_wait, group => group.writes(route.planned, call => {
+    key = repeats.key_sent(call)
+    turns.go_ahead(locks => {
+      verbs.change_once<http.Router<Text>, Engineer, A, R>(call, key, :optional, (engineer, tx) => {
+        inputs = call.inputs<A>()
+        access.wait_for(edit tx, locks)
+        handler(engineer, edit tx, ..inputs)
+      })
+    })
+  }))
+}
+
+type Planned = http.Planned<http.Writes, SignedIn<Text>>
+
+// A method and a path, as in "PUT /ports/:id", for a handler whose inputs are A.
+pub type Route<A> { planned: read Planned }
+
+pub Route<A: record of Input> is FromLiteral<()> {
+  fn plan(pieces: [Str], _known: [type_parts.Nothing?]) -> Planned fails type_parts.Refused {
+    http.plan<http.Writes, Text, SignedIn<Text>>(pieces[0], Engineer.checks, http.taken_by<A>)
+  }
+
+  fn fill(plan: Planned, .._holes: ()) -> Route<A> { Route { planned: plan } }
+}
