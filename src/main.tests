@@ -2447,6 +2447,31 @@ test "no kind of call holds up others while it waits, whether for one salvo or f
   })
 }
 
+// The library keeps a session from ending during its edit's transaction.
+test "calls that wait to end the session of a waiting edit hold up nobody else" {
+  with_station(station => {
+    Station { chief, camera, .. } = station
+    ann_id = chief.post("/engineers", login_of("ann")).text_at("id")
+    (ann, is_removed) = (log_in("ann"), each(true, false))
+    (edits, endings) = station.expect_no_hold_up(
+      "select from router where id = {station.studio} for no key update",
+      () => tasks.all(
+        () => tasks.map_index(36, i => {
+          wait(10ms * i)
+          ann.put("/ports/{camera}", `{"name": "CAM", "attributes": {}}`).status()
+        }),
+        () => tasks.map_index(18, _ => {
+          wait(100ms)
+          if is_removed { return chief.delete("/engineers/{ann_id}").status() }
+          ann.post("/logout", "").status()
+        }),
+      ),
+    )
+    expect edits[0] == 200 and edits[35] == 401 and endings.has(204)
+    expect ann.get("/routers").status() == 401
+  })
+}
+
 // Runs `scene` while takes that are waiting for another copy have all of the seats.
 fn Station.with_no_seat(self, scene: concurrent fn()) {
   booths = List.filled_by(9, i => add_booth(@chief, "Booth {i}"))
