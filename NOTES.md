@@ -39,6 +39,7 @@ None.
 - An edit to a tie-line names both of its routers, so takes on either may wait behind it.
 - An engineer's release also waits only for the salvo that's under way, so it doesn't free a hold that a waiting salvo goes on to place.
 - Revoking a key waits in the same way, and that key's waiting calls then get 401.
+- Logging out, changing a password and removing an engineer take turns, and may wait for that engineer's waiting edits.
 - A tie-line can't be removed while it's in use, or added while a destination is switched to its source, or while its own destination is using another tie-line. If none of those stops it, a hold on its destination does.
 - A new `hold` replaces both the mode and the reason, so one without a reason clears the old one. The holder's take without a `hold` leaves it as it is.
 - Changing a hold needs a take that the panel's rules allow. Releasing one doesn't.

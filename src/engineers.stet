@@ -1,14 +1,16 @@
 // Engineers' accounts and sessions. The admin is the engineer who adds and removes the others.
 import json { Json }
 import server/account { Password }
-import server/db { Page, Tx }
+import server/db { Page }
 import server/http { Anyone, Created, NoLimit, Request, Response, Staff }
+import server/idempotency_sql
 import server/members
 import server/members_sql
 import server/verbs { Verbs }
 import ./access { Engineer }
 import ./api { Paging }
 import ./database { accounts }
+import ./turns
 
 pub fn add_routes(edit router: http.Router<Text>) {
   router.with(members.slow, group => {
@@ -17,9 +19,11 @@ pub fn add_routes(edit router: http.Router<Text>) {
     group.write("POST /engineers", add_engineer)
   })
 
-  router.write("POST /logout", log_out)
   router.read("GET /engineers", list_engineers)
-  router.change("DELETE /engineers/:id", remove_engineer)
+  router.with(turns.may_wait, group => {
+    group.write("POST /logout", log_out)
+    group.write("DELETE /engineers/:id", remove_engineer)
+  })
 }
 
 // The library slows down anyone who guesses at passwords.
@@ -28,20 +32,22 @@ fn log_in(_: Anyone<NoLimit>, request: Request) -> Response {
 }
 
 fn log_out(engineer: Engineer, request: Request) -> Response {
-  members.log_out(request, engineer.session, accounts)
+  turns.end_sessions(() => members.log_out(request, engineer.session, accounts))
 }
 
 data PasswordChange is Json { password: Password, new_password: Password }
 
 // This ends the engineer's sessions, and replies with a new one.
 fn change_password(engineer: Engineer, request: Request, change: PasswordChange) -> Response {
-  members.new_password(
-    request,
-    engineer.session,
-    change.password,
-    change.new_password,
-    accounts,
-    (_, member) => member.to_response(),
+  turns.end_sessions(
+    () => members.new_password(
+      request,
+      engineer.session,
+      change.password,
+      change.new_password,
+      accounts,
+      (_, member) => member.to_response(),
+    )
   )
 }
 
@@ -59,6 +65,9 @@ fn list_engineers(_: Staff<Text>, paging: Paging) -> Page<members.Member> {
 }
 
 // The panels' keys that this engineer made go on working, since those belong to the panels.
-fn remove_engineer(admin: Staff<Text>, edit tx: Tx, id: Str) {
-  members.remove_account(edit tx, id, members.as_staff(admin), accounts)
+fn remove_engineer(admin: Staff<Text>, request: Request, id: Str) -> Response {
+  turns.end_sessions(() => idempotency_sql.write(request, http.caller_of_staff(admin), tx => {
+    members.remove_account(edit tx, id, members.as_staff(admin), accounts)
+    http.empty(204)
+  }))
 }

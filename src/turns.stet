@@ -94,6 +94,19 @@ fn in_engineers_lines<R>(locks: [Lock], work: fn() -> R fails error.Error) -> R 
   }))
 }
 
+// Runs `work`, which ends an engineer's sessions. The library has that wait for any of their edits
+// that has a seat, and holds a connection meanwhile, so only one such call runs at a time.
+pub fn end_sessions<R>(work: fn() -> R fails error.Error) -> R { in_line("sessions", 1, work) }
+
+// Like `go_ahead`, for calls that an engineer may send in bulk. While their sessions are being
+// ended, each try waits inside the library, so they get only two at a time without a seat.
+pub fn go_ahead_in_pairs<R: Owned>(engineer_id: Str, work: Work<R>) -> R {
+  go_ahead(locks => {
+    if not locks.is_empty() { return work(locks) }
+    in_line("tries of {engineer_id}", 2, () => work(locks))
+  })
+}
+
 // ## Locks that are held
 
 // A call with a seat may hold a connection while it waits for locks. That keeps its place at the
@@ -123,10 +136,10 @@ fn try_again<R: Owned>(locks: [Lock], pause: Duration, work: Work<R>) -> R {
   if take seated is some(reply) { return reply }
 
   // However many calls have no seat, they look on one connection.
-  in_line("looks", 1, () => db.transaction(tx => {
+  in_line("looks", 1, () => db.skip_caller_check(() => db.transaction(tx => {
     tx.rollback()
     access.check_free(edit tx, locks)
-  }))
+  })))
 
   work([])
 }
