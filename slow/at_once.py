@@ -1,0 +1,19 @@
+#!/usr/bin/env python3
+# Expects takes and revocations in under 0.3 s, beside slow salvos and the calls that wait for them.
+# It needs a quiet machine, so the gate doesn't run it. README.md says how to.
+import pathlib
+import sys
+
+sys.path.append(str(pathlib.Path(__file__).resolve().parent.parent / "test"))
+import load
+from held_up import beside_slow_salvos, beside_waiting_calls
+
+
+def is_at_once(call_time, _salvo_time):
+    return call_time < 0.3
+
+
+with load.two_copies():
+    beside_waiting_calls(is_at_once)
+    beside_slow_salvos(1, 24, is_at_once)
+    beside_slow_salvos(4, 24, is_at_once)

@@ -1,0 +1,118 @@
+#!/usr/bin/env python3
+# Times takes and revocations beside slow salvos and the calls that wait for them, on two copies of
+# the built server. The gate's machine may be busy, so here a call only counts as held up if it takes
+# half as long as the salvo. slow/at_once.py asks more.
+import http.client
+import itertools
+import json
+import os
+import threading
+import time
+from concurrent.futures import ThreadPoolExecutor
+
+import load
+from load import PORTS, add, add_panel, call, salvo
+
+SLOW_RULE = {"name": "Slow", "forbids": " or ".join(['source.note like "%aab%"'] * 35)}
+
+
+def add_studio(name, size):
+    """Returns a take for each of its destinations."""
+    ports = f"/routers/{add('/routers', {'name': name})['id']}/ports"
+    source = add(ports, {"kind": "source", "name": "CAM", "attributes": {"note": "a" * 100}})["id"]
+    return [(source, add(ports, {"kind": "destination", "name": f"{n}"})["id"]) for n in range(size)]
+
+
+def add_slow_panel(name):
+    panel, key = add_panel(name)
+    for _ in range(100):
+        add(f"/panels/{panel}/rules", SLOW_RULE)
+    return panel, key
+
+
+def timed(status, *request, **options):
+    began = time.monotonic()
+    reply = call(*request, **options)
+    assert reply[0] == status, (request[1:3], reply)
+    return time.monotonic() - began
+
+
+def beside_slow_salvos(count, tries, is_prompt):
+    """Eight panels send a take at the same moment as the salvos, and every 0.2 s until they end."""
+    slow = [(add_slow_panel(f"Slow {n} of {count}")[1], add_studio(f"Hall {n} of {count}", 1000)) for n in range(count)]
+    booths = [(add_panel(f"Booth {n} of {count}")[1], add_studio(f"Booth {n} of {count}", 1)) for n in range(8)]
+    cue, done = threading.Barrier(count + 8), threading.Event()
+
+    def send_slow(key, pairs):
+        cue.wait()
+        return timed(200, key, "POST", "/salvos", salvo(pairs))
+
+    def operate(key, pairs):
+        connection = http.client.HTTPConnection("127.0.0.1", PORTS[0], timeout=60)
+        connection.connect()
+        times = []
+        cue.wait()
+        while not (times and done.wait(0.2)):
+            began = time.monotonic()
+            connection.request("POST", "/takes", json.dumps(salvo(pairs)["takes"][0]), {"Authorization": f"Bearer {key}"})
+            response = connection.getresponse()
+            assert response.status == 200 and response.read(), response.status
+            times.append(time.monotonic() - began)
+        connection.close()
+        return max(times)
+
+    for _ in range(tries):
+        done.clear()
+        with ThreadPoolExecutor(count + 8) as pool:
+            takes = [pool.submit(operate, *each) for each in booths]
+            salvos = [pool.submit(send_slow, *each) for each in slow]
+            try:
+                salvo_time = min(each.result() for each in salvos)
+            finally:
+                done.set()
+            take_time = max(each.result() for each in takes)
+        print(f"the slowest take beside {count} salvos of {salvo_time:.2f} s or more: {take_time:.3f} s")
+        assert is_prompt(take_time, salvo_time)
+
+
+def beside_waiting_calls(is_prompt):
+    """A slow salvo spans 16 studios, and each kind of call waits for it on either copy."""
+    studios = [add_studio(f"Studio {n}", 63) for n in range(16)]
+    takes = salvo([pair for studio in studios for pair in studio][:1000])
+    master, master_key = salvo(add_studio("Master", 1)), add_panel("MCR")[1]
+    big, big_key = add_slow_panel("Big")
+    rule = call(load.chief, "GET", f"/panels/{big}/rules")[1]["items"][0]["id"]
+    kinds = {
+        "takes": [(add_panel(f"Studio {n}")[1], "POST", "/salvos", salvo(each[:1])) for n, each in enumerate(studios)],
+        "edits to ports": [(load.chief, "PUT", f"/ports/{each}", {"name": f"MON {each}", "attributes": {}}) for _, each in studios[0][:60]],
+        "edits to a rule": [(load.chief, "PUT", f"/panels/{big}/rules/{rule}", SLOW_RULE)] * 60,
+    }
+
+    alone = timed(200, big_key, "POST", "/salvos", takes)
+    for (kind, requests), port in itertools.product(kinds.items(), PORTS):
+        idle_keys = f"/panels/{add_panel(f'Idle beside {kind} on {port}')[0]}/keys"
+        idle_key = call(load.chief, "GET", idle_keys)[1]["items"][0]["id"]
+        with ThreadPoolExecutor(len(requests) + 1) as pool:
+            slow = pool.submit(timed, 200, big_key, "POST", "/salvos", takes)
+            time.sleep(alone / 8)
+            waiting = [pool.submit(timed, 200, *each, port=port) for each in requests]
+            time.sleep(alone / 8)
+            take_time = timed(200, master_key, "POST", "/salvos", master, port=port)
+            revoke_time = timed(204, load.chief, "DELETE", f"{idle_keys}/{idle_key}", port=port)
+            salvo_time, longest_wait = slow.result(), max(each.result() for each in waiting)
+        print(f"beside {len(requests)} {kind} that wait {longest_wait:.2f} s on copy {PORTS.index(port) + 1}:",
+              f"a take {take_time:.3f} s, and a revocation {revoke_time:.3f} s")
+        assert is_prompt(max(take_time, revoke_time), salvo_time)
+
+
+def is_well_within(call_time, salvo_time):
+    return call_time < salvo_time / 2
+
+
+if __name__ == "__main__":
+    # On one core, every take meets the salvo. On several, it's a matter of luck.
+    os.environ["STET_CORES"] = "1"
+    with load.two_copies():
+        beside_slow_salvos(1, 2, is_well_within)
+        beside_slow_salvos(4, 1, is_well_within)
+        beside_waiting_calls(is_well_within)
