@@ -6,7 +6,7 @@ import sys
 
 sys.path.append(str(pathlib.Path(__file__).resolve().parent.parent / "test"))
 import load
-from held_up import beside_slow_salvos, beside_waiting_calls
+from held_up import beside_slow_salvos, beside_waiting_calls, slow_by_attributes, slow_by_tie_lines
 
 
 def is_at_once(call_time, _salvo_time):
@@ -17,3 +17,5 @@ with load.two_copies():
     beside_waiting_calls(is_at_once)
     beside_slow_salvos(1, 24, is_at_once)
     beside_slow_salvos(4, 24, is_at_once)
+    beside_slow_salvos(4, 6, is_at_once, slow_by_attributes)
+    beside_slow_salvos(4, 1, is_at_once, slow_by_tie_lines)

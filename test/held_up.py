@@ -11,7 +11,7 @@ import time
 from concurrent.futures import ThreadPoolExecutor
 
 import load
-from load import PORTS, add, add_panel, call, salvo
+from load import PORTS, add, add_panel, add_router, call, link, salvo
 
 SLOW_RULE = {"name": "Slow", "forbids": " or ".join(['source.note like "%aab%"'] * 35)}
 
@@ -37,10 +37,36 @@ def timed(status, *request, **options):
     return time.monotonic() - began
 
 
-def beside_slow_salvos(count, tries, is_prompt):
+def slow_by_rules(name):
+    return add_slow_panel(name)[1], add_studio(name, 1000)
+
+
+def slow_by_attributes(name):
+    attributes = {f"attribute_{n}": "É" * 100 for n in range(32)}
+    _, sources, destinations = add_router(name, 1000, attributes)
+    return add_panel(name)[1], list(zip(sources, destinations))
+
+
+def slow_by_tie_lines(name):
+    """Each take is tried on every spare line, since only the last of them suits it."""
+    panel, key = add_panel(name)
+    forbids = " or ".join(['source.note like "%aab%"'] * 30 + ["source.n != destination.n"])
+    add(f"/panels/{panel}/rules", {"name": "Own line", "forbids": forbids})
+
+    def add_ports(router, kind):
+        bodies = [{"kind": kind, "name": f"{n}", "attributes": {"n": n, "note": "a" * 100}} for n in range(400)]
+        return [add(f"/routers/{router}/ports", body)["id"] for body in bodies]
+
+    near, far = (add("/routers", {"name": f"{name} {end}"})["id"] for end in ("near", "far"))
+    link(add_ports(far, "destination"), add_ports(near, "source"), 400)
+    return key, list(zip(add_ports(far, "source"), add_ports(near, "destination")))
+
+
+def beside_slow_salvos(count, tries, is_prompt, make_slow=slow_by_rules):
     """Eight panels send a take at the same moment as the salvos, and every 0.2 s until they end."""
-    slow = [(add_slow_panel(f"Slow {n} of {count}")[1], add_studio(f"Hall {n} of {count}", 1000)) for n in range(count)]
-    booths = [(add_panel(f"Booth {n} of {count}")[1], add_studio(f"Booth {n} of {count}", 1)) for n in range(8)]
+    name = f"{count} {make_slow.__name__}"
+    slow = [make_slow(f"Hall {n} of {name}") for n in range(count)]
+    booths = [(add_panel(f"Booth {n} of {name}")[1], add_studio(f"Booth {n} of {name}", 1)) for n in range(8)]
     cue, done = threading.Barrier(count + 8), threading.Event()
 
     def send_slow(key, pairs):
@@ -71,7 +97,7 @@ def beside_slow_salvos(count, tries, is_prompt):
             finally:
                 done.set()
             take_time = max(each.result() for each in takes)
-        print(f"the slowest take beside {count} salvos of {salvo_time:.2f} s or more: {take_time:.3f} s")
+        print(f"the slowest take beside {name}, of {salvo_time:.2f} s or more: {take_time:.3f} s")
         assert is_prompt(take_time, salvo_time)
 
 
@@ -113,6 +139,7 @@ if __name__ == "__main__":
     # On one core, every take meets the salvo. On several, it's a matter of luck.
     os.environ["STET_CORES"] = "1"
     with load.two_copies():
-        beside_slow_salvos(1, 2, is_well_within)
+        for make_slow in (slow_by_rules, slow_by_tie_lines):
+            beside_slow_salvos(1, 1, is_well_within, make_slow)
         beside_slow_salvos(4, 1, is_well_within)
         beside_waiting_calls(is_well_within)
