@@ -67,11 +67,12 @@ pub fn admit_panel(edit tx: Tx, caller: SignedIn<Text>) -> Panel {
 pub type Who = panel(Int) | engineer(Text)
 
 // An engineer, or a panel that `admit_panel` has let in.
-pub check Releaser { pub readonly who: Who }
+pub check Releaser { pub readonly who: Who, pub readonly panel: Panel? = none }
 
 pub fn admit_releaser(edit tx: Tx, caller: SignedIn<Text>) -> Releaser {
   if has_a_key(caller) {
-    return Releaser { who: :panel(admit_panel(edit tx, caller).id) }
+    panel = admit_panel(edit tx, caller)
+    return Releaser { who: :panel(panel.id), panel }
   }
 
   name = tx.one<Text>("select name from {members_sql.member_names()} member where id = {caller.id}")
@@ -79,9 +80,10 @@ pub fn admit_releaser(edit tx: Tx, caller: SignedIn<Text>) -> Releaser {
 }
 
 // ## Locks
-// A panel's lock covers its rules. A router's covers its ports, its crosspoints, the holds on its
-// destinations, and the tie-lines that enter or leave it. A key's keeps it from being revoked. Take
-// the lock before you read what you'll act on. Each lasts until the transaction ends.
+// A panel's lock covers its rules and its replies. A router's covers its ports, its crosspoints,
+// the holds on its destinations, and the tie-lines that enter or leave it. A key's keeps it from
+// being revoked. Take the lock before you read what you'll act on. Each lasts until the transaction
+// ends.
 pub type Lock = panel(Int) | key(Text) | router(Int)
 
 // A wait for a lock would hold a database connection. So if another transaction has any of those
@@ -229,6 +231,10 @@ pub fn Engineer.lock_rules(self, edit tx: Tx, panel_id: Int) -> Everything<Rules
 }
 
 pub fn Panel.rules(self) -> sql.Rows<Rules> { Rules.rows().where("panel_id = {@id}").read_only() }
+
+pub type Replies {}
+Replies is tables.Shared { name = "reply" }
+pub fn Panel.replies(self) -> Everything<Replies> { Replies.rows().restrict_to("panel_id = {@id}") }
 
 pub type LogEntries {}
 LogEntries is tables.Shared { name = "log_entry" }

@@ -246,5 +246,20 @@ pub Migrations is db.Schema {
           new.action = 'placed')
         """,
     ),
+
+    // The reply to each of a panel's accepted calls that had an Idempotency-Key.
+    db.step(
+      "create_reply",
+      """
+        create table reply (
+          panel_id bigint not null references panel,
+          key_sum bytea not null,
+          request_sum bytea not null,
+          body text not null,
+          made_at timestamptz not null,
+          primary key (panel_id, key_sum));
+        create index reply_by_time on reply (panel_id, made_at)
+        """,
+    ),
   ]
 }

@@ -1289,7 +1289,8 @@ test "a repeat by another of its panel's keys gets the first reply, and changes 
 
     revoke(chief, mcr_id, old_key)
     expect ask(by_old, by_source(cam_1, tx)).status() == 401
-    expect ask(by_other, by_source(cam_1, tx)).body == first.body
+    again = ask(by_other, by_source(cam_1, tx))
+    expect again.body == first.body and again.header("x-already-done") == "1"
     reused = ask(by_other, by_source(cam_2, tx))
     expect reused.status() == 409 and reused.text_at("code") == "key_reused"
     expect crosspoints() == [(cam_2, tx)] and logged() == [(cam_1, tx), (cam_2, tx)]
@@ -1391,6 +1392,7 @@ test "whichever keys send it, a panel's call under one idempotency key is applie
     expect plant.send(late, :single, tx).body == first.body
     wait(2m)
     expect plant.send(late, :single, tx).int_at("salvo_id") == first.int_at("salvo_id") + 1
+    expect test_db.rows("select count(*) from reply where panel_id = 1") == [["1"]]
   })
 }
 

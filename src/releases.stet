@@ -28,12 +28,13 @@ fn send_release(
   ids = release.destination_ids
   if not access.has_a_key(caller) { return release_for_engineer(caller, request, ids) }
 
-  key = once.key_of(caller, request, body)
+  key = once.key_of(request, body)
   turns.wait_then(caller, ids, [], locks => db.change(tx => {
     access.wait_for(edit tx, locks)
     releaser = access.admit_releaser(edit tx, caller)
+    panel = releaser.panel else panic("a caller with a key is a panel")
     tx.record<db.NoNote>(())
-    once.answer(edit tx, key, same => judge_and_release(releaser, edit same, ids))
+    once.answer(edit tx, panel, key, same => judge_and_release(releaser, edit same, ids))
   }))
 }
 

@@ -43,12 +43,12 @@ fn send_salvo(caller: SignedIn<Text>, request: Request, body: Body, salvo: Salvo
   claim before access.admit_panel(_, admitted) { admitted.id == caller.id }
   claim before judge_and_apply(_, _, given) { given.takes == salvo.takes }
 
-  key = once.key_of(caller, request, body)
+  key = once.key_of(request, body)
   turns.wait_then(caller, wiring.port_ids(salvo.takes), wiring.same_as_ids(salvo.takes), locks => {
     db.transaction(tx => {
       access.wait_for(edit tx, locks)
       panel = access.admit_panel(edit tx, caller)
-      once.answer(edit tx, key, same => judge_and_apply(panel, edit same, salvo).respond())
+      once.answer(edit tx, panel, key, same => judge_and_apply(panel, edit same, salvo).respond())
     })
   })
 }
