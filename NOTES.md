@@ -11,7 +11,7 @@ None.
 5. After a salvo, each destination that it names carries the source that was asked for, and every other carries what it did before, unless it feeds a tie-line.
 6. Only a panel with a live key routes, and only an engineer reads the log or the holds' history, or edits the rules.
 7. Once an engineer is told that a rule is saved or a key is revoked, no salvo goes to air under the old ones, even one that was already waiting.
-8. A call that's only waiting its turn holds up neither takes on routers that it doesn't name, nor an engineer who's revoking its key.
+8. A call that's slow or waiting holds up neither another panel's takes on routers that it doesn't name, nor the revoking of another panel's key. One that's only waiting doesn't hold up the revoking of its own. README.md says for how many slow salvos at once.
 9. A take is never refused over one tie-line while another that suits it is still spare, unless a hold keeps its destination where it is.
 10. Once a panel is told that it holds a destination, no crosspoint of that route changes until it's released, except by the holder's own take under `protect`. That goes for salvos that were already waiting, on any copy of the server.
 11. Each placing, change and release of a hold has exactly one entry in the history, and no entry is ever edited or removed. A refused call leaves none.

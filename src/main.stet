@@ -27,7 +27,7 @@ import ./turns
 
 // Whichever route applies a salvo, it admits the panel and loads that panel's rules in the same
 // transaction, and passes all of those on.
-claim before switching.apply_salvo(_, panel, rules, _, _) inside db.transaction {
+claim before switching.apply_salvo(_, panel, rules, _, _) inside db.transaction_no_retry {
   last access.admit_panel(_, _) returned admitted
     and admitted.id == panel.id
     and last salvos.load_rules(owner, _) returned loaded
@@ -36,7 +36,7 @@ claim before switching.apply_salvo(_, panel, rules, _, _) inside db.transaction 
 }
 
 // It has locked the routers for those takes in that transaction too, and passes on what it found.
-claim before switching.apply_salvo(_, _, _, sent, locked) inside db.transaction {
+claim before switching.apply_salvo(_, _, _, sent, locked) inside db.transaction_no_retry {
   last switching.lock_for_salvo(_, takes) returned found
     and takes == sent
     and identical(found, locked)

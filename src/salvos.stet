@@ -21,7 +21,7 @@ pub fn add_routes(edit router: http.Router<Text>) {
   options = http.Options {
     ..access.panels_only,
     max_body: 1_572_864,
-    cpu: 5s,
+    cpu: switching.cpu_limit,
     time_limit: turns.time_limit,
   }
 
@@ -45,7 +45,8 @@ fn send_salvo(caller: SignedIn<Text>, request: Request, body: Body, salvo: Salvo
 
   key = once.key_of(request, body)
   turns.wait_then(caller, wiring.port_ids(salvo.takes), wiring.same_as_ids(salvo.takes), locks => {
-    db.transaction(tx => {
+    // Only this kind of transaction may wait for another thread.
+    db.transaction_no_retry(tx => {
       access.wait_for(edit tx, locks)
       panel = access.admit_panel(edit tx, caller)
       once.answer(edit tx, panel, key, same => judge_and_apply(panel, edit same, salvo).respond())

@@ -1,9 +1,11 @@
 // Saves changes to the routers. A router's crosspoints and the tie-lines that lead into it are one
 // group of rows. The group's own lock comes too late for what's read beforehand, so each change
 // follows `access.lock_routers`.
+import cores
 import error
 import maps
 import sql { Row }
+import tasks
 import server/db { Tx }
 import server/db_group
 import server/row
@@ -160,12 +162,20 @@ pub fn apply_salvo(
   sent: [SentTake],
   locked: Locked,
 ) -> Applied {
-  // The routers are only switched by these rules and takes, on the plant that was just loaded.
-  claim before switch(_, given_plant, _, _, given_rules, given_takes, _) {
+  // The salvo is only planned by these rules and takes, on the plant that was just loaded.
+  claim before plan_aside(given_plant, _, _, _, given_rules, given_takes) {
     identical(given_rules, rules)
       and wiring.are_as_sent(given_takes, sent, locked.shown)
       and last load_wiring returned loaded
       and identical(given_plant, loaded)
+  }
+
+  // The routers are only switched by that plan, from the crosspoints that it began with.
+  claim before switch(_, given_plant, given_before, given_plan, _) {
+    last plan_aside(plant: planned_on, before: began_with) returned made
+      and identical(given_plant, planned_on)
+      and identical(given_before, began_with)
+      and identical(given_plan, made)
   }
 
   // That plant is loaded for the routers that are locked, and has no named port from any other.
@@ -188,7 +198,7 @@ pub fn apply_salvo(
     every asked in sent { ids.has(asked.destination_id) }
   }
 
-  claim before switch(_, _, given_holds, panel_id, _, _, _) {
+  claim before plan_aside(_, _, given_holds, panel_id, _, _) {
     panel_id == panel.id and last holds.load returned loaded and identical(given_holds, loaded)
   }
 
@@ -197,14 +207,15 @@ pub fn apply_salvo(
   claim before holds.place(_, placer, given_holds, given_takes, given_id, _) {
     placer.id == panel.id
       and wiring.are_as_sent(given_takes, sent, locked.shown)
-      and last switch(held: judged_by, salvo_id: id) returned _
+      and last plan_aside(held: judged_by) returned _
+      and last switch(salvo_id: id) returned _
       and identical(given_holds, judged_by)
       and given_id == id
   }
 
   // What's logged, once, is the plan that they were switched by.
   claim if succeeds {
-    last switch(salvo_id: id) returned made
+    last switch(planned: made, salvo_id: id) returned _
       and id == result.salvo_id
       and identical(made, result.plan)
   }
@@ -214,7 +225,7 @@ pub fn apply_salvo(
       and last add_to_log(entries: entries) returned _
       and records(entries, result.plan.changes, result.salvo_id, panel.id)
       and last load_wiring returned loaded
-      and last switch(takes: made) returned _
+      and last plan_aside(takes: made) returned _
       and name_their_takes(entries, made, loaded, result.plan.after)
   }
 
@@ -226,9 +237,11 @@ pub fn apply_salvo(
   plant = load_wiring(edit tx, named, router_ids)
   held = holds.load(edit tx, sent.map(asked => asked.destination_id))
   salvo_id = row.required(tx.execute_one<Int>("select nextval('salvo_id')"))
+  before = load_crosspoints(edit tx, router_ids)
   takes = plant.resolve(sent, shown)
+  plan = plan_aside(plant, before, held, panel.id, rules, takes)
 
-  (plan, _) = db_group.update_several(
+  _ = db_group.update_several(
     edit tx,
     Map.of(router_ids, id => (id, Router {})),
     (routers, groups) => {
@@ -236,7 +249,7 @@ pub fn apply_salvo(
         groups.add(router_key(id), edit routers[id], Router.tables, Router.shares_no_tie_line)
       }
     },
-    routers => switch(edit routers, plant, held, panel.id, rules, takes, salvo_id),
+    routers => switch(edit routers, plant, before, plan, salvo_id),
   )
 
   applied = Applied { salvo_id, plan }
@@ -246,53 +259,77 @@ pub fn apply_salvo(
   applied
 }
 
-spec fn saved_at(routers: Map<Int, Router>, router_id: Int, destination_id: Int) -> Crosspoint? {
-  (try routers.get(router_id)).crosspoints.get(destination_id)
+pub const cpu_limit = 5s
+
+// Computes on another thread. On this one, a slow salvo would hold up every call on its core.
+inline fn aside<R: Copy + Owned, E: Copy>(work: pure fn() -> R fails E) -> R {
+  cores.compute(work) else fail error.unavailable("a salvo wasn't worked out in time")
 }
 
-// Plans the salvo on these routers' crosspoints, and makes its changes to them.
-fn switch(
-  edit routers: Map<Int, Router>,
+fn plan_aside(
   plant: Wiring,
+  before: Crosspoints,
   held: Holds,
   panel_id: Int,
   rules: [Rule],
   takes: [Take],
-  salvo_id: Int,
 ) -> Plan {
-  // The plant was read apart from the routers, and a line that it lacked would pass for a source.
-  require routers.all(
-    (_, router) => router.tie_lines.all((_, line) => plant.tie_lines.has(line.source_id))
-  )
   proved require plant.are_plain(takes)
-
   claim if succeeds {
-    planning.plan(plant, crosspoints_of(old routers), held, panel_id, rules, takes) returns planned
+    planning.plan(plant, before, held, panel_id, rules, takes) returns planned
       and identical(result, planned)
   }
 
   claim if succeeds {
-    every wanted in takes {
+    result.changes.all_distinct(change => change.destination_id) and every wanted in takes {
       plant.origin(result.after, wanted.destination_id) == wanted.source_id
     }
   }
 
+  // The request's own limit doesn't stop work that's done aside.
+  tasks.isolated(
+    limits: tasks.Limits { cpu: :total(cpu_limit) },
+    () => aside(() => planning.plan(plant, before, held, panel_id, rules, takes)),
+  ) catch tasks.StopReport(report) {
+    if report.reason is not :cpu { panic("the planner stopped: {report}") }
+    fail error.with_client_message(
+      error.new(500, "a salvo needs too much CPU time"),
+      "this needs more CPU time than a salvo may have",
+    )
+  }
+}
+
+spec fn saved_at(routers: Map<Int, Router>, router_id: Int, destination_id: Int) -> Crosspoint? {
+  (try routers.get(router_id)).crosspoints.get(destination_id)
+}
+
+// Makes the plan's changes to these routers. `before` has the crosspoints that it was made from.
+fn switch(
+  edit routers: Map<Int, Router>,
+  plant: Wiring,
+  before: Crosspoints,
+  planned: Plan,
+  salvo_id: Int,
+) {
+  // The plant was read apart from the routers, and a line that it lacked would pass for a source.
+  require routers.all(
+    (_, router) => router.tie_lines.all((_, line) => plant.tie_lines.has(line.source_id))
+  )
+  require crosspoints_of(routers) == before
+  proved require planned.changes.all_distinct(change => change.destination_id)
+
   // Each change is made on its destination's router, and nothing else is touched.
-  claim if succeeds {
-    every change in result.changes {
-      plant.ports.get(change.destination_id) is some(port)
-        and saved_at(routers, port.router_id, change.destination_id)
-          == Crosspoint { source_id: change.source_id, salvo_id }
-    }
+  claim every change in planned.changes {
+    plant.ports.get(change.destination_id) is some(port)
+      and saved_at(routers, port.router_id, change.destination_id)
+        == Crosspoint { source_id: change.source_id, salvo_id }
   }
 
-  claim if succeeds {
-    every router_id: Int {
-      every id: Int {
-        saved_at(routers, router_id, id) == saved_at(old routers, router_id, id)
-          or (plant.ports.get(id)?.router_id == router_id
-            and any change in result.changes { change.destination_id == id })
-      }
+  claim every router_id: Int {
+    every id: Int {
+      saved_at(routers, router_id, id) == saved_at(old routers, router_id, id)
+        or (plant.ports.get(id)?.router_id == router_id
+          and any change in planned.changes { change.destination_id == id })
     }
   }
 
@@ -300,8 +337,6 @@ fn switch(
     routers.get(id)?.tie_lines == (old routers).get(id)?.tie_lines
   }
 
-  planned = planning.plan(plant, crosspoints_of(routers), held, panel_id, rules, takes)
-  prove planned.changes.all_distinct(change => change.destination_id)
   for at, change in planned.changes {
     invariant every done in planned.changes[..at] {
       plant.ports.get(done.destination_id) is some(port)
@@ -320,8 +355,6 @@ fn switch(
     edit router = routers[plant.port(change.destination_id).router_id]
     router.crosspoints[change.destination_id] = Crosspoint { source_id: change.source_id, salvo_id }
   }
-
-  planned
 }
 
 // ## Logging
@@ -414,17 +447,16 @@ fn takes_by_destination(plant: Wiring, after: Crosspoints, takes: [Take]) -> Map
 
 // ## Loading
 
-fn load_ports(edit tx: Tx, ids: [Int]) -> List<Port> {
-  rows = tx.all<SavedPort>("""
+fn load_ports(edit tx: Tx, ids: [Int]) -> List<SavedPort> {
+  tx.all<SavedPort>("""
     select port.*, router.name as router
     from {access.ports()} join {access.routers()} on router.id = port.router_id
     where port.id = any({ids})
     """)
-  rows.map(saved => Port(saved))
 }
 
 // This has the lines that leave these routers too, since a take mustn't name either end of one.
-fn load_wiring(edit tx: Tx, named: [Port], router_ids: [Int]) -> Wiring {
+fn load_wiring(edit tx: Tx, named: [SavedPort], router_ids: [Int]) -> Frozen<Wiring> {
   claim if succeeds {
     last load_lines(_, asked_for) returned lines
       and asked_for == router_ids
@@ -435,11 +467,21 @@ fn load_wiring(edit tx: Tx, named: [Port], router_ids: [Int]) -> Wiring {
   lines = load_lines(edit tx, router_ids)
   ends =
     load_ports(edit tx, lines.map(line => line.source_id) + lines.map(line => line.destination_id))
-  Wiring {
-    ports: Map.of(named + ends, port => (port.id, port)),
+  plant = aside(() => wiring_of(named, ends, lines))
+  prove identical(plant, wiring_of(named, ends, lines))
+  plant
+}
+
+// It's frozen so that the request's core needn't copy it.
+fn wiring_of(named: [SavedPort], ends: [SavedPort], lines: [TieLine]) -> Frozen<Wiring> {
+  claim (every line in lines { result.tie_lines.has(line.source_id) })
+    and (every _, line in result.tie_lines { lines.has(line) })
+
+  Frozen.of(Wiring {
+    ports: Map.of(named + ends, saved => (saved.id, Port(saved))),
     // allow(slow-guard): there are few tie-lines, and the proofs rely on this check of them.
     tie_lines: Map.of(lines, line => (line.source_id, line)),
-  }
+  })
 }
 
 fn load_lines(edit tx: Tx, router_ids: [Int]) -> List<TieLine> {
@@ -447,6 +489,17 @@ fn load_lines(edit tx: Tx, router_ids: [Int]) -> List<TieLine> {
     select * from {access.tie_lines()}
     where from_router_id = any({router_ids}) or to_router_id = any({router_ids}) order by id
     """)
+}
+
+data Switched is Row { destination_id: Int, source_id: Int }
+
+// The planner can't run aside during a group's change, so these are read ahead of that.
+fn load_crosspoints(edit tx: Tx, router_ids: [Int]) -> Crosspoints {
+  rows = tx.all<Switched>("""
+    select destination_id, source_id from {access.crosspoints()}
+    where router_id = any({router_ids}) order by router_id, destination_id
+    """)
+  Map.of(rows, switched => (switched.destination_id, switched.source_id))
 }
 
 fn crosspoints_of(routers: Map<Int, Router>) -> Crosspoints {

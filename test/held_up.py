@@ -47,11 +47,12 @@ def slow_by_attributes(name):
     return add_panel(name)[1], list(zip(sources, destinations))
 
 
-def slow_by_tie_lines(name):
+def slow_by_tie_lines(name, endings=("source.n != destination.n",)):
     """Each take is tried on every spare line, since only the last of them suits it."""
     panel, key = add_panel(name)
-    forbids = " or ".join(['source.note like "%aab%"'] * 30 + ["source.n != destination.n"])
-    add(f"/panels/{panel}/rules", {"name": "Own line", "forbids": forbids})
+    for ending in endings:
+        forbids = " or ".join(['source.note like "%aab%"'] * 30 + [ending])
+        add(f"/panels/{panel}/rules", {"name": "Own line", "forbids": forbids})
 
     def add_ports(router, kind):
         bodies = [{"kind": kind, "name": f"{n}", "attributes": {"n": n, "note": "a" * 100}} for n in range(400)]
@@ -131,6 +132,15 @@ def beside_waiting_calls(is_prompt):
         assert is_prompt(max(take_time, revoke_time), salvo_time)
 
 
+def salvo_over_its_cpu_limit():
+    """Each rule stops only a few lines, so planning it would take most of a minute."""
+    endings = [f"source.n < destination.n and destination.n >= {n}" for n in range(396, -1, -4)]
+    key, pairs = slow_by_tie_lines("Endless", endings)
+    status, reply = call(key, "POST", "/salvos", salvo(pairs))
+    assert status == 500 and "CPU time" in reply["error"], (status, reply)
+    assert len(call(key, "POST", "/salvos", salvo(pairs[-1:]))[1]["changes"]) == 2
+
+
 def is_well_within(call_time, salvo_time):
     return call_time < salvo_time / 2
 
@@ -143,3 +153,4 @@ if __name__ == "__main__":
             beside_slow_salvos(1, 1, is_well_within, make_slow)
         beside_slow_salvos(4, 1, is_well_within)
         beside_waiting_calls(is_well_within)
+        salvo_over_its_cpu_limit()
