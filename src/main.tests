@@ -700,6 +700,27 @@ test "the log can be searched, and read a page at a time" {
   })
 }
 
+test "a search is refused if it has a name that its list doesn't take" {
+  with_station(station => {
+    for (path, field) in [
+      ("/log?source_id=2", "source_id"),
+      ("/log?panel_id=1&source_id=", "source_id"),
+      ("/hold-log?router_id=2", "router_id"),
+      ("/holds?destination_id=3", "destination_id"),
+      ("/routers?name=Studio", "name"),
+    ] {
+      refused = station.chief.get(path)
+      expect refused.status() == 400 and refused.text_at("field") == field
+    }
+
+    expect station.chief.get("/log?panel_id=1&limit=1&after=").status() == 200
+    expect anonymous().get("/log?source_id=2").status() == 401
+    expect station.panel.get("/log?source_id=2").status() == 401
+    expect station.chief.post("/engineers", login_of("ann")).status() == 201
+    expect log_in("ann").get("/engineers?name=ann").status() == 403
+  })
+}
+
 test "a panel sees what each destination shows, even through a tie-line" {
   with_station(station => {
     Station { panel, camera, black, wall, transmitter, .. } = station
