@@ -721,6 +721,42 @@ test "a search is refused if it has a name that its list doesn't take" {
   })
 }
 
+// A list that's added later counts as taking no names, until it's listed here.
+table names_taken_by(pattern: Str) -> Str {
+  "/log"                       => "after limit salvo_id panel_id router_id destination_id since before"
+  "/hold-log"                  => "after limit destination_id panel_id"
+  "/holds"                     => "after limit panel_id router_id"
+  "/routers" or "/panels"      => "after limit"
+  "/tie-lines" or "/engineers" => "after limit"
+  "/routers/:id/ports"         => "after limit"
+  "/routers/:id/crosspoints"   => "after limit"
+  else                         => ""
+}
+
+test "every list takes its own query names, and refuses any other" {
+  with_station(station => {
+    names = "{names_taken_by("/log")} id name source_id LIMIT panel_id%5B%5D r%C3%A9gie %61fter"
+    for (method, pattern) in scenarios.served_routes() {
+      if method != "GET" or pattern == "/healthz" { continue }
+      path = scenarios.fill_in_path(pattern, ["1"])[0]
+      for sent in names.words() {
+        name = sent.percent_decode() else panic("they're well formed")
+        if names_taken_by(pattern).words().has(name) {
+          listed = station.chief.get("{path}?{sent}={if name == "limit" { "1" } else { "" }}")
+          expect (path, name, listed.status()) == (path, name, 200)
+          continue
+        }
+
+        for value in ["=1", "=", ""] {
+          refused = station.chief.get("{path}?{sent}{value}")
+          expect (path, name, refused.status()) == (path, name, 400)
+          expect refused.text_at("field") == name
+        }
+      }
+    }
+  })
+}
+
 test "a panel sees what each destination shows, even through a tie-line" {
   with_station(station => {
     Station { panel, camera, black, wall, transmitter, .. } = station
