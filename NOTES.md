@@ -1,7 +1,7 @@
 # Notes
 
 ## Open questions
-None.
+- Should a search that a list does take be refused if its value is empty, as in `GET /log?panel_id=`? The ticket only refuses names that a list doesn't take, and keeps `after=`. For now it counts as left out.
 
 ## Rules that must always hold
 1. A salvo changes all of its crosspoints and holds or none, and a release frees all of its holds or none.
@@ -18,6 +18,7 @@ None.
 12. A destination has at most one hold. Only its panel changes it, and only its panel or an engineer releases it.
 13. Once a take with `same_as` is accepted, its destination shows the picture that the other had just before that salvo, on any copy of the server.
 14. Within a day, a panel's call under one `Idempotency-Key` is applied at most once, whichever of its keys sends it.
+15. A list is never given for a search that was partly ignored.
 
 ## Other rules
 - A rule sees through a tie-line. A take that spans routers is checked as its two crosspoints, and also as its source against its destination.

@@ -8,7 +8,7 @@ import server/members
 import server/members_sql
 import server/verbs { Verbs }
 import ./access { Engineer }
-import ./api { Paging }
+import ./api { NoSearch, Paged }
 import ./database { accounts }
 import ./turns
 
@@ -58,8 +58,8 @@ fn add_engineer(_: Staff<Text>, new: NewEngineer) -> Created<members.Member> {
   Created(db.transaction(tx => members.add_account(edit tx, new.name, hash, accounts).to_member()))
 }
 
-fn list_engineers(_: Staff<Text>, paging: Paging) -> Page<members.Member> {
-  wanted = paging.page()
+fn list_engineers(_: Staff<Text>, query: Paged<NoSearch>) -> Page<members.Member> {
+  wanted = query.page
   found = members_sql.list(wanted.after else "", wanted.limit)
   Page { items: found.items, next: found.next }
 }

@@ -12,7 +12,7 @@ import server/members
 import server/row_ids { Id }
 import server/verbs { Verbs }
 import ./access { Engineer, Panels }
-import ./api { Name, Paging }
+import ./api { Name, NoQuery, NoSearch, Paged }
 import ./database { accounts }
 import ./turns
 
@@ -35,8 +35,8 @@ fn add_panel(engineer: Engineer, edit tx: Tx, new: NewPanel) -> Created<PanelVie
   Created(added else fail error.conflict("another panel has that name", code: "name_taken"))
 }
 
-fn list_panels(engineer: Engineer, paging: Paging) -> Page<PanelView> {
-  db.page<PanelView>(engineer.panels(), "id", paging.page())
+fn list_panels(engineer: Engineer, query: Paged<NoSearch>) -> Page<PanelView> {
+  db.page<PanelView>(engineer.panels(), "id", query.page)
 }
 
 pub fn check_exists(engineer: Engineer, edit tx: Tx, id: Int) {
@@ -61,15 +61,19 @@ fn add_key(engineer: Engineer, request: Request, id: Int, new: NewKey) -> Respon
 
 data Keys is Json { items: List<Key> }
 
-fn list_keys(engineer: Engineer, id: Int) -> Keys {
+fn list_keys(engineer: Engineer, id: Int, _: NoQuery) -> Keys {
+  Keys { items: keys_of(engineer, id) }
+}
+
+fn keys_of(engineer: Engineer, id: Int) -> List<Key> {
   _ = error.found(db.find<PanelView>(engineer.panels(), id))
-  Keys { items: api_keys_sql.list_device_keys("{id}") }
+  api_keys_sql.list_device_keys("{id}")
 }
 
 // The library doesn't say whether there was such a key. An engineer who mistypes one has to be
 // told, or they'd believe that it was revoked.
 fn revoke_key(engineer: Engineer, id: Int, key_id: Str) {
-  if not list_keys(engineer, id).items.any(key => key.id == key_id) { fail error.not_found() }
+  if not keys_of(engineer, id).any(key => key.id == key_id) { fail error.not_found() }
   turns.go_ahead(locks => db.transaction(tx => {
     access.wait_for(edit tx, locks)
     access.lock_key(edit tx, key_id)

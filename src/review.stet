@@ -5,7 +5,7 @@ import server/db { Page, Tx }
 import server/http { SignedIn }
 import server/verbs { Verbs }
 import ./access { Engineer }
-import ./api { Paging }
+import ./api { NoSearch, Paged }
 import ./holds { Action, Hold, Mode }
 import ./origins
 import ./routers
@@ -27,11 +27,11 @@ fn list_crosspoints(
   _: SignedIn<Text>,
   edit tx: Tx,
   id: Int,
-  paging: Paging,
+  query: Paged<NoSearch>,
 ) -> Page<CrosspointView> {
   routers.check_exists(edit tx, id)
   rows: sql.Rows<CrosspointView> = "select * from {origins.views()} route where router_id = {id}"
-  var page = tx.page<CrosspointView>(rows, "destination_id", paging.page())
+  var page = tx.page<CrosspointView>(rows, "destination_id", query.page)
   held = holds.load(edit tx, page.items.map(item => item.destination_id))
   for edit item in page.items { item.hold = held.get(item.destination_id) }
   page
@@ -39,16 +39,16 @@ fn list_crosspoints(
 
 data HoldSearch is http.Query { panel_id: Int? = none, router_id: Int? = none }
 
-fn list_holds(_: SignedIn<Text>, search: HoldSearch, paging: Paging) -> Page<Hold> {
+fn list_holds(_: SignedIn<Text>, query: Paged<HoldSearch>) -> Page<Hold> {
   var rows = holds.views()
-  if search.panel_id is some(id) { rows = rows.where("panel_id = {id}") }
-  if search.router_id is some(id) {
+  if query.search.panel_id is some(id) { rows = rows.where("panel_id = {id}") }
+  if query.search.router_id is some(id) {
     rows = rows.where(
       "destination_id in (select port.id from {access.ports()} where port.router_id = {id})"
     )
   }
 
-  db.page<Hold>(rows, "destination_id", paging.page())
+  db.page<Hold>(rows, "destination_id", query.page)
 }
 
 // The names are those that the panel, the router and the ports have now.
@@ -80,7 +80,7 @@ data Search is http.Query {
   before: Moment? = none,
 }
 
-fn list_log(engineer: Engineer, search: Search, paging: Paging) -> Page<Entry> {
+fn list_log(engineer: Engineer, query: Paged<Search>) -> Page<Entry> {
   var rows: sql.Rows<Entry> = """
     select log_entry.*, panel.name as panel, router.name as router,
       destination.name as destination, source.name as source
@@ -90,18 +90,18 @@ fn list_log(engineer: Engineer, search: Search, paging: Paging) -> Page<Entry> {
       join {access.ports()} destination on destination.id = log_entry.destination_id
       join {access.ports()} source on source.id = log_entry.source_id
     """
-  if search.salvo_id is some(id) { rows = rows.where("salvo_id = {id}") }
-  if search.panel_id is some(id) { rows = rows.where("panel_id = {id}") }
-  if search.router_id is some(id) { rows = rows.where("router_id = {id}") }
-  if search.since is some(time) { rows = rows.where("made_at >= {time}") }
-  if search.before is some(time) { rows = rows.where("made_at < {time}") }
+  if query.search.salvo_id is some(id) { rows = rows.where("salvo_id = {id}") }
+  if query.search.panel_id is some(id) { rows = rows.where("panel_id = {id}") }
+  if query.search.router_id is some(id) { rows = rows.where("router_id = {id}") }
+  if query.search.since is some(time) { rows = rows.where("made_at >= {time}") }
+  if query.search.before is some(time) { rows = rows.where("made_at < {time}") }
 
   // What a destination shows can change at the far end of its tie-line, so those entries count too.
-  if search.destination_id is some(id) {
+  if query.search.destination_id is some(id) {
     rows = rows.where_any(["destination_id = {id}", "take_destination_id = {id}"])
   }
 
-  db.page<Entry>(rows, "id desc", paging.page())
+  db.page<Entry>(rows, "id desc", query.page)
 }
 
 // `engineer` is the name of the one who released the hold, if one did.
@@ -121,9 +121,9 @@ HoldEntry is Json { writes_null = true }
 
 data HistorySearch is http.Query { destination_id: Int? = none, panel_id: Int? = none }
 
-fn list_history(engineer: Engineer, search: HistorySearch, paging: Paging) -> Page<HoldEntry> {
+fn list_history(engineer: Engineer, query: Paged<HistorySearch>) -> Page<HoldEntry> {
   var rows = engineer.history()
-  if search.destination_id is some(id) { rows = rows.where("destination_id = {id}") }
-  if search.panel_id is some(id) { rows = rows.where("panel_id = {id}") }
-  db.page<HoldEntry>(rows, "id desc", paging.page())
+  if query.search.destination_id is some(id) { rows = rows.where("destination_id = {id}") }
+  if query.search.panel_id is some(id) { rows = rows.where("panel_id = {id}") }
+  db.page<HoldEntry>(rows, "id desc", query.page)
 }

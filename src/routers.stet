@@ -7,7 +7,7 @@ import server/http { Created, SignedIn }
 import server/row_ids { Id }
 import server/verbs { Verbs }
 import ./access { Engineer, Ports, Routers }
-import ./api { Name, Paging }
+import ./api { Name, NoSearch, Paged }
 import ./edits
 import ./ports { Attributes, Kind }
 
@@ -33,8 +33,8 @@ fn add_router(engineer: Engineer, edit tx: Tx, new: NewRouter) -> Created<Router
   Created(added else fail error.conflict("another router has that name", code: "name_taken"))
 }
 
-fn list_routers(_: SignedIn<Text>, paging: Paging) -> Page<Router> {
-  db.page<Router>(access.routers(), "id", paging.page())
+fn list_routers(_: SignedIn<Text>, query: Paged<NoSearch>) -> Page<Router> {
+  db.page<Router>(access.routers(), "id", query.page)
 }
 
 pub fn check_exists(edit tx: Tx, id: Int) { _ = error.found(tx.find<Router>(access.routers(), id)) }
@@ -64,9 +64,9 @@ fn port_name_taken() -> error.Error {
   error.conflict("the router has another port of that kind and name", code: "name_taken")
 }
 
-fn list_ports(_: SignedIn<Text>, edit tx: Tx, id: Int, paging: Paging) -> Page<PortView> {
+fn list_ports(_: SignedIn<Text>, edit tx: Tx, id: Int, query: Paged<NoSearch>) -> Page<PortView> {
   check_exists(edit tx, id)
-  tx.page<PortView>(access.ports().where("router_id = {id}"), "id", paging.page())
+  tx.page<PortView>(access.ports().where("router_id = {id}"), "id", query.page)
 }
 
 // Both are required, so that leaving the attributes out can't erase them.

@@ -8,7 +8,7 @@ import server/row
 import server/row_ids { Id }
 import server/verbs { Verbs }
 import ./access { Engineer, Rules }
-import ./api { Name }
+import ./api { Name, NoQuery }
 import ./conditions
 import ./edits
 import ./panels
@@ -34,7 +34,7 @@ fn RuleForm.check_condition(self) {
 fn add_rule(engineer: Engineer, edit tx: Tx, panel_id: Int, form: RuleForm) -> Created<RuleView> {
   form.check_condition()
   rules = engineer.lock_rules(edit tx, panel_id)
-  if list_rules(engineer, edit tx, panel_id).items.size >= max_rules_per_panel {
+  if tx.all<Int>("select id from {rules}").size >= max_rules_per_panel {
     fail error.conflict("a panel can have {max_rules_per_panel} rules", code: "too_many_rules")
   }
 
@@ -46,7 +46,7 @@ fn add_rule(engineer: Engineer, edit tx: Tx, panel_id: Int, form: RuleForm) -> C
 
 data RuleList is Json { items: List<RuleView> }
 
-fn list_rules(engineer: Engineer, edit tx: Tx, panel_id: Int) -> RuleList {
+fn list_rules(engineer: Engineer, edit tx: Tx, panel_id: Int, _: NoQuery) -> RuleList {
   panels.check_exists(engineer, edit tx, panel_id)
   RuleList {
     items: tx.all<RuleView>(

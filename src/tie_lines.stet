@@ -7,7 +7,7 @@ import server/http { Created }
 import server/row
 import server/verbs { Verbs }
 import ./access { Engineer }
-import ./api { Paging }
+import ./api { NoSearch, Paged }
 import ./edits
 import ./ports { Kind }
 import ./switching
@@ -80,8 +80,8 @@ fn router_of(edit tx: Tx, kind: Kind, port_id: Int) -> Int? {
   tx.one<Int>("select router_id from {access.ports()} where id = {port_id} and kind = {kind}")
 }
 
-fn list_tie_lines(_: Engineer, paging: Paging) -> Page<TieLineView> {
-  db.page<TieLineView>(views(), "id", paging.page())
+fn list_tie_lines(_: Engineer, query: Paged<NoSearch>) -> Page<TieLineView> {
+  db.page<TieLineView>(views(), "id", query.page)
 }
 
 fn remove_tie_line(engineer: Engineer, edit tx: Tx, id: Int) {
