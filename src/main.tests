@@ -389,6 +389,29 @@ test "a panel is held to its own rules and the ports' attributes, as they are no
   })
 }
 
+test "a blank rule is refused, with no advice that would stop the panel" {
+  with_station(station => {
+    Station { chief, panel, camera, monitor, .. } = station
+    rules = "/panels/{station.panel_id}/rules"
+    only = "{rules}/{station.rule_id}"
+    for refused in [
+      chief.post(rules, rule("Anything goes", "")),
+      chief.put(only, rule("Any", "  ")),
+    ] {
+      expect refused.status() == 400 and refused.text_at("field") == "forbids"
+      expect not refused.text_at("error").contains("true")
+    }
+
+    saved = chief.get(rules)
+    expect saved.int_at("items.size") == 1 and saved.text_at("items.0.forbids") == no_program_on_air
+
+    expect chief.put(only, rule("Anything goes", "false")).status() == 200
+    expect send(panel, [(camera, monitor)]).status() == 200
+    expect chief.put(only, rule("Locked", "true")).status() == 200
+    expect send(panel, [(camera, monitor)]).text_at("code") == "forbidden"
+  })
+}
+
 test "a rule finds a name whatever its case, and however its accents were typed" {
   with_station(station => {
     Station { chief, panel, studio, monitor, .. } = station
