@@ -372,3 +372,17 @@ test "any condition means what the model says, of any two ports" (
     expect condition.matches_saved(source, destination) == formula.truth([source, destination])
   }
 }
+
+test "whatever a text is blank with, the rule that's advised in its place forbids nothing" {
+  var advised = 0
+  for code in 0..0x10000 {
+    letter = Char.of(u32(code)) else continue
+    _ = parse("{letter} {letter}") catch e {
+      advice = e.public_message().cut_text(", write ").1 else continue
+      expect verdict(advice) == some(false)
+      advised += 1
+    }
+  }
+
+  expect advised >= 25  // Unicode has that many kinds of space.
+}
