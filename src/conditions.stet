@@ -11,7 +11,15 @@ import ./ports { Kind, Port, Spelling }
 pub type Condition { filter: Filter }
 
 // Fails with 400 if the text isn't a filter, or names anything but a field of the two ports.
-pub fn parse(text: Str) -> Condition { Condition { filter: flatten(filters.parse(text), []) } }
+pub fn parse(text: Str) -> Condition {
+  filter = filters.parse(text) catch e {
+    // The library advises `true` in place of a blank, and here that forbids everything.
+    if not e.public_message().starts_with("the filter is blank") { fail e }
+    fail error.bad_request("the rule is blank. To forbid nothing, write false")
+  }
+
+  Condition { filter: flatten(filter, []) }
+}
 
 // Returns none if that can't be decided, because it hangs on an attribute that a port lacks or on
 // values that can't be compared.
