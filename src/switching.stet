@@ -170,6 +170,13 @@ pub fn apply_salvo(
       and identical(given_plant, loaded)
   }
 
+  // It begins with the crosspoints that were loaded for the routers that are locked.
+  claim before plan_aside(_, given_before, _, _, _, _) {
+    last load_crosspoints(_, ids) returned loaded
+      and ids == locked.router_ids
+      and identical(given_before, loaded)
+  }
+
   // The routers are only switched by that plan, from the crosspoints that it began with.
   claim before switch(_, given_plant, given_before, given_plan, _) {
     last plan_aside(plant: planned_on, before: began_with) returned made
