@@ -37,6 +37,7 @@
 - A `same_as` names its destination's router. The router of the source that it finds only counts as named once the salvo has its turn at the others, and the salvo then goes ahead of the calls that are waiting there.
 - An edit to a panel's rules, or to a router's ports or tie-lines, waits for the salvo that's under way (one on each copy of the server), and goes ahead of those that are waiting. So once the engineer has an answer, no salvo is applied by the old ones.
 - Only eight calls on each copy (half of `SQL_POOL`) keep their place at the database at once. Any more still go ahead as soon as their own routers are free, but another copy's waiting salvos may pass them until they have a place.
+- An edit or a revocation that has to wait has the same time limits as a salvo.
 - An edit to a tie-line names both of its routers, so takes on either may wait behind it.
 - An engineer's release also waits only for the salvo that's under way, so it doesn't free a hold that a waiting salvo goes on to place.
 - Revoking a key waits in the same way, and that key's waiting calls then get 401.
@@ -50,4 +51,4 @@
 - The log shows ports by the names that they have now. Searching it by a destination also finds the changes at the far end of that destination's tie-line.
 - All engineers may edit everything, and every panel may read the routers, ports, crosspoints and holds. The admin can't be removed.
 - A panel has at most 100 rules, of 1,000 characters each. A port has at most 32 attributes. Names and attributes' texts have at most 100 characters.
-- A salvo that needs over 5 s of CPU time gets 500 and changes nothing. It takes about 1,000 takes under 100 rules full of slow `like` patterns to get there.
+- A salvo that needs over 5 s of CPU time gets 500 and changes nothing. Hundreds of takes under 100 rules can get there, if the rules are slow or few tie-lines suit each take. One whose planning takes over 10 s, because the machine is busy, gets 503.

@@ -78,6 +78,8 @@ A panel that may retry should send an `Idempotency-Key` header, with a new one f
 
 A panel may have 64 calls to `/takes`, `/salvos` and `/releases` open at once on each copy of the server, by all of its keys together, and they're served in turn. An extra one gets 429 `too_many_calls`. That changes nothing, and can be sent again with the same `Idempotency-Key`. A call may wait up to 10 minutes for its turn, and then has up to 30 s, or else it gets 503.
 
+A call that's slow or waiting holds up neither another panel's takes on routers that it doesn't name, nor the revoking of another panel's key. That holds however many calls and edits are waiting, and **for up to four slow salvos at once on each copy.** Each of those holds one of the copy's 16 database connections, and waiting calls may hold half of them. For each further slow salvo, set `SQL_POOL` two higher than 16. One gap remains: if an engineer is removed, logs out or changes their password while an edit of theirs is waiting, each further write that they send may hold a connection until that edit ends. Only their edits to ports, rules and tie-lines are limited, to two connections.
+
 **After removing an engineer, the admin should replace the panel keys that they made.** Those stay live, so that no panel goes dead on air, but whoever kept a copy can still route with one. `GET /panels/:id/keys` shows each key's `creator`, which is that engineer's id. Add a new key, put it in the panel, and then revoke the old one.
 
 ## Rules
@@ -159,7 +161,7 @@ Each entry in `GET /hold-log` has an `id`, an `action` (`placed`, `changed` or `
 
 The proofs are about calls that finish, so they don't rule out a panic, which gives a 500 and saves nothing. They take a condition's answer as given, and they can't see which rows a statement reads or writes.
 
-**Checked at run time:** a router isn't saved with a shared tie-line, and a salvo isn't planned without every line into its routers. The database refuses:
+**Checked at run time:** a router isn't saved with a shared tie-line, and a plan isn't applied unless it was made with every line into its routers, from just the crosspoints that they have. The database refuses:
 - a crosspoint that's added or changed without a new entry that has just its old and new sources;
 - a crosspoint's removal, or its move to another destination;
 - an entry that doesn't match its crosspoint, a second entry for one change, and any edit or removal of an entry;
@@ -174,9 +176,12 @@ The proofs are about calls that finish, so they don't rule out a panic, which gi
 - That a salvo or a release is saved whole or not at all, through crashes and retries.
 - That the locks work: a salvo is tried once, and no edit overtakes it. Salvos are raced with edits to rules, ports and tie-lines, with a revoked key, and with each other, which takes two copies of the server to reach the locks. Holds are raced with takes, new tie-lines and releases.
 - That calls which are waiting their turn hold up neither other routers nor engineers, and are held to a rule that's saved or a key that's revoked meanwhile. The limit of 64 is tested with them, and so is that an engineer's release goes ahead, and that a `same_as` keeps its place.
+- That every kind of call can wait for another copy's salvo without holding up the rest, and that a slow salvo doesn't hold up other routers' takes.
+- That a panel's call is applied once under an `Idempotency-Key`, whichever of its keys send it, even at the same time.
+- That every list refuses a name that it doesn't take, and that the advice for a blank rule is true.
 - That a release locks the right routers, refuses an id that isn't a destination, and lists its ids in order.
 - When a tie-line may be added or removed, and who may call each route.
 
-test/load.py runs the largest salvo, a slow one beside another router's takes, and 16 panels on two copies of the server while one is killed. test/many_lines.py runs the largest salvo over 1,000 tie-lines. test/holds.py runs the largest salvo of holds and the largest release, and ten panels that compete for holds on two copies. test/same_as.py runs the largest salvo of `same_as` takes, and 12 panels that copy and switch pictures among four routers on two copies. slow/backlog.py times takes, a revocation and a release beside backlogs of large salvos. The gate doesn't run that, so run it after `stet build`, on an empty database:
+test/load.py runs the largest salvo, a slow one beside another router's takes, and 16 panels on two copies of the server while one is killed. test/many_lines.py runs the largest salvo over 1,000 tie-lines. test/holds.py runs the largest salvo of holds and the largest release, and ten panels that compete for holds on two copies. test/same_as.py runs the largest salvo of `same_as` takes, and 12 panels that copy and switch pictures among four routers on two copies. test/repeats.py sends one call to two copies at once. test/held_up.py times takes and revocations beside slow salvos and waiting calls, and slow/at_once.py holds those to 0.3 s over many tries. slow/backlog.py times takes, a revocation and a release beside backlogs of large salvos. The gate doesn't run those two, so run each after `stet build`, on an empty database:
 
     DATA=$(mktemp -d) PROGRAM=$PWD/tmp/main PORT=8090 kit/bin/with-database slow/backlog.py
