@@ -1,8 +1,5 @@
 # Notes
 
-## Open questions
-- Should a search that a list does take be refused if its value is empty, as in `GET /log?panel_id=`? The ticket only refuses names that a list doesn't take, and keeps `after=`. For now it counts as left out.
-
 ## Rules that must always hold
 1. A salvo changes all of its crosspoints and holds or none, and a release frees all of its holds or none.
 2. The log holds exactly one entry for each crosspoint that a salvo changed, and no entry is ever edited or removed.

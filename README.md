@@ -45,7 +45,7 @@ The camera's take changes two crosspoints. The program's is refused:
 
 ## Routes
 
-Send an engineer's session or a panel's key as a bearer token. A long list takes `limit` (up to 500) and `after`, which is the last page's `next`. A panel's rules and keys are listed whole, and take neither. Every list refuses a query name that it doesn't take, with 400 and that name as its `field`.
+Send an engineer's session or a panel's key as a bearer token. A long list takes `limit` (up to 500) and `after`, which is the last page's `next`. A panel's rules and keys are listed whole, and take neither. Every list refuses a query name that it doesn't take, with 400 and that name as its `field`. A name that it does take counts as left out if its value is empty, as in `GET /log?panel_id=`.
 
 | Who | Route | Body or query |
 |-|-|-|
