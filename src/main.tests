@@ -1412,6 +1412,81 @@ test "an engineer's repeat gets the first reply, until the rule that it shows is
   })
 }
 
+test "a repeat must match byte for byte, and the log and the rules go by the names that ports have now" {
+  with_server(() => {
+    chief = log_in("chief")
+    master = created_id(chief.post("/routers", named("Master")))
+    cam_1 = add_source(chief, master, "CAM 1", "camera")
+    cam_2 = add_source(chief, master, "CAM 2", "camera")
+    transmitter = add_destination(chief, master, "TX", "transmitter")
+    a_id = created_id(chief.post("/panels", named("A")))
+    b_id = created_id(chief.post("/panels", named("B")))
+    (a, b) = (with_key("a", add_key(chief, a_id)), with_key("b", add_key(chief, b_id)))
+
+    // A field that's null counts as left out.
+    fields: List<Text> = [
+      "\"source_id\": {cam_1}",
+      "\"destination_id\": {transmitter}",
+      `"same_as": null`,
+      `"hold": null`,
+    ]
+    body = "\{{fields.join(", ")}}"
+    first = under(a, "cue-1").post("/takes", body)
+    expect first.status() == 200 and first.int_at("changes.size") == 1
+    expect held_ids(chief.get("/holds")) == []
+
+    // The same fields in another order are another request.
+    expect send(b, [(cam_2, transmitter)]).int_at("changes.size") == 1
+    reordered = under(a, "cue-1").post("/takes", "\{{fields.reversed().join(", ")}}")
+    expect reordered.status() == 409 and reordered.text_at("code") == "key_reused"
+    expect crosspoints() == [(cam_2, transmitter)]
+
+    // A new rule stops a new call, but not the reply to a repeat.
+    _ = created_id(chief.post("/panels/{a_id}/rules", rule("Locked", "true")))
+    again = under(a, "cue-1").post("/takes", body)
+    expect again.status() == 200 and again.body == first.body
+    expect refusal_in(under(a, "cue-2").post("/takes", body)) == "403 forbidden for take 0"
+    expect crosspoints() == [(cam_2, transmitter)] and logged().size == 2
+
+    // `since` includes its moment, and `before` doesn't. An empty value counts as left out.
+    made_at = chief.get("/log").text_at("items.0.made_at")
+    searches: List<(Text, Str)> = [
+      ("since={made_at}", "B"),
+      ("before={made_at}", "A"),
+      ("since={made_at}&before={made_at}", ""),
+      ("panel_id=", "B A"),
+      ("panel_id=999", ""),
+    ]
+    for (search, expected) in searches {
+      page = chief.get("/log?{search}")
+      found = List.filled_by(page.int_at("items.size"), i => page.text_at("items.{i}.panel"))
+      expect page.status() == 200 and found.join(" ") == expected
+    }
+
+    for (search, field) in [
+      ("panel_id=1&panel_id=2", "panel_id"),
+      ("limit=0", "limit"),
+      ("limit=501", "limit"),
+    ] {
+      refused = chief.get("/log?{search}")
+      expect refused.status() == 400 and refused.text_at("field") == field
+    }
+
+    // A new name shows in the old entries, and a rule on the old name no longer applies.
+    expect chief.put("/ports/{cam_2}", `{"name": "STUDIO B", "attributes": {}}`).status() == 200
+    log = chief.get("/log")
+    expect log.int_at("items.size") == 2 and log.text_at("items.0.source") == "STUDIO B"
+    _ = created_id(chief.post("/panels/{b_id}/rules", rule("Old name", `source.name = "CAM 2"`)))
+    expect send(b, [(cam_2, transmitter)]).int_at("changes.size") == 0
+    id = created_id(
+      chief.post("/panels/{b_id}/rules", rule("New name", `source.name = "STUDIO B"`))
+    )
+    forbidden = send(b, [(cam_2, transmitter)])
+    expect refusal_in(forbidden) == "403 forbidden for take 0" and forbidden.int_at("rule.id") == id
+    expect crosspoints() == [(cam_2, transmitter)]
+  })
+}
+
 // Each route by which a panel can change something.
 type PanelCall = single | salvo | release
 
