@@ -106,7 +106,7 @@ spec fn is_left_without_a_line(
     })
 }
 
-// ## Expanding takes
+// ## Choosing tie-lines
 
 // Returns the crosspoints as they'd be after these takes, for which there are enough tie-lines.
 fn expand(plant: Wiring, before: Crosspoints, rules: [Rule], takes: [Take]) -> Crosspoints {
@@ -156,7 +156,7 @@ fn expand(plant: Wiring, before: Crosspoints, rules: [Rule], takes: [Take]) -> C
     every wanted in takes { needs_its_line(plant, before, result, wanted) }
   }
 
-  var after = release(plant, before, rules, takes)
+  var after = clear_unless_suited(plant, before, rules, takes)
   var spare = plant.idle_lines(after)
   for position, wanted in takes {
     // So a line from `spare` is never shared, and none is overlooked.
@@ -218,7 +218,12 @@ fn expand(plant: Wiring, before: Crosspoints, rules: [Rule], takes: [Take]) -> C
 }
 
 // Clears each destination that the takes name, unless it's on a tie-line that suits its new take.
-fn release(plant: Wiring, before: Crosspoints, rules: [Rule], takes: [Take]) -> Crosspoints {
+fn clear_unless_suited(
+  plant: Wiring,
+  before: Crosspoints,
+  rules: [Rule],
+  takes: [Take],
+) -> Crosspoints {
   proved require plant.are_plain(takes)
   claim every id: Int { wiring.names(takes, id) or result.get(id) == before.get(id) }
   claim every wanted in takes {
@@ -230,7 +235,7 @@ fn release(plant: Wiring, before: Crosspoints, rules: [Rule], takes: [Take]) -> 
       }
   }
 
-  var after = plant.release(before, takes)
+  var after = plant.clear_unless_linked(before, takes)
   spec linked = after
   for position, wanted in takes {
     invariant every id: Int { wiring.names(takes, id) or after.get(id) == before.get(id) }

@@ -1,4 +1,5 @@
-// How takes become crosspoints. Ports go by their ids, which are unique across routers.
+// What the plant allows, whatever a panel's rules say: which ports a take may name, and whether
+// there are enough tie-lines. Ports go by their ids, which are unique across routers.
 import json { Json }
 import sql { Row }
 import ./holds { Terms }
@@ -277,26 +278,7 @@ pub spec fn Wiring.are_idle(self, lines: [TieLine], crosspoints: Crosspoints) ->
     })
 }
 
-// ## Expanding takes
-
-pub fn Wiring.has_shared_line(self, crosspoints: Crosspoints) -> Bool {
-  claim result == not @shares_no_line(crosspoints)
-
-  var users = Map<Int, Int>()
-  for destination_id, source_id in crosspoints {
-    invariant every id, source in crosspoints {
-      _rest.has(id) or not @tie_lines.has(source) or users.get(source) == id
-    }
-
-    invariant every source, id in users { crosspoints.get(id) == source and not _rest.has(id) }
-
-    if not @tie_lines.has(source_id) { continue }
-    if users.has(source_id) { return true }
-    users[source_id] = destination_id
-  }
-
-  false
-}
+// ## Checking ports
 
 // Returns the takes with their sources. `shown` has what each `same_as` shows before the salvo.
 pub fn Wiring.resolve(self, sent: [SentTake], shown: Origins) -> List<Take> fails Unroutable {
@@ -366,6 +348,27 @@ fn Wiring.starts_a_line(self, destination_id: Int) -> Bool {
   @tie_lines.any((_, line) => line.destination_id == destination_id)
 }
 
+// ## Counting tie-lines
+
+pub fn Wiring.has_shared_line(self, crosspoints: Crosspoints) -> Bool {
+  claim result == not @shares_no_line(crosspoints)
+
+  var users = Map<Int, Int>()
+  for destination_id, source_id in crosspoints {
+    invariant every id, source in crosspoints {
+      _rest.has(id) or not @tie_lines.has(source) or users.get(source) == id
+    }
+
+    invariant every source, id in users { crosspoints.get(id) == source and not _rest.has(id) }
+
+    if not @tie_lines.has(source_id) { continue }
+    if users.has(source_id) { return true }
+    users[source_id] = destination_id
+  }
+
+  false
+}
+
 // Fails if some take would be left without a tie-line, even if any line would do for any take.
 pub fn Wiring.check_enough_lines(self, before: Crosspoints, takes: [Take]) {
   proved require @are_plain(takes)
@@ -375,10 +378,10 @@ pub fn Wiring.check_enough_lines(self, before: Crosspoints, takes: [Take]) {
       and @is_first_to_run_short(before, takes, refusal.position)
   }
 
-  released = @release(before, takes)
-  var spare = @idle_lines(released)
+  cleared = @clear_unless_linked(before, takes)
+  var spare = @idle_lines(cleared)
   prove every line in @tie_lines.values() {
-    @is_spare(before, takes, line) == not released.values().has(line.source_id)
+    @is_spare(before, takes, line) == not cleared.values().has(line.source_id)
   }
 
   for position, wanted in takes {
@@ -409,8 +412,9 @@ fn Wiring.take_spare_line(self, edit spare: List<TieLine>, wanted: Take) -> Bool
   true
 }
 
-// A salvo's takes happen together, so a tie-line that one of them gives up is free for any other.
-pub fn Wiring.release(self, before: Crosspoints, takes: [Take]) -> Crosspoints {
+// Clears each destination that the takes name, unless it's on a tie-line from its new source's
+// router. A salvo's takes happen together, so a line that one gives up is free for any other.
+pub fn Wiring.clear_unless_linked(self, before: Crosspoints, takes: [Take]) -> Crosspoints {
   proved require @are_plain(takes)
   claim every id: Int {
     result.get(id) == if @gives_up(before, takes, id) { none } else { before.get(id) }
@@ -424,6 +428,12 @@ pub fn Wiring.release(self, before: Crosspoints, takes: [Take]) -> Crosspoints {
   after
 }
 
+// A destination stays on its tie-line if that can carry its new source, unless a rule objects.
+fn Wiring.line_kept_by(self, crosspoints: Crosspoints, wanted: Take) -> TieLine? {
+  line = try @line_feeding(crosspoints, wanted.destination_id)
+  if @can_carry(line, wanted) { line } else { none }
+}
+
 // Returns the tie-lines that no destination is switched to, oldest first.
 pub fn Wiring.idle_lines(self, crosspoints: Crosspoints) -> List<TieLine> {
   claim @are_idle(result, crosspoints)
@@ -432,6 +442,8 @@ pub fn Wiring.idle_lines(self, crosspoints: Crosspoints) -> List<TieLine> {
   busy = Set.of(crosspoints.values())
   @tie_lines.values().filter(line => not busy.has(line.source_id))
 }
+
+// ## Connecting a take
 
 // Makes the take's crosspoints. If it spans routers, `line` is the tie-line that it goes by.
 pub fn Wiring.connect(self, edit crosspoints: Crosspoints, wanted: Take, line: TieLine?) {
@@ -480,12 +492,6 @@ pub fn Wiring.connect(self, edit crosspoints: Crosspoints, wanted: Take, line: T
   } else {
     crosspoints[wanted.destination_id] = wanted.source_id
   }
-}
-
-// A destination stays on its tie-line if that can carry its new source, unless a rule objects.
-fn Wiring.line_kept_by(self, crosspoints: Crosspoints, wanted: Take) -> TieLine? {
-  line = try @line_feeding(crosspoints, wanted.destination_id)
-  if @can_carry(line, wanted) { line } else { none }
 }
 
 pub fn Wiring.spans_routers(self, wanted: Take) -> Bool {
