@@ -287,14 +287,14 @@ fn find_line(plant: Wiring, rules: [Rule], lines: [TieLine], position: Int, want
 }
 
 // The take's two crosspoints, if it goes by this line.
-fn by_way_of(line: TieLine, wanted: Take) -> [Take; 2] {
+fn by_way_of(line: TieLine, wanted: Take) -> [PortPair; 2] {
   [
-    Take { source_id: wanted.source_id, destination_id: line.destination_id },
-    Take { source_id: line.source_id, destination_id: wanted.destination_id },
+    PortPair { source_id: wanted.source_id, destination_id: line.destination_id },
+    PortPair { source_id: line.source_id, destination_id: wanted.destination_id },
   ]
 }
 
-fn stops(plant: Wiring, rule: Rule, pairs: [Take]) -> Bool {
+fn stops(plant: Wiring, rule: Rule, pairs: [PortPair]) -> Bool {
   pairs.any(pair => {
     rule.forbids.matches(plant.port(pair.source_id), plant.port(pair.destination_id)) != some(false)
   })

@@ -3,7 +3,7 @@
 import random
 import ./holds { Mode, Terms }
 import ./sample_plant { sample_lines, sample_port_ids }
-import ./wiring { SentTake, Take, TieLine }
+import ./wiring { PortPair, SentTake, Take, TieLine }
 
 pub type Category = program | camera | tie
 pub type Level = transmitter | monitor | tie
@@ -18,7 +18,7 @@ pub fn Ban.condition(self) -> Text {
 }
 
 // `code` is as in README.md. A refusal for a rule also has that rule's place, and the two ports.
-pub data Fault { code: Text, position: Int, rule_at: Int? = none, checked: Take? = none }
+pub data Fault { code: Text, position: Int, rule_at: Int? = none, checked: PortPair? = none }
 
 pub data Holding { panel_id: Int, terms: Terms }
 
@@ -51,7 +51,7 @@ pub fn Model.after(self, panel_id: Int, bans: [Ban], sent: [SentTake]) -> Model 
     takes.push(Take { source_id, destination_id: asked.destination_id, hold: asked.hold })
   }
 
-  for position, wanted in takes { @check(bans, position, [Take { ..copy wanted, hold: none }]) }
+  for position, wanted in takes { @check(bans, position, [own_ports(wanted)]) }
   for position, wanted in takes {
     if @is_stopped(panel_id, bans, wanted) { fail Fault { code: "held", position } }
   }
@@ -155,7 +155,7 @@ fn Model.bad_port(self, takes: [SentTake], position: Int) -> Str? {
   if is_repeat { "repeated_destination" } else { none }
 }
 
-fn Model.check(self, bans: [Ban], position: Int, pairs: [Take]) {
+fn Model.check(self, bans: [Ban], position: Int, pairs: [PortPair]) {
   for rule_at, ban in bans {
     for checked in pairs {
       answers = [
@@ -179,10 +179,14 @@ fn links(line: TieLine, wanted: Take) -> Bool {
     and line.source_id / 100 == wanted.destination_id / 100
 }
 
-fn by_way_of(line: TieLine, wanted: Take) -> List<Take> {
+fn own_ports(wanted: Take) -> PortPair {
+  PortPair { source_id: wanted.source_id, destination_id: wanted.destination_id }
+}
+
+fn by_way_of(line: TieLine, wanted: Take) -> List<PortPair> {
   [
-    Take { source_id: wanted.source_id, destination_id: line.destination_id },
-    Take { source_id: line.source_id, destination_id: wanted.destination_id },
+    PortPair { source_id: wanted.source_id, destination_id: line.destination_id },
+    PortPair { source_id: line.source_id, destination_id: wanted.destination_id },
   ]
 }
 
@@ -193,10 +197,8 @@ fn Model.suits(self, bans: [Ban], line: TieLine, wanted: Take) -> Bool {
 
 // Returns the take's crosspoints in the signal's order, or none if no tie-line is spare. If none of
 // those suits it, they're the ones that it's refused for.
-fn Model.route(edit self, bans: [Ban], wanted: Take) -> List<Take>? {
-  if wanted.source_id / 100 == wanted.destination_id / 100 {
-    return [Take { ..copy wanted, hold: none }]
-  }
+fn Model.route(edit self, bans: [Ban], wanted: Take) -> List<PortPair>? {
+  if wanted.source_id / 100 == wanted.destination_id / 100 { return [own_ports(wanted)] }
 
   kept = @lines.first_where(line => @holders.get(line.id) == wanted.destination_id)
   spare = @lines.filter(line => links(line, wanted) and not @holders.has(line.id))

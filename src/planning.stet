@@ -5,7 +5,7 @@ part expansion
 import json { Json }
 import ./conditions { Condition }
 import ./holds { Hold, Holds }
-import ./wiring { Crosspoints, Take, TieLine, Unroutable, Wiring }
+import ./wiring { Crosspoints, PortPair, Take, TieLine, Unroutable, Wiring }
 
 pub data Rule { id: Int, name: Text, forbids: Condition }
 
@@ -39,7 +39,14 @@ spec fn allows(plant: Wiring, rules: [Rule], source_id: Int, destination_id: Int
   }
 }
 
-spec fn allows_each(plant: Wiring, rules: [Rule], pairs: [Take]) -> Bool {
+// Whether the rules allow each take from end to end.
+spec fn allows_each(plant: Wiring, rules: [Rule], takes: [Take]) -> Bool {
+  every wanted in takes {
+    allows(plant, rules, wanted.source_id, wanted.destination_id)
+  }
+}
+
+spec fn allows_pairs(plant: Wiring, rules: [Rule], pairs: [PortPair]) -> Bool {
   every pair in pairs { allows(plant, rules, pair.source_id, pair.destination_id) }
 }
 
@@ -250,7 +257,7 @@ pub fn plan(
   for position, wanted in takes {
     invariant allows_each(plant, rules, takes[..position])
 
-    if first_breach(plant, rules, position, [wanted]) is some(breach) { fail breach }
+    if first_breach(plant, rules, position, [wanted.ends()]) is some(breach) { fail breach }
   }
 
   check_holds(plant, before, held, panel_id, rules, takes)
@@ -303,20 +310,20 @@ fn disturbs(
 }
 
 // Returns the oldest rule's objection to any of these pairs of ports.
-fn first_breach(plant: Wiring, rules: [Rule], position: Int, pairs: [Take]) -> Breach? {
-  claim (result is none) == allows_each(plant, rules, pairs)
+fn first_breach(plant: Wiring, rules: [Rule], position: Int, pairs: [PortPair]) -> Breach? {
+  claim (result is none) == allows_pairs(plant, rules, pairs)
   claim if result is some(breach) {
     is_real(breach, plant, rules)
       and breach.position == position
       and (any pair in pairs { breach.is_about(pair.source_id, pair.destination_id) })
-      and allows_each(plant, rules[..breach.rule_at], pairs)
+      and allows_pairs(plant, rules[..breach.rule_at], pairs)
   }
 
   for rule_at, rule in rules {
-    invariant allows_each(plant, rules[..rule_at], pairs)
+    invariant allows_pairs(plant, rules[..rule_at], pairs)
 
     for pair in pairs {
-      Take { source_id, destination_id, .. } = pair
+      PortPair { source_id, destination_id } = pair
       verdict: Verdict = match rule.forbids.matches(
         plant.port(source_id),
         plant.port(destination_id),

@@ -209,7 +209,7 @@ fn outcome_of(
         code: it.verdict.name,
         position: it.position,
         rule_at: it.rule_at,
-        checked: Take { source_id: it.source_id, destination_id: it.destination_id },
+        checked: PortPair { source_id: it.source_id, destination_id: it.destination_id },
       }
     })
   }

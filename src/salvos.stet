@@ -13,7 +13,7 @@ import ./origins { Origins }
 import ./planning { Breach, Change, Held, Rule }
 import ./switching
 import ./turns
-import ./wiring { SentTake, Take, Unroutable }
+import ./wiring { PortPair, SentTake, Unroutable }
 
 pub fn add_routes(edit router: http.Router<Text>) {
   // The largest salvo, under the most rules, needs more than a request usually gets. Its reasons
@@ -149,7 +149,7 @@ data Refusal {
   code: Code,
   refused_take: RefusedTake,
   rule: RuleName? = none,
-  checked: Take? = none,
+  checked: PortPair? = none,
   hold: Hold? = none,
 }
 
@@ -207,7 +207,7 @@ fn explain_breach(breach: Breach, takes: [SentTake], shown: Origins, rules: [Rul
   claim rules.get(breach.rule_at) is some(broken)
     and result.rule == RuleName { id: broken.id, name: broken.name }
   claim result.checked
-    == Take { source_id: breach.source_id, destination_id: breach.destination_id }
+    == PortPair { source_id: breach.source_id, destination_id: breach.destination_id }
 
   code: Code = match breach.verdict {
     :forbidden => :forbidden
@@ -218,6 +218,6 @@ fn explain_breach(breach: Breach, takes: [SentTake], shown: Origins, rules: [Rul
   var refusal = refusal_of(code, breach.position, takes, shown)
   refusal.error.add(" the rule \"{rule.name}\"")
   refusal.rule = RuleName { id: rule.id, name: rule.name }
-  refusal.checked = Take { source_id: breach.source_id, destination_id: breach.destination_id }
+  refusal.checked = PortPair { source_id: breach.source_id, destination_id: breach.destination_id }
   refusal
 }

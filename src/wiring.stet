@@ -9,6 +9,13 @@ import ./ports { Kind, Port }
 // What a panel asks for: to see this source at this destination, and perhaps to hold it there.
 pub data Take is Json { source_id: Int, destination_id: Int, hold: Terms? = none }
 
+// Two ports that a rule is tested on: a take's own, or those of a crosspoint on its way.
+pub data PortPair is Json { source_id: Int, destination_id: Int }
+
+pub fn Take.ends(self) -> PortPair {
+  PortPair { source_id: @source_id, destination_id: @destination_id }
+}
+
 // A take as it's sent. In place of a source, it may name a destination whose picture it wants.
 pub data SentTake {
   source_id: Int? = none,
