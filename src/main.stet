@@ -15,6 +15,7 @@ import ./access
 import ./database
 import ./engineers
 import ./holds
+import ./locking
 import ./panels
 import ./releases
 import ./review
@@ -37,7 +38,7 @@ claim before switching.apply_salvo(_, panel, rules, _, _) inside db.transaction_
 
 // It has locked the routers for those takes in that transaction too, and passes on what it found.
 claim before switching.apply_salvo(_, _, _, sent, locked) inside db.transaction_no_retry {
-  last switching.lock_for_salvo(_, takes) returned found
+  last locking.lock_for_salvo(_, takes) returned found
     and takes == sent
     and identical(found, locked)
 }

@@ -8,6 +8,7 @@ import server/verbs { Verbs }
 import ./access { Panel }
 import ./conditions
 import ./holds { Hold }
+import ./locking
 import ./once
 import ./origins { Origins }
 import ./planning { Breach, Change, Held, Rule }
@@ -60,7 +61,7 @@ fn judge_and_apply(panel: Panel, edit tx: Tx, salvo: Salvo) -> Outcome {
   // A refusal is worded from the takes that were sent, and the sources that were found for them.
   claim before refusal_of(_, _, takes, shown) {
     takes == salvo.takes
-      and last switching.lock_for_salvo returned found
+      and last locking.lock_for_salvo returned found
       and identical(shown, found.shown)
   }
 
@@ -75,7 +76,7 @@ fn judge_and_apply(panel: Panel, edit tx: Tx, salvo: Salvo) -> Outcome {
   }
 
   rules = load_rules(panel, edit tx)
-  locked = switching.lock_for_salvo(edit tx, salvo.takes)
+  locked = locking.lock_for_salvo(edit tx, salvo.takes)
   applied = switching.apply_salvo(edit tx, panel, rules, salvo.takes, locked) catch e {
     match e {
       Unroutable(unroutable) =>
