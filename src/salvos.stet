@@ -6,6 +6,7 @@ import server/db { Tx }
 import server/http { Body, Reply, Request, Response, SignedIn }
 import server/verbs { Verbs }
 import ./access { Panel }
+import ./aside
 import ./conditions
 import ./holds { Hold }
 import ./locking
@@ -22,7 +23,7 @@ pub fn add_routes(edit router: http.Router<Text>) {
   options = http.Options {
     ..access.panels_only,
     max_body: 1_572_864,
-    cpu: switching.cpu_limit,
+    cpu: aside.cpu_limit,
     time_limit: turns.time_limit,
   }
 

@@ -1,7 +1,6 @@
 // Saves changes to the routers. A router's crosspoints and the tie-lines that lead into it are one
 // group of rows. The group's own lock comes too late for what's read beforehand, so each change
 // follows `access.lock_routers`.
-import cores
 import error
 import maps
 import sql { Row }
@@ -10,6 +9,7 @@ import server/db { Tx }
 import server/db_group
 import server/row
 import ./access { Engineer, Panel }
+import ./aside
 import ./holds { Holds }
 import ./locking { Locked }
 import ./planning { Change, Plan, Rule }
@@ -97,7 +97,7 @@ pub fn apply_salvo(
   locked: Locked,
 ) -> Applied {
   // The salvo is only planned by these rules and takes, on the plant that was just loaded.
-  claim before plan_aside(given_plant, _, _, _, given_rules, given_takes) {
+  claim before aside.plan(given_plant, _, _, _, given_rules, given_takes) {
     identical(given_rules, rules)
       and wiring.are_as_sent(given_takes, sent, locked.shown)
       and last load_wiring returned loaded
@@ -105,7 +105,7 @@ pub fn apply_salvo(
   }
 
   // It begins with the crosspoints that were loaded for the routers that are locked.
-  claim before plan_aside(_, given_before, _, _, _, _) {
+  claim before aside.plan(_, given_before, _, _, _, _) {
     last load_crosspoints(_, ids) returned loaded
       and ids == locked.router_ids
       and identical(given_before, loaded)
@@ -113,7 +113,7 @@ pub fn apply_salvo(
 
   // The routers are only switched by that plan, from the crosspoints that it began with.
   claim before switch(_, given_plant, given_before, given_plan, _) {
-    last plan_aside(plant: planned_on, before: began_with) returned made
+    last aside.plan(plant: planned_on, before: began_with) returned made
       and identical(given_plant, planned_on)
       and identical(given_before, began_with)
       and identical(given_plan, made)
@@ -139,7 +139,7 @@ pub fn apply_salvo(
     every asked in sent { ids.has(asked.destination_id) }
   }
 
-  claim before plan_aside(_, _, given_holds, panel_id, _, _) {
+  claim before aside.plan(_, _, given_holds, panel_id, _, _) {
     panel_id == panel.id and last holds.load returned loaded and identical(given_holds, loaded)
   }
 
@@ -148,7 +148,7 @@ pub fn apply_salvo(
   claim before holds.place(_, placer, given_holds, given_takes, given_id, _) {
     placer.id == panel.id
       and wiring.are_as_sent(given_takes, sent, locked.shown)
-      and last plan_aside(held: judged_by) returned _
+      and last aside.plan(held: judged_by) returned _
       and last switch(salvo_id: id) returned _
       and identical(given_holds, judged_by)
       and given_id == id
@@ -166,7 +166,7 @@ pub fn apply_salvo(
       and last add_to_log(entries: entries) returned _
       and records(entries, result.plan.changes, result.salvo_id, panel.id)
       and last load_wiring returned loaded
-      and last plan_aside(takes: made) returned _
+      and last aside.plan(takes: made) returned _
       and name_their_takes(entries, made, loaded, result.plan.after)
   }
 
@@ -180,7 +180,7 @@ pub fn apply_salvo(
   salvo_id = row.required(tx.execute_one<Int>("select nextval('salvo_id')"))
   before = load_crosspoints(edit tx, router_ids)
   takes = plant.resolve(sent, shown)
-  plan = plan_aside(plant, before, held, panel.id, rules, takes)
+  plan = aside.plan(plant, before, held, panel.id, rules, takes)
 
   _ = db_group.update_several(
     edit tx,
@@ -198,46 +198,6 @@ pub fn apply_salvo(
   add_to_log(edit tx, panel, entries_for(applied, plant, takes, panel.id, now))
   holds.place(edit tx, panel, held, takes, salvo_id, now)
   applied
-}
-
-pub const cpu_limit = 5s
-
-// Computes on another thread. On this one, a slow salvo would hold up every call on its core.
-inline fn aside<R: Copy + Owned, E: Copy>(work: pure fn() -> R fails E) -> R {
-  cores.compute(work) else fail error.unavailable("a salvo wasn't worked out in time")
-}
-
-fn plan_aside(
-  plant: Wiring,
-  before: Crosspoints,
-  held: Holds,
-  panel_id: Int,
-  rules: [Rule],
-  takes: [Take],
-) -> Plan {
-  proved require plant.are_plain(takes)
-  claim if succeeds {
-    planning.plan(plant, before, held, panel_id, rules, takes) returns planned
-      and identical(result, planned)
-  }
-
-  claim if succeeds {
-    result.changes.all_distinct(change => change.destination_id) and every wanted in takes {
-      plant.origin(result.after, wanted.destination_id) == wanted.source_id
-    }
-  }
-
-  // The request's own limit doesn't stop work that's done aside.
-  tasks.isolated(
-    limits: tasks.Limits { cpu: :total(cpu_limit) },
-    () => aside(() => planning.plan(plant, before, held, panel_id, rules, takes)),
-  ) catch tasks.StopReport(report) {
-    if report.reason is not :cpu { panic("the planner stopped: {report}") }
-    fail error.with_client_message(
-      error.new(500, "a salvo needs too much CPU time"),
-      "this needs more CPU time than a salvo may have",
-    )
-  }
 }
 
 spec fn saved_at(routers: Map<Int, Router>, router_id: Int, destination_id: Int) -> Crosspoint? {
@@ -408,7 +368,7 @@ fn load_wiring(edit tx: Tx, named: [SavedPort], router_ids: [Int]) -> Frozen<Wir
   lines = load_lines(edit tx, router_ids)
   ends =
     load_ports(edit tx, lines.map(line => line.source_id) + lines.map(line => line.destination_id))
-  plant = aside(() => wiring_of(named, ends, lines))
+  plant = aside.compute(() => wiring_of(named, ends, lines))
   prove identical(plant, wiring_of(named, ends, lines))
   plant
 }
