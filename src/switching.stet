@@ -11,9 +11,9 @@ import server/row
 import ./access { Engineer, Panel }
 import ./aside
 import ./holds { Holds }
+import ./loading
 import ./locking { Locked }
 import ./planning { Change, Plan, Rule }
-import ./ports { Port, SavedPort }
 import ./wiring { Crosspoints, SentTake, Take, TieLine, Wiring }
 
 // `salvo_id` is the salvo that last changed it, which ties it to its entry in the log.
@@ -100,13 +100,13 @@ pub fn apply_salvo(
   claim before aside.plan(given_plant, _, _, _, given_rules, given_takes) {
     identical(given_rules, rules)
       and wiring.are_as_sent(given_takes, sent, locked.shown)
-      and last load_wiring returned loaded
+      and last loading.load_wiring returned loaded
       and identical(given_plant, loaded)
   }
 
   // It begins with the crosspoints that were loaded for the routers that are locked.
   claim before aside.plan(_, given_before, _, _, _, _) {
-    last load_crosspoints(_, ids) returned loaded
+    last loading.load_crosspoints(_, ids) returned loaded
       and ids == locked.router_ids
       and identical(given_before, loaded)
   }
@@ -120,13 +120,13 @@ pub fn apply_salvo(
   }
 
   // That plant is loaded for the routers that are locked, and has no named port from any other.
-  claim before load_wiring(_, ports, ids) {
+  claim before loading.load_wiring(_, ports, ids) {
     ids == locked.router_ids and every port in ports { ids.has(port.router_id) }
   }
 
   // Nobody is shown the wrong picture, even by a salvo that also switches the one they asked for.
   claim if succeeds {
-    last load_wiring returned loaded and every asked in sent {
+    last loading.load_wiring returned loaded and every asked in sent {
       shows = loaded.origin(result.plan.after, asked.destination_id)
       shows is not none
         and (asked.source_id is none or shows == asked.source_id)
@@ -165,7 +165,7 @@ pub fn apply_salvo(
     add_to_log.calls.size == 1
       and last add_to_log(entries: entries) returned _
       and records(entries, result.plan.changes, result.salvo_id, panel.id)
-      and last load_wiring returned loaded
+      and last loading.load_wiring returned loaded
       and last aside.plan(takes: made) returned _
       and name_their_takes(entries, made, loaded, result.plan.after)
   }
@@ -174,11 +174,11 @@ pub fn apply_salvo(
   port_ids = wiring.port_ids(sent) + shown.values()
 
   // A port that has only just been added to some other router is too late for this salvo.
-  named = load_ports(edit tx, port_ids).filter(port => router_ids.has(port.router_id))
-  plant = load_wiring(edit tx, named, router_ids)
+  named = loading.load_ports(edit tx, port_ids).filter(port => router_ids.has(port.router_id))
+  plant = loading.load_wiring(edit tx, named, router_ids)
   held = holds.load(edit tx, sent.map(asked => asked.destination_id))
   salvo_id = row.required(tx.execute_one<Int>("select nextval('salvo_id')"))
-  before = load_crosspoints(edit tx, router_ids)
+  before = loading.load_crosspoints(edit tx, router_ids)
   takes = plant.resolve(sent, shown)
   plan = aside.plan(plant, before, held, panel.id, rules, takes)
 
@@ -347,61 +347,6 @@ fn takes_by_destination(plant: Wiring, after: Crosspoints, takes: [Take]) -> Map
 }
 
 // ## Loading
-
-fn load_ports(edit tx: Tx, ids: [Int]) -> List<SavedPort> {
-  tx.all<SavedPort>("""
-    select port.*, router.name as router
-    from {access.ports()} join {access.routers()} on router.id = port.router_id
-    where port.id = any({ids})
-    """)
-}
-
-// This has the lines that leave these routers too, since a take mustn't name either end of one.
-fn load_wiring(edit tx: Tx, named: [SavedPort], router_ids: [Int]) -> Frozen<Wiring> {
-  claim if succeeds {
-    last load_lines(_, asked_for) returned lines
-      and asked_for == router_ids
-      and (every line in lines { result.tie_lines.has(line.source_id) })
-      and (every _, line in result.tie_lines { lines.has(line) })
-  }
-
-  lines = load_lines(edit tx, router_ids)
-  ends =
-    load_ports(edit tx, lines.map(line => line.source_id) + lines.map(line => line.destination_id))
-  plant = aside.compute(() => wiring_of(named, ends, lines))
-  prove identical(plant, wiring_of(named, ends, lines))
-  plant
-}
-
-// It's frozen so that the request's core needn't copy it.
-fn wiring_of(named: [SavedPort], ends: [SavedPort], lines: [TieLine]) -> Frozen<Wiring> {
-  claim (every line in lines { result.tie_lines.has(line.source_id) })
-    and (every _, line in result.tie_lines { lines.has(line) })
-
-  Frozen.of(Wiring {
-    ports: Map.of(named + ends, saved => (saved.id, Port(saved))),
-    // allow(slow-guard): there are few tie-lines, and the proofs rely on this check of them.
-    tie_lines: Map.of(lines, line => (line.source_id, line)),
-  })
-}
-
-fn load_lines(edit tx: Tx, router_ids: [Int]) -> List<TieLine> {
-  tx.all<TieLine>("""
-    select * from {access.tie_lines()}
-    where from_router_id = any({router_ids}) or to_router_id = any({router_ids}) order by id
-    """)
-}
-
-data Switched is Row { destination_id: Int, source_id: Int }
-
-// The planner can't run aside during a group's change, so these are read ahead of that.
-fn load_crosspoints(edit tx: Tx, router_ids: [Int]) -> Crosspoints {
-  rows = tx.all<Switched>("""
-    select destination_id, source_id from {access.crosspoints()}
-    where router_id = any({router_ids}) order by router_id, destination_id
-    """)
-  Map.of(rows, switched => (switched.destination_id, switched.source_id))
-}
 
 fn crosspoints_of(routers: Map<Int, Router>) -> Crosspoints {
   // None is left out, and none is made up.
