@@ -16,6 +16,7 @@ import ./database
 import ./engineers
 import ./holds
 import ./locking
+import ./logging
 import ./panels
 import ./releases
 import ./review
@@ -55,8 +56,8 @@ claim before switching.remove_tie_line(_, _, to_router_id, _) inside db.change {
 }
 
 // Nothing else can add to the log, and without an entry the database lets no crosspoint change.
-claim never uses access.Panel.log except [switching.add_to_log]
-claim never uses switching.add_to_log except [switching.apply_salvo]
+claim never uses access.Panel.log except [logging.add_to_log]
+claim never uses logging.add_to_log except [switching.apply_salvo]
 
 // Whichever route releases holds, it admits the caller and locks routers in the same transaction.
 claim before holds.release(_, releaser, _) inside db.change {

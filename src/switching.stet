@@ -13,6 +13,7 @@ import ./aside
 import ./holds { Holds }
 import ./loading
 import ./locking { Locked }
+import ./logging
 import ./planning { Change, Plan, Rule }
 import ./wiring { Crosspoints, SentTake, Take, TieLine, Wiring }
 
@@ -162,12 +163,12 @@ pub fn apply_salvo(
   }
 
   claim if succeeds {
-    add_to_log.calls.size == 1
-      and last add_to_log(entries: entries) returned _
-      and records(entries, result.plan.changes, result.salvo_id, panel.id)
+    logging.add_to_log.calls.size == 1
+      and last logging.add_to_log(entries: entries) returned _
+      and logging.records(entries, result.plan.changes, result.salvo_id, panel.id)
       and last loading.load_wiring returned loaded
       and last aside.plan(takes: made) returned _
-      and name_their_takes(entries, made, loaded, result.plan.after)
+      and logging.name_their_takes(entries, made, loaded, result.plan.after)
   }
 
   Locked { router_ids, shown } = locked
@@ -193,11 +194,14 @@ pub fn apply_salvo(
     routers => switch(edit routers, plant, before, plan, salvo_id),
   )
 
-  applied = Applied { salvo_id, plan }
   now = Clock.now()
-  add_to_log(edit tx, panel, entries_for(applied, plant, takes, panel.id, now))
+  logging.add_to_log(
+    edit tx,
+    panel,
+    logging.entries_for(plan, plant, takes, salvo_id, panel.id, now),
+  )
   holds.place(edit tx, panel, held, takes, salvo_id, now)
-  applied
+  Applied { salvo_id, plan }
 }
 
 spec fn saved_at(routers: Map<Int, Router>, router_id: Int, destination_id: Int) -> Crosspoint? {
@@ -259,92 +263,6 @@ fn switch(
 }
 
 // ## Logging
-
-data LogEntry is Row {
-  salvo_id: Int,
-  panel_id: Int,
-  made_at: Moment,
-  router_id: Int,
-  destination_id: Int,
-  previous_source_id: Int?,
-  source_id: Int,
-  take_source_id: Int,
-  take_destination_id: Int,
-}
-
-// There's an entry for each change, which says what it was and who made it, and no other.
-spec fn records(entries: [LogEntry], changes: [Change], salvo_id: Int, panel_id: Int) -> Bool {
-  entries.size == changes.size and every i, entry in entries {
-    entry.salvo_id == salvo_id
-      and entry.panel_id == panel_id
-      and entry.destination_id == changes[i].destination_id
-      and entry.previous_source_id == changes[i].previous_source_id
-      and entry.source_id == changes[i].source_id
-  }
-}
-
-spec fn is_for(wanted: Take, destination_id: Int, plant: Wiring, after: Crosspoints) -> Bool {
-  wanted.destination_id == destination_id
-    or plant.passes(after, wanted.destination_id, destination_id)
-}
-
-spec fn name_their_takes(
-  entries: [LogEntry],
-  takes: [Take],
-  plant: Wiring,
-  after: Crosspoints,
-) -> Bool {
-  every entry in entries {
-    any wanted in takes {
-      entry.take_source_id == wanted.source_id
-        and entry.take_destination_id == wanted.destination_id
-        and is_for(wanted, entry.destination_id, plant, after)
-    }
-  }
-}
-
-fn entries_for(
-  applied: Applied,
-  plant: Wiring,
-  takes: [Take],
-  panel_id: Int,
-  made_at: Moment,
-) -> List<LogEntry> {
-  claim records(result, applied.plan.changes, applied.salvo_id, panel_id)
-  claim name_their_takes(result, takes, plant, applied.plan.after)
-
-  take_for = takes_by_destination(plant, applied.plan.after, takes)
-  applied.plan.changes.map(change => LogEntry {
-    salvo_id: applied.salvo_id,
-    panel_id,
-    made_at,
-    router_id: plant.port(change.destination_id).router_id,
-    destination_id: change.destination_id,
-    previous_source_id: change.previous_source_id,
-    source_id: change.source_id,
-    take_source_id: take_for[change.destination_id].source_id,
-    take_destination_id: take_for[change.destination_id].destination_id,
-  })
-}
-
-fn add_to_log(edit tx: Tx, panel: Panel, entries: [LogEntry]) {
-  _ = tx.insert_all(panel.log(), entries)
-}
-
-// Finds the take that each of a salvo's crosspoints is for.
-fn takes_by_destination(plant: Wiring, after: Crosspoints, takes: [Take]) -> Map<Int, Take> {
-  claim every id, wanted in result { takes.has(wanted) and is_for(wanted, id, plant, after) }
-
-  var found = Map<Int, Take>()
-  for wanted in takes {
-    found[wanted.destination_id] = wanted
-    if plant.line_feeding(after, wanted.destination_id) is some(line) {
-      found[line.destination_id] = wanted
-    }
-  }
-
-  found
-}
 
 // ## Loading
 
