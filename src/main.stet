@@ -12,6 +12,7 @@ import server/session
 import server/session_sql
 import server/slots
 import ./access
+import ./applying
 import ./database
 import ./engineers
 import ./holds
@@ -29,7 +30,7 @@ import ./turns
 
 // Whichever route applies a salvo, it admits the panel and loads that panel's rules in the same
 // transaction, and passes all of those on.
-claim before switching.apply_salvo(_, panel, rules, _, _) inside db.transaction_no_retry {
+claim before applying.apply_salvo(_, panel, rules, _, _) inside db.transaction_no_retry {
   last access.admit_panel(_, _) returned admitted
     and admitted.id == panel.id
     and last salvos.load_rules(owner, _) returned loaded
@@ -38,7 +39,7 @@ claim before switching.apply_salvo(_, panel, rules, _, _) inside db.transaction_
 }
 
 // It has locked the routers for those takes in that transaction too, and passes on what it found.
-claim before switching.apply_salvo(_, _, _, sent, locked) inside db.transaction_no_retry {
+claim before applying.apply_salvo(_, _, _, sent, locked) inside db.transaction_no_retry {
   last locking.lock_for_salvo(_, takes) returned found
     and takes == sent
     and identical(found, locked)
@@ -55,9 +56,11 @@ claim before switching.remove_tie_line(_, _, to_router_id, _) inside db.change {
   last access.lock_routers(_, ids) returned _ and ids.has(to_router_id)
 }
 
-// Nothing else can add to the log, and without an entry the database lets no crosspoint change.
+// Only a salvo switches the routers or adds to the log, and without an entry the database lets no
+// crosspoint change.
+claim never uses switching.save_plan except [applying.apply_salvo]
 claim never uses access.Panel.log except [logging.add_to_log]
-claim never uses logging.add_to_log except [switching.apply_salvo]
+claim never uses logging.add_to_log except [applying.apply_salvo]
 
 // Whichever route releases holds, it admits the caller and locks routers in the same transaction.
 claim before holds.release(_, releaser, _) inside db.change {
@@ -69,7 +72,7 @@ claim before holds.release(_, releaser, _) inside db.change {
 // Only a salvo and a release write holds and their history.
 claim never uses access.Panel.holds except [holds.place]
 claim never uses access.Panel.history_to_write except [holds.place]
-claim never uses holds.place except [switching.apply_salvo]
+claim never uses holds.place except [applying.apply_salvo]
 claim never uses access.Releaser.holds except [holds.release]
 claim never uses access.Releaser.history_to_write except [holds.release]
 

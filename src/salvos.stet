@@ -6,6 +6,7 @@ import server/db { Tx }
 import server/http { Body, Reply, Request, Response, SignedIn }
 import server/verbs { Verbs }
 import ./access { Panel }
+import ./applying
 import ./aside
 import ./conditions
 import ./holds { Hold }
@@ -13,7 +14,6 @@ import ./locking
 import ./once
 import ./origins { Origins }
 import ./planning { Breach, Change, Held, Rule }
-import ./switching
 import ./turns
 import ./wiring { PortPair, SentTake, Unroutable }
 
@@ -57,7 +57,7 @@ fn send_salvo(caller: SignedIn<Text>, request: Request, body: Body, salvo: Salvo
 }
 
 fn judge_and_apply(panel: Panel, edit tx: Tx, salvo: Salvo) -> Outcome {
-  claim before switching.apply_salvo(_, _, _, takes, _) { takes == salvo.takes }
+  claim before applying.apply_salvo(_, _, _, takes, _) { takes == salvo.takes }
 
   // A refusal is worded from the takes that were sent, and the sources that were found for them.
   claim before refusal_of(_, _, takes, shown) {
@@ -69,16 +69,16 @@ fn judge_and_apply(panel: Panel, edit tx: Tx, salvo: Salvo) -> Outcome {
   // A panel is told of just the changes that were made, and is never refused once they have been.
   claim if succeeds {
     match result {
-      :applied(receipt) => last switching.apply_salvo returned applied
+      :applied(receipt) => last applying.apply_salvo returned applied
         and receipt.salvo_id == applied.salvo_id
         and receipt.changes == applied.plan.changes
-      :refused(_) => switching.apply_salvo never returned _
+      :refused(_) => applying.apply_salvo never returned _
     }
   }
 
   rules = load_rules(panel, edit tx)
   locked = locking.lock_for_salvo(edit tx, salvo.takes)
-  applied = switching.apply_salvo(edit tx, panel, rules, salvo.takes, locked) catch e {
+  applied = applying.apply_salvo(edit tx, panel, rules, salvo.takes, locked) catch e {
     match e {
       Unroutable(unroutable) =>
         return :refused(explain_obstacle(unroutable, salvo.takes, locked.shown))

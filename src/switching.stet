@@ -4,18 +4,12 @@
 import error
 import maps
 import sql { Row }
-import tasks
 import server/db { Tx }
 import server/db_group
-import server/row
-import ./access { Engineer, Panel }
-import ./aside
-import ./holds { Holds }
-import ./loading
-import ./locking { Locked }
-import ./logging
-import ./planning { Change, Plan, Rule }
-import ./wiring { Crosspoints, SentTake, Take, TieLine, Wiring }
+import ./access { Engineer }
+import ./holds
+import ./planning { Plan }
+import ./wiring { Crosspoints, Wiring }
 
 // `salvo_id` is the salvo that last changed it, which ties it to its entry in the log.
 data Crosspoint is Row { source_id: Int, salvo_id: Int }
@@ -84,105 +78,17 @@ pub fn remove_tie_line(edit tx: Tx, _by: Engineer, to_router_id: Int, id: Int) {
   )
 }
 
-// ## Salvos
+// ## Crosspoints
 
-pub data Applied { salvo_id: Int, plan: Plan }
-
-// Changes and logs the takes' crosspoints and places their holds, in the caller's transaction. It
-// fails as `Wiring.resolve` and `planning.plan` do.
-pub fn apply_salvo(
+// Saves a plan that was made on `plant`, from these routers' crosspoints as `before` has them.
+pub fn save_plan(
   edit tx: Tx,
-  panel: Panel,
-  rules: [Rule],
-  sent: [SentTake],
-  locked: Locked,
-) -> Applied {
-  // The salvo is only planned by these rules and takes, on the plant that was just loaded.
-  claim before aside.plan(given_plant, _, _, _, given_rules, given_takes) {
-    identical(given_rules, rules)
-      and wiring.are_as_sent(given_takes, sent, locked.shown)
-      and last loading.load_wiring returned loaded
-      and identical(given_plant, loaded)
-  }
-
-  // It begins with the crosspoints that were loaded for the routers that are locked.
-  claim before aside.plan(_, given_before, _, _, _, _) {
-    last loading.load_crosspoints(_, ids) returned loaded
-      and ids == locked.router_ids
-      and identical(given_before, loaded)
-  }
-
-  // The routers are only switched by that plan, from the crosspoints that it began with.
-  claim before switch(_, given_plant, given_before, given_plan, _) {
-    last aside.plan(plant: planned_on, before: began_with) returned made
-      and identical(given_plant, planned_on)
-      and identical(given_before, began_with)
-      and identical(given_plan, made)
-  }
-
-  // That plant is loaded for the routers that are locked, and has no named port from any other.
-  claim before loading.load_wiring(_, ports, ids) {
-    ids == locked.router_ids and every port in ports { ids.has(port.router_id) }
-  }
-
-  // Nobody is shown the wrong picture, even by a salvo that also switches the one they asked for.
-  claim if succeeds {
-    last loading.load_wiring returned loaded and every asked in sent {
-      shows = loaded.origin(result.plan.after, asked.destination_id)
-      shows is not none
-        and (asked.source_id is none or shows == asked.source_id)
-        and if asked.same_as is some(id) { shows == locked.shown.get(id) }
-    }
-  }
-
-  // They're judged by the holds on their destinations, which are loaded under those locks too.
-  claim before holds.load(_, ids) {
-    every asked in sent { ids.has(asked.destination_id) }
-  }
-
-  claim before aside.plan(_, _, given_holds, panel_id, _, _) {
-    panel_id == panel.id and last holds.load returned loaded and identical(given_holds, loaded)
-  }
-
-  // The takes' own holds are placed if, and only if, the salvo is accepted.
-  claim if succeeds { holds.place returned _ }
-  claim before holds.place(_, placer, given_holds, given_takes, given_id, _) {
-    placer.id == panel.id
-      and wiring.are_as_sent(given_takes, sent, locked.shown)
-      and last aside.plan(held: judged_by) returned _
-      and last switch(salvo_id: id) returned _
-      and identical(given_holds, judged_by)
-      and given_id == id
-  }
-
-  // What's logged, once, is the plan that they were switched by.
-  claim if succeeds {
-    last switch(planned: made, salvo_id: id) returned _
-      and id == result.salvo_id
-      and identical(made, result.plan)
-  }
-
-  claim if succeeds {
-    logging.add_to_log.calls.size == 1
-      and last logging.add_to_log(entries: entries) returned _
-      and logging.records(entries, result.plan.changes, result.salvo_id, panel.id)
-      and last loading.load_wiring returned loaded
-      and last aside.plan(takes: made) returned _
-      and logging.name_their_takes(entries, made, loaded, result.plan.after)
-  }
-
-  Locked { router_ids, shown } = locked
-  port_ids = wiring.port_ids(sent) + shown.values()
-
-  // A port that has only just been added to some other router is too late for this salvo.
-  named = loading.load_ports(edit tx, port_ids).filter(port => router_ids.has(port.router_id))
-  plant = loading.load_wiring(edit tx, named, router_ids)
-  held = holds.load(edit tx, sent.map(asked => asked.destination_id))
-  salvo_id = row.required(tx.execute_one<Int>("select nextval('salvo_id')"))
-  before = loading.load_crosspoints(edit tx, router_ids)
-  takes = plant.resolve(sent, shown)
-  plan = aside.plan(plant, before, held, panel.id, rules, takes)
-
+  router_ids: [Int],
+  plant: Wiring,
+  before: Crosspoints,
+  plan: Plan,
+  salvo_id: Int,
+) {
   _ = db_group.update_several(
     edit tx,
     Map.of(router_ids, id => (id, Router {})),
@@ -193,15 +99,6 @@ pub fn apply_salvo(
     },
     routers => switch(edit routers, plant, before, plan, salvo_id),
   )
-
-  now = Clock.now()
-  logging.add_to_log(
-    edit tx,
-    panel,
-    logging.entries_for(plan, plant, takes, salvo_id, panel.id, now),
-  )
-  holds.place(edit tx, panel, held, takes, salvo_id, now)
-  Applied { salvo_id, plan }
 }
 
 spec fn saved_at(routers: Map<Int, Router>, router_id: Int, destination_id: Int) -> Crosspoint? {
@@ -261,10 +158,6 @@ fn switch(
     router.crosspoints[change.destination_id] = Crosspoint { source_id: change.source_id, salvo_id }
   }
 }
-
-// ## Logging
-
-// ## Loading
 
 fn crosspoints_of(routers: Map<Int, Router>) -> Crosspoints {
   // None is left out, and none is made up.
