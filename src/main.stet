@@ -46,13 +46,13 @@ claim before applying.apply_salvo(_, _, _, sent, locked) inside db.transaction_n
 }
 
 // Whichever route adds or removes a tie-line, it holds the lock that a salvo would need.
-claim before switching.add_tie_line(_, _, to_router_id, line) inside db.change {
+claim before switching.save_new_line(_, _, to_router_id, line) inside db.change {
   last access.lock_routers(_, ids) returned _
     and ids.has(to_router_id)
     and ids.has(line.from_router_id)
 }
 
-claim before switching.remove_tie_line(_, _, to_router_id, _) inside db.change {
+claim before switching.delete_idle_line(_, _, to_router_id, _) inside db.change {
   last access.lock_routers(_, ids) returned _ and ids.has(to_router_id)
 }
 

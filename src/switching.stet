@@ -7,7 +7,6 @@ import sql { Row }
 import server/db { Tx }
 import server/db_group
 import ./access { Engineer }
-import ./holds
 import ./planning { Plan }
 import ./wiring { Crosspoints, Wiring }
 
@@ -35,34 +34,22 @@ fn router_key(id: Int) -> db_group.Key { db_group.key(["{id}"]) }
 
 // ## Tie-lines
 
-// Returns the new line's id.
-pub fn add_tie_line(edit tx: Tx, _by: Engineer, to_router_id: Int, line: IncomingLine) -> Int {
-  is_held = holds.load(edit tx, [line.destination_id]).has(line.destination_id)
+// Saves a line that tie_lines.stet has checked, and returns its id.
+pub fn save_new_line(edit tx: Tx, _by: Engineer, to_router_id: Int, line: IncomingLine) -> Int {
   (_, saved) = db_group.update(
     edit tx,
     router_key(to_router_id),
     Router {},
     Router.tables,
     Router.shares_no_tie_line,
-    router => {
-      // Those destinations would start to carry a route that no panel's rules had been tested on.
-      if router.routes_on(line) > 0 {
-        fail error.conflict("a destination is switched to that source", code: "in_use")
-      }
-
-      // Any panel's take could then switch it, as the line's far end.
-      if is_held {
-        fail error.conflict("that destination is held", code: "held")
-      }
-
-      maps.add(edit router.tie_lines, line)
-    },
+    router => maps.add(edit router.tie_lines, line),
   )
 
   maps.last_key(saved.tie_lines)
 }
 
-pub fn remove_tie_line(edit tx: Tx, _by: Engineer, to_router_id: Int, id: Int) {
+// Fails with 404 if the line has gone, or 409 if it isn't idle.
+pub fn delete_idle_line(edit tx: Tx, _by: Engineer, to_router_id: Int, id: Int) {
   _ = db_group.update(
     edit tx,
     router_key(to_router_id),

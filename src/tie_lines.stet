@@ -52,32 +52,62 @@ fn add_tie_line(engineer: Engineer, edit tx: Tx, new: NewTieLine) -> Created<Tie
   error.check(from_router_id != to_router_id, "a tie-line links two different routers")
 
   access.lock_routers(edit tx, [from_router_id, to_router_id])
-  clash = tx.one<Int>("""
-    select id from {access.tie_lines()}
-    where destination_id = {new.destination_id} or source_id = {new.source_id} limit 1
-    """)
-  if clash is some(other) {
-    fail error.conflict("tie-line {other} has one of those ports", code: "port_taken")
-  }
-
-  // No take may name a tie-line's port, so that destination couldn't give the other line up.
-  if tx.one<Int>("select id from {views()} line where used_by = {new.destination_id}")
-      is some(other) {
-    fail error.conflict("that destination is using tie-line {other}", code: "in_use")
-  }
-
+  check_ports_are_free(edit tx, new, to_router_id)
   line = switching.IncomingLine {
     from_router_id,
     destination_id: new.destination_id,
     source_id: new.source_id,
   }
 
-  id = switching.add_tie_line(edit tx, engineer, to_router_id, line)
+  id = switching.save_new_line(edit tx, engineer, to_router_id, line)
   Created(row.required(tx.find<TieLineView>(views(), id)))
 }
 
 fn router_of(edit tx: Tx, kind: Kind, port_id: Int) -> Int? {
   tx.one<Int>("select router_id from {access.ports()} where id = {port_id} and kind = {kind}")
+}
+
+// What a new line's two ports are already used for.
+data PortUses is Row {
+  line_with_either_port: Int?,
+  line_feeding_destination: Int?,
+  is_source_routed: Bool,
+  is_destination_held: Bool,
+}
+
+// Fails with 409 for the first of those uses. The caller has locked both routers.
+fn check_ports_are_free(edit tx: Tx, new: NewTieLine, to_router_id: Int) {
+  NewTieLine { destination_id, source_id } = new
+  found = row.required(tx.one<PortUses>("""
+    select
+      (select id from {access.tie_lines()}
+        where destination_id = {destination_id} or source_id = {source_id} limit 1)
+        as line_with_either_port,
+      (select id from {views()} line where used_by = {destination_id}) as line_feeding_destination,
+      exists (select 1 from {access.crosspoints()}
+        where router_id = {to_router_id} and source_id = {source_id}) as is_source_routed,
+      exists (select 1 from {access.holds()} where destination_id = {destination_id})
+        as is_destination_held
+    """))
+
+  if found.line_with_either_port is some(other) {
+    fail error.conflict("tie-line {other} has one of those ports", code: "port_taken")
+  }
+
+  // No take may name a tie-line's port, so that destination couldn't give the other line up.
+  if found.line_feeding_destination is some(other) {
+    fail error.conflict("that destination is using tie-line {other}", code: "in_use")
+  }
+
+  // Its destinations would start to carry a route that no panel's rules had been tested on.
+  if found.is_source_routed {
+    fail error.conflict("a destination is switched to that source", code: "in_use")
+  }
+
+  // Any panel's take could then switch it, as the line's far end.
+  if found.is_destination_held {
+    fail error.conflict("that destination is held", code: "held")
+  }
 }
 
 fn list_tie_lines(_: Engineer, query: Paged<NoSearch>) -> Page<TieLineView> {
@@ -87,5 +117,5 @@ fn list_tie_lines(_: Engineer, query: Paged<NoSearch>) -> Page<TieLineView> {
 fn remove_tie_line(engineer: Engineer, edit tx: Tx, id: Int) {
   line = error.found(tx.find<TieLineView>(views(), id))
   access.lock_routers(edit tx, [line.from_router_id, line.to_router_id])
-  switching.remove_tie_line(edit tx, engineer, line.to_router_id, id)
+  switching.delete_idle_line(edit tx, engineer, line.to_router_id, id)
 }
