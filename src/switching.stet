@@ -76,6 +76,8 @@ pub fn save_plan(
   plan: Plan,
   salvo_id: Int,
 ) {
+  proved require plan.changes.all_distinct(change => change.destination_id)
+
   _ = db_group.update_several(
     edit tx,
     Map.of(router_ids, id => (id, Router {})),
