@@ -20,7 +20,7 @@ pub inline fn add_route<A: record of Input, R: Searchable + Outcome of db.Record
 
   router.with(turns.may_wait, group => group.writes(route.planned, call => {
     key = repeats.key_sent(call)
-    turns.go_ahead_in_pairs(call.by.id, locks => {
+    turns.run_engineer_edit(call.by.id, locks => {
       verbs.change_once<http.Router<Text>, Engineer, A, R>(call, key, :optional, (engineer, tx) => {
         inputs = call.inputs<A>()
         access.wait_for(edit tx, locks)

@@ -74,7 +74,7 @@ fn keys_of(engineer: Engineer, id: Int) -> List<Key> {
 // told, or they'd believe that it was revoked.
 fn revoke_key(engineer: Engineer, id: Int, key_id: Str) {
   if not keys_of(engineer, id).any(key => key.id == key_id) { fail error.not_found() }
-  turns.go_ahead(locks => db.transaction(tx => {
+  turns.run_engineer_call(locks => db.transaction(tx => {
     access.wait_for(edit tx, locks)
     access.lock_key(edit tx, key_id)
     api_keys_sql.revoke_device_keys(edit tx, "{id}", key_id)

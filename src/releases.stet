@@ -29,7 +29,7 @@ fn send_release(
   if not access.has_a_key(caller) { return release_for_engineer(caller, request, ids) }
 
   key = once.key_of(request, body)
-  turns.wait_then(caller, ids, [], locks => db.change(tx => {
+  turns.run_panel_call(caller, ids, [], locks => db.change(tx => {
     access.wait_for(edit tx, locks)
     releaser = access.admit_releaser(edit tx, caller)
     panel = releaser.panel else panic("a caller with a key is a panel")
@@ -39,7 +39,7 @@ fn send_release(
 }
 
 fn release_for_engineer(caller: SignedIn<Text>, request: Request, ids: [Int]) -> Response {
-  turns.go_ahead(locks => idempotency_sql.write(request, caller, tx => {
+  turns.run_engineer_call(locks => idempotency_sql.write(request, caller, tx => {
     access.wait_for(edit tx, locks)
     releaser = access.admit_releaser(edit tx, caller)
 

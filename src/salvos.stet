@@ -46,14 +46,19 @@ fn send_salvo(caller: SignedIn<Text>, request: Request, body: Body, salvo: Salvo
   claim before judge_and_apply(_, _, given) { given.takes == salvo.takes }
 
   key = once.key_of(request, body)
-  turns.wait_then(caller, wiring.port_ids(salvo.takes), wiring.same_as_ids(salvo.takes), locks => {
-    // Only this kind of transaction may wait for another thread.
-    db.transaction_no_retry(tx => {
-      access.wait_for(edit tx, locks)
-      panel = access.admit_panel(edit tx, caller)
-      once.answer(edit tx, panel, key, same => judge_and_apply(panel, edit same, salvo).respond())
-    })
-  })
+  turns.run_panel_call(
+    caller,
+    wiring.port_ids(salvo.takes),
+    wiring.same_as_ids(salvo.takes),
+    locks => {
+      // Only this kind of transaction may wait for another thread.
+      db.transaction_no_retry(tx => {
+        access.wait_for(edit tx, locks)
+        panel = access.admit_panel(edit tx, caller)
+        once.answer(edit tx, panel, key, same => judge_and_apply(panel, edit same, salvo).respond())
+      })
+    },
+  )
 }
 
 fn judge_and_apply(panel: Panel, edit tx: Tx, salvo: Salvo) -> Outcome {
