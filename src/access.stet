@@ -67,14 +67,13 @@ pub fn admit_panel(edit tx: Tx, caller: SignedIn<Text>) -> Panel {
 pub type Who = panel(Int) | engineer(Text)
 
 // An engineer, or a panel that `admit_panel` has let in.
-pub check Releaser { pub readonly who: Who, pub readonly panel: Panel? = none }
+pub check Releaser { pub readonly who: Who }
 
-pub fn admit_releaser(edit tx: Tx, caller: SignedIn<Text>) -> Releaser {
-  if has_a_key(caller) {
-    panel = admit_panel(edit tx, caller)
-    return Releaser { who: :panel(panel.id), panel }
-  }
+pub fn Panel.as_releaser(self) -> Releaser { Releaser { who: :panel(@id) } }
 
+// Fails with 401 unless the caller is an engineer who still has an account.
+pub fn admit_engineer_releaser(edit tx: Tx, caller: SignedIn<Text>) -> Releaser {
+  if has_a_key(caller) { fail error.new(401) }
   name = tx.one<Text>("select name from {members_sql.member_names()} member where id = {caller.id}")
   Releaser { who: :engineer(name else fail error.new(401)) }
 }

@@ -64,9 +64,11 @@ claim never uses logging.add_to_log except [applying.apply_salvo]
 
 // Whichever route releases holds, it admits the caller and locks routers in the same transaction.
 claim before holds.release(_, releaser, _) inside db.change {
-  last access.admit_releaser(_, _) returned admitted
-    and admitted.who == releaser.who
-    and access.lock_routers returned _
+  access.lock_routers returned _ and match releaser.who {
+    :panel(id) => last access.admit_panel(_, _) returned admitted and admitted.id == id
+    :engineer(_) =>
+      last access.admit_engineer_releaser(_, _) returned admitted and admitted.who == releaser.who
+  }
 }
 
 // Only a salvo and a release write holds and their history.

@@ -7,7 +7,7 @@ import server/idempotency_sql
 import server/verbs { Verbs }
 import ./access { Releaser }
 import ./holds { NotHolder }
-import ./once
+import ./panel_calls
 import ./turns
 
 pub fn add_routes(edit router: http.Router<Text>) {
@@ -18,7 +18,6 @@ pub fn add_routes(edit router: http.Router<Text>) {
 type Ids = List<Int> where 1 <= it.size <= 1_000, "must have 1 to 1000 ids"
 data Release is Json { destination_ids: Ids }
 
-// As with a salvo, the transaction only begins after the wait.
 fn send_release(
   caller: SignedIn<Text>,
   request: Request,
@@ -28,20 +27,17 @@ fn send_release(
   ids = release.destination_ids
   if not access.has_a_key(caller) { return release_for_engineer(caller, request, ids) }
 
-  key = once.key_of(request, body)
-  turns.run_panel_call(caller, ids, [], locks => db.change(tx => {
-    access.wait_for(edit tx, locks)
-    releaser = access.admit_releaser(edit tx, caller)
-    panel = releaser.panel else panic("a caller with a key is a panel")
+  panel_calls.serve(caller, request, body, ids, [], turn => db.change(tx => {
+    // `db.change` refuses to save without an audit note. Ours is empty, since holds have a history.
     tx.record<db.NoNote>(())
-    once.answer(edit tx, panel, key, same => judge_and_release(releaser, edit same, ids))
+    turn.answer(edit tx, (panel, same) => judge_and_release(panel.as_releaser(), edit same, ids))
   }))
 }
 
 fn release_for_engineer(caller: SignedIn<Text>, request: Request, ids: [Int]) -> Response {
   turns.run_engineer_call(locks => idempotency_sql.write(request, caller, tx => {
     access.wait_for(edit tx, locks)
-    releaser = access.admit_releaser(edit tx, caller)
+    releaser = access.admit_engineer_releaser(edit tx, caller)
 
     // What's kept for repeats has only numbers.
     judge_and_release(releaser, edit tx, ids).any_repeat()

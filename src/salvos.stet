@@ -11,8 +11,8 @@ import ./aside
 import ./conditions
 import ./holds { Hold }
 import ./locking
-import ./once
 import ./origins { Origins }
+import ./panel_calls
 import ./planning { Breach, Change, Held, Rule }
 import ./turns
 import ./wiring { PortPair, SentTake, Unroutable }
@@ -40,25 +40,17 @@ fn send_take(caller: SignedIn<Text>, request: Request, body: Body, asked: SentTa
   send_salvo(caller, request, body, Salvo { takes: [asked] })
 }
 
-// This isn't a `change` route, since that would have begun its transaction before the wait.
 fn send_salvo(caller: SignedIn<Text>, request: Request, body: Body, salvo: Salvo) -> Response {
   claim before access.admit_panel(_, admitted) { admitted.id == caller.id }
   claim before judge_and_apply(_, _, given) { given.takes == salvo.takes }
 
-  key = once.key_of(request, body)
-  turns.run_panel_call(
-    caller,
-    wiring.port_ids(salvo.takes),
-    wiring.same_as_ids(salvo.takes),
-    locks => {
-      // Only this kind of transaction may wait for another thread.
-      db.transaction_no_retry(tx => {
-        access.wait_for(edit tx, locks)
-        panel = access.admit_panel(edit tx, caller)
-        once.answer(edit tx, panel, key, same => judge_and_apply(panel, edit same, salvo).respond())
-      })
-    },
-  )
+  (port_ids, same_as_ids) = (wiring.port_ids(salvo.takes), wiring.same_as_ids(salvo.takes))
+  panel_calls.serve(caller, request, body, port_ids, same_as_ids, turn => {
+    // Only this kind of transaction may wait for another thread.
+    db.transaction_no_retry(tx => {
+      turn.answer(edit tx, (panel, same) => judge_and_apply(panel, edit same, salvo).respond())
+    })
+  })
 }
 
 fn judge_and_apply(panel: Panel, edit tx: Tx, salvo: Salvo) -> Outcome {
