@@ -14,6 +14,7 @@ import server/verbs { Verbs }
 import ./access { Engineer, Panels }
 import ./api { Name, NoQuery, NoSearch, Paged }
 import ./database { accounts }
+import ./engineer_calls
 import ./turns
 
 pub fn add_routes(edit router: http.Router<Text>) {
@@ -74,9 +75,8 @@ fn keys_of(engineer: Engineer, id: Int) -> List<Key> {
 // told, or they'd believe that it was revoked.
 fn revoke_key(engineer: Engineer, id: Int, key_id: Str) {
   if not keys_of(engineer, id).any(key => key.id == key_id) { fail error.not_found() }
-  turns.run_engineer_call(locks => db.transaction(tx => {
-    access.wait_for(edit tx, locks)
+  engineer_calls.transaction(tx => {
     access.lock_key(edit tx, key_id)
     api_keys_sql.revoke_device_keys(edit tx, "{id}", key_id)
-  }))
+  })
 }

@@ -3,9 +3,9 @@ import json { Json }
 import sql { Row }
 import server/db { Tx }
 import server/http { Body, Request, Response, SignedIn }
-import server/idempotency_sql
 import server/verbs { Verbs }
 import ./access { Releaser }
+import ./engineer_calls
 import ./holds { NotHolder }
 import ./panel_calls
 import ./turns
@@ -35,13 +35,12 @@ fn send_release(
 }
 
 fn release_for_engineer(caller: SignedIn<Text>, request: Request, ids: [Int]) -> Response {
-  turns.run_engineer_call(locks => idempotency_sql.write(request, caller, tx => {
-    access.wait_for(edit tx, locks)
+  engineer_calls.write_once(request, caller, tx => {
     releaser = access.admit_engineer_releaser(edit tx, caller)
 
     // What's kept for repeats has only numbers.
     judge_and_release(releaser, edit tx, ids).any_repeat()
-  }))
+  })
 }
 
 data Destination is Row { id: Int, router_id: Int }

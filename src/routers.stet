@@ -8,13 +8,13 @@ import server/row_ids { Id }
 import server/verbs { Verbs }
 import ./access { Engineer, Ports, Routers }
 import ./api { Name, NoSearch, Paged }
-import ./edits
+import ./engineer_calls
 import ./ports { Attributes, Kind }
 
 pub fn add_routes(edit router: http.Router<Text>) {
   router.change("POST /routers", add_router)
-  edits.add_route(edit router, "POST /routers/:id/ports", add_port)
-  edits.add_route(edit router, "PUT /ports/:id", relabel_port)
+  engineer_calls.add_edit_route(edit router, "POST /routers/:id/ports", add_port)
+  engineer_calls.add_edit_route(edit router, "PUT /ports/:id", relabel_port)
 
   router.with(access.engineers_and_panels, group => {
     group.read("GET /routers", list_routers)

@@ -10,14 +10,14 @@ import server/verbs { Verbs }
 import ./access { Engineer, Rules }
 import ./api { Name, NoQuery }
 import ./conditions
-import ./edits
+import ./engineer_calls
 import ./panels
 
 pub fn add_routes(edit router: http.Router<Text>) {
-  edits.add_route(edit router, "POST /panels/:panel_id/rules", add_rule)
+  engineer_calls.add_edit_route(edit router, "POST /panels/:panel_id/rules", add_rule)
   router.query("GET /panels/:panel_id/rules", list_rules)
-  edits.add_route(edit router, "PUT /panels/:panel_id/rules/:id", replace_rule)
-  edits.add_route(edit router, "DELETE /panels/:panel_id/rules/:id", remove_rule)
+  engineer_calls.add_edit_route(edit router, "PUT /panels/:panel_id/rules/:id", replace_rule)
+  engineer_calls.add_edit_route(edit router, "DELETE /panels/:panel_id/rules/:id", remove_rule)
 }
 
 // Every rule is tested on every crosspoint of a salvo, so these bound that work.

@@ -8,14 +8,14 @@ import server/row
 import server/verbs { Verbs }
 import ./access { Engineer }
 import ./api { NoSearch, Paged }
-import ./edits
+import ./engineer_calls
 import ./ports { Kind }
 import ./switching
 
 pub fn add_routes(edit router: http.Router<Text>) {
-  edits.add_route(edit router, "POST /tie-lines", add_tie_line)
+  engineer_calls.add_edit_route(edit router, "POST /tie-lines", add_tie_line)
   router.read("GET /tie-lines", list_tie_lines)
-  edits.add_route(edit router, "DELETE /tie-lines/:id", remove_tie_line)
+  engineer_calls.add_edit_route(edit router, "DELETE /tie-lines/:id", remove_tie_line)
 }
 
 // The signal leaves one router at `destination_id`, and enters the other at `source_id`.

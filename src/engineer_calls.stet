@@ -1,8 +1,10 @@
-// The kind of route for an engineer's edit that takes a lock, and so may have to wait for a salvo.
+// The transactions of engineers' calls that take a lock, and so may have to wait for a salvo. If
+// one fails with `Busy`, it waits in turns.stet and is run again.
 import error
 import type_parts
 import server/db { Tx }
-import server/http { Input, SignedIn }
+import server/http { Input, Request, Response, SignedIn }
+import server/idempotency_sql
 import server/marks
 import server/repeats
 import server/row_ids { Searchable }
@@ -10,8 +12,28 @@ import server/verbs { Caller, Outcome }
 import ./access { Busy, Engineer }
 import ./turns
 
-// It's like `router.change`, but the edit waits in turns.stet if its handler fails with `Busy`.
-pub inline fn add_route<A: record of Input, R: Searchable + Outcome of db.Recorded>(
+// Use this in place of `db.transaction`.
+pub fn transaction<R: Owned>(work: marks.Change<Tx, R, Busy>) -> R {
+  turns.run_engineer_call(locks => db.transaction(tx => {
+    access.wait_for(edit tx, locks)
+    work(edit tx)
+  }))
+}
+
+// Use this in place of `idempotency_sql.write`.
+pub fn write_once(
+  request: Request,
+  caller: SignedIn<Text>,
+  work: marks.Change<Tx, Response, Busy>,
+) -> Response {
+  turns.run_engineer_call(locks => idempotency_sql.write(request, caller, tx => {
+    access.wait_for(edit tx, locks)
+    work(edit tx)
+  }))
+}
+
+// Use this in place of `router.change`.
+pub inline fn add_edit_route<A: record of Input, R: Searchable + Outcome of db.Recorded>(
   edit router: http.Router<Text>,
   route: Route<A>,
   handler: pure fn(Engineer, edit Tx, ..A) -> R fails error.Error | Busy allowing marks.InTx,
