@@ -63,7 +63,7 @@ claim never uses access.Panel.log except [logging.add_to_log]
 claim never uses logging.add_to_log except [applying.apply_salvo]
 
 // Whichever route releases holds, it admits the caller and locks routers in the same transaction.
-claim before holds.release(_, releaser, _) inside db.change {
+claim before holds.release(_, releaser, _) inside db.transaction, db.change {
   access.lock_routers returned _ and match releaser.who {
     :panel(id) => last access.admit_panel(_, _) returned admitted and admitted.id == id
     :engineer(_) =>

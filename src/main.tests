@@ -1412,6 +1412,18 @@ test "an engineer's repeat gets the first reply, until the rule that it shows is
   })
 }
 
+test "a panel that reuses an idempotency key is refused just as an engineer is" {
+  with_on_air(plant => {
+    refusals = [plant.chief, plant.mcr].map(caller => {
+      expect released(under(caller, "k"), [plant.tx]) == []
+      refused = release(under(caller, "k"), [plant.mon])
+      "{refused.status()} {refused.header("x-key-conflict")} {refused.body}"
+    })
+
+    expect refusals[0].starts_with("409 key_reused") and refusals[1] == refusals[0]
+  })
+}
+
 test "a repeat must match byte for byte, and the log and the rules go by the names that ports have now" {
   with_server(() => {
     chief = log_in("chief")
@@ -3008,8 +3020,11 @@ test "the database refuses a write that would make the holds' history wrong" {
   })
 }
 
+// How many steps come before create_hold. New ones go at the end, so this never changes.
+const steps_before_holds = 21
+
 test "a database from before holds opens with its routes, and nothing held" {
-  older = database.Migrations.steps[..21]
+  older = database.Migrations.steps[..steps_before_holds]
   inserts: Sql = """
     insert into router (name) values ('Master');
     insert into panel (name) values ('MCR');

@@ -55,6 +55,8 @@ pub fn answer<E>(
   response
 }
 
+// This is the library's reply on engineers' routes, byte for byte. It's written out because the
+// library only makes it for its own keys.
 fn key_reused() -> Response {
   body = `{"error":"this key was already used for a different request","code":"key_reused"}`
   http.json(409, body).header("x-key-conflict", "key_reused")

@@ -27,9 +27,7 @@ fn send_release(
   ids = release.destination_ids
   if not access.has_a_key(caller) { return release_for_engineer(caller, request, ids) }
 
-  panel_calls.serve(caller, request, body, ids, [], turn => db.change(tx => {
-    // `db.change` refuses to save without an audit note. Ours is empty, since holds have a history.
-    tx.record<db.NoNote>(())
+  panel_calls.serve(caller, request, body, ids, [], turn => db.transaction(tx => {
     turn.answer(edit tx, (panel, same) => judge_and_release(panel.as_releaser(), edit same, ids))
   }))
 }

@@ -168,6 +168,8 @@ fn try_again<R: Owned>(locks: [Lock], pause: Duration, work: Work<R>) -> R {
 // Fails with `Busy` if any of them is held. However many calls look, they share one connection.
 fn look_at(locks: [Lock]) {
   in_queue(:looks, () => db.skip_caller_check(() => db.transaction(tx => {
+    // A look takes the locks that are free, but has nothing to commit. This only marks the
+    // transaction, which is rolled back when it ends, and so gives them straight back.
     tx.rollback()
     access.check_free(edit tx, locks)
   })))
