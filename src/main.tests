@@ -12,8 +12,10 @@ import ./holds { Hold, Mode, Terms }
 import ./model { Ban, Category, Fault, Level, Model }
 import ./planning
 import ./ports { SavedPort }
-import ./sample_plant { as_sent, attributes_of, same_as, sample_lines, sample_port_ids, takes_of }
-import ./wiring { SentTake, Take, TieLine }
+import ./sample_plant {
+  as_sent, attributes_of, by_source, holding, same_as, sample_lines, sample_port_ids, takes_of,
+}
+import ./wiring { SentTake, TieLine }
 
 with scenarios
 
@@ -318,14 +320,20 @@ fn Station.add_free_panel(self, name: Str) -> TestClient {
   with_key(name, add_key(@chief, created_id(@chief.post("/panels", named(name)))))
 }
 
+// POST /takes
+fn send_take(panel: TestClient, asked: SentTake) -> Reply {
+  panel.post("/takes", json.encode(asked))
+}
+
+// POST /salvos
 fn send_salvo(panel: TestClient, takes: [SentTake]) -> Reply {
   panel.post("/salvos", json.object().put("takes", takes).finish())
 }
 
-fn send_takes(panel: TestClient, takes: [Take]) -> Reply { send_salvo(panel, as_sent(takes)) }
-
-// Each pair is a source and a destination.
-fn send(panel: TestClient, pairs: [(Int, Int)]) -> Reply { send_takes(panel, takes_of(pairs)) }
+// Sends a salvo of plain takes, each of which is a source and a destination.
+fn send_pairs(panel: TestClient, pairs: [(Int, Int)]) -> Reply {
+  send_salvo(panel, as_sent(takes_of(pairs)))
+}
 
 fn saved_pairs(query: Sql) -> List<(Int, Int)> {
   test_db.rows(query).map(cells => {
@@ -345,13 +353,13 @@ fn logged() -> List<(Int, Int)> {
 test "a salvo changes its crosspoints, and logs those that differ" {
   with_station(station => {
     Station { panel, program, camera, monitor, spare_transmitter, black, wall, .. } = station
-    taken = panel.post("/takes", json.encode(takes_of([(program, monitor)])[0]))
+    taken = send_take(panel, by_source(program, monitor))
     expect taken.status() == 200 and taken.json_at("changes.0.previous_source_id") == "null"
 
-    sent = send(panel, [(program, monitor), (camera, spare_transmitter), (black, wall)])
+    sent = send_pairs(panel, [(program, monitor), (camera, spare_transmitter), (black, wall)])
     expect sent.int_at("changes.size") == 2
-    expect send(panel, [(camera, monitor)]).int_at("changes.0.previous_source_id") == program
-    expect send(panel, [(camera, monitor)]).int_at("changes.size") == 0
+    expect send_pairs(panel, [(camera, monitor)]).int_at("changes.0.previous_source_id") == program
+    expect send_pairs(panel, [(camera, monitor)]).int_at("changes.size") == 0
 
     expect crosspoints() == [(camera, monitor), (camera, spare_transmitter), (black, wall)]
     expect logged()
@@ -363,7 +371,7 @@ test "a salvo is refused whole, and the refusal names the take and the rule" {
   with_station(station => {
     Station { panel, program, unlabeled, spare_transmitter, black, wall, .. } = station
     for (source, code) in [(program, "forbidden"), (unlabeled, "undecided")] {
-      refused = send(panel, [(black, wall), (source, spare_transmitter)])
+      refused = send_pairs(panel, [(black, wall), (source, spare_transmitter)])
       expect refused.status() == 403 and refused.text_at("code") == code
       expect refused.int_at("take.position") == 1 and refused.int_at("take.source_id") == source
       expect refused.int_at("take.destination_id") == spare_transmitter
@@ -378,14 +386,14 @@ test "a salvo is refused whole, and the refusal names the take and the rule" {
 test "a panel is held to its own rules and the ports' attributes, as they are now" {
   with_station(station => {
     Station { chief, panel, program, unlabeled, spare_transmitter, .. } = station
-    expect send(station.add_free_panel("MCR"), [(program, spare_transmitter)]).status() == 200
-    expect send(panel, [(program, spare_transmitter)]).status() == 403
+    expect send_pairs(station.add_free_panel("MCR"), [(program, spare_transmitter)]).status() == 200
+    expect send_pairs(panel, [(program, spare_transmitter)]).status() == 403
 
     _ = chief.put("/ports/{unlabeled}", `{"name": "AUX", "attributes": {"category": "tape"}}`)
-    expect send(panel, [(unlabeled, spare_transmitter)]).status() == 200
+    expect send_pairs(panel, [(unlabeled, spare_transmitter)]).status() == 200
 
     _ = chief.delete("/panels/{station.panel_id}/rules/{station.rule_id}")
-    expect send(panel, [(program, spare_transmitter)]).status() == 200
+    expect send_pairs(panel, [(program, spare_transmitter)]).status() == 200
   })
 }
 
@@ -406,9 +414,9 @@ test "a blank rule is refused, with no advice that would stop the panel" {
     expect saved.int_at("items.size") == 1 and saved.text_at("items.0.forbids") == no_program_on_air
 
     expect chief.put(only, rule("Anything goes", "false")).status() == 200
-    expect send(panel, [(camera, monitor)]).status() == 200
+    expect send_pairs(panel, [(camera, monitor)]).status() == 200
     expect chief.put(only, rule("Locked", "true")).status() == 200
-    expect send(panel, [(camera, monitor)]).text_at("code") == "forbidden"
+    expect send_pairs(panel, [(camera, monitor)]).text_at("code") == "forbidden"
   })
 }
 
@@ -431,7 +439,7 @@ test "a rule finds a name whatever its case, and however its accents were typed"
       forbids = "source.name {comparison}"
       expect chief.put("{rules}/{station.rule_id}", rule("By name", forbids)).status() == 200
       source = add_source(chief, studio, name, "camera")
-      sent = send(panel, [(source, monitor)])
+      sent = send_pairs(panel, [(source, monitor)])
       expect (name, sent.status()) == (name, if is_forbidden { 403 } else { 200 })
       if is_forbidden { expect sent.text_at("code") == "forbidden" }
 
@@ -446,11 +454,14 @@ test "a rule finds a name whatever its case, and however its accents were typed"
 test "a salvo that can't be routed changes nothing" {
   with_station(station => {
     Station { panel, camera, monitor, black, wall, .. } = station
-    expect send(panel, []).status() == 400
-    expect send(panel, [(998, 999)]).text_at("code") == "unknown_source"
-    expect send(panel, [(black, wall), (camera, camera)]).text_at("code") == "unknown_destination"
-    expect send(panel, [(black, wall), (black, wall)]).text_at("code") == "repeated_destination"
-    expect send(panel, [(camera, monitor), (camera, wall)]).text_at("code") == "no_free_tie_line"
+    expect send_pairs(panel, []).status() == 400
+    expect send_pairs(panel, [(998, 999)]).text_at("code") == "unknown_source"
+    expect send_pairs(panel, [(black, wall), (camera, camera)]).text_at("code")
+      == "unknown_destination"
+    expect send_pairs(panel, [(black, wall), (black, wall)]).text_at("code")
+      == "repeated_destination"
+    expect send_pairs(panel, [(camera, monitor), (camera, wall)]).text_at("code")
+      == "no_free_tie_line"
     expect crosspoints() == [] and logged() == []
   })
 }
@@ -477,23 +488,23 @@ test "a take that spans routers holds a tie-line until its destination takes ano
   with_station(station => {
     Station { chief, panel, camera, black, wall, transmitter, .. } = station
     tie = station.add_tie("TL 1")
-    expect send(panel, [(camera, wall)]).int_at("changes.size") == 2
+    expect send_pairs(panel, [(camera, wall)]).int_at("changes.size") == 2
     expect crosspoints() == [(tie.arrives, wall), (camera, tie.leaves)]
     expect chief.get("/tie-lines").int_at("items.0.used_by") == wall
 
-    refused = send(panel, [(camera, transmitter)])
+    refused = send_pairs(panel, [(camera, transmitter)])
     expect refused.status() == 409 and refused.text_at("code") == "no_free_tie_line"
     expect chief.delete("/tie-lines/{tie.id}").text_at("code") == "in_use"
 
     // The studio's end already has the camera, so it doesn't change.
-    expect send(panel, [(camera, transmitter), (black, wall)]).int_at("changes.size") == 2
+    expect send_pairs(panel, [(camera, transmitter), (black, wall)]).int_at("changes.size") == 2
     expect crosspoints() == [(black, wall), (tie.arrives, transmitter), (camera, tie.leaves)]
 
-    expect send(panel, [(black, transmitter)]).status() == 200
+    expect send_pairs(panel, [(black, transmitter)]).status() == 200
     expect chief.get("/tie-lines").json_at("items.0.used_by") == "null"
     expect chief.delete("/tie-lines/{tie.id}").status() == 204
     expect chief.delete("/tie-lines/{tie.id}").status() == 404
-    expect send(panel, [(camera, wall)]).status() == 409
+    expect send_pairs(panel, [(camera, wall)]).status() == 409
   })
 }
 
@@ -501,10 +512,10 @@ test "a panel can't get round its rules by a tie-line, or by either end of one" 
   with_station(station => {
     Station { panel, program, camera, transmitter, wall, .. } = station
     tie = station.add_tie("TL 1")
-    expect send(panel, [(camera, transmitter)]).status() == 200
-    expect send(panel, [(program, transmitter)]).text_at("code") == "forbidden"
-    expect send(panel, [(program, tie.leaves)]).text_at("code") == "tie_line_port"
-    expect send(panel, [(tie.arrives, wall)]).text_at("code") == "tie_line_port"
+    expect send_pairs(panel, [(camera, transmitter)]).status() == 200
+    expect send_pairs(panel, [(program, transmitter)]).text_at("code") == "forbidden"
+    expect send_pairs(panel, [(program, tie.leaves)]).text_at("code") == "tie_line_port"
+    expect send_pairs(panel, [(tie.arrives, wall)]).text_at("code") == "tie_line_port"
     expect crosspoints() == [(tie.arrives, transmitter), (camera, tie.leaves)]
   })
 }
@@ -516,7 +527,7 @@ test "a rule about a tie-line's own crosspoint refuses the salvo" {
     id = created_id(
       chief.post("/panels/{station.panel_id}/rules", rule("Stay home", `destination.level = "tie"`))
     )
-    refused = send(panel, [(camera, monitor), (camera, wall)])
+    refused = send_pairs(panel, [(camera, monitor), (camera, wall)])
     expect refused.text_at("error") == `take 1 is forbidden by the rule "Stay home"`
     expect refused.int_at("rule.id") == id and refused.int_at("take.destination_id") == wall
     expect refused.int_at("checked.destination_id") == tie.leaves
@@ -534,7 +545,7 @@ test "a tie-line goes from a destination to an idle source on another router" {
     expect link(chief, tie.leaves, black).text_at("code") == "port_taken"
     expect link(chief, monitor, tie.arrives).text_at("code") == "port_taken"
 
-    expect send(panel, [(black, wall)]).status() == 200
+    expect send_pairs(panel, [(black, wall)]).status() == 200
     expect link(chief, monitor, black).text_at("code") == "in_use"
     expect chief.get("/tie-lines").int_at("items.size") == 1
   })
@@ -545,11 +556,11 @@ test "a tie-line can't leave by a destination that's using another" {
   with_station(station => {
     Station { chief, panel, camera, unlabeled, black, wall, .. } = station
     _ = station.add_tie("TL 1")
-    expect send(panel, [(camera, wall)]).status() == 200
+    expect send_pairs(panel, [(camera, wall)]).status() == 200
     refused = link(chief, wall, unlabeled)
     expect refused.status() == 409 and refused.text_at("code") == "in_use"
 
-    expect send(panel, [(black, wall)]).status() == 200
+    expect send_pairs(panel, [(black, wall)]).status() == 200
     expect link(chief, wall, unlabeled).status() == 201
   })
 }
@@ -617,10 +628,10 @@ test "a take passes over a tie-line that a rule forbids or can't decide" {
   (format, code) = each((some("hd"), "forbidden"), (none, "undecided"))
   with_lines(format, "uhd", plant => {
     MixedPlant { panel, uhd_1, uhd_2, a, b, older, newer, .. } = plant
-    expect send(panel, [(uhd_1, a)]).status() == 200
+    expect send_pairs(panel, [(uhd_1, a)]).status() == 200
     expect crosspoints() == [(uhd_1, newer.leaves), (newer.arrives, a)]
 
-    refused = send(panel, [(uhd_2, b)])
+    refused = send_pairs(panel, [(uhd_2, b)])
     expect refusal_in(refused) == "403 {code} for take 0"
     expect refused.int_at("checked.source_id") == uhd_2
     expect refused.int_at("checked.destination_id") == older.leaves
@@ -630,10 +641,10 @@ test "a take passes over a tie-line that a rule forbids or can't decide" {
 test "a destination gives up a tie-line that doesn't suit its new take" {
   with_lines("hd", "uhd", plant => {
     MixedPlant { chief, panel, hd, uhd_1, a, older, newer, .. } = plant
-    expect send(panel, [(hd, a)]).status() == 200
+    expect send_pairs(panel, [(hd, a)]).status() == 200
     expect crosspoints() == [(hd, older.leaves), (older.arrives, a)]
 
-    moved = send(panel, [(uhd_1, a)])
+    moved = send_pairs(panel, [(uhd_1, a)])
     expect moved.status() == 200 and moved.int_at("changes.size") == 2
     expect crosspoints() == [(hd, older.leaves), (uhd_1, newer.leaves), (newer.arrives, a)]
     expect chief.get("/tie-lines").json_at("items.0.used_by") == "null"
@@ -643,13 +654,13 @@ test "a destination gives up a tie-line that doesn't suit its new take" {
 test "a destination keeps a tie-line that suits it, and too few lines are reported before a rule" {
   with_lines("hd", "uhd", plant => {
     MixedPlant { panel, hd, uhd_1, uhd_2, a, b, c, older, newer, .. } = plant
-    expect send(panel, [(uhd_1, a), (hd, b)]).status() == 200
-    expect refusal_in(send(panel, [(hd, a), (uhd_1, b)])) == "403 forbidden for take 1"
-    expect refusal_in(send(panel, [(uhd_1, a), (uhd_2, b), (hd, c)]))
+    expect send_pairs(panel, [(uhd_1, a), (hd, b)]).status() == 200
+    expect refusal_in(send_pairs(panel, [(hd, a), (uhd_1, b)])) == "403 forbidden for take 1"
+    expect refusal_in(send_pairs(panel, [(uhd_1, a), (uhd_2, b), (hd, c)]))
       == "409 no_free_tie_line for take 2"
 
     // B would give its line up, but it's still C that there's none for.
-    expect refusal_in(send(panel, [(hd, c), (uhd_2, b)])) == "409 no_free_tie_line for take 0"
+    expect refusal_in(send_pairs(panel, [(hd, c), (uhd_2, b)])) == "409 no_free_tie_line for take 0"
     expect crosspoints()
       == [(hd, older.leaves), (uhd_1, newer.leaves), (newer.arrives, a), (older.arrives, b)]
   })
@@ -658,17 +669,17 @@ test "a destination keeps a tie-line that suits it, and too few lines are report
 test "takes choose their tie-lines in the salvo's order, and no other arrangement is tried" {
   with_lines("uhd", "hd", plant => {
     MixedPlant { panel, hd, uhd_1, a, b, .. } = plant
-    expect refusal_in(send(panel, [(hd, a), (uhd_1, b)])) == "403 forbidden for take 1"
+    expect refusal_in(send_pairs(panel, [(hd, a), (uhd_1, b)])) == "403 forbidden for take 1"
     expect crosspoints() == [] and logged() == []
-    expect send(panel, [(uhd_1, b), (hd, a)]).status() == 200
+    expect send_pairs(panel, [(uhd_1, b), (hd, a)]).status() == 200
   })
 }
 
 test "a tie-line that doesn't suit its destination's new take is spare even for an earlier take" {
   with_lines("hd", "uhd", plant => {
     MixedPlant { panel, hd, uhd_1, a, b, older, newer, .. } = plant
-    expect send(panel, [(hd, a)]).status() == 200
-    expect send(panel, [(hd, b), (uhd_1, a)]).status() == 200
+    expect send_pairs(panel, [(hd, a)]).status() == 200
+    expect send_pairs(panel, [(hd, b), (uhd_1, a)]).status() == 200
     expect crosspoints()
       == [(hd, older.leaves), (uhd_1, newer.leaves), (newer.arrives, a), (older.arrives, b)]
   })
@@ -680,9 +691,9 @@ test "the log says who changed each crosspoint, when, and for which take" {
   with_station(station => {
     Station { chief, panel, program, camera, wall, .. } = station
     tie = station.add_tie("TL 1")
-    _ = send(panel, [(camera, wall)])
+    _ = send_pairs(panel, [(camera, wall)])
     wait(1h)
-    salvo_id = send(panel, [(program, wall)]).int_at("salvo_id")
+    salvo_id = send_pairs(panel, [(program, wall)]).int_at("salvo_id")
 
     log = chief.get("/log")
     expect log.int_at("items.size") == 3 and log.int_at("items.0.salvo_id") == salvo_id
@@ -701,9 +712,9 @@ test "the log can be searched, and read a page at a time" {
   with_station(station => {
     Station { chief, panel, program, camera, monitor, black, wall, transmitter, .. } = station
     tie = station.add_tie("TL 1")
-    first = send(panel, [(camera, wall), (black, transmitter)]).int_at("salvo_id")
+    first = send_pairs(panel, [(camera, wall), (black, transmitter)]).int_at("salvo_id")
     wait(1h)
-    _ = send(station.add_free_panel("MCR"), [(program, wall), (program, monitor)])
+    _ = send_pairs(station.add_free_panel("MCR"), [(program, wall), (program, monitor)])
 
     searches = [
       ("salvo_id={first}", 3),
@@ -784,7 +795,7 @@ test "a panel sees what each destination shows, even through a tie-line" {
   with_station(station => {
     Station { panel, camera, black, wall, transmitter, .. } = station
     tie = station.add_tie("TL 1")
-    _ = send(panel, [(camera, wall), (black, transmitter)])
+    _ = send_pairs(panel, [(camera, wall), (black, transmitter)])
 
     shown = panel.get("/routers/{station.master}/crosspoints")
     expect shown.int_at("items.size") == 2 and shown.int_at("items.0.destination_id") == wall
@@ -847,12 +858,6 @@ fn with_on_air(scene: fn(OnAir)) {
   })
 }
 
-fn holding(source_id: Int, destination_id: Int, mode: Mode, reason: holds.Reason? = none) -> Take {
-  Take { source_id, destination_id, hold: Terms { mode, reason } }
-}
-
-fn send_one(panel: TestClient, wanted: Take) -> Reply { panel.post("/takes", json.encode(wanted)) }
-
 fn release(caller: TestClient, ids: [Int]) -> Reply {
   caller.post("/releases", json.object().put("destination_ids", ids).finish())
 }
@@ -879,16 +884,16 @@ fn OnAir.history(self, field: Str, search: Str = "") -> Text {
 test "only its holder disturbs a protected destination, and the hold stays" {
   with_on_air(plant => {
     OnAir { mcr, mcr_id, desk, cam, pgm, blk, tx, mon, older, .. } = plant
-    expect send_one(mcr, holding(pgm, tx, :protect, "News")).int_at("changes.size") == 2
+    expect send_take(mcr, holding(pgm, tx, :protect, "News")).int_at("changes.size") == 2
 
-    refused = send(desk, [(blk, mon), (cam, tx)])
+    refused = send_pairs(desk, [(blk, mon), (cam, tx)])
     expect refusal_in(refused) == "409 held for take 1"
     expect refused.text_at("hold.panel") == "MCR" and refused.text_at("hold.reason") == "News"
     expect crosspoints() == [(pgm, older.leaves), (older.arrives, tx)]
 
-    expect send(desk, [(pgm, tx)]).int_at("changes.size") == 0
-    expect refusal_in(send_one(desk, holding(pgm, tx, each(Mode.all)))) == "409 held for take 0"
-    expect send(mcr, [(cam, tx)]).int_at("changes.size") == 1
+    expect send_pairs(desk, [(pgm, tx)]).int_at("changes.size") == 0
+    expect refusal_in(send_take(desk, holding(pgm, tx, each(Mode.all)))) == "409 held for take 0"
+    expect send_pairs(mcr, [(cam, tx)]).int_at("changes.size") == 1
     expect holds_saved() == ["{tx} {mcr_id} protect News"]
     expect desk.get("/routers/{plant.master}/crosspoints").json_at("items.0.hold")
       == refused.json_at("hold")
@@ -899,17 +904,17 @@ test "a lock stops even its holder, until it's changed by a take that disturbs n
   with_on_air(plant => {
     OnAir { mcr, desk, cam, pgm, blk, tx, .. } = plant
     for _ in 0..2 {
-      expect send_one(mcr, holding(pgm, tx, :lock)).status() == 200
+      expect send_take(mcr, holding(pgm, tx, :lock)).status() == 200
     }
 
-    refused = send(mcr, [(cam, tx)])
+    refused = send_pairs(mcr, [(cam, tx)])
     expect refusal_in(refused) == "409 held for take 0"
-    expect refusal_in(send_one(mcr, holding(cam, tx, :protect))) == "409 held for take 0"
+    expect refusal_in(send_take(mcr, holding(cam, tx, :protect))) == "409 held for take 0"
 
     wait(1h)
-    expect send_one(mcr, holding(pgm, tx, :protect)).int_at("changes.size") == 0
-    expect send(desk, [(blk, tx)]).text_at("hold.since") == refused.text_at("hold.since")
-    expect send(mcr, [(cam, tx)]).status() == 200
+    expect send_take(mcr, holding(pgm, tx, :protect)).int_at("changes.size") == 0
+    expect send_pairs(desk, [(blk, tx)]).text_at("hold.since") == refused.text_at("hold.since")
+    expect send_pairs(mcr, [(cam, tx)]).status() == 200
     expect logged().size == 3 and plant.history("action") == `"changed" "placed"`
   })
 }
@@ -917,9 +922,9 @@ test "a lock stops even its holder, until it's changed by a take that disturbs n
 test "a hold is the panel's by any key, and a take that replaces it is judged by the old one" {
   with_on_air(plant => {
     OnAir { chief, mcr, mcr_id, pgm, blk, tx, .. } = plant
-    expect send_one(mcr, holding(pgm, tx, :protect, "News")).status() == 200
+    expect send_take(mcr, holding(pgm, tx, :protect, "News")).status() == 200
     spare = with_key("spare", add_key(chief, mcr_id))
-    expect send_one(spare, holding(blk, tx, :lock)).int_at("changes.size") == 1
+    expect send_take(spare, holding(blk, tx, :lock)).int_at("changes.size") == 1
     expect holds_saved() == ["{tx} {mcr_id} lock"]
   })
 }
@@ -927,19 +932,19 @@ test "a hold is the panel's by any key, and a take that replaces it is judged by
 test "a held destination isn't moved to another tie-line, and a rule on its take comes first" {
   with_on_air(plant => {
     OnAir { chief, mcr, desk, desk_id, pgm, blk, tx, .. } = plant
-    expect send_one(mcr, holding(pgm, tx, :protect)).status() == 200
+    expect send_take(mcr, holding(pgm, tx, :protect)).status() == 200
     rules = "/panels/{desk_id}/rules"
     id = created_id(chief.post(rules, rule("Not by TL 1", `source.name = "TL 1"`)))
-    expect refusal_in(send(desk, [(pgm, tx)])) == "409 held for take 0"
+    expect refusal_in(send_pairs(desk, [(pgm, tx)])) == "409 held for take 0"
 
     not_on_air = rule("Not on air", `destination.name = "TX"`)
     expect chief.put("{rules}/{id}", not_on_air).status() == 200
-    expect refusal_in(send(desk, [(blk, tx)])) == "403 forbidden for take 0"
+    expect refusal_in(send_pairs(desk, [(blk, tx)])) == "403 forbidden for take 0"
 
     // A rule stops a panel from placing a hold, but not from releasing one.
     _ = created_id(chief.post("/panels/{plant.mcr_id}/rules", not_on_air))
     expect released(mcr, [tx]) == [tx]
-    expect refusal_in(send_one(desk, holding(pgm, tx, :lock))) == "403 forbidden for take 0"
+    expect refusal_in(send_take(desk, holding(pgm, tx, :lock))) == "403 forbidden for take 0"
     expect holds_saved() == []
   })
 }
@@ -948,12 +953,12 @@ test "a refused salvo places no hold, and a hold is reported before a lack of ti
   with_on_air(plant => {
     OnAir { chief, mcr, desk, cam, pgm, blk, tx, mon, newer, .. } = plant
     expect chief.delete("/tie-lines/{newer.id}").status() == 204
-    takes = [holding(pgm, tx, :lock), Take { source_id: cam, destination_id: mon }]
-    expect refusal_in(send_takes(mcr, takes)) == "409 no_free_tie_line for take 1"
+    takes = [holding(pgm, tx, :lock), by_source(cam, mon)]
+    expect refusal_in(send_salvo(mcr, takes)) == "409 no_free_tie_line for take 1"
     expect holds_saved() == [] and plant.history("action") == ""
 
-    expect send_one(mcr, holding(pgm, tx, :lock)).status() == 200
-    expect refusal_in(send(desk, [(cam, mon), (each(cam, blk), tx)])) == "409 held for take 1"
+    expect send_take(mcr, holding(pgm, tx, :lock)).status() == 200
+    expect refusal_in(send_pairs(desk, [(cam, mon), (each(cam, blk), tx)])) == "409 held for take 1"
   })
 }
 
@@ -987,13 +992,13 @@ test "panels and engineers see the holds, in a list and on the crosspoints" {
   with_on_air(plant => {
     OnAir { chief, mcr, mcr_id, desk, studio, cam, master, blk, tx, mon, .. } = plant
     booth = add_destination(chief, studio, "BOOTH", "monitor")
-    expect send_takes(mcr, [holding(cam, booth, :protect), holding(cam, tx, :lock)]).status() == 200
-    expect send(desk, [(blk, mon)]).status() == 200
+    expect send_salvo(mcr, [holding(cam, booth, :protect), holding(cam, tx, :lock)]).status() == 200
+    expect send_pairs(desk, [(blk, mon)]).status() == 200
     shown = desk.get("/routers/{master}/crosspoints")
     since = shown.text_at("items.0.hold.since")
     expect since.starts_with("2027-03-01T09:00") and shown.json_at("items.1.hold") == "null"
 
-    expect send_one(desk, holding(blk, mon, :protect)).status() == 200
+    expect send_take(desk, holding(blk, mon, :protect)).status() == 200
     for caller in [chief, desk] {
       first = caller.get("/holds?limit=2")
       expect first.json_at("items.0") == shown.json_at("items.0.hold")
@@ -1012,11 +1017,11 @@ test "panels and engineers see the holds, in a list and on the crosspoints" {
 test "the history has each new mode or reason, and can be searched a page at a time" {
   with_on_air(plant => {
     OnAir { chief, mcr, mcr_id, desk, desk_id, blk, tx, mon, .. } = plant
-    first = send_one(mcr, holding(blk, tx, :lock, "News")).int_at("salvo_id")
+    first = send_take(mcr, holding(blk, tx, :lock, "News")).int_at("salvo_id")
     wait(1h)
-    expect send_one(desk, holding(blk, mon, :protect)).status() == 200
-    expect send_one(mcr, holding(blk, tx, :lock, "News")).status() == 200
-    last = send_one(mcr, holding(blk, tx, :lock, "Sport")).int_at("salvo_id")
+    expect send_take(desk, holding(blk, mon, :protect)).status() == 200
+    expect send_take(mcr, holding(blk, tx, :lock, "News")).status() == 200
+    last = send_take(mcr, holding(blk, tx, :lock, "Sport")).int_at("salvo_id")
 
     expect plant.history("action") == `"changed" "placed" "placed"`
     expect plant.history("destination_id") == "{tx} {mon} {tx}"
@@ -1044,8 +1049,8 @@ test "a panel releases only its own holds, and an engineer's release keeps their
     OnAir { chief, mcr, mcr_id, desk, desk_id, pgm, blk, tx, mon, .. } = plant
     ann_id = chief.post("/engineers", login_of("ann")).text_at("id")
     ann = log_in("ann")
-    expect send_one(mcr, holding(pgm, tx, :lock, "News")).status() == 200
-    expect send_one(desk, holding(blk, mon, :protect)).status() == 200
+    expect send_take(mcr, holding(pgm, tx, :lock, "News")).status() == 200
+    expect send_take(desk, holding(blk, mon, :protect)).status() == 200
     routed = crosspoints()
 
     expect refusal_of_release(release(desk, [mon, tx])) == "403 not_holder for {tx}"
@@ -1072,14 +1077,14 @@ test "a panel releases only its own holds, and an engineer's release keeps their
 test "a release has 1 to 1,000 ids, and its refusal names the first that was sent" {
   with_on_air(plant => {
     OnAir { mcr, desk, blk, tx, mon, older, .. } = plant
-    expect send_takes(mcr, [holding(blk, tx, :lock), holding(blk, mon, :lock)]).status() == 200
+    expect send_salvo(mcr, [holding(blk, tx, :lock), holding(blk, mon, :lock)]).status() == 200
     expect release(mcr, []).status() == 400 and release(mcr, List.filled(1_001, tx)).status() == 400
     expect refusal_of_release(release(desk, [mon, tx])) == "403 not_holder for {mon}"
     expect refusal_of_release(release(mcr, [tx, 999, blk])) == "422 unknown_destination for 999"
 
     expect released(mcr, List.filled(999, tx) + [older.leaves]) == [tx]
     expect held_ids(mcr.get("/holds")) == [mon] and plant.history("engineer", "limit=1") == "null"
-    expect send_one(desk, holding(blk, tx, :protect)).status() == 200
+    expect send_take(desk, holding(blk, tx, :protect)).status() == 200
   })
 }
 
@@ -1088,11 +1093,11 @@ test "a salvo or a release that's sent again under its key doesn't undo what cam
     OnAir { chief, mcr, blk, tx, .. } = plant
     (locking, lock) = (mcr.with_header("idempotency-key", "lock"), holding(blk, tx, :lock))
     freeing = each(mcr, chief).with_header("idempotency-key", "free")
-    first = send_one(locking, lock)
+    first = send_take(locking, lock)
     expect released(freeing, [tx]) == [tx]
-    expect send_one(locking, lock).body == first.body and holds_saved() == []
+    expect send_take(locking, lock).body == first.body and holds_saved() == []
 
-    expect send_one(mcr, lock).status() == 200
+    expect send_take(mcr, lock).status() == 200
     expect released(freeing, [tx]) == [tx] and holds_saved().size == 1
     expect plant.history("action") == `"placed" "released" "placed"`
   })
@@ -1101,7 +1106,7 @@ test "a salvo or a release that's sent again under its key doesn't undo what cam
 test "a hold outlasts its key and a restart, and no tie-line can leave by its destination" {
   with_on_air(plant => {
     OnAir { chief, mcr, mcr_id, cam, blk, mon, .. } = plant
-    expect send_one(mcr, holding(blk, mon, :lock)).status() == 200
+    expect send_take(mcr, holding(blk, mon, :lock)).status() == 200
     keys = "/panels/{mcr_id}/keys"
     expect chief.delete("{keys}/{chief.get(keys).text_at("items.0.id")}").status() == 204
     scenarios.kill()
@@ -1122,7 +1127,7 @@ test "a hold is the last of a new tie-line's faults to be reported" {
     OnAir { chief, mcr, studio, cam, pgm, blk, tx, mon, .. } = plant
     arrives = add_source(chief, studio, "TL 3", "tie")
     _ = created_id(link(chief, add_destination(chief, plant.master, "TL 3", "tie"), arrives))
-    expect send_takes(mcr, [holding(pgm, tx, :lock), holding(blk, mon, :lock)]).status() == 200
+    expect send_salvo(mcr, [holding(pgm, tx, :lock), holding(blk, mon, :lock)]).status() == 200
 
     expect link(chief, mon, blk).status() == 400
     expect link(chief, mon, arrives).text_at("code") == "port_taken"
@@ -1167,24 +1172,18 @@ fn with_master(scene: fn(Master)) {
   })
 }
 
-fn ask(panel: TestClient, asked: SentTake) -> Reply { panel.post("/takes", json.encode(asked)) }
-
-fn by_source(source_id: Int, destination_id: Int) -> SentTake {
-  SentTake { source_id, destination_id }
-}
-
 test "a take gets the source that another destination has, and doesn't follow it afterwards" {
   with_master(plant => {
     Master { chief, mcr, desk, cam, pgm, tx, mon, .. } = plant
-    expect send(mcr, [(pgm, tx)]).status() == 200
+    expect send_pairs(mcr, [(pgm, tx)]).status() == 200
     taken = desk.post("/takes", "\{\"same_as\": {tx}, \"destination_id\": {mon}}")
     expect taken.json_at("changes")
       == "[\{\"destination_id\":{mon},\"previous_source_id\":null,\"source_id\":{pgm}}]"
     log = chief.get("/log")
     expect log.int_at("items.0.source_id") == pgm and log.int_at("items.0.take_source_id") == pgm
 
-    expect ask(desk, same_as(tx, mon)).int_at("changes.size") == 0
-    expect send(mcr, [(cam, tx)]).status() == 200
+    expect send_take(desk, same_as(tx, mon)).int_at("changes.size") == 0
+    expect send_pairs(mcr, [(cam, tx)]).status() == 200
     expect crosspoints() == [(cam, tx), (pgm, mon)] and logged().size == 3
   })
 }
@@ -1192,13 +1191,13 @@ test "a take gets the source that another destination has, and doesn't follow it
 test "each same_as is looked up before any of its salvo's takes are made" {
   with_master(plant => {
     Master { desk, blk, cam, pgm, tx, mon, rec, .. } = plant
-    expect send(desk, [(pgm, tx), (cam, mon)]).status() == 200
+    expect send_pairs(desk, [(pgm, tx), (cam, mon)]).status() == 200
     expect send_salvo(desk, [same_as(mon, tx), same_as(tx, mon)]).int_at("changes.size") == 2
     expect crosspoints() == [(cam, tx), (pgm, mon)]
 
     expect send_salvo(desk, [by_source(blk, tx), same_as(tx, rec)]).status() == 200
     expect crosspoints() == [(blk, tx), (pgm, mon), (cam, rec)]
-    expect ask(desk, same_as(tx, tx)).int_at("changes.size") == 0
+    expect send_take(desk, same_as(tx, tx)).int_at("changes.size") == 0
   })
 }
 
@@ -1231,8 +1230,8 @@ test "a same_as has to be a destination with something routed to it, in place of
 test "any refusal has the source that was found, and a same_as only if one was sent" {
   with_master(plant => {
     Master { desk, pgm, tx, mon, .. } = plant
-    expect send(desk, [(pgm, tx)]).status() == 200
-    expect ask(desk, same_as(tx, 999)).json_at("take")
+    expect send_pairs(desk, [(pgm, tx)]).status() == 200
+    expect send_take(desk, same_as(tx, 999)).json_at("take")
       == "\{\"position\":0,\"source_id\":{pgm},\"same_as\":{tx},\"destination_id\":999}"
     expect send_salvo(desk, [same_as(tx, mon), by_source(pgm, mon)]).json_at("take")
       == "\{\"position\":1,\"source_id\":{pgm},\"destination_id\":{mon}}"
@@ -1242,14 +1241,15 @@ test "any refusal has the source that was found, and a same_as only if one was s
 test "a held destination may be looked at, and its hold isn't passed on" {
   with_master(plant => {
     Master { mcr, desk, desk_id, cam, pgm, tx, mon, rec, .. } = plant
-    expect send_one(mcr, holding(pgm, tx, :lock)).status() == 200
-    expect ask(desk, same_as(tx, mon)).status() == 200 and held_ids(desk.get("/holds")) == [tx]
-    expect ask(desk, same_as(tx, rec, Terms { mode: :protect })).status() == 200
+    expect send_take(mcr, holding(pgm, tx, :lock)).status() == 200
+    expect send_take(desk, same_as(tx, mon)).status() == 200
+      and held_ids(desk.get("/holds")) == [tx]
+    expect send_take(desk, same_as(tx, rec, Terms { mode: :protect })).status() == 200
     expect holds_saved()[1..] == ["{rec} {desk_id} protect"]
 
     // The take's own destination is held to its hold as ever.
-    expect send(mcr, [(cam, mon)]).status() == 200
-    refused = ask(mcr, same_as(mon, rec))
+    expect send_pairs(mcr, [(cam, mon)]).status() == 200
+    refused = send_take(mcr, same_as(mon, rec))
     expect refusal_in(refused) == "409 held for take 0" and refused.int_at("take.source_id") == cam
     expect crosspoints() == [(pgm, tx), (cam, mon), (pgm, rec)]
   })
@@ -1258,11 +1258,11 @@ test "a held destination may be looked at, and its hold isn't passed on" {
 test "the rules judge the source that was found, once every same_as has one" {
   with_master(plant => {
     Master { chief, mcr, desk, desk_id, pgm, tx, mon, rec, .. } = plant
-    expect send(mcr, [(pgm, tx)]).status() == 200
+    expect send_pairs(mcr, [(pgm, tx)]).status() == 200
     forbids = `source.name = "PGM" and destination.name = "REC"`
     _ = created_id(chief.post("/panels/{desk_id}/rules", rule("Not on tape", forbids)))
 
-    refused = ask(desk, same_as(tx, rec))
+    refused = send_take(desk, same_as(tx, rec))
     expect refusal_in(refused) == "403 forbidden for take 0"
     expect refused.int_at("take.source_id") == pgm and refused.int_at("take.same_as") == tx
     expect refusal_in(send_salvo(desk, [same_as(tx, rec), same_as(mon, tx)]))
@@ -1274,10 +1274,10 @@ test "a same_as that's sent again under its key isn't looked up again" {
   with_master(plant => {
     Master { mcr, desk, cam, pgm, tx, mon, .. } = plant
     retrying = desk.with_header("idempotency-key", "k")
-    expect send(mcr, [(pgm, tx)]).status() == 200
-    first = ask(retrying, same_as(tx, mon))
-    expect first.status() == 200 and send(mcr, [(cam, tx)]).status() == 200
-    expect ask(retrying, same_as(tx, mon)).body == first.body
+    expect send_pairs(mcr, [(pgm, tx)]).status() == 200
+    first = send_take(retrying, same_as(tx, mon))
+    expect first.status() == 200 and send_pairs(mcr, [(cam, tx)]).status() == 200
+    expect send_take(retrying, same_as(tx, mon)).body == first.body
     expect crosspoints() == [(cam, tx), (pgm, mon)]
   })
 }
@@ -1285,10 +1285,10 @@ test "a same_as that's sent again under its key isn't looked up again" {
 test "a same_as is looked up at its turn, after the salvos that were waiting ahead of it" {
   with_master(plant => {
     Master { mcr, desk, blk, cam, pgm, tx, mon, rec, .. } = plant
-    expect send(mcr, [(pgm, tx)]).status() == 200
+    expect send_pairs(mcr, [(pgm, tx)]).status() == 200
     (_, statuses) = overlap(
       "select from port where id = {rec} for update",
-      () => send(mcr, [(blk, rec)]),
+      () => send_pairs(mcr, [(blk, rec)]),
       () => in_order([(desk, by_source(cam, tx)), (desk, same_as(tx, mon))]),
     )
     expect statuses == [200, 200] and crosspoints() == [(cam, tx), (cam, mon), (blk, rec)]
@@ -1299,26 +1299,26 @@ test "a same_as is looked up at its turn, after the salvos that were waiting ahe
 fn in_order(calls: [(TestClient, SentTake)]) -> List<Int> {
   tasks.map_index(calls.size, i => {
     wait(100ms * i)
-    ask(calls[i].0, calls[i].1).status()
+    send_take(calls[i].0, calls[i].1).status()
   })
 }
 
 test "a picture that comes by a tie-line is taken from its source, by a line of its own" {
   with_on_air(plant => {
     OnAir { chief, mcr, desk, studio, cam, pgm, master, tx, mon, older, newer, .. } = plant
-    expect send_one(mcr, holding(pgm, tx, :protect)).status() == 200
-    expect ask(desk, same_as(tx, mon)).int_at("changes.size") == 2
+    expect send_take(mcr, holding(pgm, tx, :protect)).status() == 200
+    expect send_take(desk, same_as(tx, mon)).int_at("changes.size") == 2
     expect chief.get("/log?limit=1").int_at("items.0.take_source_id") == pgm
-    expect ask(desk, same_as(tx, tx)).int_at("changes.size") == 0
+    expect send_take(desk, same_as(tx, tx)).int_at("changes.size") == 0
 
-    refused = ask(desk, same_as(tx, add_destination(chief, master, "REC", "tape")))
+    refused = send_take(desk, same_as(tx, add_destination(chief, master, "REC", "tape")))
     expect refusal_in(refused) == "409 no_free_tie_line for take 0"
     expect refused.int_at("take.source_id") == pgm
 
     // On the source's own router it needs no line, though none leads back there.
     booth = add_destination(chief, studio, "BOOTH", "monitor")
-    expect ask(desk, same_as(tx, booth)).int_at("changes.size") == 1
-    expect send(mcr, [(cam, tx)]).status() == 200
+    expect send_take(desk, same_as(tx, booth)).int_at("changes.size") == 1
+    expect send_pairs(mcr, [(cam, tx)]).status() == 200
     expect crosspoints() == [
       (cam, older.leaves),
       (pgm, newer.leaves),
@@ -1333,12 +1333,13 @@ test "a same_as is no way round a rule, and can't be a tie-line's own destinatio
   with_station(station => {
     Station { panel, program, monitor, wall, transmitter, .. } = station
     (tie, spare) = (station.add_tie("TL 1"), station.add_tie("TL 2"))
-    expect send(panel, [(program, wall)]).status() == 200
-    refused = ask(panel, same_as(wall, transmitter))
+    expect send_pairs(panel, [(program, wall)]).status() == 200
+    refused = send_take(panel, same_as(wall, transmitter))
     expect refusal_in(refused) == "403 forbidden for take 0"
     expect refused.int_at("take.source_id") == program
     for leaves in [tie.leaves, spare.leaves] {
-      expect refusal_in(ask(panel, same_as(leaves, monitor))) == "422 tie_line_port for take 0"
+      expect refusal_in(send_take(panel, same_as(leaves, monitor)))
+        == "422 tie_line_port for take 0"
     }
 
     expect logged().size == 2
@@ -1362,16 +1363,16 @@ test "a repeat by another of its panel's keys gets the first reply, and changes 
       (add_source(chief, master, "CAM 1", "camera"), add_source(chief, master, "CAM 2", "camera"))
     old_key = add_key(chief, mcr_id)
     (by_old, by_other) = (under(with_key("old", old_key), "cue-7"), under(mcr, "cue-7"))
-    first = ask(by_old, by_source(cam_1, tx))
+    first = send_take(by_old, by_source(cam_1, tx))
     expect first.status() == 200
-    expect ask(under(desk, "cue-7"), by_source(cam_2, tx)).int_at("changes.size") == 1
-    expect ask(by_other, by_source(cam_1, tx)).body == first.body
+    expect send_take(under(desk, "cue-7"), by_source(cam_2, tx)).int_at("changes.size") == 1
+    expect send_take(by_other, by_source(cam_1, tx)).body == first.body
 
     revoke(chief, mcr_id, old_key)
-    expect ask(by_old, by_source(cam_1, tx)).status() == 401
-    again = ask(by_other, by_source(cam_1, tx))
+    expect send_take(by_old, by_source(cam_1, tx)).status() == 401
+    again = send_take(by_other, by_source(cam_1, tx))
     expect again.body == first.body and again.header("x-already-done") == "1"
-    reused = ask(by_other, by_source(cam_2, tx))
+    reused = send_take(by_other, by_source(cam_2, tx))
     expect reused.status() == 409 and reused.text_at("code") == "key_reused"
     expect crosspoints() == [(cam_2, tx)] and logged() == [(cam_1, tx), (cam_2, tx)]
   })
@@ -1380,9 +1381,9 @@ test "a repeat by another of its panel's keys gets the first reply, and changes 
 test "a release that's repeated by a new key doesn't free a lock that was placed since" {
   with_on_air(plant => {
     OnAir { chief, mcr, mcr_id, blk, tx, .. } = plant
-    expect send_one(mcr, holding(blk, tx, :lock)).status() == 200
+    expect send_take(mcr, holding(blk, tx, :lock)).status() == 200
     expect released(under(mcr, "free-1"), [tx]) == [tx]
-    expect send_one(mcr, holding(blk, tx, :lock)).status() == 200
+    expect send_take(mcr, holding(blk, tx, :lock)).status() == 200
 
     expect released(under(with_key("new", add_key(chief, mcr_id)), "free-1"), [tx]) == [tx]
     expect holds_saved() == ["{tx} {mcr_id} lock"]
@@ -1393,10 +1394,10 @@ test "a release that's repeated by a new key doesn't free a lock that was placed
 test "a refused call is judged afresh when it's repeated, and an empty idempotency key is refused" {
   with_on_air(plant => {
     OnAir { mcr, blk, tx, mon, .. } = plant
-    expect ask(under(mcr, "k"), same_as(tx, mon)).text_at("code") == "nothing_routed"
-    expect ask(mcr, by_source(blk, tx)).status() == 200
-    expect ask(under(mcr, " "), same_as(tx, mon)).text_at("code") == "odd_key"
-    expect ask(under(mcr, "k"), same_as(tx, mon)).int_at("changes.size") == 1
+    expect send_take(under(mcr, "k"), same_as(tx, mon)).text_at("code") == "nothing_routed"
+    expect send_take(mcr, by_source(blk, tx)).status() == 200
+    expect send_take(under(mcr, " "), same_as(tx, mon)).text_at("code") == "odd_key"
+    expect send_take(under(mcr, "k"), same_as(tx, mon)).int_at("changes.size") == 1
   })
 }
 
@@ -1448,7 +1449,7 @@ test "a repeat must match byte for byte, and the log and the rules go by the nam
     expect held_ids(chief.get("/holds")) == []
 
     // The same fields in another order are another request.
-    expect send(b, [(cam_2, transmitter)]).int_at("changes.size") == 1
+    expect send_pairs(b, [(cam_2, transmitter)]).int_at("changes.size") == 1
     reordered = under(a, "cue-1").post("/takes", "\{{fields.reversed().join(", ")}}")
     expect reordered.status() == 409 and reordered.text_at("code") == "key_reused"
     expect crosspoints() == [(cam_2, transmitter)]
@@ -1489,11 +1490,11 @@ test "a repeat must match byte for byte, and the log and the rules go by the nam
     log = chief.get("/log")
     expect log.int_at("items.size") == 2 and log.text_at("items.0.source") == "STUDIO B"
     _ = created_id(chief.post("/panels/{b_id}/rules", rule("Old name", `source.name = "CAM 2"`)))
-    expect send(b, [(cam_2, transmitter)]).int_at("changes.size") == 0
+    expect send_pairs(b, [(cam_2, transmitter)]).int_at("changes.size") == 0
     id = created_id(
       chief.post("/panels/{b_id}/rules", rule("New name", `source.name = "STUDIO B"`))
     )
-    forbidden = send(b, [(cam_2, transmitter)])
+    forbidden = send_pairs(b, [(cam_2, transmitter)])
     expect refusal_in(forbidden) == "403 forbidden for take 0" and forbidden.int_at("rule.id") == id
     expect crosspoints() == [(cam_2, transmitter)]
   })
@@ -1502,10 +1503,10 @@ test "a repeat must match byte for byte, and the log and the rules go by the nam
 // Each route by which a panel can change something.
 type PanelCall = single | salvo | release
 
-fn OnAir.send(self, client: TestClient, call: PanelCall, destination_id: Int) -> Reply {
+fn OnAir.make_call(self, client: TestClient, call: PanelCall, destination_id: Int) -> Reply {
   match call {
-    :single => send_one(client, holding(@blk, destination_id, :lock))
-    :salvo => send_takes(client, [holding(@blk, destination_id, :protect)])
+    :single => send_take(client, holding(@blk, destination_id, :lock))
+    :salvo => send_salvo(client, [holding(@blk, destination_id, :protect)])
     :release => release(client, [destination_id])
   }
 }
@@ -1539,7 +1540,7 @@ test "whichever keys send it, a panel's call under one idempotency key is applie
       marks = marks_left()
       replies = tasks.map(
         choices[rng.below(3)],
-        client => plant.send(under(client, text), call, destination_id),
+        client => plant.make_call(under(client, text), call, destination_id),
       )
 
       if accepted.has((at, text)) { expect marks_left() == marks }
@@ -1553,12 +1554,12 @@ test "whichever keys send it, a panel's call under one idempotency key is applie
       }
     }
 
-    first = plant.send(under(plant.mcr, "last"), :single, tx)
+    first = plant.make_call(under(plant.mcr, "last"), :single, tx)
     late = under(with_key("spare 0", spare_keys[0]), "last")
     wait(24h - 1m)
-    expect plant.send(late, :single, tx).body == first.body
+    expect plant.make_call(late, :single, tx).body == first.body
     wait(2m)
-    expect plant.send(late, :single, tx).int_at("salvo_id") == first.int_at("salvo_id") + 1
+    expect plant.make_call(late, :single, tx).int_at("salvo_id") == first.int_at("salvo_id") + 1
     expect test_db.rows("select count(*) from reply where panel_id = 1") == [["1"]]
   })
 }
@@ -1612,7 +1613,7 @@ fn Trial.expect_refusal(self, reply: Reply, fault: Fault, asked: SentTake, desk:
   if fault.checked is some(pair) { expect reply.json_at("checked") == json.encode(pair) }
 }
 
-fn Trial.send(edit self, desk_at: Int, takes: [SentTake]) {
+fn Trial.check_salvo(edit self, desk_at: Int, takes: [SentTake]) {
   desk = @desks[desk_at]
   reply = send_salvo(desk.client, takes)
   next = @expected.after(desk.id, desk.rules.map(saved => saved.1), takes) catch fault {
@@ -1647,7 +1648,7 @@ fn Trial.send(edit self, desk_at: Int, takes: [SentTake]) {
 }
 
 // If there's no desk at that place, the engineer sends it.
-fn Trial.release(edit self, desk_at: Int, ids: [Int]) {
+fn Trial.check_release(edit self, desk_at: Int, ids: [Int]) {
   desk = @desks.get(desk_at)
   reply = release(desk?.client else @chief, ids)
   freed = @expected.release(desk?.id, ids) catch fault {
@@ -1742,7 +1743,7 @@ test "through salvos and engineers' edits, the replies, the crosspoints and the 
         0 | 1 => trial.edit_rules(edit rng)
         2 => trial.relabel(edit rng)
         3 => trial.rewire(edit rng)
-        else => trial.send(rng.below(2), as_sent(model.random_takes(edit rng)))
+        else => trial.check_salvo(rng.below(2), as_sent(model.random_takes(edit rng)))
       }
     }
 
@@ -1761,8 +1762,8 @@ test "with holds and releases too, the replies, the holds and their history are 
         0 => trial.edit_rules(edit rng)
         1 => trial.relabel(edit rng)
         2 => trial.rewire(edit rng)
-        3..=5 => trial.release(rng.below(3), model.random_destinations(edit rng))
-        else => trial.send(rng.below(2), as_sent(trial.expected.random_holds(edit rng)))
+        3..=5 => trial.check_release(rng.below(3), model.random_destinations(edit rng))
+        else => trial.check_salvo(rng.below(2), as_sent(trial.expected.random_holds(edit rng)))
       }
     }
 
@@ -1779,8 +1780,8 @@ test "with same_as too, the replies, the crosspoints and the log are the model's
         0 => trial.edit_rules(edit rng)
         1 => trial.relabel(edit rng)
         2 => trial.rewire(edit rng)
-        3..=7 => trial.release(2, model.random_destinations(edit rng))
-        else => trial.send(rng.below(2), trial.expected.random_same_as(edit rng))
+        3..=7 => trial.check_release(2, model.random_destinations(edit rng))
+        else => trial.check_salvo(rng.below(2), trial.expected.random_same_as(edit rng))
       }
     }
 
@@ -1800,7 +1801,7 @@ test "when several panels want the last tie-line at once, one gets it" {
       (camera, transmitter),
       (camera, add_destination(chief, master, "REC", "tape")),
     ]
-    statuses = tasks.map_index(3, i => send(panels[i], [pairs[i]]).status())
+    statuses = tasks.map_index(3, i => send_pairs(panels[i], [pairs[i]]).status())
     expect statuses.sorted() == [200, 409, 409]
 
     (source, destination) = pairs[statuses.find(200) else panic("one won")]
@@ -1815,8 +1816,10 @@ test "salvos that are sent at once are applied one after the other" {
     tie = station.add_tie("TL 1")
     panels = ["A", "B", "C"].map(name => station.add_free_panel(name))
     sources = [program, camera, unlabeled]
-    statuses =
-      tasks.map_index(3, i => send(panels[i], [(sources[i], monitor), (sources[i], wall)]).status())
+    statuses = tasks.map_index(
+      3,
+      i => send_pairs(panels[i], [(sources[i], monitor), (sources[i], wall)]).status(),
+    )
     expect statuses == [200, 200, 200]
 
     last = crosspoints()[0].0
@@ -1838,11 +1841,11 @@ test "a salvo waits its turn and is tried once, whatever else is going on" (seed
   with_server(() => {
     var trial = Trial(), rng = random.new(seed)
     for round in 1..=10 {
-      salvos = List.filled_by(4, _ => model.random_takes(edit rng))
+      salvos = List.filled_by(4, _ => as_sent(model.random_takes(edit rng)))
       clients = trial.desks.map(desk => desk.client)
       (_, statuses) = tasks.all(
         () => if round % 2 == 0 { trial.edit_rules(edit rng) } else { trial.relabel(edit rng) },
-        () => tasks.map_index(salvos.size, i => send_takes(clients[i % 2], salvos[i]).status()),
+        () => tasks.map_index(salvos.size, i => send_salvo(clients[i % 2], salvos[i]).status()),
       )
 
       expect statuses.all(status => status is 200 | 403 | 409 | 422)
@@ -1857,7 +1860,7 @@ test "a tie-line isn't removed from under a take that's sent at the same time" {
     remover = each(0, 1)
     statuses = tasks.map_index(2, i => {
       if i == remover { return station.chief.delete("/tie-lines/{tie.id}").status() }
-      send(station.panel, [(station.camera, station.wall)]).status()
+      send_pairs(station.panel, [(station.camera, station.wall)]).status()
     })
 
     expect (statuses[remover], statuses[1 - remover], crosspoints().size) is (204, 409, 0)
@@ -1872,7 +1875,7 @@ fn race<T: Owned>(
   pairs: [(Int, Int)],
   meanwhile: concurrent fn() -> T,
 ) -> (Reply, T) {
-  simulate(only: [:slow], () => tasks.all(() => send(panel, pairs), meanwhile))
+  simulate(only: [:slow], () => tasks.all(() => send_pairs(panel, pairs), meanwhile))
 }
 
 // Takes the lock for this long, and then makes the writes in the same transaction.
@@ -1936,7 +1939,7 @@ test "a new rule or attribute waits for a salvo that's under way, and stops the 
         station.set_category(camera, "program")
       }
 
-      (crosspoints(), send(panel, pairs))
+      (crosspoints(), send_pairs(panel, pairs))
     })
 
     expect next.text_at("code") == "forbidden" and crosspoints() == shown_then
@@ -1988,13 +1991,16 @@ test "no edit overtakes a salvo that was judged by what it changes" {
     // The salvo is held up once it has read the plant, or as it logs its changes.
     lock =
       each<sql.Statement>("lock st_group in exclusive mode", "lock log_entry in exclusive mode")
-    (sent, (edited, shown_then)) =
-      overlap(lock, () => send(panel, pairs), () => (station.make(change, tie), crosspoints()))
+    (sent, (edited, shown_then)) = overlap(
+      lock,
+      () => send_pairs(panel, pairs),
+      () => (station.make(change, tie), crosspoints()),
+    )
     expect sent.status() == 200 and crosspoints() == shown_then
     if change is :remove_line {
       expect edited.text_at("code") == "in_use"
     } else {
-      expect send(panel, pairs).status() is 403 | 422
+      expect send_pairs(panel, pairs).status() is 403 | 422
     }
   })
 }
@@ -2057,7 +2063,7 @@ test "a take that's under way can't put a program on air through a new tie-line"
     Station { chief, panel, program, camera, monitor, black, transmitter, .. } = station
     (sent, _) = race(panel, [(program, monitor)], () => {
       expect link(chief, monitor, black).status() == 201
-      expect send(panel, [(camera, transmitter)]).status() == 200
+      expect send_pairs(panel, [(camera, transmitter)]).status() == 200
     })
 
     expect sent.status() == 200 or sent.text_at("code") == "tie_line_port"
@@ -2099,11 +2105,11 @@ test "a salvo that's waiting for one router doesn't use a port that's added to a
       () => hold("lock router in exclusive mode", hold_time, [add]),
       () => {
         wait(500ms)
-        send(panel, [(next_id, wall)])
+        send_pairs(panel, [(next_id, wall)])
       },
     )
     expect sent.text_at("code") == "unknown_source"
-    expect send(panel, [(next_id, wall)]).status() == 200
+    expect send_pairs(panel, [(next_id, wall)]).status() == 200
   })
 }
 
@@ -2131,7 +2137,7 @@ test "a same_as finds a picture that another copy switches while it waits, and l
       () => hold("select from port where id = {transmitter} for update", 2 * hold_time),
       () => {
         wait(500ms)
-        ask(panel, same_as(wall, transmitter))
+        send_take(panel, same_as(wall, transmitter))
       },
       () => {
         // The take is now under way, so an edit on the camera's router has to wait for it.
@@ -2164,7 +2170,7 @@ test "a same_as that finds it needs an earlier router's lock gives back the one 
       },
       () => {
         wait(500ms)
-        ask(panel, same_as(wall, transmitter))
+        send_take(panel, same_as(wall, transmitter))
       },
       () => {
         wait(hold_time + 1s)
@@ -2181,17 +2187,17 @@ test "no edit to the source that a same_as found overtakes its salvo" {
   with_station(station => {
     Station { panel, camera, wall, transmitter, .. } = station
     _ = (station.add_tie("TL 1"), station.add_tie("TL 2"))
-    expect send(panel, [(camera, wall)]).status() == 200
+    expect send_pairs(panel, [(camera, wall)]).status() == 200
     (sent, shown_then) = overlap(
       "lock st_group in exclusive mode",
-      () => ask(panel, same_as(wall, transmitter)),
+      () => send_take(panel, same_as(wall, transmitter)),
       () => {
         expect station.clear_attributes(camera, "CAM").status() == 200
         crosspoints()
       },
     )
     expect sent.int_at("changes.size") == 2 and crosspoints() == shown_then
-    expect ask(panel, same_as(wall, transmitter)).text_at("code") == "undecided"
+    expect send_take(panel, same_as(wall, transmitter)).text_at("code") == "undecided"
   })
 }
 
@@ -2199,9 +2205,9 @@ test "a salvo that's sent again under its key isn't applied again" {
   with_station(station => {
     Station { panel, program, camera, monitor, .. } = station
     retrying = panel.with_header("idempotency-key", "first")
-    first = send(retrying, [(program, monitor)])
-    _ = send(panel, [(camera, monitor)])
-    expect send(retrying, [(program, monitor)]).body == first.body
+    first = send_pairs(retrying, [(program, monitor)])
+    _ = send_pairs(panel, [(camera, monitor)])
+    expect send_pairs(retrying, [(program, monitor)]).body == first.body
     expect logged() == [(program, monitor), (camera, monitor)]
   })
 }
@@ -2215,10 +2221,10 @@ test "whatever fails during a salvo, it's applied and logged whole or not at all
     pairs = [(camera, monitor), (camera, wall)]
     whole = [(camera, monitor), (tie.arrives, wall), (camera, tie.leaves)]
 
-    sent = simulate(() => send(panel, pairs))
+    sent = simulate(() => send_pairs(panel, pairs))
     expect crosspoints() == whole or (crosspoints() == [] and sent.end is not :status(200))
 
-    expect becomes_true(1m, () => send(panel, pairs).end is :status(200))
+    expect becomes_true(1m, () => send_pairs(panel, pairs).end is :status(200))
     expect crosspoints() == whole and logged().sorted_by(pair => pair.1) == whole
   })
 }
@@ -2244,8 +2250,8 @@ test "64 calls at once from one panel are all served, and don't hold up another 
     Station { panel, camera, monitor, black, wall, .. } = station
     other = station.add_free_panel("MCR")
     (statuses, status, was_prompt) = station.during_backlog(
-      () => tasks.map_index(64, _ => send(panel, [(camera, monitor)]).status()),
-      () => send(other, [(black, wall)]).status(),
+      () => tasks.map_index(64, _ => send_pairs(panel, [(camera, monitor)]).status()),
+      () => send_pairs(other, [(black, wall)]).status(),
     )
     expect status == 200 and was_prompt
     expect statuses == List.filled(64, 200)
@@ -2258,7 +2264,10 @@ test "revoking a key waits only for the salvo that's under way, and stops those 
     keys = "/panels/{station.panel_id}/keys"
     key_id = chief.get(keys).text_at("items.0.id")
     (statuses, logged_then, _) = station.during_backlog(
-      () => tasks.map_index(64, i => send(panel, [([program, camera][i % 2], monitor)]).status()),
+      () => tasks.map_index(
+        64,
+        i => send_pairs(panel, [([program, camera][i % 2], monitor)]).status(),
+      ),
       () => {
         expect chief.delete("{keys}/{key_id}").status() == 204
         logged()
@@ -2274,15 +2283,15 @@ test "revoking a key waits only for the salvo that's under way, and stops those 
 type Sharing = key | panel | router | idempotency_key
 
 // Each is a client and its take. There are more than the server has connections to the database.
-fn Station.backlog(self, sharing: Sharing) -> List<(TestClient, Take)> {
-  on_studio = Take { source_id: @camera, destination_id: @monitor }
+fn Station.backlog(self, sharing: Sharing) -> List<(TestClient, SentTake)> {
+  on_studio = by_source(@camera, @monitor)
   List.filled_by(20, i => match sharing {
     :key => (@panel, on_studio)
     :panel => {
       booth = created_id(@chief.post("/routers", named("Booth {i}")))
       source_id = add_source(@chief, booth, "CAM", "camera")
       destination_id = add_destination(@chief, booth, "MON", "monitor")
-      (with_key("key {i}", add_key(@chief, @panel_id)), Take { source_id, destination_id })
+      (with_key("key {i}", add_key(@chief, @panel_id)), by_source(source_id, destination_id))
     }
     :router => (@add_free_panel("Panel {i}"), on_studio)
     :idempotency_key => (@panel.with_header("idempotency-key", "same"), on_studio)
@@ -2307,19 +2316,19 @@ test "whatever calls are waiting for, they hold up nobody who isn't waiting for 
     doomed = add_key(chief, doomed_id)
     ((first, statuses, revoked), _, was_prompt) = station.during_backlog(
       () => tasks.all(
-        () => send(panel, [(camera, monitor)]).status(),
+        () => send_pairs(panel, [(camera, monitor)]).status(),
         () => tasks.map(waiting, ((client, wanted)) => {
           wait(100ms)
-          if is_salvo { return send_takes(client, [wanted]).status() }
-          client.post("/takes", json.encode(wanted)).status()
+          if is_salvo { return send_salvo(client, [wanted]).status() }
+          send_take(client, wanted).status()
         }),
         () => {
           wait(100ms)
-          send(with_key("doomed", doomed), [(camera, monitor)]).status()
+          send_pairs(with_key("doomed", doomed), [(camera, monitor)]).status()
         },
       ),
       () => {
-        expect send(other, [(black, wall)]).status() == 200
+        expect send_pairs(other, [(black, wall)]).status() == 200
         expect other.get("/routers/{master}/crosspoints").status() == 200
         expect chief.delete("/panels/{doomed_id}/keys/{doomed.text_at("id")}").status() == 204
       },
@@ -2333,7 +2342,10 @@ test "a salvo that's waiting its turn is held to a rule that's saved meanwhile" 
   with_station(station => {
     Station { panel, program, camera, monitor, .. } = station
     (statuses, logged_then, _) = station.during_backlog(
-      () => tasks.map_index(64, i => send(panel, [([program, camera][i % 2], monitor)]).status()),
+      () => tasks.map_index(
+        64,
+        i => send_pairs(panel, [([program, camera][i % 2], monitor)]).status(),
+      ),
       () => {
         _ = created_id(
           station.chief.post("/panels/{station.panel_id}/rules", rule("Locked", "true"))
@@ -2351,13 +2363,13 @@ test "a panel's calls beyond 64 get 429, by any of its keys, and can be sent aga
     Station { chief, panel, camera, monitor, black, wall, .. } = station
     extra = with_key("extra", add_key(chief, station.panel_id)).with_header("idempotency-key", "k")
     (statuses, refused, was_prompt) = station.during_backlog(
-      () => tasks.map_index(64, _ => send(panel, [(camera, monitor)]).status()),
-      () => send(extra, [(black, wall)]),
+      () => tasks.map_index(64, _ => send_pairs(panel, [(camera, monitor)]).status()),
+      () => send_pairs(extra, [(black, wall)]),
     )
     expect refused.status() == 429 and refused.text_at("code") == "too_many_calls" and was_prompt
     expect statuses == List.filled(64, 200) and logged() == [(camera, monitor)]
 
-    expect send(extra, [(black, wall)]).status() == 200
+    expect send_pairs(extra, [(black, wall)]).status() == 200
     expect logged() == [(camera, monitor), (black, wall)]
   })
 }
@@ -2370,11 +2382,11 @@ test "a salvo has 30 s once it's its turn, however long it waited for that" {
       () => hold("select from port where id = {wall} for update", 50s),
       () => {
         wait(1s)
-        send(panel, [(camera, monitor)]).status()
+        send_pairs(panel, [(camera, monitor)]).status()
       },
       () => {
         wait(2s)
-        send(panel, [(black, wall)]).status()
+        send_pairs(panel, [(black, wall)]).status()
       },
     )
     expect (stuck, next) == (503, 200) and logged() == [(black, wall)]
@@ -2392,21 +2404,21 @@ test "calls that wait for the router of a source that they found hold up nobody 
       leaves = add_destination(chief, studio, "TL {i}", "tie")
       _ = created_id(link(chief, leaves, add_source(chief, booth, "TL", "tie")))
       shown = add_destination(chief, booth, "MON", "monitor")
-      expect send(panel, [(camera, shown)]).status() == 200
+      expect send_pairs(panel, [(camera, shown)]).status() == 200
       panel_id = created_id(chief.post("/panels", named("Booth {i}")))
       (panel_id, add_key(chief, panel_id), same_as(shown, shown))
     })
 
     ((_, statuses), _, was_prompt) = station.during_backlog(
       () => tasks.all(
-        () => send(panel, [(program, monitor)]),
+        () => send_pairs(panel, [(program, monitor)]),
         () => tasks.map(booths, ((panel_id, key, asked)) => {
           wait(100ms)
-          ask(with_key("booth {panel_id}", key), asked).status()
+          send_take(with_key("booth {panel_id}", key), asked).status()
         }),
       ),
       () => {
-        expect send(other, [(black, wall)]).status() == 200
+        expect send_pairs(other, [(black, wall)]).status() == 200
         (doomed_id, doomed, _) = booths[0]
         expect chief.delete("/panels/{doomed_id}/keys/{doomed.text_at("id")}").status() == 204
       },
@@ -2421,12 +2433,12 @@ test "a same_as that's waiting doesn't hold up the router that the picture comes
     booth = add_destination(chief, studio, "BOOTH", "monitor")
     rec = add_destination(chief, master, "REC", "tape")
     other = with_key("other", add_key(chief, created_id(chief.post("/panels", named("Other")))))
-    expect send(mcr, [(pgm, tx)]).status() == 200
+    expect send_pairs(mcr, [(pgm, tx)]).status() == 200
     (statuses, shown_then) = overlap(
       "select from port where id = {rec} for update",
       () => in_order([(mcr, by_source(blk, rec)), (desk, same_as(tx, mon))]),
       () => {
-        expect send(other, [(cam, booth)]).status() == 200
+        expect send_pairs(other, [(cam, booth)]).status() == 200
         crosspoints()
       },
     )
@@ -2442,10 +2454,10 @@ test "a same_as keeps its place, even if the picture moves to another router whi
     [mcr, desk, late] = ["MCR", "Desk", "Late"].map(name => station.add_free_panel(name))
       else panic("there are three")
     rec = add_destination(chief, master, "REC", "tape")
-    expect send(mcr, [(black, transmitter)]).status() == 200
+    expect send_pairs(mcr, [(black, transmitter)]).status() == 200
     (_, statuses) = overlap(
       "select from port where id = {rec} for update",
-      () => send(panel, [(black, rec)]),
+      () => send_pairs(panel, [(black, rec)]),
       () => in_order([
         (mcr, by_source(camera, transmitter)),
         (desk, same_as(transmitter, wall)),
@@ -2481,7 +2493,7 @@ fn add_booth(chief: TestClient, name: Str) -> Booth {
 }
 
 fn Booth.panel(self) -> TestClient { with_key("booth {@panel_id}", @key) }
-fn Booth.send_take(self) -> Reply { send(@panel(), [(@camera, @monitor)]) }
+fn Booth.take_camera(self) -> Reply { send_pairs(@panel(), [(@camera, @monitor)]) }
 
 // Runs `calls` while these locks are held, and expects that they hold up neither a take on another
 // router nor the revoking of an idle panel's key.
@@ -2493,7 +2505,7 @@ fn Station.expect_no_hold_up<T: Owned>(
   other = add_booth(@chief, "Unrelated")
   began = Clock.monotonic()
   (answers, _) = overlap(locks, calls, () => {
-    expect other.send_take().status() == 200
+    expect other.take_camera().status() == 200
     revoke(@chief, other.panel_id, other.key)
     expect Clock.monotonic() - began < hold_time
   })
@@ -2506,7 +2518,7 @@ test "takes that wait for another copy's salvo hold up neither other routers nor
     booths = List.filled_by(16, i => add_booth(station.chief, "Booth {i}"))
     statuses = station.expect_no_hold_up(
       "select from router where name like 'Booth%' for no key update",
-      () => tasks.map(booths, booth => booth.send_take().status()),
+      () => tasks.map(booths, booth => booth.take_camera().status()),
     )
     expect statuses == List.filled(16, 200)
   })
@@ -2519,7 +2531,7 @@ test "60 edits that wait for a salvo hold up neither other routers nor a revocat
     (sent, edits) = station.expect_no_hold_up(
       "select from port where id = {monitor} for update",
       () => tasks.all(
-        () => send(panel, [(camera, monitor)]).status(),
+        () => send_pairs(panel, [(camera, monitor)]).status(),
         () => tasks.map(ids, id => {
           wait(100ms)
           (station.clear_attributes(id, "New {id}").status(), logged().has((camera, monitor)))
@@ -2557,7 +2569,7 @@ fn Booth.prepare(self, chief: TestClient, waiter: Waiter, name: Str) -> Prepared
   (client, method, path, body): (TestClient, Text, Text, Text) = match waiter {
     :take_source => (other.panel(), "POST", "/takes", json.encode(by_source(@camera, @monitor)))
     :take_same_as => {
-      expect @send_take().status() == 200
+      expect @take_camera().status() == 200
       (other.panel(), "POST", "/takes", json.encode(same_as(@monitor, @monitor)))
     }
     :take_elsewhere =>
@@ -2646,7 +2658,7 @@ fn Station.with_no_seat(self, scene: concurrent fn()) {
   booths = List.filled_by(9, i => add_booth(@chief, "Booth {i}"))
   (statuses, _) = overlap(
     salvos_elsewhere(booths),
-    () => tasks.map(booths, booth => booth.send_take().status()),
+    () => tasks.map(booths, booth => booth.take_camera().status()),
     scene,
     time: 3 * hold_time,
   )
@@ -2658,7 +2670,7 @@ test "a call that finds no seat waits only for its own router" {
     began = Clock.monotonic()
     (sent, edited) = overlap(
       "select from router where id = {station.master} for no key update",
-      () => send(station.panel, [(station.black, station.wall)]).status(),
+      () => send_pairs(station.panel, [(station.black, station.wall)]).status(),
       () => station.clear_attributes(station.transmitter, "TX 1").status(),
     )
     expect (sent, edited) == (200, 200) and Clock.monotonic() - began < hold_time + 500ms
@@ -2672,7 +2684,7 @@ test "an edit or a revocation that finds no seat still goes ahead of a backlog" 
     (statuses, edited, _) = station.during_backlog(
       () => tasks.map_index(8, i => {
         wait(10ms * i)
-        send(panel, [(if i == 0 { camera } else { program }, monitor)]).status()
+        send_pairs(panel, [(if i == 0 { camera } else { program }, monitor)]).status()
       }),
       () => match kind {
         0 => chief.delete("{own}/keys/{chief.get("{own}/keys").text_at("items.0.id")}")
@@ -2691,7 +2703,7 @@ test "a key is revoked at once, though its take is waiting for another copy's sa
     began = Clock.monotonic()
     (sent, _) = overlap(
       "select from router for no key update",
-      () => booth.send_take(),
+      () => booth.take_camera(),
       () => {
         revoke(station.chief, booth.panel_id, booth.key)
         expect Clock.monotonic() - began < hold_time
@@ -2706,7 +2718,7 @@ test "calls get 503 if a lock is held for over 30 s, with a seat or without" {
     booths = List.filled_by(9, i => add_booth(station.chief, "Booth {i}"))
     (statuses, edited) = overlap(
       "select from router for no key update",
-      () => tasks.map(booths, booth => booth.send_take().status()),
+      () => tasks.map(booths, booth => booth.take_camera().status()),
       () => station.clear_attributes(station.camera, "CAM").status(),
       time: 35s,
     )
@@ -2724,7 +2736,8 @@ test "when ten panels protect one destination at once, one gets it" {
       (with_key("panel {i}", add_key(chief, id)), add_source(chief, master, "VTR {i}", "tape"))
     })
 
-    replies = tasks.map(rivals, ((panel, source)) => send_one(panel, holding(source, tx, :protect)))
+    replies =
+      tasks.map(rivals, ((panel, source)) => send_take(panel, holding(source, tx, :protect)))
     winner = replies.find_where(reply => reply.status() == 200) else panic("one won")
     expect replies.count(reply => reply.status() == 409 and reply.text_at("code") == "held") == 9
     expect logged() == [(rivals[winner].1, tx)] and plant.history("action") == `"placed"`
@@ -2736,8 +2749,8 @@ test "salvos that were already waiting are stopped by a hold that's placed ahead
     Station { panel, program, camera, monitor, .. } = station
     other = station.add_free_panel("Desk")
     (placed, refusals, _) = station.during_backlog(
-      () => send_one(panel, holding(program, monitor, :lock)),
-      () => tasks.map([panel, other, other], client => refusal_in(send(client, [
+      () => send_take(panel, holding(program, monitor, :lock)),
+      () => tasks.map([panel, other, other], client => refusal_in(send_pairs(client, [
         (camera, monitor),
       ]))),
     )
@@ -2753,11 +2766,11 @@ test "neither a tie-line nor a release overtakes a hold that's being placed or c
     lock =
       each<sql.Statement>("lock st_group in exclusive mode", "lock hold_entry in exclusive mode")
     (placed, linked) =
-      overlap(lock, () => send_one(mcr, holding(blk, mon, :lock)), () => link(chief, mon, cam))
+      overlap(lock, () => send_take(mcr, holding(blk, mon, :lock)), () => link(chief, mon, cam))
     expect placed.status() == 200 and linked.text_at("code") == "held"
 
     (changed, freed) =
-      overlap(lock, () => send_one(mcr, holding(blk, mon, :protect)), () => released(chief, [mon]))
+      overlap(lock, () => send_take(mcr, holding(blk, mon, :protect)), () => released(chief, [mon]))
     expect changed.status() == 200 and freed == [mon] and holds_saved() == []
     expect plant.history("action") == `"released" "changed" "placed"`
     expect plant.history("mode") == `"protect" "protect" "lock"`
@@ -2767,7 +2780,7 @@ test "neither a tie-line nor a release overtakes a hold that's being placed or c
 test "when a panel and an engineer release one hold at once, only one of them frees it" {
   with_on_air(plant => {
     OnAir { chief, mcr, blk, mon, .. } = plant
-    expect send_one(mcr, holding(blk, mon, :lock)).status() == 200
+    expect send_take(mcr, holding(blk, mon, :lock)).status() == 200
     (first, second) = each((mcr, chief), (chief, mcr))
     expect overlap(
       "lock hold in exclusive mode",
@@ -2785,15 +2798,15 @@ test "a panel's release waits behind its salvos, and counts as one of its 64 cal
     // The hold is on another router, and isn't there until the last of the salvos has its turn.
     (statuses, (freed, extra), _) = station.during_backlog(
       () => tasks.map_index(63, i => {
-        if i < 62 { return send(panel, [(camera, monitor)]).status() }
+        if i < 62 { return send_pairs(panel, [(camera, monitor)]).status() }
         wait(300ms)
-        send_one(panel, holding(black, wall, :lock)).status()
+        send_take(panel, holding(black, wall, :lock)).status()
       }),
       () => tasks.all(
         () => released(panel, [wall]),
         () => {
           wait(200ms)
-          [release(panel, [wall]).status(), send(panel, [(black, wall)]).status()]
+          [release(panel, [wall]).status(), send_pairs(panel, [(black, wall)]).status()]
         },
       ),
     )
@@ -2805,9 +2818,9 @@ test "a release that's waiting frees nothing once its key is revoked" {
   with_station(station => {
     Station { chief, panel, camera, monitor, black, wall, .. } = station
     doomed = add_key(chief, station.panel_id)
-    expect send_one(panel, holding(black, wall, :lock)).status() == 200
+    expect send_take(panel, holding(black, wall, :lock)).status() == 200
     (_, (status, _), _) = station.during_backlog(
-      () => send(panel, [(camera, monitor)]),
+      () => send_pairs(panel, [(camera, monitor)]),
       () => tasks.all(
         () => release(with_key("doomed", doomed), [wall]).status(),
         () => {
@@ -2829,14 +2842,14 @@ test "engineers' releases go ahead of a backlog, and hold up no other router whi
     ((statuses, freed), status, was_prompt) = station.during_backlog(
       () => tasks.all(
         () => tasks.map_index(20, i => {
-          send_one(panel, holding([program, camera][i % 2], monitor, :protect)).status()
+          send_take(panel, holding([program, camera][i % 2], monitor, :protect)).status()
         }),
         () => tasks.map_index(20, _ => {
           wait(300ms)
           released(chief, [monitor])
         }),
       ),
-      () => send(other, [(black, wall)]).status(),
+      () => send_pairs(other, [(black, wall)]).status(),
     )
     expect status == 200 and was_prompt and statuses == List.filled(20, 200)
 
@@ -2853,7 +2866,7 @@ test "whatever fails, holds are placed or released with their entries, all or no
     Station { camera, monitor, black, wall, .. } = station
     takes = [holding(camera, monitor, :lock), holding(black, wall, :protect)]
     is_release = each(false, true)
-    if is_release { expect send_takes(station.panel, takes).status() == 200 }
+    if is_release { expect send_salvo(station.panel, takes).status() == 200 }
 
     panel = station.panel.with_header("idempotency-key", "k")
     (before, after) = if is_release { ((2, 2, 2), (2, 0, 4)) } else { ((0, 0, 0), (2, 2, 2)) }
@@ -2865,8 +2878,8 @@ test "whatever fails, holds are placed or released with their entries, all or no
   })
 }
 
-fn place_or_release(panel: TestClient, takes: [Take], is_release: Bool) -> Reply {
-  if not is_release { return send_takes(panel, takes) }
+fn place_or_release(panel: TestClient, takes: [SentTake], is_release: Bool) -> Reply {
+  if not is_release { return send_salvo(panel, takes) }
   release(panel, takes.map(wanted => wanted.destination_id))
 }
 
@@ -2886,8 +2899,8 @@ fn failure_of<T: Owned>(write: fn() -> T fails error.Error) -> Text {
 test "the database refuses a write that would make the log wrong" {
   with_station(station => {
     Station { program, camera, monitor, .. } = station
-    _ = send(station.panel, [(camera, monitor)])
-    _ = send(station.panel, [(program, monitor)])
+    _ = send_pairs(station.panel, [(camera, monitor)])
+    _ = send_pairs(station.panel, [(program, monitor)])
     with db.Pool = db.new_pool(), db.Db = test_db.of_scene() {
       expect failure_of(() => db.execute("update crosspoint set source_id = {camera}"))
         .contains("each_change_has_a_new_entry")
@@ -2938,7 +2951,7 @@ fn Station.log_by_hand(
 test "the database holds an entry's previous source to what its crosspoint had" {
   with_station(station => {
     Station { studio, program, camera, unlabeled, monitor, spare_transmitter, .. } = station
-    _ = send(station.panel, [(camera, monitor)])
+    _ = send_pairs(station.panel, [(camera, monitor)])
     with db.Pool = db.new_pool(), db.Db = test_db.of_scene() {
       update: sql.Statement = "update crosspoint set source_id = {program}, salvo_id = 99"
       for wrong in [some(unlabeled), none] {
@@ -2963,7 +2976,7 @@ test "the database doesn't let a crosspoint be removed, moved or put back under 
   with_station(station => {
     Station { program, camera, monitor, spare_transmitter, .. } = station
     salvo_ids = [camera, program, camera].map(
-      source => send(station.panel, [(source, monitor)]).int_at("salvo_id")
+      source => send_pairs(station.panel, [(source, monitor)]).int_at("salvo_id")
     )
     with db.Pool = db.new_pool(), db.Db = test_db.of_scene() {
       expect failure_of(() => db.execute("delete from crosspoint"))
@@ -2987,7 +3000,7 @@ test "the database doesn't let a crosspoint be removed, moved or put back under 
 test "the database refuses a write that would make the holds' history wrong" {
   with_on_air(plant => {
     OnAir { mcr, mcr_id, blk, tx, mon, .. } = plant
-    expect send_one(mcr, holding(blk, tx, :lock)).status() == 200
+    expect send_take(mcr, holding(blk, tx, :lock)).status() == 200
     writes: List<(sql.Statement, Str)> = [
       ("update hold_entry set reason = 'News'", "hold_entry_is_never_edited"),
       ("delete from hold_entry", "hold_entry_is_never_removed"),
@@ -3039,7 +3052,7 @@ test "a database from before holds opens with its routes, and nothing held" {
     expect chief.get("/routers/1/crosspoints").json_at("items")
       == `[{"destination_id":2,"source_id":1,"origin_id":1,"hold":null}]`
     mcr = with_key("mcr", add_key(chief, 1))
-    expect send_one(mcr, holding(1, 2, :lock)).int_at("changes.size") == 0
+    expect send_take(mcr, holding(1, 2, :lock)).int_at("changes.size") == 0
     expect holds_saved() == ["2 1 lock"]
   })
 }
@@ -3095,8 +3108,8 @@ test "only an engineer reviews and edits, and only a panel routes" {
     key_id = chief.get("{own}/keys").text_at("items.0.id")
     expect chief.delete("{own}/keys/{key_id}").status() == 204
     for caller in [chief, panel, anonymous()] {
-      expect send(caller, [(camera, monitor)]).status() == 401
-      expect caller.post("/takes", json.encode(takes_of([(camera, monitor)])[0])).status() == 401
+      expect send_pairs(caller, [(camera, monitor)]).status() == 401
+      expect send_take(caller, by_source(camera, monitor)).status() == 401
     }
 
     expect crosspoints() == []

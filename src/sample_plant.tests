@@ -1,7 +1,7 @@
 // A small plant for tests. A port's id has three digits: its router, 1 for a source or 2 for a
 // destination, and its number. Numbers 1 to 3 are ordinary, and those from 7 are tie-lines' ends.
 import json
-import ./holds { Terms }
+import ./holds { Mode, Terms }
 import ./ports { Attributes, Port, SavedPort }
 import ./wiring { SentTake, Take, TieLine, Wiring }
 
@@ -75,6 +75,19 @@ pub fn as_sent(takes: [Take]) -> List<SentTake> {
       hold: wanted.hold,
     }
   })
+}
+
+pub fn by_source(source_id: Int, destination_id: Int) -> SentTake {
+  SentTake { source_id, destination_id }
+}
+
+pub fn holding(
+  source_id: Int,
+  destination_id: Int,
+  mode: Mode,
+  reason: holds.Reason? = none,
+) -> SentTake {
+  SentTake { source_id, destination_id, hold: Terms { mode, reason } }
 }
 
 pub fn same_as(other_id: Int, destination_id: Int, hold: Terms? = none) -> SentTake {
