@@ -43,12 +43,25 @@ fn created_id(reply: Reply) -> Int {
   reply.int_at("id")
 }
 
+fn add_router(engineer: TestClient, name: Str) -> Int {
+  created_id(engineer.post("/routers", named(name)))
+}
+
+fn add_panel(engineer: TestClient, name: Str) -> Int {
+  created_id(engineer.post("/panels", named(name)))
+}
+
+// `form` comes from `rule`.
+fn add_rule(engineer: TestClient, panel_id: Int, form: Str) -> Int {
+  created_id(engineer.post("/panels/{panel_id}/rules", form))
+}
+
 // ## Routers
 
 test "an engineer adds routers, each with its own name" {
   with_server(() => {
     chief = log_in("chief")
-    id = created_id(chief.post("/routers", named("Studio")))
+    id = add_router(chief, "Studio")
     expect chief.post("/routers", named("Studio")).text_at("code") == "name_taken"
     expect chief.post("/routers", named("")).status() == 400
     listed = chief.get("/routers")
@@ -66,7 +79,7 @@ fn add_port(engineer: TestClient, router_id: Int, kind: Str, name: Str, attribut
 test "a port has a name of its own, and attributes that an engineer can replace" {
   with_server(() => {
     chief = log_in("chief")
-    studio = created_id(chief.post("/routers", named("Studio")))
+    studio = add_router(chief, "Studio")
     id = created_id(
       add_port(chief, studio, "source", "VTR", `{"hd": true, "tracks": 8, "category": "tape"}`)
     )
@@ -92,7 +105,7 @@ test "a port has a name of its own, and attributes that an engineer can replace"
 test "an attribute that no rule could name or compare is refused" {
   with_server(() => {
     chief = log_in("chief")
-    studio = created_id(chief.post("/routers", named("Studio")))
+    studio = add_router(chief, "Studio")
     refused: List<Str> = [
       `{"name": "x"}`,
       `{"a.b": 1}`,
@@ -160,8 +173,8 @@ fn with_key(name: Str, added: Reply) -> TestClient {
 test "a panel signs in with its key until that's revoked" {
   with_server(() => {
     chief = log_in("chief")
-    id = created_id(chief.post("/panels", named("Studio 1")))
-    other_id = created_id(chief.post("/panels", named("Studio 2")))
+    id = add_panel(chief, "Studio 1")
+    other_id = add_panel(chief, "Studio 2")
     expect chief.post("/panels", named("Studio 1")).text_at("code") == "name_taken"
     expect chief.get("/panels").int_at("items.size") == 2
     expect add_key(chief, id, "just a guess").status() == 403
@@ -175,7 +188,7 @@ test "a panel signs in with its key until that's revoked" {
     expect listed.int_at("items.size") == 2 and not listed.contains(first.text_at("key"))
 
     expect chief.delete("/panels/{other_id}/keys/{first.text_at("id")}").status() == 404
-    expect chief.delete("/panels/{id}/keys/{first.text_at("id")}").status() == 204
+    revoke(chief, id, first)
     expect panel.get("/routers").status() == 401
     expect with_key("panel", second).get("/routers").status() == 200
   })
@@ -185,7 +198,7 @@ test "a panel's key outlasts the engineer who made it" {
   with_server(() => {
     chief = log_in("chief")
     ann_id = chief.post("/engineers", login_of("ann")).text_at("id")
-    id = created_id(chief.post("/panels", named("Studio 1")))
+    id = add_panel(chief, "Studio 1")
     panel = with_key("panel", add_key(log_in("ann"), id, "the password of ann"))
     expect chief.delete("/engineers/{ann_id}").status() == 204
     expect panel.get("/routers").status() == 200
@@ -206,8 +219,8 @@ fn rule(name: Str, forbids: Str) -> Text {
 test "an engineer adds, replaces and removes one panel's rules" {
   with_server(() => {
     chief = log_in("chief")
-    rules = "/panels/{created_id(chief.post("/panels", named("Studio 1")))}/rules"
-    others = "/panels/{created_id(chief.post("/panels", named("Studio 2")))}/rules"
+    rules = "/panels/{add_panel(chief, "Studio 1")}/rules"
+    others = "/panels/{add_panel(chief, "Studio 2")}/rules"
     id = created_id(chief.post(rules, rule("Not on air", no_program_on_air)))
     expect chief.get(rules).text_at("items.0.forbids") == no_program_on_air
     expect chief.get(others).int_at("items.size") == 0
@@ -226,7 +239,7 @@ test "an engineer adds, replaces and removes one panel's rules" {
 test "a rule that can't be read isn't saved" {
   with_server(() => {
     chief = log_in("chief")
-    rules = "/panels/{created_id(chief.post("/panels", named("Studio 1")))}/rules"
+    rules = "/panels/{add_panel(chief, "Studio 1")}/rules"
     id = created_id(chief.post(rules, rule("Not on air", no_program_on_air)))
 
     added = chief.post(rules, rule("Cut short", "source.category ="))
@@ -242,8 +255,8 @@ test "a rule that can't be read isn't saved" {
 test "a name, an attribute or a rule is accepted up to its limit, and no further" {
   with_server(() => {
     chief = log_in("chief")
-    studio = created_id(chief.post("/routers", named("Studio")))
-    rules = "/panels/{created_id(chief.post("/panels", named("Studio 1")))}/rules"
+    studio = add_router(chief, "Studio")
+    rules = "/panels/{add_panel(chief, "Studio 1")}/rules"
     for (extra, status) in [(1, 400), (0, 201)] {
       text = "é".repeat(100 + extra)
       many = Map.of_pairs(List.filled_by(32 + extra, i => ("a{i}", i)))
@@ -263,6 +276,7 @@ data Station {
   chief: TestClient,
   panel: TestClient,
   panel_id: Int,
+  key: Reply,
   rule_id: Int,
   studio: Int,
   program: Int,
@@ -290,16 +304,16 @@ fn add_destination(chief: TestClient, router_id: Int, name: Str, level: Str) -> 
 
 fn build_station() -> Station {
   chief = log_in("chief")
-  studio = created_id(chief.post("/routers", named("Studio")))
-  master = created_id(chief.post("/routers", named("Master")))
-  panel_id = created_id(chief.post("/panels", named("Studio 1")))
+  studio = add_router(chief, "Studio")
+  master = add_router(chief, "Master")
+  panel_id = add_panel(chief, "Studio 1")
+  key = add_key(chief, panel_id)
   Station {
     chief,
-    panel: with_key("panel", add_key(chief, panel_id)),
+    panel: with_key("panel", key),
     panel_id,
-    rule_id: created_id(
-      chief.post("/panels/{panel_id}/rules", rule("Not on air", no_program_on_air))
-    ),
+    key,
+    rule_id: add_rule(chief, panel_id, rule("Not on air", no_program_on_air)),
     studio,
     program: add_source(chief, studio, "PGM", "program"),
     camera: add_source(chief, studio, "CAM", "camera"),
@@ -317,7 +331,7 @@ fn with_station(scene: fn(Station)) { with_server(() => scene(build_station())) 
 
 // It has no rules.
 fn Station.add_free_panel(self, name: Str) -> TestClient {
-  with_key(name, add_key(@chief, created_id(@chief.post("/panels", named(name)))))
+  with_key(name, add_key(@chief, add_panel(@chief, name)))
 }
 
 // POST /takes
@@ -524,9 +538,7 @@ test "a rule about a tie-line's own crosspoint refuses the salvo" {
   with_station(station => {
     Station { chief, panel, camera, monitor, wall, .. } = station
     tie = station.add_tie("TL 1")
-    id = created_id(
-      chief.post("/panels/{station.panel_id}/rules", rule("Stay home", `destination.level = "tie"`))
-    )
+    id = add_rule(chief, station.panel_id, rule("Stay home", `destination.level = "tie"`))
     refused = send_pairs(panel, [(camera, monitor), (camera, wall)])
     expect refused.text_at("error") == `take 1 is forbidden by the rule "Stay home"`
     expect refused.int_at("rule.id") == id and refused.int_at("take.destination_id") == wall
@@ -584,11 +596,11 @@ data MixedPlant {
 fn with_lines(older: Str?, newer: Str?, scene: fn(MixedPlant)) {
   with_server(() => {
     chief = log_in("chief")
-    studio = created_id(chief.post("/routers", named("Studio")))
-    master = created_id(chief.post("/routers", named("Master")))
-    panel_id = created_id(chief.post("/panels", named("Studio 1")))
+    studio = add_router(chief, "Studio")
+    master = add_router(chief, "Master")
+    panel_id = add_panel(chief, "Studio 1")
     forbids = `source.format = "uhd" and destination.format = "hd"`
-    _ = created_id(chief.post("/panels/{panel_id}/rules", rule("No UHD on HD", forbids)))
+    _ = add_rule(chief, panel_id, rule("No UHD on HD", forbids))
     ties = [("TL 1", older), ("TL 2", newer)].map(((name, format)) => {
       leaves = add_in_format(chief, studio, "destination", name, format)
       arrives = add_in_format(chief, master, "source", name, format)
@@ -829,10 +841,10 @@ data OnAir {
 fn with_on_air(scene: fn(OnAir)) {
   with_server(() => {
     chief = log_in("chief")
-    studio = created_id(chief.post("/routers", named("Studio")))
-    master = created_id(chief.post("/routers", named("Master")))
-    mcr_id = created_id(chief.post("/panels", named("MCR")))
-    desk_id = created_id(chief.post("/panels", named("Desk")))
+    studio = add_router(chief, "Studio")
+    master = add_router(chief, "Master")
+    mcr_id = add_panel(chief, "MCR")
+    desk_id = add_panel(chief, "Desk")
     ties = ["TL 1", "TL 2"].map(name => {
       leaves = add_destination(chief, studio, name, "tie")
       arrives = add_source(chief, master, name, "tie")
@@ -942,7 +954,7 @@ test "a held destination isn't moved to another tie-line, and a rule on its take
     expect refusal_in(send_pairs(desk, [(blk, tx)])) == "403 forbidden for take 0"
 
     // A rule stops a panel from placing a hold, but not from releasing one.
-    _ = created_id(chief.post("/panels/{plant.mcr_id}/rules", not_on_air))
+    _ = add_rule(chief, plant.mcr_id, not_on_air)
     expect released(mcr, [tx]) == [tx]
     expect refusal_in(send_take(desk, holding(pgm, tx, :lock))) == "403 forbidden for take 0"
     expect holds_saved() == []
@@ -1091,8 +1103,8 @@ test "a release has 1 to 1,000 ids, and its refusal names the first that was sen
 test "a salvo or a release that's sent again under its key doesn't undo what came after it" {
   with_on_air(plant => {
     OnAir { chief, mcr, blk, tx, .. } = plant
-    (locking, lock) = (mcr.with_header("idempotency-key", "lock"), holding(blk, tx, :lock))
-    freeing = each(mcr, chief).with_header("idempotency-key", "free")
+    (locking, lock) = (under(mcr, "lock"), holding(blk, tx, :lock))
+    freeing = under(each(mcr, chief), "free")
     first = send_take(locking, lock)
     expect released(freeing, [tx]) == [tx]
     expect send_take(locking, lock).body == first.body and holds_saved() == []
@@ -1155,11 +1167,11 @@ data Master {
 fn with_master(scene: fn(Master)) {
   with_server(() => {
     chief = log_in("chief")
-    master = created_id(chief.post("/routers", named("Master")))
-    desk_id = created_id(chief.post("/panels", named("Desk")))
+    master = add_router(chief, "Master")
+    desk_id = add_panel(chief, "Desk")
     scene(Master {
       chief,
-      mcr: with_key("mcr", add_key(chief, created_id(chief.post("/panels", named("MCR"))))),
+      mcr: with_key("mcr", add_key(chief, add_panel(chief, "MCR"))),
       desk: with_key("desk", add_key(chief, desk_id)),
       desk_id,
       blk: add_source(chief, master, "BLK", "test"),
@@ -1260,7 +1272,7 @@ test "the rules judge the source that was found, once every same_as has one" {
     Master { chief, mcr, desk, desk_id, pgm, tx, mon, rec, .. } = plant
     expect send_pairs(mcr, [(pgm, tx)]).status() == 200
     forbids = `source.name = "PGM" and destination.name = "REC"`
-    _ = created_id(chief.post("/panels/{desk_id}/rules", rule("Not on tape", forbids)))
+    _ = add_rule(chief, desk_id, rule("Not on tape", forbids))
 
     refused = send_take(desk, same_as(tx, rec))
     expect refusal_in(refused) == "403 forbidden for take 0"
@@ -1273,7 +1285,7 @@ test "the rules judge the source that was found, once every same_as has one" {
 test "a same_as that's sent again under its key isn't looked up again" {
   with_master(plant => {
     Master { mcr, desk, cam, pgm, tx, mon, .. } = plant
-    retrying = desk.with_header("idempotency-key", "k")
+    retrying = under(desk, "k")
     expect send_pairs(mcr, [(pgm, tx)]).status() == 200
     first = send_take(retrying, same_as(tx, mon))
     expect first.status() == 200 and send_pairs(mcr, [(cam, tx)]).status() == 200
@@ -1428,12 +1440,12 @@ test "a panel that reuses an idempotency key is refused just as an engineer is" 
 test "a repeat must match byte for byte, and the log and the rules go by the names that ports have now" {
   with_server(() => {
     chief = log_in("chief")
-    master = created_id(chief.post("/routers", named("Master")))
+    master = add_router(chief, "Master")
     cam_1 = add_source(chief, master, "CAM 1", "camera")
     cam_2 = add_source(chief, master, "CAM 2", "camera")
     transmitter = add_destination(chief, master, "TX", "transmitter")
-    a_id = created_id(chief.post("/panels", named("A")))
-    b_id = created_id(chief.post("/panels", named("B")))
+    a_id = add_panel(chief, "A")
+    b_id = add_panel(chief, "B")
     (a, b) = (with_key("a", add_key(chief, a_id)), with_key("b", add_key(chief, b_id)))
 
     // A field that's null counts as left out.
@@ -1455,7 +1467,7 @@ test "a repeat must match byte for byte, and the log and the rules go by the nam
     expect crosspoints() == [(cam_2, transmitter)]
 
     // A new rule stops a new call, but not the reply to a repeat.
-    _ = created_id(chief.post("/panels/{a_id}/rules", rule("Locked", "true")))
+    _ = add_rule(chief, a_id, rule("Locked", "true"))
     again = under(a, "cue-1").post("/takes", body)
     expect again.status() == 200 and again.body == first.body
     expect refusal_in(under(a, "cue-2").post("/takes", body)) == "403 forbidden for take 0"
@@ -1489,11 +1501,9 @@ test "a repeat must match byte for byte, and the log and the rules go by the nam
     expect chief.put("/ports/{cam_2}", `{"name": "STUDIO B", "attributes": {}}`).status() == 200
     log = chief.get("/log")
     expect log.int_at("items.size") == 2 and log.text_at("items.0.source") == "STUDIO B"
-    _ = created_id(chief.post("/panels/{b_id}/rules", rule("Old name", `source.name = "CAM 2"`)))
+    _ = add_rule(chief, b_id, rule("Old name", `source.name = "CAM 2"`))
     expect send_pairs(b, [(cam_2, transmitter)]).int_at("changes.size") == 0
-    id = created_id(
-      chief.post("/panels/{b_id}/rules", rule("New name", `source.name = "STUDIO B"`))
-    )
+    id = add_rule(chief, b_id, rule("New name", `source.name = "STUDIO B"`))
     forbidden = send_pairs(b, [(cam_2, transmitter)])
     expect refusal_in(forbidden) == "403 forbidden for take 0" and forbidden.int_at("rule.id") == id
     expect crosspoints() == [(cam_2, transmitter)]
@@ -1574,9 +1584,7 @@ data Trial { chief: TestClient, desks: List<Desk>, expected: Model, entries: Lis
 
 fn Trial.new() -> Trial {
   chief = log_in("chief")
-  for id in 1..=3 {
-    expect created_id(chief.post("/routers", named("Router {id}"))) == id
-  }
+  for id in 1..=3 { expect add_router(chief, "Router {id}") == id }
 
   // The model goes by the ports' ids, which the API doesn't let us choose.
   with db.Pool = db.new_pool(), db.Db = test_db.of_scene() {
@@ -1591,7 +1599,7 @@ fn Trial.new() -> Trial {
   }
 
   desks = ["A", "B"].map(name => {
-    id = created_id(chief.post("/panels", named(name)))
+    id = add_panel(chief, name)
     Desk { id, client: with_key(name, add_key(chief, id)) }
   })
 
@@ -1634,7 +1642,7 @@ fn Trial.check_salvo(edit self, desk_at: Int, takes: [SentTake]) {
     changes.push(planning.Change { destination_id, previous_source_id, source_id })
 
     line = next.lines.first_where(line => line.destination_id == destination_id)
-    end_id = if line is some(used) { next.holders[used.id] } else { destination_id }
+    end_id = if line is some(used) { next.line_users[used.id] } else { destination_id }
     wanted = takes.first_where(wanted => wanted.destination_id == end_id) else panic("it was named")
     found = @expected.source_for(wanted) else panic("it was accepted")
     @entries.push(
@@ -1718,9 +1726,9 @@ fn Trial.rewire(edit self, edit rng: random.Rng) {
   )
   if found is some(at) {
     id = @expected.lines[at].id
-    is_held = @expected.holders.has(id)
-    expect @chief.delete("/tie-lines/{id}").status() == if is_held { 409 } else { 204 }
-    if not is_held { _ = @expected.lines.remove(at) }
+    is_in_use = @expected.line_users.has(id)
+    expect @chief.delete("/tie-lines/{id}").status() == if is_in_use { 409 } else { 204 }
+    if not is_in_use { _ = @expected.lines.remove(at) }
     return
   }
 
@@ -1878,8 +1886,8 @@ fn race<T: Owned>(
   simulate(only: [:slow], () => tasks.all(() => send_pairs(panel, pairs), meanwhile))
 }
 
-// Takes the lock for this long, and then makes the writes in the same transaction.
-fn hold(lock: sql.Statement, time: Duration, writes: [sql.Statement] = []) {
+// Keeps a lock of the database's for this long, and then makes the writes in the same transaction.
+fn keep_db_lock(lock: sql.Statement, time: Duration, writes: [sql.Statement] = []) {
   var database_of_scene = test_db.of_scene()
   database_of_scene.idle_transaction_timeout = none
   with db.Pool = db.new_pool(), db.Db = database_of_scene {
@@ -1891,17 +1899,17 @@ fn hold(lock: sql.Statement, time: Duration, writes: [sql.Statement] = []) {
   }
 }
 
-const hold_time = 2s
+const db_lock_time = 2s
 
 // Holds `first` up at this lock of the database's, and starts `second` while it's waiting there.
 fn overlap<A: Owned, B: Owned>(
   lock: sql.Statement,
   first: concurrent fn() -> A,
   second: concurrent fn() -> B,
-  time: Duration = hold_time,
+  time: Duration = db_lock_time,
 ) -> (A, B) {
   (_, a, b) = tasks.all(
-    () => hold(lock, time),
+    () => keep_db_lock(lock, time),
     () => {
       wait(500ms)
       first()
@@ -1917,7 +1925,7 @@ fn overlap<A: Owned, B: Owned>(
 
 fn Station.forbid_on_air(self, category: Str) {
   forbids = no_program_on_air.replace("program", category)
-  expect @chief.post("/panels/{@panel_id}/rules", rule("No {category}", forbids)).status() == 201
+  _ = add_rule(@chief, @panel_id, rule("No {category}", forbids))
 }
 
 fn Station.set_category(self, source_id: Int, category: Str) {
@@ -1984,7 +1992,7 @@ test "no edit overtakes a salvo that was judged by what it changes" {
     Station { chief, panel, camera, monitor, transmitter, .. } = station
     tie = station.add_tie("TL 1")
     needs_labels = rule("Labeled", `source.category = "" or destination.level = ""`)
-    _ = created_id(chief.post("/panels/{station.panel_id}/rules", needs_labels))
+    _ = add_rule(chief, station.panel_id, needs_labels)
     change = each(Edit.all)
     pairs = if change is :link_destination { [(camera, monitor)] } else { [(camera, transmitter)] }
 
@@ -2025,10 +2033,8 @@ test "once an engineer is told that a key is revoked, no salvo of that key's is 
   set_time_limit(5m)
   with_station(station => {
     Station { chief, panel, camera, monitor, .. } = station
-    keys = "/panels/{station.panel_id}/keys"
-    key_id = chief.get(keys).text_at("items.0.id")
     (sent, entries_then) = race(panel, [(camera, monitor)], () => {
-      expect chief.delete("{keys}/{key_id}").status() == 204
+      revoke(chief, station.panel_id, station.key)
       logged().size
     })
 
@@ -2083,7 +2089,7 @@ test "engineers who edit at once can't pass the limit on rules, or give a port t
     )
     expect last.status() == 201 and extra.text_at("code") == "too_many_rules"
 
-    elsewhere = add_source(chief, created_id(chief.post("/routers", named("Other"))), "TL", "tie")
+    elsewhere = add_source(chief, add_router(chief, "Other"), "TL", "tie")
     (linked, clash) = overlap(
       "lock tie_line in exclusive mode",
       () => link(chief, monitor, black),
@@ -2102,7 +2108,7 @@ test "a salvo that's waiting for one router doesn't use a port that's added to a
       values ({studio}, 'source', 'NEW', '\{"category": "camera"}')
       """
     (_, sent) = tasks.all(
-      () => hold("lock router in exclusive mode", hold_time, [add]),
+      () => keep_db_lock("lock router in exclusive mode", db_lock_time, [add]),
       () => {
         wait(500ms)
         send_pairs(panel, [(next_id, wall)])
@@ -2113,7 +2119,7 @@ test "a salvo that's waiting for one router doesn't use a port that's added to a
   })
 }
 
-// Does what another copy of the server would to put the camera on the wall, over `hold_time`.
+// Does what another copy of the server would to put the camera on the wall, over `db_lock_time`.
 fn Station.switch_elsewhere(self, tie: Tie) {
   switch: sql.Statement = """
     insert into crosspoint values
@@ -2125,7 +2131,7 @@ fn Station.switch_elsewhere(self, tie: Tie) {
     select 99, {@panel_id}, now(), router_id, destination_id, source_id, {@camera}, {@wall}
     from crosspoint where salvo_id = 99
     """
-  hold("select from router order by id for no key update", hold_time, [switch, log])
+  keep_db_lock("select from router order by id for no key update", db_lock_time, [switch, log])
 }
 
 test "a same_as finds a picture that another copy switches while it waits, and locks its router" {
@@ -2134,14 +2140,14 @@ test "a same_as finds a picture that another copy switches while it waits, and l
     (tie, spare) = (station.add_tie("TL 1"), station.add_tie("TL 2"))
     (_, _, sent, shown_then) = tasks.all(
       () => station.switch_elsewhere(tie),
-      () => hold("select from port where id = {transmitter} for update", 2 * hold_time),
+      () => keep_db_lock("select from port where id = {transmitter} for update", 2 * db_lock_time),
       () => {
         wait(500ms)
         send_take(panel, same_as(wall, transmitter))
       },
       () => {
         // The take is now under way, so an edit on the camera's router has to wait for it.
-        wait(hold_time + 1s)
+        wait(db_lock_time + 1s)
         expect station.clear_attributes(station.unlabeled, "AUX").status() == 200
         crosspoints()
       },
@@ -2166,20 +2172,20 @@ test "a same_as that finds it needs an earlier router's lock gives back the one 
       () => station.switch_elsewhere(tie),
       () => {
         wait(250ms)
-        hold("select from router where id = {studio} for no key update", hold_time)
+        keep_db_lock("select from router where id = {studio} for no key update", db_lock_time)
       },
       () => {
         wait(500ms)
         send_take(panel, same_as(wall, transmitter))
       },
       () => {
-        wait(hold_time + 1s)
+        wait(db_lock_time + 1s)
         expect station.clear_attributes(black, "BLACK").status() == 200
         expect crosspoints().size == 2
         Clock.monotonic()
       },
     )
-    expect sent.int_at("changes.size") == 2 and edited_at - began < 2 * hold_time
+    expect sent.int_at("changes.size") == 2 and edited_at - began < 2 * db_lock_time
   })
 }
 
@@ -2204,7 +2210,7 @@ test "no edit to the source that a same_as found overtakes its salvo" {
 test "a salvo that's sent again under its key isn't applied again" {
   with_station(station => {
     Station { panel, program, camera, monitor, .. } = station
-    retrying = panel.with_header("idempotency-key", "first")
+    retrying = under(panel, "first")
     first = send_pairs(retrying, [(program, monitor)])
     _ = send_pairs(panel, [(camera, monitor)])
     expect send_pairs(retrying, [(program, monitor)]).body == first.body
@@ -2217,7 +2223,7 @@ test "whatever fails during a salvo, it's applied and logged whole or not at all
   with_station(station => {
     Station { camera, monitor, wall, .. } = station
     tie = station.add_tie("TL 1")
-    panel = station.panel.with_header("idempotency-key", "k")
+    panel = under(station.panel, "k")
     pairs = [(camera, monitor), (camera, wall)]
     whole = [(camera, monitor), (tie.arrives, wall), (camera, tie.leaves)]
 
@@ -2242,7 +2248,7 @@ fn Station.during_backlog<A: Owned, B: Owned>(
   lock: sql.Statement = "select from port where id = {@monitor} for update"
   began = Clock.monotonic()
   (a, (b, ended)) = overlap(lock, calls, () => (meanwhile(), Clock.monotonic()))
-  (a, b, ended - began < hold_time)
+  (a, b, ended - began < db_lock_time)
 }
 
 test "64 calls at once from one panel are all served, and don't hold up another router's take" {
@@ -2261,15 +2267,13 @@ test "64 calls at once from one panel are all served, and don't hold up another 
 test "revoking a key waits only for the salvo that's under way, and stops those that are waiting" {
   with_station(station => {
     Station { chief, panel, program, camera, monitor, .. } = station
-    keys = "/panels/{station.panel_id}/keys"
-    key_id = chief.get(keys).text_at("items.0.id")
     (statuses, logged_then, _) = station.during_backlog(
       () => tasks.map_index(
         64,
         i => send_pairs(panel, [([program, camera][i % 2], monitor)]).status(),
       ),
       () => {
-        expect chief.delete("{keys}/{key_id}").status() == 204
+        revoke(chief, station.panel_id, station.key)
         logged()
       },
     )
@@ -2288,13 +2292,13 @@ fn Station.backlog(self, sharing: Sharing) -> List<(TestClient, SentTake)> {
   List.filled_by(20, i => match sharing {
     :key => (@panel, on_studio)
     :panel => {
-      booth = created_id(@chief.post("/routers", named("Booth {i}")))
+      booth = add_router(@chief, "Booth {i}")
       source_id = add_source(@chief, booth, "CAM", "camera")
       destination_id = add_destination(@chief, booth, "MON", "monitor")
       (with_key("key {i}", add_key(@chief, @panel_id)), by_source(source_id, destination_id))
     }
     :router => (@add_free_panel("Panel {i}"), on_studio)
-    :idempotency_key => (@panel.with_header("idempotency-key", "same"), on_studio)
+    :idempotency_key => (under(@panel, "same"), on_studio)
   })
 }
 
@@ -2307,11 +2311,7 @@ test "whatever calls are waiting for, they hold up nobody who isn't waiting for 
     other = station.add_free_panel("MCR")
 
     // This key's only call is waiting too.
-    doomed_id = if sharing is :router {
-      created_id(chief.post("/panels", named("Doomed")))
-    } else {
-      station.panel_id
-    }
+    doomed_id = if sharing is :router { add_panel(chief, "Doomed") } else { station.panel_id }
 
     doomed = add_key(chief, doomed_id)
     ((first, statuses, revoked), _, was_prompt) = station.during_backlog(
@@ -2330,7 +2330,7 @@ test "whatever calls are waiting for, they hold up nobody who isn't waiting for 
       () => {
         expect send_pairs(other, [(black, wall)]).status() == 200
         expect other.get("/routers/{master}/crosspoints").status() == 200
-        expect chief.delete("/panels/{doomed_id}/keys/{doomed.text_at("id")}").status() == 204
+        revoke(chief, doomed_id, doomed)
       },
     )
     expect was_prompt
@@ -2347,9 +2347,7 @@ test "a salvo that's waiting its turn is held to a rule that's saved meanwhile" 
         i => send_pairs(panel, [([program, camera][i % 2], monitor)]).status(),
       ),
       () => {
-        _ = created_id(
-          station.chief.post("/panels/{station.panel_id}/rules", rule("Locked", "true"))
-        )
+        _ = add_rule(station.chief, station.panel_id, rule("Locked", "true"))
         logged()
       },
     )
@@ -2361,7 +2359,7 @@ test "a salvo that's waiting its turn is held to a rule that's saved meanwhile" 
 test "a panel's calls beyond 64 get 429, by any of its keys, and can be sent again" {
   with_station(station => {
     Station { chief, panel, camera, monitor, black, wall, .. } = station
-    extra = with_key("extra", add_key(chief, station.panel_id)).with_header("idempotency-key", "k")
+    extra = under(with_key("extra", add_key(chief, station.panel_id)), "k")
     (statuses, refused, was_prompt) = station.during_backlog(
       () => tasks.map_index(64, _ => send_pairs(panel, [(camera, monitor)]).status()),
       () => send_pairs(extra, [(black, wall)]),
@@ -2378,8 +2376,8 @@ test "a salvo has 30 s once it's its turn, however long it waited for that" {
   with_station(station => {
     Station { panel, camera, monitor, black, wall, .. } = station
     (_, _, stuck, next) = tasks.all(
-      () => hold("select from port where id = {monitor} for update", 40s),
-      () => hold("select from port where id = {wall} for update", 50s),
+      () => keep_db_lock("select from port where id = {monitor} for update", 40s),
+      () => keep_db_lock("select from port where id = {wall} for update", 50s),
       () => {
         wait(1s)
         send_pairs(panel, [(camera, monitor)]).status()
@@ -2400,12 +2398,12 @@ test "calls that wait for the router of a source that they found hold up nobody 
     Station { chief, panel, studio, program, camera, monitor, black, wall, .. } = station
     other = station.add_free_panel("MCR")
     booths = List.filled_by(20, i => {
-      booth = created_id(chief.post("/routers", named("Booth {i}")))
+      booth = add_router(chief, "Booth {i}")
       leaves = add_destination(chief, studio, "TL {i}", "tie")
       _ = created_id(link(chief, leaves, add_source(chief, booth, "TL", "tie")))
       shown = add_destination(chief, booth, "MON", "monitor")
       expect send_pairs(panel, [(camera, shown)]).status() == 200
-      panel_id = created_id(chief.post("/panels", named("Booth {i}")))
+      panel_id = add_panel(chief, "Booth {i}")
       (panel_id, add_key(chief, panel_id), same_as(shown, shown))
     })
 
@@ -2420,7 +2418,7 @@ test "calls that wait for the router of a source that they found hold up nobody 
       () => {
         expect send_pairs(other, [(black, wall)]).status() == 200
         (doomed_id, doomed, _) = booths[0]
-        expect chief.delete("/panels/{doomed_id}/keys/{doomed.text_at("id")}").status() == 204
+        revoke(chief, doomed_id, doomed)
       },
     )
     expect was_prompt and statuses == [401] + List.filled(19, 200)
@@ -2432,7 +2430,7 @@ test "a same_as that's waiting doesn't hold up the router that the picture comes
     OnAir { chief, mcr, desk, studio, cam, pgm, master, blk, tx, mon, newer, .. } = plant
     booth = add_destination(chief, studio, "BOOTH", "monitor")
     rec = add_destination(chief, master, "REC", "tape")
-    other = with_key("other", add_key(chief, created_id(chief.post("/panels", named("Other")))))
+    other = with_key("other", add_key(chief, add_panel(chief, "Other")))
     expect send_pairs(mcr, [(pgm, tx)]).status() == 200
     (statuses, shown_then) = overlap(
       "select from port where id = {rec} for update",
@@ -2481,8 +2479,8 @@ test "a same_as keeps its place, even if the picture moves to another router whi
 data Booth { router_id: Int, camera: Int, monitor: Int, panel_id: Int, key: Reply }
 
 fn add_booth(chief: TestClient, name: Str) -> Booth {
-  router_id = created_id(chief.post("/routers", named(name)))
-  panel_id = created_id(chief.post("/panels", named(name)))
+  router_id = add_router(chief, name)
+  panel_id = add_panel(chief, name)
   Booth {
     router_id,
     camera: add_source(chief, router_id, "CAM", "camera"),
@@ -2507,7 +2505,7 @@ fn Station.expect_no_hold_up<T: Owned>(
   (answers, _) = overlap(locks, calls, () => {
     expect other.take_camera().status() == 200
     revoke(@chief, other.panel_id, other.key)
-    expect Clock.monotonic() - began < hold_time
+    expect Clock.monotonic() - began < db_lock_time
   })
 
   answers
@@ -2660,7 +2658,7 @@ fn Station.with_no_seat(self, scene: concurrent fn()) {
     salvos_elsewhere(booths),
     () => tasks.map(booths, booth => booth.take_camera().status()),
     scene,
-    time: 3 * hold_time,
+    time: 3 * db_lock_time,
   )
   expect statuses == List.filled(9, 200)
 }
@@ -2673,7 +2671,7 @@ test "a call that finds no seat waits only for its own router" {
       () => send_pairs(station.panel, [(station.black, station.wall)]).status(),
       () => station.clear_attributes(station.transmitter, "TX 1").status(),
     )
-    expect (sent, edited) == (200, 200) and Clock.monotonic() - began < hold_time + 500ms
+    expect (sent, edited) == (200, 200) and Clock.monotonic() - began < db_lock_time + 500ms
   }))
 }
 
@@ -2687,7 +2685,7 @@ test "an edit or a revocation that finds no seat still goes ahead of a backlog" 
         send_pairs(panel, [(if i == 0 { camera } else { program }, monitor)]).status()
       }),
       () => match kind {
-        0 => chief.delete("{own}/keys/{chief.get("{own}/keys").text_at("items.0.id")}")
+        0 => chief.delete("{own}/keys/{station.key.text_at("id")}")
         1 => chief.post("{own}/rules", rule("Locked", "true"))
         else => station.clear_attributes(monitor, "MON")
       },
@@ -2706,7 +2704,7 @@ test "a key is revoked at once, though its take is waiting for another copy's sa
       () => booth.take_camera(),
       () => {
         revoke(station.chief, booth.panel_id, booth.key)
-        expect Clock.monotonic() - began < hold_time
+        expect Clock.monotonic() - began < db_lock_time
       },
     )
     expect sent.status() == 401 and logged() == []
@@ -2732,7 +2730,7 @@ test "when ten panels protect one destination at once, one gets it" {
   with_on_air(plant => {
     OnAir { chief, master, tx, .. } = plant
     rivals = List.filled_by(10, i => {
-      id = created_id(chief.post("/panels", named("Panel {i}")))
+      id = add_panel(chief, "Panel {i}")
       (with_key("panel {i}", add_key(chief, id)), add_source(chief, master, "VTR {i}", "tape"))
     })
 
@@ -2759,7 +2757,7 @@ test "salvos that were already waiting are stopped by a hold that's placed ahead
   })
 }
 
-// An engineer's calls don't wait in a salvo's lines, so only the router's lock keeps these apart.
+// An engineer's calls don't wait in a salvo's queues, so only the router's lock keeps these apart.
 test "neither a tie-line nor a release overtakes a hold that's being placed or changed" {
   with_on_air(plant => {
     OnAir { chief, mcr, cam, blk, mon, .. } = plant
@@ -2825,8 +2823,7 @@ test "a release that's waiting frees nothing once its key is revoked" {
         () => release(with_key("doomed", doomed), [wall]).status(),
         () => {
           wait(200ms)
-          expect chief.delete("/panels/{station.panel_id}/keys/{doomed.text_at("id")}").status()
-            == 204
+          revoke(chief, station.panel_id, doomed)
         },
       ),
     )
@@ -2868,7 +2865,7 @@ test "whatever fails, holds are placed or released with their entries, all or no
     is_release = each(false, true)
     if is_release { expect send_salvo(station.panel, takes).status() == 200 }
 
-    panel = station.panel.with_header("idempotency-key", "k")
+    panel = under(station.panel, "k")
     (before, after) = if is_release { ((2, 2, 2), (2, 0, 4)) } else { ((0, 0, 0), (2, 2, 2)) }
     sent = simulate(() => place_or_release(panel, takes, is_release))
     expect row_counts() == after or (row_counts() == before and sent.end is not :status(200))
@@ -3105,8 +3102,7 @@ test "only an engineer reviews and edits, and only a panel routes" {
       }
     }
 
-    key_id = chief.get("{own}/keys").text_at("items.0.id")
-    expect chief.delete("{own}/keys/{key_id}").status() == 204
+    revoke(chief, station.panel_id, station.key)
     for caller in [chief, panel, anonymous()] {
       expect send_pairs(caller, [(camera, monitor)]).status() == 401
       expect send_take(caller, by_source(camera, monitor)).status() == 401

@@ -1,5 +1,5 @@
 // A slow, plain version of the documented rules for salvos and holds, on sample_plant.tests' ports.
-// It calls none of the program's code, and unlike that code, it records who holds each tie-line.
+// It calls none of the program's code, and unlike that code, it records who uses each tie-line.
 import random
 import ./holds { Mode, Terms }
 import ./sample_plant { sample_lines, sample_port_ids }
@@ -22,13 +22,13 @@ pub data Fault { code: Text, position: Int, rule_at: Int? = none, checked: PortP
 
 pub data Holding { panel_id: Int, terms: Terms }
 
-// `labels` has each source's category and each destination's level, and `holders` has the
+// `labels` has each source's category and each destination's level, and `line_users` has the
 // destination that each tie-line is feeding, by the line's id. `held` has each destination's hold,
 // and `history` has a text for each entry, oldest first.
 pub data Model {
   labels: Map<Int, Text>,
   lines: List<TieLine> = sample_lines,
-  holders: Map<Int, Int> = Map(),
+  line_users: Map<Int, Int> = Map(),
   crosspoints: Map<Int, Int> = Map(),
   held: Map<Int, Holding> = Map(),
   history: List<Text> = [],
@@ -72,7 +72,7 @@ pub fn Model.after(self, panel_id: Int, bans: [Ban], sent: [SentTake]) -> Model 
 
 // The source that's seen at this destination.
 pub fn Model.picture(self, id: Int) -> Int? {
-  line = @lines.first_where(line => @holders.get(line.id) == id)
+  line = @lines.first_where(line => @line_users.get(line.id) == id)
   @crosspoints.get(line?.destination_id else id)
 }
 
@@ -87,7 +87,7 @@ fn Model.note(edit self, action: Str, id: Int, engineer: Str) {
 
 fn Model.is_stopped(self, panel_id: Int, bans: [Ban], wanted: Take) -> Bool {
   holding = @held.get(wanted.destination_id) else return false
-  line = @lines.first_where(line => @holders.get(line.id) == wanted.destination_id)
+  line = @lines.first_where(line => @line_users.get(line.id) == wanted.destination_id)
   shown = @crosspoints[line?.destination_id else wanted.destination_id]
   disturbs = shown != wanted.source_id or (line is some(used) and not @suits(bans, used, wanted))
   if not disturbs {
@@ -126,8 +126,8 @@ pub fn Model.release(edit self, panel_id: Int?, ids: [Int]) -> List<Int> {
 
 fn Model.routed(self, bans: [Ban], takes: [Take]) -> Model {
   var next = copy self
-  next.holders.retain((id, holder) => {
-    wanted = takes.first_where(other => other.destination_id == holder) else return true
+  next.line_users.retain((id, user) => {
+    wanted = takes.first_where(other => other.destination_id == user) else return true
     @lines.any(line => line.id == id and links(line, wanted) and @suits(bans, line, wanted))
   })
 
@@ -200,10 +200,10 @@ fn Model.suits(self, bans: [Ban], line: TieLine, wanted: Take) -> Bool {
 fn Model.route(edit self, bans: [Ban], wanted: Take) -> List<PortPair>? {
   if wanted.source_id / 100 == wanted.destination_id / 100 { return [own_ports(wanted)] }
 
-  kept = @lines.first_where(line => @holders.get(line.id) == wanted.destination_id)
-  spare = @lines.filter(line => links(line, wanted) and not @holders.has(line.id))
+  kept = @lines.first_where(line => @line_users.get(line.id) == wanted.destination_id)
+  spare = @lines.filter(line => links(line, wanted) and not @line_users.has(line.id))
   line = try (kept else spare.min_by(line => (not @suits(bans, line, wanted), line.id)))
-  @holders[line.id] = wanted.destination_id
+  @line_users[line.id] = wanted.destination_id
   by_way_of(line, wanted)
 }
 
@@ -213,7 +213,7 @@ pub fn Model.objection_to(self, destination_id: Int, source_id: Int) -> Str? {
     return "port_taken"
   }
 
-  is_in_use = @holders.values().has(destination_id) or @crosspoints.values().has(source_id)
+  is_in_use = @line_users.values().has(destination_id) or @crosspoints.values().has(source_id)
   if is_in_use { "in_use" } else if @held.has(destination_id) { "held" } else { none }
 }
 
