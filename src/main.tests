@@ -2531,7 +2531,7 @@ test "60 edits that wait for a salvo hold up neither other routers nor a revocat
       () => tasks.all(
         () => send_pairs(panel, [(camera, monitor)]).status(),
         () => tasks.map(ids, id => {
-          wait(100ms)
+          wait(300ms)  // On a new connection, the salvo needs over 100 ms to get its locks.
           (station.clear_attributes(id, "New {id}").status(), logged().has((camera, monitor)))
         }),
       ),
@@ -2681,7 +2681,7 @@ test "an edit or a revocation that finds no seat still goes ahead of a backlog" 
     (own, kind) = ("/panels/{station.panel_id}", each(0..3))
     (statuses, edited, _) = station.during_backlog(
       () => tasks.map_index(8, i => {
-        wait(10ms * i)
+        wait(50ms * i)  // The first has to arrive first, even if it needs a new connection.
         send_pairs(panel, [(if i == 0 { camera } else { program }, monitor)]).status()
       }),
       () => match kind {
