@@ -271,7 +271,8 @@ test "a name, an attribute or a rule is accepted up to its limit, and no further
 
 // ## Salvos
 
-// Two routers, and a panel that may not put a program on a transmitter. The Ints are ids.
+// Two routers, each followed by its ports, with no tie-lines yet. The panel may not put a program
+// on a transmitter, and `key` is the reply that gave it its key. The Ints are ids.
 data Station {
   chief: TestClient,
   panel: TestClient,
@@ -332,6 +333,16 @@ fn with_station(scene: fn(Station)) { with_server(() => scene(build_station())) 
 // It has no rules.
 fn Station.add_free_panel(self, name: Str) -> TestClient {
   with_key(name, add_key(@chief, add_panel(@chief, name)))
+}
+
+// Neither has any rules.
+data TwoPanels { mcr: TestClient, mcr_id: Int, desk: TestClient, desk_id: Int }
+
+fn Station.add_two_panels(self) -> TwoPanels {
+  (mcr_id, desk_id) = (add_panel(@chief, "MCR"), add_panel(@chief, "Desk"))
+  mcr = with_key("mcr", add_key(@chief, mcr_id))
+  desk = with_key("desk", add_key(@chief, desk_id))
+  TwoPanels { mcr, mcr_id, desk, desk_id }
 }
 
 // POST /takes
@@ -497,6 +508,9 @@ fn Station.add_tie(self, name: Str) -> Tie {
     (add_destination(@chief, @studio, name, "tie"), add_source(@chief, @master, name, "tie"))
   Tie { id: created_id(link(@chief, leaves, arrives)), leaves, arrives }
 }
+
+// The older is first.
+fn Station.add_two_ties(self) -> (Tie, Tie) { (@add_tie("TL 1"), @add_tie("TL 2")) }
 
 test "a take that spans routers holds a tie-line until its destination takes another source" {
   with_station(station => {
@@ -820,56 +834,6 @@ test "a panel sees what each destination shows, even through a tie-line" {
 
 // ## Holds
 
-// Two lines lead from the studio to master control, and neither panel has any rules.
-data OnAir {
-  chief: TestClient,
-  mcr: TestClient,
-  mcr_id: Int,
-  desk: TestClient,
-  desk_id: Int,
-  studio: Int,
-  cam: Int,
-  pgm: Int,
-  master: Int,
-  blk: Int,
-  tx: Int,
-  mon: Int,
-  older: Tie,
-  newer: Tie,
-}
-
-fn with_on_air(scene: fn(OnAir)) {
-  with_server(() => {
-    chief = log_in("chief")
-    studio = add_router(chief, "Studio")
-    master = add_router(chief, "Master")
-    mcr_id = add_panel(chief, "MCR")
-    desk_id = add_panel(chief, "Desk")
-    ties = ["TL 1", "TL 2"].map(name => {
-      leaves = add_destination(chief, studio, name, "tie")
-      arrives = add_source(chief, master, name, "tie")
-      Tie { id: created_id(link(chief, leaves, arrives)), leaves, arrives }
-    })
-
-    scene(OnAir {
-      chief,
-      mcr: with_key("mcr", add_key(chief, mcr_id)),
-      mcr_id,
-      desk: with_key("desk", add_key(chief, desk_id)),
-      desk_id,
-      studio,
-      cam: add_source(chief, studio, "CAM", "camera"),
-      pgm: add_source(chief, studio, "PGM", "program"),
-      master,
-      blk: add_source(chief, master, "BLK", "test"),
-      tx: add_destination(chief, master, "TX", "transmitter"),
-      mon: add_destination(chief, master, "MON", "monitor"),
-      older: ties[0],
-      newer: ties[1],
-    })
-  })
-}
-
 fn release(caller: TestClient, ids: [Int]) -> Reply {
   caller.post("/releases", json.object().put("destination_ids", ids).finish())
 }
@@ -888,95 +852,112 @@ fn holds_saved() -> List<Text> {
 }
 
 // Returns one field of each entry that this search finds, as JSON, newest first.
-fn OnAir.history(self, field: Str, search: Str = "") -> Text {
+fn Station.history(self, field: Str, search: Str = "") -> Text {
   page = @chief.get("/hold-log?{search}")
   List.filled_by(page.int_at("items.size"), i => page.json_at("items.{i}.{field}")).join(" ")
 }
 
 test "only its holder disturbs a protected destination, and the hold stays" {
-  with_on_air(plant => {
-    OnAir { mcr, mcr_id, desk, cam, pgm, blk, tx, mon, older, .. } = plant
-    expect send_take(mcr, holding(pgm, tx, :protect, "News")).int_at("changes.size") == 2
+  with_station(station => {
+    Station { program, camera, black, wall, transmitter, .. } = station
+    TwoPanels { mcr, mcr_id, desk, .. } = station.add_two_panels()
+    (older, _) = station.add_two_ties()
+    expect send_take(mcr, holding(program, transmitter, :protect, "News")).int_at("changes.size")
+      == 2
 
-    refused = send_pairs(desk, [(blk, mon), (cam, tx)])
+    refused = send_pairs(desk, [(black, wall), (camera, transmitter)])
     expect refusal_in(refused) == "409 held for take 1"
     expect refused.text_at("hold.panel") == "MCR" and refused.text_at("hold.reason") == "News"
-    expect crosspoints() == [(pgm, older.leaves), (older.arrives, tx)]
+    expect crosspoints() == [(older.arrives, transmitter), (program, older.leaves)]
 
-    expect send_pairs(desk, [(pgm, tx)]).int_at("changes.size") == 0
-    expect refusal_in(send_take(desk, holding(pgm, tx, each(Mode.all)))) == "409 held for take 0"
-    expect send_pairs(mcr, [(cam, tx)]).int_at("changes.size") == 1
-    expect holds_saved() == ["{tx} {mcr_id} protect News"]
-    expect desk.get("/routers/{plant.master}/crosspoints").json_at("items.0.hold")
+    expect send_pairs(desk, [(program, transmitter)]).int_at("changes.size") == 0
+    expect refusal_in(send_take(desk, holding(program, transmitter, each(Mode.all))))
+      == "409 held for take 0"
+    expect send_pairs(mcr, [(camera, transmitter)]).int_at("changes.size") == 1
+    expect holds_saved() == ["{transmitter} {mcr_id} protect News"]
+    expect desk.get("/routers/{station.master}/crosspoints").json_at("items.0.hold")
       == refused.json_at("hold")
   })
 }
 
 test "a lock stops even its holder, until it's changed by a take that disturbs nothing" {
-  with_on_air(plant => {
-    OnAir { mcr, desk, cam, pgm, blk, tx, .. } = plant
+  with_station(station => {
+    Station { program, camera, black, transmitter, .. } = station
+    TwoPanels { mcr, desk, .. } = station.add_two_panels()
+    _ = station.add_two_ties()
     for _ in 0..2 {
-      expect send_take(mcr, holding(pgm, tx, :lock)).status() == 200
+      expect send_take(mcr, holding(program, transmitter, :lock)).status() == 200
     }
 
-    refused = send_pairs(mcr, [(cam, tx)])
+    refused = send_pairs(mcr, [(camera, transmitter)])
     expect refusal_in(refused) == "409 held for take 0"
-    expect refusal_in(send_take(mcr, holding(cam, tx, :protect))) == "409 held for take 0"
+    expect refusal_in(send_take(mcr, holding(camera, transmitter, :protect)))
+      == "409 held for take 0"
 
     wait(1h)
-    expect send_take(mcr, holding(pgm, tx, :protect)).int_at("changes.size") == 0
-    expect send_pairs(desk, [(blk, tx)]).text_at("hold.since") == refused.text_at("hold.since")
-    expect send_pairs(mcr, [(cam, tx)]).status() == 200
-    expect logged().size == 3 and plant.history("action") == `"changed" "placed"`
+    expect send_take(mcr, holding(program, transmitter, :protect)).int_at("changes.size") == 0
+    expect send_pairs(desk, [(black, transmitter)]).text_at("hold.since")
+      == refused.text_at("hold.since")
+    expect send_pairs(mcr, [(camera, transmitter)]).status() == 200
+    expect logged().size == 3 and station.history("action") == `"changed" "placed"`
   })
 }
 
 test "a hold is the panel's by any key, and a take that replaces it is judged by the old one" {
-  with_on_air(plant => {
-    OnAir { chief, mcr, mcr_id, pgm, blk, tx, .. } = plant
-    expect send_take(mcr, holding(pgm, tx, :protect, "News")).status() == 200
+  with_station(station => {
+    Station { chief, program, black, transmitter, .. } = station
+    TwoPanels { mcr, mcr_id, .. } = station.add_two_panels()
+    _ = station.add_two_ties()
+    expect send_take(mcr, holding(program, transmitter, :protect, "News")).status() == 200
     spare = with_key("spare", add_key(chief, mcr_id))
-    expect send_take(spare, holding(blk, tx, :lock)).int_at("changes.size") == 1
-    expect holds_saved() == ["{tx} {mcr_id} lock"]
+    expect send_take(spare, holding(black, transmitter, :lock)).int_at("changes.size") == 1
+    expect holds_saved() == ["{transmitter} {mcr_id} lock"]
   })
 }
 
 test "a held destination isn't moved to another tie-line, and a rule on its take comes first" {
-  with_on_air(plant => {
-    OnAir { chief, mcr, desk, desk_id, pgm, blk, tx, .. } = plant
-    expect send_take(mcr, holding(pgm, tx, :protect)).status() == 200
+  with_station(station => {
+    Station { chief, program, black, transmitter, .. } = station
+    TwoPanels { mcr, mcr_id, desk, desk_id } = station.add_two_panels()
+    _ = station.add_two_ties()
+    expect send_take(mcr, holding(program, transmitter, :protect)).status() == 200
     rules = "/panels/{desk_id}/rules"
     id = created_id(chief.post(rules, rule("Not by TL 1", `source.name = "TL 1"`)))
-    expect refusal_in(send_pairs(desk, [(pgm, tx)])) == "409 held for take 0"
+    expect refusal_in(send_pairs(desk, [(program, transmitter)])) == "409 held for take 0"
 
-    not_on_air = rule("Not on air", `destination.name = "TX"`)
+    not_on_air = rule("Not on air", `destination.name = "TX 1"`)
     expect chief.put("{rules}/{id}", not_on_air).status() == 200
-    expect refusal_in(send_pairs(desk, [(blk, tx)])) == "403 forbidden for take 0"
+    expect refusal_in(send_pairs(desk, [(black, transmitter)])) == "403 forbidden for take 0"
 
     // A rule stops a panel from placing a hold, but not from releasing one.
-    _ = add_rule(chief, plant.mcr_id, not_on_air)
-    expect released(mcr, [tx]) == [tx]
-    expect refusal_in(send_take(desk, holding(pgm, tx, :lock))) == "403 forbidden for take 0"
+    _ = add_rule(chief, mcr_id, not_on_air)
+    expect released(mcr, [transmitter]) == [transmitter]
+    expect refusal_in(send_take(desk, holding(program, transmitter, :lock)))
+      == "403 forbidden for take 0"
     expect holds_saved() == []
   })
 }
 
 test "a refused salvo places no hold, and a hold is reported before a lack of tie-lines" {
-  with_on_air(plant => {
-    OnAir { chief, mcr, desk, cam, pgm, blk, tx, mon, newer, .. } = plant
+  with_station(station => {
+    Station { chief, program, camera, black, wall, transmitter, .. } = station
+    TwoPanels { mcr, desk, .. } = station.add_two_panels()
+    (_, newer) = station.add_two_ties()
     expect chief.delete("/tie-lines/{newer.id}").status() == 204
-    takes = [holding(pgm, tx, :lock), by_source(cam, mon)]
+    takes = [holding(program, transmitter, :lock), by_source(camera, wall)]
     expect refusal_in(send_salvo(mcr, takes)) == "409 no_free_tie_line for take 1"
-    expect holds_saved() == [] and plant.history("action") == ""
+    expect holds_saved() == [] and station.history("action") == ""
 
-    expect send_take(mcr, holding(pgm, tx, :lock)).status() == 200
-    expect refusal_in(send_pairs(desk, [(cam, mon), (each(cam, blk), tx)])) == "409 held for take 1"
+    expect send_take(mcr, holding(program, transmitter, :lock)).status() == 200
+    expect refusal_in(send_pairs(desk, [(camera, wall), (each(camera, black), transmitter)]))
+      == "409 held for take 1"
   })
 }
 
 test "a hold needs a known mode, and any reason has 1 to 100 characters" {
-  with_on_air(plant => {
-    OnAir { mcr, mcr_id, blk, tx, .. } = plant
+  with_station(station => {
+    Station { black, transmitter, .. } = station
+    TwoPanels { mcr, mcr_id, .. } = station.add_two_panels()
     longest = "📺".repeat(100)
     cases: List<(Text, Int)> = [
       (`{}`, 400),
@@ -988,11 +969,11 @@ test "a hold needs a known mode, and any reason has 1 to 100 characters" {
     ]
     for (terms, status) in cases {
       expect crosspoints() == []
-      body = "\{\"source_id\": {blk}, \"destination_id\": {tx}, \"hold\": {terms}}"
+      body = "\{\"source_id\": {black}, \"destination_id\": {transmitter}, \"hold\": {terms}}"
       expect (terms, Int(mcr.post("/takes", body).status())) == (terms, status)
     }
 
-    expect holds_saved() == ["{tx} {mcr_id} lock {longest}"]
+    expect holds_saved() == ["{transmitter} {mcr_id} lock {longest}"]
   })
 }
 
@@ -1001,54 +982,59 @@ fn held_ids(page: Reply) -> List<Int> {
 }
 
 test "panels and engineers see the holds, in a list and on the crosspoints" {
-  with_on_air(plant => {
-    OnAir { chief, mcr, mcr_id, desk, studio, cam, master, blk, tx, mon, .. } = plant
+  with_station(station => {
+    Station { chief, studio, camera, master, black, wall, transmitter, .. } = station
+    TwoPanels { mcr, mcr_id, desk, desk_id } = station.add_two_panels()
+    _ = station.add_two_ties()
     booth = add_destination(chief, studio, "BOOTH", "monitor")
-    expect send_salvo(mcr, [holding(cam, booth, :protect), holding(cam, tx, :lock)]).status() == 200
-    expect send_pairs(desk, [(blk, mon)]).status() == 200
+    expect send_salvo(mcr, [holding(camera, booth, :protect), holding(camera, wall, :lock)])
+        .status()
+      == 200
+    expect send_pairs(desk, [(black, transmitter)]).status() == 200
     shown = desk.get("/routers/{master}/crosspoints")
     since = shown.text_at("items.0.hold.since")
     expect since.starts_with("2027-03-01T09:00") and shown.json_at("items.1.hold") == "null"
 
-    expect send_take(desk, holding(blk, mon, :protect)).status() == 200
+    expect send_take(desk, holding(black, transmitter, :protect)).status() == 200
     for caller in [chief, desk] {
       first = caller.get("/holds?limit=2")
       expect first.json_at("items.0") == shown.json_at("items.0.hold")
       expect first.json_at("items.0") == """
-        \{"destination_id":{tx},"panel_id":{mcr_id},"panel":"MCR","mode":"lock","reason":null,"since":"{since}"}
+        \{"destination_id":{wall},"panel_id":{mcr_id},"panel":"MCR","mode":"lock","reason":null,"since":"{since}"}
         """
-      expect held_ids(first) == [tx, mon]
+      expect held_ids(first) == [wall, transmitter]
       expect held_ids(caller.get("/holds?after={first.text_at("next")}")) == [booth]
-      expect held_ids(caller.get("/holds?panel_id={mcr_id}")) == [tx, booth]
-      expect held_ids(caller.get("/holds?router_id={master}")) == [tx, mon]
-      expect held_ids(caller.get("/holds?router_id={studio}&panel_id={plant.desk_id}")) == []
+      expect held_ids(caller.get("/holds?panel_id={mcr_id}")) == [wall, booth]
+      expect held_ids(caller.get("/holds?router_id={master}")) == [wall, transmitter]
+      expect held_ids(caller.get("/holds?router_id={studio}&panel_id={desk_id}")) == []
     }
   })
 }
 
 test "the history has each new mode or reason, and can be searched a page at a time" {
-  with_on_air(plant => {
-    OnAir { chief, mcr, mcr_id, desk, desk_id, blk, tx, mon, .. } = plant
-    first = send_take(mcr, holding(blk, tx, :lock, "News")).int_at("salvo_id")
+  with_station(station => {
+    Station { chief, black, wall, transmitter, .. } = station
+    TwoPanels { mcr, mcr_id, desk, desk_id } = station.add_two_panels()
+    first = send_take(mcr, holding(black, wall, :lock, "News")).int_at("salvo_id")
     wait(1h)
-    expect send_take(desk, holding(blk, mon, :protect)).status() == 200
-    expect send_take(mcr, holding(blk, tx, :lock, "News")).status() == 200
-    last = send_take(mcr, holding(blk, tx, :lock, "Sport")).int_at("salvo_id")
+    expect send_take(desk, holding(black, transmitter, :protect)).status() == 200
+    expect send_take(mcr, holding(black, wall, :lock, "News")).status() == 200
+    last = send_take(mcr, holding(black, wall, :lock, "Sport")).int_at("salvo_id")
 
-    expect plant.history("action") == `"changed" "placed" "placed"`
-    expect plant.history("destination_id") == "{tx} {mon} {tx}"
-    expect plant.history("panel_id") == "{mcr_id} {desk_id} {mcr_id}"
-    expect plant.history("mode") == `"lock" "protect" "lock"`
-    expect plant.history("reason") == `"Sport" null "News"`
-    expect plant.history("engineer") == "null null null"
-    expect plant.history("salvo_id", "destination_id={tx}") == "{last} {first}"
-    expect plant.history("destination_id", "panel_id={desk_id}") == "{mon}"
+    expect station.history("action") == `"changed" "placed" "placed"`
+    expect station.history("destination_id") == "{wall} {transmitter} {wall}"
+    expect station.history("panel_id") == "{mcr_id} {desk_id} {mcr_id}"
+    expect station.history("mode") == `"lock" "protect" "lock"`
+    expect station.history("reason") == `"Sport" null "News"`
+    expect station.history("engineer") == "null null null"
+    expect station.history("salvo_id", "destination_id={wall}") == "{last} {first}"
+    expect station.history("destination_id", "panel_id={desk_id}") == "{transmitter}"
 
     newest = chief.get("/hold-log?limit=2")
     expect newest.text_at("items.0.made_at").starts_with("2027-03-01T10:00")
-    expect plant.history("made_at", "after={newest.text_at("next")}")
+    expect station.history("made_at", "after={newest.text_at("next")}")
       == chief.get("/holds").json_at("items.0.since")
-    expect logged() == [(blk, tx), (blk, mon)]
+    expect logged() == [(black, wall), (black, transmitter)]
   })
 }
 
@@ -1057,94 +1043,108 @@ fn refusal_of_release(reply: Reply) -> Text {
 }
 
 test "a panel releases only its own holds, and an engineer's release keeps their name" {
-  with_on_air(plant => {
-    OnAir { chief, mcr, mcr_id, desk, desk_id, pgm, blk, tx, mon, .. } = plant
+  with_station(station => {
+    Station { chief, program, black, wall, transmitter, .. } = station
+    TwoPanels { mcr, mcr_id, desk, desk_id } = station.add_two_panels()
+    _ = station.add_two_ties()
     ann_id = chief.post("/engineers", login_of("ann")).text_at("id")
     ann = log_in("ann")
-    expect send_take(mcr, holding(pgm, tx, :lock, "News")).status() == 200
-    expect send_take(desk, holding(blk, mon, :protect)).status() == 200
+    expect send_take(mcr, holding(program, wall, :lock, "News")).status() == 200
+    expect send_take(desk, holding(black, transmitter, :protect)).status() == 200
     routed = crosspoints()
 
-    expect refusal_of_release(release(desk, [mon, tx])) == "403 not_holder for {tx}"
+    expect refusal_of_release(release(desk, [transmitter, wall])) == "403 not_holder for {wall}"
     for caller in [desk, ann] {
-      expect refusal_of_release(release(caller, [mon, tx, blk]))
-        == "422 unknown_destination for {blk}"
+      expect refusal_of_release(release(caller, [transmitter, wall, black]))
+        == "422 unknown_destination for {black}"
     }
 
-    expect held_ids(desk.get("/holds")) == [tx, mon]
-    expect released(ann, [mon, tx, tx]) == [tx, mon] and released(ann, [mon, tx, tx]) == []
+    expect held_ids(desk.get("/holds")) == [wall, transmitter]
+    expect released(ann, [transmitter, wall, wall]) == [wall, transmitter]
+      and released(ann, [transmitter, wall, wall]) == []
     expect holds_saved() == [] and crosspoints() == routed and logged().size == 3
 
     expect chief.delete("/engineers/{ann_id}").status() == 204
-    expect plant.history("action") == `"released" "released" "placed" "placed"`
-    expect plant.history("engineer") == `"ann" "ann" null null`
-    expect plant.history("salvo_id", "limit=2") == "null null"
-    expect plant.history("panel_id", "limit=2") == "{desk_id} {mcr_id}"
-    expect plant.history("mode", "limit=2") == `"protect" "lock"`
-    expect plant.history("reason", "limit=2") == `null "News"`
+    expect station.history("action") == `"released" "released" "placed" "placed"`
+    expect station.history("engineer") == `"ann" "ann" null null`
+    expect station.history("salvo_id", "limit=2") == "null null"
+    expect station.history("panel_id", "limit=2") == "{desk_id} {mcr_id}"
+    expect station.history("mode", "limit=2") == `"protect" "lock"`
+    expect station.history("reason", "limit=2") == `null "News"`
     expect desk.get("/hold-log").status() == 401
   })
 }
 
 test "a release has 1 to 1,000 ids, and its refusal names the first that was sent" {
-  with_on_air(plant => {
-    OnAir { mcr, desk, blk, tx, mon, older, .. } = plant
-    expect send_salvo(mcr, [holding(blk, tx, :lock), holding(blk, mon, :lock)]).status() == 200
-    expect release(mcr, []).status() == 400 and release(mcr, List.filled(1_001, tx)).status() == 400
-    expect refusal_of_release(release(desk, [mon, tx])) == "403 not_holder for {mon}"
-    expect refusal_of_release(release(mcr, [tx, 999, blk])) == "422 unknown_destination for 999"
+  with_station(station => {
+    Station { black, wall, transmitter, .. } = station
+    TwoPanels { mcr, desk, .. } = station.add_two_panels()
+    (older, _) = station.add_two_ties()
+    expect send_salvo(mcr, [holding(black, wall, :lock), holding(black, transmitter, :lock)])
+        .status()
+      == 200
+    expect release(mcr, []).status() == 400
+      and release(mcr, List.filled(1_001, wall)).status() == 400
+    expect refusal_of_release(release(desk, [transmitter, wall]))
+      == "403 not_holder for {transmitter}"
+    expect refusal_of_release(release(mcr, [wall, 999, black])) == "422 unknown_destination for 999"
 
-    expect released(mcr, List.filled(999, tx) + [older.leaves]) == [tx]
-    expect held_ids(mcr.get("/holds")) == [mon] and plant.history("engineer", "limit=1") == "null"
-    expect send_take(desk, holding(blk, tx, :protect)).status() == 200
+    expect released(mcr, List.filled(999, wall) + [older.leaves]) == [wall]
+    expect held_ids(mcr.get("/holds")) == [transmitter]
+      and station.history("engineer", "limit=1") == "null"
+    expect send_take(desk, holding(black, wall, :protect)).status() == 200
   })
 }
 
 test "a salvo or a release that's sent again under its key doesn't undo what came after it" {
-  with_on_air(plant => {
-    OnAir { chief, mcr, blk, tx, .. } = plant
-    (locking, lock) = (under(mcr, "lock"), holding(blk, tx, :lock))
+  with_station(station => {
+    Station { chief, black, transmitter, .. } = station
+    TwoPanels { mcr, .. } = station.add_two_panels()
+    (locking, lock) = (under(mcr, "lock"), holding(black, transmitter, :lock))
     freeing = under(each(mcr, chief), "free")
     first = send_take(locking, lock)
-    expect released(freeing, [tx]) == [tx]
+    expect released(freeing, [transmitter]) == [transmitter]
     expect send_take(locking, lock).body == first.body and holds_saved() == []
 
     expect send_take(mcr, lock).status() == 200
-    expect released(freeing, [tx]) == [tx] and holds_saved().size == 1
-    expect plant.history("action") == `"placed" "released" "placed"`
+    expect released(freeing, [transmitter]) == [transmitter] and holds_saved().size == 1
+    expect station.history("action") == `"placed" "released" "placed"`
   })
 }
 
 test "a hold outlasts its key and a restart, and no tie-line can leave by its destination" {
-  with_on_air(plant => {
-    OnAir { chief, mcr, mcr_id, cam, blk, mon, .. } = plant
-    expect send_take(mcr, holding(blk, mon, :lock)).status() == 200
-    keys = "/panels/{mcr_id}/keys"
-    expect chief.delete("{keys}/{chief.get(keys).text_at("items.0.id")}").status() == 204
+  with_station(station => {
+    Station { chief, panel, panel_id, camera, black, wall, .. } = station
+    expect send_take(panel, holding(black, wall, :lock)).status() == 200
+    revoke(chief, panel_id, station.key)
     scenarios.kill()
     scenarios.start([])
 
     expect chief.get("/holds").text_at("items.0.mode") == "lock"
-    refused = link(chief, mon, cam)
+    refused = link(chief, wall, camera)
     expect refused.status() == 409 and refused.text_at("code") == "held"
 
-    expect release(mcr, [mon]).status() == 401
-    expect released(with_key("new", add_key(chief, mcr_id)), [mon]) == [mon]
-    expect link(chief, mon, cam).status() == 201
+    expect release(panel, [wall]).status() == 401
+    expect released(with_key("new", add_key(chief, panel_id)), [wall]) == [wall]
+    expect link(chief, wall, camera).status() == 201
   })
 }
 
 test "a hold is the last of a new tie-line's faults to be reported" {
-  with_on_air(plant => {
-    OnAir { chief, mcr, studio, cam, pgm, blk, tx, mon, .. } = plant
+  with_station(station => {
+    Station { chief, studio, program, camera, black, wall, transmitter, .. } = station
+    TwoPanels { mcr, .. } = station.add_two_panels()
+    _ = station.add_two_ties()
     arrives = add_source(chief, studio, "TL 3", "tie")
-    _ = created_id(link(chief, add_destination(chief, plant.master, "TL 3", "tie"), arrives))
-    expect send_salvo(mcr, [holding(pgm, tx, :lock), holding(blk, mon, :lock)]).status() == 200
+    _ = created_id(link(chief, add_destination(chief, station.master, "TL 3", "tie"), arrives))
+    expect send_salvo(mcr, [holding(program, transmitter, :lock), holding(black, wall, :lock)])
+        .status()
+      == 200
 
-    expect link(chief, mon, blk).status() == 400
-    expect link(chief, mon, arrives).text_at("code") == "port_taken"
-    expect link(chief, tx, cam).text_at("code") == "in_use"
-    expect link(chief, mon, pgm).text_at("code") == "in_use"
+    expect link(chief, wall, black).status() == 400
+    expect link(chief, wall, arrives).text_at("code") == "port_taken"
+    expect link(chief, transmitter, camera).text_at("code") == "in_use"
+    expect link(chief, wall, program).text_at("code") == "in_use"
   })
 }
 
@@ -1316,27 +1316,29 @@ fn in_order(calls: [(TestClient, SentTake)]) -> List<Int> {
 }
 
 test "a picture that comes by a tie-line is taken from its source, by a line of its own" {
-  with_on_air(plant => {
-    OnAir { chief, mcr, desk, studio, cam, pgm, master, tx, mon, older, newer, .. } = plant
-    expect send_take(mcr, holding(pgm, tx, :protect)).status() == 200
-    expect send_take(desk, same_as(tx, mon)).int_at("changes.size") == 2
-    expect chief.get("/log?limit=1").int_at("items.0.take_source_id") == pgm
-    expect send_take(desk, same_as(tx, tx)).int_at("changes.size") == 0
+  with_station(station => {
+    Station { chief, studio, program, camera, master, wall, transmitter, .. } = station
+    TwoPanels { mcr, desk, .. } = station.add_two_panels()
+    (older, newer) = station.add_two_ties()
+    expect send_take(mcr, holding(program, transmitter, :protect)).status() == 200
+    expect send_take(desk, same_as(transmitter, wall)).int_at("changes.size") == 2
+    expect chief.get("/log?limit=1").int_at("items.0.take_source_id") == program
+    expect send_take(desk, same_as(transmitter, transmitter)).int_at("changes.size") == 0
 
-    refused = send_take(desk, same_as(tx, add_destination(chief, master, "REC", "tape")))
+    refused = send_take(desk, same_as(transmitter, add_destination(chief, master, "REC", "tape")))
     expect refusal_in(refused) == "409 no_free_tie_line for take 0"
-    expect refused.int_at("take.source_id") == pgm
+    expect refused.int_at("take.source_id") == program
 
     // On the source's own router it needs no line, though none leads back there.
     booth = add_destination(chief, studio, "BOOTH", "monitor")
-    expect send_take(desk, same_as(tx, booth)).int_at("changes.size") == 1
-    expect send_pairs(mcr, [(cam, tx)]).status() == 200
+    expect send_take(desk, same_as(transmitter, booth)).int_at("changes.size") == 1
+    expect send_pairs(mcr, [(camera, transmitter)]).status() == 200
     expect crosspoints() == [
-      (cam, older.leaves),
-      (pgm, newer.leaves),
-      (older.arrives, tx),
-      (newer.arrives, mon),
-      (pgm, booth),
+      (newer.arrives, wall),
+      (older.arrives, transmitter),
+      (camera, older.leaves),
+      (program, newer.leaves),
+      (program, booth),
     ]
   })
 }
@@ -1344,7 +1346,7 @@ test "a picture that comes by a tie-line is taken from its source, by a line of 
 test "a same_as is no way round a rule, and can't be a tie-line's own destination" {
   with_station(station => {
     Station { panel, program, monitor, wall, transmitter, .. } = station
-    (tie, spare) = (station.add_tie("TL 1"), station.add_tie("TL 2"))
+    (tie, spare) = station.add_two_ties()
     expect send_pairs(panel, [(program, wall)]).status() == 200
     refused = send_take(panel, same_as(wall, transmitter))
     expect refusal_in(refused) == "403 forbidden for take 0"
@@ -1369,67 +1371,74 @@ fn revoke(chief: TestClient, panel_id: Int, added: Reply) {
 }
 
 test "a repeat by another of its panel's keys gets the first reply, and changes nothing" {
-  with_on_air(plant => {
-    OnAir { chief, mcr, mcr_id, desk, master, tx, .. } = plant
+  with_station(station => {
+    Station { chief, master, transmitter, .. } = station
+    TwoPanels { mcr, mcr_id, desk, .. } = station.add_two_panels()
     (cam_1, cam_2) =
       (add_source(chief, master, "CAM 1", "camera"), add_source(chief, master, "CAM 2", "camera"))
     old_key = add_key(chief, mcr_id)
     (by_old, by_other) = (under(with_key("old", old_key), "cue-7"), under(mcr, "cue-7"))
-    first = send_take(by_old, by_source(cam_1, tx))
+    first = send_take(by_old, by_source(cam_1, transmitter))
     expect first.status() == 200
-    expect send_take(under(desk, "cue-7"), by_source(cam_2, tx)).int_at("changes.size") == 1
-    expect send_take(by_other, by_source(cam_1, tx)).body == first.body
+    expect send_take(under(desk, "cue-7"), by_source(cam_2, transmitter)).int_at("changes.size")
+      == 1
+    expect send_take(by_other, by_source(cam_1, transmitter)).body == first.body
 
     revoke(chief, mcr_id, old_key)
-    expect send_take(by_old, by_source(cam_1, tx)).status() == 401
-    again = send_take(by_other, by_source(cam_1, tx))
+    expect send_take(by_old, by_source(cam_1, transmitter)).status() == 401
+    again = send_take(by_other, by_source(cam_1, transmitter))
     expect again.body == first.body and again.header("x-already-done") == "1"
-    reused = send_take(by_other, by_source(cam_2, tx))
+    reused = send_take(by_other, by_source(cam_2, transmitter))
     expect reused.status() == 409 and reused.text_at("code") == "key_reused"
-    expect crosspoints() == [(cam_2, tx)] and logged() == [(cam_1, tx), (cam_2, tx)]
+    expect crosspoints() == [(cam_2, transmitter)]
+      and logged() == [(cam_1, transmitter), (cam_2, transmitter)]
   })
 }
 
 test "a release that's repeated by a new key doesn't free a lock that was placed since" {
-  with_on_air(plant => {
-    OnAir { chief, mcr, mcr_id, blk, tx, .. } = plant
-    expect send_take(mcr, holding(blk, tx, :lock)).status() == 200
-    expect released(under(mcr, "free-1"), [tx]) == [tx]
-    expect send_take(mcr, holding(blk, tx, :lock)).status() == 200
+  with_station(station => {
+    Station { chief, black, transmitter, .. } = station
+    TwoPanels { mcr, mcr_id, .. } = station.add_two_panels()
+    expect send_take(mcr, holding(black, transmitter, :lock)).status() == 200
+    expect released(under(mcr, "free-1"), [transmitter]) == [transmitter]
+    expect send_take(mcr, holding(black, transmitter, :lock)).status() == 200
 
-    expect released(under(with_key("new", add_key(chief, mcr_id)), "free-1"), [tx]) == [tx]
-    expect holds_saved() == ["{tx} {mcr_id} lock"]
-    expect plant.history("action") == `"placed" "released" "placed"`
+    expect released(under(with_key("new", add_key(chief, mcr_id)), "free-1"), [transmitter])
+      == [transmitter]
+    expect holds_saved() == ["{transmitter} {mcr_id} lock"]
+    expect station.history("action") == `"placed" "released" "placed"`
   })
 }
 
 test "a refused call is judged afresh when it's repeated, and an empty idempotency key is refused" {
-  with_on_air(plant => {
-    OnAir { mcr, blk, tx, mon, .. } = plant
-    expect send_take(under(mcr, "k"), same_as(tx, mon)).text_at("code") == "nothing_routed"
-    expect send_take(mcr, by_source(blk, tx)).status() == 200
-    expect send_take(under(mcr, " "), same_as(tx, mon)).text_at("code") == "odd_key"
-    expect send_take(under(mcr, "k"), same_as(tx, mon)).int_at("changes.size") == 1
+  with_station(station => {
+    Station { black, wall, transmitter, .. } = station
+    TwoPanels { mcr, .. } = station.add_two_panels()
+    expect send_take(under(mcr, "k"), same_as(transmitter, wall)).text_at("code")
+      == "nothing_routed"
+    expect send_take(mcr, by_source(black, transmitter)).status() == 200
+    expect send_take(under(mcr, " "), same_as(transmitter, wall)).text_at("code") == "odd_key"
+    expect send_take(under(mcr, "k"), same_as(transmitter, wall)).int_at("changes.size") == 1
   })
 }
 
 test "an engineer's repeat gets the first reply, until the rule that it shows is removed" {
-  with_on_air(plant => {
-    (rules, form) = ("/panels/{plant.mcr_id}/rules", rule("Idle", "false"))
-    retrying = under(plant.chief, "k")
+  with_station(station => {
+    (rules, form) = ("/panels/{add_panel(station.chief, "MCR")}/rules", rule("Idle", "false"))
+    retrying = under(station.chief, "k")
     first = retrying.post(rules, form)
     expect retrying.post(rules, form).body == first.body
-    expect plant.chief.delete("{rules}/{created_id(first)}").status() == 204
+    expect station.chief.delete("{rules}/{created_id(first)}").status() == 204
     expect retrying.post(rules, form).text_at("code") == "already_done"
-    expect plant.chief.get(rules).int_at("items.size") == 0
+    expect station.chief.get(rules).int_at("items.size") == 0
   })
 }
 
 test "a panel that reuses an idempotency key is refused just as an engineer is" {
-  with_on_air(plant => {
-    refusals = [plant.chief, plant.mcr].map(caller => {
-      expect released(under(caller, "k"), [plant.tx]) == []
-      refused = release(under(caller, "k"), [plant.mon])
+  with_station(station => {
+    refusals = [station.chief, station.panel].map(caller => {
+      expect released(under(caller, "k"), [station.transmitter]) == []
+      refused = release(under(caller, "k"), [station.wall])
       "{refused.status()} {refused.header("x-key-conflict")} {refused.body}"
     })
 
@@ -1513,10 +1522,10 @@ test "a repeat must match byte for byte, and the log and the rules go by the nam
 // Each route by which a panel can change something.
 type PanelCall = single | salvo | release
 
-fn OnAir.make_call(self, client: TestClient, call: PanelCall, destination_id: Int) -> Reply {
+fn Station.make_call(self, client: TestClient, call: PanelCall, destination_id: Int) -> Reply {
   match call {
-    :single => send_take(client, holding(@blk, destination_id, :lock))
-    :salvo => send_salvo(client, [holding(@blk, destination_id, :protect)])
+    :single => send_take(client, holding(@black, destination_id, :lock))
+    :salvo => send_salvo(client, [holding(@black, destination_id, :protect)])
     :release => release(client, [destination_id])
   }
 }
@@ -1530,14 +1539,15 @@ test "whichever keys send it, a panel's call under one idempotency key is applie
   seed: u32,
 ) {
   set_time_limit(5m)
-  with_on_air(plant => {
-    OnAir { chief, mcr_id, desk_id, tx, mon, .. } = plant
+  with_station(station => {
+    Station { chief, wall, transmitter, .. } = station
+    TwoPanels { mcr, mcr_id, desk, desk_id } = station.add_two_panels()
     var rng = random.new(seed)
     var spare_keys = [add_key(chief, mcr_id), add_key(chief, desk_id)]
     var accepted = Map<(Int, Text), (PanelCall, Text)>()
     for _ in 0..30 {
       at = rng.below(2)
-      (panel_id, usual, destination_id) = [(mcr_id, plant.mcr, tx), (desk_id, plant.desk, mon)][at]
+      (panel_id, usual, destination_id) = [(mcr_id, mcr, transmitter), (desk_id, desk, wall)][at]
       if rng.below(8) == 0 {
         revoke(chief, panel_id, spare_keys[at])
         spare_keys[at] = add_key(chief, panel_id)
@@ -1550,7 +1560,7 @@ test "whichever keys send it, a panel's call under one idempotency key is applie
       marks = marks_left()
       replies = tasks.map(
         choices[rng.below(3)],
-        client => plant.make_call(under(client, text), call, destination_id),
+        client => station.make_call(under(client, text), call, destination_id),
       )
 
       if accepted.has((at, text)) { expect marks_left() == marks }
@@ -1564,13 +1574,15 @@ test "whichever keys send it, a panel's call under one idempotency key is applie
       }
     }
 
-    first = plant.make_call(under(plant.mcr, "last"), :single, tx)
+    first = station.make_call(under(mcr, "last"), :single, transmitter)
     late = under(with_key("spare 0", spare_keys[0]), "last")
     wait(24h - 1m)
-    expect plant.make_call(late, :single, tx).body == first.body
+    expect station.make_call(late, :single, transmitter).body == first.body
     wait(2m)
-    expect plant.make_call(late, :single, tx).int_at("salvo_id") == first.int_at("salvo_id") + 1
-    expect test_db.rows("select count(*) from reply where panel_id = 1") == [["1"]]
+    expect station.make_call(late, :single, transmitter).int_at("salvo_id")
+      == first.int_at("salvo_id") + 1
+    expect test_db.rows("select count(*) from reply join panel on id = panel_id where name = 'MCR'")
+      == [["1"]]
   })
 }
 
@@ -2137,7 +2149,7 @@ fn Station.switch_elsewhere(self, tie: Tie) {
 test "a same_as finds a picture that another copy switches while it waits, and locks its router" {
   with_station(station => {
     Station { panel, camera, wall, transmitter, .. } = station
-    (tie, spare) = (station.add_tie("TL 1"), station.add_tie("TL 2"))
+    (tie, spare) = station.add_two_ties()
     (_, _, sent, shown_then) = tasks.all(
       () => station.switch_elsewhere(tie),
       () => keep_db_lock("select from port where id = {transmitter} for update", 2 * db_lock_time),
@@ -2166,7 +2178,7 @@ test "a same_as finds a picture that another copy switches while it waits, and l
 test "a same_as that finds it needs an earlier router's lock gives back the one that it has" {
   with_station(station => {
     Station { panel, studio, black, wall, transmitter, .. } = station
-    (tie, _) = (station.add_tie("TL 1"), station.add_tie("TL 2"))
+    (tie, _) = station.add_two_ties()
     began = Clock.monotonic()
     (_, _, sent, edited_at) = tasks.all(
       () => station.switch_elsewhere(tie),
@@ -2192,7 +2204,7 @@ test "a same_as that finds it needs an earlier router's lock gives back the one 
 test "no edit to the source that a same_as found overtakes its salvo" {
   with_station(station => {
     Station { panel, camera, wall, transmitter, .. } = station
-    _ = (station.add_tie("TL 1"), station.add_tie("TL 2"))
+    _ = station.add_two_ties()
     expect send_pairs(panel, [(camera, wall)]).status() == 200
     (sent, shown_then) = overlap(
       "lock st_group in exclusive mode",
@@ -2426,29 +2438,31 @@ test "calls that wait for the router of a source that they found hold up nobody 
 }
 
 test "a same_as that's waiting doesn't hold up the router that the picture comes from" {
-  with_on_air(plant => {
-    OnAir { chief, mcr, desk, studio, cam, pgm, master, blk, tx, mon, newer, .. } = plant
+  with_station(station => {
+    Station { chief, studio, program, camera, master, black, wall, transmitter, .. } = station
+    TwoPanels { mcr, desk, .. } = station.add_two_panels()
+    (_, newer) = station.add_two_ties()
     booth = add_destination(chief, studio, "BOOTH", "monitor")
     rec = add_destination(chief, master, "REC", "tape")
-    other = with_key("other", add_key(chief, add_panel(chief, "Other")))
-    expect send_pairs(mcr, [(pgm, tx)]).status() == 200
+    other = station.add_free_panel("Other")
+    expect send_pairs(mcr, [(program, transmitter)]).status() == 200
     (statuses, shown_then) = overlap(
       "select from port where id = {rec} for update",
-      () => in_order([(mcr, by_source(blk, rec)), (desk, same_as(tx, mon))]),
+      () => in_order([(mcr, by_source(black, rec)), (desk, same_as(transmitter, wall))]),
       () => {
-        expect send_pairs(other, [(cam, booth)]).status() == 200
+        expect send_pairs(other, [(camera, booth)]).status() == 200
         crosspoints()
       },
     )
-    expect statuses == [200, 200] and not shown_then.has((blk, rec))
-    expect crosspoints().has((pgm, newer.leaves)) and crosspoints().has((newer.arrives, mon))
+    expect statuses == [200, 200] and not shown_then.has((black, rec))
+    expect crosspoints().has((program, newer.leaves)) and crosspoints().has((newer.arrives, wall))
   })
 }
 
 test "a same_as keeps its place, even if the picture moves to another router while it waits" {
   with_station(station => {
     Station { chief, panel, camera, master, black, wall, transmitter, .. } = station
-    (tie, spare) = (station.add_tie("TL 1"), station.add_tie("TL 2"))
+    (tie, spare) = station.add_two_ties()
     [mcr, desk, late] = ["MCR", "Desk", "Late"].map(name => station.add_free_panel(name))
       else panic("there are three")
     rec = add_destination(chief, master, "REC", "tape")
@@ -2727,18 +2741,20 @@ test "calls get 503 if a lock is held for over 30 s, with a seat or without" {
 // ## Holds under races and failures
 
 test "when ten panels protect one destination at once, one gets it" {
-  with_on_air(plant => {
-    OnAir { chief, master, tx, .. } = plant
+  with_station(station => {
+    Station { chief, master, transmitter, .. } = station
+    TwoPanels { .. } = station.add_two_panels()
     rivals = List.filled_by(10, i => {
-      id = add_panel(chief, "Panel {i}")
-      (with_key("panel {i}", add_key(chief, id)), add_source(chief, master, "VTR {i}", "tape"))
+      (station.add_free_panel("Panel {i}"), add_source(chief, master, "VTR {i}", "tape"))
     })
 
-    replies =
-      tasks.map(rivals, ((panel, source)) => send_take(panel, holding(source, tx, :protect)))
+    replies = tasks.map(
+      rivals,
+      ((panel, source)) => send_take(panel, holding(source, transmitter, :protect)),
+    )
     winner = replies.find_where(reply => reply.status() == 200) else panic("one won")
     expect replies.count(reply => reply.status() == 409 and reply.text_at("code") == "held") == 9
-    expect logged() == [(rivals[winner].1, tx)] and plant.history("action") == `"placed"`
+    expect logged() == [(rivals[winner].1, transmitter)] and station.history("action") == `"placed"`
   })
 }
 
@@ -2759,33 +2775,41 @@ test "salvos that were already waiting are stopped by a hold that's placed ahead
 
 // An engineer's calls don't wait in a salvo's queues, so only the router's lock keeps these apart.
 test "neither a tie-line nor a release overtakes a hold that's being placed or changed" {
-  with_on_air(plant => {
-    OnAir { chief, mcr, cam, blk, mon, .. } = plant
+  with_station(station => {
+    Station { chief, camera, black, wall, .. } = station
+    TwoPanels { mcr, .. } = station.add_two_panels()
     lock =
       each<sql.Statement>("lock st_group in exclusive mode", "lock hold_entry in exclusive mode")
-    (placed, linked) =
-      overlap(lock, () => send_take(mcr, holding(blk, mon, :lock)), () => link(chief, mon, cam))
+    (placed, linked) = overlap(
+      lock,
+      () => send_take(mcr, holding(black, wall, :lock)),
+      () => link(chief, wall, camera),
+    )
     expect placed.status() == 200 and linked.text_at("code") == "held"
 
-    (changed, freed) =
-      overlap(lock, () => send_take(mcr, holding(blk, mon, :protect)), () => released(chief, [mon]))
-    expect changed.status() == 200 and freed == [mon] and holds_saved() == []
-    expect plant.history("action") == `"released" "changed" "placed"`
-    expect plant.history("mode") == `"protect" "protect" "lock"`
+    (changed, freed) = overlap(
+      lock,
+      () => send_take(mcr, holding(black, wall, :protect)),
+      () => released(chief, [wall]),
+    )
+    expect changed.status() == 200 and freed == [wall] and holds_saved() == []
+    expect station.history("action") == `"released" "changed" "placed"`
+    expect station.history("mode") == `"protect" "protect" "lock"`
   })
 }
 
 test "when a panel and an engineer release one hold at once, only one of them frees it" {
-  with_on_air(plant => {
-    OnAir { chief, mcr, blk, mon, .. } = plant
-    expect send_take(mcr, holding(blk, mon, :lock)).status() == 200
+  with_station(station => {
+    Station { chief, black, wall, .. } = station
+    TwoPanels { mcr, .. } = station.add_two_panels()
+    expect send_take(mcr, holding(black, wall, :lock)).status() == 200
     (first, second) = each((mcr, chief), (chief, mcr))
     expect overlap(
       "lock hold in exclusive mode",
-      () => released(first, [mon]),
-      () => released(second, [mon]),
-    ) == ([mon], [])
-    expect plant.history("action") == `"released" "placed"`
+      () => released(first, [wall]),
+      () => released(second, [wall]),
+    ) == ([wall], [])
+    expect station.history("action") == `"released" "placed"`
   })
 }
 
@@ -2995,22 +3019,23 @@ test "the database doesn't let a crosspoint be removed, moved or put back under 
 }
 
 test "the database refuses a write that would make the holds' history wrong" {
-  with_on_air(plant => {
-    OnAir { mcr, mcr_id, blk, tx, mon, .. } = plant
-    expect send_take(mcr, holding(blk, tx, :lock)).status() == 200
+  with_station(station => {
+    Station { black, wall, transmitter, .. } = station
+    TwoPanels { mcr, mcr_id, .. } = station.add_two_panels()
+    expect send_take(mcr, holding(black, transmitter, :lock)).status() == 200
     writes: List<(sql.Statement, Str)> = [
       ("update hold_entry set reason = 'News'", "hold_entry_is_never_edited"),
       ("delete from hold_entry", "hold_entry_is_never_removed"),
-      ("insert into hold values ({mon}, {mcr_id}, 'lock', null, now())", "placing_has_an_entry"),
+      ("insert into hold values ({wall}, {mcr_id}, 'lock', null, now())", "placing_has_an_entry"),
       ("update hold set mode = 'protect'", "change_of_hold_has_an_entry"),
       ("delete from hold", "release_has_an_entry"),
     ]
     entries: List<(Str, Int, Int?, Str)> = [
-      ("placed", mon, 99, "hold_entry_matches_its_hold"),
-      ("released", tx, none, "hold_entry_matches_its_hold"),
-      ("placed", tx, 99, "hold_entry_follows_the_last"),
-      ("changed", tx, 99, "hold_entry_follows_the_last"),
-      ("released", mon, none, "hold_entry_follows_the_last"),
+      ("placed", wall, 99, "hold_entry_matches_its_hold"),
+      ("released", transmitter, none, "hold_entry_matches_its_hold"),
+      ("placed", transmitter, 99, "hold_entry_follows_the_last"),
+      ("changed", transmitter, 99, "hold_entry_follows_the_last"),
+      ("released", wall, none, "hold_entry_follows_the_last"),
     ]
     with db.Pool = db.new_pool(), db.Db = test_db.of_scene() {
       for (write, refuser) in writes {
@@ -3026,7 +3051,8 @@ test "the database refuses a write that would make the holds' history wrong" {
       }
     }
 
-    expect holds_saved() == ["{tx} {mcr_id} lock"] and plant.history("action") == `"placed"`
+    expect holds_saved() == ["{transmitter} {mcr_id} lock"]
+      and station.history("action") == `"placed"`
   })
 }
 
