@@ -330,6 +330,10 @@ fn build_station() -> Station {
 
 fn with_station(scene: fn(Station)) { with_server(() => scene(build_station())) }
 
+fn Station.add_recorder(self, router_id: Int) -> Int {
+  add_destination(@chief, router_id, "REC", "tape")
+}
+
 // It has no rules.
 fn Station.add_free_panel(self, name: Str) -> TestClient {
   with_key(name, add_key(@chief, add_panel(@chief, name)))
@@ -593,9 +597,9 @@ test "a tie-line can't leave by a destination that's using another" {
 
 // ## Choosing a tie-line
 
-// Two lines lead from the studio to master control, and the panel may not put UHD on an HD port.
-data MixedPlant {
-  chief: TestClient,
+// Three sources in the studio, three UHD destinations in master control, two lines between them,
+// and a panel whose only rule is that it may not put UHD on an HD port.
+data Formats {
   panel: TestClient,
   hd: Int,
   uhd_1: Int,
@@ -607,33 +611,29 @@ data MixedPlant {
   newer: Tie,
 }
 
-fn with_lines(older: Str?, newer: Str?, scene: fn(MixedPlant)) {
-  with_server(() => {
-    chief = log_in("chief")
-    studio = add_router(chief, "Studio")
-    master = add_router(chief, "Master")
-    panel_id = add_panel(chief, "Studio 1")
-    forbids = `source.format = "uhd" and destination.format = "hd"`
-    _ = add_rule(chief, panel_id, rule("No UHD on HD", forbids))
-    ties = [("TL 1", older), ("TL 2", newer)].map(((name, format)) => {
-      leaves = add_in_format(chief, studio, "destination", name, format)
-      arrives = add_in_format(chief, master, "source", name, format)
-      Tie { id: created_id(link(chief, leaves, arrives)), leaves, arrives }
-    })
-
-    scene(MixedPlant {
-      chief,
-      panel: with_key("panel", add_key(chief, panel_id)),
-      hd: add_in_format(chief, studio, "source", "HD", "hd"),
-      uhd_1: add_in_format(chief, studio, "source", "UHD1", "uhd"),
-      uhd_2: add_in_format(chief, studio, "source", "UHD2", "uhd"),
-      a: add_in_format(chief, master, "destination", "A", "uhd"),
-      b: add_in_format(chief, master, "destination", "B", "uhd"),
-      c: add_in_format(chief, master, "destination", "C", "uhd"),
-      older: ties[0],
-      newer: ties[1],
-    })
+// `older` and `newer` are the lines' formats.
+fn Station.add_formats(self, older: Str?, newer: Str?) -> Formats {
+  Station { chief, studio, master, .. } = self
+  panel_id = add_panel(chief, "Studio 2")
+  forbids = `source.format = "uhd" and destination.format = "hd"`
+  _ = add_rule(chief, panel_id, rule("No UHD on HD", forbids))
+  ties = [("TL 1", older), ("TL 2", newer)].map(((name, format)) => {
+    leaves = add_in_format(chief, studio, "destination", name, format)
+    arrives = add_in_format(chief, master, "source", name, format)
+    Tie { id: created_id(link(chief, leaves, arrives)), leaves, arrives }
   })
+
+  Formats {
+    panel: with_key("studio 2", add_key(chief, panel_id)),
+    hd: add_in_format(chief, studio, "source", "HD", "hd"),
+    uhd_1: add_in_format(chief, studio, "source", "UHD1", "uhd"),
+    uhd_2: add_in_format(chief, studio, "source", "UHD2", "uhd"),
+    a: add_in_format(chief, master, "destination", "A", "uhd"),
+    b: add_in_format(chief, master, "destination", "B", "uhd"),
+    c: add_in_format(chief, master, "destination", "C", "uhd"),
+    older: ties[0],
+    newer: ties[1],
+  }
 }
 
 fn add_in_format(chief: TestClient, router_id: Int, kind: Str, name: Str, format: Str?) -> Int {
@@ -652,8 +652,8 @@ fn refusal_in(reply: Reply) -> Text {
 
 test "a take passes over a tie-line that a rule forbids or can't decide" {
   (format, code) = each((some("hd"), "forbidden"), (none, "undecided"))
-  with_lines(format, "uhd", plant => {
-    MixedPlant { panel, uhd_1, uhd_2, a, b, older, newer, .. } = plant
+  with_station(station => {
+    Formats { panel, uhd_1, uhd_2, a, b, older, newer, .. } = station.add_formats(format, "uhd")
     expect send_pairs(panel, [(uhd_1, a)]).status() == 200
     expect crosspoints() == [(uhd_1, newer.leaves), (newer.arrives, a)]
 
@@ -665,21 +665,21 @@ test "a take passes over a tie-line that a rule forbids or can't decide" {
 }
 
 test "a destination gives up a tie-line that doesn't suit its new take" {
-  with_lines("hd", "uhd", plant => {
-    MixedPlant { chief, panel, hd, uhd_1, a, older, newer, .. } = plant
+  with_station(station => {
+    Formats { panel, hd, uhd_1, a, older, newer, .. } = station.add_formats("hd", "uhd")
     expect send_pairs(panel, [(hd, a)]).status() == 200
     expect crosspoints() == [(hd, older.leaves), (older.arrives, a)]
 
     moved = send_pairs(panel, [(uhd_1, a)])
     expect moved.status() == 200 and moved.int_at("changes.size") == 2
     expect crosspoints() == [(hd, older.leaves), (uhd_1, newer.leaves), (newer.arrives, a)]
-    expect chief.get("/tie-lines").json_at("items.0.used_by") == "null"
+    expect station.chief.get("/tie-lines").json_at("items.0.used_by") == "null"
   })
 }
 
 test "a destination keeps a tie-line that suits it, and too few lines are reported before a rule" {
-  with_lines("hd", "uhd", plant => {
-    MixedPlant { panel, hd, uhd_1, uhd_2, a, b, c, older, newer, .. } = plant
+  with_station(station => {
+    Formats { panel, hd, uhd_1, uhd_2, a, b, c, older, newer } = station.add_formats("hd", "uhd")
     expect send_pairs(panel, [(uhd_1, a), (hd, b)]).status() == 200
     expect refusal_in(send_pairs(panel, [(hd, a), (uhd_1, b)])) == "403 forbidden for take 1"
     expect refusal_in(send_pairs(panel, [(uhd_1, a), (uhd_2, b), (hd, c)]))
@@ -693,8 +693,8 @@ test "a destination keeps a tie-line that suits it, and too few lines are report
 }
 
 test "takes choose their tie-lines in the salvo's order, and no other arrangement is tried" {
-  with_lines("uhd", "hd", plant => {
-    MixedPlant { panel, hd, uhd_1, a, b, .. } = plant
+  with_station(station => {
+    Formats { panel, hd, uhd_1, a, b, .. } = station.add_formats("uhd", "hd")
     expect refusal_in(send_pairs(panel, [(hd, a), (uhd_1, b)])) == "403 forbidden for take 1"
     expect crosspoints() == [] and logged() == []
     expect send_pairs(panel, [(uhd_1, b), (hd, a)]).status() == 200
@@ -702,8 +702,8 @@ test "takes choose their tie-lines in the salvo's order, and no other arrangemen
 }
 
 test "a tie-line that doesn't suit its destination's new take is spare even for an earlier take" {
-  with_lines("hd", "uhd", plant => {
-    MixedPlant { panel, hd, uhd_1, a, b, older, newer, .. } = plant
+  with_station(station => {
+    Formats { panel, hd, uhd_1, a, b, older, newer, .. } = station.add_formats("hd", "uhd")
     expect send_pairs(panel, [(hd, a)]).status() == 200
     expect send_pairs(panel, [(hd, b), (uhd_1, a)]).status() == 200
     expect crosspoints()
@@ -1150,87 +1150,76 @@ test "a hold is the last of a new tie-line's faults to be reported" {
 
 // ## The same picture as another destination
 
-// The ports are all master control's, and neither panel has any rules.
-data Master {
-  chief: TestClient,
-  mcr: TestClient,
-  desk: TestClient,
-  desk_id: Int,
-  blk: Int,
-  cam: Int,
-  pgm: Int,
-  tx: Int,
-  mon: Int,
-  rec: Int,
-}
-
-fn with_master(scene: fn(Master)) {
-  with_server(() => {
-    chief = log_in("chief")
-    master = add_router(chief, "Master")
-    desk_id = add_panel(chief, "Desk")
-    scene(Master {
-      chief,
-      mcr: with_key("mcr", add_key(chief, add_panel(chief, "MCR"))),
-      desk: with_key("desk", add_key(chief, desk_id)),
-      desk_id,
-      blk: add_source(chief, master, "BLK", "test"),
-      cam: add_source(chief, master, "CAM", "camera"),
-      pgm: add_source(chief, master, "PGM", "program"),
-      tx: add_destination(chief, master, "TX", "transmitter"),
-      mon: add_destination(chief, master, "MON", "monitor"),
-      rec: add_destination(chief, master, "REC", "tape"),
-    })
-  })
-}
-
 test "a take gets the source that another destination has, and doesn't follow it afterwards" {
-  with_master(plant => {
-    Master { chief, mcr, desk, cam, pgm, tx, mon, .. } = plant
-    expect send_pairs(mcr, [(pgm, tx)]).status() == 200
-    taken = desk.post("/takes", "\{\"same_as\": {tx}, \"destination_id\": {mon}}")
+  with_station(station => {
+    Station { chief, program, camera, monitor, spare_transmitter, .. } = station
+    TwoPanels { mcr, desk, .. } = station.add_two_panels()
+    expect send_pairs(mcr, [(program, spare_transmitter)]).status() == 200
+    taken =
+      desk.post("/takes", "\{\"same_as\": {spare_transmitter}, \"destination_id\": {monitor}}")
     expect taken.json_at("changes")
-      == "[\{\"destination_id\":{mon},\"previous_source_id\":null,\"source_id\":{pgm}}]"
+      == "[\{\"destination_id\":{monitor},\"previous_source_id\":null,\"source_id\":{program}}]"
     log = chief.get("/log")
-    expect log.int_at("items.0.source_id") == pgm and log.int_at("items.0.take_source_id") == pgm
+    expect log.int_at("items.0.source_id") == program
+      and log.int_at("items.0.take_source_id") == program
 
-    expect send_take(desk, same_as(tx, mon)).int_at("changes.size") == 0
-    expect send_pairs(mcr, [(cam, tx)]).status() == 200
-    expect crosspoints() == [(cam, tx), (pgm, mon)] and logged().size == 3
+    expect send_take(desk, same_as(spare_transmitter, monitor)).int_at("changes.size") == 0
+    expect send_pairs(mcr, [(camera, spare_transmitter)]).status() == 200
+    expect crosspoints() == [(program, monitor), (camera, spare_transmitter)] and logged().size == 3
   })
 }
 
 test "each same_as is looked up before any of its salvo's takes are made" {
-  with_master(plant => {
-    Master { desk, blk, cam, pgm, tx, mon, rec, .. } = plant
-    expect send_pairs(desk, [(pgm, tx), (cam, mon)]).status() == 200
-    expect send_salvo(desk, [same_as(mon, tx), same_as(tx, mon)]).int_at("changes.size") == 2
-    expect crosspoints() == [(cam, tx), (pgm, mon)]
+  with_station(station => {
+    Station { program, camera, unlabeled, monitor, spare_transmitter, .. } = station
+    TwoPanels { desk, .. } = station.add_two_panels()
+    recorder = station.add_recorder(station.studio)
+    expect send_pairs(desk, [(program, spare_transmitter), (camera, monitor)]).status() == 200
+    expect send_salvo(desk, [
+      same_as(monitor, spare_transmitter),
+      same_as(spare_transmitter, monitor),
+    ]).int_at("changes.size") == 2
+    expect crosspoints() == [(program, monitor), (camera, spare_transmitter)]
 
-    expect send_salvo(desk, [by_source(blk, tx), same_as(tx, rec)]).status() == 200
-    expect crosspoints() == [(blk, tx), (pgm, mon), (cam, rec)]
-    expect send_take(desk, same_as(tx, tx)).int_at("changes.size") == 0
+    expect send_salvo(desk, [
+      by_source(unlabeled, spare_transmitter),
+      same_as(spare_transmitter, recorder),
+    ]).status() == 200
+    expect crosspoints() == [(program, monitor), (unlabeled, spare_transmitter), (camera, recorder)]
+    expect send_take(desk, same_as(spare_transmitter, spare_transmitter)).int_at("changes.size")
+      == 0
   })
 }
 
 test "a same_as has to be a destination with something routed to it, in place of a source" {
-  with_master(plant => {
-    Master { desk, blk, tx, mon, rec, .. } = plant
-    refused = send_salvo(desk, [by_source(blk, tx), same_as(tx, mon)])
+  with_station(station => {
+    Station { unlabeled, monitor, spare_transmitter, .. } = station
+    TwoPanels { desk, .. } = station.add_two_panels()
+    recorder = station.add_recorder(station.studio)
+    refused = send_salvo(desk, [
+      by_source(unlabeled, spare_transmitter),
+      same_as(spare_transmitter, monitor),
+    ])
     expect refusal_in(refused) == "409 nothing_routed for take 1"
     expect refused.json_at("take")
-      == "\{\"position\":1,\"source_id\":null,\"same_as\":{tx},\"destination_id\":{mon}}"
-    expect refusal_in(send_salvo(desk, [same_as(tx, mon), same_as(mon, rec)]))
-      == "409 nothing_routed for take 0"
+      == "\{\"position\":1,\"source_id\":null,\"same_as\":{spare_transmitter},\"destination_id\":{monitor}}"
+    expect refusal_in(send_salvo(desk, [
+      same_as(spare_transmitter, monitor),
+      same_as(monitor, recorder),
+    ])) == "409 nothing_routed for take 0"
 
-    for other in [blk, 999] {
-      unknown = send_salvo(desk, [same_as(tx, mon), same_as(other, rec)])
+    for other in [unlabeled, 999] {
+      unknown = send_salvo(desk, [same_as(spare_transmitter, monitor), same_as(other, recorder)])
       expect refusal_in(unknown) == "422 unknown_destination for take 1"
       expect unknown.int_at("take.same_as") == other and unknown.json_at("take.source_id") == "null"
     }
 
-    for fields in ["\"source_id\": {blk}, \"same_as\": {tx},", "", `"same_as": null,`] {
-      body = "\{{fields} \"destination_id\": {mon}}"
+    for fields in [
+      "\"source_id\": {unlabeled}, \"same_as\": {spare_transmitter},",
+      "",
+      `"same_as": null,`,
+    ] {
+      body = "\{{fields} \"destination_id\": {monitor}}"
       expect desk.post("/takes", body).status() == 400
       expect desk.post("/salvos", "\{\"takes\": [{body}]}").status() == 400
     }
@@ -1240,70 +1229,88 @@ test "a same_as has to be a destination with something routed to it, in place of
 }
 
 test "any refusal has the source that was found, and a same_as only if one was sent" {
-  with_master(plant => {
-    Master { desk, pgm, tx, mon, .. } = plant
-    expect send_pairs(desk, [(pgm, tx)]).status() == 200
-    expect send_take(desk, same_as(tx, 999)).json_at("take")
-      == "\{\"position\":0,\"source_id\":{pgm},\"same_as\":{tx},\"destination_id\":999}"
-    expect send_salvo(desk, [same_as(tx, mon), by_source(pgm, mon)]).json_at("take")
-      == "\{\"position\":1,\"source_id\":{pgm},\"destination_id\":{mon}}"
+  with_station(station => {
+    Station { program, monitor, spare_transmitter, .. } = station
+    TwoPanels { desk, .. } = station.add_two_panels()
+    expect send_pairs(desk, [(program, spare_transmitter)]).status() == 200
+    expect send_take(desk, same_as(spare_transmitter, 999)).json_at("take")
+      == "\{\"position\":0,\"source_id\":{program},\"same_as\":{spare_transmitter},\"destination_id\":999}"
+    expect send_salvo(desk, [same_as(spare_transmitter, monitor), by_source(program, monitor)])
+        .json_at("take")
+      == "\{\"position\":1,\"source_id\":{program},\"destination_id\":{monitor}}"
   })
 }
 
 test "a held destination may be looked at, and its hold isn't passed on" {
-  with_master(plant => {
-    Master { mcr, desk, desk_id, cam, pgm, tx, mon, rec, .. } = plant
-    expect send_take(mcr, holding(pgm, tx, :lock)).status() == 200
-    expect send_take(desk, same_as(tx, mon)).status() == 200
-      and held_ids(desk.get("/holds")) == [tx]
-    expect send_take(desk, same_as(tx, rec, Terms { mode: :protect })).status() == 200
-    expect holds_saved()[1..] == ["{rec} {desk_id} protect"]
+  with_station(station => {
+    Station { program, camera, monitor, spare_transmitter, .. } = station
+    TwoPanels { mcr, desk, desk_id, .. } = station.add_two_panels()
+    recorder = station.add_recorder(station.studio)
+    expect send_take(mcr, holding(program, spare_transmitter, :lock)).status() == 200
+    expect send_take(desk, same_as(spare_transmitter, monitor)).status() == 200
+      and held_ids(desk.get("/holds")) == [spare_transmitter]
+    expect send_take(desk, same_as(spare_transmitter, recorder, Terms { mode: :protect })).status()
+      == 200
+    expect holds_saved()[1..] == ["{recorder} {desk_id} protect"]
 
     // The take's own destination is held to its hold as ever.
-    expect send_pairs(mcr, [(cam, mon)]).status() == 200
-    refused = send_take(mcr, same_as(mon, rec))
-    expect refusal_in(refused) == "409 held for take 0" and refused.int_at("take.source_id") == cam
-    expect crosspoints() == [(pgm, tx), (cam, mon), (pgm, rec)]
+    expect send_pairs(mcr, [(camera, monitor)]).status() == 200
+    refused = send_take(mcr, same_as(monitor, recorder))
+    expect refusal_in(refused) == "409 held for take 0"
+      and refused.int_at("take.source_id") == camera
+    expect crosspoints() == [(camera, monitor), (program, spare_transmitter), (program, recorder)]
   })
 }
 
 test "the rules judge the source that was found, once every same_as has one" {
-  with_master(plant => {
-    Master { chief, mcr, desk, desk_id, pgm, tx, mon, rec, .. } = plant
-    expect send_pairs(mcr, [(pgm, tx)]).status() == 200
+  with_station(station => {
+    Station { chief, program, monitor, spare_transmitter, .. } = station
+    TwoPanels { mcr, desk, desk_id, .. } = station.add_two_panels()
+    recorder = station.add_recorder(station.studio)
+    expect send_pairs(mcr, [(program, spare_transmitter)]).status() == 200
     forbids = `source.name = "PGM" and destination.name = "REC"`
     _ = add_rule(chief, desk_id, rule("Not on tape", forbids))
 
-    refused = send_take(desk, same_as(tx, rec))
+    refused = send_take(desk, same_as(spare_transmitter, recorder))
     expect refusal_in(refused) == "403 forbidden for take 0"
-    expect refused.int_at("take.source_id") == pgm and refused.int_at("take.same_as") == tx
-    expect refusal_in(send_salvo(desk, [same_as(tx, rec), same_as(mon, tx)]))
-      == "409 nothing_routed for take 1"
+    expect refused.int_at("take.source_id") == program
+      and refused.int_at("take.same_as") == spare_transmitter
+    expect refusal_in(send_salvo(desk, [
+      same_as(spare_transmitter, recorder),
+      same_as(monitor, spare_transmitter),
+    ])) == "409 nothing_routed for take 1"
   })
 }
 
 test "a same_as that's sent again under its key isn't looked up again" {
-  with_master(plant => {
-    Master { mcr, desk, cam, pgm, tx, mon, .. } = plant
+  with_station(station => {
+    Station { program, camera, monitor, spare_transmitter, .. } = station
+    TwoPanels { mcr, desk, .. } = station.add_two_panels()
     retrying = under(desk, "k")
-    expect send_pairs(mcr, [(pgm, tx)]).status() == 200
-    first = send_take(retrying, same_as(tx, mon))
-    expect first.status() == 200 and send_pairs(mcr, [(cam, tx)]).status() == 200
-    expect send_take(retrying, same_as(tx, mon)).body == first.body
-    expect crosspoints() == [(cam, tx), (pgm, mon)]
+    expect send_pairs(mcr, [(program, spare_transmitter)]).status() == 200
+    first = send_take(retrying, same_as(spare_transmitter, monitor))
+    expect first.status() == 200 and send_pairs(mcr, [(camera, spare_transmitter)]).status() == 200
+    expect send_take(retrying, same_as(spare_transmitter, monitor)).body == first.body
+    expect crosspoints() == [(program, monitor), (camera, spare_transmitter)]
   })
 }
 
 test "a same_as is looked up at its turn, after the salvos that were waiting ahead of it" {
-  with_master(plant => {
-    Master { mcr, desk, blk, cam, pgm, tx, mon, rec, .. } = plant
-    expect send_pairs(mcr, [(pgm, tx)]).status() == 200
+  with_station(station => {
+    Station { program, camera, unlabeled, monitor, spare_transmitter, .. } = station
+    TwoPanels { mcr, desk, .. } = station.add_two_panels()
+    recorder = station.add_recorder(station.studio)
+    expect send_pairs(mcr, [(program, spare_transmitter)]).status() == 200
     (_, statuses) = overlap(
-      "select from port where id = {rec} for update",
-      () => send_pairs(mcr, [(blk, rec)]),
-      () => in_order([(desk, by_source(cam, tx)), (desk, same_as(tx, mon))]),
+      "select from port where id = {recorder} for update",
+      () => send_pairs(mcr, [(unlabeled, recorder)]),
+      () => in_order([
+        (desk, by_source(camera, spare_transmitter)),
+        (desk, same_as(spare_transmitter, monitor)),
+      ]),
     )
-    expect statuses == [200, 200] and crosspoints() == [(cam, tx), (cam, mon), (blk, rec)]
+    expect statuses == [200, 200]
+      and crosspoints() == [(camera, monitor), (camera, spare_transmitter), (unlabeled, recorder)]
   })
 }
 
@@ -1325,7 +1332,7 @@ test "a picture that comes by a tie-line is taken from its source, by a line of 
     expect chief.get("/log?limit=1").int_at("items.0.take_source_id") == program
     expect send_take(desk, same_as(transmitter, transmitter)).int_at("changes.size") == 0
 
-    refused = send_take(desk, same_as(transmitter, add_destination(chief, master, "REC", "tape")))
+    refused = send_take(desk, same_as(transmitter, station.add_recorder(master)))
     expect refusal_in(refused) == "409 no_free_tie_line for take 0"
     expect refused.int_at("take.source_id") == program
 
@@ -1813,14 +1820,10 @@ test "with same_as too, the replies, the crosspoints and the log are the model's
 
 test "when several panels want the last tie-line at once, one gets it" {
   with_station(station => {
-    Station { chief, program, camera, master, wall, transmitter, .. } = station
+    Station { program, camera, master, wall, transmitter, .. } = station
     tie = station.add_tie("TL 1")
     panels = ["A", "B", "C"].map(name => station.add_free_panel(name))
-    pairs = [
-      (program, wall),
-      (camera, transmitter),
-      (camera, add_destination(chief, master, "REC", "tape")),
-    ]
+    pairs = [(program, wall), (camera, transmitter), (camera, station.add_recorder(master))]
     statuses = tasks.map_index(3, i => send_pairs(panels[i], [pairs[i]]).status())
     expect statuses.sorted() == [200, 409, 409]
 
@@ -2443,33 +2446,33 @@ test "a same_as that's waiting doesn't hold up the router that the picture comes
     TwoPanels { mcr, desk, .. } = station.add_two_panels()
     (_, newer) = station.add_two_ties()
     booth = add_destination(chief, studio, "BOOTH", "monitor")
-    rec = add_destination(chief, master, "REC", "tape")
+    recorder = station.add_recorder(master)
     other = station.add_free_panel("Other")
     expect send_pairs(mcr, [(program, transmitter)]).status() == 200
     (statuses, shown_then) = overlap(
-      "select from port where id = {rec} for update",
-      () => in_order([(mcr, by_source(black, rec)), (desk, same_as(transmitter, wall))]),
+      "select from port where id = {recorder} for update",
+      () => in_order([(mcr, by_source(black, recorder)), (desk, same_as(transmitter, wall))]),
       () => {
         expect send_pairs(other, [(camera, booth)]).status() == 200
         crosspoints()
       },
     )
-    expect statuses == [200, 200] and not shown_then.has((black, rec))
+    expect statuses == [200, 200] and not shown_then.has((black, recorder))
     expect crosspoints().has((program, newer.leaves)) and crosspoints().has((newer.arrives, wall))
   })
 }
 
 test "a same_as keeps its place, even if the picture moves to another router while it waits" {
   with_station(station => {
-    Station { chief, panel, camera, master, black, wall, transmitter, .. } = station
+    Station { panel, camera, master, black, wall, transmitter, .. } = station
     (tie, spare) = station.add_two_ties()
     [mcr, desk, late] = ["MCR", "Desk", "Late"].map(name => station.add_free_panel(name))
       else panic("there are three")
-    rec = add_destination(chief, master, "REC", "tape")
+    recorder = station.add_recorder(master)
     expect send_pairs(mcr, [(black, transmitter)]).status() == 200
     (_, statuses) = overlap(
-      "select from port where id = {rec} for update",
-      () => send_pairs(panel, [(black, rec)]),
+      "select from port where id = {recorder} for update",
+      () => send_pairs(panel, [(black, recorder)]),
       () => in_order([
         (mcr, by_source(camera, transmitter)),
         (desk, same_as(transmitter, wall)),
@@ -2482,7 +2485,7 @@ test "a same_as keeps its place, even if the picture moves to another router whi
       (black, transmitter),
       (camera, tie.leaves),
       (camera, spare.leaves),
-      (black, rec),
+      (black, recorder),
     ]
   })
 }
