@@ -1,11 +1,9 @@
 // These tests run the real server beside an empty database, on a simulated network and clock.
 import error
 import json
-import keys { FakeKeys }
 import random
 import sql
 import tasks
-import server/db { Schema }
 import server/scenarios { Reply, TestClient, anonymous, as_user, becomes_true, wait }
 import server/test_db
 import ./holds { Hold, Mode, Terms }
@@ -13,48 +11,19 @@ import ./model { Ban, Category, Fault, Level, Model }
 import ./planning
 import ./ports { SavedPort }
 import ./sample_plant {
-  as_sent, attributes_of, by_source, holding, same_as, sample_lines, sample_port_ids, takes_of,
+  as_sent, attributes_of, by_source, holding, same_as, sample_lines, sample_port_ids,
 }
 import ./wiring { SentTake, TieLine }
-
-with scenarios
-
-// The test database accepts any client, so its password is empty.
-with Keys, KeyChecks = FakeKeys.with_keys([("DATABASE_URL", "".bytes)])
-
-const admin: List<Text> = ["ADMIN_NAME=chief", "ADMIN_PASSWORD=the password of chief"]
-
-fn with_server(scene: fn()) {
-  test_db.run(main, database.Migrations.steps, settings: admin, scene)
+import ./scenes/helpers/overlaps { db_lock_time, in_order, keep_db_lock, overlap, race }
+import ./scenes/helpers/requests {
+  add_destination, add_key, add_panel, add_port, add_router, add_rule, add_source, created_id,
+  held_ids, link, log_in, login_of, named, refusal_in, refusal_of_release, release, released,
+  revoke, rule, send_pairs, send_salvo, send_take, under, with_key,
 }
+import ./scenes/helpers/sample_station { Station, Tie, TwoPanels, no_program_on_air, with_station }
+import ./scenes/helpers/saved_rows { crosspoints, holds_saved, logged, saved_pairs }
 
-fn login_of(name: Str) -> Text {
-  json.object().put("name", name).put("password", "the password of {name}").finish()
-}
-
-fn log_in(name: Str) -> TestClient {
-  as_user(name).with_login(anonymous().post("/login", login_of(name)))
-}
-
-fn named(name: Str) -> Text { json.object().put("name", name).finish() }
-
-fn created_id(reply: Reply) -> Int {
-  expect reply.status() == 201
-  reply.int_at("id")
-}
-
-fn add_router(engineer: TestClient, name: Str) -> Int {
-  created_id(engineer.post("/routers", named(name)))
-}
-
-fn add_panel(engineer: TestClient, name: Str) -> Int {
-  created_id(engineer.post("/panels", named(name)))
-}
-
-// `form` comes from `rule`.
-fn add_rule(engineer: TestClient, panel_id: Int, form: Str) -> Int {
-  created_id(engineer.post("/panels/{panel_id}/rules", form))
-}
+with main
 
 // ## Routers
 
@@ -69,11 +38,6 @@ test "an engineer adds routers, each with its own name" {
     expect anonymous().post("/routers", named("Master")).status() == 401
     expect anonymous().get("/routers").status() == 401
   })
-}
-
-fn add_port(engineer: TestClient, router_id: Int, kind: Str, name: Str, attributes: Str) -> Reply {
-  body = "\{\"kind\": \"{kind}\", \"name\": {json.quote(name)}, \"attributes\": {attributes}}"
-  engineer.post("/routers/{router_id}/ports", body)
 }
 
 test "a port has a name of its own, and attributes that an engineer can replace" {
@@ -161,15 +125,6 @@ test "a session ends at a new password, or on logging out" {
 
 // ## Panels
 
-fn add_key(engineer: TestClient, panel_id: Int, password: Str = "the password of chief") -> Reply {
-  body = json.object().put("label", "desk").put("password", password).finish()
-  engineer.post("/panels/{panel_id}/keys", body)
-}
-
-fn with_key(name: Str, added: Reply) -> TestClient {
-  as_user(name).with_header("authorization", "Bearer {added.text_at("key")}")
-}
-
 test "a panel signs in with its key until that's revoked" {
   with_server(() => {
     chief = log_in("chief")
@@ -209,12 +164,6 @@ test "a panel's key outlasts the engineer who made it" {
 }
 
 // ## Rules
-
-const no_program_on_air: Str = `source.category = "program" and destination.level = "transmitter"`
-
-fn rule(name: Str, forbids: Str) -> Text {
-  json.object().put("name", name).put("forbids", forbids).finish()
-}
 
 test "an engineer adds, replaces and removes one panel's rules" {
   with_server(() => {
@@ -270,114 +219,6 @@ test "a name, an attribute or a rule is accepted up to its limit, and no further
 }
 
 // ## Salvos
-
-// Two routers, each followed by its ports, with no tie-lines yet. The panel may not put a program
-// on a transmitter, and `key` is the reply that gave it its key. The Ints are ids.
-data Station {
-  chief: TestClient,
-  panel: TestClient,
-  panel_id: Int,
-  key: Reply,
-  rule_id: Int,
-  studio: Int,
-  program: Int,
-  camera: Int,
-  unlabeled: Int,
-  monitor: Int,
-  spare_transmitter: Int,
-  master: Int,
-  black: Int,
-  wall: Int,
-  transmitter: Int,
-}
-
-fn add_source(chief: TestClient, router_id: Int, name: Str, category: Str) -> Int {
-  created_id(
-    add_port(chief, router_id, "source", name, json.object().put("category", category).finish())
-  )
-}
-
-fn add_destination(chief: TestClient, router_id: Int, name: Str, level: Str) -> Int {
-  created_id(
-    add_port(chief, router_id, "destination", name, json.object().put("level", level).finish())
-  )
-}
-
-fn build_station() -> Station {
-  chief = log_in("chief")
-  studio = add_router(chief, "Studio")
-  master = add_router(chief, "Master")
-  panel_id = add_panel(chief, "Studio 1")
-  key = add_key(chief, panel_id)
-  Station {
-    chief,
-    panel: with_key("panel", key),
-    panel_id,
-    key,
-    rule_id: add_rule(chief, panel_id, rule("Not on air", no_program_on_air)),
-    studio,
-    program: add_source(chief, studio, "PGM", "program"),
-    camera: add_source(chief, studio, "CAM", "camera"),
-    unlabeled: created_id(add_port(chief, studio, "source", "AUX", `{}`)),
-    monitor: add_destination(chief, studio, "MON", "monitor"),
-    spare_transmitter: add_destination(chief, studio, "TX 2", "transmitter"),
-    master,
-    black: add_source(chief, master, "BLACK", "test"),
-    wall: add_destination(chief, master, "WALL", "monitor"),
-    transmitter: add_destination(chief, master, "TX 1", "transmitter"),
-  }
-}
-
-fn with_station(scene: fn(Station)) { with_server(() => scene(build_station())) }
-
-fn Station.add_recorder(self, router_id: Int) -> Int {
-  add_destination(@chief, router_id, "REC", "tape")
-}
-
-// It has no rules.
-fn Station.add_free_panel(self, name: Str) -> TestClient {
-  with_key(name, add_key(@chief, add_panel(@chief, name)))
-}
-
-// Neither has any rules.
-data TwoPanels { mcr: TestClient, mcr_id: Int, desk: TestClient, desk_id: Int }
-
-fn Station.add_two_panels(self) -> TwoPanels {
-  (mcr_id, desk_id) = (add_panel(@chief, "MCR"), add_panel(@chief, "Desk"))
-  mcr = with_key("mcr", add_key(@chief, mcr_id))
-  desk = with_key("desk", add_key(@chief, desk_id))
-  TwoPanels { mcr, mcr_id, desk, desk_id }
-}
-
-// POST /takes
-fn send_take(panel: TestClient, asked: SentTake) -> Reply {
-  panel.post("/takes", json.encode(asked))
-}
-
-// POST /salvos
-fn send_salvo(panel: TestClient, takes: [SentTake]) -> Reply {
-  panel.post("/salvos", json.object().put("takes", takes).finish())
-}
-
-// Sends a salvo of plain takes, each of which is a source and a destination.
-fn send_pairs(panel: TestClient, pairs: [(Int, Int)]) -> Reply {
-  send_salvo(panel, as_sent(takes_of(pairs)))
-}
-
-fn saved_pairs(query: Sql) -> List<(Int, Int)> {
-  test_db.rows(query).map(cells => {
-    numbers = cells.filter_map(cell => cell?.to_int())
-    (numbers[0], numbers[1])
-  })
-}
-
-fn crosspoints() -> List<(Int, Int)> {
-  saved_pairs("select source_id, destination_id from crosspoint order by destination_id")
-}
-
-fn logged() -> List<(Int, Int)> {
-  saved_pairs("select source_id, destination_id from log_entry order by id")
-}
 
 test "a salvo changes its crosspoints, and logs those that differ" {
   with_station(station => {
@@ -496,25 +337,6 @@ test "a salvo that can't be routed changes nothing" {
 }
 
 // ## Tie-lines
-
-data Tie { id: Int, leaves: Int, arrives: Int }
-
-fn link(chief: TestClient, destination_id: Int, source_id: Int) -> Reply {
-  chief.post(
-    "/tie-lines",
-    json.object().put("destination_id", destination_id).put("source_id", source_id).finish(),
-  )
-}
-
-// Adds a tie-line from the studio's router to master control's.
-fn Station.add_tie(self, name: Str) -> Tie {
-  (leaves, arrives) =
-    (add_destination(@chief, @studio, name, "tie"), add_source(@chief, @master, name, "tie"))
-  Tie { id: created_id(link(@chief, leaves, arrives)), leaves, arrives }
-}
-
-// The older is first.
-fn Station.add_two_ties(self) -> (Tie, Tie) { (@add_tie("TL 1"), @add_tie("TL 2")) }
 
 test "a take that spans routers holds a tie-line until its destination takes another source" {
   with_station(station => {
@@ -644,10 +466,6 @@ fn add_in_format(chief: TestClient, router_id: Int, kind: Str, name: Str, format
   }
 
   created_id(add_port(chief, router_id, kind, name, attributes))
-}
-
-fn refusal_in(reply: Reply) -> Text {
-  "{reply.status()} {reply.text_at("code")} for take {reply.int_at("take.position")}"
 }
 
 test "a take passes over a tie-line that a rule forbids or can't decide" {
@@ -834,29 +652,6 @@ test "a panel sees what each destination shows, even through a tie-line" {
 
 // ## Holds
 
-fn release(caller: TestClient, ids: [Int]) -> Reply {
-  caller.post("/releases", json.object().put("destination_ids", ids).finish())
-}
-
-fn released(caller: TestClient, ids: [Int]) -> List<Int> {
-  reply = release(caller, ids)
-  expect reply.status() == 200
-  json.decode<List<Int>>(reply.json_at("released"))
-}
-
-fn holds_saved() -> List<Text> {
-  test_db.rows("""
-    select concat_ws(' ', destination_id, panel_id, mode, reason) from hold order by destination_id
-    """)
-    .filter_map(cells => cells[0])
-}
-
-// Returns one field of each entry that this search finds, as JSON, newest first.
-fn Station.history(self, field: Str, search: Str = "") -> Text {
-  page = @chief.get("/hold-log?{search}")
-  List.filled_by(page.int_at("items.size"), i => page.json_at("items.{i}.{field}")).join(" ")
-}
-
 test "only its holder disturbs a protected destination, and the hold stays" {
   with_station(station => {
     Station { program, camera, black, wall, transmitter, .. } = station
@@ -977,10 +772,6 @@ test "a hold needs a known mode, and any reason has 1 to 100 characters" {
   })
 }
 
-fn held_ids(page: Reply) -> List<Int> {
-  json.decode<List<Hold>>(page.json_at("items")).map(item => item.destination_id)
-}
-
 test "panels and engineers see the holds, in a list and on the crosspoints" {
   with_station(station => {
     Station { chief, studio, camera, master, black, wall, transmitter, .. } = station
@@ -1036,10 +827,6 @@ test "the history has each new mode or reason, and can be searched a page at a t
       == chief.get("/holds").json_at("items.0.since")
     expect logged() == [(black, wall), (black, transmitter)]
   })
-}
-
-fn refusal_of_release(reply: Reply) -> Text {
-  "{reply.status()} {reply.text_at("code")} for {reply.int_at("destination_id")}"
 }
 
 test "a panel releases only its own holds, and an engineer's release keeps their name" {
@@ -1314,14 +1101,6 @@ test "a same_as is looked up at its turn, after the salvos that were waiting ahe
   })
 }
 
-// Sends each a little after the last, without waiting for its reply. Returns their statuses.
-fn in_order(calls: [(TestClient, SentTake)]) -> List<Int> {
-  tasks.map_index(calls.size, i => {
-    wait(100ms * i)
-    send_take(calls[i].0, calls[i].1).status()
-  })
-}
-
 test "a picture that comes by a tie-line is taken from its source, by a line of its own" {
   with_station(station => {
     Station { chief, studio, program, camera, master, wall, transmitter, .. } = station
@@ -1368,14 +1147,6 @@ test "a same_as is no way round a rule, and can't be a tie-line's own destinatio
 }
 
 // ## Repeats
-
-fn under(client: TestClient, text: Str) -> TestClient {
-  client.with_header("idempotency-key", text)
-}
-
-fn revoke(chief: TestClient, panel_id: Int, added: Reply) {
-  expect chief.delete("/panels/{panel_id}/keys/{added.text_at("id")}").status() == 204
-}
 
 test "a repeat by another of its panel's keys gets the first reply, and changes nothing" {
   with_station(station => {
@@ -1891,53 +1662,6 @@ test "a tie-line isn't removed from under a take that's sent at the same time" {
   })
 }
 
-// Sends a salvo, and calls `meanwhile` at the same time. Each of their calls to the database is
-// held up in some run, so that the other can overtake it there.
-fn race<T: Owned>(
-  panel: TestClient,
-  pairs: [(Int, Int)],
-  meanwhile: concurrent fn() -> T,
-) -> (Reply, T) {
-  simulate(only: [:slow], () => tasks.all(() => send_pairs(panel, pairs), meanwhile))
-}
-
-// Keeps a lock of the database's for this long, and then makes the writes in the same transaction.
-fn keep_db_lock(lock: sql.Statement, time: Duration, writes: [sql.Statement] = []) {
-  var database_of_scene = test_db.of_scene()
-  database_of_scene.idle_transaction_timeout = none
-  with db.Pool = db.new_pool(), db.Db = database_of_scene {
-    db.transaction_no_retry(tx => {
-      _ = tx.execute_and_count(lock)
-      wait(time)
-      for write in writes { tx.execute(write) }
-    })
-  }
-}
-
-const db_lock_time = 2s
-
-// Holds `first` up at this lock of the database's, and starts `second` while it's waiting there.
-fn overlap<A: Owned, B: Owned>(
-  lock: sql.Statement,
-  first: concurrent fn() -> A,
-  second: concurrent fn() -> B,
-  time: Duration = db_lock_time,
-) -> (A, B) {
-  (_, a, b) = tasks.all(
-    () => keep_db_lock(lock, time),
-    () => {
-      wait(500ms)
-      first()
-    },
-    () => {
-      wait(1s)
-      second()
-    },
-  )
-
-  (a, b)
-}
-
 fn Station.forbid_on_air(self, category: Str) {
   forbids = no_program_on_air.replace("program", category)
   _ = add_rule(@chief, @panel_id, rule("No {category}", forbids))
@@ -1982,11 +1706,6 @@ type Edit =
   | relabel_line_end
   | link_destination
   | remove_line
-
-// It keeps its name, since the database would hold up a new one whether or not we took a lock.
-fn Station.clear_attributes(self, port_id: Int, name: Str) -> Reply {
-  @chief.put("/ports/{port_id}", "\{\"name\": \"{name}\", \"attributes\": \{}}")
-}
 
 fn Station.make(self, change: Edit, tie: Tie) -> Reply {
   rules = "/panels/{@panel_id}/rules"
@@ -2251,20 +1970,6 @@ test "whatever fails during a salvo, it's applied and logged whole or not at all
 }
 
 // ## Backlogs
-
-// Runs `calls` while the studio's monitor can't be switched, as if the first of them were a slow
-// salvo. `meanwhile` starts once they're all waiting, and this also returns whether it ended before
-// the monitor was let go.
-fn Station.during_backlog<A: Owned, B: Owned>(
-  self,
-  calls: concurrent fn() -> A,
-  meanwhile: concurrent fn() -> B,
-) -> (A, B, Bool) {
-  lock: sql.Statement = "select from port where id = {@monitor} for update"
-  began = Clock.monotonic()
-  (a, (b, ended)) = overlap(lock, calls, () => (meanwhile(), Clock.monotonic()))
-  (a, b, ended - began < db_lock_time)
-}
 
 test "64 calls at once from one panel are all served, and don't hold up another router's take" {
   with_station(station => {
@@ -3063,7 +2768,6 @@ test "the database refuses a write that would make the holds' history wrong" {
 const steps_before_holds = 21
 
 test "a database from before holds opens with its routes, and nothing held" {
-  older = database.Migrations.steps[..steps_before_holds]
   inserts: Sql = """
     insert into router (name) values ('Master');
     insert into panel (name) values ('MCR');
@@ -3073,7 +2777,7 @@ test "a database from before holds opens with its routes, and nothing held" {
     insert into log_entry (salvo_id, panel_id, made_at, router_id, destination_id, source_id,
       take_source_id, take_destination_id) values (1, 1, now(), 1, 2, 1, 1, 2)
     """
-  test_db.run(main, older, settings: admin, inserts: [inserts], () => {
+  with_older_database(steps_before_holds, inserts, () => {
     chief = log_in("chief")
     expect chief.get("/routers/1/crosspoints").json_at("items")
       == `[{"destination_id":2,"source_id":1,"origin_id":1,"hold":null}]`
