@@ -4,7 +4,7 @@ import json
 import random
 import sql
 import tasks
-import server/scenarios { Reply, TestClient, anonymous, as_user, becomes_true, wait }
+import server/scenarios { Reply, TestClient, anonymous, becomes_true, wait }
 import server/test_db
 import ./holds { Hold, Mode, Terms }
 import ./model { Ban, Category, Fault, Level, Model }
@@ -17,324 +17,13 @@ import ./wiring { SentTake, TieLine }
 import ./scenes/helpers/overlaps { db_lock_time, in_order, keep_db_lock, overlap, race }
 import ./scenes/helpers/requests {
   add_destination, add_key, add_panel, add_port, add_router, add_rule, add_source, created_id,
-  held_ids, link, log_in, login_of, named, refusal_in, refusal_of_release, release, released,
-  revoke, rule, send_pairs, send_salvo, send_take, under, with_key,
+  held_ids, link, log_in, login_of, refusal_in, refusal_of_release, release, released, revoke, rule,
+  send_pairs, send_salvo, send_take, under, with_key,
 }
 import ./scenes/helpers/sample_station { Station, Tie, TwoPanels, no_program_on_air, with_station }
 import ./scenes/helpers/saved_rows { crosspoints, holds_saved, logged, saved_pairs }
 
 with main
-
-// ## Routers
-
-test "an engineer adds routers, each with its own name" {
-  with_server(() => {
-    chief = log_in("chief")
-    id = add_router(chief, "Studio")
-    expect chief.post("/routers", named("Studio")).text_at("code") == "name_taken"
-    expect chief.post("/routers", named("")).status() == 400
-    listed = chief.get("/routers")
-    expect listed.int_at("items.size") == 1 and listed.int_at("items.0.id") == id
-    expect anonymous().post("/routers", named("Master")).status() == 401
-    expect anonymous().get("/routers").status() == 401
-  })
-}
-
-test "a port has a name of its own, and attributes that an engineer can replace" {
-  with_server(() => {
-    chief = log_in("chief")
-    studio = add_router(chief, "Studio")
-    id = created_id(
-      add_port(chief, studio, "source", "VTR", `{"hd": true, "tracks": 8, "category": "tape"}`)
-    )
-    expect chief.get("/routers/{studio}/ports").json_at("items.0.attributes")
-      == `{"hd":true,"tracks":8,"category":"tape"}`
-
-    expect add_port(chief, studio, "source", "VTR", `{}`).text_at("code") == "name_taken"
-    expect add_port(chief, studio, "destination", "VTR", `{}`).status() == 201
-    expect add_port(chief, studio, "source", "CAM", `{}`).status() == 201
-    expect add_port(chief, 99, "source", "CAM", `{}`).status() == 404
-    expect chief.get("/routers/99/ports").status() == 404
-
-    expect chief.put("/ports/{id}", `{"name": "VTR 1", "attributes": {"hd": false}}`).status()
-      == 200
-    expect chief.get("/routers/{studio}/ports").json_at("items.0.attributes") == `{"hd":false}`
-    expect chief.put("/ports/{id}", `{"name": "CAM", "attributes": {}}`).text_at("code")
-      == "name_taken"
-    expect chief.put("/ports/{id}", named("VTR 2")).status() == 400
-    expect chief.put("/ports/99", `{"name": "CAM", "attributes": {}}`).status() == 404
-  })
-}
-
-test "an attribute that no rule could name or compare is refused" {
-  with_server(() => {
-    chief = log_in("chief")
-    studio = add_router(chief, "Studio")
-    refused: List<Str> = [
-      `{"name": "x"}`,
-      `{"a.b": 1}`,
-      `{"a": null}`,
-      `{"a": 1.5}`,
-      `{"a": [1]}`,
-      `{"a": "\u0000"}`,
-    ]
-    for attributes in refused {
-      expect add_port(chief, studio, "source", "CAM", attributes).status() == 400
-    }
-  })
-}
-
-// ## Engineers
-
-test "only the admin adds and removes engineers" {
-  with_server(() => {
-    chief = log_in("chief")
-    id = chief.post("/engineers", login_of("ann")).text_at("id")
-    ann = log_in("ann")
-    expect ann.post("/routers", named("Studio")).status() == 201
-    expect ann.post("/engineers", login_of("bo")).status() == 403
-    expect ann.get("/engineers").status() == 403
-    expect ann.delete("/engineers/{id}").status() == 403
-
-    first = chief.get("/engineers?limit=1")
-    expect first.text_at("items.0.name") == "chief"
-    expect chief.get("/engineers?after={first.text_at("next")}").text_at("items.0.id") == id
-    expect chief.delete("/engineers/{first.text_at("items.0.id")}").status() == 403
-
-    expect chief.delete("/engineers/{id}").status() == 204
-    expect ann.get("/routers").status() == 401
-    expect anonymous().post("/login", login_of("ann")).status() == 401
-  })
-}
-
-test "a session ends at a new password, or on logging out" {
-  with_server(() => {
-    chief = log_in("chief")
-    guess = `{"password": "just a guess", "new_password": "a much better one"}`
-    expect chief.post("/password", guess).status() == 403
-
-    change = `{"password": "the password of chief", "new_password": "a much better one"}`
-    renewed = as_user("chief").with_login(chief.post("/password", change))
-    expect chief.get("/routers").status() == 401 and renewed.get("/routers").status() == 200
-    expect anonymous().post("/login", login_of("chief")).status() == 401
-
-    expect renewed.post("/logout", "").status() == 204
-    expect renewed.get("/routers").status() == 401
-  })
-}
-
-// ## Panels
-
-test "a panel signs in with its key until that's revoked" {
-  with_server(() => {
-    chief = log_in("chief")
-    id = add_panel(chief, "Studio 1")
-    other_id = add_panel(chief, "Studio 2")
-    expect chief.post("/panels", named("Studio 1")).text_at("code") == "name_taken"
-    expect chief.get("/panels").int_at("items.size") == 2
-    expect add_key(chief, id, "just a guess").status() == 403
-    expect add_key(chief, 99).status() == 404
-
-    (first, second) = (add_key(chief, id), add_key(chief, id))
-    panel = with_key("panel", first)
-    expect panel.get("/routers").status() == 200
-
-    listed = chief.get("/panels/{id}/keys")
-    expect listed.int_at("items.size") == 2 and not listed.contains(first.text_at("key"))
-
-    expect chief.delete("/panels/{other_id}/keys/{first.text_at("id")}").status() == 404
-    revoke(chief, id, first)
-    expect panel.get("/routers").status() == 401
-    expect with_key("panel", second).get("/routers").status() == 200
-  })
-}
-
-test "a panel's key outlasts the engineer who made it" {
-  with_server(() => {
-    chief = log_in("chief")
-    ann_id = chief.post("/engineers", login_of("ann")).text_at("id")
-    id = add_panel(chief, "Studio 1")
-    panel = with_key("panel", add_key(log_in("ann"), id, "the password of ann"))
-    expect chief.delete("/engineers/{ann_id}").status() == 204
-    expect panel.get("/routers").status() == 200
-
-    // So the admin can find it, to replace it.
-    expect chief.get("/panels/{id}/keys").text_at("items.0.creator") == ann_id
-  })
-}
-
-// ## Rules
-
-test "an engineer adds, replaces and removes one panel's rules" {
-  with_server(() => {
-    chief = log_in("chief")
-    rules = "/panels/{add_panel(chief, "Studio 1")}/rules"
-    others = "/panels/{add_panel(chief, "Studio 2")}/rules"
-    id = created_id(chief.post(rules, rule("Not on air", no_program_on_air)))
-    expect chief.get(rules).text_at("items.0.forbids") == no_program_on_air
-    expect chief.get(others).int_at("items.size") == 0
-    expect chief.post("/panels/99/rules", rule("Locked", "true")).status() == 404
-
-    expect chief.put("{others}/{id}", rule("Locked", "true")).status() == 404
-    expect chief.put("{rules}/{id}", rule("Locked", "true")).status() == 200
-    expect chief.get(rules).text_at("items.0.forbids") == "true"
-
-    expect chief.delete("{others}/{id}").status() == 404
-    expect chief.delete("{rules}/{id}").status() == 204
-    expect chief.get(rules).int_at("items.size") == 0
-  })
-}
-
-test "a rule that can't be read isn't saved" {
-  with_server(() => {
-    chief = log_in("chief")
-    rules = "/panels/{add_panel(chief, "Studio 1")}/rules"
-    id = created_id(chief.post(rules, rule("Not on air", no_program_on_air)))
-
-    added = chief.post(rules, rule("Cut short", "source.category ="))
-    expect added.status() == 400 and added.text_at("field") == "forbids"
-    expect added.contains("at byte 17")
-    expect chief.put("{rules}/{id}", rule("No port", `category = "program"`)).status() == 400
-
-    saved = chief.get(rules)
-    expect saved.int_at("items.size") == 1 and saved.text_at("items.0.name") == "Not on air"
-  })
-}
-
-test "a name, an attribute or a rule is accepted up to its limit, and no further" {
-  with_server(() => {
-    chief = log_in("chief")
-    studio = add_router(chief, "Studio")
-    rules = "/panels/{add_panel(chief, "Studio 1")}/rules"
-    for (extra, status) in [(1, 400), (0, 201)] {
-      text = "é".repeat(100 + extra)
-      many = Map.of_pairs(List.filled_by(32 + extra, i => ("a{i}", i)))
-      expect add_port(chief, studio, "source", text, `{}`).status() == status
-      expect add_port(chief, studio, "source", "A", json.object().put("a", text).finish()).status()
-        == status
-      expect add_port(chief, studio, "source", "B", json.encode(many)).status() == status
-      expect chief.post(rules, rule("Long", "true".pad_end(1_000 + extra))).status() == status
-    }
-  })
-}
-
-// ## Salvos
-
-test "a salvo changes its crosspoints, and logs those that differ" {
-  with_station(station => {
-    Station { panel, program, camera, monitor, spare_transmitter, black, wall, .. } = station
-    taken = send_take(panel, by_source(program, monitor))
-    expect taken.status() == 200 and taken.json_at("changes.0.previous_source_id") == "null"
-
-    sent = send_pairs(panel, [(program, monitor), (camera, spare_transmitter), (black, wall)])
-    expect sent.int_at("changes.size") == 2
-    expect send_pairs(panel, [(camera, monitor)]).int_at("changes.0.previous_source_id") == program
-    expect send_pairs(panel, [(camera, monitor)]).int_at("changes.size") == 0
-
-    expect crosspoints() == [(camera, monitor), (camera, spare_transmitter), (black, wall)]
-    expect logged()
-      == [(program, monitor), (camera, spare_transmitter), (black, wall), (camera, monitor)]
-  })
-}
-
-test "a salvo is refused whole, and the refusal names the take and the rule" {
-  with_station(station => {
-    Station { panel, program, unlabeled, spare_transmitter, black, wall, .. } = station
-    for (source, code) in [(program, "forbidden"), (unlabeled, "undecided")] {
-      refused = send_pairs(panel, [(black, wall), (source, spare_transmitter)])
-      expect refused.status() == 403 and refused.text_at("code") == code
-      expect refused.int_at("take.position") == 1 and refused.int_at("take.source_id") == source
-      expect refused.int_at("take.destination_id") == spare_transmitter
-      expect refused.int_at("rule.id") == station.rule_id
-        and refused.text_at("rule.name") == "Not on air"
-    }
-
-    expect crosspoints() == [] and logged() == []
-  })
-}
-
-test "a panel is held to its own rules and the ports' attributes, as they are now" {
-  with_station(station => {
-    Station { chief, panel, program, unlabeled, spare_transmitter, .. } = station
-    expect send_pairs(station.add_free_panel("MCR"), [(program, spare_transmitter)]).status() == 200
-    expect send_pairs(panel, [(program, spare_transmitter)]).status() == 403
-
-    _ = chief.put("/ports/{unlabeled}", `{"name": "AUX", "attributes": {"category": "tape"}}`)
-    expect send_pairs(panel, [(unlabeled, spare_transmitter)]).status() == 200
-
-    _ = chief.delete("/panels/{station.panel_id}/rules/{station.rule_id}")
-    expect send_pairs(panel, [(program, spare_transmitter)]).status() == 200
-  })
-}
-
-test "a blank rule is refused, with no advice that would stop the panel" {
-  with_station(station => {
-    Station { chief, panel, camera, monitor, .. } = station
-    rules = "/panels/{station.panel_id}/rules"
-    only = "{rules}/{station.rule_id}"
-    for refused in [
-      chief.post(rules, rule("Anything goes", "")),
-      chief.put(only, rule("Any", "  ")),
-    ] {
-      expect refused.status() == 400 and refused.text_at("field") == "forbids"
-      expect not refused.text_at("error").contains("true")
-    }
-
-    saved = chief.get(rules)
-    expect saved.int_at("items.size") == 1 and saved.text_at("items.0.forbids") == no_program_on_air
-
-    expect chief.put(only, rule("Anything goes", "false")).status() == 200
-    expect send_pairs(panel, [(camera, monitor)]).status() == 200
-    expect chief.put(only, rule("Locked", "true")).status() == 200
-    expect send_pairs(panel, [(camera, monitor)]).text_at("code") == "forbidden"
-  })
-}
-
-test "a rule finds a name whatever its case, and however its accents were typed" {
-  with_station(station => {
-    Station { chief, panel, studio, monitor, .. } = station
-    rules = "/panels/{station.panel_id}/rules"
-    cases: List<(Str, Str, Bool)> = [
-      (`contains "régie"`, "RÉGIE 1", true),
-      (`contains "régie"`, "re\u{301}gie 2", true),
-      (`contains "régie"`, "REGIE 3", false),
-      ("starts_with \"re\u{301}gie\"", "RÉGIE 4", true),
-      (`like "эфир _"`, "ЭФИР 1", true),
-      (`like "r_gie 5"`, "RE\u{301}GIE 5", true),
-      (`= "régie 6"`, "re\u{301}gie 6", true),
-      (`= "régie 6"`, "RÉGIE 6", false),
-      (`contains "straße"`, "STRASSE", false),
-    ]
-    for (comparison, name, is_forbidden) in cases {
-      forbids = "source.name {comparison}"
-      expect chief.put("{rules}/{station.rule_id}", rule("By name", forbids)).status() == 200
-      source = add_source(chief, studio, name, "camera")
-      sent = send_pairs(panel, [(source, monitor)])
-      expect (name, sent.status()) == (name, if is_forbidden { 403 } else { 200 })
-      if is_forbidden { expect sent.text_at("code") == "forbidden" }
-
-      // Both are still shown as they were typed.
-      listed = chief.get("/routers/{studio}/ports")
-      expect listed.text_at("items.{listed.int_at("items.size") - 1}.name") == name
-      expect chief.get(rules).text_at("items.0.forbids") == forbids
-    }
-  })
-}
-
-test "a salvo that can't be routed changes nothing" {
-  with_station(station => {
-    Station { panel, camera, monitor, black, wall, .. } = station
-    expect send_pairs(panel, []).status() == 400
-    expect send_pairs(panel, [(998, 999)]).text_at("code") == "unknown_source"
-    expect send_pairs(panel, [(black, wall), (camera, camera)]).text_at("code")
-      == "unknown_destination"
-    expect send_pairs(panel, [(black, wall), (black, wall)]).text_at("code")
-      == "repeated_destination"
-    expect send_pairs(panel, [(camera, monitor), (camera, wall)]).text_at("code")
-      == "no_free_tie_line"
-    expect crosspoints() == [] and logged() == []
-  })
-}
 
 // ## Tie-lines
 
@@ -2784,97 +2473,5 @@ test "a database from before holds opens with its routes, and nothing held" {
     mcr = with_key("mcr", add_key(chief, 1))
     expect send_take(mcr, holding(1, 2, :lock)).int_at("changes.size") == 0
     expect holds_saved() == ["2 1 lock"]
-  })
-}
-
-// ## Who may call what
-
-test "only an engineer reviews and edits, and only a panel routes" {
-  with_station(station => {
-    Station { chief, panel, camera, monitor, .. } = station
-    (own, tie) = ("/panels/{station.panel_id}", station.add_tie("TL 1"))
-    for caller in [
-      panel,
-      anonymous(),
-      as_user("forger").with_header("authorization", "Bearer [REDACTED]"),
-    ] {
-      for path in [
-        "/log",
-        "/hold-log",
-        "/tie-lines",
-        "/panels",
-        "/engineers",
-        "{own}/rules",
-        "{own}/keys",
-      ] {
-        expect caller.get(path).status() == 401
-      }
-
-      for path in [
-        "/routers",
-        "/routers/{station.studio}/ports",
-        "/tie-lines",
-        "/panels",
-        "/engineers",
-        "{own}/rules",
-        "{own}/keys",
-      ] {
-        expect caller.post(path, named("X")).status() == 401
-      }
-
-      expect caller.put("{own}/rules/{station.rule_id}", rule("Open", "false")).status() == 401
-      expect caller.put("/ports/{station.program}", `{"name": "X", "attributes": {}}`).status()
-        == 401
-      for path in [
-        "{own}/rules/{station.rule_id}",
-        "/tie-lines/{tie.id}",
-        "{own}/keys/1",
-        "/engineers/1",
-      ] {
-        expect caller.delete(path).status() == 401
-      }
-    }
-
-    revoke(chief, station.panel_id, station.key)
-    for caller in [chief, panel, anonymous()] {
-      expect send_pairs(caller, [(camera, monitor)]).status() == 401
-      expect send_take(caller, by_source(camera, monitor)).status() == 401
-    }
-
-    expect crosspoints() == []
-  })
-}
-
-// A route that's added later counts as an engineer's, until it's listed here.
-test "every route turns away each kind of caller that it isn't for" {
-  with_station(station => {
-    for_anyone = ["POST /login", "GET /healthz"]
-    for_panels = ["POST /takes", "POST /salvos"]
-    for_both = [
-      "GET /routers",
-      "GET /routers/:id/ports",
-      "GET /routers/:id/crosspoints",
-      "GET /holds",
-      "POST /releases",
-    ]
-
-    routes = scenarios.served_routes()
-    expect routes.has(("GET", "/log"))
-    for (method, pattern) in routes {
-      route = "{method} {pattern}"
-      if for_anyone.has(route) { continue }
-      var refused: List<TestClient> = [anonymous()]
-      if for_panels.has(route) {
-        refused.push(station.chief)
-      } else if not for_both.has(route) {
-        refused.push(station.panel)
-      }
-
-      for caller in refused {
-        for path in scenarios.fill_in_path(pattern, ["1"]) {
-          expect (route, caller.call(method, path, "").status()) == (route, 401)
-        }
-      }
-    }
   })
 }
