@@ -1,20 +1,19 @@
-// These tests run the real server beside an empty database, on a simulated network and clock.
+// Calls that wait for a lock of the database's, with a seat or without (see turns.stet).
 import json
 import sql
 import tasks
 import server/scenarios { Reply, TestClient, wait }
-import ./sample_plant { by_source, same_as }
-import ./scenes/helpers/overlaps { db_lock_time, overlap }
-import ./scenes/helpers/requests {
+import /src/main
+import /src/sample_plant { by_source, same_as }
+import ./helpers/overlaps { db_lock_time, overlap }
+import ./helpers/requests {
   add_destination, add_key, add_panel, add_router, add_source, created_id, link, log_in, login_of,
   revoke, rule, send_pairs, with_key,
 }
-import ./scenes/helpers/sample_station { Station, with_station }
-import ./scenes/helpers/saved_rows { logged }
+import ./helpers/sample_station { Station, with_station }
+import ./helpers/saved_rows { logged }
 
 with main
-
-// ## Waiting for the database's locks
 
 // A router with a panel of its own. `key` is the reply that gave the panel its key.
 data Booth { router_id: Int, camera: Int, monitor: Int, panel_id: Int, key: Reply }
