@@ -5,7 +5,7 @@ import pathlib
 import sys
 
 sys.path.append(str(pathlib.Path(__file__).resolve().parent.parent / "test"))
-import load
+from harness import two_copies
 from held_up import beside_slow_salvos, beside_waiting_calls, slow_by_attributes, slow_by_tie_lines
 
 
@@ -13,9 +13,9 @@ def is_at_once(call_time, _salvo_time):
     return call_time < 0.3
 
 
-with load.two_copies():
-    beside_waiting_calls(is_at_once)
-    beside_slow_salvos(1, 24, is_at_once)
-    beside_slow_salvos(4, 24, is_at_once)
-    beside_slow_salvos(4, 6, is_at_once, slow_by_attributes)
-    beside_slow_salvos(4, 1, is_at_once, slow_by_tie_lines)
+with two_copies() as service:
+    beside_waiting_calls(service, is_at_once)
+    beside_slow_salvos(service, 1, 24, is_at_once)
+    beside_slow_salvos(service, 4, 24, is_at_once)
+    beside_slow_salvos(service, 4, 6, is_at_once, slow_by_attributes)
+    beside_slow_salvos(service, 4, 1, is_at_once, slow_by_tie_lines)

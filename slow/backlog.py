@@ -10,8 +10,7 @@ import time
 from concurrent.futures import ThreadPoolExecutor
 
 sys.path.append(str(pathlib.Path(__file__).resolve().parent.parent / "test"))
-import load
-from load import PORTS, add_panel, add_router, call, crosspoints_of, salvo
+from harness import PORTS, call, salvo, two_copies
 
 
 def beside(senders, meanwhile):
@@ -45,9 +44,9 @@ def usual_take():
     return statistics.median(times)
 
 
-def takes_beside_backlogs():
-    key = add_panel("Busy")[1]
-    many = [add_panel(f"Panel {n}")[1] for n in range(32)]
+def takes_beside_backlogs(service):
+    key = service.add_panel("Busy")[1]
+    many = [service.add_panel(f"Panel {n}")[1] for n in range(32)]
     usual = None
     for name, keys in [("4 salvos", [key] * 4), ("64 salvos", [key] * 64), ("32 panels' salvos", many)]:
         took, statuses = beside([(each, PORTS[0]) for each in keys], usual_take)
@@ -56,51 +55,51 @@ def takes_beside_backlogs():
         assert set(statuses) == {200} and took < 3 * usual, statuses
 
 
-def last_salvo_id():
-    return call(load.chief, "GET", "/log?limit=1")[1]["items"][0]["salvo_id"]
+def last_salvo_id(service):
+    return call(service.chief, "GET", "/log?limit=1")[1]["items"][0]["salvo_id"]
 
 
-def revocation_in_a_backlog(ports):
-    panel, key = add_panel(f"Revoked on {len(ports)}")
+def revocation_in_a_backlog(service, ports):
+    panel, key = service.add_panel(f"Revoked on {len(ports)}")
     keys = f"/panels/{panel}/keys"
-    key_id = call(load.chief, "GET", keys)[1]["items"][0]["id"]
+    key_id = call(service.chief, "GET", keys)[1]["items"][0]["id"]
 
     def revoke():
-        before, began = last_salvo_id(), time.time()
-        assert call(load.chief, "DELETE", f"{keys}/{key_id}")[0] == 204
+        before, began = last_salvo_id(service), time.time()
+        assert call(service.chief, "DELETE", f"{keys}/{key_id}")[0] == 204
         print(f"revoking a key with 64 salvos open on {len(ports)} of the copies: {time.time() - began:.2f} s")
 
         # Each copy has one under way, and one more may end while we ask.
-        assert last_salvo_id() - before <= len(ports) + 1
-        return crosspoints_of([studio])
+        assert last_salvo_id(service) - before <= len(ports) + 1
+        return service.crosspoints_of([studio])
 
     shown, statuses = beside([(key, ports[n % len(ports)]) for n in range(64)], revoke)
-    assert crosspoints_of([studio]) == shown
+    assert service.crosspoints_of([studio]) == shown
     assert set(statuses) == {200, 401} and statuses[401] == 64, statuses
 
 
-def release_in_a_backlog(ports):
-    key = add_panel(f"Released on {len(ports)}")[1]
+def release_in_a_backlog(service, ports):
+    key = service.add_panel(f"Released on {len(ports)}")[1]
     lock = {"source_id": sources[0], "destination_id": on_air, "hold": {"mode": "lock"}}
     assert call(key, "POST", "/takes", lock)[0] == 200
 
     def release():
-        before, began = last_salvo_id(), time.time()
-        assert call(load.chief, "POST", "/releases", {"destination_ids": [on_air]}) == (200, {"released": [on_air]})
+        before, began = last_salvo_id(service), time.time()
+        assert call(service.chief, "POST", "/releases", {"destination_ids": [on_air]}) == (200, {"released": [on_air]})
         print(f"an engineer's release with 64 salvos open on {len(ports)} of the copies: {time.time() - began:.2f} s")
-        assert last_salvo_id() - before <= len(ports) + 1
+        assert last_salvo_id(service) - before <= len(ports) + 1
 
     _, statuses = beside([(key, ports[n % len(ports)]) for n in range(64)], release)
     assert set(statuses) == {200}, statuses
 
 
-with load.two_copies():
-    studio, sources, destinations = add_router("Studio", 500, {})
-    _, master_sources, (wall, _) = add_router("Master", 2, {})
-    on_air = load.add(f"/routers/{studio}/ports", {"kind": "destination", "name": "TX"})["id"]
-    other_key = add_panel("MCR")[1]
-    takes_beside_backlogs()
-    revocation_in_a_backlog(PORTS[:1])
-    revocation_in_a_backlog(PORTS)
-    release_in_a_backlog(PORTS[:1])
-    release_in_a_backlog(PORTS)
+with two_copies() as service:
+    studio, sources, destinations = service.add_router("Studio", 500)
+    _, master_sources, (wall, _) = service.add_router("Master", 2)
+    [on_air] = service.add_ports(studio, "destination", 1, {}, "TX")
+    other_key = service.add_panel("MCR")[1]
+    takes_beside_backlogs(service)
+    revocation_in_a_backlog(service, PORTS[:1])
+    revocation_in_a_backlog(service, PORTS)
+    release_in_a_backlog(service, PORTS[:1])
+    release_in_a_backlog(service, PORTS)

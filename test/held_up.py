@@ -10,23 +10,22 @@ import threading
 import time
 from concurrent.futures import ThreadPoolExecutor
 
-import load
-from load import PORTS, add, add_panel, add_router, call, link, salvo
+from harness import PORTS, call, salvo, two_copies
 
 SLOW_RULE = {"name": "Slow", "forbids": " or ".join(['source.note like "%aab%"'] * 35)}
 
 
-def add_studio(name, size):
+def add_studio(service, name, size):
     """Returns a take for each of its destinations."""
-    ports = f"/routers/{add('/routers', {'name': name})['id']}/ports"
-    source = add(ports, {"kind": "source", "name": "CAM", "attributes": {"note": "a" * 100}})["id"]
-    return [(source, add(ports, {"kind": "destination", "name": f"{n}"})["id"]) for n in range(size)]
+    router = service.add_router(name)[0]
+    [source] = service.add_ports(router, "source", 1, {"note": "a" * 100})
+    return [(source, each) for each in service.add_ports(router, "destination", size, {})]
 
 
-def add_slow_panel(name):
-    panel, key = add_panel(name)
+def add_slow_panel(service, name):
+    panel, key = service.add_panel(name)
     for _ in range(100):
-        add(f"/panels/{panel}/rules", SLOW_RULE)
+        service.add(f"/panels/{panel}/rules", SLOW_RULE)
     return panel, key
 
 
@@ -37,37 +36,36 @@ def timed(status, *request, **options):
     return time.monotonic() - began
 
 
-def slow_by_rules(name):
-    return add_slow_panel(name)[1], add_studio(name, 1000)
+def slow_by_rules(service, name):
+    return add_slow_panel(service, name)[1], add_studio(service, name, 1000)
 
 
-def slow_by_attributes(name):
+def slow_by_attributes(service, name):
     attributes = {f"attribute_{n}": "É" * 100 for n in range(32)}
-    _, sources, destinations = add_router(name, 1000, attributes)
-    return add_panel(name)[1], list(zip(sources, destinations))
+    _, sources, destinations = service.add_router(name, 1000, attributes)
+    return service.add_panel(name)[1], list(zip(sources, destinations))
 
 
-def slow_by_tie_lines(name, endings=("source.n != destination.n",)):
+def slow_by_tie_lines(service, name, endings=("source.n != destination.n",)):
     """Each take is tried on every spare line, since only the last of them suits it."""
-    panel, key = add_panel(name)
+    panel, key = service.add_panel(name)
     for ending in endings:
         forbids = " or ".join(['source.note like "%aab%"'] * 30 + [ending])
-        add(f"/panels/{panel}/rules", {"name": "Own line", "forbids": forbids})
+        service.add(f"/panels/{panel}/rules", {"name": "Own line", "forbids": forbids})
 
-    def add_ports(router, kind):
-        bodies = [{"kind": kind, "name": f"{n}", "attributes": {"n": n, "note": "a" * 100}} for n in range(400)]
-        return [add(f"/routers/{router}/ports", body)["id"] for body in bodies]
+    def numbered(router, kind):
+        return [service.add_ports(router, kind, 1, {"n": n, "note": "a" * 100}, f"{n}")[0] for n in range(400)]
 
-    near, far = (add("/routers", {"name": f"{name} {end}"})["id"] for end in ("near", "far"))
-    link(add_ports(far, "destination"), add_ports(near, "source"), 400)
-    return key, list(zip(add_ports(far, "source"), add_ports(near, "destination")))
+    near, far = (service.add_router(f"{name} {end}")[0] for end in ("near", "far"))
+    service.link(numbered(far, "destination"), numbered(near, "source"), 400)
+    return key, list(zip(numbered(far, "source"), numbered(near, "destination")))
 
 
-def beside_slow_salvos(count, tries, is_prompt, make_slow=slow_by_rules):
+def beside_slow_salvos(service, count, tries, is_prompt, make_slow=slow_by_rules):
     """Eight panels send a take at the same moment as the salvos, and every 0.2 s until they end."""
     name = f"{count} {make_slow.__name__}"
-    slow = [make_slow(f"Hall {n} of {name}") for n in range(count)]
-    booths = [(add_panel(f"Booth {n} of {name}")[1], add_studio(f"Booth {n} of {name}", 1)) for n in range(8)]
+    slow = [make_slow(service, f"Hall {n} of {name}") for n in range(count)]
+    booths = [(service.add_panel(f"Booth {n} of {name}")[1], add_studio(service, f"Booth {n} of {name}", 1)) for n in range(8)]
     cue, done = threading.Barrier(count + 8), threading.Event()
 
     def send_slow(key, pairs):
@@ -102,40 +100,40 @@ def beside_slow_salvos(count, tries, is_prompt, make_slow=slow_by_rules):
         assert is_prompt(take_time, salvo_time)
 
 
-def beside_waiting_calls(is_prompt):
+def beside_waiting_calls(service, is_prompt):
     """A slow salvo spans 16 studios, and each kind of call waits for it on either copy."""
-    studios = [add_studio(f"Studio {n}", 63) for n in range(16)]
+    studios = [add_studio(service, f"Studio {n}", 63) for n in range(16)]
     takes = salvo([pair for studio in studios for pair in studio][:1000])
-    master, master_key = salvo(add_studio("Master", 1)), add_panel("MCR")[1]
-    big, big_key = add_slow_panel("Big")
-    rule = call(load.chief, "GET", f"/panels/{big}/rules")[1]["items"][0]["id"]
+    master, master_key = salvo(add_studio(service, "Master", 1)), service.add_panel("MCR")[1]
+    big, big_key = add_slow_panel(service, "Big")
+    rule = call(service.chief, "GET", f"/panels/{big}/rules")[1]["items"][0]["id"]
     kinds = {
-        "takes": [(add_panel(f"Studio {n}")[1], "POST", "/salvos", salvo(each[:1])) for n, each in enumerate(studios)],
-        "edits to ports": [(load.chief, "PUT", f"/ports/{each}", {"name": f"MON {each}", "attributes": {}}) for _, each in studios[0][:60]],
-        "edits to a rule": [(load.chief, "PUT", f"/panels/{big}/rules/{rule}", SLOW_RULE)] * 60,
+        "takes": [(service.add_panel(f"Studio {n}")[1], "POST", "/salvos", salvo(each[:1])) for n, each in enumerate(studios)],
+        "edits to ports": [(service.chief, "PUT", f"/ports/{each}", {"name": f"MON {each}", "attributes": {}}) for _, each in studios[0][:60]],
+        "edits to a rule": [(service.chief, "PUT", f"/panels/{big}/rules/{rule}", SLOW_RULE)] * 60,
     }
 
     alone = timed(200, big_key, "POST", "/salvos", takes)
     for (kind, requests), port in itertools.product(kinds.items(), PORTS):
-        idle_keys = f"/panels/{add_panel(f'Idle beside {kind} on {port}')[0]}/keys"
-        idle_key = call(load.chief, "GET", idle_keys)[1]["items"][0]["id"]
+        idle_keys = f"/panels/{service.add_panel(f'Idle beside {kind} on {port}')[0]}/keys"
+        idle_key = call(service.chief, "GET", idle_keys)[1]["items"][0]["id"]
         with ThreadPoolExecutor(len(requests) + 1) as pool:
             slow = pool.submit(timed, 200, big_key, "POST", "/salvos", takes)
             time.sleep(alone / 8)
             waiting = [pool.submit(timed, 200, *each, port=port) for each in requests]
             time.sleep(alone / 8)
             take_time = timed(200, master_key, "POST", "/salvos", master, port=port)
-            revoke_time = timed(204, load.chief, "DELETE", f"{idle_keys}/{idle_key}", port=port)
+            revoke_time = timed(204, service.chief, "DELETE", f"{idle_keys}/{idle_key}", port=port)
             salvo_time, longest_wait = slow.result(), max(each.result() for each in waiting)
         print(f"beside {len(requests)} {kind} that wait {longest_wait:.2f} s on copy {PORTS.index(port) + 1}:",
               f"a take {take_time:.3f} s, and a revocation {revoke_time:.3f} s")
         assert is_prompt(max(take_time, revoke_time), salvo_time)
 
 
-def salvo_over_its_cpu_limit():
+def salvo_over_its_cpu_limit(service):
     """Each rule stops only a few lines, so planning it would take most of a minute."""
     endings = [f"source.n < destination.n and destination.n >= {n}" for n in range(396, -1, -4)]
-    key, pairs = slow_by_tie_lines("Endless", endings)
+    key, pairs = slow_by_tie_lines(service, "Endless", endings)
     status, reply = call(key, "POST", "/salvos", salvo(pairs))
     assert status == 500 and "CPU time" in reply["error"], (status, reply)
     assert len(call(key, "POST", "/salvos", salvo(pairs[-1:]))[1]["changes"]) == 2
@@ -148,9 +146,9 @@ def is_well_within(call_time, salvo_time):
 if __name__ == "__main__":
     # On one core, every take meets the salvo. On several, it's a matter of luck.
     os.environ["STET_CORES"] = "1"
-    with load.two_copies():
+    with two_copies() as service:
         for make_slow in (slow_by_rules, slow_by_tie_lines):
-            beside_slow_salvos(1, 1, is_well_within, make_slow)
-        beside_slow_salvos(4, 1, is_well_within)
-        beside_waiting_calls(is_well_within)
-        salvo_over_its_cpu_limit()
+            beside_slow_salvos(service, 1, 1, is_well_within, make_slow)
+        beside_slow_salvos(service, 4, 1, is_well_within)
+        beside_waiting_calls(service, is_well_within)
+        salvo_over_its_cpu_limit(service)

@@ -5,8 +5,7 @@ import random
 import time
 from concurrent.futures import ThreadPoolExecutor
 
-import load
-from load import PORTS, add_panel, add_router, call, crosspoints_of, link, list_all, salvo, two_copies
+from harness import PORTS, call, salvo, two_copies
 
 
 def holding(pairs, mode, reason=None):
@@ -21,35 +20,35 @@ def timed(name, *request, **options):
     return reply
 
 
-def history_of(destinations):
+def history_of(service, destinations):
     wanted = set(destinations)
-    return [entry for entry in reversed(list_all("/hold-log")) if entry["destination_id"] in wanted]
+    return [entry for entry in reversed(service.list_all("/hold-log")) if entry["destination_id"] in wanted]
 
 
-def largest_salvo_and_release():
-    hall, sources, destinations = add_router("Hall", 1000, {})
-    key = add_panel("Large")[1]
+def largest_salvo_and_release(service):
+    hall, sources, destinations = service.add_router("Hall", 1000)
+    key = service.add_panel("Large")[1]
 
     # JSON spells each of these characters in 12 bytes.
     reason = "📺" * 100
     request = (key, "POST", "/salvos", holding(zip(sources, destinations), "lock", reason))
     first = timed("locking 1000 destinations", *request, key="lock")
-    shown = list_all("/holds")
+    shown = service.list_all("/holds")
     assert [(each["destination_id"], each["reason"]) for each in shown] == [(each, reason) for each in destinations]
-    assert [each["hold"] for each in crosspoints_of([hall])] == shown
+    assert [each["hold"] for each in service.crosspoints_of([hall])] == shown
 
     freed = timed("releasing them", key, "POST", "/releases", {"destination_ids": destinations[::-1]})
     assert freed == {"released": destinations}
-    assert call(*request, port=PORTS[1], key="lock") == (200, first) and list_all("/holds") == []
-    assert [entry["action"] for entry in history_of(destinations)] == ["placed"] * 1000 + ["released"] * 1000
+    assert call(*request, port=PORTS[1], key="lock") == (200, first) and service.list_all("/holds") == []
+    assert [entry["action"] for entry in history_of(service, destinations)] == ["placed"] * 1000 + ["released"] * 1000
 
     timed("protecting them", key, "POST", "/salvos", holding(zip(sources, destinations), "protect"))
     timed("switching and locking them", key, "POST", "/salvos", holding(zip(sources[::-1], destinations), "lock"))
-    assert timed("an engineer's release", load.chief, "POST", "/releases", {"destination_ids": destinations}) == freed
+    assert timed("an engineer's release", service.chief, "POST", "/releases", {"destination_ids": destinations}) == freed
 
 
-def ten_at_once(keys):
-    router, sources, destinations = add_router("Master", 10, {})
+def ten_at_once(service, keys):
+    router, sources, destinations = service.add_router("Master", 10)
     for destination in destinations:
         def protect(n):
             return call(keys[n], "POST", "/salvos", holding([(sources[n], destination)], "protect"), port=PORTS[n % 2])
@@ -57,18 +56,18 @@ def ten_at_once(keys):
         with ThreadPoolExecutor(10) as pool:
             outcomes = [(status, reply.get("code")) for status, reply in pool.map(protect, range(10))]
         assert sorted(outcomes) == [(200, None)] + [(409, "held")] * 9, outcomes
-        assert crosspoints_of([router])[-1]["origin_id"] == sources[outcomes.index((200, None))]
-    assert [entry["destination_id"] for entry in history_of(destinations)] == destinations
+        assert service.crosspoints_of([router])[-1]["origin_id"] == sources[outcomes.index((200, None))]
+    assert [entry["destination_id"] for entry in history_of(service, destinations)] == destinations
 
 
-def held_routes_stay(keys):
+def held_routes_stay(service, keys):
     """Each panel that gets a hold watches its route for a while, as the others try to take it."""
-    studio, sources, leaving = add_router("Studio", 4, {})
-    booth, local, destinations = add_router("Booth", 4, {})
-    link(leaving, local, 2)
+    studio, sources, leaving = service.add_router("Studio", 4)
+    booth, local, destinations = service.add_router("Booth", 4)
+    service.link(leaving, local, 2)
 
     def route_to(destination):
-        return next(each for each in crosspoints_of([booth]) if each["destination_id"] == destination)
+        return next(each for each in service.crosspoints_of([booth]) if each["destination_id"] == destination)
 
     def operate(number):
         rng, key, port, placed = random.Random(number), keys[number], PORTS[number % 2], 0
@@ -84,7 +83,7 @@ def held_routes_stay(keys):
             route = route_to(destination)
             time.sleep(0.02)
             assert route["origin_id"] == source and route_to(destination) == route
-            releaser = rng.choice([key, load.chief])
+            releaser = rng.choice([key, service.chief])
             freed = call(releaser, "POST", "/releases", {"destination_ids": [destination]}, port=rng.choice(PORTS))
             assert freed == (200, {"released": [destination]}), freed
         return placed
@@ -92,11 +91,11 @@ def held_routes_stay(keys):
     with ThreadPoolExecutor(len(keys)) as pool:
         placed = sum(pool.map(operate, range(len(keys))))
     print(f"400 takes from 10 panels placed {placed} holds")
-    assert placed > 10 and len(history_of(destinations)) == 2 * placed
+    assert placed > 10 and len(history_of(service, destinations)) == 2 * placed
 
 
-with two_copies():
-    largest_salvo_and_release()
-    keys = [add_panel(f"Panel {n}")[1] for n in range(10)]
-    ten_at_once(keys)
-    held_routes_stay(keys)
+with two_copies() as service:
+    largest_salvo_and_release(service)
+    keys = [service.add_panel(f"Panel {n}")[1] for n in range(10)]
+    ten_at_once(service, keys)
+    held_routes_stay(service, keys)

@@ -1,109 +1,28 @@
 #!/usr/bin/env python3
 # Runs two copies of the built server on one database: the largest salvo on large routers, a slow
-# one while another router is busy, and then many panels at once while one copy is killed. PROGRAM,
-# PORT and DATABASE_URL come from the runner.
+# one while another router is busy, and then many panels at once while one copy is killed.
 import collections
-import contextlib
 import http.client
-import json
-import os
 import random
-import socket
-import subprocess
 import threading
 import time
 from concurrent.futures import ThreadPoolExecutor
 
-PORTS = [int(os.environ["PORT"]), int(os.environ["PORT"]) + 1]
-PASSWORD = "the password of chief"
-servers = []
+from harness import PORTS, call, salvo, two_copies
 
 
-def start(port):
-    settings = {"PORT": str(port), "ADMIN_NAME": "chief", "ADMIN_PASSWORD": PASSWORD}
-    with open(f"server-{port}.log", "a") as log:
-        server = subprocess.Popen([os.environ["PROGRAM"]], env={**os.environ, **settings}, stderr=log)
-    servers.append(server)
-    while server.poll() is None:
-        try:
-            socket.create_connection(("127.0.0.1", port)).close()
-            return server
-        except ConnectionRefusedError:
-            time.sleep(0.05)
-    raise AssertionError("the server didn't start")
-
-
-def call(token, method, path, body=None, port=PORTS[0], key=None):
-    headers = {"Content-Type": "application/json"}
-    if token:
-        headers["Authorization"] = f"Bearer {token}"
-    if key:
-        headers["Idempotency-Key"] = key
-    connection = http.client.HTTPConnection("127.0.0.1", port, timeout=60)
-    try:
-        connection.request(method, path, None if body is None else json.dumps(body), headers)
-        response = connection.getresponse()
-        return response.status, json.loads(response.read() or "null")
-    finally:
-        connection.close()
-
-
-def add(path, body):
-    status, reply = call(chief, "POST", path, body)
-    assert status == 201, (path, status, reply)
-    return reply
-
-
-def list_all(path):
-    items, after = [], ""
-    while after is not None:
-        status, page = call(chief, "GET", f"{path}?after={after}")
-        assert status == 200, (path, status, page)
-        items += page["items"]
-        after = page.get("next")
-    return items
-
-
-def add_router(name, size, attributes):
-    """Returns its id, its sources and its destinations."""
-    router = add("/routers", {"name": name})["id"]
-    def add_ports(kind):
-        bodies = [{"kind": kind, "name": f"{n}", "attributes": attributes} for n in range(size)]
-        return [add(f"/routers/{router}/ports", body)["id"] for body in bodies]
-    return router, add_ports("source"), add_ports("destination")
-
-
-def link(destinations, sources, count):
-    """Takes the ports that it uses off both lists."""
-    for _ in range(count):
-        add("/tie-lines", {"destination_id": destinations.pop(), "source_id": sources.pop()})
-
-
-def add_panel(name):
-    panel = add("/panels", {"name": name})["id"]
-    return panel, add(f"/panels/{panel}/keys", {"label": "desk", "password": PASSWORD})["key"]
-
-
-def salvo(pairs):
-    return {"takes": [{"source_id": source, "destination_id": destination} for source, destination in pairs]}
-
-
-def crosspoints_of(routers):
-    return [each for router in routers for each in list_all(f"/routers/{router}/crosspoints")]
-
-
-def largest_salvo():
+def largest_salvo(service):
     attributes = {f"attribute_{n}".ljust(40, "x"): "é" * 100 for n in range(31)} | {"n": 1}
-    west, west_sources, west_destinations = add_router("West", 1152, attributes)
-    east, east_sources, east_destinations = add_router("East", 1152, attributes)
-    link(west_destinations, east_sources, 128)
+    west, west_sources, west_destinations = service.add_router("West", 1152, attributes)
+    east, east_sources, east_destinations = service.add_router("East", 1152, attributes)
+    service.link(west_destinations, east_sources, 128)
 
     # Every part of each rule has to be tried, since none of them is true.
-    panel, key = add_panel("Large")
+    panel, key = service.add_panel("Large")
     rule = {"name": "Long", "forbids": " or ".join(["source.n>destination.n"] * 38).ljust(1000)}
     for _ in range(100):
-        add(f"/panels/{panel}/rules", rule)
-    assert call(chief, "POST", f"/panels/{panel}/rules", rule)[1]["code"] == "too_many_rules"
+        service.add(f"/panels/{panel}/rules", rule)
+    assert call(service.chief, "POST", f"/panels/{panel}/rules", rule)[1]["code"] == "too_many_rules"
 
     for shift, changes in [(0, 1128), (1, 1000)]:
         sources = (west_sources[shift:128 + shift] + east_sources[shift:])[:1000]
@@ -112,20 +31,19 @@ def largest_salvo():
         status, reply = call(key, "POST", "/salvos", salvo(pairs))
         print(f"a salvo of {len(pairs)} takes under 100 rules: {time.time() - began:.2f} s")
         assert status == 200 and len(reply["changes"]) == changes, (status, reply.get("error"))
-        assert [(each["origin_id"], each["destination_id"]) for each in crosspoints_of([east])] == pairs
+        assert [(each["origin_id"], each["destination_id"]) for each in service.crosspoints_of([east])] == pairs
 
     assert call(key, "POST", "/salvos", salvo(pairs + pairs[:1]))[0] == 400
-    assert len(list_all(f"/routers/{west}/ports")) == 2304
+    assert len(service.list_all(f"/routers/{west}/ports")) == 2304
     began = time.time()
     assert call(key, "POST", "/takes", salvo([(west_sources[500], east_destinations[0])])["takes"][0])[0] == 200
     print(f"one take on those routers: {time.time() - began:.3f} s")
 
 
-def slow_salvo_beside_takes():
-    hall, sources, destinations = add_router("Hall", 2, {"note": "a" * 100})
-    for n in range(2, 1000):
-        destinations.append(add(f"/routers/{hall}/ports", {"kind": "destination", "name": f"{n}"})["id"])
-    panel, key = add_panel("Slow")
+def slow_salvo_beside_takes(service):
+    hall, sources, destinations = service.add_router("Hall", 2, {"note": "a" * 100})
+    destinations += service.add_ports(hall, "destination", 998, {}, "MON")
+    panel, key = service.add_panel("Slow")
 
     def switch_all():
         sources.reverse()
@@ -138,11 +56,11 @@ def slow_salvo_beside_takes():
     rule = {"name": "Slow", "forbids": " or ".join(['source.note like "%aab%"'] * 35)}
     for _ in range(10):
         for _ in range(10):
-            add(f"/panels/{panel}/rules", rule)
+            service.add(f"/panels/{panel}/rules", rule)
         if (alone := switch_all()) > 2.2:
             break
 
-    _, booth_sources, booth_destinations = add_router("Booth", 2, {})
+    _, booth_sources, booth_destinations = service.add_router("Booth", 2)
     done = threading.Event()
 
     def operate(key, destination):
@@ -151,7 +69,7 @@ def slow_salvo_beside_takes():
                 assert call(key, "POST", "/salvos", salvo([(source, destination)]))[0] == 200
 
     with ThreadPoolExecutor(2) as pool:
-        others = [pool.submit(operate, add_panel(f"Booth {each}")[1], each) for each in booth_destinations]
+        others = [pool.submit(operate, service.add_panel(f"Booth {each}")[1], each) for each in booth_destinations]
         try:
             print(f"a slow salvo: {alone:.2f} s alone, and {switch_all():.2f} s beside another router's takes")
         finally:
@@ -160,18 +78,18 @@ def slow_salvo_beside_takes():
             other.result()
 
 
-def many_panels(doomed):
-    left, left_sources, left_destinations = add_router("Left", 8, {})
-    right, right_sources, right_destinations = add_router("Right", 8, {})
-    link(left_destinations, right_sources, 3)
-    link(right_destinations, left_sources, 3)
-    keys = [add_panel(f"Panel {n}")[1] for n in range(16)]
+def many_panels(service):
+    left, left_sources, left_destinations = service.add_router("Left", 8)
+    right, right_sources, right_destinations = service.add_router("Right", 8)
+    service.link(left_destinations, right_sources, 3)
+    service.link(right_destinations, left_sources, 3)
+    keys = [service.add_panel(f"Panel {n}")[1] for n in range(16)]
 
     def operate(number):
         rng, replies, port = random.Random(number), [], PORTS[number % 2]
         for turn in range(40):
             if (number, turn) == (0, 20):
-                doomed.kill()
+                service.copies[1].kill()
             destinations = rng.sample(left_destinations + right_destinations, rng.randint(1, 3))
             pairs = [(rng.choice(left_sources + right_sources), each) for each in destinations]
             request = (keys[number], "POST", "/salvos", salvo(pairs))
@@ -193,14 +111,14 @@ def many_panels(doomed):
     assert len(applied) > 100
 
     # The log has just the changes that the panels were told of.
-    entries = [entry for entry in reversed(list_all("/log")) if entry["router_id"] in (left, right)]
+    entries = [entry for entry in reversed(service.list_all("/log")) if entry["router_id"] in (left, right)]
     def change_of(item):
         return item["destination_id"], item["previous_source_id"], item["source_id"]
     told = collections.Counter((reply["salvo_id"], *change_of(each)) for reply, _ in applied for each in reply["changes"])
     assert told == collections.Counter((entry["salvo_id"], *change_of(entry)) for entry in entries)
 
     # Replay it. After each salvo, its takes show, and no tie-line feeds two destinations.
-    far_end = {line["source_id"]: line["destination_id"] for line in list_all("/tie-lines")}
+    far_end = {line["source_id"]: line["destination_id"] for line in service.list_all("/tie-lines")}
     takes_of = {reply["salvo_id"]: pairs for reply, pairs in applied}
     left_to_replay = collections.Counter(entry["salvo_id"] for entry in entries)
     state = {}
@@ -214,26 +132,10 @@ def many_panels(doomed):
             for source, destination in takes_of[entry["salvo_id"]]:
                 near = state[destination]
                 assert source == (state[far_end[near]] if near in far_end else near), entry
-    assert state == {each["destination_id"]: each["source_id"] for each in crosspoints_of([left, right])}
+    assert state == {each["destination_id"]: each["source_id"] for each in service.crosspoints_of([left, right])}
 
 
-@contextlib.contextmanager
-def two_copies():
-    """Starts them, logs in as the admin, and gives the second one's process."""
-    global chief
-    try:
-        start(PORTS[0])
-        second = start(PORTS[1])
-        chief = call(None, "POST", "/login", {"name": "chief", "password": PASSWORD})[1]["token"]
-        yield second
-    finally:
-        for each in servers:
-            each.kill()
-            each.wait()
-
-
-if __name__ == "__main__":
-    with two_copies() as second:
-        largest_salvo()
-        slow_salvo_beside_takes()
-        many_panels(second)
+with two_copies() as service:
+    largest_salvo(service)
+    slow_salvo_beside_takes(service)
+    many_panels(service)

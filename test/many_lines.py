@@ -3,36 +3,30 @@
 # over the 500 oldest lines, which only the newest rule forbids. Then it locks those routes.
 import time
 
-from load import add, add_panel, call, crosspoints_of, link, salvo, two_copies
+from harness import call, salvo, two_copies
 
-
-def add_ports(router, kind, format, count, name):
-    attributes = {"format": format, "n": 1}
-    bodies = [{"kind": kind, "name": f"{name} {format} {n}", "attributes": attributes} for n in range(count)]
-    return [add(f"/routers/{router}/ports", body)["id"] for body in bodies]
-
-
-with two_copies():
-    studio, master = (add("/routers", {"name": name})["id"] for name in ["Studio", "Master"])
+with two_copies() as service:
+    studio, master = (service.add_router(name)[0] for name in ["Studio", "Master"])
     arrivals, sources = {}, {}
     for format in ["hd", "uhd"]:
-        arriving = add_ports(master, "source", format, 500, "TL")
+        attributes = {"format": format, "n": 1}
+        arriving = service.add_ports(master, "source", 500, attributes, f"TL {format}")
         arrivals[format] = arriving[::-1]
-        link(add_ports(studio, "destination", format, 500, "TL"), arriving, 500)
-        sources[format] = add_ports(studio, "source", format, 500, "CAM")
-    destinations = add_ports(master, "destination", "uhd", 1000, "MON")
+        service.link(service.add_ports(studio, "destination", 500, attributes, f"TL {format}"), arriving, 500)
+        sources[format] = service.add_ports(studio, "source", 500, attributes, f"CAM {format}")
+    destinations = service.add_ports(master, "destination", 1000, {"format": "uhd", "n": 1}, "MON")
 
-    panel, key = add_panel("Large")
+    panel, key = service.add_panel("Large")
     for _ in range(99):
-        add(f"/panels/{panel}/rules", {"name": "Long", "forbids": " or ".join(["source.n>destination.n"] * 38)})
-    add(f"/panels/{panel}/rules", {"name": "HD", "forbids": 'source.format = "uhd" and destination.format = "hd"'})
+        service.add(f"/panels/{panel}/rules", {"name": "Long", "forbids": " or ".join(["source.n>destination.n"] * 38)})
+    service.add(f"/panels/{panel}/rules", {"name": "HD", "forbids": 'source.format = "uhd" and destination.format = "hd"'})
 
     pairs = list(zip(sources["uhd"] + sources["hd"], destinations))
     began = time.time()
     status, reply = call(key, "POST", "/salvos", salvo(pairs))
     print(f"1000 takes over 1000 tie-lines, under 100 rules: {time.time() - began:.2f} s")
     assert status == 200, reply
-    shown = crosspoints_of([master])
+    shown = service.crosspoints_of([master])
     assert [(each["origin_id"], each["destination_id"]) for each in shown] == pairs
     assert [each["source_id"] for each in shown] == arrivals["uhd"] + arrivals["hd"]
 

@@ -3,12 +3,12 @@
 # repeats it after another panel has cut away. Only two copies make twins meet at the panel's lock.
 from concurrent.futures import ThreadPoolExecutor
 
-from load import PASSWORD, PORTS, add, add_panel, add_router, call, crosspoints_of, list_all, salvo, two_copies
+from harness import PORTS, call, salvo, two_copies
 
-with two_copies(), ThreadPoolExecutor(2) as pool:
-    router, (cam_1, cam_2), (tx, _) = add_router("Master", 2, {})
-    (panel, first_key), other = add_panel("A"), add_panel("B")[1]
-    keys = [first_key, add(f"/panels/{panel}/keys", {"label": "spare", "password": PASSWORD})["key"]]
+with two_copies() as service, ThreadPoolExecutor(2) as pool:
+    router, (cam_1, cam_2), (tx, _) = service.add_router("Master", 2)
+    (panel, first_key), other = service.add_panel("A"), service.add_panel("B")[1]
+    keys = [first_key, service.add_key(panel)]
 
     for cue in range(100):
         def send(key, port):
@@ -19,4 +19,4 @@ with two_copies(), ThreadPoolExecutor(2) as pool:
         assert len(call(other, "POST", "/salvos", salvo([(cam_2, tx)]), key=f"cue-{cue}")[1]["changes"]) == 1
         assert list(pool.map(send, keys, reversed(PORTS))) == [first, first]
 
-    assert crosspoints_of([router])[0]["source_id"] == cam_2 and len(list_all("/log")) == 200
+    assert service.crosspoints_of([router])[0]["source_id"] == cam_2 and len(service.list_all("/log")) == 200

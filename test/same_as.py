@@ -6,15 +6,15 @@ import random
 import time
 from concurrent.futures import ThreadPoolExecutor
 
-from load import PORTS, add_panel, add_router, call, crosspoints_of, link, list_all, salvo, two_copies
+from harness import PORTS, call, salvo, two_copies
 
 
-def largest_salvo():
+def largest_salvo(service):
     """Each of 1,000 destinations is on a tie-line, and takes the picture of the next."""
-    _, sources, leaving = add_router("Studio", 1000, {})
-    master, arriving, destinations = add_router("Master", 1000, {})
-    link(leaving, arriving, 1000)
-    key = add_panel("Large")[1]
+    _, sources, leaving = service.add_router("Studio", 1000)
+    master, arriving, destinations = service.add_router("Master", 1000)
+    service.link(leaving, arriving, 1000)
+    key = service.add_panel("Large")[1]
     assert call(key, "POST", "/salvos", salvo(zip(sources, destinations)))[0] == 200
 
     hold = {"mode": "lock", "reason": "📺" * 100}
@@ -24,19 +24,19 @@ def largest_salvo():
     status, reply = call(key, "POST", "/salvos", {"takes": takes})
     print(f"1000 takes with a same_as and a hold, over 1000 tie-lines: {time.time() - began:.2f} s")
     assert status == 200 and len(reply["changes"]) == 1000, (status, reply.get("error"))
-    assert [each["origin_id"] for each in crosspoints_of([master])] == sources[1:] + sources[:1]
+    assert [each["origin_id"] for each in service.crosspoints_of([master])] == sources[1:] + sources[:1]
 
 
-def pictures_that_move():
+def pictures_that_move(service):
     """The pictures keep moving among four routers, and each can reach every other."""
-    routers = [add_router(f"Router {n}", 8, {}) for n in range(4)]
+    routers = [service.add_router(f"Router {n}", 8) for n in range(4)]
     for one, _, leaving in routers:
         for other, arriving, _ in routers:
             if one != other:
-                link(leaving, arriving, 2)
+                service.link(leaving, arriving, 2)
     sources = [each for router in routers for each in router[1]]
     destinations = [each for router in routers for each in router[2]]
-    keys = [add_panel(f"Panel {n}")[1] for n in range(12)]
+    keys = [service.add_panel(f"Panel {n}")[1] for n in range(12)]
     first = salvo(zip(sources, destinations))
     takes_of = {call(keys[0], "POST", "/salvos", first)[1]["salvo_id"]: first["takes"]}
 
@@ -57,9 +57,9 @@ def pictures_that_move():
 
     # A salvo draws its id under its routers' locks, so the ids are an order that they could have had.
     entries_of = collections.defaultdict(list)
-    for entry in list_all("/log"):
+    for entry in service.list_all("/log"):
         entries_of[entry["salvo_id"]].append(entry)
-    far_end = {line["source_id"]: line["destination_id"] for line in list_all("/tie-lines")}
+    far_end = {line["source_id"]: line["destination_id"] for line in service.list_all("/tie-lines")}
     state = {}
 
     def shown_at(destination):
@@ -70,9 +70,9 @@ def pictures_that_move():
         wanted = [shown_at(take["same_as"]) if "same_as" in take else take["source_id"] for take in takes]
         state.update((entry["destination_id"], entry["source_id"]) for entry in entries_of[salvo_id])
         assert [shown_at(take["destination_id"]) for take in takes] == wanted, (salvo_id, takes)
-    assert state == {each["destination_id"]: each["source_id"] for each in crosspoints_of(each[0] for each in routers)}
+    assert state == {each["destination_id"]: each["source_id"] for each in service.crosspoints_of(each[0] for each in routers)}
 
 
-with two_copies():
-    pictures_that_move()
-    largest_salvo()
+with two_copies() as service:
+    pictures_that_move(service)
+    largest_salvo(service)
