@@ -6,7 +6,7 @@ import sys
 
 sys.path.append(str(pathlib.Path(__file__).resolve().parent.parent / "test"))
 from harness import two_copies
-from held_up import beside_slow_salvos, beside_waiting_calls, slow_by_attributes, slow_by_tie_lines
+from slow_salvos import beside_slow_salvos, beside_waiting_calls, slow_by_attributes, slow_by_tie_lines
 
 
 def is_at_once(call_time, _salvo_time):

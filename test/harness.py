@@ -1,5 +1,6 @@
 # What the scripts in test/ and slow/ share: two copies of the built server on one database, and the
 # calls to them. PROGRAM, PORT and DATABASE_URL come from the runner.
+import collections
 import contextlib
 import http.client
 import json
@@ -10,6 +11,8 @@ import time
 
 PORTS = [int(os.environ["PORT"]), int(os.environ["PORT"]) + 1]
 PASSWORD = "the password of chief"
+
+Timed = collections.namedtuple("Timed", ["reply", "seconds"])
 
 
 def call(token, method, path, body=None, port=PORTS[0], key=None):
@@ -27,8 +30,28 @@ def call(token, method, path, body=None, port=PORTS[0], key=None):
         connection.close()
 
 
+def timed(status, *request, **options):
+    """Makes a call that has to get this status. Returns its reply, and the seconds that it took."""
+    began = time.monotonic()
+    got, reply = call(*request, **options)
+    seconds = time.monotonic() - began
+    assert got == status, (request[1:3], got, reply)
+    return Timed(reply, seconds)
+
+
+def print_timed(name, *request, **options):
+    """Makes a call that has to get 200, prints how long it took, and returns its reply."""
+    reply, seconds = timed(200, *request, **options)
+    print(f"{name}: {seconds:.3f} s")
+    return reply
+
+
 def salvo(pairs):
     return {"takes": [{"source_id": source, "destination_id": destination} for source, destination in pairs]}
+
+
+def holding(pairs, mode, reason=None):
+    return {"takes": [take | {"hold": {"mode": mode, "reason": reason}} for take in salvo(pairs)["takes"]]}
 
 
 class Service:

@@ -5,19 +5,7 @@ import random
 import time
 from concurrent.futures import ThreadPoolExecutor
 
-from harness import PORTS, call, salvo, two_copies
-
-
-def holding(pairs, mode, reason=None):
-    return {"takes": [take | {"hold": {"mode": mode, "reason": reason}} for take in salvo(pairs)["takes"]]}
-
-
-def timed(name, *request, **options):
-    began = time.time()
-    status, reply = call(*request, **options)
-    print(f"{name}: {time.time() - began:.3f} s")
-    assert status == 200, (name, status, reply)
-    return reply
+from harness import PORTS, call, holding, print_timed, salvo, two_copies
 
 
 def history_of(service, destinations):
@@ -32,19 +20,19 @@ def largest_salvo_and_release(service):
     # JSON spells each of these characters in 12 bytes.
     reason = "📺" * 100
     request = (key, "POST", "/salvos", holding(zip(sources, destinations), "lock", reason))
-    first = timed("locking 1000 destinations", *request, key="lock")
+    first = print_timed("locking 1000 destinations", *request, key="lock")
     shown = service.list_all("/holds")
     assert [(each["destination_id"], each["reason"]) for each in shown] == [(each, reason) for each in destinations]
     assert [each["hold"] for each in service.crosspoints_of([hall])] == shown
 
-    freed = timed("releasing them", key, "POST", "/releases", {"destination_ids": destinations[::-1]})
+    freed = print_timed("releasing them", key, "POST", "/releases", {"destination_ids": destinations[::-1]})
     assert freed == {"released": destinations}
     assert call(*request, port=PORTS[1], key="lock") == (200, first) and service.list_all("/holds") == []
     assert [entry["action"] for entry in history_of(service, destinations)] == ["placed"] * 1000 + ["released"] * 1000
 
-    timed("protecting them", key, "POST", "/salvos", holding(zip(sources, destinations), "protect"))
-    timed("switching and locking them", key, "POST", "/salvos", holding(zip(sources[::-1], destinations), "lock"))
-    assert timed("an engineer's release", service.chief, "POST", "/releases", {"destination_ids": destinations}) == freed
+    print_timed("protecting them", key, "POST", "/salvos", holding(zip(sources, destinations), "protect"))
+    print_timed("switching and locking them", key, "POST", "/salvos", holding(zip(sources[::-1], destinations), "lock"))
+    assert print_timed("an engineer's release", service.chief, "POST", "/releases", {"destination_ids": destinations}) == freed
 
 
 def ten_at_once(service, keys):

@@ -8,7 +8,8 @@ import threading
 import time
 from concurrent.futures import ThreadPoolExecutor
 
-from harness import PORTS, call, salvo, two_copies
+from harness import PORTS, call, print_timed, salvo, timed, two_copies
+from slow_salvos import SLOW_ATTRIBUTES, SLOW_RULE
 
 
 def largest_salvo(service):
@@ -27,36 +28,31 @@ def largest_salvo(service):
     for shift, changes in [(0, 1128), (1, 1000)]:
         sources = (west_sources[shift:128 + shift] + east_sources[shift:])[:1000]
         pairs = list(zip(sources, east_destinations))
-        began = time.time()
-        status, reply = call(key, "POST", "/salvos", salvo(pairs))
-        print(f"a salvo of {len(pairs)} takes under 100 rules: {time.time() - began:.2f} s")
-        assert status == 200 and len(reply["changes"]) == changes, (status, reply.get("error"))
+        reply = print_timed(f"a salvo of {len(pairs)} takes under 100 rules", key, "POST", "/salvos", salvo(pairs))
+        assert len(reply["changes"]) == changes
         assert [(each["origin_id"], each["destination_id"]) for each in service.crosspoints_of([east])] == pairs
 
     assert call(key, "POST", "/salvos", salvo(pairs + pairs[:1]))[0] == 400
     assert len(service.list_all(f"/routers/{west}/ports")) == 2304
-    began = time.time()
-    assert call(key, "POST", "/takes", salvo([(west_sources[500], east_destinations[0])])["takes"][0])[0] == 200
-    print(f"one take on those routers: {time.time() - began:.3f} s")
+    take = {"source_id": west_sources[500], "destination_id": east_destinations[0]}
+    print_timed("one take on those routers", key, "POST", "/takes", take)
 
 
 def slow_salvo_beside_takes(service):
-    hall, sources, destinations = service.add_router("Hall", 2, {"note": "a" * 100})
+    hall, sources, destinations = service.add_router("Hall", 2, SLOW_ATTRIBUTES)
     destinations += service.add_ports(hall, "destination", 998, {}, "MON")
     panel, key = service.add_panel("Slow")
 
     def switch_all():
         sources.reverse()
-        began = time.time()
-        status, reply = call(key, "POST", "/salvos", salvo((sources[0], each) for each in destinations))
-        assert status == 200 and len(reply["changes"]) == 1000, (status, reply.get("error"))
-        return time.time() - began
+        reply, seconds = timed(200, key, "POST", "/salvos", salvo((sources[0], each) for each in destinations))
+        assert len(reply["changes"]) == 1000
+        return seconds
 
     # It gets as many rules as make it take over two seconds on this machine, or the most it may have.
-    rule = {"name": "Slow", "forbids": " or ".join(['source.note like "%aab%"'] * 35)}
     for _ in range(10):
         for _ in range(10):
-            service.add(f"/panels/{panel}/rules", rule)
+            service.add(f"/panels/{panel}/rules", SLOW_RULE)
         if (alone := switch_all()) > 2.2:
             break
 

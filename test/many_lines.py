@@ -1,9 +1,7 @@
 #!/usr/bin/env python3
 # Sends the largest salvo over 1,000 tie-lines, under the most rules. Half of its takes have to pass
 # over the 500 oldest lines, which only the newest rule forbids. Then it locks those routes.
-import time
-
-from harness import call, salvo, two_copies
+from harness import holding, print_timed, salvo, two_copies
 
 with two_copies() as service:
     studio, master = (service.add_router(name)[0] for name in ["Studio", "Master"])
@@ -22,18 +20,11 @@ with two_copies() as service:
     service.add(f"/panels/{panel}/rules", {"name": "HD", "forbids": 'source.format = "uhd" and destination.format = "hd"'})
 
     pairs = list(zip(sources["uhd"] + sources["hd"], destinations))
-    began = time.time()
-    status, reply = call(key, "POST", "/salvos", salvo(pairs))
-    print(f"1000 takes over 1000 tie-lines, under 100 rules: {time.time() - began:.2f} s")
-    assert status == 200, reply
+    print_timed("1000 takes over 1000 tie-lines, under 100 rules", key, "POST", "/salvos", salvo(pairs))
     shown = service.crosspoints_of([master])
     assert [(each["origin_id"], each["destination_id"]) for each in shown] == pairs
     assert [each["source_id"] for each in shown] == arrivals["uhd"] + arrivals["hd"]
 
     # The second time, each take's line is also tested to see whether it would disturb its hold.
-    locks = {"takes": [take | {"hold": {"mode": "lock"}} for take in salvo(pairs)["takes"]]}
     for name in ["locking them", "locking them again"]:
-        began = time.time()
-        status, reply = call(key, "POST", "/salvos", locks)
-        print(f"{name}: {time.time() - began:.2f} s")
-        assert status == 200 and reply["changes"] == [], reply
+        assert print_timed(name, key, "POST", "/salvos", holding(pairs, "lock"))["changes"] == []

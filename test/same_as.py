@@ -6,7 +6,7 @@ import random
 import time
 from concurrent.futures import ThreadPoolExecutor
 
-from harness import PORTS, call, salvo, two_copies
+from harness import PORTS, call, print_timed, salvo, two_copies
 
 
 def largest_salvo(service):
@@ -20,10 +20,8 @@ def largest_salvo(service):
     hold = {"mode": "lock", "reason": "📺" * 100}
     others = destinations[1:] + destinations[:1]
     takes = [{"same_as": other, "destination_id": each, "hold": hold} for other, each in zip(others, destinations)]
-    began = time.time()
-    status, reply = call(key, "POST", "/salvos", {"takes": takes})
-    print(f"1000 takes with a same_as and a hold, over 1000 tie-lines: {time.time() - began:.2f} s")
-    assert status == 200 and len(reply["changes"]) == 1000, (status, reply.get("error"))
+    name = "1000 takes with a same_as and a hold, over 1000 tie-lines"
+    assert len(print_timed(name, key, "POST", "/salvos", {"takes": takes})["changes"]) == 1000
     assert [each["origin_id"] for each in service.crosspoints_of([master])] == sources[1:] + sources[:1]
 
 
