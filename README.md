@@ -1,21 +1,26 @@
 # Panel route rules service
 
-An HTTP service on Postgres for broadcast routers. A control panel sends a take or a salvo of takes. The service expands any that span routers through a free tie-line, checks each crosspoint against the panel's saved rules, and then applies and logs all of the changes or none. A panel can also protect or lock a destination that's on air, or ask for the same picture as another. Several copies can share one database.
+This HTTP service keeps the operators of a broadcast plant from making routes that they shouldn't, and logs the ones that they do make. Engineers give each control panel rules, such as "never put a program on a transmitter". A panel asks for some routes, and the service makes all of them or none.
+
+- A **router** connects its inputs, called **sources**, to its outputs, called **destinations**. Both are **ports**.
+- A **crosspoint** is the connection of one destination to one source of the same router.
+- A **tie-line** is a cable from a destination of one router to a source of another. It carries one route at a time, in that direction.
+- A **take** asks for a source to be shown at a destination. If they're on different routers, it needs a free tie-line between the two, and a crosspoint at each end of that.
+- A **salvo** is a list of takes that happen together. If any of them is refused, nothing changes.
+- A **hold** keeps a destination from being switched, as while it's on air.
+
+The service doesn't drive the routers themselves. It saves their crosspoints in Postgres, and shows them at `GET /routers/:id/crosspoints`. Several copies of the server can share one database.
 
 ## Running it
 
-`stet build` writes tmp/main, and `stet release` a release in out/. It needs Postgres 14 or later, and creates its tables at startup. Set `DATABASE_URL`, or run it on a development database:
+`stet build` writes the server to tmp/main, and `stet release` writes a release to out/. The server needs Postgres 14 or later, and creates its tables at startup. Set `DATABASE_URL`, or run it on a development database:
 
     export ADMIN_NAME=chief ADMIN_PASSWORD='choose a long password'
     kit/bin/with-database tmp/main
 
 That adds the first engineer, who is the admin, and listens on 127.0.0.1:8080 unless `HOST` and `PORT` say otherwise. Once it's deployed, `HOSTS` lists the names that it answers to.
 
-**When upgrading from a build that has no holds, stop all of its copies before any panel places one.** One that's still running would ignore holds. It can't start again once the new build has run.
-
-**When upgrading from a build in which an `Idempotency-Key` belonged to one of a panel's keys, a panel's call from before the upgrade isn't recognised, so its repeat is applied again,** even by the same key. Nor does an old copy recognise a new one's calls. So let the panels finish their retries, and stop all of the old copies before you start a new one.
-
-On an empty database, this links two routers and gives a panel a rule:
+On an empty database, run this in another shell. It links two routers, gives a panel a rule, tries to put a camera and then a program on the transmitter, and reads the log:
 
     post() { curl -s "127.0.0.1:8080$2" -H "Authorization: Bearer $1" --json "$3"; echo; }
     field() { python3 -c "import json, sys; print(json.load(sys.stdin)['$1'])"; }
@@ -45,13 +50,13 @@ The camera's take changes two crosspoints. The program's is refused:
 
 ## Routes
 
-Send an engineer's session or a panel's key as a bearer token. A long list takes `limit` (up to 500) and `after`, which is the last page's `next`. A panel's rules and keys are listed whole, and take neither. Every list refuses a query name that it doesn't take, with 400 and that name as its `field`. A name that it does take counts as left out if its value is empty, as in `GET /log?panel_id=`.
+Send an engineer's session or a panel's key as a bearer token. A long list takes `limit` and `after`, which is the last page's `next`. A panel's rules and keys are listed whole, and take neither. Every list refuses a query name that it doesn't take, with 400 and that name as its `field`. A name that it does take counts as left out if its value is empty, as in `GET /log?panel_id=`.
 
 | Who | Route | Body or query |
 |-|-|-|
 | Panel | `POST /takes` | `source_id` or `same_as`, `destination_id`, and optionally a `hold` |
-| Panel | `POST /salvos` | `takes`: 1 to 1,000 of those |
-| Panel or engineer | `POST /releases` | `destination_ids`: 1 to 1,000 |
+| Panel | `POST /salvos` | `takes`, a list of those |
+| Panel or engineer | `POST /releases` | `destination_ids` |
 | Panel or engineer | `GET /holds`, in order of destination | Any of `panel_id`, `router_id` |
 | Panel or engineer | `GET /routers`, `/routers/:id/ports`, `/routers/:id/crosspoints` | |
 | Engineer | `GET /log`, newest first | Any of `salvo_id`, `panel_id`, `router_id`, `destination_id`, `since`, `before` |
@@ -74,13 +79,9 @@ An applied salvo gets 200, with its `salvo_id` and `changes`. A refusal names th
 | 409 | `held`, with the `hold`, `nothing_routed` or `no_free_tie_line` |
 | 422 | `unknown_source`, `unknown_destination`, `tie_line_port` or `repeated_destination` |
 
-A panel that may retry should send an `Idempotency-Key` header, with a new one for each new call, even after it restarts. Within a day, a repeat of an accepted call gets the first reply and changes nothing, on any copy and by any of that panel's live keys, even if the first key has been revoked. A different request under it gets 409 `key_reused`, and other panels may use the same text. **A refused call isn't remembered, so its repeat is judged afresh, and may be applied.**
+## Sending a call again
 
-A panel may have 64 calls to `/takes`, `/salvos` and `/releases` open at once on each copy of the server, by all of its keys together, and they're served in turn. An extra one gets 429 `too_many_calls`. That changes nothing, and can be sent again with the same `Idempotency-Key`. A call may wait up to 10 minutes for its turn, and then has up to 30 s, or else it gets 503.
-
-A call that's slow or waiting holds up neither another panel's takes on routers that it doesn't name, nor the revoking of another panel's key. That holds however many calls and edits are waiting, and **for up to four slow salvos at once on each copy.** Each of those holds one of the copy's 16 database connections, and waiting calls may hold half of them. For each further slow salvo, set `SQL_POOL` two higher than 16. One gap remains: if an engineer is removed, logs out or changes their password while an edit of theirs is waiting, each further write that they send may hold a connection until that edit ends. Only their edits to ports, rules and tie-lines are limited, to two connections.
-
-**After removing an engineer, the admin should replace the panel keys that they made.** Those stay live, so that no panel goes dead on air, but whoever kept a copy can still route with one. `GET /panels/:id/keys` shows each key's `creator`, which is that engineer's id. Add a new key, put it in the panel, and then revoke the old one.
+A panel that may retry should send an `Idempotency-Key` header, with a new one for each new call, even after it restarts. Within a day, a repeat of an accepted call gets the first reply and changes nothing, on any copy and by any of that panel's live keys, even if the first key has been revoked. A repeat has to have the same path, query and body, byte for byte, or it gets 409 `key_reused`. Each panel and each engineer has their own `Idempotency-Key`s, so others may use the same text. **A refused call isn't remembered, so its repeat is judged afresh, and may be applied.**
 
 ## Rules
 
@@ -88,7 +89,9 @@ A rule's `forbids` is a condition on `source.FIELD` and `destination.FIELD`. A f
 
 Only `contains`, `starts_with` and `like` ignore case. They do so in every alphabet, one letter for one (Unicode's simple case folding), so "régie" finds "RÉGIE" but "straße" doesn't find "STRASSE". Accents always count. In every comparison, an accented letter is the same whether it's typed as one code point or as a letter and a mark (NFC). Texts are kept and shown as they were typed.
 
-A rule is undecided if its answer hangs on an attribute that the port lacks, or on values of different types. An `in` means the same as `=` on each of its values, joined by `or`. Rules are tested on a tie-line's ports too, so give them the attributes that the rules ask about.
+A rule is undecided if its answer hangs on an attribute that the port lacks, or on values of different types. An `in` means the same as `=` on each of its values, joined by `or`.
+
+A take that spans routers is checked three times: as its source against its destination, and as each of its two crosspoints. So give a tie-line's ports the attributes that the rules ask about.
 
 ## Which tie-line a take gets
 
@@ -110,7 +113,7 @@ A `same_as` that isn't a destination gets 422 `unknown_destination`, and one tha
 
 ## Holds
 
-A take may have `"hold": {"mode": "protect", "reason": "News"}`. The mode is `protect` or `lock`, and the reason is optional, with 1 to 100 characters. The take is checked as ever, so to hold what's already there, take that source again. The hold belongs to the panel, and lasts until it's released, through restarts, revoked keys and edited rules.
+A take may have `"hold": {"mode": "protect", "reason": "News"}`. The mode is `protect` or `lock`, and the reason is optional. The take is checked as ever, so to hold what's already there, take that source again. The hold belongs to the panel, and lasts until it's released, through restarts, revoked keys and edited rules.
 
 A take *disturbs* a destination if it would change the source that it shows, or make it give up its tie-line. Even a take of the same source does that, if the panel's rules don't allow the line that it's on.
 
@@ -128,6 +131,41 @@ A hold is shown as `destination_id`, `panel_id`, `panel` (its name), `mode`, `re
 `Idempotency-Key` works for a release as for a salvo. A repeat of either gets the first reply, which says what happened then, so ask `GET /holds` what's held now.
 
 Each entry in `GET /hold-log` has an `id`, an `action` (`placed`, `changed` or `released`), `made_at`, and the hold's `destination_id`, `panel_id`, `mode` and `reason`. Its `salvo_id` is null for a release. Its `engineer` is the name of the one who released the hold, even after they're removed, and is otherwise null. A hold that's repeated unchanged adds no entry.
+
+## Limits
+
+### Sizes
+
+- A salvo has 1 to 1,000 takes, and a release has 1 to 1,000 ids. A page of a list has up to 500 items.
+- A panel has at most 100 rules, of up to 1,000 characters each. A port has at most 32 attributes.
+- A name or a hold's reason has 1 to 100 characters, and an attribute's text has at most 100.
+
+### Work that's too large
+
+- A salvo that needs over 5 s of CPU time gets 500 and changes nothing. Hundreds of takes under 100 rules can get there if the rules are slow, as `like` can be. They can also get there without `like`, under many rules and many tie-lines that don't suit.
+- A salvo whose planning takes over 10 s, because the machine is busy, gets 503.
+- A salvo of 1,000 takes over 1,000 tie-lines gets 500, for memory, if every port has 32 attributes of 100 emoji.
+- Editing a tie-line may get 500 on routers with about 16,000 destinations and 4,000 lines each way.
+
+### Waiting
+
+- A panel may have 64 calls to `/takes`, `/salvos` and `/releases` open at once on each copy of the server, by all of its keys together, and they're served in turn. An extra one gets 429 `too_many_calls`. That changes nothing, and can be sent again with the same `Idempotency-Key`.
+- A call may wait up to 10 minutes for its turn, and then has up to 30 s, or else it gets 503. That goes for an engineer's edit or revocation too.
+- **A waiting take is applied even if its panel has hung up.**
+- A call that's slow or waiting holds up neither another panel's takes on routers that it doesn't name, nor the revoking of another panel's key. That's so however many calls and edits are waiting, and **for up to four slow salvos at once on each copy.** Each of those uses one of the copy's 16 database connections, and waiting calls may use half of them. For each further slow salvo, add two to `SQL_POOL`.
+- There's one exception. If an engineer is removed, logs out or changes their password while an edit of theirs is waiting, each further write that they send may use a connection until that edit ends. Only their edits to ports, rules and tie-lines are limited, to two connections.
+
+### What the service doesn't prevent
+
+- **A tie-line may leave by a destination that's on air, and any panel's take can then switch that.** A hold on the destination prevents it.
+- A new `ADMIN_PASSWORD` doesn't replace the old one, and no admin can remove another.
+- **After removing an engineer, the admin should replace the panel keys that they made.** Those stay live, so that no panel goes dead on air, but whoever kept a copy can still route with one. `GET /panels/:id/keys` shows each key's `creator`, which is that engineer's id. Add a new key, put it in the panel, and then revoke the old one.
+
+## Upgrading
+
+**When upgrading from a build that has no holds, stop all of its copies before any panel places one.** One that's still running would ignore holds. It can't start again once the new build has run.
+
+**When upgrading from a build in which an `Idempotency-Key` belonged to one of a panel's keys, a panel's call from before the upgrade isn't recognised, so its repeat is applied again,** even by the same key. Nor does an old copy recognise a new one's calls. So let the panels finish their retries, and stop all of the old copies before you start a new one.
 
 ## What's proved and what's tested
 
