@@ -169,57 +169,37 @@ Each entry in `GET /hold-log` has an `id`, an `action` (`placed`, `changed` or `
 
 ## What's proved and what's tested
 
-**Proved** of the functions that check a salvo's ports and plan it (`Wiring.resolve`, in src/wiring.stet, and then `plan`, in src/planning.stet), for any plant, holds, rules and takes:
-- The takes that are planned are those that were sent, each `same_as` with the source that was found for it.
-- A salvo that's accepted leaves no tie-line with two routes.
-- Each crosspoint that it changes joins two ports of one router, so a take only spans routers by a tie-line.
-- Each take's destination then shows the source that was asked for, or found. Every other shows what it did before, apart from those that feed tie-lines.
-- Each of the panel's rules is decidedly false of every take from end to end, of both crosspoints of each tie-line that it uses, and of every crosspoint that changes.
-- A destination that's on a tie-line which suits its new take stays on it.
-- No crosspoint of a held route changes, at either end of its tie-line, except by the holder's own take under `protect`. This assumes that no tie-line leaves by the held destination, which is only tested.
-- No panel's take puts its own hold in place of another panel's.
-- The list of changes has exactly one item for each crosspoint that differs, with its old and new sources, and no other.
-- A salvo is refused if it has a bad port, a `same_as` that found no source, a take that a rule forbids or can't decide from end to end, a take that a hold stops, or too few spare tie-lines between two routers. A line is spare if it's idle or the salvo gives it up.
-- The only other refusal is for a take that needs a new tie-line, when the lines that suit it could all be taken: by destinations outside the salvo, by takes that keep theirs, or by earlier takes, at one line each.
-- The refusal is true of the take that it names. For a rule, the two ports that it gives are that take's own, or a crosspoint that it would have by a spare tie-line. For a hold, it has the one on that take's destination.
-- Of several faults, the refusal is for the first in NOTES.md's order: by kind, then the earliest take, then the oldest rule. If the fault is a rule on a tie-line's crosspoints, it's only tested that the take is the earliest.
+**This is proved of a salvo's plan** (src/wiring.stet and src/planning.stet), for any plant, holds, rules and takes:
+- Each take's destination gets the source that was asked for, or that was found for its `same_as`. Every other destination shows what it did before, unless it feeds a tie-line.
+- No tie-line has two routes, and a take only spans routers by a tie-line. A destination stays on a line that suits its new take.
+- The panel's rules allow every take from end to end, both crosspoints of each tie-line that it uses, and every crosspoint that changes.
+- No panel takes over another's hold, and a held route only changes by its holder's own take under `protect`. That assumes that no tie-line leaves by the held destination, which is only tested.
+- The plan lists each crosspoint that differs exactly once, and no other.
+- A salvo is refused only for a bad port, a `same_as` that found no source, a rule on a take's own ports, a hold, too few spare tie-lines, or a take whose suitable lines could all have gone to other routes. The refusal is true of the take that it names, and is the first in NOTES.md's order. For a rule on a tie-line's crosspoints, it's only tested that the take is the earliest.
 
-**Proved** of the code around it:
-- On any route, a salvo is applied only after its panel was admitted and that panel's rules were asked for, in the same transaction. The planner gets every rule that came back, in order, and every tie-line, crosspoint and hold that was loaded.
-- A salvo asks for its panel's lock before the rules, and for its routers' locks before their ports and tie-lines, and before the holds on all of its destinations. Adding a tie-line asks for the locks of both of its routers, and removing one for that of the router that it enters.
-- Each `same_as` is looked up after the salvo asks for its routers' locks, which include that of the source that's found. The planner and any refusal get that same source.
-- The function that switches the loaded routers makes the plan's changes, and no others.
-- An applied salvo hands the log one entry for each change, with its old and new sources, its panel, and the take that it was for. No other code uses `Panel.log`, which is the only write access to it that src/access.stet gives out.
-- Holds are only placed for a salvo that was accepted, and only released after the caller was admitted, in the same transaction.
-- Two functions decide what happens to holds. That they're given the right caller and holds, and that their answers are acted on, is only tested.
-  - For a salvo, there's one entry in the history for each take whose hold is new or differs, with its mode, reason, panel and salvo.
-  - A release is refused just when a panel names another's hold, with the first such id. Otherwise there's one entry for each held destination that it names, with who released it.
-- Only placing and releasing use the write access to holds and their history that src/access.stet gives out.
-- The receipt has the plan's changes, and a salvo that was applied never gets one of the refusals above. The functions that word a refusal keep its take, rule, hold and code.
+**This is proved of the code around the plan:**
+- A salvo admits its panel, and asks for its locks, before it loads the rules and the plant or settles any `same_as`. The planner gets all of the rules, tie-lines, crosspoints and holds that were loaded. Adding or removing a tie-line asks for a router's lock too.
+- The loaded routers are switched by just the plan's changes, and the log is handed one entry for each. The panel's receipt has those changes, and a salvo that was applied never gets one of the refusals above.
+- Only an accepted salvo uses the write access to the log, or places holds. Holds are only released once the caller is admitted.
+- The functions that decide about holds give one entry in the history for each hold that's placed, changed or released, and refuse a release just when a panel names another's hold. It's only tested that they get the right caller and holds, and that their answers are acted on.
 
 The proofs are about calls that finish, so they don't rule out a panic, which gives a 500 and saves nothing. They take a condition's answer as given, and they can't see which rows a statement reads or writes.
 
-**Checked at run time:** a router isn't saved with a shared tie-line, and a plan isn't applied unless it was made with every line into its routers, from just the crosspoints that they have. The database refuses:
-- a crosspoint that's added or changed without a new entry that has just its old and new sources;
-- a crosspoint's removal, or its move to another destination;
-- an entry that doesn't match its crosspoint, a second entry for one change, and any edit or removal of an entry;
-- a hold that's placed, changed or released without a new entry in the history that says so;
-- an entry in the history that doesn't match its hold or repeats the last, and any edit or removal of one.
+**This is checked on every call.** A router isn't saved with a shared tie-line. A plan isn't applied unless it was made with every line into its routers, and from just the crosspoints that they have. The database refuses a change to a crosspoint or a hold without a matching new entry, an entry that doesn't match or is repeated, and any edit or removal of an entry.
 
-**Only tested:**
-- What a condition means. It's compared with a plain model, for every comparison and for generated conditions and ports. Every letter that has another case or a decomposed form is tried too.
-- That the line a take gets is the oldest spare one that suits it, and that a refusal is about the oldest that's still spare.
-- That the statements load the right rules, ports, tie-lines, crosspoints and holds, oldest first where that matters, and that the switched routers, the holds and the entries reach the database and the replies reach the panel. The whole server is compared with a model (src/model.tests) while engineers edit rules, attributes and tie-lines, and holds come and go.
-- That a `same_as` finds the source that its destination shows, through a tie-line too, and that no other copy of the server can switch it before the salvo is saved.
-- That a salvo or a release is saved whole or not at all, through crashes and retries.
-- That the locks work: a salvo is tried once, and no edit overtakes it. Salvos are raced with edits to rules, ports and tie-lines, with a revoked key, and with each other, which takes two copies of the server to reach the locks. Holds are raced with takes, new tie-lines and releases.
-- That calls which are waiting their turn hold up neither other routers nor engineers, and are held to a rule that's saved or a key that's revoked meanwhile. The limit of 64 is tested with them, and so is that an engineer's release goes ahead, and that a `same_as` keeps its place.
-- That every kind of call can wait for another copy's salvo without holding up the rest, and that a slow salvo doesn't hold up other routers' takes.
-- That a panel's call is applied once under an `Idempotency-Key`, whichever of its keys send it, even at the same time.
-- That every list refuses a name that it doesn't take, and that the advice for a blank rule is true.
-- That a release locks the right routers, refuses an id that isn't a destination, and lists its ids in order.
-- When a tie-line may be added or removed, and who may call each route.
+**The rest is only tested,** including:
+- What a rule's condition means, which is compared with a plain model.
+- That a take gets the oldest spare tie-line that suits it, and that a `same_as` finds the right source.
+- That the right rows are loaded and saved, and the replies reach the panel. The whole server is compared with a model (src/model.tests) while engineers edit the plant and the rules.
+- That a salvo or a release is saved whole or not at all through crashes, and is applied once under an `Idempotency-Key`.
+- That the locks work, so that no edit, revocation or other copy of the server overtakes a salvo.
+- Who waits for whom, and that slow or waiting calls hold up nobody else.
+- When a tie-line may be added or removed, which query names each list takes, and who may call each route.
 
-test/load.py runs the largest salvo, a slow one beside another router's takes, and 16 panels on two copies of the server while one is killed. test/many_lines.py runs the largest salvo over 1,000 tie-lines. test/holds.py runs the largest salvo of holds and the largest release, and ten panels that compete for holds on two copies. test/same_as.py runs the largest salvo of `same_as` takes, and 12 panels that copy and switch pictures among four routers on two copies. test/repeats.py sends one call to two copies at once. test/held_up.py times takes and revocations beside slow salvos and waiting calls, and slow/at_once.py holds those to 0.3 s over many tries. slow/backlog.py times takes, a revocation and a release beside backlogs of large salvos. The gate doesn't run those two, so run each after `stet build`, on an empty database:
+## Running the checks
+
+`stet prove --thorough` proves the claims. `stet test --thorough --scripts` runs the tests, and then the scripts in test/, which try the largest calls and races between two copies of the built server.
+
+slow/at_once.py and slow/backlog.py time calls beside slow salvos and backlogs. They need a quiet machine, so run each by hand, after `stet build`:
 
     DATA=$(mktemp -d) PROGRAM=$PWD/tmp/main PORT=8090 kit/bin/with-database slow/backlog.py
