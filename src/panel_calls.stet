@@ -22,11 +22,9 @@ pub fn serve(
   transact: fn(Turn) -> Response fails error.Error | Busy,
 ) -> Response {
   key = once.key_of(request, body)
-  turns.run_panel_call(caller, port_ids, same_as_ids, locks => transact(Turn {
-    caller,
-    key,
-    locks,
-  }))
+  turns.run_panel_call(caller, port_ids, same_as_ids, locks => {
+    transact(Turn { caller, key, locks })
+  })
 }
 
 // Admits the panel, and returns the first reply if the call is a repeat, and otherwise `judge`'s.

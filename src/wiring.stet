@@ -7,7 +7,7 @@ import ./origins { Origins }
 import ./ports { Kind, Port }
 
 // What a panel asks for: to see this source at this destination, and perhaps to hold it there.
-pub data Take is Json { source_id: Int, destination_id: Int, hold: Terms? = none }
+pub data Take { source_id: Int, destination_id: Int, hold: Terms? = none }
 
 // Two ports that a rule is tested on: a take's own, or those of a crosspoint on its way.
 pub data PortPair is Json { source_id: Int, destination_id: Int }
