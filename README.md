@@ -138,7 +138,7 @@ Each entry in `GET /hold-log` has an `id`, an `action` (`placed`, `changed` or `
 
 - A salvo has 1 to 1,000 takes, and a release has 1 to 1,000 ids. A page of a list has up to 500 items.
 - A panel has at most 100 rules, of up to 1,000 characters each. A port has at most 32 attributes.
-- A name or a hold's reason has 1 to 100 characters, and an attribute's text has at most 100.
+- The name of a router, a port, a panel or a rule has 1 to 100 characters, and so does a hold's reason. An attribute's text has at most 100.
 
 ### Work that's too large
 
@@ -175,10 +175,10 @@ Each entry in `GET /hold-log` has an `id`, an `action` (`placed`, `changed` or `
 - The panel's rules allow every take from end to end, both crosspoints of each tie-line that it uses, and every crosspoint that changes.
 - No panel takes over another's hold, and a held route only changes by its holder's own take under `protect`. That assumes that no tie-line leaves by the held destination, which is only tested.
 - The plan lists each crosspoint that differs exactly once, and no other.
-- A salvo is refused only for a bad port, a `same_as` that found no source, a rule on a take's own ports, a hold, too few spare tie-lines, or a take whose suitable lines could all have gone to other routes. The refusal is true of the take that it names, and is the first in NOTES.md's order. For a rule on a tie-line's crosspoints, it's only tested that the take is the earliest.
+- The planner refuses a salvo only for a bad port, a `same_as` that found no source, a rule on a take's own ports, a hold, too few spare tie-lines, or a take whose suitable lines could all have gone to other routes. The refusal is true of the take that it names, and is the first in NOTES.md's order. For a rule on a tie-line's crosspoints, it's only tested that the take is the earliest.
 
 **This is proved of the code around the plan:**
-- A salvo admits its panel, and asks for its locks, before it loads the rules and the plant or settles any `same_as`. The planner gets all of the rules, tie-lines, crosspoints and holds that were loaded. Adding or removing a tie-line asks for a router's lock too.
+- A salvo admits its panel and asks for that panel's lock before it loads the rules. It asks for its routers' locks before it loads the plant or settles any `same_as`. The planner gets all of the rules, tie-lines, crosspoints and holds that were loaded. Adding or removing a tie-line asks for a router's lock too.
 - The loaded routers are switched by just the plan's changes, and the log is handed one entry for each. The panel's receipt has those changes, and a salvo that was applied never gets one of the refusals above.
 - Only an accepted salvo uses the write access to the log, or places holds. Holds are only released once the caller is admitted.
 - The functions that decide about holds give one entry in the history for each hold that's placed, changed or released, and refuse a release just when a panel names another's hold. It's only tested that they get the right caller and holds, and that their answers are acted on.
